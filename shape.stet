@@ -1,0 +1,82 @@
+// How a tree's nodes are linked, without the nodes themselves.
+//
+// Nodes are kept in *slots*, level by level from the root. So a level is a range of slots, and so
+// are a node's children, which lets a pass work on many nodes at once. A node's *position* is its
+// place in document order, where a node comes before its children.
+
+// The slots from `start` up to, but not including, `end`.
+pub data Span { start: Size, end: Size }
+
+pub type Shape {
+  // The children of slot s are child_starts[s]..child_starts[s + 1].
+  child_starts: List<Size>,
+  // By slot. The root's entry is never read.
+  parents: List<Size>,
+  // Level d is level_starts[d]..level_starts[d + 1].
+  level_starts: List<Size>,
+  // By slot, and counting the node itself.
+  subtree_sizes: List<Size>,
+  positions: List<Size>,
+  slots: List<Size>,
+}
+
+// Takes the slot where each node's children start, and after those the number of nodes.
+pub fn Shape.new(take child_starts: List<Size>) -> Shape {
+  require child_starts.size >= 2
+
+  size = child_starts.size - 1
+  var parents: List<Size> = List.filled(size, 0), subtree_sizes: List<Size> = List.filled(size, 1)
+  for parent in reverse 0..size {
+    for child in child_starts[parent]..child_starts[parent + 1] {
+      parents[child] = parent
+      subtree_sizes[parent] += subtree_sizes[child]
+    }
+  }
+
+  var positions: List<Size> = List.filled(size, 0), slots: List<Size> = List.filled(size, 0)
+  for parent in 0..size {
+    var position = positions[parent] + 1
+    for child in child_starts[parent]..child_starts[parent + 1] {
+      positions[child] = position
+      slots[position] = child
+      position += subtree_sizes[child]
+    }
+  }
+
+  // The next level starts where the children of this level's first node do, even if it has none.
+  var level_starts: List<Size> = []
+  for slot in 0..size {
+    if level_starts.last() is some(start) and slot < child_starts[start] { continue }
+    level_starts.push(slot)
+  }
+
+  level_starts.push(size)
+  Shape { child_starts, parents, level_starts, subtree_sizes, positions, slots }
+}
+
+pub fn Shape.size(self) -> Size { @slots.size }
+pub fn Shape.position_of(self, slot: Size) -> Size { @positions[slot] }
+pub fn Shape.slot_at(self, position: Size) -> Size { @slots[position] }
+
+pub fn Shape.parent(self, slot: Size) -> Size? {
+  if slot == 0 { none } else { @parents[slot] }
+}
+
+pub fn Shape.level_count(self) -> Size { @level_starts.size - 1 }
+
+pub fn Shape.level(self, depth: Size) -> Span {
+  Span { start: @level_starts[depth], end: @level_starts[depth + 1] }
+}
+
+// Returns the children of all the nodes in a span.
+pub fn Shape.children(self, parents: Span) -> Span {
+  Span { start: @child_starts[parents.start], end: @child_starts[parents.end] }
+}
+
+// Returns a node and its siblings. The root has none.
+pub fn Shape.siblings(self, slot: Size) -> Span {
+  parent = @parent(slot) else return Span.of(slot)
+  @children(Span.of(parent))
+}
+
+pub fn Span.of(slot: Size) -> Span { Span { start: slot, end: slot + 1 } }

@@ -1,0 +1,50 @@
+import selectors { Tree, nested_tree }
+
+import ./documents { Move, Tag, grow, id, parse }
+
+test "ids count nodes in document order" (root: Tag, rest: List<(Tag, Move)>) {
+  document = grow(root, rest)
+  tree = document.tree()
+  expect tree.size() == document.size()
+  for node, parent in document.parents {
+    expect tree.node(id(node)) == node
+    expect tree.parent(id(node)) == parent.map(position => id(position))
+  }
+}
+
+test "find gives the first node in document order, and not the shallowest" {
+  document = parse("a(b(c) c)")
+  tree = document.tree()
+  expect tree.find(node => document.tags[node] == 'c') == id(2)
+  expect tree.find(node => document.tags[node] == 'x') is none
+}
+
+// It's unique, so this wouldn't compile if a node were copied.
+unique type Folder { name: Text, inside: List<Folder> = [] }
+
+test "a nested tree is borrowed" {
+  root = Folder { name: "home", inside: [Folder { name: "mail" }, Folder { name: "music" }] }
+  tree = nested_tree(root, folder => folder.inside)
+  expect tree.size() == 3 and tree.node(id(2)).name == "music"
+}
+
+type Formula = number(Int) | negate(Formula) | add(Formula, Formula)
+
+fn operands(formula: Formula) -> List<read Formula> {
+  match formula {
+    :number(_) => []
+    :negate(inner) => [inner]
+    :add(left, right) => [left, right]
+  }
+}
+
+test "a variant's parts can be its children" {
+  formula: Formula = :add(:negate(:number(1)), :number(2))
+  tree = Tree<read Formula>.of(formula, node => operands(node))
+  expect tree.find(node => node is :number(2)) == id(3)
+}
+
+test "depth is no limit" {
+  tree = Tree<Int>.of(0, node => if node < 200_000 { [node + 1] } else { [] })
+  expect tree.parent(id(200_000)) == id(199_999)
+}
