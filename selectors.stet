@@ -2,10 +2,16 @@
 
 pub module
 
+import ./matching
+import ./selector
 import ./tree
 
 pub type Tree<Node> = tree.Tree<Node>
 pub type NodeId = tree.NodeId
+pub type Selector<Test: Key + Copy + Owned> = selector.Selector<Test>
+pub type SelectorSet<Test: Key + Copy + Owned> = matching.SelectorSet<Test>
+pub type SelectorId = matching.SelectorId
+pub type Results<Node, Test: Key + Copy + Owned> = matching.Results<Node, Test>
 
 // Indexes a tree in which each node holds a list of its children. No node is copied.
 pub fn nested_tree<Node>(root: Node, children: fn(Node) -> [Node]) -> Tree<read Node> {

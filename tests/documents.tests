@@ -1,6 +1,6 @@
 // The trees that the tests use. A node's number is its place in document order.
 
-import selectors { NodeId, Tree }
+import selectors { NodeId, Selector, SelectorSet, Tree }
 
 pub data Document { tags: List<Char>, parents: List<Int?> }
 
@@ -35,11 +35,11 @@ pub type Move = below | beside | up_one | up_two
 // Builds a tree of any shape from generated values.
 pub fn grow(root: Tag, rest: [(Tag, Move)]) -> Document {
   var document = Document { tags: [root.letter], parents: [none] }
-  for (tag, move) in rest {
+  for (new_tag, move) in rest {
     climbs = Int(move)
     var parent = document.tags.size - 1
     for _ in 0..climbs { parent = document.parents[parent] else 0 }
-    document.tags.push(tag.letter)
+    document.tags.push(new_tag.letter)
     document.parents.push(parent)
   }
 
@@ -57,3 +57,13 @@ pub fn Document.tree(self) -> Tree<Int> {
 }
 
 pub fn id(position: Int) -> NodeId { NodeId { position } }
+
+pub fn tag(letter: Char) -> Selector<Char> { Selector.of(letter) }
+
+// Returns the nodes that a selector finds when it's run alone.
+pub fn Document.select(self, selector: Selector<Char>) -> List<Int> {
+  var set = SelectorSet<Char>.new()
+  added = set.add(selector)
+  tree = @tree()
+  set.run(tree, (node, letter) => @tags[node] == letter).matches(added).map(node => node.position)
+}

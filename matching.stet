@@ -1,0 +1,79 @@
+// Selectors that are matched together, and what they found in a tree.
+
+import bitset { BitSet }
+
+import ./grid { Grid }
+import ./passes
+import ./plan { StepId }
+import ./planner { Planner }
+import ./selector { Selector }
+import ./shape { Span }
+import ./terms { TermId, Terms }
+import ./tree { NodeId, Tree }
+
+// Names a selector in the set that it was added to. Use it only with that set's results.
+pub type SelectorId { term: TermId }
+
+SelectorId is Equal
+
+// Selectors with their common parts merged. Build one once, and run it on any number of trees.
+pub type SelectorSet<Test: Key + Copy + Owned> { table: Terms<Test>, planner: Planner }
+
+// What a set found in a tree. It borrows them both.
+pub type Results<Node, Test: Key + Copy + Owned> {
+  set: read SelectorSet<Test>,
+  tree: read Tree<Node>,
+  grid: Grid,
+}
+
+pub fn SelectorSet.new() -> SelectorSet<Test> { SelectorSet { table: Terms(), planner: Planner() } }
+
+// Adds a selector. One that was built in the same way as an earlier one gets the same id.
+pub fn SelectorSet.add(edit self, selector: Selector<Test>) -> SelectorId {
+  term = @table.merge(selector.table, selector.top)
+  @planner.catch_up(@table.terms.items)
+  SelectorId { term }
+}
+
+// Returns how many steps are left after merging. A run keeps one bit per node for each.
+pub fn SelectorSet.step_count(self) -> Size { @planner.plan.steps.size }
+
+// Matches all the selectors. `passes_test` is asked about each distinct test once for every node,
+// in document order, and never again. If it fails, so does the run.
+pub fn SelectorSet.run<Test: Key + Copy + Owned, Node, E>(
+  self,
+  tree: Tree<Node>,
+  passes_test: fn(Node, Test) -> Bool fails E,
+) -> Results<Node, Test> fails E {
+  from self, tree
+
+  var grid = Grid(@step_count(), tree.size())
+  rows = List.filled_by(@table.tests.items.size, test => @planner.plan.step_for_test(test))
+  for position in 0..tree.size() {
+    slot = tree.shape.slot_at(position)
+    for index, test in @table.tests.items {
+      if passes_test(tree.nodes[slot], test) { grid.add(rows[index], slot) }
+    }
+  }
+
+  passes.run(@planner.plan, tree.shape, edit grid)
+  Results { set: self, tree, grid }
+}
+
+// Returns a selector's matches, each once, in document order.
+pub fn Results.matches(self, selector: SelectorId) -> List<NodeId> {
+  claim every i in 1..result.size { result[i - 1].position < result[i].position }
+
+  var positions = BitSet.new()
+  @grid.each(@row(selector.term), Span { start: 0, end: @tree.size() }, slot => {
+    positions.add(@tree.shape.position_of(slot))
+  })
+
+  positions.list().map(position => NodeId { position })
+}
+
+pub fn Results.is_match(self, selector: SelectorId, node: NodeId) -> Bool {
+  @grid.has(@row(selector.term), @tree.slot_of(node))
+}
+
+fn Results.row(self, term: TermId) -> StepId { @set.planner.steps[term] }

@@ -1,0 +1,74 @@
+import selectors { Selector, SelectorSet }
+
+import ./documents { Move, Tag, grow, id, parse, tag }
+import ./model { Recipe }
+
+test "selectors combine as sets of nodes" {
+  document = parse("a(b(c) c a)")
+  expect document.select(tag('c')) == [2, 3]
+  expect document.select(tag('c').or_else(tag('a')).or_else(tag('c'))) == [0, 2, 3, 4]
+  expect document.select(Selector<Char>.any_node().except(tag('a'))) == [1, 2, 3]
+  expect document.select(tag('a').also(tag('b'))) == []
+}
+
+test "a selector finds what the model does, alone and among others" (
+  root: Tag,
+  rest: List<(Tag, Move)>,
+  recipes: List<Recipe>,
+) {
+  document = grow(root, rest)
+  tree = document.tree()
+  var set = SelectorSet<Char>.new()
+  ids = recipes.map(recipe => set.add(recipe.selector()))
+  results = set.run(tree, (node, letter) => document.tags[node] == letter)
+  for i, recipe in recipes {
+    expected = recipe.expected(document)
+    expect results.matches(ids[i]) == expected.map(node => id(node))
+    expect document.nodes_where(node => results.is_match(ids[i], id(node))) == expected
+    expect document.select(recipe.selector()) == expected
+  }
+}
+
+test "no test is asked twice about a node" (
+  root: Tag,
+  rest: List<(Tag, Move)>,
+  recipes: List<Recipe>,
+) {
+  document = grow(root, rest)
+  tree = document.tree()
+  var set = SelectorSet<Char>.new(), asked = List<(Int, Char)>()
+  for recipe in recipes { _ = set.add(recipe.selector()) }
+  _ = set.run(tree, (node, letter) => {
+    asked.push((node, letter))
+    document.tags[node] == letter
+  })
+
+  expect Set.of(asked).size == asked.size
+  expect asked.map(question => question.0).is_sorted()
+}
+
+test "common parts are merged" {
+  var set = SelectorSet<Char>.new()
+  first = set.add(tag('a').or_else(tag('b')))
+  steps = set.step_count()
+  expect set.add(tag('a').or_else(tag('b'))) == first
+  _ = set.add(tag('b').or_else(tag('a')))
+  expect set.step_count() == steps
+
+  // This needs the test for c, and the step that takes it away.
+  _ = set.add(tag('a').or_else(tag('b')).except(tag('c')))
+  expect set.step_count() == steps + 2
+}
+
+data Unreadable { node: Int }
+
+test "a test that fails ends the run with its own failure" {
+  tree = parse("a(b c)").tree()
+  var set = SelectorSet<Char>.new()
+  _ = set.add(tag('a'))
+  expect set.run(tree, (node, _) => if node > 0 {
+    fail Unreadable { node }
+  } else {
+    true
+  }) fails Unreadable { node: 1 }
+}
