@@ -1,23 +1,57 @@
 // Carries out a plan on a tree, filling in a row of bits for each step.
 
 import ./grid { Grid }
-import ./plan { Plan, Step, StepId }
+import ./plan { Pass, Plan, Step, StepId }
 import ./shape { Shape, Span }
 
 // The rows for node tests have to be filled in already.
 pub fn run(plan: Plan, shape: Shape, edit grid: Grid) {
+  upward = steps_in(plan, :upward)
   for depth in reverse 0..shape.level_count() {
-    for row, step in plan.steps { fill(edit grid, row, step, shape.level(depth)) }
+    for (row, step) in upward { fill(edit grid, row, step, shape, depth) }
+  }
+
+  downward = steps_in(plan, :downward)
+  for depth in 0..shape.level_count() {
+    for (row, step) in downward { fill(edit grid, row, step, shape, depth) }
   }
 }
 
+fn steps_in(plan: Plan, pass: Pass) -> List<(StepId, Step)> {
+  var steps = List<(StepId, Step)>()
+  for id, step in plan.steps {
+    if plan.pass_of(id) == pass and step is not :passes(_) { steps.push((id, step)) }
+  }
+
+  steps
+}
+
 // Works out one step for one level of the tree.
-fn fill(edit grid: Grid, row: StepId, step: Step, level: Span) {
+fn fill(edit grid: Grid, row: StepId, step: Step, shape: Shape, depth: Size) {
+  level = shape.level(depth)
   match step {
     :always => grid.add_span(row, level)
     :nowhere | :passes(_) => {}
     :both(a, b) => grid.add_mixed(row, a, b, level, (x, y) => x & y)
     :either(a, b) => grid.add_mixed(row, a, b, level, (x, y) => x | y)
     :without(a, b) => grid.add_mixed(row, a, b, level, (x, y) => x & ~y)
+    :has(:parent, a) => if depth > 0 {
+      mark_children(edit grid, row, a, shape, shape.level(depth - 1))
+    }
+    :has(:ancestor, a) => if depth > 0 {
+      mark_children(edit grid, row, a, shape, shape.level(depth - 1))
+      mark_children(edit grid, row, row, shape, shape.level(depth - 1))
+    }
+  }
+}
+
+// Adds to `row` the children of the nodes that `source` has in one level. Neighbors have their
+// children side by side, so each run of them is one span.
+fn mark_children(edit grid: Grid, row: StepId, source: StepId, shape: Shape, level: Span) {
+  var rest = level
+  while grid.first(source, rest) is some(start) {
+    end = grid.first(source, Span { start, end: level.end }, wanted: false) else level.end
+    grid.add_span(row, shape.children(Span { start, end }))
+    rest.start = end
   }
 }

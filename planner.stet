@@ -13,10 +13,11 @@ pub fn Planner.catch_up(edit self, terms: [Term]) {
   for id in @steps.size..terms.size {
     step = match terms[id] {
       :any_node => always
-      :passes(test) => @plan.passes(test)
+      :passes(test) => @plan.test(test)
       :both(a, b) => @plan.both(@steps[a], @steps[b])
       :either(a, b) => @plan.either(@steps[a], @steps[b])
       :without(a, b) => @plan.without(@steps[a], @steps[b])
+      :has(relation, a) => @plan.has(relation, @steps[a])
     }
 
     @steps.push(step)

@@ -1,5 +1,6 @@
 // Selectors as values, and the ways to combine them.
 
+import ./shape { Relation }
 import ./terms { Term, TermId, Terms }
 
 // Describes some of the nodes of any tree. `Test` is the user's type of node tests.
@@ -19,6 +20,11 @@ pub fn Selector.any_node() -> Selector<Test> {
   Selector { table, top }
 }
 
+// Selects the tree's root.
+pub fn Selector.root() -> Selector<Test> {
+  Selector<Test>.any_node().lacking(:parent, Selector.any_node())
+}
+
 // Selects the nodes that both selectors do.
 pub fn Selector.also(take self, other: Selector<Test>) -> Selector<Test> {
   @joined(other, (ours, theirs) => :both(ours, theirs))
@@ -32,6 +38,33 @@ pub fn Selector.or_else(take self, other: Selector<Test>) -> Selector<Test> {
 // Selects the nodes that this selector does and `other` doesn't.
 pub fn Selector.except(take self, other: Selector<Test>) -> Selector<Test> {
   @joined(other, (ours, theirs) => :without(ours, theirs))
+}
+
+// Keeps the nodes that have such a relative among the matches of `relative`.
+pub fn Selector.having(take self, relation: Relation, relative: Selector<Test>) -> Selector<Test> {
+  @also(relative.seen_as(relation))
+}
+
+// Keeps the nodes that have no such relative among the matches of `relative`.
+pub fn Selector.lacking(take self, relation: Relation, relative: Selector<Test>) -> Selector<Test> {
+  @except(relative.seen_as(relation))
+}
+
+// Selects the children of these nodes that `child` matches, as CSS's `a > b` does.
+pub fn Selector.child(self, take child: Selector<Test>) -> Selector<Test> {
+  child.having(:parent, self)
+}
+
+// Selects the descendants of these nodes that `descendant` matches, as CSS's `a b` does.
+pub fn Selector.descendant(self, take descendant: Selector<Test>) -> Selector<Test> {
+  descendant.having(:ancestor, self)
+}
+
+// Selects the nodes that have one of these as such a relative.
+fn Selector.seen_as(take self, relation: Relation) -> Selector<Test> {
+  var seen = take self
+  seen.top = seen.table.terms.add(:has(relation, seen.top))
+  seen
 }
 
 fn Selector.joined(

@@ -4,10 +4,12 @@ pub module
 
 import ./matching
 import ./selector
+import ./shape
 import ./tree
 
 pub type Tree<Node> = tree.Tree<Node>
 pub type NodeId = tree.NodeId
+pub type Relation = shape.Relation
 pub type Selector<Test: Key + Copy + Owned> = selector.Selector<Test>
 pub type SelectorSet<Test: Key + Copy + Owned> = matching.SelectorSet<Test>
 pub type SelectorId = matching.SelectorId

@@ -4,6 +4,9 @@
 // are a node's children, which lets a pass work on many nodes at once. A node's *position* is its
 // place in document order, where a node comes before its children.
 
+// What one node can be to another. No node is its own relative.
+pub type Relation = parent | ancestor
+
 // The slots from `start` up to, but not including, `end`.
 pub data Span { start: Size, end: Size }
 

@@ -1,6 +1,7 @@
 // What selectors say, as a table in which no part is stored twice.
 
 import ./pool { Pool }
+import ./shape { Relation }
 
 pub type TestId = Size
 pub type TermId = Size
@@ -12,6 +13,7 @@ pub type Term =
   | both(TermId, TermId)
   | either(TermId, TermId)
   | without(TermId, TermId)
+  | has(Relation, TermId)  // The term holds for at least one such relative.
 
 pub type Terms<Test: Key + Copy + Owned> { pub tests: Pool<Test>, pub terms: Pool<Term> }
 
@@ -27,6 +29,7 @@ pub fn Terms.merge(edit self, other: Terms<Test>, wanted: TermId) -> TermId {
       :both(a, b) => :both(ids[a], ids[b])
       :either(a, b) => :either(ids[a], ids[b])
       :without(a, b) => :without(ids[a], ids[b])
+      :has(relation, a) => :has(relation, ids[a])
     }
 
     ids.push(@terms.add(renumbered))

@@ -1,6 +1,6 @@
 // A slow, plain meaning for selectors, which shares no code with the package.
 
-import selectors { Selector }
+import selectors { Relation, Selector }
 
 import ./documents { Document, Tag }
 
@@ -8,17 +8,27 @@ import ./documents { Document, Tag }
 pub type Recipe =
   | tag(Tag)
   | any_node
+  | root
   | also(Recipe, Recipe)
   | or_else(Recipe, Recipe)
   | except(Recipe, Recipe)
+  | having(Recipe, Relation, Recipe)
+  | lacking(Recipe, Relation, Recipe)
+  | child(Recipe, Recipe)
+  | descendant(Recipe, Recipe)
 
 pub fn Recipe.selector(self) -> Selector<Char> {
   match self {
     :tag(tag) => Selector.of(tag.letter)
     :any_node => Selector.any_node()
+    :root => Selector.root()
     :also(a, b) => a.selector().also(b.selector())
     :or_else(a, b) => a.selector().or_else(b.selector())
     :except(a, b) => a.selector().except(b.selector())
+    :having(a, relation, b) => a.selector().having(relation, b.selector())
+    :lacking(a, relation, b) => a.selector().lacking(relation, b.selector())
+    :child(a, b) => a.selector().child(b.selector())
+    :descendant(a, b) => a.selector().descendant(b.selector())
   }
 }
 
@@ -27,9 +37,18 @@ pub fn Recipe.expected(self, document: Document) -> List<Int> {
   match self {
     :tag(tag) => document.nodes_where(node => document.tags[node] == tag.letter)
     :any_node => document.nodes_where(_ => true)
+    :root => [0]
     :also(a, b) => sift(document, a, b, (node, xs, ys) => xs.has(node) and ys.has(node))
     :or_else(a, b) => sift(document, a, b, (node, xs, ys) => xs.has(node) or ys.has(node))
     :except(a, b) => sift(document, a, b, (node, xs, ys) => xs.has(node) and not ys.has(node))
+    :having(a, relation, b) => sift(document, a, b, (node, xs, ys) => {
+      xs.has(node) and ys.any(other => is_related(document, node, relation, other))
+    })
+    :lacking(a, relation, b) => sift(document, a, b, (node, xs, ys) => {
+      xs.has(node) and not ys.any(other => is_related(document, node, relation, other))
+    })
+    :child(a, b) => Recipe.having(b, :parent, a).expected(document)
+    :descendant(a, b) => Recipe.having(b, :ancestor, a).expected(document)
   }
 }
 
@@ -42,4 +61,13 @@ fn sift(
   xs = a.expected(document)
   ys = b.expected(document)
   document.nodes_where(node => keep(node, xs, ys))
+}
+
+// Returns true if `other` is such a relative of `node`.
+pub fn is_related(document: Document, node: Int, relation: Relation, other: Int) -> Bool {
+  match relation {
+    :parent => document.parents[node] == other
+    :ancestor => document.parents[node] is some(parent)
+      and (parent == other or is_related(document, parent, :ancestor, other))
+  }
 }
