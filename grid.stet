@@ -50,6 +50,16 @@ pub fn Grid.first(self, row: Size, span: Span, wanted: Bool = true) -> Size? {
   none
 }
 
+// Returns the last slot in the span whose bit is set.
+pub fn Grid.last(self, row: Size, span: Span) -> Size? {
+  for index in reverse span.start / 64..span.end.ceil_div(64) {
+    bits = @word(row, index) & mask(span, index)
+    if bits != 0 { return index * 64 + 63 - bits.leading_zeros() }
+  }
+
+  none
+}
+
 // Calls `visit` with each slot in the span whose bit is set, in order.
 pub fn Grid.each(self, row: Size, span: Span, visit: fn(Size)) {
   for index in span.start / 64..span.end.ceil_div(64) {

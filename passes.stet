@@ -42,16 +42,56 @@ fn fill(edit grid: Grid, row: StepId, step: Step, shape: Shape, depth: Size) {
       mark_children(edit grid, row, a, shape, shape.level(depth - 1))
       mark_children(edit grid, row, row, shape, shape.level(depth - 1))
     }
+    :has(:previous_sibling, a) => mark_neighbors(edit grid, row, a, shape, level, 1)
+    :has(:next_sibling, a) => mark_neighbors(edit grid, row, a, shape, level, -1)
+    :has(:earlier_sibling, a) => mark_later_siblings(edit grid, row, a, shape, level)
+    :has(:later_sibling, a) => mark_earlier_siblings(edit grid, row, a, shape, level)
   }
 }
 
-// Adds to `row` the children of the nodes that `source` has in one level. Neighbors have their
-// children side by side, so each run of them is one span.
+// Each function below adds to `row` some relatives of the nodes that `source` has in one level. It
+// only visits those nodes, so a step that finds little costs little.
+
+// Neighbors have their children side by side, so each run of them is handled as one span.
 fn mark_children(edit grid: Grid, row: StepId, source: StepId, shape: Shape, level: Span) {
   var rest = level
   while grid.first(source, rest) is some(start) {
     end = grid.first(source, Span { start, end: level.end }, wanted: false) else level.end
     grid.add_span(row, shape.children(Span { start, end }))
     rest.start = end
+  }
+}
+
+fn mark_neighbors(
+  edit grid: Grid,
+  row: StepId,
+  source: StepId,
+  shape: Shape,
+  level: Span,
+  offset: Int,
+) {
+  var rest = level
+  while grid.first(source, rest) is some(slot) {
+    siblings = shape.siblings(slot)
+    if siblings.start <= slot + offset < siblings.end { grid.add(row, slot + offset) }
+    rest.start = slot + 1
+  }
+}
+
+fn mark_later_siblings(edit grid: Grid, row: StepId, source: StepId, shape: Shape, level: Span) {
+  var rest = level
+  while grid.first(source, rest) is some(slot) {
+    end = shape.siblings(slot).end
+    grid.add_span(row, Span { start: slot + 1, end })
+    rest.start = end
+  }
+}
+
+fn mark_earlier_siblings(edit grid: Grid, row: StepId, source: StepId, shape: Shape, level: Span) {
+  var rest = level
+  while grid.last(source, rest) is some(slot) {
+    start = shape.siblings(slot).start
+    grid.add_span(row, Span { start, end: slot })
+    rest.end = start
   }
 }

@@ -75,5 +75,6 @@ fn Plan.needs_ancestors(self, step: Step) -> Bool {
     :both(a, b) | :either(a, b) | :without(a, b) =>
       @passes[a] == :downward or @passes[b] == :downward
     :has(:parent | :ancestor, _) => true
+    :has(_, a) => @passes[a] == :downward
   }
 }

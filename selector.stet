@@ -60,6 +60,16 @@ pub fn Selector.descendant(self, take descendant: Selector<Test>) -> Selector<Te
   descendant.having(:ancestor, self)
 }
 
+// Selects the siblings just after these nodes that `next` matches, as CSS's `a + b` does.
+pub fn Selector.next_sibling(self, take next: Selector<Test>) -> Selector<Test> {
+  next.having(:previous_sibling, self)
+}
+
+// Selects the siblings anywhere after these nodes that `later` matches, as CSS's `a ~ b` does.
+pub fn Selector.later_sibling(self, take later: Selector<Test>) -> Selector<Test> {
+  later.having(:earlier_sibling, self)
+}
+
 // Selects the nodes that have one of these as such a relative.
 fn Selector.seen_as(take self, relation: Relation) -> Selector<Test> {
   var seen = take self

@@ -5,7 +5,13 @@
 // place in document order, where a node comes before its children.
 
 // What one node can be to another. No node is its own relative.
-pub type Relation = parent | ancestor
+pub type Relation =
+  | parent
+  | ancestor
+  | previous_sibling  // The one just before it.
+  | next_sibling
+  | earlier_sibling  // Any of those before it.
+  | later_sibling
 
 // The slots from `start` up to, but not including, `end`.
 pub data Span { start: Size, end: Size }

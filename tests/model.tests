@@ -16,6 +16,8 @@ pub type Recipe =
   | lacking(Recipe, Relation, Recipe)
   | child(Recipe, Recipe)
   | descendant(Recipe, Recipe)
+  | next_sibling(Recipe, Recipe)
+  | later_sibling(Recipe, Recipe)
 
 pub fn Recipe.selector(self) -> Selector<Char> {
   match self {
@@ -29,6 +31,8 @@ pub fn Recipe.selector(self) -> Selector<Char> {
     :lacking(a, relation, b) => a.selector().lacking(relation, b.selector())
     :child(a, b) => a.selector().child(b.selector())
     :descendant(a, b) => a.selector().descendant(b.selector())
+    :next_sibling(a, b) => a.selector().next_sibling(b.selector())
+    :later_sibling(a, b) => a.selector().later_sibling(b.selector())
   }
 }
 
@@ -49,6 +53,8 @@ pub fn Recipe.expected(self, document: Document) -> List<Int> {
     })
     :child(a, b) => Recipe.having(b, :parent, a).expected(document)
     :descendant(a, b) => Recipe.having(b, :ancestor, a).expected(document)
+    :next_sibling(a, b) => Recipe.having(b, :previous_sibling, a).expected(document)
+    :later_sibling(a, b) => Recipe.having(b, :earlier_sibling, a).expected(document)
   }
 }
 
@@ -69,5 +75,10 @@ pub fn is_related(document: Document, node: Int, relation: Relation, other: Int)
     :parent => document.parents[node] == other
     :ancestor => document.parents[node] is some(parent)
       and (parent == other or is_related(document, parent, :ancestor, other))
+    :previous_sibling => is_related(document, other, :next_sibling, node)
+    :next_sibling => is_related(document, node, :later_sibling, other)
+      and not document.parents[node + 1..other].has(document.parents[node])
+    :earlier_sibling => is_related(document, other, :later_sibling, node)
+    :later_sibling => other > node and document.parents[other] == document.parents[node]
   }
 }
