@@ -1,5 +1,6 @@
 // Carries out a plan on a tree, filling in a row of bits for each step.
 
+import ./counting { Ranks }
 import ./grid { Grid }
 import ./plan { Pass, Plan, Step, StepId }
 import ./shape { Shape, Span }
@@ -46,10 +47,11 @@ fn fill(edit grid: Grid, row: StepId, step: Step, shape: Shape, depth: Size) {
     :has(:next_sibling, a) => mark_neighbors(edit grid, row, a, shape, level, -1)
     :has(:earlier_sibling, a) => mark_later_siblings(edit grid, row, a, shape, level)
     :has(:later_sibling, a) => mark_earlier_siblings(edit grid, row, a, shape, level)
+    :nth(ranks, a) => mark_ranks(edit grid, row, a, shape, level, ranks)
   }
 }
 
-// Each function below adds to `row` some relatives of the nodes that `source` has in one level. It
+// Each function below adds to `row` what follows from the nodes that `source` has in one level. It
 // only visits those nodes, so a step that finds little costs little.
 
 // Neighbors have their children side by side, so each run of them is handled as one span.
@@ -93,5 +95,27 @@ fn mark_earlier_siblings(edit grid: Grid, row: StepId, source: StepId, shape: Sh
     start = shape.siblings(slot).start
     grid.add_span(row, Span { start, end: slot })
     rest.end = start
+  }
+}
+
+fn mark_ranks(
+  edit grid: Grid,
+  row: StepId,
+  source: StepId,
+  shape: Shape,
+  level: Span,
+  ranks: Ranks,
+) {
+  var rest = level
+  while grid.first(source, rest) is some(first) {
+    var siblings = shape.siblings(first), seen = 0
+    total = grid.count(source, siblings)
+    while grid.first(source, siblings) is some(slot) {
+      if ranks.has(if ranks.is_from_end { total - seen } else { seen + 1 }) { grid.add(row, slot) }
+      seen += 1
+      siblings.start = slot + 1
+    }
+
+    rest.start = siblings.end
   }
 }

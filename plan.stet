@@ -1,5 +1,6 @@
 // The steps that the passes take. Each step works out one bit for every node.
 
+import ./counting { Ranks }
 import ./shape { Relation }
 import ./terms { TestId }
 
@@ -13,6 +14,7 @@ pub type Step =
   | either(StepId, StepId)
   | without(StepId, StepId)
   | has(Relation, StepId)
+  | nth(Ranks, StepId)
 
 // A step is in the downward pass if it depends on a node's ancestors, even indirectly.
 pub type Pass = upward | downward
@@ -61,6 +63,10 @@ pub fn Plan.has(edit self, relation: Relation, a: StepId) -> StepId {
   if a == nowhere { nowhere } else { @add(:has(relation, a)) }
 }
 
+pub fn Plan.nth(edit self, ranks: Ranks, a: StepId) -> StepId {
+  if a == nowhere { nowhere } else { @add(:nth(ranks, a)) }
+}
+
 fn Plan.add(edit self, step: Step) -> StepId {
   if @ids.get(step) is some(id) { return id }
   @ids[step] = @steps.size
@@ -75,6 +81,6 @@ fn Plan.needs_ancestors(self, step: Step) -> Bool {
     :both(a, b) | :either(a, b) | :without(a, b) =>
       @passes[a] == :downward or @passes[b] == :downward
     :has(:parent | :ancestor, _) => true
-    :has(_, a) => @passes[a] == :downward
+    :has(_, a) | :nth(_, a) => @passes[a] == :downward
   }
 }

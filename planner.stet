@@ -18,6 +18,7 @@ pub fn Planner.catch_up(edit self, terms: [Term]) {
       :either(a, b) => @plan.either(@steps[a], @steps[b])
       :without(a, b) => @plan.without(@steps[a], @steps[b])
       :has(relation, a) => @plan.has(relation, @steps[a])
+      :nth(ranks, a) => @plan.nth(ranks, @steps[a])
     }
 
     @steps.push(step)

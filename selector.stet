@@ -1,5 +1,6 @@
 // Selectors as values, and the ways to combine them.
 
+import ./counting { Rank, Ranks }
 import ./shape { Relation }
 import ./terms { Term, TermId, Terms }
 
@@ -70,11 +71,26 @@ pub fn Selector.later_sibling(self, take later: Selector<Test>) -> Selector<Test
   later.having(:earlier_sibling, self)
 }
 
+// Counts this selector's matches in each group of siblings, from 1, and keeps number `first`. With
+// a step it also keeps first + step and so on, so `row.nth(2, step: 2)` is every second row.
+pub fn Selector.nth(take self, first: Rank, step: Size = 0) -> Selector<Test> {
+  @wrapped(top => :nth(Ranks { first, step, is_from_end: false }, top))
+}
+
+// Does what `nth` does, but counts back from the last sibling.
+pub fn Selector.nth_last(take self, first: Rank, step: Size = 0) -> Selector<Test> {
+  @wrapped(top => :nth(Ranks { first, step, is_from_end: true }, top))
+}
+
 // Selects the nodes that have one of these as such a relative.
 fn Selector.seen_as(take self, relation: Relation) -> Selector<Test> {
-  var seen = take self
-  seen.top = seen.table.terms.add(:has(relation, seen.top))
-  seen
+  @wrapped(top => :has(relation, top))
+}
+
+fn Selector.wrapped(take self, wrap: fn(TermId) -> Term) -> Selector<Test> {
+  var wrapped = take self
+  wrapped.top = wrapped.table.terms.add(wrap(wrapped.top))
+  wrapped
 }
 
 fn Selector.joined(

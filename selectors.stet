@@ -2,6 +2,7 @@
 
 pub module
 
+import ./counting
 import ./matching
 import ./selector
 import ./shape
@@ -10,6 +11,7 @@ import ./tree
 pub type Tree<Node> = tree.Tree<Node>
 pub type NodeId = tree.NodeId
 pub type Relation = shape.Relation
+pub type Rank = counting.Rank
 pub type Selector<Test: Key + Copy + Owned> = selector.Selector<Test>
 pub type SelectorSet<Test: Key + Copy + Owned> = matching.SelectorSet<Test>
 pub type SelectorId = matching.SelectorId

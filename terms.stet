@@ -1,5 +1,6 @@
 // What selectors say, as a table in which no part is stored twice.
 
+import ./counting { Ranks }
 import ./pool { Pool }
 import ./shape { Relation }
 
@@ -14,6 +15,8 @@ pub type Term =
   | either(TermId, TermId)
   | without(TermId, TermId)
   | has(Relation, TermId)  // The term holds for at least one such relative.
+  // The term holds, and the node has such a rank among siblings where it does.
+  | nth(Ranks, TermId)
 
 pub type Terms<Test: Key + Copy + Owned> { pub tests: Pool<Test>, pub terms: Pool<Term> }
 
@@ -30,6 +33,7 @@ pub fn Terms.merge(edit self, other: Terms<Test>, wanted: TermId) -> TermId {
       :either(a, b) => :either(ids[a], ids[b])
       :without(a, b) => :without(ids[a], ids[b])
       :has(relation, a) => :has(relation, ids[a])
+      :nth(ranks, a) => :nth(ranks, ids[a])
     }
 
     ids.push(@terms.add(renumbered))

@@ -4,6 +4,9 @@ import selectors { Relation, Selector }
 
 import ./documents { Document, Tag }
 
+pub type First = Int where 1 <= it <= 3
+pub type Stride = Int where 0 <= it <= 3
+
 // One case for each way to build a selector.
 pub type Recipe =
   | tag(Tag)
@@ -18,6 +21,8 @@ pub type Recipe =
   | descendant(Recipe, Recipe)
   | next_sibling(Recipe, Recipe)
   | later_sibling(Recipe, Recipe)
+  | nth(Recipe, First, Stride)
+  | nth_last(Recipe, First, Stride)
 
 pub fn Recipe.selector(self) -> Selector<Char> {
   match self {
@@ -33,6 +38,8 @@ pub fn Recipe.selector(self) -> Selector<Char> {
     :descendant(a, b) => a.selector().descendant(b.selector())
     :next_sibling(a, b) => a.selector().next_sibling(b.selector())
     :later_sibling(a, b) => a.selector().later_sibling(b.selector())
+    :nth(a, first, step) => a.selector().nth(first, step)
+    :nth_last(a, first, step) => a.selector().nth_last(first, step)
   }
 }
 
@@ -55,7 +62,15 @@ pub fn Recipe.expected(self, document: Document) -> List<Int> {
     :descendant(a, b) => Recipe.having(b, :ancestor, a).expected(document)
     :next_sibling(a, b) => Recipe.having(b, :previous_sibling, a).expected(document)
     :later_sibling(a, b) => Recipe.having(b, :earlier_sibling, a).expected(document)
+    :nth(a, first, step) => count_off(document, a, :earlier_sibling, first, step)
+    :nth_last(a, first, step) => count_off(document, a, :later_sibling, first, step)
   }
+}
+
+fn count_off(document: Document, a: Recipe, ahead: Relation, first: Int, step: Int) -> List<Int> {
+  xs = a.expected(document)
+  wanted = List.filled_by(xs.size, n => first + n * step)
+  xs.filter(node => wanted.has(1 + xs.count(other => is_related(document, node, ahead, other))))
 }
 
 fn sift(

@@ -38,3 +38,20 @@ test "cousins aren't siblings" {
   expect document.select(tag('a').having(:next_sibling, tag('b'))) == []
   expect document.select(tag('a').having(:later_sibling, tag('b'))) == []
 }
+
+test "nth counts only the siblings that match, and starts again under each parent" {
+  document = parse("t(h(r r) b(r x r r x r r))")
+  expect document.select(tag('r').nth(2, step: 2)) == [3, 7, 10]
+  expect document.select(tag('r').nth(1)) == [2, 5]
+  expect document.select(tag('r').nth_last(1)) == [3, 11]
+  expect document.select(tag('r').nth_last(4, step: 1)) == [5, 7]
+  expect document.select(Selector<Char>.any_node().nth(2).also(tag('r'))) == [3]
+}
+
+test "the root is first and last" { expect parse("a").select(tag('a').nth(1).nth_last(1)) == [0] }
+
+test "a huge rank or step is just never reached" {
+  document = parse("x(a a)")
+  expect document.select(tag('a').nth(Int.max_value(), step: 1)) == []
+  expect document.select(tag('a').nth(1, step: 1 << 56)) == [1]
+}

@@ -1,0 +1,24 @@
+// Which places among siblings a selector wants.
+
+// A place among siblings. The first is 1.
+pub type Rank = Int where it >= 1
+
+// Wants the ranks first, first + step, first + 2 * step and so on. A step of 0 wants just `first`.
+pub data Ranks { first: Rank, step: Size, is_from_end: Bool }
+
+pub fn Ranks.has(self, rank: Rank) -> Bool {
+  claim every n: Size {
+    if rank == @first + n * @step { result }
+  }
+
+  claim if result {
+    any n: Int { n >= 0 and rank == @first + n * @step }
+  }
+
+  spec steps_taken = if @step == 0 { 0 } else { (rank - @first) / @step }
+  prove if @step > 0 and rank >= @first and (rank - @first) % @step == 0 {
+    rank == @first + steps_taken * @step
+  }
+
+  if @step == 0 { rank == @first } else { rank >= @first and (rank - @first) % @step == 0 }
+}
