@@ -38,6 +38,10 @@ pub fn SelectorSet.add(edit self, selector: Selector<Test>) -> SelectorId {
 // Returns how many steps are left after merging. A run keeps one bit per node for each.
 pub fn SelectorSet.step_count(self) -> Size { @planner.plan.steps.size }
 
+// Returns how many passes a run takes. That's 2, unless a selector looks down at nodes that ask so
+// many different things of their ancestors that two passes would need a huge number of steps.
+pub fn SelectorSet.pass_count(self) -> Size { @planner.plan.pass_count() }
+
 // Matches all the selectors. `passes_test` is asked about each distinct test once for every node,
 // in document order, and never again. If it fails, so does the run.
 pub fn SelectorSet.run<Test: Key + Copy + Owned, Node, E>(

@@ -2,29 +2,23 @@
 
 import ./counting { Ranks }
 import ./grid { Grid }
-import ./plan { Pass, Plan, Step, StepId }
+import ./plan { Plan, Step, StepId, is_upward }
 import ./shape { Shape, Span }
 
 // The rows for node tests have to be filled in already.
 pub fn run(plan: Plan, shape: Shape, edit grid: Grid) {
-  upward = steps_in(plan, :upward)
-  for depth in reverse 0..shape.level_count() {
-    for (row, step) in upward { fill(edit grid, row, step, shape, depth) }
-  }
-
-  downward = steps_in(plan, :downward)
-  for depth in 0..shape.level_count() {
-    for (row, step) in downward { fill(edit grid, row, step, shape, depth) }
-  }
-}
-
-fn steps_in(plan: Plan, pass: Pass) -> List<(StepId, Step)> {
-  var steps = List<(StepId, Step)>()
+  var by_pass = List.filled(plan.pass_count(), List<StepId>())
   for id, step in plan.steps {
-    if plan.pass_of(id) == pass and step is not :passes(_) { steps.push((id, step)) }
+    if step is not :passes(_) { by_pass[plan.pass_of(id)].push(id) }
   }
 
-  steps
+  levels = shape.level_count()
+  for pass, ids in by_pass {
+    for done in 0..levels {
+      depth = if is_upward(pass) { levels - 1 - done } else { done }
+      for id in ids { fill(edit grid, id, plan.steps[id], shape, depth) }
+    }
+  }
 }
 
 // Works out one step for one level of the tree.
@@ -42,6 +36,11 @@ fn fill(edit grid: Grid, row: StepId, step: Step, shape: Shape, depth: Size) {
     :has(:ancestor, a) => if depth > 0 {
       mark_children(edit grid, row, a, shape, shape.level(depth - 1))
       mark_children(edit grid, row, row, shape, shape.level(depth - 1))
+    }
+    :has(:child, a) => mark_parents(edit grid, row, a, shape, shape.children(level))
+    :has(:descendant, a) => {
+      mark_parents(edit grid, row, a, shape, shape.children(level))
+      mark_parents(edit grid, row, row, shape, shape.children(level))
     }
     :has(:previous_sibling, a) => mark_neighbors(edit grid, row, a, shape, level, 1)
     :has(:next_sibling, a) => mark_neighbors(edit grid, row, a, shape, level, -1)
@@ -61,6 +60,14 @@ fn mark_children(edit grid: Grid, row: StepId, source: StepId, shape: Shape, lev
     end = grid.first(source, Span { start, end: level.end }, wanted: false) else level.end
     grid.add_span(row, shape.children(Span { start, end }))
     rest.start = end
+  }
+}
+
+fn mark_parents(edit grid: Grid, row: StepId, source: StepId, shape: Shape, level: Span) {
+  var rest = level
+  while grid.first(source, rest) is some(slot) {
+    grid.add(row, shape.parent(slot) else panic("a level of children doesn't have the root"))
+    rest.start = shape.siblings(slot).end
   }
 }
 

@@ -16,21 +16,27 @@ pub type Step =
   | has(Relation, StepId)
   | nth(Ranks, StepId)
 
-// A step is in the downward pass if it depends on a node's ancestors, even indirectly.
-pub type Pass = upward | downward
+// Passes go upward and downward in turn. There are only two, unless a rewrite was given up.
+pub type Pass = Size
+
+pub const first_upward: Pass = 0
+pub const first_downward: Pass = 1
+
+pub fn is_upward(pass: Pass) -> Bool { pass % 2 == 0 }
 
 // Every plan starts with these two steps.
 pub const always: StepId = 0
 pub const nowhere: StepId = 1
 
-// A step only reads the steps before it.
+// A step only reads the steps before it, unless it came from `reserve_child_step`.
 pub type Plan { pub readonly steps: List<Step>, passes: List<Pass>, ids: Map<Step, StepId> }
 
 pub fn Plan.new() -> Plan {
-  Plan { steps: [:always, :nowhere], passes: [:upward, :upward], ids: Map() }
+  Plan { steps: [:always, :nowhere], passes: [first_upward, first_upward], ids: Map() }
 }
 
 pub fn Plan.pass_of(self, step: StepId) -> Pass { @passes[step] }
+pub fn Plan.pass_count(self) -> Size { max(@passes.max() else first_upward, first_downward) + 1 }
 
 pub fn Plan.test(edit self, test: TestId) -> StepId { @add(:passes(test)) }
 
@@ -63,24 +69,49 @@ pub fn Plan.has(edit self, relation: Relation, a: StepId) -> StepId {
   if a == nowhere { nowhere } else { @add(:has(relation, a)) }
 }
 
+// Adds a step about a node's children, whose operand is given later and may depend on the step
+// itself. That's safe because the children's whole level is finished first.
+pub fn Plan.reserve_child_step(edit self) -> StepId {
+  @steps.push(:has(:child, nowhere))
+  @passes.push(first_upward)
+  @steps.size - 1
+}
+
+pub fn Plan.complete_child_step(edit self, reserved: StepId, a: StepId) {
+  require @pass_of(a) == first_upward
+
+  @steps[reserved] = :has(:child, a)
+}
+
 pub fn Plan.nth(edit self, ranks: Ranks, a: StepId) -> StepId {
   if a == nowhere { nowhere } else { @add(:nth(ranks, a)) }
+}
+
+// Forgets the newest steps.
+pub fn Plan.truncate(edit self, step_count: Size) {
+  for id in step_count..@steps.size {
+    if @ids.get(@steps[id]) == id { _ = @ids.swap_remove(@steps[id]) }
+  }
+
+  @steps.truncate(step_count)
+  @passes.truncate(step_count)
 }
 
 fn Plan.add(edit self, step: Step) -> StepId {
   if @ids.get(step) is some(id) { return id }
   @ids[step] = @steps.size
-  @passes.push(if @needs_ancestors(step) { :downward } else { :upward })
+  @passes.push(@earliest_pass(step))
   @steps.push(step)
   @steps.size - 1
 }
 
-fn Plan.needs_ancestors(self, step: Step) -> Bool {
+// A step that reads another level needs a pass that has been to that level already.
+fn Plan.earliest_pass(self, step: Step) -> Pass {
   match step {
-    :always | :nowhere | :passes(_) => false
-    :both(a, b) | :either(a, b) | :without(a, b) =>
-      @passes[a] == :downward or @passes[b] == :downward
-    :has(:parent | :ancestor, _) => true
-    :has(_, a) | :nth(_, a) => @passes[a] == :downward
+    :always | :nowhere | :passes(_) => first_upward
+    :both(a, b) | :either(a, b) | :without(a, b) => max(@passes[a], @passes[b])
+    :has(:parent | :ancestor, a) => @passes[a] + Int(is_upward(@passes[a]))
+    :has(:child | :descendant, a) => @passes[a] + Int(not is_upward(@passes[a]))
+    :has(_, a) | :nth(_, a) => @passes[a]
   }
 }

@@ -1,10 +1,19 @@
 // Finds a step for each term, which holds for exactly the same nodes.
 
-import ./plan { Plan, StepId, always }
-import ./terms { Term }
+part cases, rewriting
 
-// `steps` is indexed by TermId.
-pub type Planner { pub readonly plan: Plan, pub readonly steps: List<StepId> }
+import ./plan { Plan, StepId, always, first_downward, first_upward, nowhere }
+import ./terms { Term, TermId }
+
+pub type Planner {
+  pub readonly plan: Plan,
+  // By TermId.
+  pub readonly steps: List<StepId>,
+  // Only has the terms that a rewrite has needed, since cases can be many.
+  known_cases: Map<TermId, Cases> = Map(),
+  // How much more work the current rewrite may do.
+  budget: Int = 0,
+}
 
 pub fn Planner.new() -> Planner { Planner { plan: Plan(), steps: [] } }
 
@@ -17,6 +26,9 @@ pub fn Planner.catch_up(edit self, terms: [Term]) {
       :both(a, b) => @plan.both(@steps[a], @steps[b])
       :either(a, b) => @plan.either(@steps[a], @steps[b])
       :without(a, b) => @plan.without(@steps[a], @steps[b])
+      :has(relation, a)
+        if relation is :child | :descendant and @plan.pass_of(@steps[a]) == first_downward =>
+          @rewrite(terms, id) else @plan.has(relation, @steps[a])
       :has(relation, a) => @plan.has(relation, @steps[a])
       :nth(ranks, a) => @plan.nth(ranks, @steps[a])
     }

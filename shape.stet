@@ -8,6 +8,8 @@
 pub type Relation =
   | parent
   | ancestor
+  | child
+  | descendant
   | previous_sibling  // The one just before it.
   | next_sibling
   | earlier_sibling  // Any of those before it.

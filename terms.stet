@@ -18,6 +18,14 @@ pub type Term =
   // The term holds, and the node has such a rank among siblings where it does.
   | nth(Ranks, TermId)
 
+pub fn Term.operands(self) -> List<TermId> {
+  match self {
+    :any_node | :passes(_) => []
+    :both(a, b) | :either(a, b) | :without(a, b) => [a, b]
+    :has(_, a) | :nth(_, a) => [a]
+  }
+}
+
 pub type Terms<Test: Key + Copy + Owned> { pub tests: Pool<Test>, pub terms: Pool<Term> }
 
 pub fn Terms.new() -> Terms<Test> { Terms { tests: Pool(), terms: Pool() } }

@@ -1,6 +1,8 @@
-import selectors { Selector, SelectorSet }
+import random
+import selectors { Relation, Selector, SelectorSet }
 
-import ./documents { Move, Tag, grow, id, parse, tag }
+import ./documents { Document, Move, Tag, grow, id, parse, tag }
+import ./drawn { draw_document, draw_recipe }
 import ./model { Recipe }
 
 test "selectors combine as sets of nodes" {
@@ -16,7 +18,37 @@ test "a selector finds what the model does, alone and among others" (
   rest: List<(Tag, Move)>,
   recipes: List<Recipe>,
 ) {
-  document = grow(root, rest)
+  expect_model(grow(root, rest), recipes)
+}
+
+test "so does one that looks down at a deep selector" {
+  var rng = random.new(each(0..150))
+  document = draw_document(edit rng, 24, [:below, :below, :beside, :up_one, :up_two])
+  recipes = List.filled_by(8, i => {
+    relation: Relation = if i % 2 == 0 { :child } else { :descendant }
+    Recipe.having(:any_node, relation, draw_recipe(edit rng, 2 + i))
+  })
+
+  expect_model(document, recipes)
+}
+
+test "so does one that's too tangled for two passes" {
+  var rng = random.new(each(0..20))
+  document = draw_document(edit rng, 24, [:below, :below, :beside, :up_one, :up_two])
+  expect_model(document, List.filled_by(3, _ => draw_recipe(edit rng, 120)))
+}
+
+test "so does one on levels that span several words" {
+  var rng = random.new(each(0..4))
+  var moves = List.filled(each(6, 40), Move.beside)
+  moves.extend([:below, :up_one, :up_two])
+  expect_model(
+    draw_document(edit rng, 200, moves),
+    List.filled_by(16, i => draw_recipe(edit rng, 1 + i % 4)),
+  )
+}
+
+fn expect_model(document: Document, recipes: [Recipe]) {
   tree = document.tree()
   var set = SelectorSet<Char>.new()
   ids = recipes.map(recipe => set.add(recipe.selector()))

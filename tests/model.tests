@@ -17,6 +17,7 @@ pub type Recipe =
   | except(Recipe, Recipe)
   | having(Recipe, Relation, Recipe)
   | lacking(Recipe, Relation, Recipe)
+  | contains(Recipe, Recipe)
   | child(Recipe, Recipe)
   | descendant(Recipe, Recipe)
   | next_sibling(Recipe, Recipe)
@@ -34,6 +35,7 @@ pub fn Recipe.selector(self) -> Selector<Char> {
     :except(a, b) => a.selector().except(b.selector())
     :having(a, relation, b) => a.selector().having(relation, b.selector())
     :lacking(a, relation, b) => a.selector().lacking(relation, b.selector())
+    :contains(a, b) => a.selector().contains(b.selector())
     :child(a, b) => a.selector().child(b.selector())
     :descendant(a, b) => a.selector().descendant(b.selector())
     :next_sibling(a, b) => a.selector().next_sibling(b.selector())
@@ -58,6 +60,7 @@ pub fn Recipe.expected(self, document: Document) -> List<Int> {
     :lacking(a, relation, b) => sift(document, a, b, (node, xs, ys) => {
       xs.has(node) and not ys.any(other => is_related(document, node, relation, other))
     })
+    :contains(a, b) => Recipe.having(a, :descendant, b).expected(document)
     :child(a, b) => Recipe.having(b, :parent, a).expected(document)
     :descendant(a, b) => Recipe.having(b, :ancestor, a).expected(document)
     :next_sibling(a, b) => Recipe.having(b, :previous_sibling, a).expected(document)
@@ -90,6 +93,8 @@ pub fn is_related(document: Document, node: Int, relation: Relation, other: Int)
     :parent => document.parents[node] == other
     :ancestor => document.parents[node] is some(parent)
       and (parent == other or is_related(document, parent, :ancestor, other))
+    :child => is_related(document, other, :parent, node)
+    :descendant => is_related(document, other, :ancestor, node)
     :previous_sibling => is_related(document, other, :next_sibling, node)
     :next_sibling => is_related(document, node, :later_sibling, other)
       and not document.parents[node + 1..other].has(document.parents[node])

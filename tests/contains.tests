@@ -1,0 +1,69 @@
+import random
+import selectors { Selector, SelectorSet }
+
+import ./documents { parse, tag }
+import ./drawn { draw_recipe }
+
+test "every second row inside a table that has a caption" {
+  document = parse("d(t(r r) t(c b(r r r r)) r r)")
+  rows = tag('t').having(:child, tag('c')).descendant(tag('r').nth(2, step: 2))
+  expect document.select(rows) == [8, 10]
+}
+
+test "contains looks at any depth, but not at the node itself" {
+  document = parse("a(a(x(b)) a)")
+  expect document.select(tag('a').contains(tag('b'))) == [0, 1]
+  expect document.select(tag('a').contains(tag('a'))) == [0]
+  expect document.select(tag('a').having(:child, tag('b'))) == []
+}
+
+test "a selector inside contains means what it does outside" {
+  document = parse("x(d(t(p)) t(d(p)) t(p))")
+  expect document.select(tag('t').contains(tag('d').descendant(tag('p')))) == [2, 4]
+  expect document.select(tag('t').contains(tag('d').contains(tag('p')))) == [4]
+  expect document.select(tag('t').contains(tag('p').lacking(:ancestor, tag('d')))) == [7]
+}
+
+test "a selector can go down and up any number of times" {
+  document = parse("x(a(b(c) d) a(b d) a(b(c)))")
+  d_beside_full_b = tag('a').contains(tag('b').child(tag('c'))).child(tag('d'))
+  expect document.select(d_beside_full_b) == [4]
+  expect document.select(tag('a').contains(d_beside_full_b).descendant(tag('c'))) == [3]
+}
+
+test "a long chain inside contains takes a few steps for each link" {
+  var chain = tag('a')
+  for link in 0..100 {
+    chain = if link % 2 == 0 { chain.child(tag('b')) } else { chain.descendant(tag('a')) }
+  }
+
+  var set = SelectorSet<Char>.new()
+  _ = set.add(Selector<Char>.any_node().contains(chain))
+  expect set.step_count() < 1000 and set.pass_count() == 2
+}
+
+test "selectors of an ordinary size take two passes together" {
+  var rng = random.new(1), set = SelectorSet<Char>.new()
+  for _ in 0..1000 {
+    _ = set.add(tag('a').contains(draw_recipe(edit rng, 5).selector()))
+  }
+
+  expect set.pass_count() == 2
+}
+
+// Each pair doubles the cases, and this once ran for as long as it was left to.
+test "a selector with too many cases takes more passes, and not more steps" {
+  var tangle = tag('a').descendant(tag('b'))
+  for outer in "cdefghijklmnopqrstuvw".chars {
+    tangle = tangle.or_else(tag(outer).descendant(tag(outer.upper_ascii())))
+  }
+
+  second = tag('x').contains(tangle.nth(2))
+  var set = SelectorSet<Char>.new()
+  _ = set.add(second)
+  expect set.step_count() < 200 and set.pass_count() == 3
+
+  document = parse("a(x(c(b D C)) x(d(b C)))")
+  expect document.select(second) == [1]
+  expect document.select(second.descendant(tag('b'))) == [3]
+}
