@@ -1,5 +1,7 @@
 // Selectors that are matched together, and what they found in a tree.
 
+part witnesses
+
 import bitset { BitSet }
 
 import ./grid { Grid }
@@ -7,8 +9,8 @@ import ./passes
 import ./plan { StepId }
 import ./planner { Planner }
 import ./selector { Selector }
-import ./shape { Span }
-import ./terms { TermId, Terms }
+import ./shape { Relation, Span }
+import ./terms { Term, TermId, Terms }
 import ./tree { NodeId, Tree }
 
 // Names a selector in the set that it was added to. Use it only with that set's results.
@@ -77,7 +79,9 @@ pub fn Results.matches(self, selector: SelectorId) -> List<NodeId> {
 }
 
 pub fn Results.is_match(self, selector: SelectorId, node: NodeId) -> Bool {
-  @grid.has(@row(selector.term), @tree.slot_of(node))
+  @holds(selector.term, @tree.slot_of(node))
 }
 
 fn Results.row(self, term: TermId) -> StepId { @set.planner.steps[term] }
+fn Results.term(self, term: TermId) -> Term { @set.table.terms.items[term] }
+fn Results.holds(self, term: TermId, slot: Size) -> Bool { @grid.has(@row(term), slot) }

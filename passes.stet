@@ -90,18 +90,18 @@ fn mark_neighbors(
 fn mark_later_siblings(edit grid: Grid, row: StepId, source: StepId, shape: Shape, level: Span) {
   var rest = level
   while grid.first(source, rest) is some(slot) {
-    end = shape.siblings(slot).end
-    grid.add_span(row, Span { start: slot + 1, end })
-    rest.start = end
+    later = shape.later_siblings(slot)
+    grid.add_span(row, later)
+    rest.start = later.end
   }
 }
 
 fn mark_earlier_siblings(edit grid: Grid, row: StepId, source: StepId, shape: Shape, level: Span) {
   var rest = level
   while grid.last(source, rest) is some(slot) {
-    start = shape.siblings(slot).start
-    grid.add_span(row, Span { start, end: slot })
-    rest.end = start
+    earlier = shape.earlier_siblings(slot)
+    grid.add_span(row, earlier)
+    rest.end = earlier.start
   }
 }
 

@@ -16,6 +16,7 @@ pub type Selector<Test: Key + Copy + Owned> = selector.Selector<Test>
 pub type SelectorSet<Test: Key + Copy + Owned> = matching.SelectorSet<Test>
 pub type SelectorId = matching.SelectorId
 pub type Results<Node, Test: Key + Copy + Owned> = matching.Results<Node, Test>
+pub type Link = matching.Link
 
 // Indexes a tree in which each node holds a list of its children. No node is copied.
 pub fn nested_tree<Node>(root: Node, children: fn(Node) -> [Node]) -> Tree<read Node> {

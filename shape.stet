@@ -90,4 +90,26 @@ pub fn Shape.siblings(self, slot: Size) -> Span {
   @children(Span.of(parent))
 }
 
+pub fn Shape.earlier_siblings(self, slot: Size) -> Span {
+  Span { start: @siblings(slot).start, end: slot }
+}
+
+pub fn Shape.later_siblings(self, slot: Size) -> Span {
+  Span { start: slot + 1, end: @siblings(slot).end }
+}
+
+// Returns the first in document order that `is_wanted` accepts.
+pub fn Shape.first_descendant(self, slot: Size, is_wanted: fn(Size) -> Bool) -> Size? {
+  position = @positions[slot]
+  for descendant in @slots[position + 1..position + @subtree_sizes[slot]] {
+    if is_wanted(descendant) { return descendant }
+  }
+
+  none
+}
+
 pub fn Span.of(slot: Size) -> Span { Span { start: slot, end: slot + 1 } }
+
+// These two leave an empty span as it is.
+pub fn Span.first_slot(self) -> Span { Span { start: @start, end: min(@start + 1, @end) } }
+pub fn Span.last_slot(self) -> Span { Span { start: max(@start, @end - 1), end: @end } }

@@ -1,0 +1,83 @@
+import random
+import selectors { Link, Relation, Selector, SelectorSet }
+
+import ./documents { Document, id, parse, tag }
+import ./drawn { draw_document, draw_recipe }
+import ./model { Recipe, is_related }
+
+fn chain(document: Document, selector: Selector<Char>, node: Int) -> List<(Int, Relation, Int)>? {
+  var set = SelectorSet<Char>.new()
+  added = set.add(selector)
+  tree = document.tree()
+  results = set.run(tree, (each, letter) => document.tags[each] == letter)
+  links = try results.witnesses(added, id(node))
+  links.map(link => (link.from.position, link.relation, link.to.position))
+}
+
+test "a chain leads from the row to its table, and on to the caption" {
+  document = parse("t(c b(r t(r)))")
+  rows = tag('t').having(:child, tag('c')).descendant(tag('r'))
+  expect try chain(document, rows, 5) == [(5, :ancestor, 0), (0, :child, 1)]
+  expect chain(document, rows, 2) is none
+  expect try chain(document, tag('r'), 5) == []
+}
+
+test "the nearest relative is the witness, or the first of those below" {
+  document = parse("a(a(a a b(x(a) a a) a a))")
+  for (relation, witness) in [
+    (Relation.ancestor, 1),
+    (:earlier_sibling, 3),
+    (:later_sibling, 9),
+    (:child, 7),
+    (:descendant, 6),
+  ] {
+    expect try chain(document, tag('b').having(relation, tag('a')), 4) == [(4, relation, witness)]
+  }
+}
+
+test "a part that's used again and again is only followed once" {
+  var doubled = tag('a').child(tag('b'))
+  for _ in 0..100 { doubled = doubled.also(doubled) }
+  expect try chain(parse("a(b)"), doubled, 1) == [(1, :parent, 0)]
+}
+
+test "every chain is real, and is enough to show the match" {
+  var rng = random.new(each(0..200))
+  document = draw_document(edit rng, 16, [:below, :below, :beside, :beside, :up_one])
+  recipe = draw_recipe(edit rng, 1 + rng.below(6))
+  expected = recipe.expected(document)
+  for node in 0..document.size() {
+    links = chain(document, recipe.selector(), node)
+    expect (links is not none) == expected.has(node)
+    if links is some(found) {
+      var reached = Set.of([node])
+      for (from, relation, to) in found {
+        expect reached.has(from) and is_related(document, from, relation, to)
+        reached.add(to)
+      }
+
+      expect is_shown(recipe, node, found, document)
+    }
+  }
+}
+
+// Whether the node matches if these are the only links that a selector may follow.
+fn is_shown(recipe: Recipe, node: Int, links: [(Int, Relation, Int)], document: Document) -> Bool {
+  if not recipe.expected(document).has(node) { return false }
+  match recipe {
+    :tag(_) | :any_node | :root => true
+    :also(a, b) => is_shown(a, node, links, document) and is_shown(b, node, links, document)
+    :or_else(a, b) => is_shown(a, node, links, document) or is_shown(b, node, links, document)
+    :except(a, _) | :lacking(a, _, _) | :nth(a, _, _) | :nth_last(a, _, _) =>
+      is_shown(a, node, links, document)
+    :having(a, wanted, b) => is_shown(a, node, links, document)
+      and links.any(((from, relation, to)) => {
+        from == node and relation == wanted and is_shown(b, to, links, document)
+      })
+    :contains(a, b) => is_shown(:having(a, :descendant, b), node, links, document)
+    :child(a, b) => is_shown(:having(b, :parent, a), node, links, document)
+    :descendant(a, b) => is_shown(:having(b, :ancestor, a), node, links, document)
+    :next_sibling(a, b) => is_shown(:having(b, :previous_sibling, a), node, links, document)
+    :later_sibling(a, b) => is_shown(:having(b, :earlier_sibling, a), node, links, document)
+  }
+}
