@@ -1,12 +1,13 @@
 // Selectors that are matched together, and what they found in a tree.
 
-part witnesses
+part explaining, witnesses
 
 import bitset { BitSet }
 
+import ./explanation { Explanation, Fact, Reason }
 import ./grid { Grid }
 import ./passes
-import ./plan { StepId }
+import ./plan { StepId, always }
 import ./planner { Planner }
 import ./selector { Selector }
 import ./shape { Relation, Span }

@@ -3,6 +3,7 @@
 pub module
 
 import ./counting
+import ./explanation
 import ./matching
 import ./selector
 import ./shape
@@ -17,6 +18,10 @@ pub type SelectorSet<Test: Key + Copy + Owned> = matching.SelectorSet<Test>
 pub type SelectorId = matching.SelectorId
 pub type Results<Node, Test: Key + Copy + Owned> = matching.Results<Node, Test>
 pub type Link = matching.Link
+pub type Explanation<Test> = explanation.Explanation<Test>
+pub type Reason<Test> = explanation.Reason<Test>
+pub type Fact<Test> = explanation.Fact<Test>
+pub type Ranks = counting.Ranks
 
 // Indexes a tree in which each node holds a list of its children. No node is copied.
 pub fn nested_tree<Node>(root: Node, children: fn(Node) -> [Node]) -> Tree<read Node> {

@@ -23,7 +23,7 @@ pub fn Results.witnesses(self, selector: SelectorId, node: NodeId) -> List<Link>
       :either(a, b) => waiting.push((if @holds(a, slot) { a } else { b }, slot))
       :without(a, _) | :nth(_, a) => waiting.push((a, slot))
       :has(relation, a) => {
-        relative = @nearest(slot, relation, a) else panic("the passes found such a relative")
+        relative = @nearest(slot, relation, @row(a)) else panic("the passes found such a relative")
         links.add(Link { from: @tree.id_of(slot), relation, to: @tree.id_of(relative) })
         waiting.push((a, relative))
       }
@@ -33,19 +33,18 @@ pub fn Results.witnesses(self, selector: SelectorId, node: NodeId) -> List<Link>
   links.keys()
 }
 
-// Returns the nearest such relative for which a term holds.
-fn Results.nearest(self, slot: Size, relation: Relation, term: TermId) -> Size? {
+// Returns the nearest such relative that has its bit set in a row.
+fn Results.nearest(self, slot: Size, relation: Relation, row: StepId) -> Size? {
   shape = @tree.shape
-  row = @row(term)
   match relation {
     :parent => @grid.first(row, Span.of(try shape.parent(slot)))
     :ancestor => {
       var ancestor = try shape.parent(slot)
-      while not @holds(term, ancestor) { ancestor = try shape.parent(ancestor) }
+      while not @grid.has(row, ancestor) { ancestor = try shape.parent(ancestor) }
       ancestor
     }
     :child => @grid.first(row, shape.children(Span.of(slot)))
-    :descendant => shape.first_descendant(slot, descendant => @holds(term, descendant))
+    :descendant => shape.first_descendant(slot, descendant => @grid.has(row, descendant))
     :previous_sibling => @grid.first(row, shape.earlier_siblings(slot).last_slot())
     :next_sibling => @grid.first(row, shape.later_siblings(slot).first_slot())
     :earlier_sibling => @grid.last(row, shape.earlier_siblings(slot))
