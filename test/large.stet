@@ -1,0 +1,83 @@
+// Runs large trees of extreme shapes and large selectors, checks the answers, and prints the times.
+
+import selectors { NodeId, Selector, SelectorSet, Tree }
+
+const size = 1_000_000
+
+// A node is a number, and a test asks for its remainder by 100.
+fn remainder(wanted: Int) -> Selector<Int> { Selector.of(wanted) }
+fn has_remainder(node: Int, wanted: Int) -> Bool { node % 100 == wanted }
+
+// Node n's parent is (n - 1) / fan_out.
+fn tree_of(nodes: Int, fan_out: Int) -> Tree<Int> {
+  Tree<Int>.of(0, parent => {
+    first = parent * fan_out + 1
+    List.filled_by((nodes - first).clamp(0, fan_out), i => first + i)
+  })
+}
+
+data WrongAnswer { what: Text }
+
+fn confirm(what: Str, is_right: Bool) {
+  if not is_right { fail WrongAnswer { what } }
+}
+
+// Adds `copies` selectors of each of four kinds, and checks one of each by arithmetic.
+fn run_shape(name: Str, fan_out: Int, copies: Int) {
+  start = Clock.monotonic()
+  tree = tree_of(size, fan_out)
+  var set = SelectorSet<Int>.new()
+  ids = List.filled_by(copies, n => {
+    (a, b) = (remainder(n % 100), remainder((n + 1 + n / 100) % 100))
+    [
+      set.add(a.child(b)),
+      set.add(a.next_sibling(b)),
+      set.add(a.descendant(b.nth(1))),
+      set.add(Selector<Int>.root().contains(a.child(b))),
+    ]
+  })
+
+  results = set.run(tree, has_remainder)
+  found = ids.sum(kinds => kinds.sum(id => results.matches(id).size))
+  Console.print(
+    "{name}: {copies * 4} selectors, {set.step_count()} steps, {found} matches in {Clock.monotonic() - start}"
+  )
+
+  var children = 0, neighbors = 0, firsts = 0
+  for node in 1..size by 100 {
+    children += Int((node - 1) / fan_out % 100 == 0)
+    neighbors += Int((node - 1) % fan_out > 0)
+    firsts += Int((node - 1) % fan_out < 100)
+  }
+
+  counts = ids[0].map(id => results.matches(id).size)
+  confirm("{name}'s counts", counts == [children, neighbors, firsts, 1] and set.pass_count() == 2)
+  last = results.matches(ids[0][2]).last() else fail WrongAnswer { what: "{name}'s last match" }
+  confirm("{name}'s witnesses", results.witnesses(ids[0][3], NodeId { position: 0 })?.size == 2)
+  confirm("{name}'s explanation", results.explain(ids[0][2], last).is_match)
+}
+
+// Nothing may recurse over a selector, or copy it at each link.
+fn run_long_selector() {
+  links = 50_000
+  start = Clock.monotonic()
+  var chain = Selector<Int>.root()
+  for _ in 0..links {
+    chain = chain.next_sibling(remainder(0)).or_else(remainder(1))
+  }
+
+  var set = SelectorSet<Int>.new()
+  id = set.add(Selector<Int>.any_node().contains(chain))
+  tree = tree_of(1000, 1000)
+  results = set.run(tree, has_remainder)
+  root = NodeId { position: 0 }
+  confirm("the long selector", results.matches(id) == [root] and results.explain(id, root).is_match)
+  Console.print("a selector of {links} links in {Clock.monotonic() - start}")
+}
+
+fn main() {
+  run_shape("bushy", 8, 250)
+  run_shape("flat", size, 250)
+  run_shape("deep", 1, 10)
+  run_long_selector()
+}
