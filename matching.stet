@@ -11,7 +11,7 @@ import ./plan { StepId, always }
 import ./planner { Planner }
 import ./selector { Selector }
 import ./shape { Relation, Span }
-import ./terms { Term, TermId, Terms }
+import ./terms { Term, TermId, Terms, TestId }
 import ./tree { NodeId, Tree }
 
 // Names a selector in the set that it was added to. Use it only with that set's results.
@@ -54,17 +54,39 @@ pub fn SelectorSet.run<Test: Key + Copy + Owned, Node, E>(
 ) -> Results<Node, Test> fails E {
   from self, tree
 
+  claim before ask(asked, test) {
+    not ask(position: asked, test_id: test) returned _ and not ask failed
+  }
+
   var grid = Grid(@step_count(), tree.size())
   rows = List.filled_by(@table.tests.items.size, test => @planner.plan.step_for_test(test))
   for position in 0..tree.size() {
-    slot = tree.shape.slot_at(position)
-    for index, test in @table.tests.items {
-      if passes_test(tree.nodes[slot], test) { grid.add(rows[index], slot) }
+    invariant every ask(asked, _) returned _ { asked < position }
+
+    for test_id in 0..@table.tests.items.size {
+      invariant every ask(asked, test) returned _ {
+        asked < position or (asked == position and test < test_id)
+      }
+
+      if ask(position, test_id, tree, @table.tests.items, passes_test) {
+        grid.add(rows[test_id], tree.shape.slot_at(position))
+      }
     }
   }
 
   passes.run(@planner.plan, tree.shape, edit grid)
   Results { set: self, tree, grid }
+}
+
+// This is the only call of the user's function. It has a name so that a claim can speak of it.
+fn ask<Node, Test, E>(
+  position: Size,
+  test_id: TestId,
+  tree: Tree<Node>,
+  tests: [Test],
+  passes_test: fn(Node, Test) -> Bool fails E,
+) -> Bool fails E {
+  passes_test(tree.node(NodeId { position }), tests[test_id])
 }
 
 // Returns a selector's matches, each once, in document order.
