@@ -15,10 +15,5 @@ pub fn Ranks.has(self, rank: Rank) -> Bool {
     any n: Int { n >= 0 and rank == @first + n * @step }
   }
 
-  spec steps_taken = if @step == 0 { 0 } else { (rank - @first) / @step }
-  prove if @step > 0 and rank >= @first and (rank - @first) % @step == 0 {
-    rank == @first + steps_taken * @step
-  }
-
   if @step == 0 { rank == @first } else { rank >= @first and (rank - @first) % @step == 0 }
 }

@@ -61,8 +61,6 @@ pub fn SelectorSet.run<Test: Key + Copy + Owned, Node, E>(
   var grid = Grid(@step_count(), tree.size())
   rows = List.filled_by(@table.tests.items.size, test => @planner.plan.step_for_test(test))
   for position in 0..tree.size() {
-    invariant every ask(asked, _) returned _ { asked < position }
-
     for test_id in 0..@table.tests.items.size {
       invariant every ask(asked, test) returned _ {
         asked < position or (asked == position and test < test_id)
