@@ -2,7 +2,8 @@
 
 import ./shape { Shape }
 
-// A node of a Tree, by its place in document order. The root's position is 0.
+// A node of a Tree, by its place in document order. The root's position is 0. It's a bug to
+// give a tree, or its results, a position past its last node, and that panics.
 pub data NodeId { position: Size }
 
 NodeId is Ordered
@@ -38,7 +39,7 @@ fn borrow_each<Node>(nodes: [Node]) -> List<read Node> {
 // Returns how many nodes the tree has.
 pub fn Tree.size(self) -> Size { @shape.size() }
 
-// Returns the user's node. The id has to be one of this tree's.
+// Returns the user's node.
 pub fn Tree.node(self, id: NodeId) -> read Node { @nodes[@slot_of(id)] }
 
 // Returns a node's parent, or none for the root.
@@ -53,5 +54,10 @@ pub fn Tree.find(self, is_wanted: fn(Node) -> Bool) -> NodeId? {
   none
 }
 
-internal fn Tree.slot_of(self, id: NodeId) -> Size { @shape.slot_at(id.position) }
+internal fn Tree.slot_of(self, id: NodeId) -> Size {
+  require id.position < @size()
+
+  @shape.slot_at(id.position)
+}
+
 internal fn Tree.id_of(self, slot: Size) -> NodeId { NodeId { position: @shape.position_of(slot) } }

@@ -13,30 +13,29 @@ fn explain(document: Document, selector: Selector<Char>, node: Int) -> Explanati
 }
 
 // Names a node by its tag and its position.
-fn why(text: Str, selector: Selector<Char>, node: Int) -> Text {
-  document = parse(text)
+fn why(document: Document, selector: Selector<Char>, node: Int) -> Text {
   explain(document, selector, node).outline(each => "{document.tags[each.position]}{each.position}")
 }
 
-const tables = "d(t(b(r r)) t(c r r r))"
+fn tables() -> Document { parse("d(t(b(r r)) t(c r r r))") }
 
 fn second_rows() -> Selector<Char> {
   tag('t').having(:child, tag('c')).descendant(tag('r').nth(2, step: 2))
 }
 
-expect why(tables, second_rows(), 2) == "b2 fails the test r"
+expect why(tables(), second_rows(), 2) == "b2 fails the test r"
 
-expect why(tables, second_rows(), 9)
+expect why(tables(), second_rows(), 9)
   == "r9 is number 3 among siblings like it, and not one of 2, 4 and so on"
 
-expect why("x(a a)", tag('a').nth_last(1), 1)
+expect why(parse("x(a a)"), tag('a').nth_last(1), 1)
   == "a1 is number 2 from the end among siblings like it, and not number 1"
 
-expect why("a", tag('b').child(tag('a')), 0) == "a0 has no parent"
-expect why("a", tag('b').or_else(tag('c')), 0) == "a0 fails the test b\na0 fails the test c"
+expect why(parse("a"), tag('b').child(tag('a')), 0) == "a0 has no parent"
+expect why(parse("a"), tag('b').or_else(tag('c')), 0) == "a0 fails the test b\na0 fails the test c"
 
 test "the ancestor that came closest is blamed, and not the nearest" {
-  expect why(tables, second_rows(), 4) == """
+  expect why(tables(), second_rows(), 4) == """
     r4 has no ancestor that fits, and t1 comes closest
       t1 has no child that fits, and b2 comes closest
         b2 fails the test c
@@ -44,7 +43,7 @@ test "the ancestor that came closest is blamed, and not the nearest" {
 }
 
 test "a match is explained too" {
-  expect why(tables, second_rows(), 8) == """
+  expect why(tables(), second_rows(), 8) == """
     r8 is number 2 among siblings like it, which is wanted
     r8 passes the test r
     r8 has the ancestor t5, which fits
@@ -56,12 +55,12 @@ test "a match is explained too" {
 
 test "what rules a node out is shown" {
   outside = tag('a').lacking(:previous_sibling, tag('b'))
-  expect why("x(b a a)", outside, 2) == """
+  expect why(parse("x(b a a)"), outside, 2) == """
     a2 is ruled out
       a2 has the previous sibling b1, which fits
         b1 passes the test b
     """
-  expect why("x(b a a)", outside, 3) == """
+  expect why(parse("x(b a a)"), outside, 3) == """
     a3 passes the test a
     a3 isn't ruled out
       a3 has the previous sibling a2, which doesn't fit
@@ -72,7 +71,8 @@ test "what rules a node out is shown" {
 test "a part that's used again and again is only explained once" {
   var doubled = tag('a').child(tag('b'))
   for _ in 0..100 { doubled = doubled.or_else(doubled) }
-  expect why("b", doubled, 0) == "b0 has no parent" + "\nb0 doesn't fit, as above".repeat(100)
+  expect why(parse("b"), doubled, 0)
+    == "b0 has no parent" + "\nb0 doesn't fit, as above".repeat(100)
 }
 
 test "every explanation is true of the tree, and argues for the right answer" {
