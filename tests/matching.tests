@@ -38,6 +38,21 @@ test "so does one that's too tangled for two passes" {
   expect_model(document, List.filled_by(3, _ => draw_recipe(edit rng, 120)))
 }
 
+// Three parts are rewritten together. With twenty that's given up, and mustn't spoil the parts for
+// the selectors that come after.
+test "so do selectors that share their parts with a tangled one" {
+  var rng = random.new(each(0..30))
+  document = draw_document(edit rng, 24, [:below, :beside, :beside, :up_one])
+  parts = List.filled_by(
+    each(3, 20),
+    _ => Recipe.descendant(draw_recipe(edit rng, 1), draw_recipe(edit rng, 1)),
+  )
+  var any_part = parts[0]
+  for each_part in parts[1..] { any_part = :or_else(any_part, each_part) }
+  inner = [Recipe.nth(any_part, 2, 0)].list() + parts
+  expect_model(document, inner.map(recipe => Recipe.contains(:any_node, recipe)))
+}
+
 test "so does one on levels that span several words" {
   var rng = random.new(each(0..4))
   var moves = List.filled(each(6, 40), Move.beside)
