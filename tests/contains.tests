@@ -1,7 +1,7 @@
 import random
 import selectors { Selector, SelectorSet }
 
-import ./documents { parse, tag }
+import ./documents { id, parse, tag }
 import ./drawn { draw_recipe }
 
 test "every second row inside a table that has a caption" {
@@ -49,6 +49,23 @@ test "selectors of an ordinary size take two passes together" {
   }
 
   expect set.pass_count() == 2
+}
+
+fn tangle_part(outer: Char) -> Selector<Char> {
+  tag(outer).descendant(tag(outer.upper_ascii())).having(:next_sibling, tag('z'))
+}
+
+test "the steps of a rewrite that's given up aren't used by a later one" {
+  var tangle = tangle_part('a')
+  for outer in "bcdefghijklmnopqrstuvw".chars { tangle = tangle.or_else(tangle_part(outer)) }
+  var set = SelectorSet<Char>.new()
+  _ = set.add(tag('x').contains(tangle.nth(2)))
+  expect set.pass_count() == 3
+  later = set.add(tag('x').contains(tangle_part('c')))
+
+  document = parse("c(x(C z) x(C))")
+  tree = document.tree()
+  expect set.run(tree, (node, letter) => document.tags[node] == letter).matches(later) == [id(1)]
 }
 
 // Each pair doubles the cases, and this once ran for as long as it was left to.
