@@ -14,3 +14,12 @@
 5. What selectors have in common is worked out once, in one upward and one downward pass, apart from the case above.
 6. A chain of witnesses is real: each link joins two nodes that are related as it says.
 7. An explanation says only what's true of the tree, and never disagrees with the matches.
+
+## Other rules
+- No node is its own ancestor, descendant or sibling. The root has no siblings, so `nth` counts it as first and last.
+- Node tests are asked in document order. If one fails, the run ends with that failure.
+- A node that `children` gives in two places counts as two nodes. `children` mustn't lead in a circle, which isn't detected.
+- Adding a selector that was built in the same way as an earlier one returns the same id.
+- The witness is the nearest ancestor or sibling that fits, or the first child or descendant in document order. Of the two sides of an `or_else`, it's from the first that fits. What a selector rules out has no witness.
+- An explanation of a miss gives the first condition that was missed, starting with those on the node itself, and covers both sides of an `or_else`. Where no relative fits, it follows the one that met the most conditions in a row.
+- Within one explanation, a part of a selector is spelled out once for a node, and after that is "as above".
