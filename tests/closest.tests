@@ -1,8 +1,11 @@
 // Which relative an explanation says comes closest.
 
-import selectors { Selector, SelectorSet }
+import random
+import selectors { Relation, Selector, SelectorSet }
 
-import ./documents { id, parse }
+import ./documents { Document, Move, id, parse }
+import ./drawn { draw_conditions, draw_document, draw_recipe }
+import ./model { Recipe }
 
 fn named(name: Text) -> Selector<Text> { Selector.of(name) }
 
@@ -95,4 +98,112 @@ test "an or_else that's met counts as its longer side" {
     x 4 has no earlier sibling that fits, and d 1 comes closest
       d 1 fails the test e
     """
+}
+
+test "of each kind of relative, the one that's named met the most conditions in a row" {
+  var rng = random.new(each(0..150))
+  document = draw_document(edit rng, 14, [:below, :below, :beside, :beside, :beside, :up_one])
+  wanted = draw_conditions(edit rng, 1 + rng.below(5))
+  for relation in Relation.all {
+    expect_closest(document, :having(:any_node, relation, wanted), [
+      0,
+      rng.below(14),
+      rng.below(14),
+    ])
+  }
+}
+
+test "that holds where the relatives fill several words of bits" {
+  var rng = random.new(each(0..12))
+  (relation, moves): (Relation, List<Move>) = each(
+    (:child, [:up_one]),
+    (:earlier_sibling, [:beside]),
+    (:later_sibling, [:beside]),
+    (:ancestor, [:below, :below, :below, :beside]),
+    (:descendant, [:below, :below, :beside, :beside, :up_one, :up_two]),
+  )
+  document = draw_document(edit rng, 140, moves)
+  wanted = draw_conditions(edit rng, 3)
+  expect_closest(document, :having(:any_node, relation, wanted), [0, 70, 139])
+}
+
+test "it holds at every depth of an explanation" {
+  var rng = random.new(each(0..150))
+  document = draw_document(edit rng, 14, [:below, :below, :beside, :beside, :beside, :up_one])
+  var recipe = draw_conditions(edit rng, 3)
+  for _ in 0..2 {
+    own = draw_recipe(edit rng, rng.below(2))
+    relation = Relation.all[rng.below(Relation.all.size)]
+    recipe = if rng.below(4) == 0 {
+      :lacking(own, relation, recipe)
+    } else {
+      :having(own, relation, recipe)
+    }
+  }
+
+  expect_closest(document, recipe, document.nodes_where(_ => true))
+}
+
+// A node, a relation, and the relative that an explanation names.
+type Named = (Int, Relation, Int)
+
+fn expect_closest(document: Document, recipe: Recipe, nodes: [Int]) {
+  var set = SelectorSet<Char>.new()
+  added = set.add(recipe.selector())
+  tree = document.tree()
+  results = set.run(tree, (node, letter) => document.tags[node] == letter)
+  for node in nodes {
+    var found = List<Named>()
+    for reason in results.explain(added, id(node)).reasons {
+      if reason.fact is :relative_fits(relation, other) | :no_relative_fits(relation, other) {
+        found.push((reason.node.position, relation, other.position))
+      }
+    }
+
+    // Repeats are left out, since a part is "as above" the second time.
+    expect Set.of(found).keys() == Set.of(should_name(recipe, document, node)).keys()
+  }
+}
+
+// Returns the relatives that an explanation should name, at all its depths.
+fn should_name(recipe: Recipe, document: Document, node: Int) -> List<Named> {
+  match recipe {
+    :tag(_) | :any_node => []
+    :root => should_name(:lacking(:any_node, :parent, :any_node), document, node)
+    :also(a, b) | :except(a, b) =>
+      in_turn(recipe, a, should_name(b, document, node), document, node)
+    :or_else(a, b) => {
+      (of_a, of_b) = (should_name(a, document, node), should_name(b, document, node))
+      if a.expected(document).has(node) { return of_a }
+      if b.expected(document).has(node) { of_b } else { of_a + of_b }
+    }
+    :having(a, relation, b) | :lacking(a, relation, b) => {
+      var of_relative = List<Named>()
+      if b.closest(document, node, relation) is some(relative) {
+        of_relative.push((node, relation, relative))
+        of_relative.append(should_name(b, document, relative))
+      }
+
+      in_turn(recipe, a, of_relative, document, node)
+    }
+    :nth(a, _, _) | :nth_last(a, _, _) => in_turn(recipe, a, [], document, node)
+    :contains(a, b) => should_name(:having(a, :descendant, b), document, node)
+    :child(a, b) => should_name(:having(b, :parent, a), document, node)
+    :descendant(a, b) => should_name(:having(b, :ancestor, a), document, node)
+    :next_sibling(a, b) => should_name(:having(b, :previous_sibling, a), document, node)
+    :later_sibling(a, b) => should_name(:having(b, :earlier_sibling, a), document, node)
+  }
+}
+
+// `whole` is `first` and then something more. A match is explained by both, and a miss by the one
+// that was missed.
+fn in_turn(
+  whole: Recipe,
+  first: Recipe,
+  of_rest: List<Named>,
+  document: Document,
+  node: Int,
+) -> List<Named> {
+  if whole.expected(document).has(node) { return should_name(first, document, node) + of_rest }
+  if first.expected(document).has(node) { of_rest } else { should_name(first, document, node) }
 }

@@ -43,3 +43,27 @@ pub fn draw_recipe(edit rng: Rng, operators: Size) -> Recipe {
     else => :having(a, relation, b)
   }
 }
+
+// Returns a recipe that asks many things of the node itself, so that nodes get unevenly far through
+// it. Its parts are used again and again, in any bracketing.
+pub fn draw_conditions(edit rng: Rng, joins: Size) -> Recipe {
+  var parts = List<Recipe>()
+  for _ in 0..3 { parts.push(draw_recipe(edit rng, rng.below(3))) }
+  for _ in 0..joins {
+    newest = parts[parts.size - 1]
+    other = parts[rng.below(parts.size)]
+    fresh = draw_recipe(edit rng, rng.below(2))
+    joined: Recipe = match rng.below(6) {
+      0 => :also(newest, fresh)
+      1 => :also(fresh, newest)
+      2 => :also(other, newest)
+      3 => :or_else(newest, :also(fresh, other))
+      4 => :or_else(:also(other, fresh), newest)
+      else => :or_else(other, newest)
+    }
+
+    parts.push(joined)
+  }
+
+  parts[parts.size - 1]
+}

@@ -102,3 +102,49 @@ pub fn is_related(document: Document, node: Int, relation: Relation, other: Int)
     :later_sibling => other > node and document.parents[other] == document.parents[node]
   }
 }
+
+pub fn Recipe.condition_count(self) -> Int {
+  match self {
+    :any_node => 0
+    :tag(_) | :root => 1
+    :also(a, b) => a.condition_count() + b.condition_count()
+    :or_else(a, b) => max(a.condition_count(), b.condition_count())
+    :except(a, _) | :nth(a, _, _) | :nth_last(a, _, _) => a.condition_count() + 1
+    :having(a, _, _) | :lacking(a, _, _) | :contains(a, _) => a.condition_count() + 1
+    :child(_, b) | :descendant(_, b) => b.condition_count() + 1
+    :next_sibling(_, b) | :later_sibling(_, b) => b.condition_count() + 1
+  }
+}
+
+// Returns how many conditions each node meets before its first miss.
+pub fn Recipe.met_in_a_row(self, document: Document) -> List<Int> {
+  var met: List<Int> = match self {
+    :any_node | :tag(_) | :root => List.filled(document.size(), 0)
+    :also(a, b) => {
+      var both = a.met_in_a_row(document)
+      of_b = b.met_in_a_row(document)
+      for node in a.expected(document) { both[node] += of_b[node] }
+      both
+    }
+    :or_else(a, b) => {
+      (of_a, of_b) = (a.met_in_a_row(document), b.met_in_a_row(document))
+      List.filled_by(document.size(), node => max(of_a[node], of_b[node]))
+    }
+    :except(a, _) | :nth(a, _, _) | :nth_last(a, _, _) => a.met_in_a_row(document)
+    :having(a, _, _) | :lacking(a, _, _) | :contains(a, _) => a.met_in_a_row(document)
+    :child(_, b) | :descendant(_, b) => b.met_in_a_row(document)
+    :next_sibling(_, b) | :later_sibling(_, b) => b.met_in_a_row(document)
+  }
+
+  for node in @expected(document) { met[node] = @condition_count() }
+  met
+}
+
+// Returns the relative that comes closest to fitting, which is one that fits if any does.
+pub fn Recipe.closest(self, document: Document, node: Int, relation: Relation) -> Int? {
+  met = @met_in_a_row(document)
+  var relatives = document.nodes_where(other => is_related(document, node, relation, other))
+  if relation is :ancestor | :earlier_sibling { relatives.reverse() }
+  most = try relatives.map(relative => met[relative]).max()
+  relatives.first_where(relative => met[relative] == most)
+}
