@@ -14,6 +14,8 @@
 5. What selectors have in common is worked out once, in one upward and one downward pass, apart from the case above.
 6. A chain of witnesses is real: each link joins two nodes that are related as it says.
 7. An explanation says only what's true of the tree, and never disagrees with the matches.
+8. No relative of that kind met more conditions in a row than the one that's said to come closest.
+9. An explanation asks no node test again, and stays prompt for a selector that's very long or reuses a part many times.
 
 ## Other rules
 - No node is its own ancestor, descendant or sibling. The root has no siblings, so `nth` counts it as first and last.
@@ -21,5 +23,9 @@
 - A node that `children` gives in two places counts as two nodes. `children` mustn't lead in a circle, which isn't detected.
 - Adding a selector that was built in the same way as an earlier one returns the same id.
 - The witness is the nearest ancestor or sibling that fits, or the first child or descendant in document order. Of the two sides of an `or_else`, it's from the first that fits. What a selector rules out has no witness.
-- An explanation of a miss gives the first condition that was missed, starting with those on the node itself, and covers both sides of an `or_else`. Where no relative fits, it follows the one that met the most conditions in a row.
+- An explanation of a miss gives the first condition that was missed, and covers both sides of an `or_else`. Conditions are in the order that they're written, except that in `a.child(b)` and its like, `b`'s come before the demand for an `a`.
+- Where no relative fits, an explanation follows the one that met the most conditions in a row, for every relation and at every depth:
+  - A node test is one condition, as is `root`, and `any_node` is none. Each `except`, `nth`, `nth_last` or demand about a relative adds one, whatever is inside it. `also` joins its sides' conditions, however it's bracketed.
+  - Counting stops at the first miss. A missed `or_else` counts as its better side. One that's met counts as all the conditions of its longer side.
+  - Ties go to the nearest, or to the first child or descendant in document order. Counts above a billion may tie.
 - Within one explanation, a part of a selector is spelled out once for a node, and after that is "as above".

@@ -6,7 +6,8 @@ part of matching
 data Question { term: TermId, slot: Size, depth: Size, is_excluded: Bool = false }
 
 // Says why a node was passed over, or why it matched. It gives the first condition that the node
-// missed, starting with those on the node itself, and for an `or_else` does so for both sides.
+// missed, and for an `or_else` does so for both sides. Where no relative fits, it follows the one
+// that met the most conditions in a row.
 pub fn Results.explain(self, selector: SelectorId, node: NodeId) -> Explanation<Test> {
   claim result.is_match == @is_match(selector, node)
 
@@ -82,19 +83,6 @@ fn Results.answer(self, question: Question, edit waiting: List<Question>) -> Fac
 
       rank = 1 + @grid.count(@row(a), ahead)
       if holds { :right_rank(rank, ranks) } else { :wrong_rank(rank, ranks) }
-    }
-  }
-}
-
-// Returns the relative that gets furthest through a term's conditions, which are dropped from the
-// last. So an ancestor that's a table with no caption is closer than a nearer one that's no table.
-fn Results.closest(self, slot: Size, relation: Relation, term: TermId) -> Size? {
-  var looser = term
-  loop {
-    if @nearest(slot, relation, @row(looser)) is some(relative) { return relative }
-    match @term(looser) {
-      :both(a, _) | :without(a, _) | :nth(_, a) => looser = a
-      :any_node | :passes(_) | :either(_, _) | :has(_, _) => return @nearest(slot, relation, always)
     }
   }
 }

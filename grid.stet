@@ -1,6 +1,8 @@
 // Rows of bits, with one bit in each for every slot of a tree. Work on a span of slots goes 64 at
 // a time.
 
+import bitset { BitSet }
+
 import ./shape { Span }
 
 const all_ones = u64.max_value()
@@ -85,6 +87,31 @@ fn Grid.word(self, row: Size, index: Size) -> u64 { @words[row * @row_words + in
 fn Grid.add_bits(edit self, row: Size, index: Size, bits: u64) {
   @words[row * @row_words + index] |= bits
 }
+
+// Some of the slots that one word of a row stands for.
+pub data Block { index: Size, bits: u64 }
+
+// Takes spans that are in order, and returns their slots as blocks, none of which is empty.
+pub fn blocks_of(spans: [Span]) -> List<Block> {
+  var blocks = List<Block>()
+  for span in spans {
+    if span.start == span.end { continue }
+    for index in span.start / 64..span.end.ceil_div(64) {
+      if blocks.last()?.index != index { blocks.push(Block { index, bits: 0 }) }
+      blocks[blocks.size - 1].bits |= mask(span, index)
+    }
+  }
+
+  blocks
+}
+
+// Returns a row's bits for the slots of some blocks, with the blocks laid end to end.
+pub fn Grid.among(self, row: Size, blocks: [Block]) -> BitSet {
+  BitSet.of_words(blocks.map(block => @word(row, block.index) & block.bits))
+}
+
+// Returns the slot that a bit from `among` stands for.
+pub fn slot_in(blocks: [Block], bit: Size) -> Size { blocks[bit / 64].index * 64 + bit % 64 }
 
 // Returns the bits of a row's word that stand for slots in the span.
 fn mask(span: Span, index: Size) -> u64 {

@@ -1,11 +1,11 @@
 // Selectors that are matched together, and what they found in a tree.
 
-part explaining, witnesses
+part closeness, explaining, witnesses
 
 import bitset { BitSet }
 
 import ./explanation { Explanation, Fact, Reason }
-import ./grid { Grid }
+import ./grid { Block, Grid, blocks_of, slot_in }
 import ./passes
 import ./plan { StepId, always }
 import ./planner { Planner }
@@ -20,7 +20,12 @@ pub type SelectorId { term: TermId }
 SelectorId is Equal
 
 // Selectors with their common parts merged. Build one once, and run it on any number of trees.
-pub type SelectorSet<Test: Key + Copy + Owned> { table: Terms<Test>, planner: Planner }
+pub type SelectorSet<Test: Key + Copy + Owned> {
+  table: Terms<Test>,
+  planner: Planner,
+  // By TermId.
+  condition_counts: List<Count> = [],
+}
 
 // What a set found in a tree. It borrows them both.
 pub type Results<Node, Test: Key + Copy + Owned> {
@@ -35,6 +40,10 @@ pub fn SelectorSet.new() -> SelectorSet<Test> { SelectorSet { table: Terms(), pl
 pub fn SelectorSet.add(edit self, selector: Selector<Test>) -> SelectorId {
   term = @table.merge(selector.table, selector.top)
   @planner.catch_up(@table.terms.items)
+  for added in @table.terms.items[@condition_counts.size..] {
+    @condition_counts.push(count_conditions(added, @condition_counts))
+  }
+
   SelectorId { term }
 }
 

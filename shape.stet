@@ -98,6 +98,37 @@ pub fn Shape.later_siblings(self, slot: Size) -> Span {
   Span { start: slot + 1, end: @siblings(slot).end }
 }
 
+// Returns all such relatives of a node, in order of their slots.
+pub fn Shape.relatives(self, slot: Size, relation: Relation) -> List<Span> {
+  var spans = List<Span>()
+  match relation {
+    :parent => if @parent(slot) is some(parent) { spans.push(Span.of(parent)) }
+    :ancestor => {
+      var below = slot
+      while @parent(below) is some(ancestor) {
+        spans.push(Span.of(ancestor))
+        below = ancestor
+      }
+
+      spans.reverse()
+    }
+    :child => spans.push(@children(Span.of(slot)))
+    :descendant => {
+      var level = @children(Span.of(slot))
+      while level.start < level.end {
+        spans.push(level)
+        level = @children(level)
+      }
+    }
+    :previous_sibling => spans.push(@earlier_siblings(slot).last_slot())
+    :next_sibling => spans.push(@later_siblings(slot).first_slot())
+    :earlier_sibling => spans.push(@earlier_siblings(slot))
+    :later_sibling => spans.push(@later_siblings(slot))
+  }
+
+  spans
+}
+
 // Returns the first in document order that `is_wanted` accepts.
 pub fn Shape.first_descendant(self, slot: Size, is_wanted: fn(Size) -> Bool) -> Size? {
   position = @positions[slot]

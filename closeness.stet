@@ -1,0 +1,111 @@
+// Finds the relative that comes closest to fitting a term, which is the one that meets the most of
+// its conditions in a row. NOTES.md says how they're counted.
+
+part of matching
+
+// A number of conditions. Reusing a part can double it, so a sum stops at the largest Int, and
+// counts that are that large tie.
+type Count = Int
+
+// Takes the counts of the terms before this one.
+fn count_conditions(term: Term, counts: [Count]) -> Count {
+  match term {
+    :any_node => 0
+    :passes(_) | :has(_, _) => 1
+    :both(a, b) => counts[a].saturating_add(counts[b])
+    :either(a, b) => max(counts[a], counts[b])
+    :without(a, _) | :nth(_, a) => counts[a].saturating_add(1)
+  }
+}
+
+// Relatives go through a term together, but can split up into as many attempts as there are nodes.
+// Taking this many blocks at a time keeps each of those attempts small.
+const batch_size = 64
+
+// Ties go to the nearest, or to the first child or descendant. Either way, that's the one that's
+// least far from the node in document order.
+fn Results.closest(self, slot: Size, relation: Relation, term: TermId) -> Size? {
+  if @nearest(slot, relation, @row(term)) is some(relative) { return relative }
+  if not @can_be_partly_met(term) { return @nearest(slot, relation, always) }
+
+  shape = @tree.shape
+  blocks = blocks_of(shape.relatives(slot, relation))
+  finalists = blocks.chunks(batch_size).map(batch => {
+    (met, leaders) = @furthest(term, batch)
+    leader = match relation {
+      :ancestor | :earlier_sibling => leaders.last()
+      // Only descendants have slots that are out of document order.
+      :descendant => leaders.list().min_by(bit => shape.position_of(slot_in(batch, bit)))
+      else => leaders.first_from(0)
+    }
+
+    (met, slot_in(batch, leader else panic("no block is empty, so some node leads")))
+  })
+
+  (_, relative) = try finalists.min_by(((met, finalist)) => {
+    (-met, (shape.position_of(finalist) - shape.position_of(slot)).abs())
+  })
+
+  relative
+}
+
+fn Results.can_be_partly_met(self, term: TermId) -> Bool { @set.condition_counts[term] > 1 }
+
+// Some nodes of a batch, which met this many conditions on their way to a term, and miss it.
+data Attempt { term: TermId, met: Count, nodes: BitSet }
+
+// Takes nodes that all miss a term. Returns the most conditions that any of them meets in a row,
+// and those that do.
+fn Results.furthest(self, whole: TermId, batch: [Block]) -> (Count, BitSet) {
+  var most: Count = 0, leaders = @grid.among(always, batch)
+  var waiting = Heap<Attempt>(), current = whole, tried = BitSet.new()
+  waiting.push(Attempt { term: whole, met: 0, nodes: leaders }, is_ahead)
+  while waiting.pop(is_ahead) is some(attempt) {
+    (term, met) = (attempt.term, attempt.met)
+    var nodes = take attempt.nodes
+    while waiting.peek() is some(next) and next.term == term and next.met == met {
+      nodes.add_all(next.nodes)
+      waiting.pop(is_ahead)
+    }
+
+    // There can be exponentially many ways to a term, so a node only tries it by its best one.
+    if term != current { tried.clear() }
+    current = term
+    nodes.remove_all(tried)
+    if nodes.is_empty() { continue }
+    tried.add_all(nodes)
+
+    match @term(term) {
+      :any_node | :passes(_) | :has(_, _) => {}
+      :either(a, b) => {
+        @follow(a, met, nodes, edit waiting)
+        @follow(b, met, nodes, edit waiting)
+      }
+      :both(a, _) | :without(a, _) | :nth(_, a) => {
+        // If any node gets past `a`, those that don't are behind it, and needn't be followed.
+        var past = @grid.among(@row(a), batch)
+        past.retain_all(nodes)
+        if past.is_empty() {
+          @follow(a, met, nodes, edit waiting)
+          continue
+        }
+
+        further = met.saturating_add(@set.condition_counts[a])
+        if further > most { leaders.clear() }
+        most = max(most, further)
+        if further == most { leaders.add_all(past) }
+        if @term(term) is :both(_, b) { @follow(b, further, past, edit waiting) }
+      }
+    }
+  }
+
+  (most, leaders)
+}
+
+fn Results.follow(self, term: TermId, met: Count, nodes: BitSet, edit waiting: Heap<Attempt>) {
+  if @can_be_partly_met(term) { waiting.push(Attempt { term, met, nodes }, is_ahead) }
+}
+
+// A term only refers to earlier ones, so in this order all the attempts at a term come together,
+// with the best first.
+fn is_ahead(a: Attempt, b: Attempt) -> Bool { (a.term, a.met) > (b.term, b.met) }
