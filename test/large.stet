@@ -75,9 +75,60 @@ fn run_long_selector() {
   Console.print("a selector of {links} links in {Clock.monotonic() - start}")
 }
 
+// Explains why the root has no descendant that fits, and checks which one is named.
+fn run_miss(name: Str, selector: Selector<Int>, tree: Tree<Int>, closest: Int) {
+  var set = SelectorSet<Int>.new()
+  id = set.add(selector)
+  results = set.run(tree, (node, wanted) => node == wanted)
+  start = Clock.monotonic()
+  reasons = results.explain(id, NodeId { position: 0 }).reasons
+  Console.print("{name}: explained in {Clock.monotonic() - start}")
+  confirm(name, reasons[0].fact is :no_relative_fits(_, named) and tree.node(named) == closest)
+}
+
+// Here a test asks for one node by its number, and only the tree's last node gets anywhere.
+fn run_misses() {
+  any_node = Selector<Int>.any_node()
+  for fan_out in [1, 8, size] {
+    run_miss(
+      "a million nodes, fan-out {fan_out}",
+      Selector<Int>.any_node().contains(choices(10, size - 1)),
+      tree_of(size, fan_out),
+      size - 1,
+    )
+  }
+
+  (tree, last) = (tree_of(10_000, 8), 9999)
+  run_miss("a long or_else", any_node.contains(choices(50_000, last)), tree, last)
+
+  var chain = Selector<Int>.of(last)
+  for _ in 0..50_000 { chain = chain.also(Selector.of(last)) }
+  run_miss("a long also", any_node.contains(chain.also(Selector.of(-1))), tree, last)
+
+  part = choices(500, last)
+  var uses = any_node.contains(part)
+  for n in 0..500 {
+    uses = uses.or_else(Selector<Int>.any_node().contains((copy part).also(Selector.of(n))))
+  }
+
+  run_miss("a long part that's used many times", uses, tree, last)
+}
+
+// Returns an or_else of many pairs of tests. Only one node passes any first test, and none passes a
+// second.
+fn choices(count: Int, node: Int) -> Selector<Int> {
+  var selector = Selector<Int>.of(node).also(Selector.of(-1))
+  for n in 1..count {
+    selector = selector.or_else(Selector<Int>.of(-1 - n % 250).also(Selector.of(-1 - n / 250)))
+  }
+
+  selector
+}
+
 fn main() {
   run_shape("bushy", 8, 250)
   run_shape("flat", size, 250)
   run_shape("deep", 1, 10)
   run_long_selector()
+  run_misses()
 }

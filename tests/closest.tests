@@ -1,7 +1,7 @@
 // Which relative an explanation says comes closest.
 
 import random
-import selectors { Relation, Selector, SelectorSet }
+import selectors { Relation, Selector, SelectorSet, Tree }
 
 import ./documents { Document, Move, id, parse }
 import ./drawn { draw_conditions, draw_document, draw_recipe }
@@ -100,6 +100,42 @@ test "an or_else that's met counts as its longer side" {
     """
 }
 
+// Returns a selector of 2^doublings conditions.
+fn doubled(name: Text, doublings: Int) -> Selector<Text> {
+  var selector = named(name)
+  for _ in 0..doublings { selector = selector.also(selector) }
+  selector
+}
+
+test "one more condition counts, even after half a billion" {
+  wanted = doubled("a", 29).also(named("b")).also(named("c"))
+  expect why("doc(a.b a x)", wanted.later_sibling(named("x")), 3) == """
+    x 3 has no earlier sibling that fits, and a.b 1 comes closest
+      a.b 1 fails the test c
+    """
+}
+
+test "a count that's too large for an Int beats a small one, and loses to a relative that fits" {
+  selector = doubled("a", 100)
+    .also(named("b"))
+    .or_else(named("d").also(named("e")))
+    .later_sibling(named("x"))
+  expect why("doc(a d x)", selector, 3).lines()[0]
+    == "x 3 has no earlier sibling that fits, and a 1 comes closest"
+  expect why("doc(d.e a x)", selector, 3).lines()[1]
+    == "x 3 has the earlier sibling d.e 1, which fits"
+}
+
+test "a node that has many ways to a part is counted by its best" {
+  var wanted = named("c").also(named("d"))
+  for _ in 0..100 {
+    wanted = named("a").also(wanted).or_else(named("b").also(named("b")).also(wanted))
+  }
+
+  expect why("doc(a.b.c b a.c x)", wanted.later_sibling(named("x")), 4).lines()[0]
+    == "x 4 has no earlier sibling that fits, and a.b.c 1 comes closest"
+}
+
 test "of each kind of relative, the one that's named met the most conditions in a row" {
   var rng = random.new(each(0..150))
   document = draw_document(edit rng, 14, [:below, :below, :beside, :beside, :beside, :up_one])
@@ -142,6 +178,32 @@ test "it holds at every depth of an explanation" {
   }
 
   expect_closest(document, recipe, document.nodes_where(_ => true))
+}
+
+// Relatives are taken 4,096 at a time, and these are further apart than that.
+test "relatives that are far apart are compared too" {
+  (relation, fan_out, node, tie_winner): (Relation, Int, Int, Int) = each(
+    (:child, 10_000, 0, 100),
+    (:later_sibling, 10_000, 1, 100),
+    (:earlier_sibling, 10_000, 10_000, 9000),
+    (:ancestor, 1, 10_000, 9000),
+    // Node 9000 is on a lower level than node 100, but earlier in the document.
+    (:descendant, 2, 0, 9000),
+  )
+  tree = Tree<Int>.of(0, parent => {
+    first = parent * fan_out + 1
+    List.filled_by((10_001 - first).clamp(0, fan_out), i => first + i)
+  })
+
+  var set = SelectorSet<Text>.new()
+  added = set.add(Selector<Text>.any_node().having(relation, abc()))
+  has_b: Int? = each(100, 9000, none)
+  results = set.run(tree, (number, name) => {
+    (name == "a" and number is 100 | 9000) or (name == "b" and number == has_b)
+  })
+
+  closest = try tree.find(number => number == (has_b else tie_winner))
+  expect results.explain(added, id(node)).reasons[0].fact == :no_relative_fits(relation, closest)
 }
 
 // A node, a relation, and the relative that an explanation names.
