@@ -61,7 +61,19 @@ The relations are `:parent`, `:ancestor`, `:child`, `:descendant`, `:previous_si
 | `results.explain(id, node)` | Returns the reasons for a miss or a match, as data. `outline` writes them as text. |
 
 ## What it costs
-A run takes one upward and one downward pass, and keeps a bit per node for each of the set's `step_count()` steps. The one exception is a selector that looks down at nodes that ask many different things of their ancestors, as one with twenty or more operators inside a `contains` may. Two passes could take exponentially many steps for that, so it gets more passes, which `pass_count()` shows.
+A run takes one upward and one downward pass, and keeps a bit per node for each of the set's `step_count()` steps.
+
+The one exception is a selector that looks down at nodes that look back up: one that asks about a parent or an ancestor, as `child`, `descendant` and `root` do, inside a demand about a child or a descendant, such as `contains`. It's rewritten to fit two passes, but the work can double with each condition on ancestors, negated or not. Past a fixed amount of work it gets a third pass instead, or more if it's nested in others like it. Its matches are the same, and `pass_count()` tells. Such a selector can be small:
+
+| Alone in a set, `s.contains(inner)` where inner is | Passes |
+|-|-|
+| `p` followed by `.having(:ancestor, …)` for each of five different tests | 2 |
+| the same for six different tests | 3 |
+| `p.lacking(:ancestor, a.child(b).child(c).child(d).child(e))`, which has five operators | 3 |
+| a plain chain of 100 `descendant` links | 2 |
+| a plain chain of 300 | 3 |
+
+Five operators inside the `contains` is the fewest that's known to take a third pass. A search of selectors with up to four found none.
 
 A thousand selectors with 100 cheap tests take about half a second and 350 MB on a million nodes. A pass handles up to 64 nodes of a level at once, so a tree that's a single line of nodes is about 100 times slower. Neither a tree's depth nor a selector's is limited. A call of `witnesses` or `explain` searches a node's relatives, which at worst are the whole tree. To find the one that comes closest, `explain` takes them through that part of the selector together, and no node tries a reused part twice in one search. With 50,000 alternatives and 10,000 relatives, that takes about 50 ms.
 
@@ -73,4 +85,4 @@ A thousand selectors with 100 cheap tests take about half a second and 350 MB on
 
 The proofs are checked for the types of nodes and tests that the demo and test/large.stet use.
 
-**Only tested:** that positions are document order, that the matches are the right nodes, alone and among others, that ordinary selectors take two passes, what witnesses and explanations say, which relative comes closest, and that long selectors are explained promptly. The tests compare them with a slow, plain model on generated trees and selectors, and run trees of a million nodes. **Checked at run time:** that a rank is at least 1, and that a NodeId's position is in the tree.
+**Only tested:** that positions are document order, that the matches are the right nodes, alone and among others, how many passes a selector takes, what witnesses and explanations say, which relative comes closest, and that long selectors are explained promptly. The tests compare them with a slow, plain model on generated trees and selectors, and run trees of a million nodes. **Checked at run time:** that a rank is at least 1, and that a NodeId's position is in the tree.

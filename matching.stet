@@ -50,8 +50,8 @@ pub fn SelectorSet.add(edit self, selector: Selector<Test>) -> SelectorId {
 // Returns how many steps are left after merging. A run keeps one bit per node for each.
 pub fn SelectorSet.step_count(self) -> Size { @planner.plan.steps.size }
 
-// Returns how many passes a run takes. That's 2, unless a selector looks down at nodes that ask so
-// many different things of their ancestors that two passes would need a huge number of steps.
+// Returns how many passes a run takes. That's 2, unless a selector looks down at nodes that look
+// back up, and fitting it into two is too much work. Five conditions on ancestors can be enough.
 pub fn SelectorSet.pass_count(self) -> Size { @planner.plan.pass_count() }
 
 // Matches all the selectors. `passes_test` is asked about each distinct test once for every node,

@@ -4,8 +4,8 @@
 
 part of planner
 
-// Negating or counting can double the cases for each condition. A rewrite gives up after this much
-// work, in cases and conditions handled, and the term takes further passes instead.
+// Each condition on ancestors can double the cases. A rewrite gives up after this much work, in
+// cases and conditions handled, and the term takes further passes instead.
 const rewrite_budget = 5000
 
 // Returns a step that picks among a term's cases, or none if there are too many.

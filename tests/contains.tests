@@ -51,6 +51,33 @@ test "selectors of an ordinary size take two passes together" {
   expect set.pass_count() == 2
 }
 
+// Returns how many passes `s.contains(inner)` takes, alone in a set.
+fn passes_around(inner: Selector<Char>) -> Size {
+  var set = SelectorSet<Char>.new()
+  _ = set.add(tag('s').contains(inner))
+  set.pass_count()
+}
+
+// This test and the next two are the table in README.md.
+test "five demands for an ancestor fit in two passes, and six don't" {
+  var inner = tag('p')
+  for letter in "abcde".chars { inner = inner.having(:ancestor, tag(letter)) }
+  expect passes_around(inner) == 2
+  expect passes_around(inner.having(:ancestor, tag('f'))) == 3
+}
+
+test "five operators can take three passes" {
+  line = tag('a').child(tag('b')).child(tag('c')).child(tag('d')).child(tag('e'))
+  expect passes_around(tag('p').lacking(:ancestor, line)) == 3
+}
+
+test "a plain chain takes three passes if it's long enough" {
+  (links, passes) = each((100, 2), (300, 3))
+  var chain = tag('a')
+  for _ in 0..links { chain = chain.descendant(tag('b')) }
+  expect passes_around(chain) == passes
+}
+
 fn tangle_part(outer: Char) -> Selector<Char> {
   tag(outer).descendant(tag(outer.upper_ascii())).having(:next_sibling, tag('z'))
 }
