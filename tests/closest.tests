@@ -9,25 +9,30 @@ import ./model { Recipe }
 
 fn named(name: Text) -> Selector<Text> { Selector.of(name) }
 
-// Explains a node of a tree such as "doc(a.b c)", where the node a.b passes the tests a and b.
-fn why(tree_text: Str, selector: Selector<Text>, node: Int) -> Text {
-  names = tree_text.replace("(", " ").replace(")", " ").words().map(name => "{name}")
+data Page { names: List<Text>, document: Document }
+
+// Reads a tree such as "doc(a.b c)", where the node a.b passes the tests a and b.
+fn page(text: Str) -> Page {
+  names = text.replace("(", " ").replace(")", " ").words().map(name => "{name}")
 
   // parse wants one letter for each node.
-  var skeleton = "{tree_text}"
+  var skeleton = "{text}"
   for name in names {
     (before, after) = skeleton.cut_text(name)
     skeleton = "{before}*{after else ""}"
   }
 
-  tree = parse(skeleton).tree()
+  Page { names, document: parse(skeleton) }
+}
 
+fn why(within: Page, selector: Selector<Text>, node: Int) -> Text {
   var set = SelectorSet<Text>.new()
   added = set.add(selector)
+  tree = within.document.tree()
   set
-    .run(tree, (each, wanted) => names[each].split('.').has(wanted))
+    .run(tree, (each, wanted) => within.names[each].split('.').has(wanted))
     .explain(added, id(node))
-    .outline(each => "{names[each.position]} {each.position}")
+    .outline(each => "{within.names[each.position]} {each.position}")
 }
 
 fn rows() -> Selector<Text> {
@@ -38,7 +43,7 @@ fn rows() -> Selector<Text> {
 }
 
 test "an ancestor that gets part of the way through one side of an or_else comes closest" {
-  expect why("doc(table(body(row)))", rows(), 3) == """
+  expect why(page("doc(table(body(row)))"), rows(), 3) == """
     row 3 has no ancestor that fits, and table 1 comes closest
       table 1 has no child that fits, and body 2 comes closest
         body 2 fails the test caption
@@ -48,7 +53,7 @@ test "an ancestor that gets part of the way through one side of an or_else comes
 
 test "so does such a descendant" {
   picture = named("img").also(named("alt")).or_else(named("svg").also(named("title")))
-  expect why("section(p img)", named("section").contains(picture), 0) == """
+  expect why(page("section(p img)"), named("section").contains(picture), 0) == """
     section 0 has no descendant that fits, and img 2 comes closest
       img 2 fails the test alt
       img 2 fails the test svg
@@ -58,14 +63,14 @@ test "so does such a descendant" {
 test "it makes no difference how also is bracketed" {
   (a, b, c) = (named("a"), named("b"), named("c"))
   all_three = if each(false, true) { a.also(b.also(c)) } else { a.also(b).also(c) }
-  expect why("doc(a.b(a(x)))", all_three.descendant(named("x")), 3) == """
+  expect why(page("doc(a.b(a(x)))"), all_three.descendant(named("x")), 3) == """
     x 3 has no ancestor that fits, and a.b 1 comes closest
       a.b 1 fails the test c
     """
 }
 
 test "a tie between the sides of an or_else goes to the nearer relative" {
-  expect why("doc(table(grid(body(row))))", rows(), 4) == """
+  expect why(page("doc(table(grid(body(row))))"), rows(), 4) == """
     row 4 has no ancestor that fits, and grid 2 comes closest
       grid 2 fails the test table
       grid 2 has no child that fits, and body 3 comes closest
@@ -74,7 +79,7 @@ test "a tie between the sides of an or_else goes to the nearer relative" {
 }
 
 test "if no relative meets a condition, the nearest comes closest" {
-  expect why("doc(div(body(row)))", rows(), 3) == """
+  expect why(page("doc(div(body(row)))"), rows(), 3) == """
     row 3 has no ancestor that fits, and body 2 comes closest
       body 2 fails the test table
       body 2 fails the test grid
@@ -85,7 +90,7 @@ fn abc() -> Selector<Text> { named("a").also(named("b")).also(named("c")) }
 
 test "a missed or_else counts as its better side" {
   selector = abc().or_else(named("d").also(named("e"))).later_sibling(named("x"))
-  expect why("doc(a.b d p x)", selector, 4) == """
+  expect why(page("doc(a.b d p x)"), selector, 4) == """
     x 4 has no earlier sibling that fits, and a.b 1 comes closest
       a.b 1 fails the test c
       a.b 1 fails the test d
@@ -94,7 +99,7 @@ test "a missed or_else counts as its better side" {
 
 test "an or_else that's met counts as its longer side" {
   selector = abc().or_else(named("d")).also(named("e")).later_sibling(named("x"))
-  expect why("doc(d a.b p x)", selector, 4) == """
+  expect why(page("doc(d a.b p x)"), selector, 4) == """
     x 4 has no earlier sibling that fits, and d 1 comes closest
       d 1 fails the test e
     """
@@ -109,7 +114,7 @@ fn doubled(name: Text, doublings: Int) -> Selector<Text> {
 
 test "one more condition counts, even after half a billion" {
   wanted = doubled("a", 29).also(named("b")).also(named("c"))
-  expect why("doc(a.b a x)", wanted.later_sibling(named("x")), 3) == """
+  expect why(page("doc(a.b a x)"), wanted.later_sibling(named("x")), 3) == """
     x 3 has no earlier sibling that fits, and a.b 1 comes closest
       a.b 1 fails the test c
     """
@@ -120,9 +125,9 @@ test "a count that's too large for an Int beats a small one, and loses to a rela
     .also(named("b"))
     .or_else(named("d").also(named("e")))
     .later_sibling(named("x"))
-  expect why("doc(a d x)", selector, 3).lines()[0]
+  expect why(page("doc(a d x)"), selector, 3).lines()[0]
     == "x 3 has no earlier sibling that fits, and a 1 comes closest"
-  expect why("doc(d.e a x)", selector, 3).lines()[1]
+  expect why(page("doc(d.e a x)"), selector, 3).lines()[1]
     == "x 3 has the earlier sibling d.e 1, which fits"
 }
 
@@ -132,7 +137,7 @@ test "a node that has many ways to a part is counted by its best" {
     wanted = named("a").also(wanted).or_else(named("b").also(named("b")).also(wanted))
   }
 
-  expect why("doc(a.b.c b a.c x)", wanted.later_sibling(named("x")), 4).lines()[0]
+  expect why(page("doc(a.b.c b a.c x)"), wanted.later_sibling(named("x")), 4).lines()[0]
     == "x 4 has no earlier sibling that fits, and a.b.c 1 comes closest"
 }
 
