@@ -141,6 +141,24 @@ test "a node that has many ways to a part is counted by its best" {
     == "x 4 has no earlier sibling that fits, and a.b.c 1 comes closest"
 }
 
+test "nodes that reach a part by different ways both go on through it" {
+  shared = named("c").also(named("d"))
+  wanted = named("a").also(shared).or_else(named("b").also(shared))
+  (first, second) = each(("a.c", "b"), ("b.c", "a"))
+  expect why(page("doc({first} {second} x)"), wanted.later_sibling(named("x")), 3).lines()[0]
+    == "x 3 has no earlier sibling that fits, and {first} 1 comes closest"
+}
+
+test "a part is tried once, though each of 2^50 ways to it has a different count" {
+  var wanted = named("c").also(named("d"))
+  for doublings in 0..50 {
+    wanted = doubled("a", doublings).also(wanted).or_else(wanted)
+  }
+
+  expect why(page("doc(a.c p x)"), wanted.later_sibling(named("x")), 3).lines()[0]
+    == "x 3 has no earlier sibling that fits, and a.c 1 comes closest"
+}
+
 test "of each kind of relative, the one that's named met the most conditions in a row" {
   var rng = random.new(each(0..150))
   document = draw_document(edit rng, 14, [:below, :below, :beside, :beside, :beside, :up_one])
