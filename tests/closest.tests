@@ -236,7 +236,7 @@ fn expect_closest(document: Document, recipe: Recipe, nodes: [Int]) {
   var set = SelectorSet<Char>.new()
   added = set.add(recipe.selector())
   tree = document.tree()
-  results = set.run(tree, (node, letter) => document.tags[node] == letter)
+  results = set.run(tree, (node, letter) => document.passes(node, letter))
   for node in nodes {
     var found = List<Named>()
     for reason in results.explain(added, id(node)).reasons {

@@ -92,7 +92,7 @@ test "the steps of a rewrite that's given up aren't used by a later one" {
 
   document = parse("c(x(C z) x(C))")
   tree = document.tree()
-  expect set.run(tree, (node, letter) => document.tags[node] == letter).matches(later) == [id(1)]
+  expect set.run(tree, (node, letter) => document.passes(node, letter)).matches(later) == [id(1)]
 }
 
 // Each pair doubles the cases, and this once ran for as long as it was left to.

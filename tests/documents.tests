@@ -2,7 +2,8 @@
 
 import selectors { NodeId, Selector, SelectorSet, Tree }
 
-pub data Document { tags: List<Char>, parents: List<Int?> }
+// A node's tags are the letters of the tests that it passes, which may be none or several.
+pub data Document { tags: List<Text>, parents: List<Int?> }
 
 // Reads a tree such as "a(b c(d))", in which each letter is a node's tag.
 pub fn parse(text: Str) -> Document {
@@ -13,7 +14,7 @@ pub fn parse(text: Str) -> Document {
       ')' => _ = open.pop()
       ' ' => {}
       else => {
-        document.tags.push(c)
+        document.tags.push("{c}")
         document.parents.push(open.last())
       }
     }
@@ -29,17 +30,21 @@ pub table Tag | letter: Char {
   c           | 'c'
 }
 
+pub type Tags = List<Tag>
+
+fn letters(tags: Tags) -> Text { tags.map(each => each.name).join("") }
+
 // Where a generated node goes, compared with the one before it.
 pub type Move = below | beside | up_one | up_two
 
 // Builds a tree of any shape from generated values.
-pub fn grow(root: Tag, rest: [(Tag, Move)]) -> Document {
-  var document = Document { tags: [root.letter], parents: [none] }
-  for (new_tag, move) in rest {
+pub fn grow(root: Tags, rest: [(Tags, Move)]) -> Document {
+  var document = Document { tags: [letters(root)], parents: [none] }
+  for (tags, move) in rest {
     climbs = Int(move)
     var parent = document.tags.size - 1
     for _ in 0..climbs { parent = document.parents[parent] else 0 }
-    document.tags.push(new_tag.letter)
+    document.tags.push(letters(tags))
     document.parents.push(parent)
   }
 
@@ -47,6 +52,8 @@ pub fn grow(root: Tag, rest: [(Tag, Move)]) -> Document {
 }
 
 pub fn Document.size(self) -> Int { @tags.size }
+
+pub fn Document.passes(self, node: Int, letter: Char) -> Bool { @tags[node].chars.has(letter) }
 
 pub fn Document.nodes_where(self, is_wanted: fn(Int) -> Bool) -> List<Int> {
   List.filled_by(@size(), node => node).filter(node => is_wanted(node))
@@ -65,5 +72,5 @@ pub fn Document.select(self, selector: Selector<Char>) -> List<Int> {
   var set = SelectorSet<Char>.new()
   added = set.add(selector)
   tree = @tree()
-  set.run(tree, (node, letter) => @tags[node] == letter).matches(added).map(node => node.position)
+  set.run(tree, (node, letter) => @passes(node, letter)).matches(added).map(node => node.position)
 }

@@ -4,18 +4,27 @@
 import random { Rng }
 import selectors { Relation }
 
-import ./documents { Document, Move, Tag, grow }
+import ./documents { Document, Move, Tag, Tags, grow }
 import ./model { Recipe }
 
 pub fn draw_document(edit rng: Rng, size: Size, moves: [Move]) -> Document {
-  rest = List.filled_by(size - 1, _ => (Tag.all[rng.below(3)], moves[rng.below(moves.size)]))
-  grow(Tag.all[rng.below(3)], rest)
+  rest = List.filled_by(size - 1, _ => (draw_tags(edit rng), moves[rng.below(moves.size)]))
+  grow(draw_tags(edit rng), rest)
+}
+
+// Half of the nodes get exactly one tag, so that few fit a long selector. The rest get any of them.
+fn draw_tags(edit rng: Rng) -> Tags {
+  if rng.below(2) == 0 { [Tag.all[rng.below(3)]] } else { Tag.all.filter(_ => rng.below(2) == 0) }
 }
 
 // Returns a recipe with this many operators.
 pub fn draw_recipe(edit rng: Rng, operators: Size) -> Recipe {
   if operators == 0 {
-    return if rng.below(3) == 0 { :any_node } else { :tag(Tag.all[rng.below(3)]) }
+    return match rng.below(12) {
+      0 => :root
+      1..=4 => :any_node
+      else => :tag(Tag.all[rng.below(3)])
+    }
   }
 
   if rng.below(8) == 0 {
@@ -32,14 +41,16 @@ pub fn draw_recipe(edit rng: Rng, operators: Size) -> Recipe {
   a = draw_recipe(edit rng, on_left)
   b = draw_recipe(edit rng, operators - 1 - on_left)
   relation = Relation.all[rng.below(Relation.all.size)]
-  match rng.below(11) {
+  match rng.below(13) {
     0 => :also(a, b)
     1 | 2 => :or_else(a, b)
     3 => :except(a, b)
     4 => :child(a, b)
     5 => :descendant(a, b)
     6 => :contains(a, b)
-    7 | 8 => :lacking(a, relation, b)
+    7 => :next_sibling(a, b)
+    8 => :later_sibling(a, b)
+    9 | 10 => :lacking(a, relation, b)
     else => :having(a, relation, b)
   }
 }
@@ -66,4 +77,9 @@ pub fn draw_conditions(edit rng: Rng, joins: Size) -> Recipe {
   }
 
   parts[parts.size - 1]
+}
+
+test "drawn nodes pass every combination of the tests" {
+  var rng = random.new(1)
+  expect Set.of(draw_document(edit rng, 200, [:beside]).tags).size == 8
 }

@@ -9,7 +9,7 @@ fn explain(document: Document, selector: Selector<Char>, node: Int) -> Explanati
   var set = SelectorSet<Char>.new()
   added = set.add(selector)
   tree = document.tree()
-  set.run(tree, (each, letter) => document.tags[each] == letter).explain(added, id(node))
+  set.run(tree, (each, letter) => document.passes(each, letter)).explain(added, id(node))
 }
 
 // Names a node by its tag and its position.
@@ -96,7 +96,7 @@ fn expect_case(document: Document, reasons: [Reason<Char>], depth: Int, node: In
     grounds = rest[1..end]
     expect reason.depth == depth and reason.node == id(node) and is_in_favor(reason.fact) == fits
     match reason.fact {
-      :passed(letter) | :failed(letter) => expect (document.tags[node] == letter) == fits
+      :passed(letter) | :failed(letter) => expect document.passes(node, letter) == fits
       :relative_fits(relation, other) | :no_relative_fits(relation, other) => {
         expect is_related(document, node, relation, other.position)
         expect_case(document, grounds, depth + 1, other.position, fits)

@@ -1,7 +1,7 @@
 import random
 import selectors { Relation, Selector, SelectorSet }
 
-import ./documents { Document, Move, Tag, grow, id, parse, tag }
+import ./documents { Document, Move, Tags, grow, id, parse, tag }
 import ./drawn { draw_document, draw_recipe }
 import ./model { Recipe }
 
@@ -14,8 +14,8 @@ test "selectors combine as sets of nodes" {
 }
 
 test "a selector finds what the model does, alone and among others" (
-  root: Tag,
-  rest: List<(Tag, Move)>,
+  root: Tags,
+  rest: List<(Tags, Move)>,
   recipes: List<Recipe>,
 ) {
   expect_model(grow(root, rest), recipes)
@@ -67,7 +67,7 @@ fn expect_model(document: Document, recipes: [Recipe]) {
   tree = document.tree()
   var set = SelectorSet<Char>.new()
   ids = recipes.map(recipe => set.add(recipe.selector()))
-  results = set.run(tree, (node, letter) => document.tags[node] == letter)
+  results = set.run(tree, (node, letter) => document.passes(node, letter))
   for i, recipe in recipes {
     expected = recipe.expected(document)
     expect results.matches(ids[i]) == expected.map(node => id(node))
@@ -77,8 +77,8 @@ fn expect_model(document: Document, recipes: [Recipe]) {
 }
 
 test "no test is asked twice about a node" (
-  root: Tag,
-  rest: List<(Tag, Move)>,
+  root: Tags,
+  rest: List<(Tags, Move)>,
   recipes: List<Recipe>,
 ) {
   document = grow(root, rest)
@@ -87,7 +87,7 @@ test "no test is asked twice about a node" (
   for recipe in recipes { _ = set.add(recipe.selector()) }
   _ = set.run(tree, (node, letter) => {
     asked.push((node, letter))
-    document.tags[node] == letter
+    document.passes(node, letter)
   })
 
   expect Set.of(asked).size == asked.size

@@ -48,7 +48,7 @@ pub fn Recipe.selector(self) -> Selector<Char> {
 // Returns the nodes that the recipe describes, in document order.
 pub fn Recipe.expected(self, document: Document) -> List<Int> {
   match self {
-    :tag(tag) => document.nodes_where(node => document.tags[node] == tag.letter)
+    :tag(tag) => document.nodes_where(node => document.passes(node, tag.letter))
     :any_node => document.nodes_where(_ => true)
     :root => [0]
     :also(a, b) => sift(document, a, b, (node, xs, ys) => xs.has(node) and ys.has(node))

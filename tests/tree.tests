@@ -1,8 +1,8 @@
 import selectors { Tree, nested_tree }
 
-import ./documents { Move, Tag, grow, id, parse }
+import ./documents { Move, Tags, grow, id, parse }
 
-test "ids count nodes in document order" (root: Tag, rest: List<(Tag, Move)>) {
+test "ids count nodes in document order" (root: Tags, rest: List<(Tags, Move)>) {
   document = grow(root, rest)
   tree = document.tree()
   expect tree.size() == document.size()
@@ -15,8 +15,8 @@ test "ids count nodes in document order" (root: Tag, rest: List<(Tag, Move)>) {
 test "find gives the first node in document order, and not the shallowest" {
   document = parse("a(b(c) c)")
   tree = document.tree()
-  expect tree.find(node => document.tags[node] == 'c') == id(2)
-  expect tree.find(node => document.tags[node] == 'x') is none
+  expect tree.find(node => document.passes(node, 'c')) == id(2)
+  expect tree.find(node => document.passes(node, 'x')) is none
 }
 
 // It's unique, so this wouldn't compile if a node were copied.

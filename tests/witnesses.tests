@@ -9,7 +9,7 @@ fn chain(document: Document, selector: Selector<Char>, node: Int) -> List<(Int, 
   var set = SelectorSet<Char>.new()
   added = set.add(selector)
   tree = document.tree()
-  results = set.run(tree, (each, letter) => document.tags[each] == letter)
+  results = set.run(tree, (each, letter) => document.passes(each, letter))
   links = try results.witnesses(added, id(node))
   links.map(link => (link.from.position, link.relation, link.to.position))
 }
