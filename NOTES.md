@@ -29,4 +29,4 @@ None.
   - A node test is one condition, as is `root`, and `any_node` is none. Each `except`, `nth`, `nth_last` or demand about a relative adds one, whatever is inside it. `also` joins its sides' conditions, however it's bracketed.
   - Counting stops at the first miss. A missed `or_else` counts as its better side. One that's met counts as all the conditions of its longer side.
   - Ties go to the nearest, or to the first child or descendant in document order. Counts above a billion may tie.
-- Within one explanation, a part of a selector is spelled out once for a node, and after that is "as above".
+- Within one explanation, a part of a selector is spelled out once for a node, and after that is "as above". A part that fits by `any_node` alone gives no reason, however often it's used.

@@ -75,6 +75,13 @@ test "a part that's used again and again is only explained once" {
     == "b0 has no parent" + "\nb0 doesn't fit, as above".repeat(100)
 }
 
+test "a part that gave no reason isn't said to be above" {
+  any_node = Selector<Char>.any_node()
+  var silent = each((copy any_node).also(any_node), tag('x').or_else(any_node))
+  for _ in 0..each(1, 100) { silent = silent.also(silent) }
+  expect why(parse("b"), silent.also(tag('b')), 0) == "b0 passes the test b"
+}
+
 test "every explanation is true of the tree, and argues for the right answer" {
   var rng = random.new(each(0..200))
   document = draw_document(edit rng, 16, [:below, :below, :beside, :beside, :up_one])
