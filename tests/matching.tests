@@ -107,6 +107,20 @@ test "common parts are merged" {
   expect set.step_count() == steps + 2
 }
 
+test "a part that two selectors have is only worked out for the first" {
+  var rng = random.new(each(0..100)), set = SelectorSet<Char>.new()
+  (a, b) = (draw_recipe(edit rng, 6).selector(), draw_recipe(edit rng, 6).selector())
+  _ = set.add((copy a).or_else(b))
+  steps = set.step_count()
+  _ = set.add(a)
+  _ = set.add(b)
+  expect set.step_count() == steps
+
+  // This needs a step to find the siblings, and one to join the two conditions.
+  _ = set.add(a.later_sibling(b))
+  expect set.step_count() <= steps + 2
+}
+
 data Unreadable { node: Int }
 
 test "a test that fails ends the run with its own failure" {

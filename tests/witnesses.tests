@@ -61,6 +61,46 @@ test "every chain is real, and is enough to show the match" {
   }
 }
 
+test "every chain has just the links that the model picks, even among other selectors" {
+  var rng = random.new(each(0..150)), set = SelectorSet<Char>.new()
+  document = draw_document(edit rng, 16, [:below, :below, :beside, :beside, :up_one, :up_two])
+  recipes = List.filled_by(6, i => draw_recipe(edit rng, 1 + i))
+  ids = recipes.map(recipe => set.add(recipe.selector()))
+  tree = document.tree()
+  results = set.run(tree, (node, letter) => document.passes(node, letter))
+  for i, recipe in recipes {
+    for node in recipe.expected(document) {
+      links = try results.witnesses(ids[i], id(node))
+      expect links == Set.of(should_link(recipe, node, document)).keys()
+    }
+  }
+}
+
+// Returns the links for a node that matches, with repeats.
+fn should_link(recipe: Recipe, node: Int, document: Document) -> List<Link> {
+  match recipe {
+    :tag(_) | :any_node | :root => []
+    :also(a, b) => should_link(a, node, document) + should_link(b, node, document)
+    :or_else(a, b) =>
+      should_link(if a.expected(document).has(node) { a } else { b }, node, document)
+    :except(a, _) | :lacking(a, _, _) | :nth(a, _, _) | :nth_last(a, _, _) =>
+      should_link(a, node, document)
+    :having(a, relation, b) => {
+      var fitting =
+        b.expected(document).filter(other => is_related(document, node, relation, other))
+      if relation is :ancestor | :earlier_sibling { fitting.reverse() }
+      var links = should_link(a, node, document)
+      links.push(Link { from: id(node), relation, to: id(fitting[0]) })
+      links + should_link(b, fitting[0], document)
+    }
+    :contains(a, b) => should_link(:having(a, :descendant, b), node, document)
+    :child(a, b) => should_link(:having(b, :parent, a), node, document)
+    :descendant(a, b) => should_link(:having(b, :ancestor, a), node, document)
+    :next_sibling(a, b) => should_link(:having(b, :previous_sibling, a), node, document)
+    :later_sibling(a, b) => should_link(:having(b, :earlier_sibling, a), node, document)
+  }
+}
+
 // Whether the node matches if these are the only links that a selector may follow.
 fn is_shown(recipe: Recipe, node: Int, links: [(Int, Relation, Int)], document: Document) -> Bool {
   if not recipe.expected(document).has(node) { return false }
