@@ -4,6 +4,8 @@
 // are a node's children, which lets a pass work on many nodes at once. A node's *position* is its
 // place in document order, where a node comes before its children.
 
+part proofs/shape
+
 // What one node can be to another. No node is its own relative.
 pub type Relation =
   | parent
@@ -30,15 +32,93 @@ pub type Shape {
   positions: List<Size>,
   slots: List<Size>,
 }
+  claim are_child_starts(@child_starts)
+  claim are_parents(@child_starts, @parents)
+  claim are_level_starts(@child_starts, @level_starts)
+  claim are_subtree_sizes(@child_starts, @subtree_sizes)
+  claim are_positions(@child_starts, @parents, @subtree_sizes, @positions, @slots.size)
+  claim are_slots(@positions, @slots, @slots.size) and @slots.size == @child_starts.size - 1
+
+// Returns the slot of a node's parent, or -1 if there's none.
+pub spec fn Shape.parent_of(self, slot: Int) -> Int {
+  opaque
+
+  claim if 0 < slot < @size() { 0 <= result < slot } else { result == -1 }
+
+  if 0 < slot < @size() { @parents[slot] } else { -1 }
+}
+
+pub spec fn Shape.is_ancestor(self, above: Int, slot: Int) -> Bool {
+  decreases slot
+  claim if result { 0 <= above < slot < @size() }
+
+  parent = @parent_of(slot)
+  parent >= 0 and (parent == above or @is_ancestor(above, parent))
+}
+
+// Siblings have their slots in the order that the user gave them.
+pub spec fn Shape.is_earlier_sibling(self, earlier: Int, later: Int) -> Bool {
+  0 < earlier < later < @size() and @parent_of(earlier) == @parent_of(later)
+}
+
+// Says whether `other` is such a relative of the node in `slot`.
+pub spec fn Shape.is_related(self, slot: Int, relation: Relation, other: Int) -> Bool {
+  claim if result { 0 <= slot < @size() and 0 <= other < @size() }
+
+  match relation {
+    :parent => other >= 0 and @parent_of(slot) == other
+    :ancestor => @is_ancestor(other, slot)
+    :child => slot >= 0 and @parent_of(other) == slot
+    :descendant => @is_ancestor(slot, other)
+    :previous_sibling => @is_earlier_sibling(other, slot) and other == slot - 1
+    :next_sibling => @is_earlier_sibling(slot, other) and other == slot + 1
+    :earlier_sibling => @is_earlier_sibling(other, slot)
+    :later_sibling => @is_earlier_sibling(slot, other)
+  }
+}
+
+pub spec fn Shape.is_within(self, top: Int, slot: Int) -> Bool {
+  slot == top or @is_ancestor(top, slot)
+}
+
+// Document order: a node comes before its descendants, and they all come before its later siblings
+// and their descendants.
+pub spec fn Shape.comes_before(self, a: Int, b: Int) -> Bool {
+  @is_ancestor(a, b) or any earlier in 0..@size() {
+    any later in 0..@size() {
+      @is_earlier_sibling(earlier, later) and @is_within(earlier, a) and @is_within(later, b)
+    }
+  }
+}
 
 // Takes the slot where each node's children start, and after those the number of nodes.
 pub fn Shape.new(take child_starts: List<Size>) -> Shape {
   require child_starts.size >= 2
+  proved require are_child_starts(child_starts)
+  claim result.size() == (old child_starts).size - 1
+  claim every s in 0..result.size() {
+    result.first_child(s) == (old child_starts)[s]
+      and result.first_child(s + 1) == (old child_starts)[s + 1]
+  }
 
   size = child_starts.size - 1
   var parents: List<Size> = List.filled(size, 0), subtree_sizes: List<Size> = List.filled(size, 1)
   for parent in reverse 0..size {
+    invariant parents.size == size and subtree_sizes.size == size
+    invariant every s in child_starts[parent]..size { is_child(child_starts, parents[s], s) }
+    invariant every s in 0..parent { subtree_sizes[s] == 1 }
+    invariant every s in parent..size { is_subtree_size(child_starts, subtree_sizes, s) }
+
     for child in child_starts[parent]..child_starts[parent + 1] {
+      invariant parents.size == size and subtree_sizes.size == size
+      invariant every s in child_starts[parent]..size {
+        if s < child or s >= child_starts[parent + 1] { is_child(child_starts, parents[s], s) }
+      }
+
+      invariant every s in 0..parent { subtree_sizes[s] == 1 }
+      invariant every s in parent + 1..size { is_subtree_size(child_starts, subtree_sizes, s) }
+      invariant subtree_sizes[parent] == 1 + subtree_sizes[child_starts[parent]..child].sum()
+
       parents[child] = parent
       subtree_sizes[parent] += subtree_sizes[child]
     }
@@ -46,8 +126,17 @@ pub fn Shape.new(take child_starts: List<Size>) -> Shape {
 
   var positions: List<Size> = List.filled(size, 0), slots: List<Size> = List.filled(size, 0)
   for parent in 0..size {
+    invariant positions.size == size and slots.size == size
+    invariant are_positions(child_starts, parents, subtree_sizes, positions, child_starts[parent])
+    invariant are_slots(positions, slots, child_starts[parent])
+
     var position = positions[parent] + 1
     for child in child_starts[parent]..child_starts[parent + 1] {
+      invariant positions.size == size and slots.size == size
+      invariant are_positions(child_starts, parents, subtree_sizes, positions, child)
+      invariant are_slots(positions, slots, child)
+      invariant position == positions[parent] + 1 + subtree_sizes[child_starts[parent]..child].sum()
+
       positions[child] = position
       slots[position] = child
       position += subtree_sizes[child]
@@ -57,6 +146,15 @@ pub fn Shape.new(take child_starts: List<Size>) -> Shape {
   // The next level starts where the children of this level's first node do, even if it has none.
   var level_starts: List<Size> = []
   for slot in 0..size {
+    invariant (slot == 0) == level_starts.is_empty()
+    invariant level_starts.is_empty() or level_starts[0] == 0
+    invariant every start in level_starts { start < slot }
+    invariant every d in 1..level_starts.size {
+      level_starts[d] == child_starts[level_starts[d - 1]]
+    }
+
+    invariant if level_starts.last() is some(start) { slot <= child_starts[start] }
+
     if level_starts.last() is some(start) and slot < child_starts[start] { continue }
     level_starts.push(slot)
   }
@@ -140,6 +238,8 @@ pub fn Shape.first_descendant(self, slot: Size, is_wanted: fn(Size) -> Bool) -> 
 }
 
 pub fn Span.of(slot: Size) -> Span { Span { start: slot, end: slot + 1 } }
+
+pub spec fn Span.has(self, slot: Int) -> Bool { @start <= slot < @end }
 
 // These two leave an empty span as it is.
 pub fn Span.first_slot(self) -> Span { Span { start: @start, end: min(@start + 1, @end) } }

@@ -1,6 +1,6 @@
 // An index of the user's own tree, which selectors are matched against.
 
-import ./shape { Shape }
+import ./shape { Relation, Shape, positions_and_slots_agree, positions_are_document_order }
 
 // A node of a Tree, by its place in document order. The root's position is 0. It's a bug to
 // give a tree, or its results, a position past its last node, and that panics.
@@ -9,13 +9,35 @@ pub data NodeId { position: Size }
 NodeId is Ordered
 
 // Holds an id or a borrow for each of the user's nodes, and how they're linked.
-pub type Tree<Node> { internal nodes: List<Node>, internal shape: Shape }
+pub type Tree<Node> { internal readonly nodes: List<Node>, internal readonly shape: Shape }
+  claim @nodes.size == @shape.size()
 
 // Indexes a tree whose nodes are named by small values, such as ids or `read` borrows. `children`
 // is called once for each node. It mustn't lead in a circle, or the tree would have no end.
 pub fn Tree.of<Node: Copy>(take root: Node, children: fn(take Node) -> List<Node>) -> Tree<Node> {
+  // The tree is the user's: it has their root, and each node has their children, in their order.
+  claim identical(result.nodes[0], old root)
+  claim every slot, node in result.nodes {
+    identical(
+      result.nodes[result.shape.first_child(slot)..result.shape.first_child(slot + 1)],
+      children(node),
+    )
+  }
+
   var nodes: List<Node> = [root], child_starts = List<Size>()
   while child_starts.size < nodes.size {
+    spec starts = child_starts + [nodes.size]
+
+    invariant child_starts.size <= nodes.size and nodes.size > 0 and identical(nodes[0], old root)
+    invariant starts[0] == 1 and every s, start in child_starts { s < start <= nodes.size }
+    invariant every b in 0..starts.size {
+      every a in 0..b { starts[a] <= starts[b] }
+    }
+
+    invariant every s in 0..child_starts.size {
+      identical(nodes[starts[s]..starts[s + 1]], children(nodes[s]))
+    }
+
     found = children(nodes[child_starts.size])
     child_starts.push(nodes.size)
     nodes.append(found)
@@ -36,6 +58,28 @@ fn borrow_each<Node>(nodes: [Node]) -> List<read Node> {
   borrows
 }
 
+// Says whether `other` is such a relative of `node`.
+pub spec fn Tree.is_related(self, node: NodeId, relation: Relation, other: NodeId) -> Bool {
+  node.position < @size()
+    and other.position < @size()
+    and @shape.is_related(@slot_of(node), relation, @slot_of(other))
+}
+
+// Says whether a node is before another in document order, going by how they're related.
+pub spec fn Tree.comes_before(self, a: NodeId, b: NodeId) -> Bool {
+  a.position < @size() and b.position < @size() and @shape.comes_before(@slot_of(a), @slot_of(b))
+}
+
+// Ids are in document order, and no two are for the same node.
+pub proof fn ids_are_in_document_order<Node>(tree: Tree<Node>, a: NodeId, b: NodeId) {
+  require a.position < tree.size(), b.position < tree.size()
+  claim (a.position < b.position) == tree.comes_before(a, b)
+  claim (a == b) == (tree.slot_of(a) == tree.slot_of(b))
+
+  positions_and_slots_agree(tree.shape)
+  positions_are_document_order(tree.shape, tree.slot_of(a), tree.slot_of(b))
+}
+
 // Returns how many nodes the tree has.
 pub fn Tree.size(self) -> Size { @shape.size() }
 
@@ -43,7 +87,11 @@ pub fn Tree.size(self) -> Size { @shape.size() }
 pub fn Tree.node(self, id: NodeId) -> read Node { @nodes[@slot_of(id)] }
 
 // Returns a node's parent, or none for the root.
-pub fn Tree.parent(self, id: NodeId) -> NodeId? { @id_of(try @shape.parent(@slot_of(id))) }
+pub fn Tree.parent(self, id: NodeId) -> NodeId? {
+  claim every other: NodeId { (result == other) == @is_related(id, :parent, other) }
+
+  @id_of(try @shape.parent(@slot_of(id)))
+}
 
 // Returns the first node in document order that `is_wanted` accepts.
 pub fn Tree.find(self, is_wanted: fn(Node) -> Bool) -> NodeId? {
@@ -56,8 +104,15 @@ pub fn Tree.find(self, is_wanted: fn(Node) -> Bool) -> NodeId? {
 
 internal fn Tree.slot_of(self, id: NodeId) -> Size {
   require id.position < @size()
+  claim result < @size() and @shape.position_of(result) == id.position
 
+  proof positions_and_slots_agree(@shape)
   @shape.slot_at(id.position)
 }
 
-internal fn Tree.id_of(self, slot: Size) -> NodeId { NodeId { position: @shape.position_of(slot) } }
+internal fn Tree.id_of(self, slot: Size) -> NodeId {
+  claim slot < @size() and result.position < @size() and @shape.slot_at(result.position) == slot
+
+  proof positions_and_slots_agree(@shape)
+  NodeId { position: @shape.position_of(slot) }
+}

@@ -1,0 +1,207 @@
+// What a Shape's lists hold, and why positions are document order.
+
+part of shape
+
+// Each node's children come after it, and after those of the nodes before it.
+pub spec fn are_child_starts(starts: [Size]) -> Bool {
+  size = starts.size - 1
+  size >= 1
+    and starts[0] == 1
+    and starts[size] == size
+    and (every s in 0..size { s < starts[s] })
+    and every b in 0..starts.size {
+      every a in 0..b { starts[a] <= starts[b] }
+    }
+}
+
+spec fn is_child(starts: [Size], parent: Int, slot: Int) -> Bool {
+  0 <= parent < starts.size - 1 and starts[parent] <= slot < starts[parent + 1]
+}
+
+spec fn are_parents(starts: [Size], parents: [Size]) -> Bool {
+  parents.size == starts.size - 1 and every s in 1..parents.size { is_child(starts, parents[s], s) }
+}
+
+spec fn are_level_starts(starts: [Size], levels: [Size]) -> Bool {
+  levels.size >= 2
+    and levels[0] == 0
+    and levels[levels.size - 1] == starts.size - 1
+    and every d in 1..levels.size {
+      levels[d - 1] < starts.size - 1 and levels[d] == starts[levels[d - 1]]
+    }
+}
+
+spec fn is_subtree_size(starts: [Size], sizes: [Size], s: Int) -> Bool {
+  0 <= s < sizes.size < starts.size
+    and starts[s] <= starts[s + 1] <= sizes.size
+    and sizes[s] == 1 + sizes[starts[s]..starts[s + 1]].sum()
+}
+
+spec fn are_subtree_sizes(starts: [Size], sizes: [Size]) -> Bool {
+  sizes.size == starts.size - 1 and every s in 0..sizes.size { is_subtree_size(starts, sizes, s) }
+}
+
+spec fn are_positions(
+  starts: [Size],
+  parents: [Size],
+  sizes: [Size],
+  positions: [Size],
+  end: Int,
+) -> Bool {
+  1 <= end <= positions.size
+    and positions.size == parents.size
+    and sizes.size == parents.size
+    and starts.size == parents.size + 1
+    and positions[0] == 0
+    and every s in 1..end {
+      parents[s] < s
+        and starts[parents[s]] <= s
+        and positions[s] == positions[parents[s]] + 1 + sizes[starts[parents[s]]..s].sum()
+    }
+}
+
+spec fn are_slots(positions: [Size], slots: [Size], end: Int) -> Bool {
+  slots.size == positions.size and end <= slots.size and every s in 0..end {
+    positions[s] < slots.size
+      and slots[positions[s]] < end
+      and positions[slots[positions[s]]] == positions[s]
+  }
+}
+
+// Returns the slot where a node's children start, even if it has none.
+pub spec fn Shape.first_child(self, slot: Int) -> Int { @child_starts.get(slot) else @size() }
+
+// Returns the position that's just after a node's last descendant.
+spec fn Shape.end_of(self, slot: Int) -> Int {
+  require 0 <= slot < @size()
+
+  @positions[slot] + @subtree_sizes[slot]
+}
+
+pub proof fn children_are_together(shape: Shape, parent: Int) {
+  require 0 <= parent < shape.size()
+  claim parent < shape.first_child(parent) <= shape.first_child(parent + 1) <= shape.size()
+  claim every s: Size {
+    (shape.parent_of(s) == parent)
+      == (shape.first_child(parent) <= s < shape.first_child(parent + 1))
+  }
+}
+
+pub proof fn parents_are_in_order(shape: Shape, a: Int, b: Int) {
+  require a <= b < shape.size()
+  claim shape.parent_of(a) <= shape.parent_of(b)
+}
+
+proof fn child_is_inside(shape: Shape, slot: Int) {
+  require 0 < slot < shape.size()
+  claim shape.positions[shape.parent_of(slot)]
+    < shape.positions[slot]
+    < shape.end_of(slot)
+    <= shape.end_of(shape.parent_of(slot))
+
+  parent = shape.parent_of(slot)
+  prove is_subtree_size(shape.child_starts, shape.subtree_sizes, parent)
+  prove is_subtree_size(shape.child_starts, shape.subtree_sizes, slot)
+  sizes_add_up(
+    shape.subtree_sizes,
+    shape.child_starts[parent],
+    slot,
+    shape.child_starts[parent + 1],
+  )
+}
+
+proof fn sizes_add_up(sizes: [Size], start: Int, at: Int, end: Int) {
+  require 0 <= start <= at < end <= sizes.size
+  claim 0 <= sizes[start..at].sum()
+  claim sizes[start..at].sum() + sizes[at] <= sizes[start..end].sum()
+}
+
+proof fn siblings_are_apart(shape: Shape, earlier: Int, later: Int) {
+  require shape.is_earlier_sibling(earlier, later)
+  claim shape.end_of(earlier) <= shape.positions[later]
+
+  sizes_add_up(shape.subtree_sizes, shape.child_starts[shape.parent_of(later)], earlier, later)
+}
+
+proof fn subtree_is_inside(shape: Shape, top: Int, slot: Int) {
+  require 0 <= slot < shape.size(), shape.is_within(top, slot)
+  decreases slot
+  claim shape.positions[top] <= shape.positions[slot] < shape.end_of(slot) <= shape.end_of(top)
+  claim slot == top or shape.positions[top] < shape.positions[slot]
+
+  prove is_subtree_size(shape.child_starts, shape.subtree_sizes, slot)
+
+  if slot != top {
+    child_is_inside(shape, slot)
+    subtree_is_inside(shape, top, shape.parent_of(slot))
+  }
+}
+
+proof fn earlier_has_lower_position(shape: Shape, a: Int, b: Int) {
+  require 0 <= a < shape.size(), 0 <= b < shape.size(), shape.comes_before(a, b)
+  claim shape.positions[a] < shape.positions[b]
+  claim shape.is_ancestor(a, b) == (shape.positions[b] < shape.end_of(a))
+
+  if shape.is_ancestor(a, b) { subtree_is_inside(shape, a, b) }
+  prove every earlier in 0..shape.size() {
+    every later in 0..shape.size() {
+      if shape.is_earlier_sibling(earlier, later)
+          and shape.is_within(earlier, a)
+          and shape.is_within(later, b) {
+        shape.positions[a] < shape.end_of(a) <= shape.positions[b]
+      }
+    }
+  } by {
+    siblings_are_apart(shape, earlier, later)
+    subtree_is_inside(shape, earlier, a)
+    subtree_is_inside(shape, later, b)
+  }
+}
+
+proof fn one_comes_first(shape: Shape, a: Int, b: Int) {
+  require 0 <= a < b < shape.size()
+  decreases b
+  claim shape.comes_before(a, b) or shape.comes_before(b, a)
+
+  parent = shape.parent_of(b)
+  parents_are_in_order(shape, a, b)
+  if a < parent { one_comes_first(shape, a, parent) }
+  if parent < a {
+    one_comes_first(shape, parent, a)
+    if shape.is_ancestor(parent, a) {
+      prove shape.is_earlier_sibling(a, b) and shape.is_within(a, a) and shape.is_within(b, b)
+    }
+  }
+
+  prove every top in 0..shape.size() {
+    if shape.is_within(top, parent) { shape.is_within(top, b) }
+  }
+}
+
+// Positions are document order.
+pub proof fn positions_are_document_order(shape: Shape, a: Size, b: Size) {
+  require a < shape.size(), b < shape.size()
+  claim (shape.position_of(a) < shape.position_of(b)) == shape.comes_before(a, b)
+  claim (shape.position_of(a) == shape.position_of(b)) == (a == b)
+
+  if a != b { one_comes_first(shape, min(a, b), max(a, b)) }
+  if shape.comes_before(a, b) { earlier_has_lower_position(shape, a, b) }
+  if shape.comes_before(b, a) { earlier_has_lower_position(shape, b, a) }
+}
+
+// Each node has one position, and each position below the tree's size has one node.
+pub proof fn positions_and_slots_agree(shape: Shape) {
+  claim every s in 0..shape.size() {
+    shape.position_of(s) < shape.size() and shape.slot_at(shape.position_of(s)) == s
+  }
+
+  claim every p in 0..shape.size() {
+    shape.slot_at(p) < shape.size() and shape.position_of(shape.slot_at(p)) == p
+  }
+
+  prove every s in 0..shape.size() { shape.slots[shape.positions[s]] == s } by {
+    positions_are_document_order(shape, s, shape.slots[shape.positions[s]])
+  }
+
+  pigeonhole_in_range(shape.positions, position => position, 0, shape.size())
+}
