@@ -77,6 +77,14 @@ pub spec fn Shape.is_related(self, slot: Int, relation: Relation, other: Int) ->
   }
 }
 
+// The root's depth is 0.
+pub spec fn Shape.depth_of(self, slot: Int) -> Int {
+  decreases slot
+  claim result >= 0
+
+  if @parent_of(slot) < 0 { 0 } else { @depth_of(@parent_of(slot)) + 1 }
+}
+
 pub spec fn Shape.is_within(self, top: Int, slot: Int) -> Bool {
   slot == top or @is_ancestor(top, slot)
 }
@@ -90,6 +98,8 @@ pub spec fn Shape.comes_before(self, a: Int, b: Int) -> Bool {
     }
   }
 }
+
+pub spec fn Shape.fits(self, span: Span) -> Bool { span.start <= span.end <= @size() }
 
 // Takes the slot where each node's children start, and after those the number of nodes.
 pub fn Shape.new(take child_starts: List<Size>) -> Shape {
@@ -168,42 +178,76 @@ pub fn Shape.position_of(self, slot: Size) -> Size { @positions[slot] }
 pub fn Shape.slot_at(self, position: Size) -> Size { @slots[position] }
 
 pub fn Shape.parent(self, slot: Size) -> Size? {
+  claim (result else -1) == @parent_of(slot)
+
   if slot == 0 { none } else { @parents[slot] }
 }
 
-pub fn Shape.level_count(self) -> Size { @level_starts.size - 1 }
+pub fn Shape.level_count(self) -> Size {
+  claim every s in 0..@size() { @depth_of(s) < result }
+
+  proof depths_are_below(self, @level_starts.size - 1)
+  @level_starts.size - 1
+}
 
 pub fn Shape.level(self, depth: Size) -> Span {
+  require depth < @level_count()
+  claim @fits(result)
+  claim every s in 0..@size() { result.has(s) == (@depth_of(s) == depth) }
+
+  proof depths_are_below(self, depth)
+  proof depths_are_below(self, depth + 1)
   Span { start: @level_starts[depth], end: @level_starts[depth + 1] }
 }
 
 // Returns the children of all the nodes in a span.
 pub fn Shape.children(self, parents: Span) -> Span {
+  claim if parents.start <= parents.end { @fits(result) }
+  claim every s in 0..@size() { result.has(s) == parents.has(@parent_of(s)) }
+
   Span { start: @child_starts[parents.start], end: @child_starts[parents.end] }
 }
 
 // Returns a node and its siblings. The root has none.
 pub fn Shape.siblings(self, slot: Size) -> Span {
+  claim @fits(result) and result.has(slot)
+  claim every s in 0..@size() { result.has(s) == (@parent_of(s) == @parent_of(slot)) }
+
   parent = @parent(slot) else return Span.of(slot)
   @children(Span.of(parent))
 }
 
 pub fn Shape.earlier_siblings(self, slot: Size) -> Span {
+  claim @fits(result) and result.end == slot
+  claim every s in 0..@size() { result.has(s) == @is_earlier_sibling(s, slot) }
+
   Span { start: @siblings(slot).start, end: slot }
 }
 
 pub fn Shape.later_siblings(self, slot: Size) -> Span {
+  claim @fits(result) and result.start == slot + 1
+  claim every s in 0..@size() { result.has(s) == @is_earlier_sibling(slot, s) }
+
   Span { start: slot + 1, end: @siblings(slot).end }
 }
 
 // Returns all such relatives of a node, in order of their slots.
 pub fn Shape.relatives(self, slot: Size, relation: Relation) -> List<Span> {
+  require slot < @size()
+  claim every span in result { @fits(span) }
+  claim every s in 0..@size() { covers(result, s) == @is_related(slot, relation, s) }
+
   var spans = List<Span>()
   match relation {
     :parent => if @parent(slot) is some(parent) { spans.push(Span.of(parent)) }
     :ancestor => {
       var below = slot
       while @parent(below) is some(ancestor) {
+        invariant every span in spans { @fits(span) }
+        invariant every s in 0..@size() {
+          (covers(spans, s) or @is_ancestor(s, below)) == @is_ancestor(s, slot)
+        }
+
         spans.push(Span.of(ancestor))
         below = ancestor
       }
@@ -212,11 +256,20 @@ pub fn Shape.relatives(self, slot: Size, relation: Relation) -> List<Span> {
     }
     :child => spans.push(@children(Span.of(slot)))
     :descendant => {
+      proof one_level_down(self, Span.of(slot))
       var level = @children(Span.of(slot))
       while level.start < level.end {
+        invariant @fits(level) and every span in spans { @fits(span) }
+        invariant every s in 0..@size() {
+          (covers(spans, s) or @is_under(level, s)) == @is_ancestor(slot, s)
+        }
+
+        proof one_level_down(self, level)
         spans.push(level)
         level = @children(level)
       }
+
+      proof one_level_down(self, level)
     }
     :previous_sibling => spans.push(@earlier_siblings(slot).last_slot())
     :next_sibling => spans.push(@later_siblings(slot).first_slot())
@@ -227,19 +280,28 @@ pub fn Shape.relatives(self, slot: Size, relation: Relation) -> List<Span> {
   spans
 }
 
-// Returns the first in document order that `is_wanted` accepts.
-pub fn Shape.first_descendant(self, slot: Size, is_wanted: fn(Size) -> Bool) -> Size? {
-  position = @positions[slot]
-  for descendant in @slots[position + 1..position + @subtree_sizes[slot]] {
-    if is_wanted(descendant) { return descendant }
+// Returns the slots of a node's descendants, in document order.
+pub fn Shape.descendants(self, slot: Size) -> [Size] {
+  require slot < @size()
+  claim every s in result { @is_ancestor(slot, s) }
+  claim every s in 0..@size() {
+    if @is_ancestor(slot, s) { result.has(s) }
   }
 
-  none
+  claim every i, s in result { @position_of(s) == @position_of(slot) + 1 + i }
+
+  position = @positions[slot]
+  proof descendants_are_together(self, slot)
+  @slots[position + 1..position + @subtree_sizes[slot]]
 }
 
 pub fn Span.of(slot: Size) -> Span { Span { start: slot, end: slot + 1 } }
 
 pub spec fn Span.has(self, slot: Int) -> Bool { @start <= slot < @end }
+
+pub spec fn covers(spans: [Span], slot: Int) -> Bool {
+  any span in spans { span.has(slot) }
+}
 
 // These two leave an empty span as it is.
 pub fn Span.first_slot(self) -> Span { Span { start: @start, end: min(@start + 1, @end) } }

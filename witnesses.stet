@@ -44,7 +44,7 @@ fn Results.nearest(self, slot: Size, relation: Relation, row: StepId) -> Size? {
       ancestor
     }
     :child => @grid.first(row, shape.children(Span.of(slot)))
-    :descendant => shape.first_descendant(slot, descendant => @grid.has(row, descendant))
+    :descendant => shape.descendants(slot).first_where(descendant => @grid.has(row, descendant))
     :previous_sibling => @grid.first(row, shape.earlier_siblings(slot).last_slot())
     :next_sibling => @grid.first(row, shape.later_siblings(slot).first_slot())
     :earlier_sibling => @grid.last(row, shape.earlier_siblings(slot))

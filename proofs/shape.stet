@@ -205,3 +205,60 @@ pub proof fn positions_and_slots_agree(shape: Shape) {
 
   pigeonhole_in_range(shape.positions, position => position, 0, shape.size())
 }
+
+proof fn depths_are_below(shape: Shape, depth: Int) {
+  require 0 <= depth < shape.level_starts.size
+  decreases depth
+  claim every s in 0..shape.size() {
+    (s < shape.level_starts[depth]) == (shape.depth_of(s) < depth)
+  }
+
+  if depth > 0 { depths_are_below(shape, depth - 1) }
+}
+
+proof fn descendants_are_together(shape: Shape, top: Int) {
+  require 0 <= top < shape.size()
+  claim every s in 0..shape.size() {
+    shape.is_ancestor(top, s) == (shape.positions[top] < shape.positions[s] < shape.end_of(top))
+  }
+
+  claim every s in 0..shape.size() {
+    shape.positions[s] < shape.size() and shape.slots[shape.positions[s]] == s
+  }
+
+  claim every p in 0..shape.size() {
+    shape.slots[p] < shape.size() and shape.positions[shape.slots[p]] == p
+  }
+
+  positions_and_slots_agree(shape)
+  prove every s in 0..shape.size() {
+    shape.is_ancestor(top, s) == (shape.positions[top] < shape.positions[s] < shape.end_of(top))
+  } by {
+    positions_are_document_order(shape, top, s)
+    if shape.comes_before(top, s) { earlier_has_lower_position(shape, top, s) }
+  }
+}
+
+// Says whether a node is in a span, or is a descendant of one that is.
+spec fn Shape.is_under(self, span: Span, slot: Int) -> Bool {
+  decreases slot
+
+  span.has(slot) or (@parent_of(slot) >= 0 and @is_under(span, @parent_of(slot)))
+}
+
+proof fn one_level_down(shape: Shape, span: Span) {
+  require shape.fits(span)
+  claim every s in 0..shape.size() {
+    shape.is_under(span, s) == (span.has(s) or shape.is_under(shape.children(span), s))
+  }
+
+  claim if span.end == span.start {
+    every s in 0..shape.size() { not shape.is_under(span, s) }
+  }
+
+  claim if span.end == span.start + 1 {
+    every s in 0..shape.size() {
+      shape.is_under(shape.children(span), s) == shape.is_ancestor(span.start, s)
+    }
+  }
+}
