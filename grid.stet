@@ -8,23 +8,61 @@ import ./shape { Span }
 const all_ones = u64.max_value()
 
 pub type Grid { words: List<u64>, row_words: Size }
+  claim every method { @width() == (old self).width() }
+
+// Returns how many slots a row has room for.
+pub spec fn Grid.width(self) -> Int { @row_words * 64 }
+
+// Says whether a bit is set. All that's claimed of a grid is in terms of this.
+pub spec fn Grid.bit(self, row: Int, slot: Int) -> Bool {
+  opaque
+
+  row >= 0 and 0 <= slot < @width() and has_bit(@word_or_zero(row, slot / 64), slot % 64)
+}
+
+spec fn Grid.word_or_zero(self, row: Int, index: Int) -> u64 {
+  @words.get(row * @row_words + index) else 0
+}
 
 // Every bit starts clear.
 pub fn Grid.new(rows: Size, slots: Size) -> Grid {
+  claim result.width() >= slots
+  claim every r: Size, s: Size { not result.bit(r, s) }
+
   row_words = slots.ceil_div(64)
   Grid { words: List.filled(rows * row_words, u64(0)), row_words }
 }
 
 pub fn Grid.has(self, row: Size, slot: Size) -> Bool {
+  proved require slot < @width()
+  claim result == @bit(row, slot)
+
   ((@word(row, slot / 64) >> (slot % 64)) & 1) == 1
 }
 
 pub fn Grid.add(edit self, row: Size, slot: Size) {
+  proved require slot < @width()
+  claim every r: Size, s: Size {
+    @bit(r, s) == ((old self).bit(r, s) or (r == row and s == slot))
+  }
+
   @add_bits(row, slot / 64, u64(1) << (slot % 64))
 }
 
 pub fn Grid.add_span(edit self, row: Size, span: Span) {
-  for index in span.start / 64..span.end.ceil_div(64) { @add_bits(row, index, mask(span, index)) }
+  proved require span.end <= @width()
+  claim every r: Size, s: Size {
+    @bit(r, s) == ((old self).bit(r, s) or (r == row and span.has(s)))
+  }
+
+  for index in span.start / 64..span.end.ceil_div(64) {
+    invariant @width() == (old self).width()
+    invariant every r: Size, s: Size {
+      @bit(r, s) == ((old self).bit(r, s) or (r == row and span.has(s) and s < index * 64))
+    }
+
+    @add_bits(row, index, mask(span, index))
+  }
 }
 
 // Within a span, adds to `row` the bits that `mix` makes of two other rows.
@@ -36,17 +74,40 @@ pub fn Grid.add_mixed(
   span: Span,
   mix: fn(u64, u64) -> u64,
 ) {
+  proved require span.end <= @width()
+  claim every r: Size, s: Size {
+    @bit(r, s)
+      == ((old self).bit(r, s)
+        or (r == row and span.has(s) and (old self).mixed_bit(left, right, s, mix)))
+  }
+
   for index in span.start / 64..span.end.ceil_div(64) {
+    invariant @width() == (old self).width()
+    invariant every r: Size, s: Size {
+      @bit(r, s)
+        == ((old self).bit(r, s)
+          or (r == row
+            and span.has(s)
+            and s < index * 64
+            and (old self).mixed_bit(left, right, s, mix)))
+    }
+
     @add_bits(row, index, mix(@word(left, index), @word(right, index)) & mask(span, index))
   }
 }
 
 // Returns the first slot in the span whose bit is `wanted`.
 pub fn Grid.first(self, row: Size, span: Span, wanted: Bool = true) -> Size? {
+  proved require span.end <= @width()
+  claim if result is some(slot) { span.has(slot) and @bit(row, slot) == wanted }
+  claim every s in span.start..(result else span.end) { @bit(row, s) != wanted }
+
   for index in span.start / 64..span.end.ceil_div(64) {
+    invariant every s in span.start..min(span.end, index * 64) { @bit(row, s) != wanted }
+
     word = @word(row, index)
     bits = (if wanted { word } else { ~word }) & mask(span, index)
-    if bits != 0 { return index * 64 + bits.trailing_zeros() }
+    if bits != 0 { return index * 64 + lowest_bit(bits) }
   }
 
   none
@@ -54,37 +115,120 @@ pub fn Grid.first(self, row: Size, span: Span, wanted: Bool = true) -> Size? {
 
 // Returns the last slot in the span whose bit is set.
 pub fn Grid.last(self, row: Size, span: Span) -> Size? {
+  proved require span.end <= @width()
+  claim if result is some(slot) { span.has(slot) and @bit(row, slot) }
+  claim every s in span.start..span.end {
+    if @bit(row, s) { result is some(slot) and s <= slot }
+  }
+
   for index in reverse span.start / 64..span.end.ceil_div(64) {
-    bits = @word(row, index) & mask(span, index)
-    if bits != 0 { return index * 64 + 63 - bits.leading_zeros() }
+    invariant every s in max(span.start, index * 64)..span.end { not @bit(row, s) }
+
+    bits = @word_in(row, index, span)
+    if bits != 0 { return index * 64 + highest_bit(bits) }
   }
 
   none
 }
 
-// Calls `visit` with each slot in the span whose bit is set, in order.
-pub fn Grid.each(self, row: Size, span: Span, visit: fn(Size)) {
+// Returns the slots in the span whose bits are set, in order.
+pub fn Grid.list(self, row: Size, span: Span) -> List<Size> {
+  proved require span.end <= @width()
+  claim every s: Size { result.has(s) == (span.has(s) and @bit(row, s)) }
+
+  var slots = List<Size>()
   for index in span.start / 64..span.end.ceil_div(64) {
-    var bits = @word(row, index) & mask(span, index)
+    invariant every s: Size {
+      slots.has(s) == (span.has(s) and @bit(row, s) and s < index * 64)
+    }
+
+    var bits = @word_in(row, index, span)
     while bits != 0 {
-      visit(index * 64 + bits.trailing_zeros())
-      bits &= bits - 1
+      invariant every s: Size {
+        (slots.has(s) or has_bit(bits, s - index * 64))
+          == (span.has(s) and @bit(row, s) and s < index * 64 + 64)
+      }
+
+      slots.push(index * 64 + lowest_bit(bits))
+      bits = without_lowest_bit(bits)
     }
   }
+
+  slots
 }
 
 pub fn Grid.count(self, row: Size, span: Span) -> Size {
+  proved require span.start <= span.end <= @width()
+  claim result == @bit_count(row, span.start, span.end)
+
   var total: Size = 0
   for index in span.start / 64..span.end.ceil_div(64) {
-    total += (@word(row, index) & mask(span, index)).count_ones()
+    invariant total == @bit_count(row, span.start, min(span.end, index * 64))
+
+    proof counts_word(self, row, span, index, @word_in(row, index, span), 64)
+    total += @word_in(row, index, span).count_ones()
   }
 
   total
 }
 
-fn Grid.word(self, row: Size, index: Size) -> u64 { @words[row * @row_words + index] }
+pub spec fn Grid.bit_count(self, row: Int, start: Int, end: Int) -> Int {
+  decreases end - start
+
+  if end <= start { 0 } else { @bit_count(row, start, end - 1) + Int(@bit(row, end - 1)) }
+}
+
+pub spec fn Grid.mixed_bit(
+  self,
+  left: Int,
+  right: Int,
+  slot: Int,
+  mix: fn(u64, u64) -> u64,
+) -> Bool {
+  has_bit(mix(u64(@bit(left, slot)), u64(@bit(right, slot))), 0)
+}
+
+fn Grid.word(self, row: Size, index: Size) -> u64 {
+  claim if index < @row_words {
+    every s in index * 64..index * 64 + 64 { has_bit(result, s - index * 64) == @bit(row, s) }
+  }
+
+  @words[row * @row_words + index]
+}
+
+// Returns a word without the bits for slots that are outside the span.
+inline fn Grid.word_in(self, row: Size, index: Size, span: Span) -> u64 {
+  proved require index < @row_words
+  claim every s in index * 64..index * 64 + 64 {
+    has_bit(result, s - index * 64) == (span.has(s) and @bit(row, s))
+  }
+
+  @word(row, index) & mask(span, index)
+}
+
+proof fn counts_word(grid: Grid, row: Size, span: Span, index: Size, bits: u64, n: Int) {
+  require 0 <= n <= 64
+  require every s in index * 64..index * 64 + 64 {
+    has_bit(bits, s - index * 64) == (span.has(s) and grid.bit(row, s))
+  }
+
+  decreases n
+  claim grid.bit_count(row, span.start, min(span.end, index * 64 + n))
+    == grid.bit_count(row, span.start, min(span.end, index * 64)) + count_ones(bits, n)
+
+  if n > 0 {
+    counts_word(grid, row, span, index, bits, n - 1)
+    prove has_bit(bits, index * 64 + n - 1 - index * 64)
+      == (span.has(index * 64 + n - 1) and grid.bit(row, index * 64 + n - 1))
+  }
+}
 
 fn Grid.add_bits(edit self, row: Size, index: Size, bits: u64) {
+  proved require index < @row_words
+  claim every r: Size, s: Size {
+    @bit(r, s) == ((old self).bit(r, s) or (r == row and has_bit(bits, s - index * 64)))
+  }
+
   @words[row * @row_words + index] |= bits
 }
 
@@ -124,4 +268,28 @@ fn mask(span: Span, index: Size) -> u64 {
 
 fn bits_below(limit: Int) -> u64 {
   if limit <= 0 { 0 } else if limit >= 64 { all_ones } else { all_ones >> (64 - limit) }
+}
+
+inline fn lowest_bit(bits: u64) -> Int {
+  claim if bits != 0 { has_bit(bits, result) }
+  claim every k in 0..result { not has_bit(bits, k) }
+
+  bits.trailing_zeros()
+}
+
+inline fn highest_bit(bits: u64) -> Int {
+  claim if bits != 0 { has_bit(bits, result) }
+  claim every k in 0..64 {
+    if k > result { not has_bit(bits, k) }
+  }
+
+  63 - bits.leading_zeros()
+}
+
+inline fn without_lowest_bit(bits: u64) -> u64 {
+  claim every k in 0..64 {
+    has_bit(result, k) == (has_bit(bits, k) and k != lowest_bit(bits))
+  }
+
+  bits & (bits - 1)
 }

@@ -38,9 +38,7 @@ test "a grid agrees with lists of Bools" (changes: List<Change>, from: Edge, to:
   for row, bits in model {
     expect List.filled_by(slot_count, slot => grid.has(row, slot)) == bits
     expected = slots_in(span).filter(slot => bits[slot])
-    var visited = List<Size>()
-    grid.each(row, span, slot => visited.push(slot))
-    expect visited == expected and grid.count(row, span) == expected.size
+    expect grid.list(row, span) == expected and grid.count(row, span) == expected.size
     expect grid.first(row, span) == expected.first() and grid.last(row, span) == expected.last()
     expect grid.first(row, span, wanted: false)
       == slots_in(span).first_where(slot => not bits[slot])

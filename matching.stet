@@ -33,6 +33,7 @@ pub type Results<Node, Test: Key + Copy + Owned> {
   tree: read Tree<Node>,
   grid: Grid,
 }
+  claim @tree.size() <= @grid.width()
 
 pub fn SelectorSet.new() -> SelectorSet<Test> { SelectorSet { table: Terms(), planner: Planner() } }
 
@@ -101,9 +102,9 @@ pub fn Results.matches(self, selector: SelectorId) -> List<NodeId> {
   claim every i in 1..result.size { result[i - 1].position < result[i].position }
 
   var positions = BitSet.new()
-  @grid.each(@row(selector.term), Span { start: 0, end: @tree.size() }, slot => {
+  for slot in @grid.list(@row(selector.term), Span { start: 0, end: @tree.size() }) {
     positions.add(@tree.shape.position_of(slot))
-  })
+  }
 
   positions.list().map(position => NodeId { position })
 }
@@ -114,4 +115,9 @@ pub fn Results.is_match(self, selector: SelectorId, node: NodeId) -> Bool {
 
 fn Results.row(self, term: TermId) -> StepId { @set.planner.steps[term] }
 fn Results.term(self, term: TermId) -> Term { @set.table.terms.items[term] }
-fn Results.holds(self, term: TermId, slot: Size) -> Bool { @grid.has(@row(term), slot) }
+
+fn Results.holds(self, term: TermId, slot: Size) -> Bool {
+  require slot < @tree.size()
+
+  @grid.has(@row(term), slot)
+}

@@ -7,6 +7,8 @@ import ./shape { Shape, Span }
 
 // The rows for node tests have to be filled in already.
 pub fn run(plan: Plan, shape: Shape, edit grid: Grid) {
+  proved require shape.size() <= grid.width()
+
   var by_pass = List.filled(plan.pass_count(), List<StepId>())
   for id, step in plan.steps {
     if step is not :passes(_) { by_pass[plan.pass_of(id)].push(id) }
@@ -23,6 +25,8 @@ pub fn run(plan: Plan, shape: Shape, edit grid: Grid) {
 
 // Works out one step for one level of the tree.
 fn fill(edit grid: Grid, row: StepId, step: Step, shape: Shape, depth: Size) {
+  proved require shape.size() <= grid.width()
+
   level = shape.level(depth)
   match step {
     :always => grid.add_span(row, level)
@@ -55,6 +59,8 @@ fn fill(edit grid: Grid, row: StepId, step: Step, shape: Shape, depth: Size) {
 
 // Neighbors have their children side by side, so each run of them is handled as one span.
 fn mark_children(edit grid: Grid, row: StepId, source: StepId, shape: Shape, level: Span) {
+  proved require shape.fits(level), shape.size() <= grid.width()
+
   var rest = level
   while grid.first(source, rest) is some(start) {
     end = grid.first(source, Span { start, end: level.end }, wanted: false) else level.end
@@ -64,6 +70,8 @@ fn mark_children(edit grid: Grid, row: StepId, source: StepId, shape: Shape, lev
 }
 
 fn mark_parents(edit grid: Grid, row: StepId, source: StepId, shape: Shape, level: Span) {
+  proved require shape.fits(level), shape.size() <= grid.width()
+
   var rest = level
   while grid.first(source, rest) is some(slot) {
     grid.add(row, shape.parent(slot) else panic("a level of children doesn't have the root"))
@@ -79,6 +87,8 @@ fn mark_neighbors(
   level: Span,
   offset: Int,
 ) {
+  proved require shape.fits(level), shape.size() <= grid.width()
+
   var rest = level
   while grid.first(source, rest) is some(slot) {
     siblings = shape.siblings(slot)
@@ -88,6 +98,8 @@ fn mark_neighbors(
 }
 
 fn mark_later_siblings(edit grid: Grid, row: StepId, source: StepId, shape: Shape, level: Span) {
+  proved require shape.fits(level), shape.size() <= grid.width()
+
   var rest = level
   while grid.first(source, rest) is some(slot) {
     later = shape.later_siblings(slot)
@@ -97,6 +109,8 @@ fn mark_later_siblings(edit grid: Grid, row: StepId, source: StepId, shape: Shap
 }
 
 fn mark_earlier_siblings(edit grid: Grid, row: StepId, source: StepId, shape: Shape, level: Span) {
+  proved require shape.fits(level), shape.size() <= grid.width()
+
   var rest = level
   while grid.last(source, rest) is some(slot) {
     earlier = shape.earlier_siblings(slot)
@@ -113,6 +127,8 @@ fn mark_ranks(
   level: Span,
   ranks: Ranks,
 ) {
+  proved require shape.fits(level), shape.size() <= grid.width()
+
   var rest = level
   while grid.first(source, rest) is some(first) {
     var siblings = shape.siblings(first), seen = 0
