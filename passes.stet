@@ -30,7 +30,7 @@ fn fill(edit grid: Grid, row: StepId, step: Step, shape: Shape, depth: Size) {
   level = shape.level(depth)
   match step {
     :always => grid.add_span(row, level)
-    :nowhere | :passes(_) => {}
+    :nowhere | :passes(_) | :reserved => {}
     :both(a, b) => grid.add_mixed(row, a, b, level, (x, y) => x & y)
     :either(a, b) => grid.add_mixed(row, a, b, level, (x, y) => x | y)
     :without(a, b) => grid.add_mixed(row, a, b, level, (x, y) => x & ~y)

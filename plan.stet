@@ -15,6 +15,7 @@ pub type Step =
   | without(StepId, StepId)
   | has(Relation, StepId)
   | nth(Ranks, StepId)
+  | reserved  // It will be about a node's children. See `reserve_child_step`.
 
 // Passes go upward and downward in turn. There are only two, unless a rewrite was given up.
 pub type Pass = Size
@@ -28,8 +29,47 @@ pub fn is_upward(pass: Pass) -> Bool { pass % 2 == 0 }
 pub const always: StepId = 0
 pub const nowhere: StepId = 1
 
-// A step only reads the steps before it, unless it came from `reserve_child_step`.
-pub type Plan { pub readonly steps: List<Step>, passes: List<Pass>, ids: Map<Step, StepId> }
+pub type Plan {
+  pub readonly steps: List<Step>,
+  pub readonly passes: List<Pass>,
+  ids: Map<Step, StepId>,
+}
+  claim @steps.size >= 2 and @steps[always] == :always and @steps[nowhere] == :nowhere
+  // Whatever a step reads has been worked out by then.
+  claim @passes.size == @steps.size and every id, step in @steps { can_run(step, id, @passes) }
+  claim every step, id in @ids {
+    id < @steps.size and @steps[id] == step and step != :reserved
+  }
+  // No test has two steps.
+  claim every id, step in @steps {
+    if step is :passes(_) { @ids.get(step) == id }
+  }
+  claim every method except [complete_child_step, truncate] { @extends(old self) }
+
+// On each level, a pass takes its steps in order. A step about children may read a later step, or
+// itself, since their whole level is finished first.
+pub spec fn can_run(step: Step, id: Int, passes: [Pass]) -> Bool {
+  0 <= id < passes.size and match step {
+    :always | :nowhere | :passes(_) => true
+    :reserved => passes[id] == first_upward
+    :both(a, b) | :either(a, b) | :without(a, b) =>
+      is_ready(a, id, passes) and is_ready(b, id, passes)
+    :has(:child, a) => a < passes.size and passes[a] <= passes[id] and is_upward(passes[id])
+    :has(:descendant, a) => is_ready(a, id, passes) and is_upward(passes[id])
+    :has(:parent | :ancestor, a) => is_ready(a, id, passes) and not is_upward(passes[id])
+    :has(_, a) | :nth(_, a) => is_ready(a, id, passes)
+  }
+}
+
+spec fn is_ready(operand: Int, id: Int, passes: [Pass]) -> Bool {
+  0 <= operand < id < passes.size and passes[operand] <= passes[id]
+}
+
+// Says that this plan only differs from an earlier one by having more steps.
+pub spec fn Plan.extends(self, earlier: Plan) -> Bool {
+  earlier.steps.size <= @steps.size
+    and every id in 0..earlier.steps.size { @steps[id] == earlier.steps[id] }
+}
 
 pub fn Plan.new() -> Plan {
   Plan { steps: [:always, :nowhere], passes: [first_upward, first_upward], ids: Map() }
@@ -72,13 +112,16 @@ pub fn Plan.has(edit self, relation: Relation, a: StepId) -> StepId {
 // Adds a step about a node's children, whose operand is given later and may depend on the step
 // itself. That's safe because the children's whole level is finished first.
 pub fn Plan.reserve_child_step(edit self) -> StepId {
-  @steps.push(:has(:child, nowhere))
+  claim result == old @steps.size and @steps == old @steps + [:reserved]
+
+  @steps.push(:reserved)
   @passes.push(first_upward)
   @steps.size - 1
 }
 
 pub fn Plan.complete_child_step(edit self, reserved: StepId, a: StepId) {
-  require @pass_of(a) == first_upward
+  require @steps[reserved] == :reserved, @pass_of(a) == first_upward
+  claim @steps == (old @steps).with_item_at(reserved, :has(:child, a))
 
   @steps[reserved] = :has(:child, a)
 }
@@ -89,7 +132,19 @@ pub fn Plan.nth(edit self, ranks: Ranks, a: StepId) -> StepId {
 
 // Forgets the newest steps.
 pub fn Plan.truncate(edit self, step_count: Size) {
+  proved require 2 <= step_count <= @steps.size
+  proved require every step in @steps[..step_count] {
+    if step is :has(_, a) { a < step_count }
+  }
+
+  claim @steps == (old @steps)[..step_count]
+
   for id in step_count..@steps.size {
+    invariant every step, at in @ids { (old @ids).get(step) == at and not (step_count <= at < id) }
+    invariant every step, at in old @ids {
+      if at < step_count { @ids.get(step) == at }
+    }
+
     if @ids.get(@steps[id]) == id { _ = @ids.swap_remove(@steps[id]) }
   }
 
@@ -98,9 +153,12 @@ pub fn Plan.truncate(edit self, step_count: Size) {
 }
 
 fn Plan.add(edit self, step: Step) -> StepId {
+  proved require step != :reserved
+  claim result < @steps.size and @steps[result] == step
+
   if @ids.get(step) is some(id) { return id }
-  @ids[step] = @steps.size
   @passes.push(@earliest_pass(step))
+  @ids[step] = @steps.size
   @steps.push(step)
   @steps.size - 1
 }
@@ -108,7 +166,7 @@ fn Plan.add(edit self, step: Step) -> StepId {
 // A step that reads another level needs a pass that has been to that level already.
 fn Plan.earliest_pass(self, step: Step) -> Pass {
   match step {
-    :always | :nowhere | :passes(_) => first_upward
+    :always | :nowhere | :passes(_) | :reserved => first_upward
     :both(a, b) | :either(a, b) | :without(a, b) => max(@passes[a], @passes[b])
     :has(:parent | :ancestor, a) => @passes[a] + Int(is_upward(@passes[a]))
     :has(:child | :descendant, a) => @passes[a] + Int(not is_upward(@passes[a]))

@@ -14,6 +14,7 @@ pub type Planner {
   // How much more work the current rewrite may do.
   budget: Int = 0,
 }
+  claim every method { @plan.extends(old @plan) }
 
 pub fn Planner.new() -> Planner { Planner { plan: Plan(), steps: [] } }
 

@@ -92,6 +92,8 @@ fn Planner.work_out_cases(edit self, terms: [Term], id: TermId) -> Cases {
 fn Planner.has_descendant(edit self, terms: [Term], wanted: Cases) -> Cases {
   var below = Cases(), carried = Map<Context, StepId>(), waiting = wanted.keys()
   while waiting.pop() is some(context) {
+    invariant @plan.extends(old @plan) and every _, step in carried { step >= old @plan.steps.size }
+
     if carried.has(context) { continue }
     from_child = @plan.reserve_child_step()
     carried[context] = from_child
@@ -103,6 +105,8 @@ fn Planner.has_descendant(edit self, terms: [Term], wanted: Cases) -> Cases {
 
   here_or_below = @either(wanted, below)
   for context, from_child in carried {
+    invariant @plan.extends(old @plan)
+
     @plan.complete_child_step(from_child, here_or_below.get(context) else nowhere)
   }
 
