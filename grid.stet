@@ -3,6 +3,7 @@
 
 import bitset { BitSet }
 
+import ./rows { Row }
 import ./shape { Span }
 
 const all_ones = u64.max_value()
@@ -18,6 +19,14 @@ pub spec fn Grid.bit(self, row: Int, slot: Int) -> Bool {
   opaque
 
   row >= 0 and 0 <= slot < @width() and has_bit(@word_or_zero(row, slot / 64), slot % 64)
+}
+
+pub spec fn Grid.row(self, row: Int) -> Row {
+  opaque
+
+  claim every s: Size { result.has(s) == @bit(row, s) }
+
+  Row { bits: range_list(0, @width()).map(slot => @bit(row, slot)) }
 }
 
 spec fn Grid.word_or_zero(self, row: Int, index: Int) -> u64 {

@@ -3,9 +3,13 @@ const edges = [0, 1, 30, 63, 64, 65, 127, 128, 129, 191, 192]
 const slot_count = 192
 
 type Edge = Int where 0 <= it < edges.size
-type Row = Int where 0 <= it < 3
+type RowId = Int where 0 <= it < 3
 type Slot = Int where 0 <= it < slot_count
-type Change = add(Row, Slot) | add_span(Row, Edge, Edge) | add_difference(Row, Row, Row, Edge, Edge)
+
+type Change =
+  | add(RowId, Slot)
+  | add_span(RowId, Edge, Edge)
+  | add_difference(RowId, RowId, RowId, Edge, Edge)
 
 fn span_between(a: Edge, b: Edge) -> Span {
   Span { start: edges[min(a, b)], end: edges[max(a, b)] }

@@ -71,7 +71,10 @@ pub fn SelectorSet.run<Test: Key + Copy + Owned, Node, E>(
   var grid = Grid(@step_count(), tree.size())
   rows = List.filled_by(@table.tests.items.size, test => @planner.plan.step_for_test(test))
   for position in 0..tree.size() {
+    invariant tree.size() <= grid.width() and passes.is_clear(@planner.plan, tree.shape, grid)
+
     for test_id in 0..@table.tests.items.size {
+      invariant tree.size() <= grid.width() and passes.is_clear(@planner.plan, tree.shape, grid)
       invariant every ask(asked, test) returned _ {
         asked < position or (asked == position and test < test_id)
       }

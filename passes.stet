@@ -1,33 +1,99 @@
 // Carries out a plan on a tree, filling in a row of bits for each step.
 
+part proofs/passes
+
 import ./counting { Ranks }
 import ./grid { Grid }
-import ./plan { Plan, Step, StepId, is_upward }
-import ./shape { Shape, Span }
+import ./plan { Plan, Step, StepId, can_run, is_upward }
+import ./rows { ancestors_by_parent, descendants_by_child, same_rank, single_relatives }
+import ./shape { Relation, Shape, Span, parents_are_in_order }
 
-// The rows for node tests have to be filled in already.
+// The rows for node tests have to be filled in already, and the others have to be clear.
 pub fn run(plan: Plan, shape: Shape, edit grid: Grid) {
   proved require shape.size() <= grid.width()
+  claim grid.width() == (old grid).width()
+
+  // Each row gains exactly the nodes that its step holds for.
+  claim every id, step in plan.steps {
+    every slot in 0..shape.size() {
+      grid.bit(id, slot) == ((old grid).bit(id, slot) or step.holds(shape, grid, slot))
+    }
+  }
+
+  proved require is_clear(plan, shape, grid)
+
+  levels = shape.level_count()
+  spec start = grid
+  spec job = Job { plan, shape, start }
+  proof nothing_is_done(job)
+  for pass, ids in steps_by_pass(plan) {
+    invariant job.has_reached(grid, Turn { pass, round: 0, id: 0 })
+
+    for round in 0..levels {
+      invariant job.has_reached(grid, Turn { pass, round, id: 0 })
+
+      depth = if is_upward(pass) { levels - 1 - round } else { round }
+      for i, id in ids {
+        invariant job.has_reached(grid, Turn {
+          pass,
+          round,
+          id: if i == 0 { 0 } else { ids[i - 1] + 1 },
+        })
+
+        spec before = grid
+        spec turn = Turn { pass, round, id }
+        proof skips_to(
+          job,
+          grid,
+          Turn { pass, round, id: if i == 0 { 0 } else { ids[i - 1] + 1 } },
+          turn,
+        )
+        proof is_ready_at(job, grid, turn, depth)
+        fill(edit grid, id, plan.steps[id], shape, depth)
+        proof takes_turn(job, before, grid, turn, depth)
+      }
+
+      proof skips_to(
+        job,
+        grid,
+        Turn { pass, round, id: if ids.is_empty() { 0 } else { ids[ids.size - 1] + 1 } },
+        Turn { pass, round: round + 1, id: 0 },
+      )
+    }
+
+    proof skips_to(
+      job,
+      grid,
+      Turn { pass, round: levels, id: 0 },
+      Turn { pass: pass + 1, round: 0, id: 0 },
+    )
+  }
+}
+
+// Leaves out the node tests.
+fn steps_by_pass(plan: Plan) -> List<List<StepId>> {
+  claim every pass in plan.passes { pass < result.size }
+  claim every pass, ids in result { are_steps_of_pass(plan, pass, ids, plan.steps.size) }
 
   var by_pass = List.filled(plan.pass_count(), List<StepId>())
   for id, step in plan.steps {
+    invariant by_pass.size == plan.pass_count()
+    invariant every pass, ids in by_pass { are_steps_of_pass(plan, pass, ids, id) }
+
     if step is not :passes(_) { by_pass[plan.pass_of(id)].push(id) }
   }
 
-  levels = shape.level_count()
-  for pass, ids in by_pass {
-    for done in 0..levels {
-      depth = if is_upward(pass) { levels - 1 - done } else { done }
-      for id in ids { fill(edit grid, id, plan.steps[id], shape, depth) }
-    }
-  }
+  by_pass
 }
 
 // Works out one step for one level of the tree.
 fn fill(edit grid: Grid, row: StepId, step: Step, shape: Shape, depth: Size) {
-  proved require shape.size() <= grid.width()
+  proved require shape.size() <= grid.width(), can_fill(grid, row, step, shape, depth)
+  claim is_filled(old grid, grid, row, step, shape, depth)
 
   level = shape.level(depth)
+  proof levels_can_be_marked(grid, shape, level, depth)
+  proof if step is :has(_, a) { single_relatives(grid.row(a), shape) }
   match step {
     :always => grid.add_span(row, level)
     :nowhere | :passes(_) | :reserved => {}
@@ -38,11 +104,13 @@ fn fill(edit grid: Grid, row: StepId, step: Step, shape: Shape, depth: Size) {
       mark_children(edit grid, row, a, shape, shape.level(depth - 1))
     }
     :has(:ancestor, a) => if depth > 0 {
+      proof ancestors_by_parent(grid.row(a), shape)
       mark_children(edit grid, row, a, shape, shape.level(depth - 1))
       mark_children(edit grid, row, row, shape, shape.level(depth - 1))
     }
     :has(:child, a) => mark_parents(edit grid, row, a, shape, shape.children(level))
     :has(:descendant, a) => {
+      proof descendants_by_child(grid.row(a), shape)
       mark_parents(edit grid, row, a, shape, shape.children(level))
       mark_parents(edit grid, row, row, shape, shape.children(level))
     }
@@ -59,10 +127,16 @@ fn fill(edit grid: Grid, row: StepId, step: Step, shape: Shape, depth: Size) {
 
 // Neighbors have their children side by side, so each run of them is handled as one span.
 fn mark_children(edit grid: Grid, row: StepId, source: StepId, shape: Shape, level: Span) {
-  proved require shape.fits(level), shape.size() <= grid.width()
+  proved require can_mark(grid, shape, level)
+  claim gains(old grid, grid, row, s => is_child_of(old grid, source, shape, level, s))
 
   var rest = level
   while grid.first(source, rest) is some(start) {
+    spec done = Span { start: level.start, end: rest.start }
+
+    invariant is_split(level, done, rest)
+    invariant gains(old grid, grid, row, s => is_child_of(old grid, source, shape, done, s))
+
     end = grid.first(source, Span { start, end: level.end }, wanted: false) else level.end
     grid.add_span(row, shape.children(Span { start, end }))
     rest.start = end
@@ -70,11 +144,18 @@ fn mark_children(edit grid: Grid, row: StepId, source: StepId, shape: Shape, lev
 }
 
 fn mark_parents(edit grid: Grid, row: StepId, source: StepId, shape: Shape, level: Span) {
-  proved require shape.fits(level), shape.size() <= grid.width()
+  proved require can_mark(grid, shape, level)
+  claim gains(old grid, grid, row, s => is_parent_of(old grid, source, shape, level, s))
 
   var rest = level
   while grid.first(source, rest) is some(slot) {
+    spec done = Span { start: level.start, end: rest.start }
+
+    invariant is_split(level, done, rest)
+    invariant gains(old grid, grid, row, s => is_parent_of(old grid, source, shape, done, s))
+
     grid.add(row, shape.parent(slot) else panic("a level of children doesn't have the root"))
+    proof family_is_in_level(shape, level, slot)
     rest.start = shape.siblings(slot).end
   }
 }
@@ -87,10 +168,16 @@ fn mark_neighbors(
   level: Span,
   offset: Int,
 ) {
-  proved require shape.fits(level), shape.size() <= grid.width()
+  proved require can_mark(grid, shape, level), source != row
+  claim gains(old grid, grid, row, s => is_beside(old grid, source, shape, level, s, offset))
 
   var rest = level
   while grid.first(source, rest) is some(slot) {
+    spec done = Span { start: level.start, end: rest.start }
+
+    invariant is_split(level, done, rest)
+    invariant gains(old grid, grid, row, s => is_beside(old grid, source, shape, done, s, offset))
+
     siblings = shape.siblings(slot)
     if siblings.start <= slot + offset < siblings.end { grid.add(row, slot + offset) }
     rest.start = slot + 1
@@ -98,10 +185,18 @@ fn mark_neighbors(
 }
 
 fn mark_later_siblings(edit grid: Grid, row: StepId, source: StepId, shape: Shape, level: Span) {
-  proved require shape.fits(level), shape.size() <= grid.width()
+  spec step = Step.has(:earlier_sibling, source)
+  proved require can_mark(grid, shape, level), source != row
+  claim gains(old grid, grid, row, s => level.has(s) and step.holds(shape, old grid, s))
 
   var rest = level
   while grid.first(source, rest) is some(slot) {
+    spec done = Span { start: level.start, end: rest.start }
+
+    invariant is_split(level, done, rest) and is_between_families(shape, rest.start)
+    invariant gains(old grid, grid, row, s => done.has(s) and step.holds(shape, old grid, s))
+
+    proof family_is_in_level(shape, rest, slot)
     later = shape.later_siblings(slot)
     grid.add_span(row, later)
     rest.start = later.end
@@ -109,10 +204,18 @@ fn mark_later_siblings(edit grid: Grid, row: StepId, source: StepId, shape: Shap
 }
 
 fn mark_earlier_siblings(edit grid: Grid, row: StepId, source: StepId, shape: Shape, level: Span) {
-  proved require shape.fits(level), shape.size() <= grid.width()
+  spec step = Step.has(:later_sibling, source)
+  proved require can_mark(grid, shape, level), source != row
+  claim gains(old grid, grid, row, s => level.has(s) and step.holds(shape, old grid, s))
 
   var rest = level
   while grid.last(source, rest) is some(slot) {
+    spec done = Span { start: rest.end, end: level.end }
+
+    invariant is_split(level, rest, done) and is_between_families(shape, rest.end)
+    invariant gains(old grid, grid, row, s => done.has(s) and step.holds(shape, old grid, s))
+
+    proof family_is_in_level(shape, rest, slot)
     earlier = shape.earlier_siblings(slot)
     grid.add_span(row, earlier)
     rest.end = earlier.start
@@ -127,13 +230,35 @@ fn mark_ranks(
   level: Span,
   ranks: Ranks,
 ) {
-  proved require shape.fits(level), shape.size() <= grid.width()
+  spec counted = (old grid).row(source)
+  proved require can_mark(grid, shape, level), source != row
+  claim gains(old grid, grid, row, s => level.has(s) and counted.has_ranked(shape, s, ranks))
 
   var rest = level
   while grid.first(source, rest) is some(first) {
+    spec done = Span { start: level.start, end: rest.start }
+
+    invariant is_split(level, done, rest) and is_between_families(shape, rest.start)
+    invariant gains(old grid, grid, row, s => done.has(s) and counted.has_ranked(shape, s, ranks))
+
     var siblings = shape.siblings(first), seen = 0
     total = grid.count(source, siblings)
+    spec family = siblings
+    proof family_is_in_level(shape, rest, first)
+    proof same_count(grid, old grid, source, family.start, family.end)
     while grid.first(source, siblings) is some(slot) {
+      spec ranked = Span { start: level.start, end: siblings.start }
+
+      invariant family.start <= siblings.start <= family.end and siblings.end == family.end
+      invariant seen == (old grid).bit_count(source, family.start, siblings.start)
+      invariant gains(
+        old grid,
+        grid,
+        row,
+        s => ranked.has(s) and counted.has_ranked(shape, s, ranks),
+      )
+
+      proof next_rank(old grid, source, shape, family, siblings.start, slot)
       if ranks.has(if ranks.is_from_end { total - seen } else { seen + 1 }) { grid.add(row, slot) }
       seen += 1
       siblings.start = slot + 1

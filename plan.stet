@@ -1,7 +1,8 @@
 // The steps that the passes take. Each step works out one bit for every node.
 
 import ./counting { Ranks }
-import ./shape { Relation }
+import ./grid { Grid }
+import ./shape { Relation, Shape }
 import ./terms { TestId }
 
 pub type StepId = Size
@@ -16,6 +17,20 @@ pub type Step =
   | has(Relation, StepId)
   | nth(Ranks, StepId)
   | reserved  // It will be about a node's children. See `reserve_child_step`.
+
+// Says whether a step holds for a node, going by the rows of the steps that it reads. No pass works
+// out a test's row, or a reserved one.
+pub spec fn Step.holds(self, shape: Shape, grid: Grid, slot: Int) -> Bool {
+  match self {
+    :always => true
+    :nowhere | :passes(_) | :reserved => false
+    :both(a, b) => grid.bit(a, slot) and grid.bit(b, slot)
+    :either(a, b) => grid.bit(a, slot) or grid.bit(b, slot)
+    :without(a, b) => grid.bit(a, slot) and not grid.bit(b, slot)
+    :has(relation, a) => grid.row(a).has_relative(shape, slot, relation)
+    :nth(ranks, a) => grid.row(a).has_ranked(shape, slot, ranks)
+  }
+}
 
 // Passes go upward and downward in turn. There are only two, unless a rewrite was given up.
 pub type Pass = Size

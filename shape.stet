@@ -193,7 +193,9 @@ pub fn Shape.level_count(self) -> Size {
 pub fn Shape.level(self, depth: Size) -> Span {
   require depth < @level_count()
   claim @fits(result)
-  claim every s in 0..@size() { result.has(s) == (@depth_of(s) == depth) }
+  claim every s in 0..@size() {
+    (s < result.start) == (@depth_of(s) < depth) and (s < result.end) == (@depth_of(s) <= depth)
+  }
 
   proof depths_are_below(self, depth)
   proof depths_are_below(self, depth + 1)
@@ -203,7 +205,10 @@ pub fn Shape.level(self, depth: Size) -> Span {
 // Returns the children of all the nodes in a span.
 pub fn Shape.children(self, parents: Span) -> Span {
   claim if parents.start <= parents.end { @fits(result) }
-  claim every s in 0..@size() { result.has(s) == parents.has(@parent_of(s)) }
+  claim every s in 0..@size() {
+    (s < result.start) == (@parent_of(s) < parents.start)
+      and (s < result.end) == (@parent_of(s) < parents.end)
+  }
 
   Span { start: @child_starts[parents.start], end: @child_starts[parents.end] }
 }

@@ -1,0 +1,121 @@
+// The words in which claims say what steps and terms mean. Nothing here is built.
+
+import ./counting { Ranks }
+import ./shape { Relation, Shape }
+
+// Some of a tree's nodes, by slot.
+pub spec data Row { bits: List<Bool> }
+
+pub spec fn Row.has(self, slot: Int) -> Bool {
+  opaque
+
+  0 <= slot < @bits.size and @bits[slot]
+}
+
+// Says whether the row has any such relative of a node.
+pub spec fn Row.has_relative(self, shape: Shape, slot: Int, relation: Relation) -> Bool {
+  any other in 0..shape.size() { shape.is_related(slot, relation, other) and @has(other) }
+}
+
+// Returns a node's number among those of its siblings that are in the row.
+pub spec fn Row.rank(self, shape: Shape, slot: Int, is_from_end: Bool) -> Int {
+  opaque
+
+  claim 1 <= result <= shape.size() + 1
+
+  ahead: Relation = if is_from_end { :later_sibling } else { :earlier_sibling }
+  1 + @count_relatives(shape, slot, ahead, shape.size())
+}
+
+// Counts such relatives of a node that are in the row, in the slots before `end`.
+pub spec fn Row.count_relatives(
+  self,
+  shape: Shape,
+  slot: Int,
+  relation: Relation,
+  end: Int,
+) -> Int {
+  decreases end
+  claim 0 <= result <= max(end, 0)
+
+  if end <= 0 { return 0 }
+  @count_relatives(shape, slot, relation, end - 1)
+    + Int(shape.is_related(slot, relation, end - 1) and @has(end - 1))
+}
+
+// Says whether a node is in the row, with one of the wanted ranks.
+pub spec fn Row.has_ranked(self, shape: Shape, slot: Int, ranks: Ranks) -> Bool {
+  @has(slot) and ranks.wants(@rank(shape, slot, ranks.is_from_end))
+}
+
+// A rank only depends on the node's siblings.
+pub proof fn same_rank(a: Row, b: Row, shape: Shape, slot: Int, is_from_end: Bool) {
+  require every s in 0..shape.size() {
+    if shape.parent_of(s) == shape.parent_of(slot) { a.has(s) == b.has(s) }
+  }
+
+  claim a.rank(shape, slot, is_from_end) == b.rank(shape, slot, is_from_end)
+
+  ahead: Relation = if is_from_end { :later_sibling } else { :earlier_sibling }
+  prove every end in 0..=shape.size() {
+    a.count_relatives(shape, slot, ahead, end) == b.count_relatives(shape, slot, ahead, end)
+  }
+}
+
+// A node has at most one of each of these relatives.
+pub proof fn single_relatives(row: Row, shape: Shape) {
+  claim every slot in 0..shape.size() {
+    row.has_relative(shape, slot, :parent) == (slot > 0 and row.has(shape.parent_of(slot)))
+  }
+
+  claim every slot in 0..shape.size() {
+    row.has_relative(shape, slot, :previous_sibling)
+      == (shape.is_earlier_sibling(slot - 1, slot) and row.has(slot - 1))
+  }
+
+  claim every slot in 0..shape.size() {
+    row.has_relative(shape, slot, :next_sibling)
+      == (shape.is_earlier_sibling(slot, slot + 1) and row.has(slot + 1))
+  }
+}
+
+// An ancestor is a node's parent, or one of the parent's ancestors.
+pub proof fn ancestors_by_parent(row: Row, shape: Shape) {
+  claim every slot in 0..shape.size() {
+    parent = shape.parent_of(slot)
+    row.has_relative(shape, slot, :ancestor)
+      == (parent >= 0 and (row.has(parent) or row.has_relative(shape, parent, :ancestor)))
+  }
+}
+
+// A descendant is a node's child, or one of a child's descendants.
+pub proof fn descendants_by_child(row: Row, shape: Shape) {
+  claim every slot in 0..shape.size() {
+    row.has_relative(shape, slot, :descendant) == any child in 0..shape.size() {
+      shape.parent_of(child) == slot
+        and (row.has(child) or row.has_relative(shape, child, :descendant))
+    }
+  }
+
+  prove every top in 0..shape.size() {
+    every s in 0..shape.size() {
+      shape.is_ancestor(top, s) == any child in 0..shape.size() {
+        shape.parent_of(child) == top and shape.is_within(child, s)
+      }
+    }
+  } by {
+    by_way_of_a_child(shape, top, s)
+  }
+}
+
+proof fn by_way_of_a_child(shape: Shape, top: Int, slot: Int) {
+  require 0 <= top, 0 <= slot < shape.size()
+  decreases slot
+  claim shape.is_ancestor(top, slot) == any child in 0..shape.size() {
+    shape.parent_of(child) == top and shape.is_within(child, slot)
+  }
+
+  prove shape.is_within(slot, slot)
+
+  if slot > 0 { by_way_of_a_child(shape, top, shape.parent_of(slot)) }
+}
