@@ -12,6 +12,58 @@ pub spec fn Row.has(self, slot: Int) -> Bool {
   0 <= slot < @bits.size and @bits[slot]
 }
 
+pub spec fn no_nodes() -> Row { Row { bits: [] } }
+
+pub spec fn all_nodes(shape: Shape) -> Row {
+  opaque
+
+  claim every s in 0..shape.size() { result.has(s) }
+
+  Row { bits: range_list(0, shape.size()).map(_ => true) }
+}
+
+pub spec fn Row.intersection(self, other: Row) -> Row {
+  opaque
+
+  claim every s: Size { result.has(s) == (@has(s) and other.has(s)) }
+
+  Row { bits: range_list(0, @bits.size).map(s => @has(s) and other.has(s)) }
+}
+
+pub spec fn Row.union(self, other: Row) -> Row {
+  opaque
+
+  claim every s: Size { result.has(s) == (@has(s) or other.has(s)) }
+
+  Row { bits: range_list(0, max(@bits.size, other.bits.size)).map(s => @has(s) or other.has(s)) }
+}
+
+pub spec fn Row.difference(self, other: Row) -> Row {
+  opaque
+
+  claim every s: Size { result.has(s) == (@has(s) and not other.has(s)) }
+
+  Row { bits: range_list(0, @bits.size).map(s => @has(s) and not other.has(s)) }
+}
+
+// Returns the nodes that have such a relative in a row.
+pub spec fn with_relative(shape: Shape, relation: Relation, row: Row) -> Row {
+  opaque
+
+  claim every s in 0..shape.size() { result.has(s) == row.has_relative(shape, s, relation) }
+
+  Row { bits: range_list(0, shape.size()).map(s => row.has_relative(shape, s, relation)) }
+}
+
+// Returns those of a row's nodes that have a wanted rank.
+pub spec fn with_rank(shape: Shape, ranks: Ranks, row: Row) -> Row {
+  opaque
+
+  claim every s in 0..shape.size() { result.has(s) == row.has_ranked(shape, s, ranks) }
+
+  Row { bits: range_list(0, shape.size()).map(s => row.has_ranked(shape, s, ranks)) }
+}
+
 // Says whether the row has any such relative of a node.
 pub spec fn Row.has_relative(self, shape: Shape, slot: Int, relation: Relation) -> Bool {
   any other in 0..shape.size() { shape.is_related(slot, relation, other) and @has(other) }

@@ -1,114 +1,195 @@
 // Selectors as values, and the ways to combine them.
 
 import ./counting { Rank, Ranks }
-import ./pool { Pool }
+import ./meaning { Scene }
+import ./rows { Row, all_nodes, single_relatives, with_rank, with_relative }
 import ./shape { Relation }
 import ./terms { Term, TermId, Terms }
 
 // Describes some of the nodes of any tree. `Test` is the user's type of node tests.
-pub type Selector<Test: Key + Copy + Owned> { internal table: Terms<Test>, internal top: TermId }
+pub type Selector<Test: Key + Copy + Owned> {
+  internal readonly table: Terms<Test>,
+  internal readonly top: TermId,
+}
+  claim @top < @table.size()
+
+// Returns the nodes that a selector describes. Each way to build one claims what those are.
+pub spec fn Selector.nodes(self, scene: Scene<Test>) -> Row { @table.row(scene, @top) }
+
+// Returns the nodes that have one of a selector's nodes as such a relative.
+pub spec fn Selector.seen_as(self, scene: Scene<Test>, relation: Relation) -> Row {
+  with_relative(scene.shape, relation, @nodes(scene))
+}
+
+spec fn Selector.means(self, nodes: fn(Scene<Test>) -> Row) -> Bool {
+  every scene: Scene<Test> { @nodes(scene) == nodes(scene) }
+}
 
 // Selects the nodes that pass a test.
 pub fn Selector.of(test: Test) -> Selector<Test> {
+  claim result.means(scene => scene.passing(test))
+
   var table = Terms<Test>.new()
-  top = table.terms.add(:passes(table.tests.add(test)))
+  top = table.add_test(test)
   Selector { table, top }
 }
 
 // Selects every node.
 pub fn Selector.any_node() -> Selector<Test> {
+  claim result.means(scene => all_nodes(scene.shape))
+
   var table = Terms<Test>.new()
-  top = table.terms.add(:any_node)
+  top = table.add(:any_node)
   Selector { table, top }
 }
 
 // Selects the tree's root.
 pub fn Selector.root() -> Selector<Test> {
+  claim every scene: Scene<Test> {
+    every slot in 0..scene.shape.size() { result.nodes(scene).has(slot) == (slot == 0) }
+  }
+
+  prove every scene: Scene<Test> {
+    every slot in 0..scene.shape.size() {
+      all_nodes(scene.shape).has_relative(scene.shape, slot, :parent) == (slot > 0)
+    }
+  } by {
+    single_relatives(all_nodes(scene.shape), scene.shape)
+  }
+
   Selector<Test>.any_node().lacking(:parent, Selector.any_node())
 }
 
 // Selects the nodes that both selectors do.
 pub fn Selector.also(take self, other: Selector<Test>) -> Selector<Test> {
+  claim result.means(scene => (old self).nodes(scene).intersection(other.nodes(scene)))
+
   @joined(other, (edit _, ours, theirs) => :both(ours, theirs))
 }
 
 // Selects the nodes that one selector or the other does.
 pub fn Selector.or_else(take self, other: Selector<Test>) -> Selector<Test> {
+  claim result.means(scene => (old self).nodes(scene).union(other.nodes(scene)))
+
   @joined(other, (edit _, ours, theirs) => :either(ours, theirs))
 }
 
 // Selects the nodes that this selector does and `other` doesn't.
 pub fn Selector.except(take self, other: Selector<Test>) -> Selector<Test> {
+  claim result.means(scene => (old self).nodes(scene).difference(other.nodes(scene)))
+
   @joined(other, (edit _, ours, theirs) => :without(ours, theirs))
 }
 
 // Keeps the nodes that have such a relative among the matches of `relative`.
 pub fn Selector.having(take self, relation: Relation, relative: Selector<Test>) -> Selector<Test> {
-  @joined(relative, (edit terms, ours, theirs) => :both(ours, terms.add(:has(relation, theirs))))
+  claim result.means(
+    scene => (old self).nodes(scene).intersection(relative.seen_as(scene, relation))
+  )
+
+  @joined(relative, (edit table, ours, theirs) => :both(ours, table.add(:has(relation, theirs))))
 }
 
 // Keeps the nodes that have no such relative among the matches of `relative`.
 pub fn Selector.lacking(take self, relation: Relation, relative: Selector<Test>) -> Selector<Test> {
-  @joined(relative, (edit terms, ours, theirs) => :without(ours, terms.add(:has(relation, theirs))))
+  claim result.means(scene => (old self).nodes(scene).difference(relative.seen_as(scene, relation)))
+
+  @joined(relative, (edit table, ours, theirs) => :without(ours, table.add(:has(relation, theirs))))
 }
 
 // Keeps the nodes that have a descendant among the matches of `inner`. That selector means what it
 // does anywhere else, so the ancestors that it asks for may be outside the node.
 pub fn Selector.contains(take self, inner: Selector<Test>) -> Selector<Test> {
+  claim result.means(
+    scene => (old self).nodes(scene).intersection(inner.seen_as(scene, :descendant))
+  )
+
   @having(:descendant, inner)
 }
 
 // Selects the children of these nodes that `child` matches, as CSS's `a > b` does.
 pub fn Selector.child(take self, child: Selector<Test>) -> Selector<Test> {
+  claim result.means(scene => child.nodes(scene).intersection((old self).seen_as(scene, :parent)))
+
   @leading_to(child, :parent)
 }
 
 // Selects the descendants of these nodes that `descendant` matches, as CSS's `a b` does.
 pub fn Selector.descendant(take self, descendant: Selector<Test>) -> Selector<Test> {
+  claim result.means(
+    scene => descendant.nodes(scene).intersection((old self).seen_as(scene, :ancestor))
+  )
+
   @leading_to(descendant, :ancestor)
 }
 
 // Selects the siblings just after these nodes that `next` matches, as CSS's `a + b` does.
 pub fn Selector.next_sibling(take self, next: Selector<Test>) -> Selector<Test> {
+  claim result.means(
+    scene => next.nodes(scene).intersection((old self).seen_as(scene, :previous_sibling))
+  )
+
   @leading_to(next, :previous_sibling)
 }
 
 // Selects the siblings anywhere after these nodes that `later` matches, as CSS's `a ~ b` does.
 pub fn Selector.later_sibling(take self, later: Selector<Test>) -> Selector<Test> {
+  claim result.means(
+    scene => later.nodes(scene).intersection((old self).seen_as(scene, :earlier_sibling))
+  )
+
   @leading_to(later, :earlier_sibling)
 }
 
 // Counts this selector's matches in each group of siblings, from 1, and keeps number `first`. With
 // a step it also keeps first + step and so on, so `row.nth(2, step: 2)` is every second row.
 pub fn Selector.nth(take self, first: Rank, step: Size = 0) -> Selector<Test> {
+  claim result.means(
+    scene => with_rank(
+      scene.shape,
+      Ranks { first, step, is_from_end: false },
+      (old self).nodes(scene),
+    )
+  )
+
   @wrapped(top => :nth(Ranks { first, step, is_from_end: false }, top))
 }
 
 // Does what `nth` does, but counts back from the last sibling.
 pub fn Selector.nth_last(take self, first: Rank, step: Size = 0) -> Selector<Test> {
+  claim result.means(
+    scene => with_rank(
+      scene.shape,
+      Ranks { first, step, is_from_end: true },
+      (old self).nodes(scene),
+    )
+  )
+
   @wrapped(top => :nth(Ranks { first, step, is_from_end: true }, top))
 }
 
 // Means `next.having(back, self)`, but adds to this selector, so that a chain isn't copied at each
 // link.
 fn Selector.leading_to(take self, next: Selector<Test>, back: Relation) -> Selector<Test> {
-  @joined(next, (edit terms, ours, theirs) => :both(theirs, terms.add(:has(back, ours))))
+  claim result.means(scene => next.nodes(scene).intersection((old self).seen_as(scene, back)))
+
+  @joined(next, (edit table, ours, theirs) => :both(theirs, table.add(:has(back, ours))))
 }
 
 fn Selector.wrapped(take self, wrap: fn(TermId) -> Term) -> Selector<Test> {
   var wrapped = take self
-  wrapped.top = wrapped.table.terms.add(wrap(wrapped.top))
+  wrapped.top = wrapped.table.add(wrap(wrapped.top))
   wrapped
 }
 
 fn Selector.joined(
   take self,
   other: Selector<Test>,
-  join: fn(edit Pool<Term>, TermId, TermId) -> Term,
+  join: fn(edit Terms<Test>, TermId, TermId) -> Term,
 ) -> Selector<Test> {
   var joined = take self
   theirs = joined.table.merge(other.table, other.top)
-  term = join(edit joined.table.terms, joined.top, theirs)
-  joined.top = joined.table.terms.add(term)
+  term = join(edit joined.table, joined.top, theirs)
+  joined.top = joined.table.add(term)
   joined
 }

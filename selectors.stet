@@ -8,6 +8,16 @@ import ./matching
 import ./selector
 import ./shape
 import ./tree
+import ./meaning
+import ./rows
+
+pub type Row = rows.Row
+
+pub type Span = shape.Span
+
+pub type Shape = shape.Shape
+
+pub type Scene<Test> = meaning.Scene<Test>
 
 pub type Tree<Node> = tree.Tree<Node>
 pub type NodeId = tree.NodeId

@@ -1,7 +1,9 @@
 // What selectors say, as a table in which no part is stored twice.
 
 import ./counting { Ranks }
+import ./meaning { Meaning, Scene, rows_are_kept }
 import ./pool { Pool }
+import ./rows { Row, all_nodes, with_rank, with_relative }
 import ./shape { Relation }
 
 pub type TestId = Size
@@ -26,25 +28,110 @@ pub fn Term.operands(self) -> List<TermId> {
   }
 }
 
-pub type Terms<Test: Key + Copy + Owned> { pub tests: Pool<Test>, pub terms: Pool<Term> }
+// Says that a term only refers to so many terms and tests.
+pub spec fn Term.fits(self, term_count: Int, test_count: Int) -> Bool {
+  match self {
+    :any_node => true
+    :passes(test) => test < test_count
+    :both(a, b) | :either(a, b) | :without(a, b) => a < term_count and b < term_count
+    :has(_, a) | :nth(_, a) => a < term_count
+  }
+}
+
+pub type Terms<Test: Key + Copy + Owned> {
+  pub readonly tests: Pool<Test>,
+  pub readonly terms: Pool<Term>,
+}
+  claim every id, term in @terms.items { term.fits(id, @tests.items.size) }
+  claim every method { @extends(old self) }
+
+pub spec fn Terms.size(self) -> Int { @terms.items.size }
+
+pub spec fn Terms.meaning(self, scene: Scene<Test>) -> Meaning {
+  Meaning {
+    shape: scene.shape,
+    tests: @tests.items.map(test => scene.passing(test)),
+    terms: @terms.items,
+  }
+}
+
+// Returns the nodes that a term describes.
+pub spec fn Terms.row(self, scene: Scene<Test>, id: Int) -> Row {
+  opaque
+
+  @meaning(scene).row(id)
+}
+
+// Says that this table has all that an earlier one did, with the same ids and the same meanings.
+pub spec fn Terms.extends(self, earlier: Terms<Test>) -> Bool {
+  earlier.terms.items.is_prefix_of(@terms.items) and every scene: Scene<Test> {
+    every id in 0..earlier.size() { @row(scene, id) == earlier.row(scene, id) }
+  }
+}
+
+proof fn grows<Test: Key + Copy + Owned>(earlier: Terms<Test>, later: Terms<Test>) {
+  require earlier.terms.items.is_prefix_of(later.terms.items),
+    earlier.tests.items.is_prefix_of(later.tests.items)
+  claim later.extends(earlier)
+
+  prove every scene: Scene<Test> {
+    every id in 0..earlier.size() { later.row(scene, id) == earlier.row(scene, id) }
+  } by {
+    rows_are_kept(earlier.meaning(scene), later.meaning(scene), id)
+  }
+}
 
 pub fn Terms.new() -> Terms<Test> { Terms { tests: Pool(), terms: Pool() } }
 
+// Returns the id of a term that says that a node passes a test.
+pub fn Terms.add_test(edit self, test: Test) -> TermId {
+  claim result < @size() and every scene: Scene<Test> { @row(scene, result) == scene.passing(test) }
+
+  id = @terms.add(:passes(@tests.add(test)))
+  proof grows(old self, self)
+  id
+}
+
+pub fn Terms.add(edit self, term: Term) -> TermId {
+  proved require term.fits(@size(), 0)
+  claim result < @size()
+  claim every scene: Scene<Test> {
+    @row(scene, result) == match term {
+      :any_node | :passes(_) => all_nodes(scene.shape)
+      :both(a, b) => @row(scene, a).intersection(@row(scene, b))
+      :either(a, b) => @row(scene, a).union(@row(scene, b))
+      :without(a, b) => @row(scene, a).difference(@row(scene, b))
+      :has(relation, a) => with_relative(scene.shape, relation, @row(scene, a))
+      :nth(ranks, a) => with_rank(scene.shape, ranks, @row(scene, a))
+    }
+  }
+
+  id = @terms.add(term)
+  proof grows(old self, self)
+  id
+}
+
 // Copies in what's new in another table, and returns the id that its term `wanted` has here.
 pub fn Terms.merge(edit self, other: Terms<Test>, wanted: TermId) -> TermId {
+  claim result < @size()
+    and every scene: Scene<Test> { @row(scene, result) == other.row(scene, wanted) }
+
   var ids = List<TermId>()
-  for term in other.terms.items {
-    renumbered: Term = match term {
-      :any_node => :any_node
-      :passes(test) => :passes(@tests.add(other.tests.items[test]))
-      :both(a, b) => :both(ids[a], ids[b])
-      :either(a, b) => :either(ids[a], ids[b])
-      :without(a, b) => :without(ids[a], ids[b])
-      :has(relation, a) => :has(relation, ids[a])
-      :nth(ranks, a) => :nth(ranks, ids[a])
+  for at, term in other.terms.items {
+    invariant ids.size == at and @extends(old self) and every id in ids { id < @size() }
+    invariant every scene: Scene<Test> {
+      every theirs, ours in ids { @row(scene, ours) == other.row(scene, theirs) }
     }
 
-    ids.push(@terms.add(renumbered))
+    ids.push(match term {
+      :any_node => @add(:any_node)
+      :passes(test) => @add_test(other.tests.items[test])
+      :both(a, b) => @add(:both(ids[a], ids[b]))
+      :either(a, b) => @add(:either(ids[a], ids[b]))
+      :without(a, b) => @add(:without(ids[a], ids[b]))
+      :has(relation, a) => @add(:has(relation, ids[a]))
+      :nth(ranks, a) => @add(:nth(ranks, ids[a]))
+    })
   }
 
   ids[wanted]

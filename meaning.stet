@@ -1,0 +1,46 @@
+// What terms mean, for claims. It's written to be plainly right, and nothing here is built.
+
+import ./rows { Row, all_nodes, no_nodes, with_rank, with_relative }
+import ./shape { Shape }
+import ./terms { Term }
+
+// All that a selector can see of a tree: how its nodes are linked, and which pass each test.
+pub spec data Scene<Test: Key + Copy + Owned> { shape: Shape, answers: SpecMap<Test, Row> }
+
+pub spec fn Scene.passing(self, test: Test) -> Row { @answers.get(test) else no_nodes() }
+
+// A table of terms, beside a tree and the nodes that pass each of the table's tests.
+pub spec data Meaning { shape: Shape, tests: List<Row>, terms: List<Term> }
+  where every id, term in terms { term.fits(id, tests.size) }
+
+// Returns the nodes that a term describes.
+pub spec fn Meaning.row(self, id: Int) -> Row {
+  decreases id
+
+  term = @terms.get(id) else return no_nodes()
+  match term {
+    :any_node => all_nodes(@shape)
+    :passes(test) => @tests[test]
+    :both(a, b) => @row(a).intersection(@row(b))
+    :either(a, b) => @row(a).union(@row(b))
+    :without(a, b) => @row(a).difference(@row(b))
+    :has(relation, a) => with_relative(@shape, relation, @row(a))
+    :nth(ranks, a) => with_rank(@shape, ranks, @row(a))
+  }
+}
+
+// Adding to a table doesn't change what its terms mean.
+pub proof fn rows_are_kept(earlier: Meaning, later: Meaning, id: Int) {
+  require identical(earlier.shape, later.shape), 0 <= id < earlier.terms.size
+  require earlier.tests.is_prefix_of(later.tests), earlier.terms.is_prefix_of(later.terms)
+  decreases id
+  claim later.row(id) == earlier.row(id)
+
+  term = earlier.terms[id]
+  if term is :both(a, b) | :either(a, b) | :without(a, b) {
+    rows_are_kept(earlier, later, a)
+    rows_are_kept(earlier, later, b)
+  }
+
+  if term is :has(_, a) | :nth(_, a) { rows_are_kept(earlier, later, a) }
+}
