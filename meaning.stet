@@ -13,6 +13,8 @@ pub spec fn Scene.passing(self, test: Test) -> Row { @answers.get(test) else no_
 pub spec data Meaning { shape: Shape, tests: List<Row>, terms: List<Term> }
   where every id, term in terms { term.fits(id, tests.size) }
 
+pub spec fn Meaning.passing(self, test: Int) -> Row { @tests.get(test) else no_nodes() }
+
 // Returns the nodes that a term describes.
 pub spec fn Meaning.row(self, id: Int) -> Row {
   decreases id
@@ -20,7 +22,7 @@ pub spec fn Meaning.row(self, id: Int) -> Row {
   term = @terms.get(id) else return no_nodes()
   match term {
     :any_node => all_nodes(@shape)
-    :passes(test) => @tests[test]
+    :passes(test) => @passing(test)
     :both(a, b) => @row(a).intersection(@row(b))
     :either(a, b) => @row(a).union(@row(b))
     :without(a, b) => @row(a).difference(@row(b))

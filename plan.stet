@@ -4,6 +4,7 @@ import ./counting { Ranks }
 import ./grid { Grid }
 import ./shape { Relation, Shape }
 import ./terms { TestId }
+import ./world { World }
 
 pub type StepId = Size
 
@@ -86,6 +87,20 @@ pub spec fn Plan.extends(self, earlier: Plan) -> Bool {
     and every id in 0..earlier.steps.size { @steps[id] == earlier.steps[id] }
 }
 
+// Says that something is true of every node, wherever this plan has been carried out.
+pub spec fn Plan.ensures(self, is_true: fn(World, Int) -> Bool) -> Bool {
+  every world: World {
+    if world.obeys(self) {
+      every slot in 0..world.size() { is_true(world, slot) }
+    }
+  }
+}
+
+// Says that a row holds for the same nodes as a step would, which may have been simplified away.
+pub spec fn Plan.stands_for(self, id: Int, step: Step) -> Bool {
+  @ensures((world, s) => world.bit(id, s) == step.holds(world.meaning.shape, world.grid, s))
+}
+
 pub fn Plan.new() -> Plan {
   Plan { steps: [:always, :nowhere], passes: [first_upward, first_upward], ids: Map() }
 }
@@ -93,7 +108,11 @@ pub fn Plan.new() -> Plan {
 pub fn Plan.pass_of(self, step: StepId) -> Pass { @passes[step] }
 pub fn Plan.pass_count(self) -> Size { max(@passes.max() else first_upward, first_downward) + 1 }
 
-pub fn Plan.test(edit self, test: TestId) -> StepId { @add(:passes(test)) }
+pub fn Plan.test(edit self, test: TestId) -> StepId {
+  claim @ensures((world, s) => world.bit(result, s) == world.meaning.passing(test).has(s))
+
+  @add(:passes(test))
+}
 
 pub fn Plan.step_for_test(self, test: TestId) -> StepId {
   @ids.get(:passes(test)) else panic("each test comes with a term, and each term is planned")
@@ -101,6 +120,8 @@ pub fn Plan.step_for_test(self, test: TestId) -> StepId {
 
 // The operands are put in order here and in `either`, so that the two orders share a step.
 pub fn Plan.both(edit self, a: StepId, b: StepId) -> StepId {
+  claim @stands_for(result, :both(a, b))
+
   if a == nowhere or b == nowhere { return nowhere }
   if a == always or a == b { return b }
   if b == always { return a }
@@ -108,6 +129,8 @@ pub fn Plan.both(edit self, a: StepId, b: StepId) -> StepId {
 }
 
 pub fn Plan.either(edit self, a: StepId, b: StepId) -> StepId {
+  claim @stands_for(result, :either(a, b))
+
   if a == always or b == always { return always }
   if a == nowhere or a == b { return b }
   if b == nowhere { return a }
@@ -115,12 +138,16 @@ pub fn Plan.either(edit self, a: StepId, b: StepId) -> StepId {
 }
 
 pub fn Plan.without(edit self, a: StepId, b: StepId) -> StepId {
+  claim @stands_for(result, :without(a, b))
+
   if a == nowhere or b == always or a == b { return nowhere }
   if b == nowhere { return a }
   @add(:without(a, b))
 }
 
 pub fn Plan.has(edit self, relation: Relation, a: StepId) -> StepId {
+  claim @stands_for(result, :has(relation, a))
+
   if a == nowhere { nowhere } else { @add(:has(relation, a)) }
 }
 
@@ -142,6 +169,8 @@ pub fn Plan.complete_child_step(edit self, reserved: StepId, a: StepId) {
 }
 
 pub fn Plan.nth(edit self, ranks: Ranks, a: StepId) -> StepId {
+  claim @stands_for(result, :nth(ranks, a))
+
   if a == nowhere { nowhere } else { @add(:nth(ranks, a)) }
 }
 
@@ -170,6 +199,9 @@ pub fn Plan.truncate(edit self, step_count: Size) {
 fn Plan.add(edit self, step: Step) -> StepId {
   proved require step != :reserved
   claim result < @steps.size and @steps[result] == step
+  claim every world: World {
+    if world.obeys(self) { world.has_row_for(result, step) }
+  }
 
   if @ids.get(step) is some(id) { return id }
   @passes.push(@earliest_pass(step))

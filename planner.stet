@@ -1,9 +1,11 @@
 // Finds a step for each term, which holds for exactly the same nodes.
 
-part cases, rewriting
+part cases, rewriting, proofs/planner
 
 import ./plan { Plan, StepId, always, first_downward, first_upward, nowhere }
+import ./shape { Relation }
 import ./terms { Term, TermId }
+import ./world { World }
 
 pub type Planner {
   pub readonly plan: Plan,
