@@ -26,6 +26,7 @@ pub type SelectorSet<Test: Key + Copy + Owned> {
   // By TermId.
   condition_counts: List<Count> = [],
 }
+  claim @planner.steps.size == @table.size() and @planner.is_right(@table.terms.items)
 
 // What a set found in a tree. It borrows them both.
 pub type Results<Node, Test: Key + Copy + Owned> {

@@ -164,6 +164,9 @@ pub fn Plan.reserve_child_step(edit self) -> StepId {
 pub fn Plan.complete_child_step(edit self, reserved: StepId, a: StepId) {
   require @steps[reserved] == :reserved, @pass_of(a) == first_upward
   claim @steps == (old @steps).with_item_at(reserved, :has(:child, a))
+  claim every world: World {
+    if world.obeys(self) { world.obeys(old self) }
+  }
 
   @steps[reserved] = :has(:child, a)
 }

@@ -2,7 +2,12 @@
 
 part cases, rewriting, proofs/planner
 
+import ./counting { Ranks }
+import ./meaning { Meaning }
 import ./plan { Plan, StepId, always, first_downward, first_upward, nowhere }
+import ./rows {
+  Row, ancestors_by_parent, descendants_by_child, only_descendants, same_rank, single_relatives,
+}
 import ./shape { Relation }
 import ./terms { Term, TermId }
 import ./world { World }
@@ -18,24 +23,59 @@ pub type Planner {
 }
   claim every method { @plan.extends(old @plan) }
 
-pub fn Planner.new() -> Planner { Planner { plan: Plan(), steps: [] } }
+// Says that each term's step holds for exactly the nodes that the term describes.
+pub spec fn Planner.has_right_steps(self, world: World) -> Bool { are_right_steps(world, @steps) }
+
+// Says that the steps and the known cases are right, in any tree, for a table that starts with
+// these terms.
+pub spec fn Planner.is_right(self, terms: [Term]) -> Bool {
+  every world: World {
+    if world.obeys(@plan) and terms.is_prefix_of(world.meaning.terms) {
+      are_right_steps(world, @steps) and are_right_cases(world, @known_cases)
+    }
+  }
+}
+
+pub fn Planner.new() -> Planner {
+  claim result.steps.is_empty() and result.is_right([])
+
+  Planner { plan: Plan(), steps: [] }
+}
 
 // Plans the terms that have been added to a table since the last call.
 pub fn Planner.catch_up(edit self, terms: [Term]) {
-  for id in @steps.size..terms.size {
-    step = match terms[id] {
-      :any_node => always
-      :passes(test) => @plan.test(test)
-      :both(a, b) => @plan.both(@steps[a], @steps[b])
-      :either(a, b) => @plan.either(@steps[a], @steps[b])
-      :without(a, b) => @plan.without(@steps[a], @steps[b])
-      :has(relation, a)
-        if relation is :child | :descendant and @plan.pass_of(@steps[a]) == first_downward =>
-          @rewrite(terms, id) else @plan.has(relation, @steps[a])
-      :has(relation, a) => @plan.has(relation, @steps[a])
-      :nth(ranks, a) => @plan.nth(ranks, @steps[a])
-    }
+  proved require @steps.size <= terms.size, @is_right(terms)
+  claim @steps.size == terms.size and @is_right(terms)
 
+  for id in @steps.size..terms.size {
+    invariant @steps.size == id and @plan.extends(old @plan) and @is_right(terms)
+
+    step = @step_for(terms, id)
     @steps.push(step)
+  }
+}
+
+fn Planner.step_for(edit self, terms: [Term], id: TermId) -> StepId {
+  proved require @is_right(terms)
+  claim @is_right(terms) and @steps == old @steps
+  claim @is_step_for(terms, id, result)
+
+  match terms[id] {
+    :any_node => always
+    :passes(test) => @plan.test(test)
+    :both(a, b) => @plan.both(@steps[a], @steps[b])
+    :either(a, b) => @plan.either(@steps[a], @steps[b])
+    :without(a, b) => @plan.without(@steps[a], @steps[b])
+    :has(relation, a) => {
+      is_tangled = relation is :child | :descendant and @plan.pass_of(@steps[a]) == first_downward
+      if is_tangled and @rewrite(terms, id) is some(step) { return step }
+      step = @plan.has(relation, @steps[a])
+      prove @ensures(
+        terms,
+        (world, s) => world.grid.row(@steps[a]).has(s) == world.meaning.row(a).has(s),
+      )
+      step
+    }
+    :nth(ranks, a) => @plan.nth(ranks, @steps[a])
   }
 }

@@ -10,32 +10,78 @@ const rewrite_budget = 5000
 
 // Returns a step that picks among a term's cases, or none if there are too many.
 fn Planner.rewrite(edit self, terms: [Term], id: TermId) -> StepId? {
+  proved require @is_right(terms)
+  claim @is_right(terms)
+  claim if result is some(step) { @is_step_for(terms, id, step) }
+
   step_count = @plan.steps.size
   unknown = @terms_without_cases(terms, id)
   @budget = rewrite_budget
   {
-    for each in unknown { @known_cases[each] = @work_out_cases(terms, each) }
+    for each in unknown {
+      invariant @plan.extends(old @plan) and @is_right(terms)
+      invariant is_kept_from(@known_cases, old @known_cases, unknown)
+
+      @known_cases[each] = @work_out_cases(terms, each)
+    }
   } catch _ {
-    for each in unknown { _ = @known_cases.swap_remove(each) }
+    for at, each in unknown {
+      invariant is_kept_from(@known_cases, old @known_cases, unknown[at..])
+
+      _ = @known_cases.swap_remove(each)
+    }
+
     @plan.truncate(step_count)
+    prove @plan.extends(old @plan)
     return none
   }
 
-  var any_case = nowhere
-  for context, step in @known(id) {
-    var this_case = step
-    for Condition { term, holds } in context {
-      this_case = if holds {
-        @plan.both(this_case, @steps[term])
-      } else {
-        @plan.without(this_case, @steps[term])
-      }
-    }
+  @step_for_cases(terms, @known(id))
+}
 
+// Returns a step for the downward pass, which holds for the nodes that fit any of the cases.
+fn Planner.step_for_cases(edit self, terms: [Term], cases: Cases) -> StepId {
+  proved require @is_right(terms)
+  claim @is_right(terms)
+  claim @ensures(terms, (world, s) => world.bit(result, s) == fits(world, s, cases))
+
+  var any_case = nowhere
+  for context, step in cases {
+    invariant @plan.extends(old @plan) and @is_right(terms)
+    invariant @ensures(
+      terms,
+      (world, s) => world.bit(any_case, s) == fits_done(world, s, cases, _rest),
+    )
+
+    this_case = @step_for_case(terms, context, step)
     any_case = @plan.either(any_case, this_case)
   }
 
   any_case
+}
+
+fn Planner.step_for_case(edit self, terms: [Term], context: Context, step: StepId) -> StepId {
+  proved require @is_right(terms)
+  claim @is_right(terms)
+  claim @ensures(terms, (world, s) => world.bit(result, s) == fits_case(world, s, context, step))
+
+  var so_far = step
+  for at, condition in context {
+    invariant @plan.extends(old @plan) and @is_right(terms)
+    invariant @ensures(
+      terms,
+      (world, s) => world.bit(so_far, s) == fits_case(world, s, context[..at], step),
+    )
+
+    _ = condition.demand(terms)
+    so_far = if condition.holds {
+      @plan.both(so_far, @steps[condition.term])
+    } else {
+      @plan.without(so_far, @steps[condition.term])
+    }
+  }
+
+  so_far
 }
 
 // Returns this term and those under it whose cases are needed, each after its own operands.
@@ -52,7 +98,10 @@ fn Planner.terms_without_cases(self, terms: [Term], id: TermId) -> List<TermId> 
 
 fn Planner.is_upward(self, id: TermId) -> Bool { @plan.pass_of(@steps[id]) == first_upward }
 
-fn Planner.cases_of(self, id: TermId) -> Cases {
+fn Planner.cases_of(self, terms: [Term], id: TermId) -> Cases {
+  proved require @is_right(terms)
+  claim @are_cases_for(terms, id, result)
+
   if @is_upward(id) { one_case([], @steps[id]) } else { @known(id) }
 }
 
@@ -61,53 +110,173 @@ fn Planner.known(self, id: TermId) -> Cases {
 }
 
 fn Planner.work_out_cases(edit self, terms: [Term], id: TermId) -> Cases {
-  var cases = Cases()
+  proved require @is_right(terms)
+  claim if succeeds { @are_cases_for(terms, id, result) }
+
   match terms[id] {
-    :any_node | :passes(_) => return @cases_of(id)
-    :both(a, b) => return @both(@cases_of(a), @cases_of(b))
-    :either(a, b) => return @either(@cases_of(a), @cases_of(b))
-    :without(a, b) => return @both(@cases_of(a), @negated(@cases_of(b)))
-    :has(:parent | :ancestor, _) => return one_case([Condition { term: id, holds: true }], always)
-    :has(:descendant, a) => return @has_descendant(terms, @cases_of(a))
-    :has(:child, a) => for context, step in @cases_of(a) {
-      has_child = @plan.has(:child, step)
-      for above, fits in @seen_from_parent(terms, context) {
-        @add_case(edit cases, above, @plan.both(fits, has_child))
-      }
+    :any_node | :passes(_) => @cases_of(terms, id)
+    :both(a, b) => @both(@cases_of(terms, a), @cases_of(terms, b))
+    :either(a, b) => @either(@cases_of(terms, a), @cases_of(terms, b))
+    :without(a, b) => @both(@cases_of(terms, a), @negated(@cases_of(terms, b)))
+    :has(:parent | :ancestor, _) => {
+      proof conditions_are_terms(terms, id)
+      one_case([Condition { term: id, holds: true }], always)
     }
-    // Siblings are in the same context, so these two leave it as it is.
-    :has(sibling, a) => for context, step in @cases_of(a) {
-      @add_case(edit cases, context, @plan.has(sibling, step))
-    }
-    :nth(ranks, a) => for (context, step) in @partition(@cases_of(a)) {
-      @add_case(edit cases, context, @plan.nth(ranks, step))
-    }
+    :has(:descendant, a) => @has_descendant(terms, @cases_of(terms, a))
+    :has(:child, a) => @has_child(terms, @cases_of(terms, a))
+    :has(sibling, a) => @has_sibling(sibling, @cases_of(terms, a))
+    :nth(ranks, a) => @nth(ranks, @cases_of(terms, a))
+  }
+}
+
+// Siblings are in the same context, so this and `nth` leave it as it is.
+fn Planner.has_sibling(edit self, sibling: Relation, wanted: Cases) -> Cases {
+  proved require sibling is not :parent | :ancestor | :child | :descendant
+  claim if succeeds {
+    @plan.ensures((world, s) => fits(world, s, result) == has_fitting(world, s, sibling, wanted))
+  }
+
+  var cases = Cases()
+  for context, step in wanted {
+    invariant @plan.extends(old @plan)
+    invariant @plan.ensures(
+      (world, s) => fits(world, s, cases) == has_fitting_done(world, s, sibling, wanted, _rest)
+    )
+
+    @add_case(edit cases, context, @plan.has(sibling, step))
+  }
+
+  proof cases_can_be_taken_apart(sibling, wanted)
+  cases
+}
+
+fn Planner.nth(edit self, ranks: Ranks, counted: Cases) -> Cases {
+  claim if succeeds {
+    @plan.ensures(
+      (world, s) => fits(world, s, result)
+        == row_of(world, counted).has_ranked(world.meaning.shape, s, ranks)
+    )
+  }
+
+  var cases = Cases()
+  regions = @partition(counted)
+  spec partitioned = @plan
+  for at, (context, step) in regions {
+    invariant @plan.extends(partitioned)
+    invariant @plan.ensures(
+      (world, s) => fits(world, s, cases)
+        == (is_in_any(world, s, regions, at)
+          and row_of(world, counted).has_ranked(world.meaning.shape, s, ranks))
+    )
+
+    prove @plan.ensures((world, s) => if is_in(world, s, context) {
+      world.bit(step, s) == fits(world, s, counted)
+    })
+
+    @add_case(edit cases, context, @plan.nth(ranks, step))
   }
 
   cases
 }
 
+fn Planner.has_child(edit self, terms: [Term], wanted: Cases) -> Cases {
+  proved require @is_right(terms)
+  claim if succeeds {
+    @ensures(terms, (world, s) => fits(world, s, result) == has_fitting(world, s, :child, wanted))
+  }
+
+  var cases = Cases()
+  for context, step in wanted {
+    invariant @plan.extends(old @plan) and @is_right(terms)
+    invariant @ensures(
+      terms,
+      (world, s) => fits(world, s, cases) == has_fitting_done(world, s, :child, wanted, _rest),
+    )
+
+    has_child = @plan.has(:child, step)
+    @add_where(edit cases, @seen_from_parent(terms, context), has_child)
+  }
+
+  proof cases_can_be_taken_apart(:child, wanted)
+  cases
+}
+
+// Adds each of `more`, but only for the nodes that a step holds for.
+fn Planner.add_where(edit self, edit cases: Cases, more: Cases, step: StepId) {
+  claim if succeeds {
+    @plan.ensures(
+      (world, s) => fits(world, s, cases)
+        == (fits(world, s, old cases) or (fits(world, s, more) and world.bit(step, s)))
+    )
+  }
+
+  claim every key, _ in cases { (old cases).has(key) or more.has(key) }
+
+  for context, own_step in more {
+    invariant @plan.extends(old @plan)
+      and every key, _ in cases { (old cases).has(key) or more.has(key) }
+    invariant @plan.ensures(
+      (world, s) => fits(world, s, cases)
+        == (fits(world, s, old cases) or (fits_done(world, s, more, _rest) and world.bit(step, s)))
+    )
+
+    @add_case(edit cases, context, @plan.both(own_step, step))
+  }
+}
+
 // A search from a descendant up to the node carries a context, which is what's still asked of the
 // ancestors. Each context that it can carry gets a step, which says that a child is carrying it.
 fn Planner.has_descendant(edit self, terms: [Term], wanted: Cases) -> Cases {
+  proved require @is_right(terms)
+  claim if succeeds {
+    @ensures(
+      terms,
+      (world, s) => fits(world, s, result) == has_fitting(world, s, :descendant, wanted),
+    )
+  }
+
   var below = Cases(), carried = Map<Context, StepId>(), waiting = wanted.keys()
   while waiting.pop() is some(context) {
-    invariant @plan.extends(old @plan) and every _, step in carried { step >= old @plan.steps.size }
+    invariant @plan.extends(old @plan) and @is_right(terms)
+    invariant every _, step in carried { step >= old @plan.steps.size }
+    invariant every key: Context {
+      if wanted.has(key) or below.has(key) { carried.has(key) or waiting.has(key) }
+    }
+
+    invariant @ensures(terms, (world, s) => fits(world, s, below) == is_carried(world, s, carried))
 
     if carried.has(context) { continue }
     from_child = @plan.reserve_child_step()
     carried[context] = from_child
-    for above, fits in @seen_from_parent(terms, context) {
-      @add_case(edit below, above, @plan.both(fits, from_child))
-      waiting.push(above)
-    }
+    above = @seen_from_parent(terms, context)
+    @add_where(edit below, above, from_child)
+    waiting.append(above.keys())
   }
 
   here_or_below = @either(wanted, below)
+  spec reserved = @plan
   for context, from_child in carried {
     invariant @plan.extends(old @plan)
+    invariant every world: World {
+      if world.obeys(@plan) { world.obeys(reserved) }
+    }
+
+    invariant every key, step in carried {
+      _rest.has(key) or @plan.steps.get(step) == :has(:child, here_or_below.get(key) else nowhere)
+    }
 
     @plan.complete_child_step(from_child, here_or_below.get(context) else nowhere)
+  }
+
+  prove every world: World {
+    if world.obeys(@plan) and terms.is_prefix_of(world.meaning.terms) {
+      every s in 0..world.size() {
+        fits(world, s, below) == has_fitting(world, s, :descendant, wanted)
+      }
+    }
+  } by {
+    children_carry(world, @plan, carried, here_or_below)
+    carrying_finds_descendants(world, wanted, below)
   }
 
   below
@@ -115,18 +284,51 @@ fn Planner.has_descendant(edit self, terms: [Term], wanted: Cases) -> Cases {
 
 // Returns the cases in which a node's children meet a context.
 fn Planner.seen_from_parent(edit self, terms: [Term], context: Context) -> Cases {
-  var all_met = one_case([], always)
-  for condition in context {
-    :has(relation, a) = terms[condition.term] else panic("a condition is about a relative")
-    var met = if condition.holds { @cases_of(a) } else { @negated(@cases_of(a)) }
-    if relation == :ancestor {
-      // The ancestor is either the parent or one of the parent's. If there's none, it's neither.
-      higher = one_case([condition], always)
-      met = if condition.holds { @either(met, higher) } else { @both(met, higher) }
-    }
+  proved require @is_right(terms)
+  claim if succeeds {
+    @ensures(terms, (world, s) => fits(world, s, result) == is_context_under(world, s, context))
+  }
 
-    all_met = @both(all_met, met)
+  var all_met = one_case([], always)
+  for at, condition in context {
+    invariant @plan.extends(old @plan) and @is_right(terms)
+    invariant @ensures(
+      terms,
+      (world, s) => fits(world, s, all_met) == is_context_under(world, s, context[..at]),
+    )
+
+    all_met = @both(all_met, @condition_seen_from_parent(terms, condition))
   }
 
   all_met
+}
+
+fn Planner.condition_seen_from_parent(edit self, terms: [Term], condition: Condition) -> Cases {
+  proved require @is_right(terms)
+  claim if succeeds {
+    @ensures(terms, (world, s) => fits(world, s, result) == is_met_under(world, s, condition))
+  }
+
+  (relation, a) = condition.demand(terms)
+  parent_fits = @cases_of(terms, a)
+  by_parent = if condition.holds { parent_fits } else { @negated(parent_fits) }
+  if relation == :parent { return by_parent }
+
+  // The ancestor is either the parent or one of the parent's. If there's none, it's neither.
+  higher = one_case([condition], always)
+  if condition.holds { @either(by_parent, higher) } else { @both(by_parent, higher) }
+}
+
+// Returns the kind of relative that a condition is about, and the term that's asked of it.
+fn Condition.demand(self, terms: [Term]) -> (Relation, TermId) {
+  claim result.0 is :parent | :ancestor and terms[@term] == :has(result.0, result.1)
+  claim is_condition(terms, @term)
+
+  match terms[@term] {
+    :has(relation, a) if relation is :parent | :ancestor => {
+      proof conditions_are_terms(terms, @term)
+      (relation, a)
+    }
+    else => panic("a condition is about a parent or an ancestor")
+  }
 }

@@ -102,6 +102,8 @@ pub spec fn Row.has_ranked(self, shape: Shape, slot: Int, ranks: Ranks) -> Bool 
 
 // A rank only depends on the node's siblings.
 pub proof fn same_rank(a: Row, b: Row, shape: Shape, slot: Int, is_from_end: Bool) {
+  about a.rank(shape, slot, is_from_end), b.rank(shape, slot, is_from_end)
+
   require every s in 0..shape.size() {
     if shape.parent_of(s) == shape.parent_of(slot) { a.has(s) == b.has(s) }
   }
@@ -170,4 +172,22 @@ proof fn by_way_of_a_child(shape: Shape, top: Int, slot: Int) {
   prove shape.is_within(slot, slot)
 
   if slot > 0 { by_way_of_a_child(shape, top, shape.parent_of(slot)) }
+}
+
+// No other row keeps the rule in `descendants_by_child`, from the slot `start` on.
+pub proof fn only_descendants(row: Row, other: Row, shape: Shape, start: Int) {
+  require 0 <= start <= shape.size()
+  require every slot in 0..shape.size() {
+    other.has(slot) == any child in 0..shape.size() {
+      shape.parent_of(child) == slot and (row.has(child) or other.has(child))
+    }
+  }
+
+  decreases shape.size() - start
+  claim every slot in start..shape.size() {
+    other.has(slot) == row.has_relative(shape, slot, :descendant)
+  }
+
+  descendants_by_child(row, shape)
+  if start < shape.size() { only_descendants(row, other, shape, start + 1) }
 }

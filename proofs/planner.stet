@@ -85,3 +85,190 @@ spec fn is_cut_so_far(
     }
   }
 }
+
+spec fn are_right_steps(world: World, steps: [StepId]) -> Bool {
+  every term, step in steps {
+    every s in 0..world.size() { world.bit(step, s) == world.meaning.row(term).has(s) }
+  }
+}
+
+spec fn are_right_cases(world: World, known: Map<TermId, Cases>) -> Bool {
+  every term, cases in known {
+    every s in 0..world.size() { fits(world, s, cases) == world.meaning.row(term).has(s) }
+  }
+}
+
+// Does what the plan's `ensures` does, for a table that starts with these terms.
+spec fn Planner.ensures(self, terms: [Term], is_true: fn(World, Int) -> Bool) -> Bool {
+  every world: World {
+    if world.obeys(@plan) and terms.is_prefix_of(world.meaning.terms) {
+      every s in 0..world.size() { is_true(world, s) }
+    }
+  }
+}
+
+spec fn Planner.is_step_for(self, terms: [Term], id: Int, step: Int) -> Bool {
+  @ensures(terms, (world, s) => world.bit(step, s) == world.meaning.row(id).has(s))
+}
+
+spec fn Planner.are_cases_for(self, terms: [Term], id: Int, cases: Cases) -> Bool {
+  @ensures(terms, (world, s) => fits(world, s, cases) == world.meaning.row(id).has(s))
+}
+
+// Apart from the terms that are listed, all of these cases were known before.
+spec fn is_kept_from(
+  known: Map<TermId, Cases>,
+  before: Map<TermId, Cases>,
+  except: [TermId],
+) -> Bool {
+  every term, cases in known {
+    except.has(term) or (before.has(term) and identical(before[term], cases))
+  }
+}
+
+spec fn has_relative(
+  world: World,
+  slot: Int,
+  relation: Relation,
+  is_wanted: fn(Int) -> Bool,
+) -> Bool {
+  any other in 0..world.size() {
+    world.meaning.shape.is_related(slot, relation, other) and is_wanted(other)
+  }
+}
+
+spec fn row_of(world: World, cases: Cases) -> Row {
+  opaque
+
+  claim every s in 0..world.size() { result.has(s) == fits(world, s, cases) }
+
+  Row { bits: range_list(0, world.size()).map(s => fits(world, s, cases)) }
+}
+
+spec fn has_fitting(world: World, slot: Int, relation: Relation, cases: Cases) -> Bool {
+  row_of(world, cases).has_relative(world.meaning.shape, slot, relation)
+}
+
+// Says whether a child or a sibling fits one of the cases that a loop has been through.
+spec fn has_fitting_done(
+  world: World,
+  slot: Int,
+  relation: Relation,
+  cases: Cases,
+  rest: SpecMap<Context, StepId>,
+) -> Bool {
+  any context, step in cases {
+    not rest.has(context) and has_in_case(world, slot, relation, context, step)
+  }
+}
+
+spec fn has_in_case(
+  world: World,
+  slot: Int,
+  relation: Relation,
+  context: [Condition],
+  step: Int,
+) -> Bool {
+  shape = world.meaning.shape
+  parent = if relation == :child { slot } else { shape.parent_of(slot) }
+  is_context_under(world, parent, context)
+    and world.grid.row(step).has_relative(shape, slot, relation)
+}
+
+// A node's children all have one parent, as do its siblings, so each case can be tried by itself.
+proof fn cases_can_be_taken_apart(relation: Relation, cases: Cases) {
+  require relation is not :parent | :ancestor | :descendant
+  claim every world: World {
+    every s in 0..world.size() {
+      has_fitting(world, s, relation, cases)
+        == any context, step in cases { has_in_case(world, s, relation, context, step) }
+    }
+  } by {
+    one_node_apart(world, s, relation, cases)
+  }
+}
+
+proof fn one_node_apart(world: World, slot: Int, relation: Relation, cases: Cases) {
+  require relation is not :parent | :ancestor | :descendant, 0 <= slot < world.size()
+  claim has_fitting(world, slot, relation, cases)
+    == any context, step in cases { has_in_case(world, slot, relation, context, step) }
+
+  shape = world.meaning.shape
+  prove every other in 0..world.size() {
+    if shape.is_related(slot, relation, other) {
+      shape.parent_of(other) == if relation == :child { slot } else { shape.parent_of(slot) }
+    }
+  }
+}
+
+// The term holds for a node exactly when it's true under the node's parent.
+spec fn is_condition(terms: [Term], id: Int) -> Bool {
+  every world: World {
+    if terms.is_prefix_of(world.meaning.terms) {
+      every s in 0..world.size() {
+        world.meaning.row(id).has(s) == is_true_under(world, world.meaning.shape.parent_of(s), id)
+      }
+    }
+  }
+}
+
+proof fn conditions_are_terms(terms: [Term], id: Int) {
+  require 0 <= id < terms.size, terms[id] is :has(:parent | :ancestor, _)
+  claim is_condition(terms, id)
+
+  if terms[id] is :has(_, a) {
+    prove every world: World {
+      if terms.is_prefix_of(world.meaning.terms) {
+        every s in 0..world.size() {
+          world.meaning.row(id).has(s) == is_true_under(world, world.meaning.shape.parent_of(s), id)
+        }
+      }
+    } by {
+      single_relatives(world.meaning.row(a), world.meaning.shape)
+      ancestors_by_parent(world.meaning.row(a), world.meaning.shape)
+    }
+  }
+}
+
+// Says that a node's children meet some context, and one of them is carrying it.
+spec fn is_carried(world: World, slot: Int, carried: Map<Context, StepId>) -> Bool {
+  any context, step in carried {
+    is_context_under(world, slot, context) and world.bit(step, slot)
+  }
+}
+
+proof fn children_carry(world: World, plan: Plan, carried: Map<Context, StepId>, cases: Cases) {
+  require world.obeys(plan), every context, _ in cases { carried.has(context) }
+  require every context, step in carried {
+    plan.steps.get(step) == :has(:child, cases.get(context) else nowhere)
+  }
+
+  claim every s in 0..world.size() {
+    is_carried(world, s, carried)
+      == has_relative(world, s, :child, child => fits(world, child, cases))
+  }
+
+  prove every context, step in carried {
+    world.has_row_for(step, :has(:child, cases.get(context) else nowhere))
+  }
+}
+
+// Only "has a wanted descendant" holds for just the nodes that have a child that's wanted, or that
+// it holds for.
+proof fn carrying_finds_descendants(world: World, wanted: Cases, below: Cases) {
+  require every s in 0..world.size() {
+    fits(world, s, below) == has_relative(
+      world,
+      s,
+      :child,
+      child => fits(world, child, wanted) or fits(world, child, below),
+    )
+  }
+
+  claim every s in 0..world.size() {
+    fits(world, s, below) == row_of(world, wanted).has_relative(world.meaning.shape, s, :descendant)
+  }
+
+  descendants_by_child(row_of(world, wanted), world.meaning.shape)
+  only_descendants(row_of(world, wanted), row_of(world, below), world.meaning.shape, 0)
+}
