@@ -1,18 +1,21 @@
 // Selectors that are matched together, and what they found in a tree.
 
-part closeness, explaining, witnesses
+part closeness, explaining, witnesses, proofs/matching
 
 import bitset { BitSet }
 
 import ./explanation { Explanation, Fact, Reason }
 import ./grid { Block, Grid, blocks_of, slot_in }
+import ./meaning { Scene }
 import ./passes
-import ./plan { StepId, always }
+import ./plan { Plan, StepId, always }
 import ./planner { Planner }
+import ./rows { Row }
 import ./selector { Selector }
-import ./shape { Relation, Span }
+import ./shape { Relation, Shape, Span, positions_and_slots_agree }
 import ./terms { Term, TermId, Terms, TestId }
 import ./tree { NodeId, Tree }
+import ./world { World }
 
 // Names a selector in the set that it was added to. Use it only with that set's results.
 pub type SelectorId { term: TermId }
@@ -35,11 +38,48 @@ pub type Results<Node, Test: Key + Copy + Owned> {
   grid: Grid,
 }
   claim @tree.size() <= @grid.width()
+  // Each term's row has exactly the nodes that the term describes.
+  claim every scene: Scene<Test> {
+    if has_answers(@set, @tree.shape, @grid, scene) { has_right_rows(@set, @grid, scene) }
+  }
+
+// Returns the nodes that the selector with this id describes.
+pub spec fn SelectorSet.nodes(self, selector: SelectorId, scene: Scene<Test>) -> Row {
+  @table.row(scene, selector.term)
+}
+
+pub spec fn SelectorSet.has(self, selector: SelectorId) -> Bool { selector.term < @table.size() }
+pub spec fn SelectorSet.tests(self) -> [Test] { @table.tests.items }
+
+// Says that these are a set's results for a tree, whose tests were answered as they are in a scene.
+pub spec fn Results.is_of(self, scene: Scene<Test>) -> Bool {
+  has_answers(@set, @tree.shape, @grid, scene)
+}
+
+// Says whether a selector describes a node.
+pub spec fn Results.is_described(
+  self,
+  selector: SelectorId,
+  node: NodeId,
+  scene: Scene<Test>,
+) -> Bool {
+  node.position < @tree.size() and @set.nodes(selector, scene).has(@tree.slot_of(node))
+}
 
 pub fn SelectorSet.new() -> SelectorSet<Test> { SelectorSet { table: Terms(), planner: Planner() } }
 
 // Adds a selector. One that was built in the same way as an earlier one gets the same id.
 pub fn SelectorSet.add(edit self, selector: Selector<Test>) -> SelectorId {
+  claim @has(result) and every scene: Scene<Test> { @nodes(result, scene) == selector.nodes(scene) }
+
+  // The selectors that were there already mean what they did.
+  claim every earlier: SelectorId {
+    if (old self).has(earlier) {
+      @has(earlier)
+        and every scene: Scene<Test> { @nodes(earlier, scene) == (old self).nodes(earlier, scene) }
+    }
+  }
+
   term = @table.merge(selector.table, selector.top)
   @planner.catch_up(@table.terms.items)
   for added in @table.terms.items[@condition_counts.size..] {
@@ -69,13 +109,24 @@ pub fn SelectorSet.run<Test: Key + Copy + Owned, Node, E>(
     not ask(position: asked, test_id: test) returned _ and not ask failed
   }
 
+  claim if succeeds { identical(result.set, self) and identical(result.tree, tree) }
+  claim if succeeds {
+    every scene: Scene<Test> {
+      if tree.is_seen_in(scene, @tests(), passes_test) { result.is_of(scene) }
+    }
+  }
+
+  plan = @planner.plan
   var grid = Grid(@step_count(), tree.size())
-  rows = List.filled_by(@table.tests.items.size, test => @planner.plan.step_for_test(test))
+  rows = List.filled_by(@table.tests.items.size, test => plan.step_for_test(test))
+  proof positions_and_slots_agree(tree.shape)
   for position in 0..tree.size() {
-    invariant tree.size() <= grid.width() and passes.is_clear(@planner.plan, tree.shape, grid)
+    invariant tree.size() <= grid.width() and only_has_answers(plan, tree.shape, grid, rows.size)
+    invariant is_answered(tree, @tests(), rows, grid, position, 0, passes_test)
 
     for test_id in 0..@table.tests.items.size {
-      invariant tree.size() <= grid.width() and passes.is_clear(@planner.plan, tree.shape, grid)
+      invariant tree.size() <= grid.width() and only_has_answers(plan, tree.shape, grid, rows.size)
+      invariant is_answered(tree, @tests(), rows, grid, position, test_id, passes_test)
       invariant every ask(asked, test) returned _ {
         asked < position or (asked == position and test < test_id)
       }
@@ -86,7 +137,9 @@ pub fn SelectorSet.run<Test: Key + Copy + Owned, Node, E>(
     }
   }
 
-  passes.run(@planner.plan, tree.shape, edit grid)
+  spec answers = grid
+  passes.run(plan, tree.shape, edit grid)
+  proof rows_are_right(self, tree.shape, answers, grid)
   Results { set: self, tree, grid }
 }
 
@@ -104,9 +157,20 @@ fn ask<Node, Test, E>(
 // Returns a selector's matches, each once, in document order.
 pub fn Results.matches(self, selector: SelectorId) -> List<NodeId> {
   claim every i in 1..result.size { result[i - 1].position < result[i].position }
+  claim every node in result { node.position < @tree.size() }
+  claim every position in 0..@tree.size() {
+    result.has(NodeId { position }) == @is_match(selector, NodeId { position })
+  }
 
   var positions = BitSet.new()
-  for slot in @grid.list(@row(selector.term), Span { start: 0, end: @tree.size() }) {
+  slots = @grid.list(@row(selector.term), Span { start: 0, end: @tree.size() })
+  proof positions_and_slots_agree(@tree.shape)
+  for done, slot in slots {
+    invariant every position: Int {
+      positions.has(position)
+        == (0 <= position < @tree.size() and slots[..done].has(@tree.shape.slot_at(position)))
+    }
+
     positions.add(@tree.shape.position_of(slot))
   }
 
@@ -114,6 +178,10 @@ pub fn Results.matches(self, selector: SelectorId) -> List<NodeId> {
 }
 
 pub fn Results.is_match(self, selector: SelectorId, node: NodeId) -> Bool {
+  claim every scene: Scene<Test> {
+    if @is_of(scene) { result == @is_described(selector, node, scene) }
+  }
+
   @holds(selector.term, @tree.slot_of(node))
 }
 
@@ -122,6 +190,10 @@ fn Results.term(self, term: TermId) -> Term { @set.table.terms.items[term] }
 
 fn Results.holds(self, term: TermId, slot: Size) -> Bool {
   require slot < @tree.size()
+  claim result == @grid.bit(@row(term), slot)
+  claim every scene: Scene<Test> {
+    if @is_of(scene) { result == @set.table.row(scene, term).has(slot) }
+  }
 
   @grid.has(@row(term), slot)
 }

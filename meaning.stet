@@ -5,9 +5,14 @@ import ./shape { Shape }
 import ./terms { Term }
 
 // All that a selector can see of a tree: how its nodes are linked, and which pass each test.
-pub spec data Scene<Test: Key + Copy + Owned> { shape: Shape, answers: SpecMap<Test, Row> }
+pub spec data Scene<Test: Key + Copy + Owned> { shape: Shape, tests: List<Test>, rows: List<Row> }
 
-pub spec fn Scene.passing(self, test: Test) -> Row { @answers.get(test) else no_nodes() }
+pub spec fn Scene.passing(self, test: Test) -> Row {
+  opaque
+
+  at = @tests.find(test) else return no_nodes()
+  @rows.get(at) else no_nodes()
+}
 
 // A table of terms, beside a tree and the nodes that pass each of the table's tests.
 pub spec data Meaning { shape: Shape, tests: List<Row>, terms: List<Term> }

@@ -115,6 +115,9 @@ pub fn Plan.test(edit self, test: TestId) -> StepId {
 }
 
 pub fn Plan.step_for_test(self, test: TestId) -> StepId {
+  claim result < @steps.size
+    and every id, step in @steps { (step == :passes(test)) == (id == result) }
+
   @ids.get(:passes(test)) else panic("each test comes with a term, and each term is planned")
 }
 

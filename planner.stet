@@ -23,9 +23,6 @@ pub type Planner {
 }
   claim every method { @plan.extends(old @plan) }
 
-// Says that each term's step holds for exactly the nodes that the term describes.
-pub spec fn Planner.has_right_steps(self, world: World) -> Bool { are_right_steps(world, @steps) }
-
 // Says that the steps and the known cases are right, in any tree, for a table that starts with
 // these terms.
 pub spec fn Planner.is_right(self, terms: [Term]) -> Bool {

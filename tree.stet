@@ -1,5 +1,6 @@
 // An index of the user's own tree, which selectors are matched against.
 
+import ./meaning { Scene }
 import ./shape { Relation, Shape, positions_and_slots_agree, positions_are_document_order }
 
 // A node of a Tree, by its place in document order. The root's position is 0. It's a bug to
@@ -63,6 +64,20 @@ pub spec fn Tree.is_related(self, node: NodeId, relation: Relation, other: NodeI
   node.position < @size()
     and other.position < @size()
     and @shape.is_related(@slot_of(node), relation, @slot_of(other))
+}
+
+// Says that a scene is of this tree, and has the user's answers to some tests.
+pub spec fn Tree.is_seen_in<Node, Test: Key + Copy + Owned, E>(
+  self,
+  scene: Scene<Test>,
+  tests: [Test],
+  passes_test: fn(Node, Test) -> Bool fails E,
+) -> Bool {
+  identical(scene.shape, @shape) and every test in tests {
+    every slot, node in @nodes {
+      passes_test(node, test) returns answer and scene.passing(test).has(slot) == answer
+    }
+  }
 }
 
 // Says whether a node is before another in document order, going by how they're related.
