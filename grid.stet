@@ -42,14 +42,14 @@ pub fn Grid.new(rows: Size, slots: Size) -> Grid {
   Grid { words: List.filled(rows * row_words, u64(0)), row_words }
 }
 
-pub fn Grid.has(self, row: Size, slot: Size) -> Bool {
+internal fn Grid.has(self, row: Size, slot: Size) -> Bool {
   proved require slot < @width()
   claim result == @bit(row, slot)
 
   ((@word(row, slot / 64) >> (slot % 64)) & 1) == 1
 }
 
-pub fn Grid.add(edit self, row: Size, slot: Size) {
+internal fn Grid.add(edit self, row: Size, slot: Size) {
   proved require slot < @width()
   claim every r: Size, s: Size {
     @bit(r, s) == ((old self).bit(r, s) or (r == row and s == slot))
@@ -58,7 +58,7 @@ pub fn Grid.add(edit self, row: Size, slot: Size) {
   @add_bits(row, slot / 64, u64(1) << (slot % 64))
 }
 
-pub fn Grid.add_span(edit self, row: Size, span: Span) {
+internal fn Grid.add_span(edit self, row: Size, span: Span) {
   proved require span.end <= @width()
   claim every r: Size, s: Size {
     @bit(r, s) == ((old self).bit(r, s) or (r == row and span.has(s)))
@@ -75,7 +75,7 @@ pub fn Grid.add_span(edit self, row: Size, span: Span) {
 }
 
 // Within a span, adds to `row` the bits that `mix` makes of two other rows.
-pub fn Grid.add_mixed(
+internal fn Grid.add_mixed(
   edit self,
   row: Size,
   left: Size,
@@ -106,7 +106,7 @@ pub fn Grid.add_mixed(
 }
 
 // Returns the first slot in the span whose bit is `wanted`.
-pub fn Grid.first(self, row: Size, span: Span, wanted: Bool = true) -> Size? {
+internal fn Grid.first(self, row: Size, span: Span, wanted: Bool = true) -> Size? {
   proved require span.end <= @width()
   claim if result is some(slot) { span.has(slot) and @bit(row, slot) == wanted }
   claim every s in span.start..(result else span.end) { @bit(row, s) != wanted }
@@ -123,7 +123,7 @@ pub fn Grid.first(self, row: Size, span: Span, wanted: Bool = true) -> Size? {
 }
 
 // Returns the last slot in the span whose bit is set.
-pub fn Grid.last(self, row: Size, span: Span) -> Size? {
+internal fn Grid.last(self, row: Size, span: Span) -> Size? {
   proved require span.end <= @width()
   claim if result is some(slot) { span.has(slot) and @bit(row, slot) }
   claim every s in span.start..span.end {
@@ -141,7 +141,7 @@ pub fn Grid.last(self, row: Size, span: Span) -> Size? {
 }
 
 // Returns the slots in the span whose bits are set, in order.
-pub fn Grid.list(self, row: Size, span: Span) -> List<Size> {
+internal fn Grid.list(self, row: Size, span: Span) -> List<Size> {
   proved require span.end <= @width()
   claim every s: Size { result.has(s) == (span.has(s) and @bit(row, s)) }
 
@@ -166,7 +166,7 @@ pub fn Grid.list(self, row: Size, span: Span) -> List<Size> {
   slots
 }
 
-pub fn Grid.count(self, row: Size, span: Span) -> Size {
+internal fn Grid.count(self, row: Size, span: Span) -> Size {
   proved require span.start <= span.end <= @width()
   claim result == @bit_count(row, span.start, span.end)
 

@@ -63,7 +63,8 @@ pub spec fn Results.is_described(
   node: NodeId,
   scene: Scene<Test>,
 ) -> Bool {
-  node.position < @tree.size() and @set.nodes(selector, scene).has(@tree.slot_of(node))
+  node.position < @tree.size()
+    and @set.nodes(selector, scene).has(@tree.shape.slot_at(node.position))
 }
 
 pub fn SelectorSet.new() -> SelectorSet<Test> { SelectorSet { table: Terms(), planner: Planner() } }
@@ -160,6 +161,12 @@ pub fn Results.matches(self, selector: SelectorId) -> List<NodeId> {
   claim every node in result { node.position < @tree.size() }
   claim every position in 0..@tree.size() {
     result.has(NodeId { position }) == @is_match(selector, NodeId { position })
+  }
+
+  claim every scene: Scene<Test> {
+    if @is_of(scene) {
+      every node: NodeId { result.has(node) == @is_described(selector, node, scene) }
+    }
   }
 
   var positions = BitSet.new()

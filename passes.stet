@@ -9,7 +9,7 @@ import ./rows { ancestors_by_parent, descendants_by_child, same_rank, single_rel
 import ./shape { Relation, Shape, Span, parents_are_in_order }
 
 // The rows for node tests have to be filled in already, and the others have to be clear.
-pub fn run(plan: Plan, shape: Shape, edit grid: Grid) {
+internal fn run(plan: Plan, shape: Shape, edit grid: Grid) {
   proved require shape.size() <= grid.width()
   claim grid.width() == (old grid).width()
 

@@ -181,7 +181,7 @@ pub fn Plan.nth(edit self, ranks: Ranks, a: StepId) -> StepId {
 }
 
 // Forgets the newest steps.
-pub fn Plan.truncate(edit self, step_count: Size) {
+internal fn Plan.truncate(edit self, step_count: Size) {
   proved require 2 <= step_count <= @steps.size
   proved require every step in @steps[..step_count] {
     if step is :has(_, a) { a < step_count }

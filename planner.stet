@@ -40,7 +40,7 @@ pub fn Planner.new() -> Planner {
 }
 
 // Plans the terms that have been added to a table since the last call.
-pub fn Planner.catch_up(edit self, terms: [Term]) {
+internal fn Planner.catch_up(edit self, terms: [Term]) {
   proved require @steps.size <= terms.size, @is_right(terms)
   claim @steps.size == terms.size and @is_right(terms)
 

@@ -102,7 +102,7 @@ pub spec fn Shape.comes_before(self, a: Int, b: Int) -> Bool {
 pub spec fn Shape.fits(self, span: Span) -> Bool { span.start <= span.end <= @size() }
 
 // Takes the slot where each node's children start, and after those the number of nodes.
-pub fn Shape.new(take child_starts: List<Size>) -> Shape {
+internal fn Shape.new(take child_starts: List<Size>) -> Shape {
   require child_starts.size >= 2
   proved require are_child_starts(child_starts)
   claim result.size() == (old child_starts).size - 1

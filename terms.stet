@@ -92,7 +92,7 @@ pub fn Terms.add_test(edit self, test: Test) -> TermId {
   id
 }
 
-pub fn Terms.add(edit self, term: Term) -> TermId {
+internal fn Terms.add(edit self, term: Term) -> TermId {
   proved require term.fits(@size(), 0)
   claim result < @size()
   claim every scene: Scene<Test> {
