@@ -144,7 +144,8 @@ pub fn SelectorSet.run<Test: Key + Copy + Owned, Node, E>(
   Results { set: self, tree, grid }
 }
 
-// This is the only call of the user's function. It has a name so that a claim can speak of it.
+// This is the only call of the user's function. It has a name so that a claim can speak of it,
+// and proved.stet shows that nothing goes around it.
 fn ask<Node, Test, E>(
   position: Size,
   test_id: TestId,

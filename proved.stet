@@ -1,5 +1,6 @@
 // Rules about several calls, proved by making those calls as a user would.
 
+import ./matching
 import ./meaning { Scene }
 import ./rows { Row }
 import ./selectors { NodeId, Selector, SelectorSet, Tree }
@@ -58,3 +59,13 @@ spec fn scene_of(tree: Tree<Int>, tests: [Int], answers: Answers) -> Scene<Int> 
   rows = tests.map(test => Row { bits: tree.nodes.map(node => answers.has((node, test))) })
   Scene { shape: tree.shape, tests, rows }
 }
+
+// A run only calls the user's function through `ask`, and once each time. So what `run` claims of
+// `ask`, that no question comes twice, is true of that function too.
+pub fn run_with_answers(set: SelectorSet<Int>, tree: Tree<Int>, answers: Answers) {
+  claim if succeeds { users_function.calls.size == matching.ask.calls.size }
+
+  _ = set.run(tree, (node, test) => users_function(node, test, answers))
+}
+
+fn users_function(node: Int, test: Int, answers: Answers) -> Bool { answers.has((node, test)) }

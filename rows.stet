@@ -133,6 +133,16 @@ pub proof fn single_relatives(row: Row, shape: Shape) {
   }
 }
 
+pub proof fn only_the_root_has_no_parent(shape: Shape, slot: Int) {
+  about all_nodes(shape).has(slot)
+
+  require 0 <= slot < shape.size()
+
+  claim all_nodes(shape).has_relative(shape, slot, :parent) == (slot > 0)
+
+  single_relatives(all_nodes(shape), shape)
+}
+
 // An ancestor is a node's parent, or one of the parent's ancestors.
 pub proof fn ancestors_by_parent(row: Row, shape: Shape) {
   claim every slot in 0..shape.size() {

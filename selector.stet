@@ -2,7 +2,7 @@
 
 import ./counting { Rank, Ranks }
 import ./meaning { Scene }
-import ./rows { Row, all_nodes, single_relatives, with_rank, with_relative }
+import ./rows { Row, all_nodes, with_rank, with_relative }
 import ./shape { Relation }
 import ./terms { Term, TermId, Terms }
 
@@ -47,14 +47,6 @@ pub fn Selector.any_node() -> Selector<Test> {
 pub fn Selector.root() -> Selector<Test> {
   claim every scene: Scene<Test> {
     every slot in 0..scene.shape.size() { result.nodes(scene).has(slot) == (slot == 0) }
-  }
-
-  prove every scene: Scene<Test> {
-    every slot in 0..scene.shape.size() {
-      all_nodes(scene.shape).has_relative(scene.shape, slot, :parent) == (slot > 0)
-    }
-  } by {
-    single_relatives(all_nodes(scene.shape), scene.shape)
   }
 
   Selector<Test>.any_node().lacking(:parent, Selector.any_node())
