@@ -63,8 +63,7 @@ pub spec fn Results.is_described(
   node: NodeId,
   scene: Scene<Test>,
 ) -> Bool {
-  node.position < @tree.size()
-    and @set.nodes(selector, scene).has(@tree.shape.slot_at(node.position))
+  node.position < @tree.size() and @set.nodes(selector, scene).has(@tree.slot(node))
 }
 
 pub fn SelectorSet.new() -> SelectorSet<Test> { SelectorSet { table: Terms(), planner: Planner() } }
@@ -159,11 +158,6 @@ fn ask<Node, Test, E>(
 // Returns a selector's matches, each once, in document order.
 pub fn Results.matches(self, selector: SelectorId) -> List<NodeId> {
   claim every i in 1..result.size { result[i - 1].position < result[i].position }
-  claim every node in result { node.position < @tree.size() }
-  claim every position in 0..@tree.size() {
-    result.has(NodeId { position }) == @is_match(selector, NodeId { position })
-  }
-
   claim every scene: Scene<Test> {
     if @is_of(scene) {
       every node: NodeId { result.has(node) == @is_described(selector, node, scene) }
@@ -193,15 +187,21 @@ pub fn Results.is_match(self, selector: SelectorId, node: NodeId) -> Bool {
   @holds(selector.term, @tree.slot_of(node))
 }
 
-fn Results.row(self, term: TermId) -> StepId { @set.planner.steps[term] }
+// Returns the nodes that a term describes.
+spec fn Results.nodes(self, term: Int) -> Row { @set.table.row(@scene(), term) }
+spec fn Results.fits(self, term: Int, slot: Int) -> Bool { @nodes(term).has(slot) }
+
+fn Results.row(self, term: TermId) -> StepId {
+  claim every slot in 0..@tree.size() { @grid.bit(result, slot) == @fits(term, slot) }
+
+  @set.planner.steps[term]
+}
+
 fn Results.term(self, term: TermId) -> Term { @set.table.terms.items[term] }
 
 fn Results.holds(self, term: TermId, slot: Size) -> Bool {
   require slot < @tree.size()
-  claim result == @grid.bit(@row(term), slot)
-  claim every scene: Scene<Test> {
-    if @is_of(scene) { result == @set.table.row(scene, term).has(slot) }
-  }
+  claim result == @fits(term, slot)
 
   @grid.has(@row(term), slot)
 }

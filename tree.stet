@@ -59,11 +59,14 @@ fn borrow_each<Node>(nodes: [Node]) -> List<read Node> {
   borrows
 }
 
+// This is `slot_of`, for claims. It's -1 for an id that isn't in the tree.
+pub spec fn Tree.slot(self, id: NodeId) -> Int {
+  if id.position < @size() { @shape.slot_at(id.position) } else { -1 }
+}
+
 // Says whether `other` is such a relative of `node`.
 pub spec fn Tree.is_related(self, node: NodeId, relation: Relation, other: NodeId) -> Bool {
-  node.position < @size()
-    and other.position < @size()
-    and @shape.is_related(@slot_of(node), relation, @slot_of(other))
+  @shape.is_related(@slot(node), relation, @slot(other))
 }
 
 // Says that a scene is of this tree, and has the user's answers to some tests.
@@ -82,17 +85,17 @@ pub spec fn Tree.is_seen_in<Node, Test: Key + Copy + Owned, E>(
 
 // Says whether a node is before another in document order, going by how they're related.
 pub spec fn Tree.comes_before(self, a: NodeId, b: NodeId) -> Bool {
-  a.position < @size() and b.position < @size() and @shape.comes_before(@slot_of(a), @slot_of(b))
+  @shape.comes_before(@slot(a), @slot(b))
 }
 
 // Ids are in document order, and no two are for the same node.
 pub proof fn ids_are_in_document_order<Node>(tree: Tree<Node>, a: NodeId, b: NodeId) {
   require a.position < tree.size(), b.position < tree.size()
   claim (a.position < b.position) == tree.comes_before(a, b)
-  claim (a == b) == (tree.slot_of(a) == tree.slot_of(b))
+  claim (a == b) == (tree.slot(a) == tree.slot(b))
 
   positions_and_slots_agree(tree.shape)
-  positions_are_document_order(tree.shape, tree.slot_of(a), tree.slot_of(b))
+  positions_are_document_order(tree.shape, tree.slot(a), tree.slot(b))
 }
 
 // Returns how many nodes the tree has.
@@ -119,14 +122,14 @@ pub fn Tree.find(self, is_wanted: fn(Node) -> Bool) -> NodeId? {
 
 internal fn Tree.slot_of(self, id: NodeId) -> Size {
   require id.position < @size()
-  claim result < @size() and @shape.position_of(result) == id.position
+  claim result == @slot(id) and result < @size() and @shape.position_of(result) == id.position
 
   proof positions_and_slots_agree(@shape)
   @shape.slot_at(id.position)
 }
 
 internal fn Tree.id_of(self, slot: Size) -> NodeId {
-  claim slot < @size() and result.position < @size() and @shape.slot_at(result.position) == slot
+  claim slot < @size() and @slot(result) == slot
 
   proof positions_and_slots_agree(@shape)
   NodeId { position: @shape.position_of(slot) }

@@ -11,12 +11,32 @@ pub data Link { from: NodeId, relation: Relation, to: NodeId }
 // nearest, or of children and descendants the first. What a selector rules out has no witness.
 pub fn Results.witnesses(self, selector: SelectorId, node: NodeId) -> List<Link>? {
   claim (result is not none) == @is_match(selector, node)
+  claim if result is some(chain) {
+    every link in chain { @tree.is_related(link.from, link.relation, link.to) }
+  }
+
+  claim if result is some(chain) { is_connected(chain, node) }
+  claim if result is some(chain) { @is_shown(chain, selector.term, @tree.slot(node)) }
 
   if not @is_match(selector, node) { return none }
   var links = Set<Link>(), seen = Set<(TermId, Size)>()
   var waiting: List<(TermId, Size)> = [(selector.term, @tree.slot_of(node))]
+  spec start = waiting[0]
   while waiting.pop() is some((term, slot)) {
+    invariant every link in links.keys() { @tree.is_related(link.from, link.relation, link.to) }
+    invariant is_connected(links.keys(), node)
+    invariant every (_, at) in waiting {
+      at < @tree.size() and is_reached(links.keys(), node, @tree.id_of(at))
+    }
+
+    invariant seen.has(start) or waiting.has(start)
+    invariant every (t, s) in waiting { @fits(t, s) }
+    invariant every (t, s) in seen {
+      @rests_on(links.keys(), t, s, part => seen.has(part) or waiting.has(part))
+    }
+
     if not seen.add((term, slot)) { continue }
+    proof fits_by_its_parts(self, term, slot)
     match @term(term) {
       :any_node | :passes(_) => {}
       :both(a, b) => waiting.extend([(b, slot), (a, slot)])
@@ -30,17 +50,64 @@ pub fn Results.witnesses(self, selector: SelectorId, node: NodeId) -> List<Link>
     }
   }
 
+  proof all_are_shown(self, links.keys(), seen, start.0, start.1)
   links.keys()
+}
+
+// Each link starts at the node, or at the end of an earlier link.
+spec fn is_connected(links: [Link], node: NodeId) -> Bool {
+  every at, link in links { is_reached(links[..at], node, link.from) }
+}
+
+spec fn is_reached(links: [Link], start: NodeId, node: NodeId) -> Bool {
+  node == start or any link in links { link.to == node }
+}
+
+// Says that a term holds for a node, and would if these were the only links that it could follow.
+spec fn Results.is_shown(self, links: [Link], id: Int, slot: Int) -> Bool {
+  decreases id
+
+  term = @set.table.terms.items.get(id) else return false
+  @fits(id, slot) and match term {
+    :any_node | :passes(_) => true
+    :both(a, b) => @is_shown(links, a, slot) and @is_shown(links, b, slot)
+    :either(a, b) => @is_shown(links, a, slot) or @is_shown(links, b, slot)
+    :without(a, _) | :nth(_, a) => @is_shown(links, a, slot)
+    :has(relation, a) => any link in links {
+      @tree.slot(link.from) == slot
+        and link.relation == relation
+        and @is_shown(links, a, @tree.slot(link.to))
+    }
+  }
 }
 
 // Returns the nearest such relative that has its bit set in a row.
 fn Results.nearest(self, slot: Size, relation: Relation, row: StepId) -> Size? {
+  require slot < @tree.size()
+  claim if result is some(found) {
+    @tree.shape.is_related(slot, relation, found) and @grid.bit(row, found)
+  }
+
+  claim (result is not none) == @grid.row(row).has_relative(@tree.shape, slot, relation)
+
   shape = @tree.shape
   match relation {
     :parent => @grid.first(row, Span.of(try shape.parent(slot)))
     :ancestor => {
       var ancestor = try shape.parent(slot)
-      while not @grid.has(row, ancestor) { ancestor = try shape.parent(ancestor) }
+      while not @grid.has(row, ancestor) {
+        invariant shape.is_ancestor(ancestor, slot)
+        invariant every s in 0..shape.size() {
+          if shape.is_ancestor(s, slot) and @grid.bit(row, s) { shape.is_within(s, ancestor) }
+        }
+
+        invariant every s in 0..shape.size() {
+          if shape.is_ancestor(s, ancestor) { shape.is_ancestor(s, slot) }
+        }
+
+        ancestor = try shape.parent(ancestor)
+      }
+
       ancestor
     }
     :child => @grid.first(row, shape.children(Span.of(slot)))

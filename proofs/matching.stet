@@ -84,3 +84,81 @@ proof fn rows_are_right<Test: Key + Copy + Owned>(
     prove world.obeys(plan)
   }
 }
+
+// Returns a scene that has the answers that the run was given.
+spec fn Results.scene(self) -> Scene<Test> {
+  opaque
+
+  claim @is_of(result)
+
+  steps = @set.planner.plan.steps
+  rows = @set.tests().map(
+    test => @grid.row(
+      steps.find_where(step => step is :passes(id) and @set.tests().get(id) == test) else 0
+    )
+  )
+  Scene { shape: @tree.shape, tests: @set.tests(), rows }
+}
+
+proof fn fits_by_its_parts<Node, Test: Key + Copy + Owned>(
+  results: Results<Node, Test>,
+  id: Size,
+  slot: Size,
+) {
+  require slot < results.tree.size()
+  claim if results.set.table.terms.items.get(id) is some(term) {
+    results.fits(id, slot) == match term {
+      :any_node => true
+      :passes(test) => results.scene().passing(results.set.tests()[test]).has(slot)
+      :both(a, b) => results.fits(a, slot) and results.fits(b, slot)
+      :either(a, b) => results.fits(a, slot) or results.fits(b, slot)
+      :without(a, b) => results.fits(a, slot) and not results.fits(b, slot)
+      :has(relation, a) => results.nodes(a).has_relative(results.tree.shape, slot, relation)
+      :nth(ranks, a) => results.nodes(a).has_ranked(results.tree.shape, slot, ranks)
+    }
+  }
+}
+
+// Does what `is_shown` does for one term, and leaves its parts to `is_covered`.
+spec fn Results.rests_on(
+  self,
+  links: [Link],
+  id: Int,
+  slot: Size,
+  is_covered: fn((TermId, Size)) -> Bool,
+) -> Bool {
+  term = @set.table.terms.items.get(id) else return false
+  @fits(id, slot) and match term {
+    :any_node | :passes(_) => true
+    :both(a, b) => is_covered((a, slot)) and is_covered((b, slot))
+    :either(a, b) => is_covered((a, slot)) or is_covered((b, slot))
+    :without(a, _) | :nth(_, a) => is_covered((a, slot))
+    :has(relation, a) => any link in links {
+      other = @tree.slot(link.to)
+      @tree.slot(link.from) == slot
+        and link.relation == relation
+        and other >= 0
+        and is_covered((a, other))
+    }
+  }
+}
+
+proof fn all_are_shown<Node, Test: Key + Copy + Owned>(
+  results: Results<Node, Test>,
+  links: [Link],
+  seen: Set<(TermId, Size)>,
+  id: Size,
+  slot: Size,
+) {
+  require seen.has((id, slot))
+  require every (t, s) in seen { results.rests_on(links, t, s, part => seen.has(part)) }
+
+  decreases id
+  claim results.is_shown(links, id, slot)
+
+  prove every (t, s) in seen {
+    if t < id { results.is_shown(links, t, s) }
+  } by {
+    all_are_shown(results, links, seen, t, s)
+  }
+}
