@@ -25,28 +25,59 @@ const batch_size = 64
 // Ties go to the nearest, or to the first child or descendant. Either way, that's the one that's
 // least far from the node in document order.
 fn Results.closest(self, slot: Size, relation: Relation, term: TermId) -> Size? {
+  require slot < @tree.size()
+  spec links = @tree.shape
+  claim (result is not none)
+    == any other in 0..@tree.size() { links.is_related(slot, relation, other) }
+  claim if result is some(relative) {
+    links.is_related(slot, relation, relative)
+      and @fits(term, relative) == @nodes(term).has_relative(links, slot, relation)
+  }
+
   if @nearest(slot, relation, @row(term)) is some(relative) { return relative }
   if not @can_be_partly_met(term) { return @nearest(slot, relation, always) }
 
   shape = @tree.shape
-  blocks = blocks_of(shape.relatives(slot, relation))
-  finalists = blocks.chunks(batch_size).map(batch => {
-    (met, leaders) = @furthest(term, batch)
-    leader = match relation {
-      :ancestor | :earlier_sibling => leaders.last()
-      // Only descendants have slots that are out of document order.
-      :descendant => leaders.list().min_by(bit => shape.position_of(slot_in(batch, bit)))
-      else => leaders.first_from(0)
-    }
+  spans = shape.relatives(slot, relation)
+  blocks = blocks_of(spans)
+  var finalists = List<(Count, Size)>()
+  for start in 0..blocks.size by batch_size {
+    invariant (start == 0) == finalists.is_empty()
+    invariant every (_, finalist) in finalists { covers(spans, finalist) }
 
-    (met, slot_in(batch, leader else panic("no block is empty, so some node leads")))
-  })
+    finalists.push(
+      @finalist(relation, term, blocks[start..].first_items(batch_size), proof_only(spans))
+    )
+  }
 
   (_, relative) = try finalists.min_by(((met, finalist)) => {
     (-met, (shape.position_of(finalist) - shape.position_of(slot)).abs())
   })
 
   relative
+}
+
+// Returns the batch's closest node, after the number of conditions that it met.
+fn Results.finalist(
+  self,
+  relation: Relation,
+  term: TermId,
+  batch: [Block],
+  spans: ProofOnly<List<Span>>,
+) -> (Count, Size) {
+  proved require every block in batch { block.is_within(spans) }
+  claim covers(spans, result.1)
+
+  (met, leaders) = @furthest(term, batch)
+  leader = match relation {
+    // Proofs know nothing of a BitSet's own `last`.
+    :ancestor | :earlier_sibling => leaders.list().last()
+    // Only descendants have slots that are out of document order.
+    :descendant => leaders.list().min_by(bit => @tree.shape.position_of(slot_in(batch, bit)))
+    else => leaders.first_from(0)
+  }
+
+  (met, slot_in(batch, leader else panic("no block is empty, so some node leads")))
 }
 
 fn Results.can_be_partly_met(self, term: TermId) -> Bool { @set.condition_counts[term] > 1 }
@@ -57,10 +88,18 @@ data Attempt { term: TermId, met: Count, nodes: BitSet }
 // Takes nodes that all miss a term. Returns the most conditions that any of them meets in a row,
 // and those that do.
 fn Results.furthest(self, whole: TermId, batch: [Block]) -> (Count, BitSet) {
+  claim every bit: Int {
+    if result.1.has(bit) { is_in_blocks(batch, bit) }
+  }
+
   var most: Count = 0, leaders = @grid.among(always, batch)
   var waiting = Heap<Attempt>(), current = whole, tried = BitSet.new()
   waiting.push(Attempt { term: whole, met: 0, nodes: leaders }, is_ahead)
   while waiting.pop(is_ahead) is some(attempt) {
+    invariant every bit: Int {
+      if leaders.has(bit) { is_in_blocks(batch, bit) }
+    }
+
     (term, met) = (attempt.term, attempt.met)
     var nodes = take attempt.nodes
     while waiting.peek() is some(next) and next.term == term and next.met == met {

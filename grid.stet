@@ -4,7 +4,7 @@
 import bitset { BitSet }
 
 import ./rows { Row }
-import ./shape { Span }
+import ./shape { Span, covers }
 
 const all_ones = u64.max_value()
 
@@ -244,12 +244,38 @@ fn Grid.add_bits(edit self, row: Size, index: Size, bits: u64) {
 // Some of the slots that one word of a row stands for.
 pub data Block { index: Size, bits: u64 }
 
+// Says whether a bit from `among` stands for one of the blocks' slots.
+pub spec fn is_in_blocks(blocks: [Block], bit: Int) -> Bool {
+  0 <= bit < blocks.size * 64 and has_bit(blocks[bit / 64].bits, bit % 64)
+}
+
+pub spec fn Block.is_within(self, spans: [Span]) -> Bool {
+  every k in 0..64 {
+    if has_bit(@bits, k) { covers(spans, @index * 64 + k) }
+  }
+}
+
 // Takes spans that are in order, and returns their slots as blocks, none of which is empty.
 pub fn blocks_of(spans: [Span]) -> List<Block> {
+  claim every block in result { block.is_within(spans) }
+  claim if result.is_empty() {
+    every span in spans { span.end <= span.start }
+  }
+
   var blocks = List<Block>()
-  for span in spans {
+  for done, span in spans {
+    invariant every block in blocks { block.is_within(spans) }
+    invariant if blocks.is_empty() {
+      every earlier in spans[..done] { earlier.end <= earlier.start }
+    }
+
     if span.start == span.end { continue }
     for index in span.start / 64..span.end.ceil_div(64) {
+      invariant every block in blocks { block.is_within(spans) }
+      invariant if blocks.is_empty() {
+        index == span.start / 64 and every earlier in spans[..done] { earlier.end <= earlier.start }
+      }
+
       if blocks.last()?.index != index { blocks.push(Block { index, bits: 0 }) }
       blocks[blocks.size - 1].bits |= mask(span, index)
     }
@@ -260,6 +286,10 @@ pub fn blocks_of(spans: [Span]) -> List<Block> {
 
 // Returns a row's bits for the slots of some blocks, with the blocks laid end to end.
 pub fn Grid.among(self, row: Size, blocks: [Block]) -> BitSet {
+  claim every bit: Int {
+    if result.has(bit) { is_in_blocks(blocks, bit) }
+  }
+
   BitSet.of_words(blocks.map(block => @word(row, block.index) & block.bits))
 }
 

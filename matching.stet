@@ -5,14 +5,14 @@ part closeness, explaining, witnesses, proofs/matching
 import bitset { BitSet }
 
 import ./explanation { Explanation, Fact, Reason }
-import ./grid { Block, Grid, blocks_of, slot_in }
+import ./grid { Block, Grid, blocks_of, is_in_blocks, slot_in }
 import ./meaning { Scene }
 import ./passes
 import ./plan { Plan, StepId, always }
 import ./planner { Planner }
 import ./rows { Row }
 import ./selector { Selector }
-import ./shape { Relation, Shape, Span, positions_and_slots_agree }
+import ./shape { Relation, Shape, Span, covers, positions_and_slots_agree }
 import ./terms { Term, TermId, Terms, TestId }
 import ./tree { NodeId, Tree }
 import ./world { World }
@@ -38,6 +38,7 @@ pub type Results<Node, Test: Key + Copy + Owned> {
   grid: Grid,
 }
   claim @tree.size() <= @grid.width()
+  claim every slot in 0..@tree.size() { @grid.bit(always, slot) }
   // Each term's row has exactly the nodes that the term describes.
   claim every scene: Scene<Test> {
     if has_answers(@set, @tree.shape, @grid, scene) { has_right_rows(@set, @grid, scene) }
