@@ -14,6 +14,16 @@ data OpenPart { term: TermId, slot: Size, others_waiting: Size }
 // that met the most conditions in a row.
 pub fn Results.explain(self, selector: SelectorId, node: NodeId) -> Explanation<Test> {
   claim result.is_match == @is_match(selector, node)
+  claim every reason in result.reasons { @is_true(reason) }
+
+  // The reasons at the top are about this node, and they're all on the side of the verdict.
+  claim every reason in result.reasons {
+    if reason.depth == 0 {
+      reason.node == node and is_in_favor(reason.fact) == result.is_match
+    }
+  }
+
+  claim result.is_match or not result.reasons.is_empty()
 
   var reasons = List<Reason<Test>>(), seen = Set<(TermId, Size)>()
   var waiting: List<Question> = [
@@ -23,7 +33,25 @@ pub fn Results.explain(self, selector: SelectorId, node: NodeId) -> Explanation<
   // A part that fits by `any_node` alone is *silent*: it gives no reason, so it can't be "as
   // above".
   var silent = Set<(TermId, Size)>(), silent_so_far = List<OpenPart>()
+  spec top = @tree.slot(node)
+  spec verdict = @fits(selector.term, top)
   while waiting.pop() is some(question) {
+    invariant every reason in reasons { @is_true(reason) }
+    invariant every reason in reasons {
+      if reason.depth == 0 { reason.node == node and is_in_favor(reason.fact) == verdict }
+    }
+
+    invariant every next in waiting {
+      if next.depth == 0 { next.slot == top and @is_met(next) == verdict }
+    }
+
+    invariant if not verdict and reasons.is_empty() {
+      silent.is_empty()
+        and not waiting.is_empty()
+        and (every next in waiting { next.depth == 0 })
+        and every part in silent_so_far { part.others_waiting < waiting.size }
+    }
+
     while silent_so_far.last() is some(part) and waiting.size < part.others_waiting {
       silent.add((part.term, part.slot))
       silent_so_far.pop()
@@ -47,6 +75,7 @@ pub fn Results.explain(self, selector: SelectorId, node: NodeId) -> Explanation<
     }
 
     if fact is some(found) {
+      prove @is_true_of(term, slot, found)
       reasons.push(Reason { depth, node: @tree.id_of(slot), fact: found })
       silent_so_far.clear()
     }
@@ -55,11 +84,72 @@ pub fn Results.explain(self, selector: SelectorId, node: NodeId) -> Explanation<
   Explanation { is_match: @is_match(selector, node), reasons }
 }
 
+// Says that a reason is true of the tree, for some part of one of the set's selectors.
+spec fn Results.is_true(self, reason: Reason<Test>) -> Bool {
+  any term in 0..@set.table.size() { @is_true_of(term, @tree.slot(reason.node), reason.fact) }
+}
+
+spec fn Results.is_true_of(self, id: Int, slot: Int, fact: Fact<Test>) -> Bool {
+  opaque
+
+  term = @set.table.terms.items.get(id) else return false
+  shape = @tree.shape
+  0 <= slot < shape.size() and match fact {
+    :passed(test) => term is :passes(_) and @scene().passing(test).has(slot)
+    :failed(test) => term is :passes(asked)
+      and @set.tests()[asked] == test
+      and not @scene().passing(test).has(slot)
+    :relative_fits(relation, other) => term is :has(wanted, a)
+      and wanted == relation
+      and shape.is_related(slot, relation, @tree.slot(other))
+      and @fits(a, @tree.slot(other))
+    :no_relative_fits(relation, other) => term is :has(wanted, a)
+      and wanted == relation
+      and shape.is_related(slot, relation, @tree.slot(other))
+      and not @nodes(a).has_relative(shape, slot, relation)
+    :no_relative(relation) => every other in 0..shape.size() {
+      not shape.is_related(slot, relation, other)
+    }
+    :right_rank(rank, ranks) | :wrong_rank(rank, ranks) => term is :nth(wanted, a)
+      and wanted == ranks
+      and @fits(a, slot)
+      and rank == @nodes(a).rank(shape, slot, ranks.is_from_end)
+      and ranks.wants(rank) == is_in_favor(fact)
+    :ruled_out | :fits_as_above => @fits(id, slot)
+    :not_ruled_out | :misses_as_above => not @fits(id, slot)
+  }
+}
+
+spec fn is_in_favor<Test>(fact: Fact<Test>) -> Bool {
+  fact is :passed(_) | :relative_fits(_, _) | :not_ruled_out | :right_rank(_, _) | :fits_as_above
+}
+
+spec fn Results.is_met(self, question: Question) -> Bool {
+  @fits(question.term, question.slot) != question.is_excluded
+}
+
 // Returns the term's own fact, if it has one, and pushes the questions that follow from it. The
 // last that's pushed is answered first.
 fn Results.answer(self, question: Question, edit waiting: List<Question>) -> Fact<Test>? {
+  spec is_met = @fits(question.term, question.slot)
+  claim if result is some(fact) {
+    @is_true_of(question.term, question.slot, fact) and is_in_favor(fact) == is_met
+  }
+
+  claim (old waiting).is_prefix_of(waiting)
+  claim every next in waiting[(old waiting).size..] {
+    if next.depth == question.depth {
+      next.slot == question.slot and @is_met(next) == is_met
+    } else {
+      next.depth > question.depth and result is not none
+    }
+  }
+
+  claim is_met or result is not none or waiting.size > (old waiting).size
+
   Question { term, slot, depth, .. } = question
   holds = @holds(term, slot)
+  proof fits_by_its_parts(self, term, slot)
   match @term(term) {
     :any_node => none
     :passes(id) => {
@@ -100,6 +190,7 @@ fn Results.answer(self, question: Question, edit waiting: List<Question>) -> Fac
         shape.earlier_siblings(slot)
       }
 
+      proof passes.ranks_are_counts(@grid, @set.planner.steps[a], shape, slot)
       rank = 1 + @grid.count(@row(a), ahead)
       if holds { :right_rank(rank, ranks) } else { :wrong_rank(rank, ranks) }
     }
