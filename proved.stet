@@ -2,11 +2,58 @@
 
 import ./matching
 import ./meaning { Scene }
-import ./rows { Row }
-import ./selectors { NodeId, Selector, SelectorSet, Tree }
+import ./rows { Row, with_relative }
+import ./selectors { NodeId, Relation, Selector, SelectorSet, Tree }
+import ./shape { positions_and_slots_agree }
 
 // A node passes a test if the pair is in the set, so this can stand for any answers at all.
 pub type Answers = Set<(Int, Int)>
+
+// This follows one kind of selector all the way from the user's answers to the list of matches, so
+// it also shows that the claims in between fit together, and that their conditions can be met.
+pub fn find_with_relative(
+  own: Int,
+  relation: Relation,
+  theirs: Int,
+  earlier: SelectorSet<Int>,
+  tree: Tree<Int>,
+  answers: Answers,
+) -> List<NodeId> {
+  claim every node: NodeId {
+    result.has(node)
+      == (passes(tree, answers, tree.slot(node), own) and any other in 0..tree.size() {
+        tree.shape.is_related(tree.slot(node), relation, other)
+          and passes(tree, answers, other, theirs)
+      })
+  }
+
+  var set = copy earlier
+  id = set.add(Selector<Int>.of(own).having(relation, Selector.of(theirs)))
+  spec scene = scene_of(tree, set.tests() + [own, theirs], answers)
+  results = set.run(tree, (node, test) => answers.has((node, test)))
+  prove results.is_of(scene)
+  prove every slot in 0..tree.size() {
+    scene.passing(own).has(slot) == passes(tree, answers, slot, own)
+      and scene.passing(theirs).has(slot) == passes(tree, answers, slot, theirs)
+  }
+
+  prove set.nodes(id, scene)
+    == scene.passing(own).intersection(with_relative(tree.shape, relation, scene.passing(theirs)))
+  prove every node: NodeId {
+    slot = tree.slot(node)
+    results.is_described(id, node, scene)
+      == (passes(tree, answers, slot, own)
+        and scene.passing(theirs).has_relative(tree.shape, slot, relation))
+  } by {
+    positions_and_slots_agree(tree.shape)
+  }
+
+  results.matches(id)
+}
+
+spec fn passes(tree: Tree<Int>, answers: Answers, slot: Int, test: Int) -> Bool {
+  tree.nodes.get(slot) is some(node) and answers.has((node, test))
+}
 
 // A selector finds the same nodes alone as it does in any set, whatever is added before or after.
 pub fn is_same_alone(

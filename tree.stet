@@ -102,7 +102,11 @@ pub proof fn ids_are_in_document_order<Node>(tree: Tree<Node>, a: NodeId, b: Nod
 pub fn Tree.size(self) -> Size { @shape.size() }
 
 // Returns the user's node.
-pub fn Tree.node(self, id: NodeId) -> read Node { @nodes[@slot_of(id)] }
+pub fn Tree.node(self, id: NodeId) -> read Node {
+  claim identical(result, @nodes[@slot(id)])
+
+  @nodes[@slot_of(id)]
+}
 
 // Returns a node's parent, or none for the root.
 pub fn Tree.parent(self, id: NodeId) -> NodeId? {
