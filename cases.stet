@@ -85,7 +85,6 @@ fn Planner.both(edit self, a: Cases, b: Cases) -> Cases {
 
   var product = Cases()
   for context, step in a {
-    invariant @plan.extends(old @plan)
     invariant @plan.ensures(
       (world, s) => fits(world, s, product) == (fits_done(world, s, a, _rest) and fits(world, s, b))
     )
@@ -107,7 +106,6 @@ fn Planner.add_narrowed(edit self, edit cases: Cases, more: Cases, context: Cont
   }
 
   for more_context, more_step in more {
-    invariant @plan.extends(old @plan)
     invariant @plan.ensures(
       (world, s) => fits(world, s, cases)
         == (fits(world, s, old cases)

@@ -96,10 +96,6 @@ fn Results.furthest(self, whole: TermId, batch: [Block]) -> (Count, BitSet) {
   var waiting = Heap<Attempt>(), current = whole, tried = BitSet.new()
   waiting.push(Attempt { term: whole, met: 0, nodes: leaders }, is_ahead)
   while waiting.pop(is_ahead) is some(attempt) {
-    invariant every bit: Int {
-      if leaders.has(bit) { is_in_blocks(batch, bit) }
-    }
-
     (term, met) = (attempt.term, attempt.met)
     var nodes = take attempt.nodes
     while waiting.peek() is some(next) and next.term == term and next.met == met {

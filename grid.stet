@@ -65,7 +65,6 @@ internal fn Grid.add_span(edit self, row: Size, span: Span) {
   }
 
   for index in span.start / 64..span.end.ceil_div(64) {
-    invariant @width() == (old self).width()
     invariant every r: Size, s: Size {
       @bit(r, s) == ((old self).bit(r, s) or (r == row and span.has(s) and s < index * 64))
     }
@@ -91,7 +90,6 @@ internal fn Grid.add_mixed(
   }
 
   for index in span.start / 64..span.end.ceil_div(64) {
-    invariant @width() == (old self).width()
     invariant every r: Size, s: Size {
       @bit(r, s)
         == ((old self).bit(r, s)
@@ -225,11 +223,7 @@ proof fn counts_word(grid: Grid, row: Size, span: Span, index: Size, bits: u64, 
   claim grid.bit_count(row, span.start, min(span.end, index * 64 + n))
     == grid.bit_count(row, span.start, min(span.end, index * 64)) + count_ones(bits, n)
 
-  if n > 0 {
-    counts_word(grid, row, span, index, bits, n - 1)
-    prove has_bit(bits, index * 64 + n - 1 - index * 64)
-      == (span.has(index * 64 + n - 1) and grid.bit(row, index * 64 + n - 1))
-  }
+  if n > 0 { counts_word(grid, row, span, index, bits, n - 1) }
 }
 
 fn Grid.add_bits(edit self, row: Size, index: Size, bits: u64) {
@@ -271,11 +265,6 @@ pub fn blocks_of(spans: [Span]) -> List<Block> {
 
     if span.start == span.end { continue }
     for index in span.start / 64..span.end.ceil_div(64) {
-      invariant every block in blocks { block.is_within(spans) }
-      invariant if blocks.is_empty() {
-        index == span.start / 64 and every earlier in spans[..done] { earlier.end <= earlier.start }
-      }
-
       if blocks.last()?.index != index { blocks.push(Block { index, bits: 0 }) }
       blocks[blocks.size - 1].bits |= mask(span, index)
     }

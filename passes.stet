@@ -5,8 +5,8 @@ part proofs/passes
 import ./counting { Ranks }
 import ./grid { Grid }
 import ./plan { Plan, Step, StepId, can_run, is_upward }
-import ./rows { ancestors_by_parent, descendants_by_child, same_rank, single_relatives }
-import ./shape { Relation, Shape, Span, parents_are_in_order }
+import ./rows { ancestors_by_parent, descendants_by_child, same_rank }
+import ./shape { Relation, Shape, Span }
 
 // The rows for node tests have to be filled in already, and the others have to be clear.
 internal fn run(plan: Plan, shape: Shape, edit grid: Grid) {
@@ -25,13 +25,10 @@ internal fn run(plan: Plan, shape: Shape, edit grid: Grid) {
   levels = shape.level_count()
   spec start = grid
   spec job = Job { plan, shape, start }
-  proof nothing_is_done(job)
   for pass, ids in steps_by_pass(plan) {
     invariant job.has_reached(grid, Turn { pass, round: 0, id: 0 })
 
     for round in 0..levels {
-      invariant job.has_reached(grid, Turn { pass, round, id: 0 })
-
       depth = if is_upward(pass) { levels - 1 - round } else { round }
       for i, id in ids {
         invariant job.has_reached(grid, Turn {
@@ -77,7 +74,6 @@ fn steps_by_pass(plan: Plan) -> List<List<StepId>> {
 
   var by_pass = List.filled(plan.pass_count(), List<StepId>())
   for id, step in plan.steps {
-    invariant by_pass.size == plan.pass_count()
     invariant every pass, ids in by_pass { are_steps_of_pass(plan, pass, ids, id) }
 
     if step is not :passes(_) { by_pass[plan.pass_of(id)].push(id) }
@@ -93,7 +89,6 @@ fn fill(edit grid: Grid, row: StepId, step: Step, shape: Shape, depth: Size) {
 
   level = shape.level(depth)
   proof levels_can_be_marked(grid, shape, level, depth)
-  proof if step is :has(_, a) { single_relatives(grid.row(a), shape) }
   match step {
     :always => grid.add_span(row, level)
     :nowhere | :passes(_) | :reserved => {}

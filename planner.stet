@@ -3,11 +3,8 @@
 part cases, rewriting, proofs/planner
 
 import ./counting { Ranks }
-import ./meaning { Meaning }
 import ./plan { Plan, StepId, always, first_downward, first_upward, nowhere }
-import ./rows {
-  Row, ancestors_by_parent, descendants_by_child, only_descendants, same_rank, single_relatives,
-}
+import ./rows { Row, ancestors_by_parent, only_descendants }
 import ./shape { Relation }
 import ./terms { Term, TermId }
 import ./world { World }

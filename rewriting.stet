@@ -138,7 +138,6 @@ fn Planner.has_sibling(edit self, sibling: Relation, wanted: Cases) -> Cases {
 
   var cases = Cases()
   for context, step in wanted {
-    invariant @plan.extends(old @plan)
     invariant @plan.ensures(
       (world, s) => fits(world, s, cases) == has_fitting_done(world, s, sibling, wanted, _rest)
     )
@@ -213,8 +212,6 @@ fn Planner.add_where(edit self, edit cases: Cases, more: Cases, step: StepId) {
   claim every key, _ in cases { (old cases).has(key) or more.has(key) }
 
   for context, own_step in more {
-    invariant @plan.extends(old @plan)
-      and every key, _ in cases { (old cases).has(key) or more.has(key) }
     invariant @plan.ensures(
       (world, s) => fits(world, s, cases)
         == (fits(world, s, old cases) or (fits_done(world, s, more, _rest) and world.bit(step, s)))
@@ -290,13 +287,7 @@ fn Planner.seen_from_parent(edit self, terms: [Term], context: Context) -> Cases
   }
 
   var all_met = one_case([], always)
-  for at, condition in context {
-    invariant @plan.extends(old @plan) and @is_right(terms)
-    invariant @ensures(
-      terms,
-      (world, s) => fits(world, s, all_met) == is_context_under(world, s, context[..at]),
-    )
-
+  for condition in context {
     all_met = @both(all_met, @condition_seen_from_parent(terms, condition))
   }
 

@@ -179,8 +179,6 @@ proof fn by_way_of_a_child(shape: Shape, top: Int, slot: Int) {
     shape.parent_of(child) == top and shape.is_within(child, slot)
   }
 
-  prove shape.is_within(slot, slot)
-
   if slot > 0 { by_way_of_a_child(shape, top, shape.parent_of(slot)) }
 }
 

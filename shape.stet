@@ -114,19 +114,11 @@ internal fn Shape.new(take child_starts: List<Size>) -> Shape {
   size = child_starts.size - 1
   var parents: List<Size> = List.filled(size, 0), subtree_sizes: List<Size> = List.filled(size, 1)
   for parent in reverse 0..size {
-    invariant parents.size == size and subtree_sizes.size == size
     invariant every s in child_starts[parent]..size { is_child(child_starts, parents[s], s) }
     invariant every s in 0..parent { subtree_sizes[s] == 1 }
     invariant every s in parent..size { is_subtree_size(child_starts, subtree_sizes, s) }
 
     for child in child_starts[parent]..child_starts[parent + 1] {
-      invariant parents.size == size and subtree_sizes.size == size
-      invariant every s in child_starts[parent]..size {
-        if s < child or s >= child_starts[parent + 1] { is_child(child_starts, parents[s], s) }
-      }
-
-      invariant every s in 0..parent { subtree_sizes[s] == 1 }
-      invariant every s in parent + 1..size { is_subtree_size(child_starts, subtree_sizes, s) }
       invariant subtree_sizes[parent] == 1 + subtree_sizes[child_starts[parent]..child].sum()
 
       parents[child] = parent
@@ -136,13 +128,8 @@ internal fn Shape.new(take child_starts: List<Size>) -> Shape {
 
   var positions: List<Size> = List.filled(size, 0), slots: List<Size> = List.filled(size, 0)
   for parent in 0..size {
-    invariant positions.size == size and slots.size == size
-    invariant are_positions(child_starts, parents, subtree_sizes, positions, child_starts[parent])
-    invariant are_slots(positions, slots, child_starts[parent])
-
     var position = positions[parent] + 1
     for child in child_starts[parent]..child_starts[parent + 1] {
-      invariant positions.size == size and slots.size == size
       invariant are_positions(child_starts, parents, subtree_sizes, positions, child)
       invariant are_slots(positions, slots, child)
       invariant position == positions[parent] + 1 + subtree_sizes[child_starts[parent]..child].sum()
@@ -248,7 +235,6 @@ pub fn Shape.relatives(self, slot: Size, relation: Relation) -> List<Span> {
     :ancestor => {
       var below = slot
       while @parent(below) is some(ancestor) {
-        invariant every span in spans { @fits(span) }
         invariant every s in 0..@size() {
           (covers(spans, s) or @is_ancestor(s, below)) == @is_ancestor(s, slot)
         }
@@ -261,10 +247,8 @@ pub fn Shape.relatives(self, slot: Size, relation: Relation) -> List<Span> {
     }
     :child => spans.push(@children(Span.of(slot)))
     :descendant => {
-      proof one_level_down(self, Span.of(slot))
       var level = @children(Span.of(slot))
       while level.start < level.end {
-        invariant @fits(level) and every span in spans { @fits(span) }
         invariant every s in 0..@size() {
           (covers(spans, s) or @is_under(level, s)) == @is_ancestor(slot, s)
         }

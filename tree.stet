@@ -29,12 +29,6 @@ pub fn Tree.of<Node: Copy>(take root: Node, children: fn(take Node) -> List<Node
   while child_starts.size < nodes.size {
     spec starts = child_starts + [nodes.size]
 
-    invariant child_starts.size <= nodes.size and nodes.size > 0 and identical(nodes[0], old root)
-    invariant starts[0] == 1 and every s, start in child_starts { s < start <= nodes.size }
-    invariant every b in 0..starts.size {
-      every a in 0..b { starts[a] <= starts[b] }
-    }
-
     invariant every s in 0..child_starts.size {
       identical(nodes[starts[s]..starts[s + 1]], children(nodes[s]))
     }

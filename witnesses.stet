@@ -96,7 +96,6 @@ fn Results.nearest(self, slot: Size, relation: Relation, row: StepId) -> Size? {
     :ancestor => {
       var ancestor = try shape.parent(slot)
       while not @grid.has(row, ancestor) {
-        invariant shape.is_ancestor(ancestor, slot)
         invariant every s in 0..shape.size() {
           if shape.is_ancestor(s, slot) and @grid.bit(row, s) { shape.is_within(s, ancestor) }
         }

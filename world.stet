@@ -43,6 +43,4 @@ pub proof fn obeys_first_steps(world: World, plan: Plan) {
   require world.obeys(plan)
 
   claim every slot in 0..world.size() { world.bit(always, slot) and not world.bit(nowhere, slot) }
-
-  prove world.has_row_for(always, :always) and world.has_row_for(nowhere, :nowhere)
 }

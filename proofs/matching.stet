@@ -80,7 +80,6 @@ proof fn rows_are_right<Test: Key + Copy + Owned>(
     if has_answers(set, shape, grid, scene) { has_right_rows(set, grid, scene) }
   } by {
     world = World { meaning: set.table.meaning(scene), grid }
-    prove every id, step in plan.steps { world.has_row_for(id, step) }
     prove world.obeys(plan)
   }
 }

@@ -60,11 +60,6 @@ proof fn family_is_in_level(shape: Shape, span: Span, slot: Size) {
   family = shape.siblings(slot)
   prove shape.parent_of(family.start) == shape.parent_of(slot)
     and shape.parent_of(family.end - 1) == shape.parent_of(slot)
-  prove every s in 0..shape.size() {
-    (s < family.start) == (shape.parent_of(s) < shape.parent_of(slot))
-  } by {
-    parents_are_in_order(shape, min(s, slot), max(s, slot))
-  }
 }
 
 // Gives the rank of the first node from `from` on that a row has in a group of siblings.
@@ -226,10 +221,6 @@ spec fn Job.has_reached(self, grid: Grid, now: Turn) -> Bool {
   }
 }
 
-proof fn nothing_is_done(job: Job) {
-  claim job.has_reached(job.start, Turn { pass: 0, round: 0, id: 0 })
-}
-
 proof fn skips_to(job: Job, grid: Grid, from: Turn, to: Turn) {
   require job.has_reached(grid, from)
   require every id, step in job.plan.steps {
@@ -255,8 +246,6 @@ proof fn is_ready_at(job: Job, grid: Grid, now: Turn, depth: Int) {
     is_clear(job.plan, job.shape, job.start)
   claim grid.width() == job.start.width()
   claim can_fill(grid, now.id, job.plan.steps[now.id], job.shape, depth)
-
-  prove can_run(job.plan.steps[now.id], now.id, job.plan.passes)
 }
 
 // A step only reads bits whose turn is before its own.
@@ -292,14 +281,6 @@ proof fn depths_of_relatives(shape: Shape, slot: Int, relation: Relation, other:
     :child | :descendant => shape.depth_of(other) > shape.depth_of(slot)
     else => shape.depth_of(other) == shape.depth_of(slot)
   }
-
-  if relation == :ancestor { ancestor_is_higher(shape, other, slot) }
-  if relation == :descendant { ancestor_is_higher(shape, slot, other) }
-}
-
-proof fn ancestor_is_higher(shape: Shape, above: Int, slot: Int) {
-  require shape.is_ancestor(above, slot)
-  claim shape.depth_of(above) < shape.depth_of(slot)
 }
 
 proof fn takes_turn(job: Job, before: Grid, after: Grid, now: Turn, depth: Int) {

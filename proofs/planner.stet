@@ -224,7 +224,6 @@ proof fn conditions_are_terms(terms: [Term], id: Int) {
         }
       }
     } by {
-      single_relatives(world.meaning.row(a), world.meaning.shape)
       ancestors_by_parent(world.meaning.row(a), world.meaning.shape)
     }
   }
@@ -269,6 +268,5 @@ proof fn carrying_finds_descendants(world: World, wanted: Cases, below: Cases) {
     fits(world, s, below) == row_of(world, wanted).has_relative(world.meaning.shape, s, :descendant)
   }
 
-  descendants_by_child(row_of(world, wanted), world.meaning.shape)
   only_descendants(row_of(world, wanted), row_of(world, below), world.meaning.shape, 0)
 }

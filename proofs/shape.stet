@@ -87,11 +87,6 @@ pub proof fn children_are_together(shape: Shape, parent: Int) {
   }
 }
 
-pub proof fn parents_are_in_order(shape: Shape, a: Int, b: Int) {
-  require a <= b < shape.size()
-  claim shape.parent_of(a) <= shape.parent_of(b)
-}
-
 proof fn child_is_inside(shape: Shape, slot: Int) {
   require 0 < slot < shape.size()
   claim shape.positions[shape.parent_of(slot)]
@@ -100,7 +95,6 @@ proof fn child_is_inside(shape: Shape, slot: Int) {
     <= shape.end_of(shape.parent_of(slot))
 
   parent = shape.parent_of(slot)
-  prove is_subtree_size(shape.child_starts, shape.subtree_sizes, parent)
   prove is_subtree_size(shape.child_starts, shape.subtree_sizes, slot)
   sizes_add_up(
     shape.subtree_sizes,
@@ -128,8 +122,6 @@ proof fn subtree_is_inside(shape: Shape, top: Int, slot: Int) {
   decreases slot
   claim shape.positions[top] <= shape.positions[slot] < shape.end_of(slot) <= shape.end_of(top)
   claim slot == top or shape.positions[top] < shape.positions[slot]
-
-  prove is_subtree_size(shape.child_starts, shape.subtree_sizes, slot)
 
   if slot != top {
     child_is_inside(shape, slot)
@@ -164,14 +156,11 @@ proof fn one_comes_first(shape: Shape, a: Int, b: Int) {
   claim shape.comes_before(a, b) or shape.comes_before(b, a)
 
   parent = shape.parent_of(b)
-  parents_are_in_order(shape, a, b)
   if a < parent { one_comes_first(shape, a, parent) }
-  if parent < a {
-    one_comes_first(shape, parent, a)
-    if shape.is_ancestor(parent, a) {
-      prove shape.is_earlier_sibling(a, b) and shape.is_within(a, a) and shape.is_within(b, b)
-    }
-  }
+  if parent < a { one_comes_first(shape, parent, a) }
+
+  // Slots go level by level, so a descendant of b's parent that has a lower slot is b's sibling.
+  prove if shape.is_ancestor(parent, a) { shape.is_earlier_sibling(a, b) }
 
   prove every top in 0..shape.size() {
     if shape.is_within(top, parent) { shape.is_within(top, b) }
