@@ -179,12 +179,14 @@ internal fn Grid.count(self, row: Size, span: Span) -> Size {
   total
 }
 
+// Counts the bits that a row has from `start` up to `end`.
 pub spec fn Grid.bit_count(self, row: Int, start: Int, end: Int) -> Int {
   decreases end - start
 
   if end <= start { 0 } else { @bit_count(row, start, end - 1) + Int(@bit(row, end - 1)) }
 }
 
+// Returns what `mix` makes of one slot's two bits.
 pub spec fn Grid.mixed_bit(
   self,
   left: Int,
@@ -213,6 +215,7 @@ inline fn Grid.word_in(self, row: Size, index: Size, span: Span) -> u64 {
   @word(row, index) & mask(span, index)
 }
 
+// The low `n` bits of a word add as many to a count as they have ones.
 proof fn counts_word(grid: Grid, row: Size, span: Span, index: Size, bits: u64, n: Int) {
   require 0 <= n <= 64
   require every s in index * 64..index * 64 + 64 {
@@ -243,6 +246,7 @@ pub spec fn is_in_blocks(blocks: [Block], bit: Int) -> Bool {
   0 <= bit < blocks.size * 64 and has_bit(blocks[bit / 64].bits, bit % 64)
 }
 
+// Says that each of the block's slots is in one of the spans.
 pub spec fn Block.is_within(self, spans: [Span]) -> Bool {
   every k in 0..64 {
     if has_bit(@bits, k) { covers(spans, @index * 64 + k) }

@@ -29,6 +29,7 @@ pub type SelectorSet<Test: Key + Copy + Owned> {
   // By TermId.
   condition_counts: List<Count> = [],
 }
+  // Each term has a step, which selects the same nodes in any tree.
   claim @planner.steps.size == @table.size() and @planner.is_right(@table.terms.items)
 
 // What a set found in a tree. It borrows them both.
@@ -49,6 +50,7 @@ pub spec fn SelectorSet.nodes(self, selector: SelectorId, scene: Scene<Test>) ->
   @table.row(scene, selector.term)
 }
 
+// Says whether an id could have come from this set.
 pub spec fn SelectorSet.has(self, selector: SelectorId) -> Bool { selector.term < @table.size() }
 pub spec fn SelectorSet.tests(self) -> [Test] { @table.tests.items }
 
@@ -110,6 +112,7 @@ pub fn SelectorSet.run<Test: Key + Copy + Owned, Node, E>(
     not ask(position: asked, test_id: test) returned _ and not ask failed
   }
 
+  // For any scene that has the user's answers, `matches` and `is_match` give the nodes described.
   claim if succeeds { identical(result.set, self) and identical(result.tree, tree) }
   claim if succeeds {
     every scene: Scene<Test> {

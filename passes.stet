@@ -10,7 +10,7 @@ import ./shape { Relation, Shape, Span }
 
 // The rows for node tests have to be filled in already, and the others have to be clear.
 internal fn run(plan: Plan, shape: Shape, edit grid: Grid) {
-  proved require shape.size() <= grid.width()
+  proved require shape.size() <= grid.width(), is_clear(plan, shape, grid)
   claim grid.width() == (old grid).width()
 
   // Each row gains exactly the nodes that its step holds for.
@@ -20,50 +20,29 @@ internal fn run(plan: Plan, shape: Shape, edit grid: Grid) {
     }
   }
 
-  proved require is_clear(plan, shape, grid)
-
   levels = shape.level_count()
-  spec start = grid
-  spec job = Job { plan, shape, start }
+  spec job = Job { plan, shape, start: grid }
   for pass, ids in steps_by_pass(plan) {
-    invariant job.has_reached(grid, Turn { pass, round: 0, id: 0 })
+    invariant job.has_reached(grid, start_of(pass, 0))
 
     for round in 0..levels {
       depth = if is_upward(pass) { levels - 1 - round } else { round }
-      for i, id in ids {
-        invariant job.has_reached(grid, Turn {
-          pass,
-          round,
-          id: if i == 0 { 0 } else { ids[i - 1] + 1 },
-        })
+      for done, id in ids {
+        invariant job.has_reached(grid, start_of(pass, round).after(ids, done))
 
         spec before = grid
         spec turn = Turn { pass, round, id }
-        proof skips_to(
-          job,
-          grid,
-          Turn { pass, round, id: if i == 0 { 0 } else { ids[i - 1] + 1 } },
-          turn,
-        )
+        proof skips_to(job, grid, start_of(pass, round).after(ids, done), turn)
         proof is_ready_at(job, grid, turn, depth)
         fill(edit grid, id, plan.steps[id], shape, depth)
         proof takes_turn(job, before, grid, turn, depth)
       }
 
-      proof skips_to(
-        job,
-        grid,
-        Turn { pass, round, id: if ids.is_empty() { 0 } else { ids[ids.size - 1] + 1 } },
-        Turn { pass, round: round + 1, id: 0 },
-      )
+      spec last = start_of(pass, round).after(ids, ids.size)
+      proof skips_to(job, grid, last, start_of(pass, round + 1))
     }
 
-    proof skips_to(
-      job,
-      grid,
-      Turn { pass, round: levels, id: 0 },
-      Turn { pass: pass + 1, round: 0, id: 0 },
-    )
+    proof skips_to(job, grid, start_of(pass, levels), start_of(pass + 1, 0))
   }
 }
 

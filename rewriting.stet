@@ -73,6 +73,7 @@ fn Planner.step_for_case(edit self, terms: [Term], context: Context, step: StepI
       (world, s) => world.bit(so_far, s) == fits_case(world, s, context[..at], step),
     )
 
+    // This checks that it's about a parent or an ancestor, which the proof doesn't keep track of.
     _ = condition.demand(terms)
     so_far = if condition.holds {
       @plan.both(so_far, @steps[condition.term])

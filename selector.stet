@@ -21,6 +21,7 @@ pub spec fn Selector.seen_as(self, scene: Scene<Test>, relation: Relation) -> Ro
   with_relative(scene.shape, relation, @nodes(scene))
 }
 
+// Says that a selector describes just these nodes, in every tree.
 spec fn Selector.means(self, nodes: fn(Scene<Test>) -> Row) -> Bool {
   every scene: Scene<Test> { @nodes(scene) == nodes(scene) }
 }

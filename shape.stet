@@ -85,6 +85,7 @@ pub spec fn Shape.depth_of(self, slot: Int) -> Int {
   if @parent_of(slot) < 0 { 0 } else { @depth_of(@parent_of(slot)) + 1 }
 }
 
+// Says whether a node is `top` or one of its descendants.
 pub spec fn Shape.is_within(self, top: Int, slot: Int) -> Bool {
   slot == top or @is_ancestor(top, slot)
 }

@@ -107,6 +107,7 @@ proof fn same_count(a: Grid, b: Grid, row: Int, start: Int, end: Int) {
   claim a.bit_count(row, start, end) == b.bit_count(row, start, end)
 }
 
+// A rank is a count of the bits in a span of siblings.
 pub proof fn ranks_are_counts(grid: Grid, row: Size, shape: Shape, slot: Size) {
   require slot < shape.size()
   claim grid.row(row).rank(shape, slot, false)
@@ -150,7 +151,8 @@ spec fn are_steps_of_pass(plan: Plan, pass: Int, ids: [StepId], end: Int) -> Boo
     }
 }
 
-pub spec fn is_clear(plan: Plan, shape: Shape, grid: Grid) -> Bool {
+// Only the rows for node tests have any bits set.
+spec fn is_clear(plan: Plan, shape: Shape, grid: Grid) -> Bool {
   every id, step in plan.steps {
     step is :passes(_) or every slot in 0..shape.size() { not grid.bit(id, slot) }
   }
@@ -194,6 +196,13 @@ spec fn is_filled(
 // When one step is worked out for one level. A round is a level, counted in the pass's direction.
 spec data Turn { pass: Int, round: Int, id: Int }
 
+spec fn start_of(pass: Int, round: Int) -> Turn { Turn { pass, round, id: 0 } }
+
+// Returns how far a round has got once it has taken this many of its steps.
+spec fn Turn.after(self, ids: [StepId], count: Int) -> Turn {
+  Turn { ..self, id: if 0 < count <= ids.size { ids[count - 1] + 1 } else { 0 } }
+}
+
 spec fn Turn.is_before(self, other: Turn) -> Bool {
   @pass < other.pass
     or (@pass == other.pass
@@ -221,6 +230,7 @@ spec fn Job.has_reached(self, grid: Grid, now: Turn) -> Bool {
   }
 }
 
+// Turns at which there's nothing to work out can be passed over.
 proof fn skips_to(job: Job, grid: Grid, from: Turn, to: Turn) {
   require job.has_reached(grid, from)
   require every id, step in job.plan.steps {

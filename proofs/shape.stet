@@ -41,6 +41,7 @@ spec fn are_subtree_sizes(starts: [Size], sizes: [Size]) -> Bool {
   sizes.size == starts.size - 1 and every s in 0..sizes.size { is_subtree_size(starts, sizes, s) }
 }
 
+// A node before `end` comes after its parent, and after the subtrees of its earlier siblings.
 spec fn are_positions(
   starts: [Size],
   parents: [Size],
@@ -60,6 +61,7 @@ spec fn are_positions(
     }
 }
 
+// Each node before `end` has its position listed. That no two share one is proved further down.
 spec fn are_slots(positions: [Size], slots: [Size], end: Int) -> Bool {
   slots.size == positions.size and end <= slots.size and every s in 0..end {
     positions[s] < slots.size
@@ -78,6 +80,7 @@ spec fn Shape.end_of(self, slot: Int) -> Int {
   @positions[slot] + @subtree_sizes[slot]
 }
 
+// This ties the relations to the lists of children that `Tree.of` claims to have stored.
 pub proof fn children_are_together(shape: Shape, parent: Int) {
   require 0 <= parent < shape.size()
   claim parent < shape.first_child(parent) <= shape.first_child(parent + 1) <= shape.size()
