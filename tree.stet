@@ -48,6 +48,8 @@ pub fn nested<Node>(root: Node, children: fn(Node) -> [Node]) -> Tree<read Node>
 }
 
 fn borrow_each<Node>(nodes: [Node]) -> List<read Node> {
+  claim result.size == nodes.size and every i, node in nodes { identical(result[i], node) }
+
   var borrows = List<read Node>()
   for node in nodes { borrows.push(node) }
   borrows

@@ -19,6 +19,21 @@ test "find gives the first node in document order, and not the shallowest" {
   expect tree.find(node => document.passes(node, 'x')) is none
 }
 
+type Outline { children: List<Outline> }
+
+// Returns the number of children of each node, in document order.
+fn child_counts(outline: Outline) -> List<Int> {
+  [Int(outline.children.size)].list() + outline.children.flat_map(child => child_counts(child))
+}
+
+test "a nested tree is in document order too" (outline: Outline) {
+  wanted = each(0..3)
+  tree = nested_tree(outline, node => node.children)
+  counts = child_counts(outline)
+  expect List.filled_by(tree.size(), position => tree.node(id(position)).children.size) == counts
+  expect tree.find(node => node.children.size == wanted)?.position == counts.find(wanted)
+}
+
 // It's unique, so this wouldn't compile if a node were copied.
 unique type Folder { name: Text, inside: List<Folder> = [] }
 
