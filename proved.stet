@@ -109,10 +109,16 @@ spec fn scene_of(tree: Tree<Int>, tests: [Int], answers: Answers) -> Scene<Int> 
 
 // A run only calls the user's function through `ask`, and once each time. So what `run` claims of
 // `ask`, that no question comes twice, is true of that function too.
-pub fn run_with_answers(set: SelectorSet<Int>, tree: Tree<Int>, answers: Answers) {
+pub fn run_with_answers(set: SelectorSet<Int>, tree: Tree<Int>, answers: Map<(Int, Int), Bool>) {
   claim if succeeds { users_function.calls.size == matching.ask.calls.size }
+  claim if fails { users_function.calls.size == matching.ask.calls.size }
 
   _ = set.run(tree, (node, test) => users_function(node, test, answers))
 }
 
-fn users_function(node: Int, test: Int, answers: Answers) -> Bool { answers.has((node, test)) }
+pub data NoAnswer {}
+
+// It can fail, so that `run` is also proved for a function that does.
+fn users_function(node: Int, test: Int, answers: Map<(Int, Int), Bool>) -> Bool {
+  answers.get((node, test)) else fail NoAnswer {}
+}
