@@ -78,11 +78,22 @@ Five operators inside the `contains` is the fewest that's known to take a third 
 A thousand selectors with 100 cheap tests take about half a second and 350 MB on a million nodes. A pass handles up to 64 nodes of a level at once, so a tree that's a single line of nodes is about 100 times slower. Neither a tree's depth nor a selector's is limited. A call of `witnesses` or `explain` searches a node's relatives, which at worst are the whole tree. To find the one that comes closest, `explain` takes them through that part of the selector together, and no node tries a reused part twice in one search. With 50,000 alternatives and 10,000 relatives, that takes about 50 ms.
 
 ## What's proved
-- A list of matches is in strictly rising order of position, so none appears twice.
-- A run never asks about the same position and stored test twice, and equal tests, like equal parts of selectors, are stored once.
-- `nth` wants the ranks first, first + step and so on, and no others. Counting a node's rank is only tested.
-- `witnesses` returns a chain exactly when `is_match` is true, and `explain` gives the same verdict.
+These hold for every tree, and for every selector and set, however large.
+- **The tree is yours.** It has your root, and each node has the children that your function gave, in that order. Each node has one position, and positions are document order.
+- **A selector finds exactly the nodes that it describes,** as the table of selectors above says, each once and in document order. That covers building it, merging it into a set, the rewrite into two passes, a rewrite that's given up, and the passes themselves. `is_match` agrees with the list.
+- **It finds the same nodes alone as among others,** whatever is added before or after it.
+- **A run never asks about the same position and stored test twice,** and calls your function in no other way. Equal tests, like equal parts of selectors, are stored once.
+- **Witnesses are real.** There's a chain exactly when the node matches. Each link joins two nodes that are related as it says, and starts at the node or at the end of an earlier link. The selector would still match if it could only follow those links, leaving aside what it rules out or counts.
+- **An explanation gives the same verdict as the matches.** A miss has at least one reason, and the reasons at the top are about that node and on the verdict's side.
+- **Each reason is true of its node, for some part of a selector in the set.** A test was passed or failed as it says, a relative that it names is such a relative and fits if any does, and a rank is the node's real rank. That it's the right part is only tested, and that's nearly all that "is ruled out" and "as above" say.
 
-The proofs are checked for the types of nodes and tests that the demo and test/large.stet use.
+**Where the proofs stop.** They're about calls that return, so they don't rule out a panic or a call that never ends. In a few places they rely on a check that's made on every call, such as that an index is in range, which would panic instead of giving a wrong answer. What's proved of your nodes and their answers is for a `children` and a `passes_test` that have no effects. The proofs are checked for the types and functions that the demo, test/large.stet and proved.stet use, and proved.stet allows any answers at all. They assume the claims of std and bitset. meaning.stet, rows.stet and the top of shape.stet define the words that the claims use.
 
-**Only tested:** that positions are document order, that the matches are the right nodes, alone and among others, how many passes a selector takes, what witnesses and explanations say, which relative comes closest, and that long selectors are explained promptly. The tests compare them with a slow, plain model on generated trees and selectors, and run trees of a million nodes. **Checked at run time:** that a rank is at least 1, and that a NodeId's position is in the tree.
+**Only tested:**
+- that calls end without a panic, that tests are asked in document order, and that a failed test ends the run
+- how many passes and steps a selector takes, and that long selectors are explained promptly
+- which relative is the witness, and which comes closest
+- which reasons an explanation gives, in what order and at what depth, that an "as above" has something above it, and the text of `outline`
+- `tree.find`
+
+The tests compare matches, witnesses and whole explanations with a slow, plain model on generated trees and selectors, and run trees of a million nodes. **Checked at run time:** that a rank is at least 1, and that a NodeId's position is in the tree. Nothing checks that a SelectorId is used with its own set.
