@@ -77,6 +77,8 @@ Five operators inside the `contains` is the fewest that's known to take a third 
 
 A thousand selectors with 100 cheap tests take about half a second and 350 MB on a million nodes. A pass handles up to 64 nodes of a level at once, so a tree that's a single line of nodes is about 100 times slower. Neither a tree's depth nor a selector's is limited. A call of `witnesses` or `explain` searches a node's relatives, which at worst are the whole tree. To find the one that comes closest, `explain` takes them through that part of the selector together, and no node tries a reused part twice in one search. With 50,000 alternatives and 10,000 relatives, that takes about 50 ms.
 
+A selector can grow on either side of an operator, and 100,000 links take about 0.1 s to build. One that you use again afterwards is copied, so it's slow to use a long one twice at every link.
+
 ## What's proved
 These hold for every tree, and for every selector and set, however large.
 - **The tree is yours.** It has your root, and each node has the children that your function gave, in that order. Each node has one position, and positions are document order.

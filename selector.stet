@@ -54,81 +54,93 @@ pub fn Selector.root() -> Selector<Test> {
 }
 
 // Selects the nodes that both selectors do.
-pub fn Selector.also(take self, other: Selector<Test>) -> Selector<Test> {
-  claim result.means(scene => (old self).nodes(scene).intersection(other.nodes(scene)))
+pub fn Selector.also(take self, take other: Selector<Test>) -> Selector<Test> {
+  claim result.means(scene => (old self).nodes(scene).intersection((old other).nodes(scene)))
 
   @joined(other, (edit _, ours, theirs) => :both(ours, theirs))
 }
 
 // Selects the nodes that one selector or the other does.
-pub fn Selector.or_else(take self, other: Selector<Test>) -> Selector<Test> {
-  claim result.means(scene => (old self).nodes(scene).union(other.nodes(scene)))
+pub fn Selector.or_else(take self, take other: Selector<Test>) -> Selector<Test> {
+  claim result.means(scene => (old self).nodes(scene).union((old other).nodes(scene)))
 
   @joined(other, (edit _, ours, theirs) => :either(ours, theirs))
 }
 
 // Selects the nodes that this selector does and `other` doesn't.
-pub fn Selector.except(take self, other: Selector<Test>) -> Selector<Test> {
-  claim result.means(scene => (old self).nodes(scene).difference(other.nodes(scene)))
+pub fn Selector.except(take self, take other: Selector<Test>) -> Selector<Test> {
+  claim result.means(scene => (old self).nodes(scene).difference((old other).nodes(scene)))
 
   @joined(other, (edit _, ours, theirs) => :without(ours, theirs))
 }
 
 // Keeps the nodes that have such a relative among the matches of `relative`.
-pub fn Selector.having(take self, relation: Relation, relative: Selector<Test>) -> Selector<Test> {
+pub fn Selector.having(
+  take self,
+  relation: Relation,
+  take relative: Selector<Test>,
+) -> Selector<Test> {
   claim result.means(
-    scene => (old self).nodes(scene).intersection(relative.seen_as(scene, relation))
+    scene => (old self).nodes(scene).intersection((old relative).seen_as(scene, relation))
   )
 
   @joined(relative, (edit table, ours, theirs) => :both(ours, table.add(:has(relation, theirs))))
 }
 
 // Keeps the nodes that have no such relative among the matches of `relative`.
-pub fn Selector.lacking(take self, relation: Relation, relative: Selector<Test>) -> Selector<Test> {
-  claim result.means(scene => (old self).nodes(scene).difference(relative.seen_as(scene, relation)))
+pub fn Selector.lacking(
+  take self,
+  relation: Relation,
+  take relative: Selector<Test>,
+) -> Selector<Test> {
+  claim result.means(
+    scene => (old self).nodes(scene).difference((old relative).seen_as(scene, relation))
+  )
 
   @joined(relative, (edit table, ours, theirs) => :without(ours, table.add(:has(relation, theirs))))
 }
 
 // Keeps the nodes that have a descendant among the matches of `inner`. That selector means what it
 // does anywhere else, so the ancestors that it asks for may be outside the node.
-pub fn Selector.contains(take self, inner: Selector<Test>) -> Selector<Test> {
+pub fn Selector.contains(take self, take inner: Selector<Test>) -> Selector<Test> {
   claim result.means(
-    scene => (old self).nodes(scene).intersection(inner.seen_as(scene, :descendant))
+    scene => (old self).nodes(scene).intersection((old inner).seen_as(scene, :descendant))
   )
 
   @having(:descendant, inner)
 }
 
 // Selects the children of these nodes that `child` matches, as CSS's `a > b` does.
-pub fn Selector.child(take self, child: Selector<Test>) -> Selector<Test> {
-  claim result.means(scene => child.nodes(scene).intersection((old self).seen_as(scene, :parent)))
+pub fn Selector.child(take self, take child: Selector<Test>) -> Selector<Test> {
+  claim result.means(
+    scene => (old child).nodes(scene).intersection((old self).seen_as(scene, :parent))
+  )
 
   @leading_to(child, :parent)
 }
 
 // Selects the descendants of these nodes that `descendant` matches, as CSS's `a b` does.
-pub fn Selector.descendant(take self, descendant: Selector<Test>) -> Selector<Test> {
+pub fn Selector.descendant(take self, take descendant: Selector<Test>) -> Selector<Test> {
   claim result.means(
-    scene => descendant.nodes(scene).intersection((old self).seen_as(scene, :ancestor))
+    scene => (old descendant).nodes(scene).intersection((old self).seen_as(scene, :ancestor))
   )
 
   @leading_to(descendant, :ancestor)
 }
 
 // Selects the siblings just after these nodes that `next` matches, as CSS's `a + b` does.
-pub fn Selector.next_sibling(take self, next: Selector<Test>) -> Selector<Test> {
+pub fn Selector.next_sibling(take self, take next: Selector<Test>) -> Selector<Test> {
   claim result.means(
-    scene => next.nodes(scene).intersection((old self).seen_as(scene, :previous_sibling))
+    scene => (old next).nodes(scene).intersection((old self).seen_as(scene, :previous_sibling))
   )
 
   @leading_to(next, :previous_sibling)
 }
 
 // Selects the siblings anywhere after these nodes that `later` matches, as CSS's `a ~ b` does.
-pub fn Selector.later_sibling(take self, later: Selector<Test>) -> Selector<Test> {
+pub fn Selector.later_sibling(take self, take later: Selector<Test>) -> Selector<Test> {
   claim result.means(
-    scene => later.nodes(scene).intersection((old self).seen_as(scene, :earlier_sibling))
+    scene => (old later).nodes(scene).intersection((old self).seen_as(scene, :earlier_sibling))
   )
 
   @leading_to(later, :earlier_sibling)
@@ -161,10 +173,9 @@ pub fn Selector.nth_last(take self, first: Rank, step: Size = 0) -> Selector<Tes
   @wrapped(top => :nth(Ranks { first, step, is_from_end: true }, top))
 }
 
-// Means `next.having(back, self)`, but adds to this selector, so that a chain isn't copied at each
-// link.
-fn Selector.leading_to(take self, next: Selector<Test>, back: Relation) -> Selector<Test> {
-  claim result.means(scene => next.nodes(scene).intersection((old self).seen_as(scene, back)))
+// Means `next.having(back, self)`, but keeps the terms in the order that they were written.
+fn Selector.leading_to(take self, take next: Selector<Test>, back: Relation) -> Selector<Test> {
+  claim result.means(scene => (old next).nodes(scene).intersection((old self).seen_as(scene, back)))
 
   @joined(next, (edit table, ours, theirs) => :both(theirs, table.add(:has(back, ours))))
 }
@@ -175,14 +186,23 @@ fn Selector.wrapped(take self, wrap: fn(TermId) -> Term) -> Selector<Test> {
   wrapped
 }
 
+// A table of up to this many terms is cheap to copy. Putting the larger side first even then would
+// make a few more selectors take a third pass, since a rewrite's work depends on the terms' order.
+const small_table = 256
+
+// Adds the other table to this one, unless it's the larger and isn't small. So a long selector
+// isn't copied at each link, whichever side it grows on.
 fn Selector.joined(
   take self,
-  other: Selector<Test>,
+  take other: Selector<Test>,
   join: fn(edit Terms<Test>, TermId, TermId) -> Term,
 ) -> Selector<Test> {
-  var joined = take self
-  theirs = joined.table.merge(other.table, other.top)
-  term = join(edit joined.table, joined.top, theirs)
+  is_swapped = other.table.terms.items.size > max(@table.terms.items.size, small_table)
+  var joined = take self, added = take other
+  if is_swapped { swap(edit joined, edit added) }
+  merged = joined.table.merge(added.table, added.top)
+  (ours, theirs) = if is_swapped { (merged, joined.top) } else { (joined.top, merged) }
+  term = join(edit joined.table, ours, theirs)
   joined.top = joined.table.add(term)
   joined
 }
