@@ -35,5 +35,7 @@ pub type Ranks = counting.Ranks
 
 // Indexes a tree in which each node holds a list of its children. No node is copied.
 pub fn nested_tree<Node>(root: Node, children: fn(Node) -> [Node]) -> Tree<read Node> {
+  claim tree.is_index_of(result, root, children)
+
   tree.nested(root, children)
 }

@@ -44,7 +44,24 @@ pub fn Tree.of<Node: Copy>(take root: Node, children: fn(take Node) -> List<Node
 
 // Indexes a tree in which each node holds a list of its children. No node is copied.
 pub fn nested<Node>(root: Node, children: fn(Node) -> [Node]) -> Tree<read Node> {
+  claim is_index_of(result, root, children)
+
   Tree<read Node>.of(root, node => borrow_each(children(node)))
+}
+
+// Says that a tree has this root, and that each node has just these children, in their order.
+pub spec fn is_index_of<Node>(
+  tree: Tree<read Node>,
+  root: Node,
+  children: fn(Node) -> [Node],
+) -> Bool {
+  identical(tree.nodes[0], root) and every slot, node in tree.nodes {
+    first = tree.shape.first_child(slot)
+    tree.shape.first_child(slot + 1) == first + children(node).size
+      and every i, child in children(node) {
+        tree.nodes.get(first + i) is some(stored) and identical(stored, child)
+      }
+  }
 }
 
 fn borrow_each<Node>(nodes: [Node]) -> List<read Node> {
