@@ -107,9 +107,9 @@ spec fn Results.is_true_of(self, id: Int, slot: Int, fact: Fact<Test>) -> Bool {
       and wanted == relation
       and shape.is_related(slot, relation, @tree.slot(other))
       and not @nodes(a).has_relative(shape, slot, relation)
-    :no_relative(relation) => every other in 0..shape.size() {
-      not shape.is_related(slot, relation, other)
-    }
+    :no_relative(relation) => term is :has(wanted, _)
+      and wanted == relation
+      and every other in 0..shape.size() { not shape.is_related(slot, relation, other) }
     :right_rank(rank, ranks) | :wrong_rank(rank, ranks) => term is :nth(wanted, a)
       and wanted == ranks
       and @fits(a, slot)
