@@ -1,7 +1,10 @@
 # Notes
 
 ## Open questions about the spec
-None.
+- **Should an id from another set be refused?** Today it isn't. If two sets each start with a different node test, their first ids are equal, and the wrong one silently gives the other selector's matches. A package can't hash the user's tests, or tell two sets apart without a grant for randomness. So an exact check means a `SelectorId<Test>` that carries its selector, which changes every caller that names the type and costs a comparison on each call.
+- **Should there be a call that explains, or finds witnesses for, many nodes at once?** Today each call searches afresh, so asking about every node can take a time that grows with the square of the tree. For `table.contains(caption).descendant(row)` on 20,000 rows of five cells with no caption, the run takes under 10 ms, and explaining every row takes 4 s, or 16 s if a caption has two conditions. Witnesses take 4 s too if the caption comes last. Sharing the searches needs a new call, or results that a call may change.
+- **Should `Tree.of` stop if `children` leads in a circle?** Today it fills memory, at about a gigabyte a second. That matters if the links come from a file. It could take a limit on the number of nodes, or ask for nodes that can be compared.
+- **Should `outline` stop indenting at some depth?** Today it doesn't, so a chain that's followed through 20,000 links makes 400 MB of text, nearly all spaces. The reasons themselves stay small.
 
 ## Rules that must always hold
 1. A selector finds every node that it describes, and no other.
@@ -20,7 +23,7 @@ None.
 - A selector that looks down at nodes that look back up is rewritten to fit two passes, but that can double its steps for each condition on ancestors. Past a fixed amount of work, such a selector gets further passes instead. It's never refused, and its matches are the same. `pass_count` tells.
 - A node test is a value of the user's own type, and two are the same test if they're equal.
 - No node is its own ancestor, descendant or sibling. The root has no siblings, so `nth` counts it as first and last.
-- Node tests are asked in document order. If one fails, the run ends with that failure.
+- Node tests are asked in document order, and in no promised order for one node. If one fails, the run ends with that failure.
 - A node that `children` gives in two places counts as two nodes. `children` mustn't lead in a circle, which isn't detected.
 - Adding a selector that was built in the same way as an earlier one returns the same id.
 - The witness is the nearest ancestor or sibling that fits, or the first child or descendant in document order. Of the two sides of an `or_else`, it's from the first that fits. What a selector rules out has no witness.

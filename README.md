@@ -75,7 +75,7 @@ The one exception is a selector that looks down at nodes that look back up: one 
 
 Five operators inside the `contains` is the fewest that's known to take a third pass. A search of selectors with up to four found none.
 
-A thousand selectors with 100 cheap tests take about half a second and 350 MB on a million nodes. A pass handles up to 64 nodes of a level at once, so a tree that's a single line of nodes is about 100 times slower. Neither a tree's depth nor a selector's is limited. A call of `witnesses` or `explain` searches a node's relatives, which at worst are the whole tree. To find the one that comes closest, `explain` takes them through that part of the selector together, and no node tries a reused part twice in one search. With 50,000 alternatives and 10,000 relatives, that takes about 50 ms.
+A thousand selectors with 100 cheap tests take about half a second and 350 MB on a million nodes. A pass handles up to 64 nodes of a level at once, so a tree that's a single line of nodes is about 100 times slower. Neither a tree's depth nor a selector's is limited. A call of `witnesses` or `explain` searches a node's relatives, which at worst are the whole tree. Calls share no work, so asking about each of 20,000 rows takes seconds if each call searches their whole table. To find the one that comes closest, `explain` takes them through that part of the selector together, and no node tries a reused part twice in one search. With 50,000 alternatives and 10,000 relatives, that takes about 50 ms.
 
 A selector can grow on either side of an operator, and 100,000 links take about 0.1 s to build. One that you use again afterwards is copied, so it's slow to use a long one twice at every link.
 
@@ -93,9 +93,9 @@ These hold for every tree, and for every selector and set, however large.
 
 **Only tested:**
 - that calls end without a panic, that tests are asked in document order, and that a failed test ends the run
-- how many passes and steps a selector takes, and that long selectors are explained promptly
-- which relative is the witness, and which comes closest
+- how many passes and steps a selector takes, and that long selectors are built and explained promptly
+- which relative is the witness, that a chain has no needless links, and which relative comes closest
 - which reasons an explanation gives, in what order and at what depth, that an "as above" has something above it, and the text of `outline`
 - `tree.find`
 
-The tests compare matches, witnesses and whole explanations with a slow, plain model on generated trees and selectors, and run trees of a million nodes. **Checked at run time:** that a rank is at least 1, and that a NodeId's position is in the tree. Nothing checks that a SelectorId is used with its own set.
+The tests compare matches, witnesses and whole explanations with a slow, plain model on generated trees and selectors, and run trees of a million nodes. **Checked at run time:** that a rank is at least 1, and that a NodeId's position is in the tree. Nothing checks that a SelectorId is used with its own set, and one from another set can silently give another selector's answers.
