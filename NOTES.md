@@ -1,11 +1,5 @@
 # Notes
 
-## Open questions about the spec
-- **Should an id from another set be refused?** Today it isn't. If two sets each start with a different node test, their first ids are equal, and the wrong one silently gives the other selector's matches. A package can't hash the user's tests, or tell two sets apart without a grant for randomness. So an exact check means a `SelectorId<Test>` that carries its selector, which changes every caller that names the type and costs a comparison on each call.
-- **Should there be a call that explains, or finds witnesses for, many nodes at once?** Today each call searches afresh, so asking about every node can take a time that grows with the square of the tree. For `table.contains(caption).descendant(row)` on 20,000 rows of five cells with no caption, the run takes under 10 ms, and explaining every row takes 4 s, or 16 s if a caption has two conditions. Witnesses take 4 s too if the caption comes last. Sharing the searches needs a new call, or results that a call may change.
-- **Should `Tree.of` stop if `children` leads in a circle?** Today it fills memory, at about a gigabyte a second. That matters if the links come from a file. It could take a limit on the number of nodes, or ask for nodes that can be compared.
-- **Should `outline` stop indenting at some depth?** Today it doesn't, so a chain that's followed through 20,000 links makes 400 MB of text, nearly all spaces. The reasons themselves stay small.
-
 ## Rules that must always hold
 1. A selector finds every node that it describes, and no other.
 2. Each match appears once, in document order, however many routes lead to it.
@@ -16,6 +10,9 @@
 7. An explanation says only what's true of the tree, and never disagrees with the matches.
 8. No relative of that kind met more conditions in a row than the one that's said to come closest.
 9. An explanation asks no node test again, and stays prompt for a selector that's very long or reuses a part many times.
+10. A node gets the same witnesses and the same explanation whether it's asked about alone or among others.
+11. Asking about many nodes asks no node test again.
+12. Indexing with a limit gives the whole tree if it fits, and fails if it doesn't.
 
 ## Other rules
 - "Every second row" counts among siblings, as CSS's `:nth-child(2n of row)` does. So a table with a head and a body starts counting again in each. Siblings that aren't rows aren't counted.

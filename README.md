@@ -60,6 +60,10 @@ The relations are `:parent`, `:ancestor`, `:child`, `:descendant`, `:previous_si
 | `results.witnesses(id, node)` | Returns the links that a match rests on, such as row to table and table to caption. |
 | `results.explain(id, node)` | Returns the reasons for a miss or a match, as data. `outline` writes them as text. |
 
+There are two limits to know of:
+- **An id is only good for its own set.** One from another set isn't detected, and can silently give another selector's answers.
+- **`outline` indents at every depth,** however long the text gets. A chain that's followed through 20,000 links makes 400 MB, nearly all spaces, though its reasons stay small.
+
 ## What it costs
 A run takes one upward and one downward pass, and keeps a bit per node for each of the set's `step_count()` steps.
 
@@ -98,4 +102,4 @@ These hold for every tree, and for every selector and set, however large.
 - which reasons an explanation gives, in what order and at what depth, that an "as above" has something above it, and the text of `outline`
 - `tree.find`
 
-The tests compare matches, witnesses and whole explanations with a slow, plain model on generated trees and selectors, and run trees of a million nodes. **Checked at run time:** that a rank is at least 1, and that a NodeId's position is in the tree. Nothing checks that a SelectorId is used with its own set, and one from another set can silently give another selector's answers.
+The tests compare matches, witnesses and whole explanations with a slow, plain model on generated trees and selectors, and run trees of a million nodes. **Checked at run time:** that a rank is at least 1, and that a NodeId's position is in the tree.
