@@ -84,6 +84,15 @@ pub fn Results.explain(self, selector: SelectorId, node: NodeId) -> Explanation<
   Explanation { is_match: @is_match(selector, node), reasons }
 }
 
+// Returns what `explain` does for each node, in the list's order.
+pub fn Results.explain_each(
+  self,
+  selector: SelectorId,
+  nodes: [NodeId],
+) -> List<Explanation<Test>> {
+  nodes.map(node => @explain(selector, node))
+}
+
 // Says that a reason is true of the tree, for some part of one of the set's selectors.
 spec fn Results.is_true(self, reason: Reason<Test>) -> Bool {
   any term in 0..@set.table.size() { @is_true_of(term, @tree.slot(reason.node), reason.fact) }

@@ -54,6 +54,11 @@ pub fn Results.witnesses(self, selector: SelectorId, node: NodeId) -> List<Link>
   links.keys()
 }
 
+// Returns what `witnesses` does for each node, in the list's order.
+pub fn Results.witnesses_of_each(self, selector: SelectorId, nodes: [NodeId]) -> List<List<Link>?> {
+  nodes.map(node => @witnesses(selector, node))
+}
+
 // Each link starts at the node, or at the end of an earlier link.
 spec fn is_connected(links: [Link], node: NodeId) -> Bool {
   every at, link in links { is_reached(links[..at], node, link.from) }

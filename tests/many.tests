@@ -1,0 +1,67 @@
+// Asking about many nodes at once gives the answers that they'd each get alone.
+
+import selectors { Link, Selector, SelectorSet }
+import sim
+import tasks
+
+import ./documents { id, parse, tag }
+
+// Rows in a table that contains a caption.
+fn rule() -> Selector<Char> { tag('t').contains(tag('c')).descendant(tag('r')) }
+
+test "there's a chain or a miss for each node that's listed, in the list's order" {
+  document = parse("t(r r c)")
+  var set = SelectorSet<Char>.new()
+  added = set.add(rule())
+  tree = document.tree()
+  results = set.run(tree, (node, letter) => document.passes(node, letter))
+  expect results.witnesses_of_each(added, [id(2), id(0), id(1), id(2)])
+    == [to_caption(2), none, to_caption(1), to_caption(2)]
+  expect results.witnesses_of_each(added, []).is_empty()
+  expect results.explain_each(added, []).is_empty()
+}
+
+fn to_caption(row: Int) -> List<Link>? {
+  [
+    Link { from: id(row), relation: :ancestor, to: id(0) },
+    Link { from: id(0), relation: :descendant, to: id(3) },
+  ]
+}
+
+test "each explanation stands by itself, and no node test is asked again" {
+  document = parse("p(t(c r) t(r r))")
+  var set = SelectorSet<Char>.new(), asked = 0
+  added = set.add(rule())
+  tree = document.tree()
+  results = set.run(tree, (node, letter) => {
+    asked += 1
+    document.passes(node, letter)
+  })
+
+  outlines = results.explain_each(added, [id(6), id(5)])
+    .map(why => why.outline(node => "{document.tags[node.position]}{node.position}"))
+  expect outlines == [6, 5].map(row => """
+    r{row} has no ancestor that fits, and t4 comes closest
+      t4 has no descendant that fits, and r5 comes closest
+        r5 fails the test c
+    """)
+  _ = results.witnesses_of_each(added, [id(3), id(5)])
+  expect asked == 3 * document.size()
+}
+
+test "a node outside the tree panics, as it does alone" {
+  sim.allow_panics(1)
+  call = each(0..4)
+  expect tasks.isolated(f: () => {
+    tree = parse("t(r)").tree()
+    var set = SelectorSet<Char>.new()
+    added = set.add(rule())
+    results = set.run(tree, (_, _) => true)
+    match call {
+      0 => _ = results.witnesses(added, id(2))
+      1 => _ = results.witnesses_of_each(added, [id(0), id(2)])
+      2 => _ = results.explain(added, id(2))
+      else => _ = results.explain_each(added, [id(0), id(2)])
+    }
+  }) fails tasks.StopReport { .. }
+}
