@@ -1,0 +1,91 @@
+// Reporting on every node of a large tree is prompt. If each node searched afresh, these would run
+// out of time.
+
+import selectors { Fact, Link, NodeId, Reason, Relation, Selector, SelectorSet, Tree }
+
+import ./documents { id }
+
+// A node test asks for one of these.
+type Element = table | row | cell | caption
+
+fn element(wanted: Element) -> Selector<Element> { Selector.of(wanted) }
+
+fn table_of(children: List<Element>, cells_in_a_row: Size) -> Tree<Element> {
+  Tree<Element>.of(:table, node => match node {
+    :table => children
+    :row => List.filled(cells_in_a_row, Element.cell)
+    :cell | :caption => []
+  })
+}
+
+fn link(from: Int, relation: Relation, to: Int) -> Link {
+  Link { from: id(from), relation, to: id(to) }
+}
+
+fn reason(depth: Size, node: Int, fact: Fact<Element>) -> Reason<Element> {
+  Reason { depth, node: id(node), fact }
+}
+
+fn captioned_rows() -> Selector<Element> {
+  element(:table).contains(element(:caption)).descendant(element(:row))
+}
+
+test "each of 100,000 rows is linked to the caption at the table's end" {
+  tree = table_of(List.filled(100_000, Element.row) + [Element.caption], 5)
+  var set = SelectorSet<Element>.new()
+  added = set.add(captioned_rows())
+  results = set.run(tree, (node, wanted) => node == wanted)
+  chains = results.witnesses_of_each(added, results.matches(added))
+  expect chains.size == 100_000
+  for i, chain in chains {
+    expect try chain == [link(1 + 6 * i, :ancestor, 0), link(0, :descendant, 600_001)]
+  }
+}
+
+test "each of 100,000 rows is told that its table has no caption" {
+  tree = table_of(List.filled(100_000, Element.row), 5)
+  var set = SelectorSet<Element>.new()
+  added = set.add(captioned_rows())
+  results = set.run(tree, (node, wanted) => node == wanted)
+  explanations = results.explain_each(added, List.filled_by(100_000, i => id(1 + 6 * i)))
+  expect explanations.size == 100_000
+  for i, why in explanations {
+    expect why.reasons == [
+      reason(0, 1 + 6 * i, :no_relative_fits(:ancestor, id(0))),
+      reason(1, 0, :no_relative_fits(:descendant, id(1))),
+      reason(2, 1, :failed(:caption)),
+    ]
+  }
+}
+
+test "a line of 200,000 rows is reported on, looking up and looking down" {
+  tree = Tree<Int>.of(0, node => if node < 200_000 { [node + 1] } else { [] })
+  var set = SelectorSet<Element>.new()
+  inside = set.add(element(:table).descendant(element(:row)))
+  captioned = set.add(element(:row).contains(element(:caption)))
+  results = set.run(tree, (node, wanted) => wanted == if node == 0 { Element.table } else { :row })
+  rows = List.filled_by(200_000, i => id(i + 1))
+  chains = results.witnesses_of_each(inside, rows)
+  explanations = results.explain_each(captioned, rows)
+  for row in 1..=200_000 {
+    expect try chains[row - 1] == [link(row, :ancestor, 0)]
+    expect explanations[row - 1].reasons[0].fact
+      == if row < 200_000 {
+        :no_relative_fits(:descendant, id(row + 1))
+      } else {
+        :no_relative(:descendant)
+      }
+  }
+}
+
+test "each of 200,000 siblings is told that the one before it comes closest" {
+  tree = table_of(List.filled(200_000, Element.row), 0)
+  var set = SelectorSet<Element>.new()
+  added = set.add(element(:caption).later_sibling(element(:row)))
+  results = set.run(tree, (node, wanted) => node == wanted)
+  explanations = results.explain_each(added, List.filled_by(200_000, i => id(i + 1)))
+  expect explanations[0].reasons == [reason(0, 1, :no_relative(:earlier_sibling))]
+  for row in 2..=200_000 {
+    expect explanations[row - 1].reasons[0].fact == :no_relative_fits(:earlier_sibling, id(row - 1))
+  }
+}
