@@ -1,10 +1,13 @@
 // Asking about many nodes at once gives the answers that they'd each get alone.
 
-import selectors { Link, Selector, SelectorSet }
+import random
+import selectors { Link, NodeId, Relation, Selector, SelectorSet }
 import sim
 import tasks
 
-import ./documents { id, parse, tag }
+import ./documents { Document, Move, Tags, grow, id, parse, tag }
+import ./drawn { draw_conditions, draw_document, draw_recipe }
+import ./model { Recipe }
 
 // Rows in a table that contains a caption.
 fn rule() -> Selector<Char> { tag('t').contains(tag('c')).descendant(tag('r')) }
@@ -64,4 +67,54 @@ test "a node outside the tree panics, as it does alone" {
       else => _ = results.explain_each(added, [id(0), id(2)])
     }
   }) fails tasks.StopReport { .. }
+}
+
+test "any list of nodes gets the answers that they do alone" (
+  root: Tags,
+  rest: List<(Tags, Move)>,
+  recipe: Recipe,
+  picks: List<u16>,
+) {
+  document = grow(root, rest)
+  expect_same_alone(document, [recipe.selector()], picks.map(pick => id(pick % document.size())))
+}
+
+test "so do nodes with hundreds of relatives, for every relation and for ranks" {
+  var rng = random.new(each(0..8))
+  moves: List<Move> = each(
+    [:beside],
+    [:below],
+    [:below, :beside],
+    [:below, :below, :below, :below, :beside, :up_one, :up_two],
+    List.filled(100, Move.beside) + [Move.below, :below, :up_one],
+  )
+  var document = draw_document(edit rng, 500, moves)
+
+  // Most nodes lose their tags, or every search would end close to where it began.
+  rarity = [1, 10, 60][rng.below(3)]
+  for edit tags in document.tags {
+    if rng.below(rarity) > 0 { tags.clear() }
+  }
+
+  counted = draw_recipe(edit rng, rng.below(2))
+  var recipes: List<Recipe> = [:nth(counted, 2, 3), :nth_last(counted, 2, 3)]
+  for relation in Relation.all {
+    recipes.push(:having(:any_node, relation, draw_conditions(edit rng, 1 + rng.below(4))))
+    recipes.push(:having(:any_node, relation, draw_recipe(edit rng, rng.below(4))))
+  }
+
+  nodes = List.filled_by(60, _ => id(if rng.below(20) == 0 { 0 } else { rng.below(500) }))
+  expect_same_alone(document, recipes.map(recipe => recipe.selector()), nodes)
+}
+
+fn expect_same_alone(document: Document, selectors: [Selector<Char>], nodes: [NodeId]) {
+  var set = SelectorSet<Char>.new()
+  ids = selectors.map(selector => set.add(selector))
+  tree = document.tree()
+  results = set.run(tree, (node, letter) => document.passes(node, letter))
+  for added in ids {
+    expect results.witnesses_of_each(added, nodes)
+      == nodes.map(node => results.witnesses(added, node))
+    expect results.explain_each(added, nodes) == nodes.map(node => results.explain(added, node))
+  }
 }
