@@ -130,6 +130,13 @@ fn Results.furthest(self, whole: TermId, batch: [Block]) -> (Count, BitSet) {
         most = max(most, further)
         if further == most { leaders.add_all(past) }
         if @term(term) is :both(_, b) { @follow(b, further, past, edit waiting) }
+
+        // But once the count can't grow, they may tie. Which of two nodes is closer mustn't depend
+        // on whether they're in one batch.
+        if further == Int.max_value() {
+          nodes.remove_all(past)
+          @follow(a, met, nodes, edit waiting)
+        }
       }
     }
   }

@@ -131,6 +131,20 @@ test "a count that's too large for an Int beats a small one, and loses to a rela
     == "x 3 has the earlier sibling d.e 1, which fits"
 }
 
+test "counts that are too large for an Int tie, however far apart the relatives are" {
+  gap = each(1, 5000)
+  tree = Tree<Int>.of(0, node => List.filled_by(if node == 0 { gap + 2 } else { 0 }, i => i + 1))
+  var set = SelectorSet<Text>.new()
+  wanted = doubled("a", 100).also(named("b")).also(named("c"))
+  added = set.add(wanted.later_sibling(Selector.any_node()))
+  results = set.run(tree, (node, name) => {
+    (node == 1 and name != "c") or (node == 1 + gap and name == "a")
+  })
+
+  expect results.explain(added, id(2 + gap)).reasons[0].fact
+    == :no_relative_fits(:earlier_sibling, id(1 + gap))
+}
+
 test "a node that has many ways to a part is counted by its best" {
   var wanted = named("c").also(named("d"))
   for _ in 0..100 {
