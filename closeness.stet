@@ -22,8 +22,18 @@ fn count_conditions(term: Term, counts: [Count]) -> Count {
 // Taking this many blocks at a time keeps each of those attempts small.
 const batch_size = 64
 
-// Ties go to the nearest, or to the first child or descendant. Either way, that's the one that's
-// least far from the node in document order.
+// Ties go to the nearest relative, or to the first child or descendant. That's the one for which
+// this is least.
+fn Results.tie_break(self, relation: Relation, relative: Size) -> Int {
+  match relation {
+    :ancestor | :earlier_sibling => -relative
+    // Only descendants have slots that are out of document order.
+    :descendant => @tree.shape.position_of(relative)
+    else => relative
+  }
+}
+
+// Returns a relative that fits, or else the one that comes closest.
 fn Results.closest(self, slot: Size, relation: Relation, term: TermId) -> Size? {
   require slot < @tree.size()
   spec links = @tree.shape
@@ -36,9 +46,11 @@ fn Results.closest(self, slot: Size, relation: Relation, term: TermId) -> Size? 
 
   if @nearest(slot, relation, @row(term)) is some(relative) { return relative }
   if not @can_be_partly_met(term) { return @nearest(slot, relation, always) }
+  @closest_miss(@tree.shape.relatives(slot, relation), relation, term)
+}
 
-  shape = @tree.shape
-  spans = shape.relatives(slot, relation)
+// Takes relatives that all miss the term, in order of their slots.
+fn Results.closest_miss(self, spans: List<Span>, relation: Relation, term: TermId) -> Size? {
   blocks = blocks_of(spans)
   var finalists = List<(Count, Size)>()
   for start in 0..blocks.size by batch_size {
@@ -50,10 +62,7 @@ fn Results.closest(self, slot: Size, relation: Relation, term: TermId) -> Size? 
     )
   }
 
-  (_, relative) = try finalists.min_by(((met, finalist)) => {
-    (-met, (shape.position_of(finalist) - shape.position_of(slot)).abs())
-  })
-
+  (_, relative) = try finalists.min_by(((met, finalist)) => (-met, @tie_break(relation, finalist)))
   relative
 }
 
@@ -72,8 +81,7 @@ fn Results.finalist(
   leader = match relation {
     // Proofs know nothing of a BitSet's own `last`.
     :ancestor | :earlier_sibling => leaders.list().last()
-    // Only descendants have slots that are out of document order.
-    :descendant => leaders.list().min_by(bit => @tree.shape.position_of(slot_in(batch, bit)))
+    :descendant => leaders.list().min_by(bit => @tie_break(relation, slot_in(batch, bit)))
     else => leaders.first_from(0)
   }
 

@@ -25,6 +25,28 @@ pub fn Results.explain(self, selector: SelectorId, node: NodeId) -> Explanation<
 
   claim result.is_match or not result.reasons.is_empty()
 
+  var memo = Memo { is_used: false }
+  @explanation(selector, node, edit memo)
+}
+
+// Returns what `explain` does for each node, in the list's order. The nodes share their searches,
+// so the time grows with the tree plus the answers.
+pub fn Results.explain_each(
+  self,
+  selector: SelectorId,
+  nodes: [NodeId],
+) -> List<Explanation<Test>> {
+  var memo = Memo { is_used: nodes.size > 1 }, explanations = List<Explanation<Test>>()
+  for node in nodes { explanations.push(@explanation(selector, node, edit memo)) }
+  explanations
+}
+
+fn Results.explanation(
+  self,
+  selector: SelectorId,
+  node: NodeId,
+  edit memo: Memo,
+) -> Explanation<Test> {
   var reasons = List<Reason<Test>>(), seen = Set<(TermId, Size)>()
   var waiting: List<Question> = [
     Question { term: selector.term, slot: @tree.slot_of(node), depth: 0 },
@@ -63,10 +85,10 @@ pub fn Results.explain(self, selector: SelectorId, node: NodeId) -> Explanation<
       waiting.push(Question { term, slot, depth: depth + 1 })
       if holds { :ruled_out } else { :not_ruled_out }
     } else if @term(term) is :any_node | :passes(_) {
-      @answer(question, edit waiting)
+      @answer(question, edit waiting, edit memo)
     } else if seen.add((term, slot)) {
       silent_so_far.push(OpenPart { term, slot, others_waiting: waiting.size })
-      @answer(question, edit waiting)
+      @answer(question, edit waiting, edit memo)
     } else if silent.has((term, slot)) {
       none
     } else {
@@ -82,15 +104,6 @@ pub fn Results.explain(self, selector: SelectorId, node: NodeId) -> Explanation<
   }
 
   Explanation { is_match: @is_match(selector, node), reasons }
-}
-
-// Returns what `explain` does for each node, in the list's order.
-pub fn Results.explain_each(
-  self,
-  selector: SelectorId,
-  nodes: [NodeId],
-) -> List<Explanation<Test>> {
-  nodes.map(node => @explain(selector, node))
 }
 
 // Says that a reason is true of the tree, for some part of one of the set's selectors.
@@ -139,7 +152,12 @@ spec fn Results.is_met(self, question: Question) -> Bool {
 
 // Returns the term's own fact, if it has one, and pushes the questions that follow from it. The
 // last that's pushed is answered first.
-fn Results.answer(self, question: Question, edit waiting: List<Question>) -> Fact<Test>? {
+fn Results.answer(
+  self,
+  question: Question,
+  edit waiting: List<Question>,
+  edit memo: Memo,
+) -> Fact<Test>? {
   spec is_met = @fits(question.term, question.slot)
   claim if result is some(fact) {
     @is_true_of(question.term, question.slot, fact) and is_in_favor(fact) == is_met
@@ -184,7 +202,7 @@ fn Results.answer(self, question: Question, edit waiting: List<Question>) -> Fac
       none
     }
     :has(relation, a) => {
-      relative = @closest(slot, relation, a) else return :no_relative(relation)
+      relative = @shared_closest(slot, relation, a, edit memo) else return :no_relative(relation)
       waiting.push(Question { term: a, slot: relative, depth: depth + 1 })
       id = @tree.id_of(relative)
       if holds { :relative_fits(relation, id) } else { :no_relative_fits(relation, id) }

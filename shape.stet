@@ -4,7 +4,7 @@
 // are a node's children, which lets a pass work on many nodes at once. A node's *position* is its
 // place in document order, where a node comes before its children.
 
-part proofs/shape
+part landmarks, proofs/shape
 
 // What one node can be to another. No node is its own relative.
 pub type Relation =

@@ -18,6 +18,19 @@ pub fn Results.witnesses(self, selector: SelectorId, node: NodeId) -> List<Link>
   claim if result is some(chain) { is_connected(chain, node) }
   claim if result is some(chain) { @is_shown(chain, selector.term, @tree.slot(node)) }
 
+  var memo = Memo { is_used: false }
+  @chain(selector, node, edit memo)
+}
+
+// Returns what `witnesses` does for each node, in the list's order. The nodes share their searches,
+// so the time grows with the tree plus the answers.
+pub fn Results.witnesses_of_each(self, selector: SelectorId, nodes: [NodeId]) -> List<List<Link>?> {
+  var memo = Memo { is_used: nodes.size > 1 }, chains = List<List<Link>?>()
+  for node in nodes { chains.push(@chain(selector, node, edit memo)) }
+  chains
+}
+
+fn Results.chain(self, selector: SelectorId, node: NodeId, edit memo: Memo) -> List<Link>? {
   if not @is_match(selector, node) { return none }
   var links = Set<Link>(), seen = Set<(TermId, Size)>()
   var waiting: List<(TermId, Size)> = [(selector.term, @tree.slot_of(node))]
@@ -43,7 +56,8 @@ pub fn Results.witnesses(self, selector: SelectorId, node: NodeId) -> List<Link>
       :either(a, b) => waiting.push((if @holds(a, slot) { a } else { b }, slot))
       :without(a, _) | :nth(_, a) => waiting.push((a, slot))
       :has(relation, a) => {
-        relative = @nearest(slot, relation, @row(a)) else panic("the passes found such a relative")
+        relative = @shared_closest(slot, relation, a, edit memo)
+          else panic("the passes found such a relative")
         links.add(Link { from: @tree.id_of(slot), relation, to: @tree.id_of(relative) })
         waiting.push((a, relative))
       }
@@ -52,11 +66,6 @@ pub fn Results.witnesses(self, selector: SelectorId, node: NodeId) -> List<Link>
 
   proof all_are_shown(self, links.keys(), seen, start.0, start.1)
   links.keys()
-}
-
-// Returns what `witnesses` does for each node, in the list's order.
-pub fn Results.witnesses_of_each(self, selector: SelectorId, nodes: [NodeId]) -> List<List<Link>?> {
-  nodes.map(node => @witnesses(selector, node))
 }
 
 // Each link starts at the node, or at the end of an earlier link.

@@ -88,7 +88,7 @@ test "so do nodes with hundreds of relatives, for every relation and for ranks" 
     [:below, :below, :below, :below, :beside, :up_one, :up_two],
     List.filled(100, Move.beside) + [Move.below, :below, :up_one],
   )
-  var document = draw_document(edit rng, 500, moves)
+  var document = draw_document(edit rng, 800, moves)
 
   // Most nodes lose their tags, or every search would end close to where it began.
   rarity = [1, 10, 60][rng.below(3)]
@@ -103,7 +103,7 @@ test "so do nodes with hundreds of relatives, for every relation and for ranks" 
     recipes.push(:having(:any_node, relation, draw_recipe(edit rng, rng.below(4))))
   }
 
-  nodes = List.filled_by(60, _ => id(if rng.below(20) == 0 { 0 } else { rng.below(500) }))
+  nodes = List.filled_by(60, _ => id(if rng.below(20) == 0 { 0 } else { rng.below(800) }))
   expect_same_alone(document, recipes.map(recipe => recipe.selector()), nodes)
 }
 

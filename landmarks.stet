@@ -1,0 +1,71 @@
+// Splits a node's relatives at *landmarks*, so that many nodes can share the search beyond them.
+
+part of shape
+
+// A node's relatives are the near ones, and the same kind of relatives of each landmark. The
+// landmarks are among the near ones.
+internal data Split { near: List<Span>, landmarks: List<Size> = [] }
+
+// Closer landmarks make each search shorter, and leave more to remember.
+const spacing = 32
+
+// Siblings are searched a word at a time, so theirs can be further apart.
+const sibling_spacing = 256
+
+internal fn Shape.split(self, slot: Size, relation: Relation) -> Split {
+  require slot < @size()
+
+  match relation {
+    :ancestor => return @split_ancestors(slot)
+    :descendant => return @split_descendants(slot)
+    :earlier_sibling => {
+      landmark = (slot - 1).floor_div(sibling_spacing) * sibling_spacing
+      if landmark >= @siblings(slot).start {
+        return Split { near: [Span { start: landmark, end: slot }], landmarks: [landmark] }
+      }
+    }
+    :later_sibling => {
+      landmark = (slot / sibling_spacing + 1) * sibling_spacing
+      if landmark < @siblings(slot).end {
+        return Split { near: [Span { start: slot + 1, end: landmark + 1 }], landmarks: [landmark] }
+      }
+    }
+    :parent | :child | :previous_sibling | :next_sibling => {}
+  }
+
+  Split { near: @relatives(slot, relation) }
+}
+
+// The landmark is the nearest ancestor whose depth is a multiple of the spacing.
+fn Shape.split_ancestors(self, slot: Size) -> Split {
+  depth = @level_starts.partition_point(start => start <= slot) - 1
+  var near = List<Span>(), below = slot
+  while @parent(below) is some(ancestor) {
+    near.push(Span.of(ancestor))
+    if (depth - near.size) % spacing == 0 { return Split { near, landmarks: [ancestor] } }
+    below = ancestor
+  }
+
+  Split { near }
+}
+
+// The landmarks are the highest descendants that are in a lower size class than the node, apart
+// from the lowest. Subtrees grow at each step up, so a node is only near for the ancestors in two
+// classes. That's at most twice the spacing, however many near relatives one of them has.
+fn Shape.split_descendants(self, slot: Size) -> Split {
+  var split = Split { near: [] }, position = @positions[slot] + 1
+  while position < @positions[slot] + @subtree_sizes[slot] {
+    descendant = @slots[position]
+    split.near.push(Span.of(descendant))
+    if 0 < @size_class(descendant) < @size_class(slot) {
+      split.landmarks.push(descendant)
+      position += @subtree_sizes[descendant]
+    } else {
+      position += 1
+    }
+  }
+
+  split
+}
+
+fn Shape.size_class(self, slot: Size) -> Size { @subtree_sizes[slot] / spacing }
