@@ -218,7 +218,7 @@ fn Results.answer(
       }
 
       proof passes.ranks_are_counts(@grid, @set.planner.steps[a], shape, slot)
-      rank = 1 + @grid.count(@row(a), ahead)
+      rank = 1 + @shared_count(@row(a), ahead, edit memo)
       if holds { :right_rank(rank, ranks) } else { :wrong_rank(rank, ranks) }
     }
   }

@@ -179,6 +179,23 @@ internal fn Grid.count(self, row: Size, span: Span) -> Size {
   total
 }
 
+// Returns how many bits a row has before each of its words, and then in all.
+internal fn Grid.running_totals(self, row: Size) -> List<Size> {
+  var totals: List<Size> = [0]
+  for index in 0..@row_words {
+    totals.push(totals[index] + @count(row, Span { start: index * 64, end: index * 64 + 64 }))
+  }
+
+  totals
+}
+
+// Returns how many bits a row has before a slot, given its running totals.
+internal fn Grid.count_before(self, row: Size, end: Size, totals: [Size]) -> Size {
+  proved require end <= @width()
+
+  totals[end / 64] + @count(row, Span { start: end / 64 * 64, end })
+}
+
 // Counts the bits that a row has from `start` up to `end`.
 pub spec fn Grid.bit_count(self, row: Int, start: Int, end: Int) -> Int {
   decreases end - start

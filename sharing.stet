@@ -9,6 +9,8 @@ type Memo {
   is_used: Bool,
   // By the arguments of `closest`.
   closest: Map<(Size, Relation, TermId), Size?> = Map(),
+  // The running totals of each row that a rank has been counted in.
+  totals: Map<StepId, List<Size>> = Map(),
 }
 
 // Returns what `closest` does. It only looks as far as the node's landmarks, and beyond each of
@@ -73,4 +75,13 @@ fn Results.nearest_among(self, spans: [Span], relation: Relation, row: StepId) -
       }
     })
     .min_by(relative => @tie_break(relation, relative))
+}
+
+// Returns how many of a span's slots have their bit set in a row.
+fn Results.shared_count(self, row: StepId, span: Span, edit memo: Memo) -> Size {
+  proved require span.start <= span.end <= @grid.width()
+
+  if not memo.is_used { return @grid.count(row, span) }
+  totals = memo.totals.get_or_insert_by(row, () => @grid.running_totals(row))
+  @grid.count_before(row, span.end, totals) - @grid.count_before(row, span.start, totals)
 }
