@@ -25,7 +25,7 @@ pub fn Results.explain(self, selector: SelectorId, node: NodeId) -> Explanation<
 
   claim result.is_match or not result.reasons.is_empty()
 
-  var memo = Memo { is_used: false }
+  var memo: Memo? = none
   @explanation(selector, node, edit memo)
 }
 
@@ -36,16 +36,17 @@ pub fn Results.explain_each(
   selector: SelectorId,
   nodes: [NodeId],
 ) -> List<Explanation<Test>> {
-  var memo = Memo { is_used: nodes.size > 1 }, explanations = List<Explanation<Test>>()
+  var memo = memo_for(nodes), explanations = List<Explanation<Test>>()
   for node in nodes { explanations.push(@explanation(selector, node, edit memo)) }
   explanations
 }
 
-fn Results.explanation(
+// This and `answer` are inline so that `explain` pays nothing for the memo that it doesn't have.
+inline fn Results.explanation(
   self,
   selector: SelectorId,
   node: NodeId,
-  edit memo: Memo,
+  edit memo: Memo?,
 ) -> Explanation<Test> {
   var reasons = List<Reason<Test>>(), seen = Set<(TermId, Size)>()
   var waiting: List<Question> = [
@@ -152,11 +153,11 @@ spec fn Results.is_met(self, question: Question) -> Bool {
 
 // Returns the term's own fact, if it has one, and pushes the questions that follow from it. The
 // last that's pushed is answered first.
-fn Results.answer(
+inline fn Results.answer(
   self,
   question: Question,
   edit waiting: List<Question>,
-  edit memo: Memo,
+  edit memo: Memo?,
 ) -> Fact<Test>? {
   spec is_met = @fits(question.term, question.slot)
   claim if result is some(fact) {
@@ -202,7 +203,13 @@ fn Results.answer(
       none
     }
     :has(relation, a) => {
-      relative = @shared_closest(slot, relation, a, edit memo) else return :no_relative(relation)
+      found = if edit memo is some(known) {
+        @shared_closest(slot, relation, a, edit known)
+      } else {
+        @closest(slot, relation, a)
+      }
+
+      relative = found else return :no_relative(relation)
       waiting.push(Question { term: a, slot: relative, depth: depth + 1 })
       id = @tree.id_of(relative)
       if holds { :relative_fits(relation, id) } else { :no_relative_fits(relation, id) }
@@ -218,7 +225,13 @@ fn Results.answer(
       }
 
       proof passes.ranks_are_counts(@grid, @set.planner.steps[a], shape, slot)
-      rank = 1 + @shared_count(@row(a), ahead, edit memo)
+      rank = 1
+        + if edit memo is some(known) {
+          @shared_count(@row(a), ahead, edit known)
+        } else {
+          @grid.count(@row(a), ahead)
+        }
+
       if holds { :right_rank(rank, ranks) } else { :wrong_rank(rank, ranks) }
     }
   }

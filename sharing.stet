@@ -5,12 +5,15 @@ part of matching
 // What the searches in one call have found so far. It's filled as they need it, so a few nodes and
 // a long selector don't cost a table of the whole tree for each term.
 type Memo {
-  // A question about one node has nothing to share, and is faster without a memo.
-  is_used: Bool,
   // By the arguments of `closest`.
   closest: Map<(Size, Relation, TermId), Size?> = Map(),
   // The running totals of each row that a rank has been counted in.
   totals: Map<StepId, List<Size>> = Map(),
+}
+
+// One node has nothing to share, and is faster without a memo.
+fn memo_for(nodes: [NodeId]) -> Memo? {
+  if nodes.size > 1 { Memo {} } else { none }
 }
 
 // Returns what `closest` does. It only looks as far as the node's landmarks, and beyond each of
@@ -23,8 +26,6 @@ fn Results.shared_closest(
   edit memo: Memo,
 ) -> Size? {
   require slot < @tree.size()
-
-  if not memo.is_used { return @closest(slot, relation, term) }
 
   // Landmarks can lead to others for the whole length of a tree, which is too far to recurse.
   var waiting: List<Size> = [slot]
@@ -41,7 +42,7 @@ fn Results.shared_closest(
       }
 
       match memo.closest.get((landmark, relation, term)) {
-        some(known) => if known is some(beyond) { shortlist.push(Span.of(beyond)) }
+        some(closest) => if closest is some(beyond) { shortlist.push(Span.of(beyond)) }
         none => unknown.push(landmark)
       }
     }
@@ -81,7 +82,6 @@ fn Results.nearest_among(self, spans: [Span], relation: Relation, row: StepId) -
 fn Results.shared_count(self, row: StepId, span: Span, edit memo: Memo) -> Size {
   proved require span.start <= span.end <= @grid.width()
 
-  if not memo.is_used { return @grid.count(row, span) }
   totals = memo.totals.get_or_insert_by(row, () => @grid.running_totals(row))
   @grid.count_before(row, span.end, totals) - @grid.count_before(row, span.start, totals)
 }

@@ -18,19 +18,20 @@ pub fn Results.witnesses(self, selector: SelectorId, node: NodeId) -> List<Link>
   claim if result is some(chain) { is_connected(chain, node) }
   claim if result is some(chain) { @is_shown(chain, selector.term, @tree.slot(node)) }
 
-  var memo = Memo { is_used: false }
+  var memo: Memo? = none
   @chain(selector, node, edit memo)
 }
 
 // Returns what `witnesses` does for each node, in the list's order. The nodes share their searches,
 // so the time grows with the tree plus the answers.
 pub fn Results.witnesses_of_each(self, selector: SelectorId, nodes: [NodeId]) -> List<List<Link>?> {
-  var memo = Memo { is_used: nodes.size > 1 }, chains = List<List<Link>?>()
+  var memo = memo_for(nodes), chains = List<List<Link>?>()
   for node in nodes { chains.push(@chain(selector, node, edit memo)) }
   chains
 }
 
-fn Results.chain(self, selector: SelectorId, node: NodeId, edit memo: Memo) -> List<Link>? {
+// This is inline so that `witnesses` pays nothing for the memo that it doesn't have.
+inline fn Results.chain(self, selector: SelectorId, node: NodeId, edit memo: Memo?) -> List<Link>? {
   if not @is_match(selector, node) { return none }
   var links = Set<Link>(), seen = Set<(TermId, Size)>()
   var waiting: List<(TermId, Size)> = [(selector.term, @tree.slot_of(node))]
@@ -56,8 +57,13 @@ fn Results.chain(self, selector: SelectorId, node: NodeId, edit memo: Memo) -> L
       :either(a, b) => waiting.push((if @holds(a, slot) { a } else { b }, slot))
       :without(a, _) | :nth(_, a) => waiting.push((a, slot))
       :has(relation, a) => {
-        relative = @shared_closest(slot, relation, a, edit memo)
-          else panic("the passes found such a relative")
+        found = if edit memo is some(known) {
+          @shared_closest(slot, relation, a, edit known)
+        } else {
+          @nearest(slot, relation, @row(a))
+        }
+
+        relative = found else panic("the passes found such a relative")
         links.add(Link { from: @tree.id_of(slot), relation, to: @tree.id_of(relative) })
         waiting.push((a, relative))
       }
