@@ -21,6 +21,8 @@ pub type Scene<Test> = meaning.Scene<Test>
 
 pub type Tree<Node> = tree.Tree<Node>
 pub type NodeId = tree.NodeId
+pub type NodeLimit = tree.NodeLimit
+pub type TooManyNodes = tree.TooManyNodes
 pub type Relation = shape.Relation
 pub type Rank = counting.Rank
 pub type Selector<Test: Key + Copy + Owned> = selector.Selector<Test>

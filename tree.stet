@@ -42,6 +42,23 @@ pub fn Tree.of<Node: Copy>(take root: Node, children: fn(take Node) -> List<Node
   Tree { nodes, shape: Shape(child_starts) }
 }
 
+// The greatest number of nodes that a tree may have.
+pub type NodeLimit = Int where it >= 1
+
+pub data TooManyNodes { limit: NodeLimit }
+
+// Does what `of` does, for links that can't be trusted. It fails if there are more nodes than the
+// limit, as there are if the links lead in a circle, and calls `children` at most that many times.
+pub fn Tree.of_at_most<Node: Copy>(
+  take root: Node,
+  limit: NodeLimit,
+  children: fn(take Node) -> List<Node>,
+) -> Tree<Node> fails TooManyNodes {
+  tree = Tree<Node>.of(root, children)
+  if tree.size() > limit { fail TooManyNodes { limit } }
+  tree
+}
+
 // Indexes a tree in which each node holds a list of its children. No node is copied.
 pub fn nested<Node>(root: Node, children: fn(Node) -> [Node]) -> Tree<read Node> {
   claim is_index_of(result, root, children)
