@@ -3,7 +3,7 @@
 import ./matching
 import ./meaning { Scene }
 import ./rows { Row, with_relative }
-import ./selectors { NodeId, Relation, Selector, SelectorSet, Tree }
+import ./selectors { NodeId, NodeLimit, Relation, Selector, SelectorSet, Tree }
 import ./shape { positions_and_slots_agree }
 
 // A node passes a test if the pair is in the set, so this can stand for any answers at all.
@@ -122,3 +122,12 @@ pub data NoAnswer {}
 fn users_function(node: Int, test: Int, answers: Map<(Int, Int), Bool>) -> Bool {
   answers.get((node, test)) else fail NoAnswer {}
 }
+
+// Whatever the links are, children are asked for at most as many times as the limit.
+pub fn index_links(links: Map<Int, List<Int>>, limit: NodeLimit) {
+  claim linked_from.calls.size <= limit
+
+  _ = Tree<Int>.of_at_most(0, limit, node => linked_from(links, node))
+}
+
+fn linked_from(links: Map<Int, List<Int>>, node: Int) -> List<Int> { links.get(node) else [] }

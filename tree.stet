@@ -16,14 +16,7 @@ pub type Tree<Node> { internal readonly nodes: List<Node>, internal readonly sha
 // Indexes a tree whose nodes are named by small values, such as ids or `read` borrows. `children`
 // is called once for each node. It mustn't lead in a circle, or the tree would have no end.
 pub fn Tree.of<Node: Copy>(take root: Node, children: fn(take Node) -> List<Node>) -> Tree<Node> {
-  // The tree is the user's: it has their root, and each node has their children, in their order.
-  claim identical(result.nodes[0], old root)
-  claim every slot, node in result.nodes {
-    identical(
-      result.nodes[result.shape.first_child(slot)..result.shape.first_child(slot + 1)],
-      children(node),
-    )
-  }
+  claim result.is_given_by(old root, children)
 
   var nodes: List<Node> = [root], child_starts = List<Size>()
   while child_starts.size < nodes.size {
@@ -54,9 +47,29 @@ pub fn Tree.of_at_most<Node: Copy>(
   limit: NodeLimit,
   children: fn(take Node) -> List<Node>,
 ) -> Tree<Node> fails TooManyNodes {
+  claim if succeeds {
+    result.is_given_by(old root, children) and result.size() <= limit
+  }
+
+  // It never refuses a tree that fits.
+  claim every whole: Tree<Node> {
+    if whole.is_given_by(old root, children) and whole.size() <= limit { succeeds }
+  }
+
   tree = Tree<Node>.of(root, children)
   if tree.size() > limit { fail TooManyNodes { limit } }
   tree
+}
+
+// Says that the tree is the user's: it has their root, and each node has their children, in order.
+pub spec fn Tree.is_given_by<Node: Copy>(
+  self,
+  root: Node,
+  children: fn(take Node) -> List<Node>,
+) -> Bool {
+  identical(@nodes[0], root) and every slot, node in @nodes {
+    identical(@nodes[@shape.first_child(slot)..@shape.first_child(slot + 1)], children(node))
+  }
 }
 
 // Indexes a tree in which each node holds a list of its children. No node is copied.

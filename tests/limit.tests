@@ -25,3 +25,49 @@ test "a tree may have as many nodes as the limit, and no more" {
   expect Tree<Int>.of_at_most(0, 2, node => two_leaves(node)) fails TooManyNodes { limit: 2 }
   expect Tree<Int>.of_at_most(0, 1, _ => []).size() == 1
 }
+
+type Vertex = Int where 0 <= it <= 5
+
+test "any links give the whole tree if it fits, and else a failure" (
+  links: List<(Vertex, Vertex)>,
+) {
+  size = unfolded_size(links, 0, 0)
+  for limit in 1..=40 {
+    var asked = 0
+    tree = Tree<Int>.of_at_most(0, limit, node => {
+      asked += 1
+      expect asked <= limit
+      linked_from(links, node)
+    }) catch refusal {
+      expect refusal.limit == limit and not (size is some(nodes) and nodes <= limit)
+      continue
+    }
+
+    whole = Tree<Int>.of(0, node => linked_from(links, node))
+    expect size == tree.size() and tree.size() <= limit
+    for at in 0..whole.size() {
+      expect tree.node(id(at)) == whole.node(id(at)) and tree.parent(id(at)) == whole.parent(id(at))
+    }
+  }
+}
+
+fn linked_from(links: [(Vertex, Vertex)], node: Int) -> List<Int> {
+  links.filter(link => link.0 == node).map(link => Int(link.1))
+}
+
+// Counts a node once for each way to it. Returns none if a way is so long that it has a circle.
+fn unfolded_size(links: [(Vertex, Vertex)], node: Int, depth: Int) -> Int? {
+  if depth > 5 { return none }
+  var size = 1
+  for child in linked_from(links, node) { size += try unfolded_size(links, child, depth + 1) }
+  size
+}
+
+test "a node that's given twice counts twice, though there's no circle" {
+  var asked = 0
+  expect Tree<Int>.of_at_most(0, 1_000_000, node => {
+    asked += 1
+    expect asked <= 1_000_000
+    if node < 40 { [node + 1, node + 1] } else { [] }
+  }) fails TooManyNodes { limit: 1_000_000 }
+}
