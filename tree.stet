@@ -14,25 +14,12 @@ pub type Tree<Node> { internal readonly nodes: List<Node>, internal readonly sha
   claim @nodes.size == @shape.size()
 
 // Indexes a tree whose nodes are named by small values, such as ids or `read` borrows. `children`
-// is called once for each node. It mustn't lead in a circle, or the tree would have no end.
+// is called once for each node. If it leads in a circle it fills memory, so use `of_at_most`
+// for links that can't be trusted.
 pub fn Tree.of<Node: Copy>(take root: Node, children: fn(take Node) -> List<Node>) -> Tree<Node> {
   claim result.is_given_by(old root, children)
 
-  var nodes: List<Node> = [root], child_starts = List<Size>()
-  while child_starts.size < nodes.size {
-    spec starts = child_starts + [nodes.size]
-
-    invariant every s in 0..child_starts.size {
-      identical(nodes[starts[s]..starts[s + 1]], children(nodes[s]))
-    }
-
-    found = children(nodes[child_starts.size])
-    child_starts.push(nodes.size)
-    nodes.append(found)
-  }
-
-  child_starts.push(nodes.size)
-  Tree { nodes, shape: Shape(child_starts) }
+  Tree<Node>.of_at_most(root, Int.max_value(), children) catch _ { panic("no list is that long") }
 }
 
 // The greatest number of nodes that a tree may have.
@@ -53,12 +40,37 @@ pub fn Tree.of_at_most<Node: Copy>(
 
   // It never refuses a tree that fits.
   claim every whole: Tree<Node> {
-    if whole.is_given_by(old root, children) and whole.size() <= limit { succeeds }
+    if whole.is_given_by(old root, children) { succeeds == (whole.size() <= limit) }
   }
 
-  tree = Tree<Node>.of(root, children)
-  if tree.size() > limit { fail TooManyNodes { limit } }
-  tree
+  var nodes: List<Node> = [root], child_starts = List<Size>()
+  while child_starts.size < nodes.size {
+    spec starts = child_starts + [nodes.size]
+
+    invariant every s in 0..child_starts.size {
+      identical(nodes[starts[s]..starts[s + 1]], children(nodes[s]))
+    }
+
+    invariant nodes.size <= limit
+    invariant every whole: Tree<Node> {
+      if whole.is_given_by(old root, children) { whole.begins_with(nodes, starts) }
+    }
+
+    found = children(nodes[child_starts.size])
+    if nodes.size + found.size > limit { fail TooManyNodes { limit } }
+    child_starts.push(nodes.size)
+    nodes.append(found)
+  }
+
+  child_starts.push(nodes.size)
+  Tree { nodes, shape: Shape(child_starts) }
+}
+
+// Says that these are a tree's first nodes, and where the first few nodes' children start.
+spec fn Tree.begins_with(self, nodes: [Node], child_starts: [Int]) -> Bool {
+  nodes.size <= @size()
+    and (every s, node in nodes { identical(@nodes[s], node) })
+    and every s, start in child_starts { @shape.first_child(s) == start }
 }
 
 // Says that the tree is the user's: it has their root, and each node has their children, in order.
