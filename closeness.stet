@@ -22,27 +22,35 @@ fn count_conditions(term: Term, counts: [Count]) -> Count {
 // Taking this many blocks at a time keeps each of those attempts small.
 const batch_size = 64
 
-// Ties go to the nearest relative, or to the first child or descendant. That's the one for which
-// this is least.
-fn Results.tie_break(self, relation: Relation, relative: Size) -> Int {
-  match relation {
-    :ancestor | :earlier_sibling => -relative
-    // Only descendants have slots that are out of document order.
-    :descendant => @tree.shape.position_of(relative)
-    else => relative
-  }
+// Says that `a` is a better choice than `b`.
+spec fn Results.is_closer(self, relation: Relation, term: Int, a: Int, b: Int) -> Bool {
+  @fits(term, a) and (not @fits(term, b) or @tree.shape.is_nearer(relation, a, b))
+}
+
+spec fn Results.is_closest(self, slot: Int, relation: Relation, term: Int, choice: Size?) -> Bool {
+  @is_best(relation, term, choice, other => @tree.shape.is_related(slot, relation, other))
+}
+
+// Says that a choice is the best of the candidates, and is only none if there aren't any.
+spec fn Results.is_best(
+  self,
+  relation: Relation,
+  term: Int,
+  choice: Size?,
+  is_candidate: fn(Int) -> Bool,
+) -> Bool {
+  (if choice is some(best) { best < @tree.size() and is_candidate(best) })
+    and every other in 0..@tree.size() {
+      if is_candidate(other) {
+        choice is some(best) and not @is_closer(relation, term, other, best)
+      }
+    }
 }
 
 // Returns a relative that fits, or else the one that comes closest.
 fn Results.closest(self, slot: Size, relation: Relation, term: TermId) -> Size? {
   require slot < @tree.size()
-  spec links = @tree.shape
-  claim (result is not none)
-    == any other in 0..@tree.size() { links.is_related(slot, relation, other) }
-  claim if result is some(relative) {
-    links.is_related(slot, relation, relative)
-      and @fits(term, relative) == @nodes(term).has_relative(links, slot, relation)
-  }
+  claim @is_closest(slot, relation, term, result)
 
   if @nearest(slot, relation, @row(term)) is some(relative) { return relative }
   if not @can_be_partly_met(term) { return @nearest(slot, relation, always) }
@@ -51,6 +59,13 @@ fn Results.closest(self, slot: Size, relation: Relation, term: TermId) -> Size? 
 
 // Takes relatives that all miss the term, in order of their slots.
 fn Results.closest_miss(self, spans: List<Span>, relation: Relation, term: TermId) -> Size? {
+  proved require every span in spans { @tree.shape.fits(span) }
+  proved require every s in 0..@tree.size() {
+    if covers(spans, s) { not @fits(term, s) }
+  }
+
+  claim @is_best(relation, term, result, other => covers(spans, other))
+
   blocks = blocks_of(spans)
   var finalists = List<(Count, Size)>()
   for start in 0..blocks.size by batch_size {
@@ -62,7 +77,8 @@ fn Results.closest_miss(self, spans: List<Span>, relation: Relation, term: TermI
     )
   }
 
-  (_, relative) = try finalists.min_by(((met, finalist)) => (-met, @tie_break(relation, finalist)))
+  (_, relative) =
+    try finalists.min_by(((met, finalist)) => (-met, @tree.shape.tie_break(relation, finalist)))
   relative
 }
 
@@ -80,8 +96,9 @@ fn Results.finalist(
   (met, leaders) = @furthest(term, batch)
   leader = match relation {
     // Proofs know nothing of a BitSet's own `last`.
-    :ancestor | :earlier_sibling => leaders.list().last()
-    :descendant => leaders.list().min_by(bit => @tie_break(relation, slot_in(batch, bit)))
+    _ if relation.looks_back() => leaders.list().last()
+    :descendant =>
+      leaders.list().min_by(bit => @tree.shape.tie_break(relation, slot_in(batch, bit)))
     else => leaders.first_from(0)
   }
 

@@ -14,16 +14,7 @@ data OpenPart { term: TermId, slot: Size, others_waiting: Size }
 // that met the most conditions in a row.
 pub fn Results.explain(self, selector: SelectorId, node: NodeId) -> Explanation<Test> {
   claim result.is_match == @is_match(selector, node)
-  claim every reason in result.reasons { @is_true(reason) }
-
-  // The reasons at the top are about this node, and they're all on the side of the verdict.
-  claim every reason in result.reasons {
-    if reason.depth == 0 {
-      reason.node == node and is_in_favor(reason.fact) == result.is_match
-    }
-  }
-
-  claim result.is_match or not result.reasons.is_empty()
+  claim @is_explanation(selector, node, result)
 
   var memo: Memo? = none
   @explanation(selector, node, edit memo)
@@ -36,8 +27,17 @@ pub fn Results.explain_each(
   selector: SelectorId,
   nodes: [NodeId],
 ) -> List<Explanation<Test>> {
+  claim result.size == nodes.size
+  claim every i, node in nodes { @is_explanation(selector, node, result[i]) }
+
   var memo = memo_for(nodes), explanations = List<Explanation<Test>>()
-  for node in nodes { explanations.push(@explanation(selector, node, edit memo)) }
+  for done, node in nodes {
+    invariant @agrees_with(memo) and explanations.size == done
+    invariant every i, why in explanations { @is_explanation(selector, nodes[i], why) }
+
+    explanations.push(@explanation(selector, node, edit memo))
+  }
+
   explanations
 }
 
@@ -48,6 +48,9 @@ inline fn Results.explanation(
   node: NodeId,
   edit memo: Memo?,
 ) -> Explanation<Test> {
+  proved require @agrees_with(memo)
+  claim @agrees_with(memo) and @is_explanation(selector, node, result)
+
   var reasons = List<Reason<Test>>(), seen = Set<(TermId, Size)>()
   var waiting: List<Question> = [
     Question { term: selector.term, slot: @tree.slot_of(node), depth: 0 },
@@ -59,6 +62,7 @@ inline fn Results.explanation(
   spec top = @tree.slot(node)
   spec verdict = @fits(selector.term, top)
   while waiting.pop() is some(question) {
+    invariant @agrees_with(memo)
     invariant every reason in reasons { @is_true(reason) }
     invariant every reason in reasons {
       if reason.depth == 0 { reason.node == node and is_in_favor(reason.fact) == verdict }
@@ -105,6 +109,24 @@ inline fn Results.explanation(
   }
 
   Explanation { is_match: @is_match(selector, node), reasons }
+}
+
+// Says that an explanation has the right verdict and true reasons. Those at the top are about the
+// node, and they're all on the side of the verdict.
+spec fn Results.is_explanation(
+  self,
+  selector: SelectorId,
+  node: NodeId,
+  why: Explanation<Test>,
+) -> Bool {
+  why.is_match == @fits(selector.term, @tree.slot(node))
+    and (why.is_match or not why.reasons.is_empty())
+    and (every reason in why.reasons { @is_true(reason) })
+    and every reason in why.reasons {
+      if reason.depth == 0 {
+        reason.node == node and is_in_favor(reason.fact) == why.is_match
+      }
+    }
 }
 
 // Says that a reason is true of the tree, for some part of one of the set's selectors.
@@ -159,6 +181,9 @@ inline fn Results.answer(
   edit waiting: List<Question>,
   edit memo: Memo?,
 ) -> Fact<Test>? {
+  proved require @agrees_with(memo)
+  claim @agrees_with(memo)
+
   spec is_met = @fits(question.term, question.slot)
   claim if result is some(fact) {
     @is_true_of(question.term, question.slot, fact) and is_in_favor(fact) == is_met

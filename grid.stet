@@ -181,8 +181,13 @@ internal fn Grid.count(self, row: Size, span: Span) -> Size {
 
 // Returns how many bits a row has before each of its words, and then in all.
 internal fn Grid.running_totals(self, row: Size) -> List<Size> {
+  claim @has_totals(row, result)
+
   var totals: List<Size> = [0]
   for index in 0..@row_words {
+    invariant totals.size == index + 1 and @has_totals(row, totals)
+
+    proof counts_add_up(self, row, index * 64, index * 64 + 64)
     totals.push(totals[index] + @count(row, Span { start: index * 64, end: index * 64 + 64 }))
   }
 
@@ -191,9 +196,24 @@ internal fn Grid.running_totals(self, row: Size) -> List<Size> {
 
 // Returns how many bits a row has before a slot, given its running totals.
 internal fn Grid.count_before(self, row: Size, end: Size, totals: [Size]) -> Size {
-  proved require end <= @width()
+  proved require end <= @width(), @has_totals(row, totals)
+  claim result == @bit_count(row, 0, end)
 
+  proof counts_add_up(self, row, end / 64 * 64, end)
   totals[end / 64] + @count(row, Span { start: end / 64 * 64, end })
+}
+
+pub spec fn Grid.has_totals(self, row: Int, totals: [Size]) -> Bool {
+  every index, total in totals { total == @bit_count(row, 0, index * 64) }
+}
+
+pub proof fn counts_add_up(grid: Grid, row: Int, middle: Int, end: Int) {
+  require 0 <= middle <= end
+  decreases end
+  claim grid.bit_count(row, 0, end)
+    == grid.bit_count(row, 0, middle) + grid.bit_count(row, middle, end)
+
+  if middle < end { counts_add_up(grid, row, middle, end - 1) }
 }
 
 // Counts the bits that a row has from `start` up to `end`.

@@ -5,14 +5,16 @@ part closeness, explaining, sharing, witnesses, proofs/matching
 import bitset { BitSet }
 
 import ./explanation { Explanation, Fact, Reason }
-import ./grid { Block, Grid, blocks_of, is_in_blocks, slot_in }
+import ./grid { Block, Grid, blocks_of, counts_add_up, is_in_blocks, slot_in }
 import ./meaning { Scene }
 import ./passes
 import ./plan { Plan, StepId, always }
 import ./planner { Planner }
 import ./rows { Row }
 import ./selector { Selector }
-import ./shape { Relation, Shape, Span, covers, positions_and_slots_agree }
+import ./shape {
+  Relation, Shape, Span, Split, covers, landmark_is_nearer, positions_and_slots_agree,
+}
 import ./terms { Term, TermId, Terms, TestId }
 import ./tree { NodeId, Tree }
 import ./world { World }

@@ -17,6 +17,11 @@ pub type Relation =
   | earlier_sibling  // Any of those before it.
   | later_sibling
 
+// Says whether such a relative comes before the node.
+internal fn Relation.looks_back(self) -> Bool {
+  self is :parent | :ancestor | :previous_sibling | :earlier_sibling
+}
+
 // The slots from `start` up to, but not including, `end`.
 pub data Span { start: Size, end: Size }
 
@@ -100,6 +105,12 @@ pub spec fn Shape.comes_before(self, a: Int, b: Int) -> Bool {
   }
 }
 
+// Says that one such relative of a node is nearer than another, or of children and descendants,
+// first.
+pub spec fn Shape.is_nearer(self, relation: Relation, a: Int, b: Int) -> Bool {
+  0 <= a < @size() and 0 <= b < @size() and @tie_break(relation, a) < @tie_break(relation, b)
+}
+
 pub spec fn Shape.fits(self, span: Span) -> Bool { span.start <= span.end <= @size() }
 
 // Takes the slot where each node's children start, and after those the number of nodes.
@@ -169,6 +180,14 @@ pub fn Shape.parent(self, slot: Size) -> Size? {
   claim (result else -1) == @parent_of(slot)
 
   if slot == 0 { none } else { @parents[slot] }
+}
+
+// Ties go to the nearest relative, or to the first child or descendant. That's the one for which
+// this is least.
+internal fn Shape.tie_break(self, relation: Relation, relative: Size) -> Int {
+  // Only descendants have slots that are out of document order.
+  if relation is :descendant { return @position_of(relative) }
+  if relation.looks_back() { -relative } else { relative }
 }
 
 pub fn Shape.level_count(self) -> Size {

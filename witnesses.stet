@@ -11,12 +11,7 @@ pub data Link { from: NodeId, relation: Relation, to: NodeId }
 // nearest, or of children and descendants the first. What a selector rules out has no witness.
 pub fn Results.witnesses(self, selector: SelectorId, node: NodeId) -> List<Link>? {
   claim (result is not none) == @is_match(selector, node)
-  claim if result is some(chain) {
-    every link in chain { @tree.is_related(link.from, link.relation, link.to) }
-  }
-
-  claim if result is some(chain) { is_connected(chain, node) }
-  claim if result is some(chain) { @is_shown(chain, selector.term, @tree.slot(node)) }
+  claim @are_witnesses(selector, node, result)
 
   var memo: Memo? = none
   @chain(selector, node, edit memo)
@@ -25,18 +20,31 @@ pub fn Results.witnesses(self, selector: SelectorId, node: NodeId) -> List<Link>
 // Returns what `witnesses` does for each node, in the list's order. The nodes share their searches,
 // so the time grows with the tree plus the answers.
 pub fn Results.witnesses_of_each(self, selector: SelectorId, nodes: [NodeId]) -> List<List<Link>?> {
+  claim result.size == nodes.size
+  claim every i, node in nodes { @are_witnesses(selector, node, result[i]) }
+
   var memo = memo_for(nodes), chains = List<List<Link>?>()
-  for node in nodes { chains.push(@chain(selector, node, edit memo)) }
+  for done, node in nodes {
+    invariant @agrees_with(memo) and chains.size == done
+    invariant every i, chain in chains { @are_witnesses(selector, nodes[i], chain) }
+
+    chains.push(@chain(selector, node, edit memo))
+  }
+
   chains
 }
 
 // This is inline so that `witnesses` pays nothing for the memo that it doesn't have.
 inline fn Results.chain(self, selector: SelectorId, node: NodeId, edit memo: Memo?) -> List<Link>? {
+  proved require @agrees_with(memo)
+  claim @agrees_with(memo) and @are_witnesses(selector, node, result)
+
   if not @is_match(selector, node) { return none }
   var links = Set<Link>(), seen = Set<(TermId, Size)>()
   var waiting: List<(TermId, Size)> = [(selector.term, @tree.slot_of(node))]
   spec start = waiting[0]
   while waiting.pop() is some((term, slot)) {
+    invariant @agrees_with(memo)
     invariant every link in links.keys() { @tree.is_related(link.from, link.relation, link.to) }
     invariant is_connected(links.keys(), node)
     invariant every (_, at) in waiting {
@@ -74,6 +82,21 @@ inline fn Results.chain(self, selector: SelectorId, node: NodeId, edit memo: Mem
   links.keys()
 }
 
+// Says that there's a chain just if the node matches, and that it's real and shows the match.
+spec fn Results.are_witnesses(
+  self,
+  selector: SelectorId,
+  node: NodeId,
+  answer: List<Link>?,
+) -> Bool {
+  (answer is not none) == @fits(selector.term, @tree.slot(node))
+    and if answer is some(chain) {
+      (every link in chain { @tree.is_related(link.from, link.relation, link.to) })
+        and is_connected(chain, node)
+        and @is_shown(chain, selector.term, @tree.slot(node))
+    }
+}
+
 // Each link starts at the node, or at the end of an earlier link.
 spec fn is_connected(links: [Link], node: NodeId) -> Bool {
   every at, link in links { is_reached(links[..at], node, link.from) }
@@ -109,6 +132,11 @@ fn Results.nearest(self, slot: Size, relation: Relation, row: StepId) -> Size? {
   }
 
   claim (result is not none) == @grid.row(row).has_relative(@tree.shape, slot, relation)
+  claim every s in 0..@tree.size() {
+    if @tree.shape.is_related(slot, relation, s) and @grid.bit(row, s) {
+      result is some(found) and not @tree.shape.is_nearer(relation, s, found)
+    }
+  }
 
   shape = @tree.shape
   match relation {

@@ -1,5 +1,5 @@
-// A small linter for a document. It lists what each rule finds, shows what one match rests on, and
-// says why a row was passed over.
+// A small linter for a document. It lists what each rule finds, shows what some matches rest on,
+// and says why a row was passed over.
 
 import selectors { NodeId, Selector, SelectorSet, nested_tree }
 
@@ -38,12 +38,14 @@ fn main() {
     for node in results.matches(rule) { Console.print("{label(tree.node(node))} {message}") }
   }
 
-  pears = tree.find(element => element.id == "pears") else panic("the page has that row")
-  Console.print("\nWhy the stripe on row#pears?")
-  for link in results.witnesses(striped, pears) else panic("that row is a match") {
-    Console.print(
-      "{label(tree.node(link.from))} has the {link.relation} {label(tree.node(link.to))}"
-    )
+  stripes = results.matches(striped)
+  for i, chain in results.witnesses_of_each(striped, stripes) {
+    Console.print("\nWhy the stripe on {label(tree.node(stripes[i]))}?")
+    for link in chain else panic("that row is a match") {
+      Console.print(
+        "{label(tree.node(link.from))} has the {link.relation} {label(tree.node(link.to))}"
+      )
+    }
   }
 
   sunday = tree.find(element => element.id == "sunday") else panic("the page has that row")

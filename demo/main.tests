@@ -13,6 +13,10 @@ test "the demo reports, shows witnesses and explains" {
     row#pears has the ancestor table#prices
     table#prices has the child caption
 
+    Why the stripe on row#figs?
+    row#figs has the ancestor table#prices
+    table#prices has the child caption
+
     Why none on row#sunday?
     row#sunday has no ancestor that fits, and table comes closest
       table has no child that fits, and body comes closest

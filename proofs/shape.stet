@@ -254,3 +254,13 @@ proof fn one_level_down(shape: Shape, span: Span) {
     }
   }
 }
+
+// A landmark is nearer than the relatives that are beyond it.
+pub proof fn landmark_is_nearer(shape: Shape, relation: Relation, landmark: Int) {
+  require 0 <= landmark < shape.size()
+  claim every s in 0..shape.size() {
+    if shape.is_related(landmark, relation, s) { shape.is_nearer(relation, landmark, s) }
+  }
+
+  descendants_are_together(shape, landmark)
+}
