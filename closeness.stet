@@ -24,7 +24,27 @@ const batch_size = 64
 
 // Says that `a` is a better choice than `b`.
 spec fn Results.is_closer(self, relation: Relation, term: Int, a: Int, b: Int) -> Bool {
-  @fits(term, a) and (not @fits(term, b) or @tree.shape.is_nearer(relation, a, b))
+  if @fits(term, a) != @fits(term, b) { return @fits(term, a) }
+  if @fits(term, a) or @score(term, a) == @score(term, b) {
+    @tree.shape.is_nearer(relation, a, b)
+  } else {
+    @score(term, a) > @score(term, b)
+  }
+}
+
+// Returns how many conditions a node meets in a row of a term that it misses.
+spec fn Results.score(self, id: Int, slot: Int) -> Int {
+  decreases id
+  claim 0 <= result <= Int.max_value()
+
+  term = @set.table.terms.items.get(id) else return 0
+  match term {
+    :any_node | :passes(_) | :has(_, _) => 0
+    :either(a, b) => max(@score(a, slot), @score(b, slot))
+    :both(a, _) | :without(a, _) | :nth(_, a) if not @fits(a, slot) => @score(a, slot)
+    :both(a, b) => min(@set.condition_counts[a] + @score(b, slot), Int.max_value())
+    :without(a, _) | :nth(_, a) => @set.condition_counts[a]
+  }
 }
 
 spec fn Results.is_closest(self, slot: Int, relation: Relation, term: Int, choice: Size?) -> Bool {
@@ -57,7 +77,7 @@ fn Results.closest(self, slot: Size, relation: Relation, term: TermId) -> Size? 
   @closest_miss(@tree.shape.relatives(slot, relation), relation, term)
 }
 
-// Takes relatives that all miss the term, in order of their slots.
+// Takes relatives that all miss the term.
 fn Results.closest_miss(self, spans: List<Span>, relation: Relation, term: TermId) -> Size? {
   proved require every span in spans { @tree.shape.fits(span) }
   proved require every s in 0..@tree.size() {
@@ -69,8 +89,16 @@ fn Results.closest_miss(self, spans: List<Span>, relation: Relation, term: TermI
   blocks = blocks_of(spans)
   var finalists = List<(Count, Size)>()
   for start in 0..blocks.size by batch_size {
-    invariant (start == 0) == finalists.is_empty()
-    invariant every (_, finalist) in finalists { covers(spans, finalist) }
+    invariant every (met, finalist) in finalists {
+      covers(spans, finalist) and met == @score(term, finalist)
+    }
+
+    invariant finalists.size * batch_size == start
+    invariant every at, block in blocks {
+      if at < start {
+        @is_unbeaten(relation, term, finalists[at / batch_size].1, block)
+      }
+    }
 
     finalists.push(
       @finalist(relation, term, blocks[start..].first_items(batch_size), proof_only(spans))
@@ -91,21 +119,45 @@ fn Results.finalist(
   spans: ProofOnly<List<Span>>,
 ) -> (Count, Size) {
   proved require every block in batch { block.is_within(spans) }
-  claim covers(spans, result.1)
+  proved require @all_miss(term, batch)
+  claim covers(spans, result.1) and result.0 == @score(term, result.1)
+  claim every block in batch { @is_unbeaten(relation, term, result.1, block) }
 
   (met, leaders) = @furthest(term, batch)
-  leader = match relation {
-    // Proofs know nothing of a BitSet's own `last`.
-    _ if relation.looks_back() => leaders.list().last()
-    :descendant =>
-      leaders.list().min_by(bit => @tree.shape.tie_break(relation, slot_in(batch, bit)))
-    else => leaders.first_from(0)
+  leader = if relation is :descendant {
+    leaders.list()
+      .min_by(bit => @tree.shape.tie_break(relation, slot_in(batch, bit)))
+      .map(bit => slot_in(batch, bit))
+  } else {
+    end_slot(batch, leaders, relation.looks_back())
   }
 
-  (met, slot_in(batch, leader else panic("no block is empty, so some node leads")))
+  best = leader else panic("no block is empty, so some node leads")
+  prove best < @tree.size() and not @fits(term, best) and @score(term, best) == met
+  prove every bit: Int {
+    if leaders.has(bit) {
+      not @tree.shape.is_nearer(relation, slot_for(batch, bit), best)
+    }
+  }
+
+  prove every at, block in batch {
+    every other in 0..@tree.size() {
+      if block.has(other) { not @is_closer(relation, term, other, best) }
+    }
+  } by {
+    bit = at * 64 + other - block.index * 64
+    prove is_in_blocks(batch, bit) and slot_for(batch, bit) == other
+  }
+
+  (met, best)
 }
 
-fn Results.can_be_partly_met(self, term: TermId) -> Bool { @set.condition_counts[term] > 1 }
+fn Results.can_be_partly_met(self, term: TermId) -> Bool {
+  claim result or every slot in 0..@tree.size() { @fits(term, slot) or @score(term, slot) == 0 }
+
+  proof misses_fall_short(self)
+  @set.condition_counts[term] > 1
+}
 
 // Some nodes of a batch, which met this many conditions on their way to a term, and miss it.
 data Attempt { term: TermId, met: Count, nodes: BitSet }
@@ -113,64 +165,186 @@ data Attempt { term: TermId, met: Count, nodes: BitSet }
 // Takes nodes that all miss a term. Returns the most conditions that any of them meets in a row,
 // and those that do.
 fn Results.furthest(self, whole: TermId, batch: [Block]) -> (Count, BitSet) {
+  proved require @all_miss(whole, batch)
   claim every bit: Int {
-    if result.1.has(bit) { is_in_blocks(batch, bit) }
+    result.1.has(bit)
+      == (is_in_blocks(batch, bit) and @score(whole, slot_for(batch, bit)) == result.0)
+  }
+
+  claim every bit: Int {
+    if is_in_blocks(batch, bit) { @score(whole, slot_for(batch, bit)) <= result.0 }
   }
 
   var most: Count = 0, leaders = @grid.among(always, batch)
   var waiting = Heap<Attempt>(), current = whole, tried = BitSet.new()
   waiting.push(Attempt { term: whole, met: 0, nodes: leaders }, is_ahead)
-  while waiting.pop(is_ahead) is some(attempt) {
-    (term, met) = (attempt.term, attempt.met)
-    var nodes = take attempt.nodes
-    while waiting.peek() is some(next) and next.term == term and next.met == met {
-      nodes.add_all(next.nodes)
-      waiting.pop(is_ahead)
+  while next_attempt(edit waiting) is some(first) {
+    invariant is_heap(waiting.items(), is_ahead)
+    invariant every next in waiting.items() {
+      next.term <= current and @is_real(whole, batch, next)
+    }
+
+    invariant every next in waiting.items() { is_counted(next, most, leaders) }
+    invariant every bit: Int {
+      if leaders.has(bit) {
+        is_in_blocks(batch, bit) and @score(whole, slot_for(batch, bit)) >= most
+      }
+    }
+
+    // A node that should lead does, or else is on its way to its score.
+    invariant every bit: Int {
+      score = @score(whole, slot_for(batch, bit))
+      if is_in_blocks(batch, bit) and score >= most {
+        (score == most and leaders.has(bit)) or any next in waiting.items() {
+          @leads_to(batch, next, bit, score) and not (next.term == current and tried.has(bit))
+        }
+      }
+    }
+
+    var attempt = take first
+    prove attempt.term <= current
+      and @is_real(whole, batch, attempt)
+      and is_counted(attempt, most, leaders)
+    prove every bit: Int {
+      score = @score(whole, slot_for(batch, bit))
+      if is_in_blocks(batch, bit) and score >= most {
+        (score == most and leaders.has(bit))
+          or (@leads_to(batch, attempt, bit, score)
+            and not (attempt.term == current and tried.has(bit)))
+          or any next in waiting.items() {
+            @leads_to(batch, next, bit, score)
+              and not (next.term == current and tried.has(bit))
+              and not (next.term == attempt.term and attempt.nodes.has(bit))
+          }
+      }
     }
 
     // There can be exponentially many ways to a term, so a node only tries it by its best one.
-    if term != current { tried.clear() }
-    current = term
-    nodes.remove_all(tried)
-    if nodes.is_empty() { continue }
-    tried.add_all(nodes)
+    if attempt.term != current { tried.clear() }
+    current = attempt.term
+    attempt.nodes.remove_all(tried)
+    if attempt.nodes.is_empty() { continue }
+    tried.add_all(attempt.nodes)
 
-    match @term(term) {
-      :any_node | :passes(_) | :has(_, _) => {}
-      :either(a, b) => {
-        @follow(a, met, nodes, edit waiting)
-        @follow(b, met, nodes, edit waiting)
-      }
-      :both(a, _) | :without(a, _) | :nth(_, a) => {
-        // If any node gets past `a`, those that don't are behind it, and needn't be followed.
-        var past = @grid.among(@row(a), batch)
-        past.retain_all(nodes)
-        if past.is_empty() {
-          @follow(a, met, nodes, edit waiting)
-          continue
-        }
-
-        further = met.saturating_add(@set.condition_counts[a])
-        if further > most { leaders.clear() }
-        most = max(most, further)
-        if further == most { leaders.add_all(past) }
-        if @term(term) is :both(_, b) { @follow(b, further, past, edit waiting) }
-
-        // But once the count can't grow, they may tie. Which of two nodes is closer mustn't depend
-        // on whether they're in one batch.
-        if further == Int.max_value() {
-          nodes.remove_all(past)
-          @follow(a, met, nodes, edit waiting)
-        }
-      }
-    }
+    (further, past) = @advance(attempt, batch, edit waiting) else continue
+    if further > most { leaders.clear() }
+    most = max(most, further)
+    if further == most { leaders.add_all(past) }
   }
 
   (most, leaders)
 }
 
+// Sends an attempt's nodes on to its term's parts. If some get past the first part, returns the
+// count that they've reached, and those nodes.
+fn Results.advance(
+  self,
+  attempt: Attempt,
+  batch: [Block],
+  edit waiting: Heap<Attempt>,
+) -> (Count, BitSet)? {
+  spec before = (old waiting).items()
+  proved require is_heap(waiting.items(), is_ahead), @is_in_tree(batch), @is_miss(batch, attempt)
+  claim is_heap(waiting.items(), is_ahead)
+  claim every earlier in before { is_among(waiting.items(), earlier) }
+  claim every next in waiting.items() {
+    is_among(before, next) or @follows_from(batch, attempt, result, next)
+  }
+
+  claim if result is some((further, past)) {
+    every bit: Int {
+      if past.has(bit) {
+        attempt.nodes.has(bit) and further <= @score_by(batch, attempt, bit)
+      }
+    }
+  }
+
+  claim every bit: Int {
+    if attempt.nodes.has(bit) { @is_dealt_with(batch, attempt, result, waiting.items(), bit) }
+  }
+
+  Attempt { term, met, nodes } = attempt
+  proof misses_fall_short(self)
+  prove every slot in 0..@tree.size() {
+    (if @set.table.terms.items.get(term) is some(:both(a, b)) {
+      @fits(term, slot) == (@fits(a, slot) and @fits(b, slot))
+    })
+      and if @set.table.terms.items.get(term) is some(:either(a, b)) {
+        @fits(term, slot) == (@fits(a, slot) or @fits(b, slot))
+      }
+  } by {
+    fits_by_its_parts(self, term, slot)
+  }
+
+  match @term(term) {
+    :any_node | :passes(_) | :has(_, _) => none
+    :either(a, b) => {
+      @follow(a, met, nodes, edit waiting)
+      @follow(b, met, nodes, edit waiting)
+      none
+    }
+    :both(a, _) | :without(a, _) | :nth(_, a) => {
+      // If any node gets past `a`, those that don't are behind it, and needn't be followed.
+      var past = @grid.among(@row(a), batch)
+      past.retain_all(nodes)
+      prove every bit: Int {
+        past.has(bit) == (nodes.has(bit) and @fits(a, slot_for(batch, bit)))
+      }
+
+      if past.is_empty() {
+        @follow(a, met, nodes, edit waiting)
+        return none
+      }
+
+      further = met.saturating_add(@set.condition_counts[a])
+      if @term(term) is :both(_, b) { @follow(b, further, past, edit waiting) }
+
+      // But once the count can't grow, they may tie. Which of two nodes is closer mustn't depend on
+      // whether they're in one batch.
+      if further == Int.max_value() {
+        var behind = copy nodes
+        behind.remove_all(past)
+        @follow(a, met, behind, edit waiting)
+      }
+
+      (further, past)
+    }
+  }
+}
+
 fn Results.follow(self, term: TermId, met: Count, nodes: BitSet, edit waiting: Heap<Attempt>) {
+  spec before = (old waiting).items()
+  spec added = Attempt { term, met, nodes }
+  proved require is_heap(waiting.items(), is_ahead)
+  claim is_heap(waiting.items(), is_ahead)
+  claim every earlier in before { is_among(waiting.items(), earlier) }
+  claim every next in waiting.items() { is_among(before, next) or identical(next, added) }
+  claim is_among(waiting.items(), added)
+    or every slot in 0..@tree.size() { @fits(term, slot) or @score(term, slot) == 0 }
+
   if @can_be_partly_met(term) { waiting.push(Attempt { term, met, nodes }, is_ahead) }
+}
+
+// Removes the first attempt, and joins to it any others with the same term and count.
+fn next_attempt(edit waiting: Heap<Attempt>) -> Attempt? {
+  spec before = (old waiting).items()
+  proved require is_heap(waiting.items(), is_ahead)
+  claim is_heap(waiting.items(), is_ahead)
+  claim if result is some(first) {
+    is_taken_from(before, first, waiting.items())
+  } else {
+    before.is_empty() and waiting.items().is_empty()
+  }
+
+  var first = try waiting.pop(is_ahead)
+  while waiting.peek() is some(next) and next.term == first.term and next.met == first.met {
+    invariant is_heap(waiting.items(), is_ahead) and is_taken_from(before, first, waiting.items())
+
+    first.nodes.add_all(next.nodes)
+    waiting.pop(is_ahead)
+  }
+
+  first
 }
 
 // A term only refers to earlier ones, so in this order all the attempts at a term come together,

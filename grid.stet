@@ -290,22 +290,42 @@ pub spec fn Block.is_within(self, spans: [Span]) -> Bool {
   }
 }
 
-// Takes spans that are in order, and returns their slots as blocks, none of which is empty.
+pub spec fn Block.has(self, slot: Int) -> Bool { has_bit(@bits, slot - @index * 64) }
+
+// Returns the spans' slots as blocks, none of which is empty. Spans that are in order take fewest.
 pub fn blocks_of(spans: [Span]) -> List<Block> {
   claim every block in result { block.is_within(spans) }
-  claim if result.is_empty() {
-    every span in spans { span.end <= span.start }
+  claim every block in result {
+    any span in spans { block.index * 64 < span.end }
+  }
+
+  claim every s: Size {
+    if covers(spans, s) {
+      any block in result { block.has(s) }
+    }
   }
 
   var blocks = List<Block>()
   for done, span in spans {
     invariant every block in blocks { block.is_within(spans) }
-    invariant if blocks.is_empty() {
-      every earlier in spans[..done] { earlier.end <= earlier.start }
+    invariant every block in blocks {
+      any other in spans { block.index * 64 < other.end }
+    }
+
+    invariant every s: Size {
+      if covers(spans[..done], s) {
+        any block in blocks { block.has(s) }
+      }
     }
 
     if span.start == span.end { continue }
     for index in span.start / 64..span.end.ceil_div(64) {
+      invariant every s: Size {
+        if covers(spans[..done], s) or (span.has(s) and s < index * 64) {
+          any block in blocks { block.has(s) }
+        }
+      }
+
       if blocks.last()?.index != index { blocks.push(Block { index, bits: 0 }) }
       blocks[blocks.size - 1].bits |= mask(span, index)
     }
@@ -315,16 +335,61 @@ pub fn blocks_of(spans: [Span]) -> List<Block> {
 }
 
 // Returns a row's bits for the slots of some blocks, with the blocks laid end to end.
-pub fn Grid.among(self, row: Size, blocks: [Block]) -> BitSet {
+internal fn Grid.among(self, row: Size, blocks: [Block]) -> BitSet {
+  proved require every block in blocks { block.index * 64 < @width() }
   claim every bit: Int {
-    if result.has(bit) { is_in_blocks(blocks, bit) }
+    result.has(bit) == (is_in_blocks(blocks, bit) and @bit(row, slot_for(blocks, bit)))
   }
 
   BitSet.of_words(blocks.map(block => @word(row, block.index) & block.bits))
 }
 
 // Returns the slot that a bit from `among` stands for.
-pub fn slot_in(blocks: [Block], bit: Size) -> Size { blocks[bit / 64].index * 64 + bit % 64 }
+pub fn slot_in(blocks: [Block], bit: Size) -> Size {
+  claim result == slot_for(blocks, bit) and bit < blocks.size * 64
+
+  blocks[bit / 64].index * 64 + bit % 64
+}
+
+// This is `slot_in`, for claims.
+pub spec fn slot_for(blocks: [Block], bit: Int) -> Int {
+  block = blocks.get(bit / 64) else return -1
+  block.index * 64 + bit % 64
+}
+
+// Returns the first of the slots that some bits from `among` stand for, or else the last.
+pub fn end_slot(blocks: [Block], bits: BitSet, is_last: Bool) -> Size? {
+  claim if result is some(end) {
+    any bit in 0..blocks.size * 64 { bits.has(bit) and slot_for(blocks, bit) == end }
+  }
+
+  claim every bit in 0..blocks.size * 64 {
+    if bits.has(bit) { reaches(result, is_last, slot_for(blocks, bit)) }
+  }
+
+  var end: Size? = none
+  for at, word in bits.key() {
+    invariant if end is some(slot) {
+      any bit in 0..blocks.size * 64 { bits.has(bit) and slot_for(blocks, bit) == slot }
+    }
+
+    invariant every bit in 0..at * 64 {
+      if bits.has(bit) { reaches(end, is_last, slot_for(blocks, bit)) }
+    }
+
+    prove every bit in at * 64..at * 64 + 64 { bits.has(bit) == has_bit(word, bit - at * 64) }
+    if word == 0 { continue }
+    slot = slot_in(blocks, at * 64 + if is_last { highest_bit(word) } else { lowest_bit(word) })
+    so_far = end else slot
+    end = if is_last { max(so_far, slot) } else { min(so_far, slot) }
+  }
+
+  end
+}
+
+spec fn reaches(end: Size?, is_last: Bool, slot: Int) -> Bool {
+  end is some(at) and if is_last { slot <= at } else { at <= slot }
+}
 
 // Returns the bits of a row's word that stand for slots in the span.
 fn mask(span: Span, index: Size) -> u64 {

@@ -1,11 +1,11 @@
 // Selectors that are matched together, and what they found in a tree.
 
-part closeness, explaining, sharing, witnesses, proofs/matching
+part closeness, explaining, sharing, witnesses, proofs/closeness, proofs/matching
 
 import bitset { BitSet }
 
 import ./explanation { Explanation, Fact, Reason }
-import ./grid { Block, Grid, blocks_of, counts_add_up, is_in_blocks, slot_in }
+import ./grid { Block, Grid, blocks_of, counts_add_up, end_slot, is_in_blocks, slot_for, slot_in }
 import ./meaning { Scene }
 import ./passes
 import ./plan { Plan, StepId, always }
@@ -33,6 +33,8 @@ pub type SelectorSet<Test: Key + Copy + Owned> {
 }
   // Each term has a step, which selects the same nodes in any tree.
   claim @planner.steps.size == @table.size() and @planner.is_right(@table.terms.items)
+  claim @condition_counts.size == @table.size()
+    and are_counts(@table.terms.items, @condition_counts)
 
 // What a set found in a tree. It borrows them both.
 pub type Results<Node, Test: Key + Copy + Owned> {
@@ -87,8 +89,10 @@ pub fn SelectorSet.add(edit self, selector: Selector<Test>) -> SelectorId {
 
   term = @table.merge(selector.table, selector.top)
   @planner.catch_up(@table.terms.items)
-  for added in @table.terms.items[@condition_counts.size..] {
-    @condition_counts.push(count_conditions(added, @condition_counts))
+  for id in @condition_counts.size..@table.terms.items.size {
+    invariant @condition_counts.size == id and are_counts(@table.terms.items, @condition_counts)
+
+    @condition_counts.push(count_conditions(@table.terms.items[id], @condition_counts))
   }
 
   SelectorId { term }
