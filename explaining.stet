@@ -16,7 +16,7 @@ pub fn Results.explain(self, selector: SelectorId, node: NodeId) -> Explanation<
   claim result.is_match == @is_match(selector, node)
   claim @is_explanation(selector, node, result)
 
-  var memo: Memo? = none
+  var memo: Memo<Node, Test>? = none
   @explanation(selector, node, edit memo)
 }
 
@@ -29,27 +29,46 @@ pub fn Results.explain_each(
 ) -> List<Explanation<Test>> {
   claim result.size == nodes.size
   claim every i, node in nodes { @is_explanation(selector, node, result[i]) }
+  claim every i, node in nodes {
+    if @explain(selector, node) returns alone { identical(result[i], alone) }
+  }
 
-  var memo = memo_for(nodes), explanations = List<Explanation<Test>>()
+  var memo = @memo_for(nodes), explanations = List<Explanation<Test>>()
   for done, node in nodes {
-    invariant @agrees_with(memo) and explanations.size == done
+    invariant @owns(memo) and explanations.size == done
     invariant every i, why in explanations { @is_explanation(selector, nodes[i], why) }
+    invariant every i, why in explanations {
+      if @explain(selector, nodes[i]) returns alone { identical(why, alone) }
+    }
 
+    spec before = memo
     explanations.push(@explanation(selector, node, edit memo))
+    prove if @explain(selector, node) returns alone { identical(explanations[done], alone) } by {
+      explanations_keep_step(
+        self,
+        selector,
+        node,
+        before,
+        min(
+          Results.explanation<Node, Test>.given(self, selector, node, before).passes(),
+          Results.explanation<Node, Test>.given(self, selector, node, none).passes(),
+        ),
+      )
+    }
   }
 
   explanations
 }
 
-// This and `answer` are inline so that `explain` pays nothing for the memo that it doesn't have.
+// This and its helpers are inline so that `explain` pays nothing for the memo that it lacks.
 inline fn Results.explanation(
   self,
   selector: SelectorId,
   node: NodeId,
-  edit memo: Memo?,
+  edit memo: Memo<Node, Test>?,
 ) -> Explanation<Test> {
-  proved require @agrees_with(memo)
-  claim @agrees_with(memo) and @is_explanation(selector, node, result)
+  proved require @owns(memo)
+  claim @owns(memo) and @is_explanation(selector, node, result)
 
   var reasons = List<Reason<Test>>(), seen = Set<(TermId, Size)>()
   var waiting: List<Question> = [
@@ -62,7 +81,7 @@ inline fn Results.explanation(
   spec top = @tree.slot(node)
   spec verdict = @fits(selector.term, top)
   while waiting.pop() is some(question) {
-    invariant @agrees_with(memo)
+    invariant @owns(memo)
     invariant every reason in reasons { @is_true(reason) }
     invariant every reason in reasons {
       if reason.depth == 0 { reason.node == node and is_in_favor(reason.fact) == verdict }
@@ -119,7 +138,8 @@ spec fn Results.is_explanation(
   node: NodeId,
   why: Explanation<Test>,
 ) -> Bool {
-  why.is_match == @fits(selector.term, @tree.slot(node))
+  node.position < @tree.size()
+    and why.is_match == @fits(selector.term, @tree.slot(node))
     and (why.is_match or not why.reasons.is_empty())
     and (every reason in why.reasons { @is_true(reason) })
     and every reason in why.reasons {
@@ -179,13 +199,13 @@ inline fn Results.answer(
   self,
   question: Question,
   edit waiting: List<Question>,
-  edit memo: Memo?,
+  edit memo: Memo<Node, Test>?,
 ) -> Fact<Test>? {
-  proved require @agrees_with(memo)
-  claim @agrees_with(memo)
+  claim (memo is none) == (old memo is none)
+  claim if @owns(old memo) { @owns(memo) }
 
   spec is_met = @fits(question.term, question.slot)
-  claim if result is some(fact) {
+  claim if result is some(fact) and @owns(old memo) {
     @is_true_of(question.term, question.slot, fact) and is_in_favor(fact) == is_met
   }
 
@@ -228,13 +248,8 @@ inline fn Results.answer(
       none
     }
     :has(relation, a) => {
-      found = if edit memo is some(known) {
-        @shared_closest(slot, relation, a, edit known)
-      } else {
-        @closest(slot, relation, a)
-      }
-
-      relative = found else return :no_relative(relation)
+      relative =
+        @relative_to_follow(slot, relation, a, edit memo) else return :no_relative(relation)
       waiting.push(Question { term: a, slot: relative, depth: depth + 1 })
       id = @tree.id_of(relative)
       if holds { :relative_fits(relation, id) } else { :no_relative_fits(relation, id) }
@@ -242,22 +257,47 @@ inline fn Results.answer(
     :nth(ranks, a) => {
       if @holds(a, slot) == holds { waiting.push(Question { term: a, slot, depth }) }
       if not @holds(a, slot) { return none }
-      shape = @tree.shape
-      ahead = if ranks.is_from_end {
-        shape.later_siblings(slot)
-      } else {
-        shape.earlier_siblings(slot)
-      }
-
-      proof passes.ranks_are_counts(@grid, @set.planner.steps[a], shape, slot)
-      rank = 1
-        + if edit memo is some(known) {
-          @shared_count(@row(a), ahead, edit known)
-        } else {
-          @grid.count(@row(a), ahead)
-        }
-
+      rank = @rank(slot, a, ranks.is_from_end, edit memo)
       if holds { :right_rank(rank, ranks) } else { :wrong_rank(rank, ranks) }
     }
   }
+}
+
+inline fn Results.relative_to_follow(
+  self,
+  slot: Size,
+  relation: Relation,
+  term: TermId,
+  edit memo: Memo<Node, Test>?,
+) -> Size? {
+  claim (memo is none) == (old memo is none)
+  claim if @owns(old memo) { @owns(memo) and @is_closest(slot, relation, term, result) }
+  claim if @owns(old memo) { (result else -1) == @the_closest(slot, relation, term) } by {
+    one_is_closest(self, slot, relation, term, result)
+  }
+
+  edit known = memo else return @closest(slot, relation, term)
+  known.closest(slot, relation, term)
+}
+
+// Returns a node's number among its siblings that fit a term.
+inline fn Results.rank(
+  self,
+  slot: Size,
+  term: TermId,
+  is_from_end: Bool,
+  edit memo: Memo<Node, Test>?,
+) -> Int {
+  require slot < @tree.size()
+  claim (memo is none) == (old memo is none)
+  claim if @owns(old memo) {
+    @owns(memo) and result == @nodes(term).rank(@tree.shape, slot, is_from_end)
+  }
+
+  shape = @tree.shape
+  row = @row(term)
+  ahead = if is_from_end { shape.later_siblings(slot) } else { shape.earlier_siblings(slot) }
+  proof passes.ranks_are_counts(@grid, row, shape, slot)
+  edit known = memo else return 1 + @grid.count(row, ahead)
+  1 + known.count(row, ahead)
 }

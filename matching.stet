@@ -1,6 +1,6 @@
 // Selectors that are matched together, and what they found in a tree.
 
-part closeness, explaining, sharing, witnesses, proofs/closeness, proofs/matching
+part closeness, explaining, sharing, witnesses, proofs/closeness, proofs/matching, proofs/sharing
 
 import bitset { BitSet }
 

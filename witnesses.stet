@@ -13,7 +13,7 @@ pub fn Results.witnesses(self, selector: SelectorId, node: NodeId) -> List<Link>
   claim (result is not none) == @is_match(selector, node)
   claim @are_witnesses(selector, node, result)
 
-  var memo: Memo? = none
+  var memo: Memo<Node, Test>? = none
   @chain(selector, node, edit memo)
 }
 
@@ -22,29 +22,55 @@ pub fn Results.witnesses(self, selector: SelectorId, node: NodeId) -> List<Link>
 pub fn Results.witnesses_of_each(self, selector: SelectorId, nodes: [NodeId]) -> List<List<Link>?> {
   claim result.size == nodes.size
   claim every i, node in nodes { @are_witnesses(selector, node, result[i]) }
+  claim every i, node in nodes {
+    if @witnesses(selector, node) returns alone { identical(result[i], alone) }
+  }
 
-  var memo = memo_for(nodes), chains = List<List<Link>?>()
+  var memo = @memo_for(nodes), chains = List<List<Link>?>()
   for done, node in nodes {
-    invariant @agrees_with(memo) and chains.size == done
+    invariant @owns(memo) and chains.size == done
     invariant every i, chain in chains { @are_witnesses(selector, nodes[i], chain) }
+    invariant every i, chain in chains {
+      if @witnesses(selector, nodes[i]) returns alone { identical(chain, alone) }
+    }
 
+    spec before = memo
     chains.push(@chain(selector, node, edit memo))
+    prove if @witnesses(selector, node) returns alone { identical(chains[done], alone) } by {
+      if chains[done] is not none {
+        chains_keep_step(
+          self,
+          selector,
+          node,
+          before,
+          min(
+            Results.chain<Node, Test>.given(self, selector, node, before).passes(),
+            Results.chain<Node, Test>.given(self, selector, node, none).passes(),
+          ),
+        )
+      }
+    }
   }
 
   chains
 }
 
-// This is inline so that `witnesses` pays nothing for the memo that it doesn't have.
-inline fn Results.chain(self, selector: SelectorId, node: NodeId, edit memo: Memo?) -> List<Link>? {
-  proved require @agrees_with(memo)
-  claim @agrees_with(memo) and @are_witnesses(selector, node, result)
+// This and `witness` are inline so that `witnesses` pays nothing for the memo that it lacks.
+inline fn Results.chain(
+  self,
+  selector: SelectorId,
+  node: NodeId,
+  edit memo: Memo<Node, Test>?,
+) -> List<Link>? {
+  proved require @owns(memo)
+  claim @owns(memo) and @are_witnesses(selector, node, result)
 
   if not @is_match(selector, node) { return none }
   var links = Set<Link>(), seen = Set<(TermId, Size)>()
   var waiting: List<(TermId, Size)> = [(selector.term, @tree.slot_of(node))]
   spec start = waiting[0]
   while waiting.pop() is some((term, slot)) {
-    invariant @agrees_with(memo)
+    invariant @owns(memo)
     invariant every link in links.keys() { @tree.is_related(link.from, link.relation, link.to) }
     invariant is_connected(links.keys(), node)
     invariant every (_, at) in waiting {
@@ -65,13 +91,7 @@ inline fn Results.chain(self, selector: SelectorId, node: NodeId, edit memo: Mem
       :either(a, b) => waiting.push((if @holds(a, slot) { a } else { b }, slot))
       :without(a, _) | :nth(_, a) => waiting.push((a, slot))
       :has(relation, a) => {
-        found = if edit memo is some(known) {
-          @shared_closest(slot, relation, a, edit known)
-        } else {
-          @nearest(slot, relation, @row(a))
-        }
-
-        relative = found else panic("the passes found such a relative")
+        relative = @witness(slot, relation, a, edit memo)
         links.add(Link { from: @tree.id_of(slot), relation, to: @tree.id_of(relative) })
         waiting.push((a, relative))
       }
@@ -82,6 +102,36 @@ inline fn Results.chain(self, selector: SelectorId, node: NodeId, edit memo: Mem
   links.keys()
 }
 
+// Takes a node that has such a relative that fits the term, and returns the nearest.
+inline fn Results.witness(
+  self,
+  slot: Size,
+  relation: Relation,
+  term: TermId,
+  edit memo: Memo<Node, Test>?,
+) -> Size {
+  claim (memo is none) == (old memo is none)
+  claim if @owns(old memo) {
+    @owns(memo)
+      and result == @the_closest(slot, relation, term)
+      and @tree.shape.is_related(slot, relation, result)
+      and @fits(term, result) == @nodes(term).has_relative(@tree.shape, slot, relation)
+  }
+
+  found = if edit memo is some(known) {
+    known.closest(slot, relation, term)
+  } else {
+    @nearest(slot, relation, @row(term))
+  }
+
+  relative = found else panic("the passes found such a relative")
+  prove if @owns(old memo) { relative == @the_closest(slot, relation, term) } by {
+    one_is_closest(self, slot, relation, term, relative)
+  }
+
+  relative
+}
+
 // Says that there's a chain just if the node matches, and that it's real and shows the match.
 spec fn Results.are_witnesses(
   self,
@@ -89,7 +139,8 @@ spec fn Results.are_witnesses(
   node: NodeId,
   answer: List<Link>?,
 ) -> Bool {
-  (answer is not none) == @fits(selector.term, @tree.slot(node))
+  node.position < @tree.size()
+    and (answer is not none) == @fits(selector.term, @tree.slot(node))
     and if answer is some(chain) {
       (every link in chain { @tree.is_related(link.from, link.relation, link.to) })
         and is_connected(chain, node)
