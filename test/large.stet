@@ -125,10 +125,36 @@ fn choices(count: Int, node: Int) -> Selector<Int> {
   selector
 }
 
+// Reports on every node, of which all but the root have to look at the whole tree if asked alone.
+fn run_reports(fan_out: Int) {
+  tree = tree_of(size, fan_out)
+  var set = SelectorSet<Int>.new()
+  has_last = Selector<Int>.of(0).contains(Selector.of(size - 1))
+  has_near_miss = Selector<Int>.of(0).contains(choices(1, size - 1))
+  (hit, miss) = (
+    set.add(has_last.descendant(Selector.any_node())),
+    set.add(has_near_miss.descendant(Selector.any_node())),
+  )
+  results = set.run(tree, (node, wanted) => node == wanted)
+  nodes = results.matches(hit)
+  start = Clock.monotonic()
+  linked = results.witnesses_of_each(hit, nodes).count(chain => {
+    chain is some([up, down]) and up.to.position == 0 and tree.node(down.to) == size - 1
+  })
+
+  explained = results.explain_each(miss, nodes).count(why => {
+    why.reasons[1].fact is :no_relative_fits(_, named) and tree.node(named) == size - 1
+  })
+
+  Console.print("fan-out {fan_out}: reported on every node in {Clock.monotonic() - start}")
+  confirm("the reports for fan-out {fan_out}", linked == size - 1 and explained == size - 1)
+}
+
 fn main() {
   run_shape("bushy", 8, 250)
   run_shape("flat", size, 250)
   run_shape("deep", 1, 10)
   run_long_selector()
   run_misses()
+  for fan_out in [1, 8, size] { run_reports(fan_out) }
 }
