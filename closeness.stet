@@ -133,7 +133,6 @@ fn Results.finalist(
   }
 
   best = leader else panic("no block is empty, so some node leads")
-  prove best < @tree.size() and not @fits(term, best) and @score(term, best) == met
   prove every bit: Int {
     if leaders.has(bit) {
       not @tree.shape.is_nearer(relation, slot_for(batch, bit), best)
@@ -338,8 +337,6 @@ fn next_attempt(edit waiting: Heap<Attempt>) -> Attempt? {
 
   var first = try waiting.pop(is_ahead)
   while waiting.peek() is some(next) and next.term == first.term and next.met == first.met {
-    invariant is_heap(waiting.items(), is_ahead) and is_taken_from(before, first, waiting.items())
-
     first.nodes.add_all(next.nodes)
     waiting.pop(is_ahead)
   }

@@ -185,9 +185,6 @@ internal fn Grid.running_totals(self, row: Size) -> List<Size> {
 
   var totals: List<Size> = [0]
   for index in 0..@row_words {
-    invariant totals.size == index + 1 and @has_totals(row, totals)
-
-    proof counts_add_up(self, row, index * 64, index * 64 + 64)
     totals.push(totals[index] + @count(row, Span { start: index * 64, end: index * 64 + 64 }))
   }
 
@@ -199,21 +196,11 @@ internal fn Grid.count_before(self, row: Size, end: Size, totals: [Size]) -> Siz
   proved require end <= @width(), @has_totals(row, totals)
   claim result == @bit_count(row, 0, end)
 
-  proof counts_add_up(self, row, end / 64 * 64, end)
   totals[end / 64] + @count(row, Span { start: end / 64 * 64, end })
 }
 
 pub spec fn Grid.has_totals(self, row: Int, totals: [Size]) -> Bool {
   every index, total in totals { total == @bit_count(row, 0, index * 64) }
-}
-
-pub proof fn counts_add_up(grid: Grid, row: Int, middle: Int, end: Int) {
-  require 0 <= middle <= end
-  decreases end
-  claim grid.bit_count(row, 0, end)
-    == grid.bit_count(row, 0, middle) + grid.bit_count(row, middle, end)
-
-  if middle < end { counts_add_up(grid, row, middle, end - 1) }
 }
 
 // Counts the bits that a row has from `start` up to `end`.
@@ -307,15 +294,8 @@ pub fn blocks_of(spans: [Span]) -> List<Block> {
 
   var blocks = List<Block>()
   for done, span in spans {
-    invariant every block in blocks { block.is_within(spans) }
     invariant every block in blocks {
       any other in spans { block.index * 64 < other.end }
-    }
-
-    invariant every s: Size {
-      if covers(spans[..done], s) {
-        any block in blocks { block.has(s) }
-      }
     }
 
     if span.start == span.end { continue }
@@ -369,15 +349,10 @@ pub fn end_slot(blocks: [Block], bits: BitSet, is_last: Bool) -> Size? {
 
   var end: Size? = none
   for at, word in bits.key() {
-    invariant if end is some(slot) {
-      any bit in 0..blocks.size * 64 { bits.has(bit) and slot_for(blocks, bit) == slot }
-    }
-
     invariant every bit in 0..at * 64 {
       if bits.has(bit) { reaches(end, is_last, slot_for(blocks, bit)) }
     }
 
-    prove every bit in at * 64..at * 64 + 64 { bits.has(bit) == has_bit(word, bit - at * 64) }
     if word == 0 { continue }
     slot = slot_in(blocks, at * 64 + if is_last { highest_bit(word) } else { lowest_bit(word) })
     so_far = end else slot

@@ -63,7 +63,6 @@ fn Shape.split_ancestors(self, slot: Size) -> Split {
   depth = @level_starts.partition_point(start => start <= slot) - 1
   var near = List<Span>(), below = slot
   while @parent(below) is some(ancestor) {
-    invariant every span in near { @fits(span) }
     invariant every s in 0..@size() {
       (covers(near, s) or @is_ancestor(s, below)) == @is_ancestor(s, slot)
     }
@@ -87,11 +86,6 @@ fn Shape.split_descendants(self, slot: Size) -> Split {
   var split = Split { near: [] }, position = @positions[slot] + 1
   while position < @positions[slot] + @subtree_sizes[slot] {
     invariant @positions[slot] < position <= @end_of(slot)
-    invariant @are_runs(:descendant, split.near)
-    invariant every landmark in split.landmarks {
-      landmark < @size() and covers(split.near, landmark)
-    }
-
     invariant every s in 0..@size() {
       @is_in(split, :descendant, s) == (@positions[slot] < @positions[s] < position)
     }

@@ -5,7 +5,7 @@ part closeness, explaining, sharing, witnesses, proofs/closeness, proofs/matchin
 import bitset { BitSet }
 
 import ./explanation { Explanation, Fact, Reason }
-import ./grid { Block, Grid, blocks_of, counts_add_up, end_slot, is_in_blocks, slot_for, slot_in }
+import ./grid { Block, Grid, blocks_of, end_slot, is_in_blocks, slot_for, slot_in }
 import ./meaning { Scene }
 import ./passes
 import ./plan { Plan, StepId, always }

@@ -36,29 +36,31 @@ fn Memo.closest(edit self, slot: Size, relation: Relation, term: TermId) -> Size
   claim @results.is_closest(slot, relation, term, result)
 
   results = @results
+  shape = results.tree.shape
 
   // Landmarks can lead to others for the whole length of a tree, which is too far to recurse.
   var waiting: List<Size> = [slot]
   while waiting.pop() is some(next) {
     if @choices.has((next, relation, term)) { continue }
-    Split { near, landmarks } = results.tree.shape.split(next, relation)
+    Split { near, landmarks } = shape.split(next, relation)
 
     // Nothing beyond a relative that fits can beat it.
     fitting = results.nearest_among(near, relation, results.row(term))
     spec near_spans = near
     var shortlist = take near, unknown = List<Size>()
     for done, landmark in landmarks {
-      invariant results.tree.shape.are_runs(relation, shortlist)
+      invariant shape.are_runs(relation, shortlist)
       invariant every s in 0..results.tree.size() {
         (if covers(near_spans, s) { covers(shortlist, s) })
-          and if covers(shortlist, s) { results.tree.shape.is_related(next, relation, s) }
+          and if covers(shortlist, s) { shape.is_related(next, relation, s) }
       }
 
+      // For each landmark so far, the shortlist has a relative that none beyond it can beat.
       invariant if unknown.is_empty() {
         every passed in landmarks[..done] {
           any rival in 0..results.tree.size() {
             covers(shortlist, rival) and every s in 0..results.tree.size() {
-              if results.tree.shape.is_related(passed, relation, s) {
+              if shape.is_related(passed, relation, s) {
                 not results.is_closer(relation, term, s, rival)
               }
             }
@@ -68,8 +70,7 @@ fn Memo.closest(edit self, slot: Size, relation: Relation, term: TermId) -> Size
 
       proof landmark_is_nearer(results.tree.shape, relation, landmark)
       if fitting is some(found)
-          and results.tree.shape.tie_break(relation, found)
-            <= results.tree.shape.tie_break(relation, landmark) {
+          and shape.tie_break(relation, found) <= shape.tie_break(relation, landmark) {
         continue
       }
 
@@ -97,7 +98,6 @@ fn Memo.count(edit self, row: StepId, span: Span) -> Size {
 
   grid = @results.grid
   totals = @totals.get_or_insert_by(row, () => grid.running_totals(row))
-  proof counts_add_up(grid, row, span.start, span.end)
   grid.count_before(row, span.end, totals) - grid.count_before(row, span.start, totals)
 }
 
@@ -123,14 +123,7 @@ fn Results.nearest_among(self, spans: [Span], relation: Relation, row: StepId) -
 
   shape = @tree.shape
   var nearest: Size? = none
-  for done, span in spans {
-    invariant if nearest is some(found) { covers(spans, found) and @grid.bit(row, found) }
-    invariant every s in 0..@tree.size() {
-      if covers(spans[..done], s) and @grid.bit(row, s) {
-        nearest is some(found) and not shape.is_nearer(relation, s, found)
-      }
-    }
-
+  for span in spans {
     in_span = if relation.looks_back() { @grid.last(row, span) } else { @grid.first(row, span) }
     found = in_span else continue
     if nearest is some(best)

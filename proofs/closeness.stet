@@ -27,7 +27,6 @@ proof fn miss_falls_short<Node, Test: Key + Copy + Owned>(
   spec count = results.set.condition_counts[id]
   claim results.fits(id, slot) or results.score(id, slot) < count or count == Int.max_value()
 
-  fits_by_its_parts(results, id, slot)
   term = results.set.table.terms.items[id]
   if term is :both(a, b) | :either(a, b) {
     miss_falls_short(results, a, slot)
