@@ -21,12 +21,12 @@
 - A node test is a value of the user's own type, and two are the same test if they're equal.
 - No node is its own ancestor, descendant or sibling. The root has no siblings, so `nth` counts it as first and last.
 - Node tests are asked in document order, and in no promised order for one node. If one fails, the run ends with that failure.
-- A node that `children` gives in two places counts as two nodes. `children` mustn't lead in a circle, which isn't detected.
+- A node that `children` gives in two places counts as two nodes. Indexing with a limit fails as soon as the children given so far put it over, and doesn't say whether there was a circle.
 - Adding a selector that was built in the same way as an earlier one returns the same id.
 - The witness is the nearest ancestor or sibling that fits, or the first child or descendant in document order. Of the two sides of an `or_else`, it's from the first that fits. What a selector rules out has no witness.
 - An explanation of a miss gives the first condition that was missed, and covers both sides of an `or_else`. Conditions are in the order that they're written, except that in `a.child(b)` and its like, `b`'s come before the demand for an `a`.
 - Where no relative fits, an explanation follows the one that met the most conditions in a row, for every relation and at every depth:
   - A node test is one condition, as is `root`, and `any_node` is none. Each `except`, `nth`, `nth_last` or demand about a relative adds one, whatever is inside it. `also` joins its sides' conditions, however it's bracketed.
   - Counting stops at the first miss. A missed `or_else` counts as its better side. One that's met counts as all the conditions of its longer side.
-  - Ties go to the nearest, or to the first child or descendant in document order. Counts above a billion may tie.
+  - Ties go to the nearest, or to the first child or descendant in document order. Counts above a billion may tie, and those that are too large for an Int always do.
 - Within one explanation, a part of a selector is spelled out once for a node, and after that is "as above". A part that fits by `any_node` alone gives no reason, however often it's used.

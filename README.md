@@ -53,16 +53,44 @@ The relations are `:parent`, `:ancestor`, `:child`, `:descendant`, `:previous_si
 |-|-|
 | `nested_tree(root, node => node.children)` | Indexes a tree whose nodes hold lists of their children, without copying them. |
 | `Tree<Node>.of(root, children)` | Indexes any other tree. Node can be an id, or a borrow such as `read Expr`. |
+| `Tree<Node>.of_at_most(root, limit, children)` | Does the same, but fails with `TooManyNodes` if there are more nodes than the limit. |
 | `tree.node(id)`, `tree.parent(id)`, `tree.find(is_wanted)` | Go between your nodes and NodeIds. An id's `position` counts from 0 in document order. |
 | `set.add(selector)` | Merges a selector into the set, and returns its id, which is only good for that set. |
 | `set.run(tree, passes_test)` | Matches them all. Every test is asked about every node, so each has to cope with any node. |
 | `results.matches(id)`, `results.is_match(id, node)` | Return the matches in document order, or say whether one node is among them. |
 | `results.witnesses(id, node)` | Returns the links that a match rests on, such as row to table and table to caption. |
 | `results.explain(id, node)` | Returns the reasons for a miss or a match, as data. `outline` writes them as text. |
+| `results.witnesses_of_each(id, nodes)`, `results.explain_each(id, nodes)` | Return one such answer for each node listed, in the list's order. |
 
 There are two limits to know of:
 - **An id is only good for its own set.** One from another set isn't detected, and can silently give another selector's answers.
 - **`outline` indents at every depth,** however long the text gets. A chain that's followed through 20,000 links makes 400 MB, nearly all spaces, though its reasons stay small.
+
+### Reporting on every match
+Ask about all the nodes in one call, so that they share their searches. A loop over `witnesses` or `explain` gives the same answers, but its time can grow with the square of the tree. The list may be in any order, repeat a node, and mix matches with misses. To go on from the first example:
+```stet
+rows = results.matches(striped)
+for i, chain in results.witnesses_of_each(striped, rows) {
+  Console.print("stripe row {rows[i].position}")
+  for link in chain else panic("only a miss has no chain") {
+    Console.print("  {link.from.position} has the {link.relation} {link.to.position}")
+  }
+}
+
+for explanation in results.explain_each(striped, rows) {
+  Console.print(explanation.outline(node => "{tree.node(node).tag} {node.position}"))
+}
+```
+
+### Links that can't be trusted
+Use `Tree.of_at_most` for links that come from a file or a peer. `Tree.of` and `nested_tree` have no limit, so links that lead in a circle would fill memory. The limit is at least 1, and `children` is called at most that many times. A node that's given in two places counts twice.
+```stet
+links: List<List<Int>> = [[1], [2], [0]]
+linked = Tree<Int>.of_at_most(0, 1_000_000, node => links[node]) catch e {
+  Log.line("the file has a circle, or more than {e.limit} nodes")
+  return
+}
+```
 
 ## What it costs
 A run takes one upward and one downward pass, and keeps a bit per node for each of the set's `step_count()` steps.
@@ -79,27 +107,34 @@ The one exception is a selector that looks down at nodes that look back up: one 
 
 Five operators inside the `contains` is the fewest that's known to take a third pass. A search of selectors with up to four found none.
 
-A thousand selectors with 100 cheap tests take about half a second and 350 MB on a million nodes. A pass handles up to 64 nodes of a level at once, so a tree that's a single line of nodes is about 100 times slower. Neither a tree's depth nor a selector's is limited. A call of `witnesses` or `explain` searches a node's relatives, which at worst are the whole tree. Calls share no work, so asking about each of 20,000 rows takes seconds if each call searches their whole table. To find the one that comes closest, `explain` takes them through that part of the selector together, and no node tries a reused part twice in one search. With 50,000 alternatives and 10,000 relatives, that takes about 50 ms.
+A thousand selectors with 100 cheap tests take about half a second and 350 MB on a million nodes. A pass handles up to 64 nodes of a level at once, so a tree that's a single line of nodes is about 100 times slower. Neither a tree's depth nor a selector's is limited. A call of `witnesses` or `explain` searches a node's relatives, which at worst are the whole tree. To find the one that comes closest, `explain` takes them through that part of the selector together, and no node tries a reused part twice in one search. With 50,000 alternatives and 10,000 relatives, that takes about 50 ms.
+
+For a given selector, `witnesses_of_each` and `explain_each` take a time that's roughly in proportion to the tree plus the answers. With a small selector, each takes under a second for all of a million nodes, whether the tree is wide or deep. What they share is dropped when the call returns.
 
 A selector can grow on either side of an operator, and 100,000 links take about 0.1 s to build. One that you use again afterwards is copied, so it's slow to use a long one twice at every link.
 
 ## What's proved
 These hold for every tree, and for every selector and set, however large.
 - **The tree is yours.** It has your root, and each node has the children that your function gave, in that order. Each node has one position, and positions are document order.
+- **Indexing with a limit gives that whole tree if it fits, and fails if it doesn't.** It asks for children at most as many times as the limit, even if the links lead in a circle.
 - **A selector finds exactly the nodes that it describes,** as the table of selectors above says, each once and in document order. That covers building it, merging it into a set, the rewrite into two passes, a rewrite that's given up, and the passes themselves. `is_match` agrees with the list.
 - **It finds the same nodes alone as among others,** whatever is added before or after it.
 - **A run never asks about the same position and stored test twice,** and calls your function in no other way. Equal tests, like equal parts of selectors, are stored once.
 - **Witnesses are real.** There's a chain exactly when the node matches. Each link joins two nodes that are related as it says, and starts at the node or at the end of an earlier link. The selector would still match if it could only follow those links, leaving aside what it rules out or counts.
 - **An explanation gives the same verdict as the matches.** A miss has at least one reason, and the reasons at the top are about that node and on the verdict's side.
 - **Each reason is true of its node, for some part of a selector in the set.** A test was passed or failed as it says, a relative that it names is such a relative and fits if any does, and a rank is the node's real rank. That it's the right part is only tested, and that's nearly all that "is ruled out" and "as above" say.
+- **A search for a relative finds the closest.** That's one that fits if any does, or else one that met the most conditions in a row. Ties go to the nearest, or to the first child or descendant. That a chain or an explanation makes the right searches is only tested, as is the function that puts ties in order, which the claim shares with the code.
+- **A node gets the same witnesses and the same explanation alone as among others.** There's one answer for each node listed, in the list's order.
 
-**Where the proofs stop.** They're about calls that return, so they don't rule out a panic or a call that never ends. In a few places they rely on a check that's made on every call, such as that an index is in range, which would panic instead of giving a wrong answer. What's proved of your nodes and their answers is for a `children` and a `passes_test` that have no effects. The proofs are checked for the types and functions that the demo, test/large.stet and proved.stet use, and proved.stet allows any answers at all. They assume the claims of std and bitset. meaning.stet, rows.stet and the top of shape.stet define the words that the claims use.
+Asking about nodes can't ask a node test again, since results don't hold your function.
+
+**Where the proofs stop.** They're about calls that return, so they don't rule out a panic or a call that never ends. In a few places they rely on a check that's made on every call, such as that an index is in range, which would panic instead of giving a wrong answer. What's proved of your nodes and their answers is for a `children` and a `passes_test` that have no effects. The proofs are checked for the types and functions that the demo, the scripts in test/ and proved.stet use, and proved.stet allows any answers and any links at all. They assume the claims of std and bitset. meaning.stet, rows.stet and the tops of shape.stet and closeness.stet define the words that the claims use.
 
 **Only tested:**
 - that calls end without a panic, that tests are asked in document order, and that a failed test ends the run
-- how many passes and steps a selector takes, and that long selectors are built and explained promptly
-- which relative is the witness, that a chain has no needless links, and which relative comes closest
+- how many passes and steps a selector takes, that long selectors are built and explained promptly, and how the time for many nodes grows
+- which links a chain has, and that none is needless
 - which reasons an explanation gives, in what order and at what depth, that an "as above" has something above it, and the text of `outline`
 - `tree.find`
 
-The tests compare matches, witnesses and whole explanations with a slow, plain model on generated trees and selectors, and run trees of a million nodes. **Checked at run time:** that a rank is at least 1, and that a NodeId's position is in the tree.
+The tests compare matches, witnesses and whole explanations with a slow, plain model on generated trees and selectors, and run trees of a million nodes. **Checked at run time:** that a rank or a limit is at least 1, and that a NodeId's position is in the tree.
