@@ -75,7 +75,13 @@ fn Memo.closest(edit self, slot: Size, relation: Relation, term: TermId) -> Size
       }
 
       match @choices.get((landmark, relation, term)) {
-        some(closest) => if closest is some(beyond) { shortlist.push(Span.of(beyond)) }
+        some(closest) => {
+          // The proof is slow and unsteady without these two steps.
+          prove results.is_closest(landmark, relation, term, closest)
+          beyond = closest else continue
+          shortlist.push(Span.of(beyond))
+          prove beyond < shape.size() and covers(shortlist, beyond)  // It's the rival.
+        }
         none => unknown.push(landmark)
       }
     }
