@@ -89,3 +89,27 @@ test "each of 200,000 siblings is told that the one before it comes closest" {
     expect explanations[row - 1].reasons[0].fact == :no_relative_fits(:earlier_sibling, id(row - 1))
   }
 }
+
+test "two rows are explained promptly, though a long part is used many times" {
+  // A test asks for a node by its number. Only the last node passes any test of the part.
+  last = 19_999
+  var part = Selector<Int>.of(last).also(Selector.of(-1))
+  for n in 1..500 {
+    part = part.or_else(Selector<Int>.of(-1 - n % 25).also(Selector.of(-1 - n / 25)))
+  }
+
+  var uses = Selector<Int>.any_node().contains(part)
+  for n in 0..500 {
+    tail = Selector<Int>.of(-1 - n % 25).also(Selector.of(-1 - n / 25))
+    uses = uses.or_else(Selector<Int>.any_node().contains((copy part).also(tail)))
+  }
+
+  tree = Tree<Int>.of(0, node => [node * 2 + 1, node * 2 + 2].filter(child => child <= last))
+  var set = SelectorSet<Int>.new()
+  added = set.add(uses.child(Selector.any_node()))
+  results = set.run(tree, (node, wanted) => node == wanted)
+  rows = [1, 2].map(row => tree.find(node => node == row) else panic("the root has two children"))
+  for why in results.explain_each(added, rows) {
+    expect why.reasons.count(line => line.fact is :no_relative_fits(:descendant, _)) == 501
+  }
+}
