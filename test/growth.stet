@@ -1,5 +1,6 @@
 // Checks that the time to report on many nodes grows with the tree, and not with its square, for
-// each kind of search on each shape of tree. It compares two sizes, so a slow machine passes too.
+// each kind of search on each shape of tree. It also checks that asking about nodes together is
+// never far slower than asking one at a time. It only compares times, so a slow machine passes too.
 
 import selectors { NodeId, Relation, Selector, SelectorSet, Tree }
 
@@ -25,10 +26,14 @@ fn tree_of(form: Form, size: Int) -> Tree<Int> {
 }
 
 // Few nodes pass these, so a search for one has to go a long way.
-type Test = is_at_an_end | is_missing
+type Test = is_at_an_end | is_missing | is_below(Int)
 
 fn passes(node: Int, test: Test, size: Int) -> Bool {
-  test is :is_at_an_end and (node <= 1 or node == size - 1)
+  match test {
+    :is_at_an_end => node <= 1 or node == size - 1
+    :is_missing => false
+    :is_below(limit) => node < limit
+  }
 }
 
 fn searches() -> List<(Text, Selector<Test>)> {
@@ -80,6 +85,43 @@ fn growth(selector: Selector<Test>, small: Tree<Int>, large: Tree<Int>) -> Int? 
   none
 }
 
+// Sharing may cost this many times as much as it would to ask about each node alone.
+const most_overhead = 10
+
+// Returns an or_else of many pairs of tests, which no node gets through.
+fn long_miss() -> Selector<Test> {
+  var selector = Selector.of(Test.is_missing)
+  for n in 0..1000 {
+    selector = selector.or_else(Selector.of(Test.is_below(-n)).also(Selector.of(Test.is_missing)))
+  }
+
+  selector
+}
+
+// Asks about a few nodes and about many, taking them from the tree's two ends in turn.
+fn is_worth_sharing(selector: Selector<Test>, tree: Tree<Int>) -> Bool {
+  var set = SelectorSet<Test>.new()
+  id = set.add(selector)
+  results = set.run(tree, (node, test) => passes(node, test, tree.size()))
+  [2, 6, 20, 60].all(count => {
+    nodes = List.filled_by(count, i => {
+      NodeId { position: if i % 2 == 0 { i / 2 } else { tree.size() - 1 - i / 2 } }
+    })
+
+    for _ in 0..3 {
+      start = Clock.monotonic()
+      alone = nodes.map(node => results.explain(id, node))
+      middle = Clock.monotonic()
+      together = results.explain_each(id, nodes)
+      elapsed = Clock.monotonic() - middle
+      if together != alone { panic("the explanations differ") }
+      if elapsed <= (middle - start) * most_overhead + 1ms { return true }
+    }
+
+    false
+  })
+}
+
 fn main() {
   for form in Form.all {
     (small, large) = (tree_of(form, small_size), tree_of(form, small_size * scale))
@@ -90,5 +132,10 @@ fn main() {
     }
 
     Console.print("{form}: {scale} times the nodes take at most {worst} times as long")
+    for relation in Relation.all {
+      if not is_worth_sharing(Selector<Test>.any_node().having(relation, long_miss()), small) {
+        fail TooSlow { what: "a long selector's closest {relation} in a {form} tree" }
+      }
+    }
   }
 }
