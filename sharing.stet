@@ -8,6 +8,8 @@ type Memo<Node, Test: Key + Copy + Owned> {
   results: read Results<Node, Test>,
   // By the arguments of `closest`.
   choices: Map<(Size, Relation, TermId), Size?> = Map(),
+  // How many relatives the plain searches for each relation and term have had between them.
+  searched: Map<(Relation, TermId), Int> = Map(),
   // The running totals of each row that a rank has been counted in.
   totals: Map<StepId, List<Size>> = Map(),
 }
@@ -29,9 +31,32 @@ fn Results.memo_for(self, nodes: [NodeId]) -> Memo<Node, Test>? {
   if nodes.size > 1 { Memo { results: self } } else { none }
 }
 
-// Returns what `closest` does. It only looks as far as the node's landmarks, and beyond each of
-// those takes the relative that's closest for the landmark.
+// A plain search takes thousands of relatives through a term at once, and one by landmarks only
+// dozens, which is slow for a long term. So searches are plain until they've been over the tree
+// this many times.
+const plain_rounds = 8
+
+// Returns what `closest` does.
 fn Memo.closest(edit self, slot: Size, relation: Relation, term: TermId) -> Size? {
+  require slot < @results.tree.size()
+  claim @results.is_closest(slot, relation, term, result)
+
+  if @choices.get((slot, relation, term)) is some(choice) { return choice }
+  searched = @searched.get((relation, term)) else 0
+  if searched >= plain_rounds * @results.tree.size() {
+    return @closest_by_landmarks(slot, relation, term)
+  }
+
+  relatives = @results.tree.shape.relatives(slot, relation)
+  @searched[(relation, term)] = searched + relatives.sum(span => span.end - span.start)
+  choice = @results.closest(slot, relation, term)
+  @choices[(slot, relation, term)] = choice
+  choice
+}
+
+// Only looks as far as the node's landmarks, and beyond each of those takes the relative that's
+// closest for the landmark.
+fn Memo.closest_by_landmarks(edit self, slot: Size, relation: Relation, term: TermId) -> Size? {
   require slot < @results.tree.size()
   claim @results.is_closest(slot, relation, term, result)
 
