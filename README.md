@@ -109,7 +109,7 @@ Five operators inside the `contains` is the fewest that's known to take a third 
 
 A thousand selectors with 100 cheap tests take about half a second and 350 MB on a million nodes. A pass handles up to 64 nodes of a level at once, so a tree that's a single line of nodes is about 100 times slower. Neither a tree's depth nor a selector's is limited. A call of `witnesses` or `explain` searches a node's relatives, which at worst are the whole tree. To find the one that comes closest, `explain` takes them through that part of the selector together, and no node tries a reused part twice in one search. With 50,000 alternatives and 10,000 relatives, that takes about 50 ms.
 
-For a given selector, `witnesses_of_each` and `explain_each` take a time that's roughly in proportion to the tree plus the answers. With a small selector, each takes under a second for all of a million nodes, whether the tree is wide or deep. What they share is dropped when the call returns.
+For a given selector, `witnesses_of_each` and `explain_each` take a time that's roughly in proportion to the tree plus the answers. With a small selector, each takes about a second for all of a million nodes, whether the tree is wide or deep. A very long selector gains less from sharing, and for a short list can take a few times as long as a loop would. What they share is dropped when the call returns.
 
 A selector can grow on either side of an operator, and 100,000 links take about 0.1 s to build. One that you use again afterwards is copied, so it's slow to use a long one twice at every link.
 
@@ -132,7 +132,7 @@ Asking about nodes can't ask a node test again, since results don't hold your fu
 
 **Only tested:**
 - that calls end without a panic, that tests are asked in document order, and that a failed test ends the run
-- how many passes and steps a selector takes, that long selectors are built and explained promptly, and how the time for many nodes grows
+- how many passes and steps a selector takes, that long selectors are built and explained promptly, for one node or several, and how the time for many nodes grows
 - which links a chain has, and that none is needless
 - which reasons an explanation gives, in what order and at what depth, that an "as above" has something above it, and the text of `outline`
 - `tree.find`
