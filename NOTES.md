@@ -8,25 +8,30 @@
 5. What selectors have in common is worked out once, in one upward and one downward pass, apart from the selectors that get further passes, below.
 6. A chain of witnesses is real: each link joins two nodes that are related as it says.
 7. An explanation says only what's true of the tree, and never disagrees with the matches.
-8. No relative of that kind met more conditions in a row than the one that's said to come closest.
+8. No relative of that kind within reach met more conditions in a row than the one that's said to come closest.
 9. An explanation asks no node test again, and stays prompt for a selector that's very long or reuses a part many times.
 10. A node gets the same witnesses and the same explanation whether it's asked about alone or among others.
 11. Asking about many nodes asks no node test again.
 12. Indexing with a limit gives the whole tree if it fits, and fails if it doesn't.
+13. A demand with a boundary finds every fitting relative within reach and none beyond, and no witness link crosses its boundary.
+14. A node that's said to cut off a relative really lies between the two and matches the boundary, and that relative really fits.
 
 ## Other rules
 - "Every second row" counts among siblings, as CSS's `:nth-child(2n of row)` does. So a table with a head and a body starts counting again in each. Siblings that aren't rows aren't counted.
 - A selector means the same wherever it's used, so `table.contains(div.descendant(p))` is content with a div that's around the table. CSS's `:has(div p)` wants the div inside it, which is written `table.contains(div.contains(p))`.
-- A selector that looks down at nodes that look back up is rewritten to fit two passes, but that can double its steps for each condition on ancestors. Past a fixed amount of work, such a selector gets further passes instead. It's never refused, and its matches are the same. `pass_count` tells.
+- A relative is within reach unless a node strictly between the two matches the demand's boundary: one on the path, for ancestors and descendants, or a sibling in between. A boundary limits its own demand alone, and means the same wherever it's used.
+- A boundary on a demand about a parent, a child, or the previous or next sibling is dropped. The selector gets the id that it would have without one, and the boundary's tests aren't asked for its sake.
+- A selector that looks down at nodes that look back up, boundary nodes included, is rewritten to fit two passes, but that can double its steps for each condition on ancestors. Past a fixed amount of work, such a selector gets further passes instead. It's never refused, and its matches are the same. `pass_count` tells.
 - A node test is a value of the user's own type, and two are the same test if they're equal.
 - No node is its own ancestor, descendant or sibling. The root has no siblings, so `nth` counts it as first and last.
 - Node tests are asked in document order, and in no promised order for one node. If one fails, the run ends with that failure.
 - A node that `children` gives in two places counts as two nodes. Indexing with a limit fails as soon as the children given so far put it over, and doesn't say whether there was a circle.
 - Adding a selector that was built in the same way as an earlier one returns the same id.
-- The witness is the nearest ancestor or sibling that fits, or the first child or descendant in document order. Of the two sides of an `or_else`, it's from the first that fits. What a selector rules out has no witness.
+- The witness is the nearest ancestor or sibling that fits, or the first child or descendant in document order, among those within reach. Of the two sides of an `or_else`, it's from the first that fits. What a selector rules out has no witness, and nor has a boundary.
 - An explanation of a miss gives the first condition that was missed, and covers both sides of an `or_else`. Conditions are in the order that they're written, except that in `a.child(b)` and its like, `b`'s come before the demand for an `a`.
-- Where no relative fits, an explanation follows the one that met the most conditions in a row, for every relation and at every depth:
-  - A node test is one condition, as is `root`, and `any_node` is none. Each `except`, `nth`, `nth_last` or demand about a relative adds one, whatever is inside it. `also` joins its sides' conditions, however it's bracketed.
+- Where no relative fits, an explanation follows the one within reach that met the most conditions in a row, for every relation and at every depth:
+  - A node test is one condition, as is `root`, and `any_node` is none. Each `except`, `nth`, `nth_last` or demand about a relative adds one, whatever is inside it or its boundary. `also` joins its sides' conditions, however it's bracketed.
   - Counting stops at the first miss. A missed `or_else` counts as its better side. One that's met counts as all the conditions of its longer side.
   - Ties go to the nearest, or to the first child or descendant in document order. Counts above a billion may tie, and those that are too large for an Int always do.
+- A missed demand with a boundary says "within reach" whenever the node has such a relative, even if no boundary node is in the way. If a relative out of reach fits, a second reason follows the first one's grounds. It names the relative that would be the witness with no boundary, and the boundary node between them that's nearest to the node. The two reasons are one part, so one "as above" stands for both.
 - Within one explanation, a part of a selector is spelled out once for a node, and after that is "as above". A part that fits by `any_node` alone gives no reason, however often it's used.
