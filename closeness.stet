@@ -11,7 +11,7 @@ type Count = Int
 fn count_conditions(term: Term, counts: [Count]) -> Count {
   match term {
     :any_node => 0
-    :passes(_) | :has(_, _) => 1
+    :passes(_) | :has(_, _, _) => 1
     :both(a, b) => counts[a].saturating_add(counts[b])
     :either(a, b) => max(counts[a], counts[b])
     :without(a, _) | :nth(_, a) => counts[a].saturating_add(1)
@@ -39,7 +39,7 @@ spec fn Results.score(self, id: Int, slot: Int) -> Int {
 
   term = @set.table.terms.items.get(id) else return 0
   match term {
-    :any_node | :passes(_) | :has(_, _) => 0
+    :any_node | :passes(_) | :has(_, _, _) => 0
     :either(a, b) => max(@score(a, slot), @score(b, slot))
     :both(a, _) | :without(a, _) | :nth(_, a) if not @fits(a, slot) => @score(a, slot)
     :both(a, b) => min(@set.condition_counts[a] + @score(b, slot), Int.max_value())
@@ -276,7 +276,7 @@ fn Results.advance(
   }
 
   match @term(term) {
-    :any_node | :passes(_) | :has(_, _) => none
+    :any_node | :passes(_) | :has(_, _, _) => none
     :either(a, b) => {
       @follow(a, met, nodes, edit waiting)
       @follow(b, met, nodes, edit waiting)

@@ -164,15 +164,15 @@ spec fn Results.is_true_of(self, id: Int, slot: Int, fact: Fact<Test>) -> Bool {
     :failed(test) => term is :passes(asked)
       and @set.tests()[asked] == test
       and not @scene().passing(test).has(slot)
-    :relative_fits(relation, other) => term is :has(wanted, a)
+    :relative_fits(relation, other) => term is :has(wanted, a, _)
       and wanted == relation
       and shape.is_related(slot, relation, @tree.slot(other))
       and @fits(a, @tree.slot(other))
-    :no_relative_fits(relation, other) => term is :has(wanted, a)
+    :no_relative_fits(relation, other) => term is :has(wanted, a, _)
       and wanted == relation
       and shape.is_related(slot, relation, @tree.slot(other))
       and not @nodes(a).has_relative(shape, slot, relation)
-    :no_relative(relation) => term is :has(wanted, _)
+    :no_relative(relation) => term is :has(wanted, _, _)
       and wanted == relation
       and every other in 0..shape.size() { not shape.is_related(slot, relation, other) }
     :right_rank(rank, ranks) | :wrong_rank(rank, ranks) => term is :nth(wanted, a)
@@ -247,7 +247,7 @@ inline fn Results.answer(
       if @holds(a, slot) == holds { waiting.push(Question { term: a, slot, depth }) }
       none
     }
-    :has(relation, a) => {
+    :has(relation, a, _) => {
       relative =
         @relative_to_follow(slot, relation, a, edit memo) else return :no_relative(relation)
       waiting.push(Question { term: a, slot: relative, depth: depth + 1 })

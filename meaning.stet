@@ -1,6 +1,6 @@
 // What terms mean, for claims. It's written to be plainly right, and nothing here is built.
 
-import ./rows { Row, all_nodes, no_nodes, with_rank, with_relative }
+import ./rows { Row, all_nodes, no_nodes, with_rank, with_reachable, with_relative }
 import ./shape { Shape }
 import ./terms { Term }
 
@@ -31,7 +31,8 @@ pub spec fn Meaning.row(self, id: Int) -> Row {
     :both(a, b) => @row(a).intersection(@row(b))
     :either(a, b) => @row(a).union(@row(b))
     :without(a, b) => @row(a).difference(@row(b))
-    :has(relation, a) => with_relative(@shape, relation, @row(a))
+    :has(relation, a, none) => with_relative(@shape, relation, @row(a))
+    :has(relation, a, some(b)) => with_reachable(@shape, relation, @row(a), @row(b))
     :nth(ranks, a) => with_rank(@shape, ranks, @row(a))
   }
 }
@@ -44,10 +45,10 @@ pub proof fn rows_are_kept(earlier: Meaning, later: Meaning, id: Int) {
   claim later.row(id) == earlier.row(id)
 
   term = earlier.terms[id]
-  if term is :both(a, b) | :either(a, b) | :without(a, b) {
+  if term is :both(a, b) | :either(a, b) | :without(a, b) | :has(_, a, some(b)) {
     rows_are_kept(earlier, later, a)
     rows_are_kept(earlier, later, b)
   }
 
-  if term is :has(_, a) | :nth(_, a) { rows_are_kept(earlier, later, a) }
+  if term is :has(_, a, none) | :nth(_, a) { rows_are_kept(earlier, later, a) }
 }

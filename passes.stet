@@ -92,6 +92,17 @@ fn fill(edit grid: Grid, row: StepId, step: Step, shape: Shape, depth: Size) {
     :has(:next_sibling, a) => mark_neighbors(edit grid, row, a, shape, level, -1)
     :has(:earlier_sibling, a) => mark_later_siblings(edit grid, row, a, shape, level)
     :has(:later_sibling, a) => mark_earlier_siblings(edit grid, row, a, shape, level)
+    :reaches(:ancestor, a, b) => if depth > 0 {
+      mark_children(edit grid, row, a, shape, shape.level(depth - 1))
+      hand_down(edit grid, row, b, shape, shape.level(depth - 1))
+    }
+    :reaches(:descendant, a, b) => {
+      mark_parents(edit grid, row, a, shape, shape.children(level))
+      hand_up(edit grid, row, b, shape, shape.children(level))
+    }
+    :reaches(:earlier_sibling, a, b) => mark_later_in_reach(edit grid, row, a, b, shape, level)
+    :reaches(:later_sibling, a, b) => mark_earlier_in_reach(edit grid, row, a, b, shape, level)
+    :reaches(_, _, _) => panic("no other relation is planned with a boundary")
     :nth(ranks, a) => mark_ranks(edit grid, row, a, shape, level, ranks)
   }
 }
@@ -130,7 +141,27 @@ fn mark_parents(edit grid: Grid, row: StepId, source: StepId, shape: Shape, leve
 
     grid.add(row, shape.parent(slot) else panic("a level of children doesn't have the root"))
     proof family_is_in_level(shape, level, slot)
-    rest.start = shape.siblings(slot).end
+    rest.start = min(shape.siblings(slot).end, rest.end)
+  }
+}
+
+// Marks the children of the nodes that `row` has in a level, apart from boundary nodes.
+fn hand_down(edit grid: Grid, row: StepId, boundary: StepId, shape: Shape, level: Span) {
+  var rest = level
+  while grid.first(row, rest) is some(start) {
+    end = grid.first(boundary, Span { start, end: level.end }) else level.end
+    mark_children(edit grid, row, row, shape, Span { start, end })
+    rest.start = min(end + 1, level.end)
+  }
+}
+
+// Does the same for their parents.
+fn hand_up(edit grid: Grid, row: StepId, boundary: StepId, shape: Shape, level: Span) {
+  var rest = level
+  while grid.first(row, rest) is some(start) {
+    end = grid.first(boundary, Span { start, end: level.end }) else level.end
+    mark_parents(edit grid, row, row, shape, Span { start, end })
+    rest.start = min(end + 1, level.end)
   }
 }
 
@@ -193,6 +224,39 @@ fn mark_earlier_siblings(edit grid: Grid, row: StepId, source: StepId, shape: Sh
     earlier = shape.earlier_siblings(slot)
     grid.add_span(row, earlier)
     rest.end = earlier.start
+  }
+}
+
+// A node that's marked on the way to a boundary reaches no further itself, so it's passed over.
+fn mark_later_in_reach(
+  edit grid: Grid,
+  row: StepId,
+  source: StepId,
+  boundary: StepId,
+  shape: Shape,
+  level: Span,
+) {
+  var rest = level
+  while grid.first(source, rest) is some(slot) {
+    later = shape.later_in_reach(slot, grid, boundary)
+    grid.add_span(row, later)
+    rest.start = max(later.start, later.end - 1)
+  }
+}
+
+fn mark_earlier_in_reach(
+  edit grid: Grid,
+  row: StepId,
+  source: StepId,
+  boundary: StepId,
+  shape: Shape,
+  level: Span,
+) {
+  var rest = level
+  while grid.last(source, rest) is some(slot) {
+    earlier = shape.earlier_in_reach(slot, grid, boundary)
+    grid.add_span(row, earlier)
+    rest.end = min(earlier.end, earlier.start + 1)
   }
 }
 

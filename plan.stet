@@ -16,6 +16,7 @@ pub type Step =
   | either(StepId, StepId)
   | without(StepId, StepId)
   | has(Relation, StepId)
+  | reaches(Relation, StepId, StepId)  // This is `has` with a boundary, which is the second step.
   | nth(Ranks, StepId)
   | reserved  // It will be about a node's children. See `reserve_child_step`.
 
@@ -29,6 +30,7 @@ pub spec fn Step.holds(self, shape: Shape, grid: Grid, slot: Int) -> Bool {
     :either(a, b) => grid.bit(a, slot) or grid.bit(b, slot)
     :without(a, b) => grid.bit(a, slot) and not grid.bit(b, slot)
     :has(relation, a) => grid.row(a).has_relative(shape, slot, relation)
+    :reaches(relation, a, b) => grid.row(a).has_reachable(shape, slot, relation, grid.row(b))
     :nth(ranks, a) => grid.row(a).has_ranked(shape, slot, ranks)
   }
 }
@@ -74,6 +76,13 @@ pub spec fn can_run(step: Step, id: Int, passes: [Pass]) -> Bool {
     :has(:descendant, a) => is_ready(a, id, passes) and is_upward(passes[id])
     :has(:parent | :ancestor, a) => is_ready(a, id, passes) and not is_upward(passes[id])
     :has(_, a) | :nth(_, a) => is_ready(a, id, passes)
+    :reaches(relation, a, b) => is_ready(a, id, passes)
+      and is_ready(b, id, passes)
+      and match relation {
+        :ancestor => not is_upward(passes[id])
+        :descendant => is_upward(passes[id])
+        else => relation.can_be_far()
+      }
   }
 }
 
@@ -154,6 +163,13 @@ pub fn Plan.has(edit self, relation: Relation, a: StepId) -> StepId {
   if a == nowhere { nowhere } else { @add(:has(relation, a)) }
 }
 
+pub fn Plan.reaches(edit self, relation: Relation, a: StepId, boundary: StepId) -> StepId {
+  claim @stands_for(result, :reaches(relation, a, boundary))
+
+  if a == nowhere or boundary == nowhere or not relation.can_be_far() { return @has(relation, a) }
+  @add(:reaches(relation, a, boundary))
+}
+
 // Adds a step about a node's children, whose operand is given later and may depend on the step
 // itself. That's safe because the children's whole level is finished first.
 pub fn Plan.reserve_child_step(edit self) -> StepId {
@@ -216,13 +232,21 @@ fn Plan.add(edit self, step: Step) -> StepId {
   @steps.size - 1
 }
 
-// A step that reads another level needs a pass that has been to that level already.
 fn Plan.earliest_pass(self, step: Step) -> Pass {
   match step {
     :always | :nowhere | :passes(_) | :reserved => first_upward
     :both(a, b) | :either(a, b) | :without(a, b) => max(@passes[a], @passes[b])
-    :has(:parent | :ancestor, a) => @passes[a] + Int(is_upward(@passes[a]))
-    :has(:child | :descendant, a) => @passes[a] + Int(not is_upward(@passes[a]))
-    :has(_, a) | :nth(_, a) => @passes[a]
+    :has(relation, a) => pass_for(relation, @passes[a])
+    :reaches(relation, a, b) => pass_for(relation, max(@passes[a], @passes[b]))
+    :nth(_, a) => @passes[a]
+  }
+}
+
+// A step that reads another level needs a pass that has been to that level already.
+fn pass_for(relation: Relation, ready: Pass) -> Pass {
+  match relation {
+    :parent | :ancestor => ready + Int(is_upward(ready))
+    :child | :descendant => ready + Int(not is_upward(ready))
+    else => ready
   }
 }

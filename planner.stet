@@ -60,7 +60,8 @@ fn Planner.step_for(edit self, terms: [Term], id: TermId) -> StepId {
     :both(a, b) => @plan.both(@steps[a], @steps[b])
     :either(a, b) => @plan.either(@steps[a], @steps[b])
     :without(a, b) => @plan.without(@steps[a], @steps[b])
-    :has(relation, a) => {
+    :has(relation, a, some(b)) => @plan.reaches(relation, @steps[a], @steps[b])
+    :has(relation, a, none) => {
       is_tangled = relation is :child | :descendant and @plan.pass_of(@steps[a]) == first_downward
       if is_tangled and @rewrite(terms, id) is some(step) { return step }
       step = @plan.has(relation, @steps[a])

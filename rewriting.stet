@@ -119,13 +119,14 @@ fn Planner.work_out_cases(edit self, terms: [Term], id: TermId) -> Cases {
     :both(a, b) => @both(@cases_of(terms, a), @cases_of(terms, b))
     :either(a, b) => @either(@cases_of(terms, a), @cases_of(terms, b))
     :without(a, b) => @both(@cases_of(terms, a), @negated(@cases_of(terms, b)))
-    :has(:parent | :ancestor, _) => {
+    :has(_, _, some(_)) => fail TooManyCases {}  // Boundaries aren't rewritten yet.
+    :has(:parent | :ancestor, _, _) => {
       proof conditions_are_terms(terms, id)
       one_case([Condition { term: id, holds: true }], always)
     }
-    :has(:descendant, a) => @has_descendant(terms, @cases_of(terms, a))
-    :has(:child, a) => @has_child(terms, @cases_of(terms, a))
-    :has(sibling, a) => @has_sibling(sibling, @cases_of(terms, a))
+    :has(:descendant, a, none) => @has_descendant(terms, @cases_of(terms, a))
+    :has(:child, a, none) => @has_child(terms, @cases_of(terms, a))
+    :has(sibling, a, none) => @has_sibling(sibling, @cases_of(terms, a))
     :nth(ranks, a) => @nth(ranks, @cases_of(terms, a))
   }
 }
@@ -313,11 +314,11 @@ fn Planner.condition_seen_from_parent(edit self, terms: [Term], condition: Condi
 
 // Returns the kind of relative that a condition is about, and the term that's asked of it.
 fn Condition.demand(self, terms: [Term]) -> (Relation, TermId) {
-  claim result.0 is :parent | :ancestor and terms[@term] == :has(result.0, result.1)
+  claim result.0 is :parent | :ancestor and terms[@term] == :has(result.0, result.1, none)
   claim is_condition(terms, @term)
 
   match terms[@term] {
-    :has(relation, a) if relation is :parent | :ancestor => {
+    :has(relation, a, none) if relation is :parent | :ancestor => {
       proof conditions_are_terms(terms, @term)
       (relation, a)
     }

@@ -55,6 +55,19 @@ pub spec fn with_relative(shape: Shape, relation: Relation, row: Row) -> Row {
   Row { bits: range_list(0, shape.size()).map(s => row.has_relative(shape, s, relation)) }
 }
 
+// Returns the nodes that have such a relative in a row, and within reach.
+pub spec fn with_reachable(shape: Shape, relation: Relation, row: Row, boundary: Row) -> Row {
+  opaque
+
+  claim every s in 0..shape.size() {
+    result.has(s) == row.has_reachable(shape, s, relation, boundary)
+  }
+
+  Row {
+    bits: range_list(0, shape.size()).map(s => row.has_reachable(shape, s, relation, boundary)),
+  }
+}
+
 // Returns those of a row's nodes that have a wanted rank.
 pub spec fn with_rank(shape: Shape, ranks: Ranks, row: Row) -> Row {
   opaque
@@ -67,6 +80,26 @@ pub spec fn with_rank(shape: Shape, ranks: Ranks, row: Row) -> Row {
 // Says whether the row has any such relative of a node.
 pub spec fn Row.has_relative(self, shape: Shape, slot: Int, relation: Relation) -> Bool {
   any other in 0..shape.size() { shape.is_related(slot, relation, other) and @has(other) }
+}
+
+// Says whether `other` is such a relative of a node, with none of this row's nodes between them.
+pub spec fn Row.lets_reach(self, shape: Shape, slot: Int, relation: Relation, other: Int) -> Bool {
+  shape.is_related(slot, relation, other) and every middle in 0..shape.size() {
+    if shape.is_between(slot, relation, other, middle) { not @has(middle) }
+  }
+}
+
+// Says whether the row has any such relative of a node that's within reach.
+pub spec fn Row.has_reachable(
+  self,
+  shape: Shape,
+  slot: Int,
+  relation: Relation,
+  boundary: Row,
+) -> Bool {
+  any other in 0..shape.size() {
+    boundary.lets_reach(shape, slot, relation, other) and @has(other)
+  }
 }
 
 // Returns a node's number among those of its siblings that are in the row.

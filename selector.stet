@@ -2,7 +2,7 @@
 
 import ./counting { Rank, Ranks }
 import ./meaning { Scene }
-import ./rows { Row, all_nodes, with_rank, with_relative }
+import ./rows { Row, all_nodes, with_rank, with_reachable, with_relative }
 import ./shape { Relation }
 import ./terms { Term, TermId, Terms }
 
@@ -19,6 +19,19 @@ pub spec fn Selector.nodes(self, scene: Scene<Test>) -> Row { @table.row(scene, 
 // Returns the nodes that have one of a selector's nodes as such a relative.
 pub spec fn Selector.seen_as(self, scene: Scene<Test>, relation: Relation) -> Row {
   with_relative(scene.shape, relation, @nodes(scene))
+}
+
+// Does the same for the relatives within reach, which with no boundary is all of them.
+pub spec fn Selector.seen_within(
+  self,
+  scene: Scene<Test>,
+  relation: Relation,
+  boundary: Selector<Test>?,
+) -> Row {
+  match boundary {
+    some(limit) => with_reachable(scene.shape, relation, @nodes(scene), limit.nodes(scene))
+    none => @seen_as(scene, relation)
+  }
 }
 
 // Says that a selector describes just these nodes, in every tree.
@@ -74,40 +87,64 @@ pub fn Selector.except(take self, take other: Selector<Test>) -> Selector<Test> 
   @joined(other, (edit _, ours, theirs) => :without(ours, theirs))
 }
 
-// Keeps the nodes that have such a relative among the matches of `relative`.
+// Keeps the nodes that have such a relative among the matches of `relative`. With a boundary, the
+// relative has to be *within reach*: no node strictly between the two may match the boundary.
 pub fn Selector.having(
   take self,
   relation: Relation,
   take relative: Selector<Test>,
+  take boundary: Selector<Test>? = none,
 ) -> Selector<Test> {
   claim result.means(
-    scene => (old self).nodes(scene).intersection((old relative).seen_as(scene, relation))
+    scene => (old self).nodes(scene)
+      .intersection((old relative).seen_within(scene, relation, old boundary))
   )
 
-  @joined(relative, (edit table, ours, theirs) => :both(ours, table.add(:has(relation, theirs))))
+  if relation.can_be_far() and take boundary is some(limit) {
+    return @also(relative.reached(relation, limit))
+  }
+
+  @joined(
+    relative,
+    (edit table, ours, theirs) => :both(ours, table.add(:has(relation, theirs, none))),
+  )
 }
 
-// Keeps the nodes that have no such relative among the matches of `relative`.
+// Keeps the nodes that have no such relative within reach among the matches of `relative`.
 pub fn Selector.lacking(
   take self,
   relation: Relation,
   take relative: Selector<Test>,
+  take boundary: Selector<Test>? = none,
 ) -> Selector<Test> {
   claim result.means(
-    scene => (old self).nodes(scene).difference((old relative).seen_as(scene, relation))
+    scene => (old self).nodes(scene)
+      .difference((old relative).seen_within(scene, relation, old boundary))
   )
 
-  @joined(relative, (edit table, ours, theirs) => :without(ours, table.add(:has(relation, theirs))))
+  if relation.can_be_far() and take boundary is some(limit) {
+    return @except(relative.reached(relation, limit))
+  }
+
+  @joined(
+    relative,
+    (edit table, ours, theirs) => :without(ours, table.add(:has(relation, theirs, none))),
+  )
 }
 
 // Keeps the nodes that have a descendant among the matches of `inner`. That selector means what it
 // does anywhere else, so the ancestors that it asks for may be outside the node.
-pub fn Selector.contains(take self, take inner: Selector<Test>) -> Selector<Test> {
+pub fn Selector.contains(
+  take self,
+  take inner: Selector<Test>,
+  take boundary: Selector<Test>? = none,
+) -> Selector<Test> {
   claim result.means(
-    scene => (old self).nodes(scene).intersection((old inner).seen_as(scene, :descendant))
+    scene => (old self).nodes(scene)
+      .intersection((old inner).seen_within(scene, :descendant, old boundary))
   )
 
-  @having(:descendant, inner)
+  @having(:descendant, inner, boundary)
 }
 
 // Selects the children of these nodes that `child` matches, as CSS's `a > b` does.
@@ -120,12 +157,17 @@ pub fn Selector.child(take self, take child: Selector<Test>) -> Selector<Test> {
 }
 
 // Selects the descendants of these nodes that `descendant` matches, as CSS's `a b` does.
-pub fn Selector.descendant(take self, take descendant: Selector<Test>) -> Selector<Test> {
+pub fn Selector.descendant(
+  take self,
+  take descendant: Selector<Test>,
+  take boundary: Selector<Test>? = none,
+) -> Selector<Test> {
   claim result.means(
-    scene => (old descendant).nodes(scene).intersection((old self).seen_as(scene, :ancestor))
+    scene => (old descendant).nodes(scene)
+      .intersection((old self).seen_within(scene, :ancestor, old boundary))
   )
 
-  @leading_to(descendant, :ancestor)
+  @leading_to(descendant, :ancestor, boundary)
 }
 
 // Selects the siblings just after these nodes that `next` matches, as CSS's `a + b` does.
@@ -138,12 +180,17 @@ pub fn Selector.next_sibling(take self, take next: Selector<Test>) -> Selector<T
 }
 
 // Selects the siblings anywhere after these nodes that `later` matches, as CSS's `a ~ b` does.
-pub fn Selector.later_sibling(take self, take later: Selector<Test>) -> Selector<Test> {
+pub fn Selector.later_sibling(
+  take self,
+  take later: Selector<Test>,
+  take boundary: Selector<Test>? = none,
+) -> Selector<Test> {
   claim result.means(
-    scene => (old later).nodes(scene).intersection((old self).seen_as(scene, :earlier_sibling))
+    scene => (old later).nodes(scene)
+      .intersection((old self).seen_within(scene, :earlier_sibling, old boundary))
   )
 
-  @leading_to(later, :earlier_sibling)
+  @leading_to(later, :earlier_sibling, boundary)
 }
 
 // Counts this selector's matches in each group of siblings, from 1, and keeps number `first`. With
@@ -173,11 +220,34 @@ pub fn Selector.nth_last(take self, first: Rank, step: Size = 0) -> Selector<Tes
   @wrapped(top => :nth(Ranks { first, step, is_from_end: true }, top))
 }
 
-// Means `next.having(back, self)`, but keeps the terms in the order that they were written.
-fn Selector.leading_to(take self, take next: Selector<Test>, back: Relation) -> Selector<Test> {
-  claim result.means(scene => (old next).nodes(scene).intersection((old self).seen_as(scene, back)))
+// Means `next.having(back, self, boundary)`, but keeps the terms in the order that they were
+// written.
+fn Selector.leading_to(
+  take self,
+  take next: Selector<Test>,
+  back: Relation,
+  take boundary: Selector<Test>? = none,
+) -> Selector<Test> {
+  claim result.means(
+    scene => (old next).nodes(scene).intersection((old self).seen_within(scene, back, old boundary))
+  )
 
-  @joined(next, (edit table, ours, theirs) => :both(theirs, table.add(:has(back, ours))))
+  if take boundary is some(limit) {
+    return @reached(back, limit).joined(next, (edit _, ours, theirs) => :both(theirs, ours))
+  }
+
+  @joined(next, (edit table, ours, theirs) => :both(theirs, table.add(:has(back, ours, none))))
+}
+
+// Selects the nodes that have one of these as such a relative, within reach.
+fn Selector.reached(
+  take self,
+  relation: Relation,
+  take boundary: Selector<Test>,
+) -> Selector<Test> {
+  claim result.means(scene => (old self).seen_within(scene, relation, old boundary))
+
+  @joined(boundary, (edit _, ours, theirs) => :has(relation, ours, theirs))
 }
 
 fn Selector.wrapped(take self, wrap: fn(TermId) -> Term) -> Selector<Test> {

@@ -4,7 +4,9 @@
 // are a node's children, which lets a pass work on many nodes at once. A node's *position* is its
 // place in document order, where a node comes before its children.
 
-part landmarks, proofs/shape
+part landmarks, reach, proofs/shape
+
+import ./grid { Grid }
 
 // What one node can be to another. No node is its own relative.
 pub type Relation =
@@ -20,6 +22,11 @@ pub type Relation =
 // Says whether such a relative comes before the node.
 internal fn Relation.looks_back(self) -> Bool {
   self is :parent | :ancestor | :previous_sibling | :earlier_sibling
+}
+
+// Says whether a node can lie between another and such a relative of it.
+internal fn Relation.can_be_far(self) -> Bool {
+  self is :ancestor | :descendant | :earlier_sibling | :later_sibling
 }
 
 // The slots from `start` up to, but not including, `end`.
@@ -80,6 +87,12 @@ pub spec fn Shape.is_related(self, slot: Int, relation: Relation, other: Int) ->
     :earlier_sibling => @is_earlier_sibling(other, slot)
     :later_sibling => @is_earlier_sibling(slot, other)
   }
+}
+
+// Says whether `middle` lies strictly between a node and such a relative: on the path from one to
+// the other, or among the siblings in between.
+pub spec fn Shape.is_between(self, slot: Int, relation: Relation, other: Int, middle: Int) -> Bool {
+  @is_related(slot, relation, middle) and @is_related(middle, relation, other)
 }
 
 // The root's depth is 0.

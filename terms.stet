@@ -3,7 +3,7 @@
 import ./counting { Ranks }
 import ./meaning { Meaning, Scene, rows_are_kept }
 import ./pool { Pool }
-import ./rows { Row, all_nodes, with_rank, with_relative }
+import ./rows { Row, all_nodes, with_rank, with_reachable, with_relative }
 import ./shape { Relation }
 
 pub type TestId = Size
@@ -16,15 +16,17 @@ pub type Term =
   | both(TermId, TermId)
   | either(TermId, TermId)
   | without(TermId, TermId)
-  | has(Relation, TermId)  // The term holds for at least one such relative.
+  // The first term holds for at least one such relative. The second is a boundary, which mustn't
+  // hold for any node in between.
+  | has(Relation, TermId, TermId?)
   // The term holds, and the node has such a rank among siblings where it does.
   | nth(Ranks, TermId)
 
 pub fn Term.operands(self) -> List<TermId> {
   match self {
     :any_node | :passes(_) => []
-    :both(a, b) | :either(a, b) | :without(a, b) => [a, b]
-    :has(_, a) | :nth(_, a) => [a]
+    :both(a, b) | :either(a, b) | :without(a, b) | :has(_, a, some(b)) => [a, b]
+    :has(_, a, none) | :nth(_, a) => [a]
   }
 }
 
@@ -33,8 +35,9 @@ pub spec fn Term.fits(self, term_count: Int, test_count: Int) -> Bool {
   match self {
     :any_node => true
     :passes(test) => test < test_count
-    :both(a, b) | :either(a, b) | :without(a, b) => a < term_count and b < term_count
-    :has(_, a) | :nth(_, a) => a < term_count
+    :both(a, b) | :either(a, b) | :without(a, b) | :has(_, a, some(b)) =>
+      a < term_count and b < term_count
+    :has(_, a, none) | :nth(_, a) => a < term_count
   }
 }
 
@@ -101,7 +104,9 @@ internal fn Terms.add(edit self, term: Term) -> TermId {
       :both(a, b) => @row(scene, a).intersection(@row(scene, b))
       :either(a, b) => @row(scene, a).union(@row(scene, b))
       :without(a, b) => @row(scene, a).difference(@row(scene, b))
-      :has(relation, a) => with_relative(scene.shape, relation, @row(scene, a))
+      :has(relation, a, none) => with_relative(scene.shape, relation, @row(scene, a))
+      :has(relation, a, some(b)) =>
+        with_reachable(scene.shape, relation, @row(scene, a), @row(scene, b))
       :nth(ranks, a) => with_rank(scene.shape, ranks, @row(scene, a))
     }
   }
@@ -129,7 +134,7 @@ pub fn Terms.merge(edit self, other: Terms<Test>, wanted: TermId) -> TermId {
       :both(a, b) => @add(:both(ids[a], ids[b]))
       :either(a, b) => @add(:either(ids[a], ids[b]))
       :without(a, b) => @add(:without(ids[a], ids[b]))
-      :has(relation, a) => @add(:has(relation, ids[a]))
+      :has(relation, a, boundary) => @add(:has(relation, ids[a], boundary.map(b => ids[b])))
       :nth(ranks, a) => @add(:nth(ranks, ids[a]))
     })
   }

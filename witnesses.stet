@@ -90,7 +90,7 @@ inline fn Results.chain(
       :both(a, b) => waiting.extend([(b, slot), (a, slot)])
       :either(a, b) => waiting.push((if @holds(a, slot) { a } else { b }, slot))
       :without(a, _) | :nth(_, a) => waiting.push((a, slot))
-      :has(relation, a) => {
+      :has(relation, a, _) => {
         relative = @witness(slot, relation, a, edit memo)
         links.add(Link { from: @tree.id_of(slot), relation, to: @tree.id_of(relative) })
         waiting.push((a, relative))
@@ -167,7 +167,7 @@ spec fn Results.is_shown(self, links: [Link], id: Int, slot: Int) -> Bool {
     :both(a, b) => @is_shown(links, a, slot) and @is_shown(links, b, slot)
     :either(a, b) => @is_shown(links, a, slot) or @is_shown(links, b, slot)
     :without(a, _) | :nth(_, a) => @is_shown(links, a, slot)
-    :has(relation, a) => any link in links {
+    :has(relation, a, _) => any link in links {
       @tree.slot(link.from) == slot
         and link.relation == relation
         and @is_shown(links, a, @tree.slot(link.to))

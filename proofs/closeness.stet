@@ -6,7 +6,7 @@ spec fn are_counts(terms: [Term], counts: [Count]) -> Bool {
   counts.size <= terms.size and every id, count in counts {
     count >= 0 and match terms[id] {
       :any_node => count == 0
-      :passes(_) | :has(_, _) => count == 1
+      :passes(_) | :has(_, _, _) => count == 1
       :both(a, b) => a < id and b < id and count == min(counts[a] + counts[b], Int.max_value())
       :either(a, b) => a < id and b < id and count == max(counts[a], counts[b])
       :without(a, _) | :nth(_, a) => a < id and count == min(counts[a] + 1, Int.max_value())

@@ -112,7 +112,9 @@ proof fn fits_by_its_parts<Node, Test: Key + Copy + Owned>(
       :both(a, b) => results.fits(a, slot) and results.fits(b, slot)
       :either(a, b) => results.fits(a, slot) or results.fits(b, slot)
       :without(a, b) => results.fits(a, slot) and not results.fits(b, slot)
-      :has(relation, a) => results.nodes(a).has_relative(results.tree.shape, slot, relation)
+      :has(relation, a, none) => results.nodes(a).has_relative(results.tree.shape, slot, relation)
+      :has(relation, a, some(b)) =>
+        results.nodes(a).has_reachable(results.tree.shape, slot, relation, results.nodes(b))
       :nth(ranks, a) => results.nodes(a).has_ranked(results.tree.shape, slot, ranks)
     }
   }
@@ -132,7 +134,7 @@ spec fn Results.rests_on(
     :both(a, b) => is_covered((a, slot)) and is_covered((b, slot))
     :either(a, b) => is_covered((a, slot)) or is_covered((b, slot))
     :without(a, _) | :nth(_, a) => is_covered((a, slot))
-    :has(relation, a) => any link in links {
+    :has(relation, a, _) => any link in links {
       other = @tree.slot(link.to)
       @tree.slot(link.from) == slot
         and link.relation == relation

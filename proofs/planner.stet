@@ -11,7 +11,7 @@ spec fn is_true_under(world: World, parent: Int, term: Int) -> Bool {
   opaque
 
   parent >= 0
-    and world.meaning.terms.get(term) is some(:has(relation, a))
+    and world.meaning.terms.get(term) is some(:has(relation, a, none))
     and (world.meaning.row(a).has(parent)
       or (relation == :ancestor
         and world.meaning.row(a).has_relative(world.meaning.shape, parent, :ancestor)))
@@ -213,10 +213,10 @@ spec fn is_condition(terms: [Term], id: Int) -> Bool {
 }
 
 proof fn conditions_are_terms(terms: [Term], id: Int) {
-  require 0 <= id < terms.size, terms[id] is :has(:parent | :ancestor, _)
+  require 0 <= id < terms.size, terms[id] is :has(:parent | :ancestor, _, none)
   claim is_condition(terms, id)
 
-  if terms[id] is :has(_, a) {
+  if terms[id] is :has(_, a, _) {
     prove every world: World {
       if terms.is_prefix_of(world.meaning.terms) {
         every s in 0..world.size() {

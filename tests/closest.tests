@@ -3,37 +3,10 @@
 import random
 import selectors { Relation, Selector, SelectorSet, Tree }
 
-import ./documents { Document, Move, id, parse }
+import ./documents { Document, Move, id }
 import ./drawn { draw_conditions, draw_document, draw_recipe }
 import ./model { Recipe }
-
-fn named(name: Text) -> Selector<Text> { Selector.of(name) }
-
-data Page { names: List<Text>, document: Document }
-
-// Reads a tree such as "doc(a.b c)", where the node a.b passes the tests a and b.
-fn page(text: Str) -> Page {
-  names = text.replace("(", " ").replace(")", " ").words().map(name => "{name}")
-
-  // parse wants one letter for each node.
-  var skeleton = "{text}"
-  for name in names {
-    (before, after) = skeleton.cut_text(name)
-    skeleton = "{before}*{after else ""}"
-  }
-
-  Page { names, document: parse(skeleton) }
-}
-
-fn why(within: Page, selector: Selector<Text>, node: Int) -> Text {
-  var set = SelectorSet<Text>.new()
-  added = set.add(selector)
-  tree = within.document.tree()
-  set
-    .run(tree, (each, wanted) => within.names[each].split('.').has(wanted))
-    .explain(added, id(node))
-    .outline(each => "{within.names[each.position]} {each.position}")
-}
+import ./pages { named, page, why }
 
 fn rows() -> Selector<Text> {
   named("table")
