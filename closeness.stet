@@ -22,6 +22,23 @@ fn count_conditions(term: Term, counts: [Count]) -> Count {
 // Taking this many blocks at a time keeps each of those attempts small.
 const batch_size = 64
 
+// Asks for such a relative that fits a term, or else the one that comes closest.
+data Search { relation: Relation, term: TermId, boundary: TermId? = none }
+
+// Says whether `other` is such a relative of a node, and is within reach.
+spec fn Results.reaches(
+  self,
+  slot: Int,
+  relation: Relation,
+  boundary: TermId?,
+  other: Int,
+) -> Bool {
+  match boundary {
+    some(b) => @nodes(b).lets_reach(@tree.shape, slot, relation, other)
+    none => @tree.shape.is_related(slot, relation, other)
+  }
+}
+
 // Says that `a` is a better choice than `b`.
 spec fn Results.is_closer(self, relation: Relation, term: Int, a: Int, b: Int) -> Bool {
   if @fits(term, a) != @fits(term, b) { return @fits(term, a) }
@@ -47,8 +64,13 @@ spec fn Results.score(self, id: Int, slot: Int) -> Int {
   }
 }
 
-spec fn Results.is_closest(self, slot: Int, relation: Relation, term: Int, choice: Size?) -> Bool {
-  @is_best(relation, term, choice, other => @tree.shape.is_related(slot, relation, other))
+spec fn Results.is_closest(self, slot: Int, search: Search, choice: Size?) -> Bool {
+  @is_best(
+    search.relation,
+    search.term,
+    choice,
+    other => @reaches(slot, search.relation, search.boundary, other),
+  )
 }
 
 // Says that a choice is the best of the candidates, and is only none if there aren't any.
@@ -67,14 +89,25 @@ spec fn Results.is_best(
     }
 }
 
-// Returns a relative that fits, or else the one that comes closest.
-fn Results.closest(self, slot: Size, relation: Relation, term: TermId) -> Size? {
+// Returns a relative within reach that fits, or else the one that comes closest.
+fn Results.closest(self, slot: Size, search: Search) -> Size? {
   require slot < @tree.size()
-  claim @is_closest(slot, relation, term, result)
+  claim @is_closest(slot, search, result)
+
+  Search { relation, term, boundary } = search
+  if boundary is not none {
+    return @closest_among(@candidates(slot, search), relation, term)
+  }
 
   if @nearest(slot, relation, @row(term)) is some(relative) { return relative }
   if not @can_be_partly_met(term) { return @nearest(slot, relation, always) }
   @closest_miss(@tree.shape.relatives(slot, relation), relation, term)
+}
+
+// Returns the relatives that a search has to choose from.
+fn Results.candidates(self, slot: Size, search: Search) -> List<Span> {
+  boundary = search.boundary else return @tree.shape.relatives(slot, search.relation)
+  @tree.shape.search_in_reach(slot, search.relation, @grid, @row(boundary), @row(search.term))
 }
 
 // Takes relatives that all miss the term.

@@ -248,8 +248,8 @@ inline fn Results.answer(
       none
     }
     :has(relation, a, _) => {
-      relative =
-        @relative_to_follow(slot, relation, a, edit memo) else return :no_relative(relation)
+      relative = @relative_to_follow(slot, Search { relation, term: a }, edit memo)
+        else return :no_relative(relation)
       waiting.push(Question { term: a, slot: relative, depth: depth + 1 })
       id = @tree.id_of(relative)
       if holds { :relative_fits(relation, id) } else { :no_relative_fits(relation, id) }
@@ -261,23 +261,6 @@ inline fn Results.answer(
       if holds { :right_rank(rank, ranks) } else { :wrong_rank(rank, ranks) }
     }
   }
-}
-
-inline fn Results.relative_to_follow(
-  self,
-  slot: Size,
-  relation: Relation,
-  term: TermId,
-  edit memo: Memo<Node, Test>?,
-) -> Size? {
-  claim (memo is none) == (old memo is none)
-  claim if @owns(old memo) { @owns(memo) and @is_closest(slot, relation, term, result) }
-  claim if @owns(old memo) { (result else -1) == @the_closest(slot, relation, term) } by {
-    one_is_closest(self, slot, relation, term, result)
-  }
-
-  edit known = memo else return @closest(slot, relation, term)
-  known.closest(slot, relation, term)
 }
 
 // Returns a node's number among its siblings that fit a term.

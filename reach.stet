@@ -24,3 +24,90 @@ internal fn Shape.later_in_reach(self, slot: Size, grid: Grid, boundary: Size) -
   last = grid.first(boundary, later) else return later
   Span { start: later.start, end: last + 1 }
 }
+
+// Returns the relatives within reach. It may leave out those that aren't as near as one that's in
+// the row `wanted`.
+internal fn Shape.search_in_reach(
+  self,
+  slot: Size,
+  relation: Relation,
+  grid: Grid,
+  boundary: Size,
+  wanted: Size,
+) -> List<Span> {
+  require slot < @size()
+  proved require @size() <= grid.width()
+  claim @is_search(slot, relation, grid.row(boundary), grid.row(wanted), result)
+
+  match relation {
+    :ancestor => @search_ancestors(slot, grid, boundary, wanted)
+    :descendant => @search_descendants(slot, grid, boundary, wanted)
+    :earlier_sibling => [@earlier_in_reach(slot, grid, boundary)]
+    :later_sibling => [@later_in_reach(slot, grid, boundary)]
+    :parent | :child | :previous_sibling | :next_sibling => @relatives(slot, relation)
+  }
+}
+
+internal spec fn Shape.is_search(
+  self,
+  slot: Int,
+  relation: Relation,
+  boundary: Row,
+  wanted: Row,
+  spans: [Span],
+) -> Bool {
+  @are_runs(relation, spans)
+    and (every s in 0..@size() {
+      if covers(spans, s) { boundary.lets_reach(self, slot, relation, s) }
+    })
+    and every s in 0..@size() {
+      if boundary.lets_reach(self, slot, relation, s) {
+        covers(spans, s) or any found in 0..@size() {
+          covers(spans, found) and wanted.has(found) and @is_nearer(relation, found, s)
+        }
+      }
+    }
+}
+
+fn Shape.search_ancestors(
+  self,
+  slot: Size,
+  grid: Grid,
+  boundary: Size,
+  wanted: Size,
+) -> List<Span> {
+  require slot < @size()
+  proved require @size() <= grid.width()
+  claim @is_search(slot, :ancestor, grid.row(boundary), grid.row(wanted), result)
+
+  var spans = List<Span>(), below = slot
+  while @parent(below) is some(ancestor) {
+    spans.push(Span.of(ancestor))
+    if grid.has(wanted, ancestor) or grid.has(boundary, ancestor) { break }
+    below = ancestor
+  }
+
+  spans
+}
+
+fn Shape.search_descendants(
+  self,
+  slot: Size,
+  grid: Grid,
+  boundary: Size,
+  wanted: Size,
+) -> List<Span> {
+  require slot < @size()
+  proved require @size() <= grid.width()
+  claim @is_search(slot, :descendant, grid.row(boundary), grid.row(wanted), result)
+
+  var spans = List<Span>(), position = @positions[slot] + 1
+  while position < @positions[slot] + @subtree_sizes[slot] {
+    descendant = @slots[position]
+    spans.push(Span.of(descendant))
+    if grid.has(wanted, descendant) { break }
+    position += if grid.has(boundary, descendant) { @subtree_sizes[descendant] } else { 1 }
+  }
+
+  spans
+}

@@ -7,6 +7,7 @@
 part landmarks, reach, proofs/shape
 
 import ./grid { Grid }
+import ./rows { Row }
 
 // What one node can be to another. No node is its own relative.
 pub type Relation =

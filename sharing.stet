@@ -7,15 +7,13 @@ part of matching
 type Memo<Node, Test: Key + Copy + Owned> {
   results: read Results<Node, Test>,
   // By the arguments of `closest`.
-  choices: Map<(Size, Relation, TermId), Size?> = Map(),
-  // How many relatives the plain searches for each relation and term have had between them.
-  searched: Map<(Relation, TermId), Int> = Map(),
+  choices: Map<(Size, Search), Size?> = Map(),
+  // How many relatives the plain searches of each kind have had between them.
+  searched: Map<Search, Int> = Map(),
   // The running totals of each row that a rank has been counted in.
   totals: Map<StepId, List<Size>> = Map(),
 }
-  claim every (slot, relation, term), choice in @choices {
-    @results.is_closest(slot, relation, term, choice)
-  }
+  claim every (slot, search), choice in @choices { @results.is_closest(slot, search, choice) }
   claim every row, totals in @totals { @results.grid.has_totals(row, totals) }
   claim every method { identical(@results, old @results) }
 
@@ -31,42 +29,60 @@ fn Results.memo_for(self, nodes: [NodeId]) -> Memo<Node, Test>? {
   if nodes.size > 1 { Memo { results: self } } else { none }
 }
 
+// Returns what `closest` does, by way of the memo if there is one.
+inline fn Results.relative_to_follow(
+  self,
+  slot: Size,
+  search: Search,
+  edit memo: Memo<Node, Test>?,
+) -> Size? {
+  claim (memo is none) == (old memo is none)
+  claim if @owns(old memo) { @owns(memo) and @is_closest(slot, search, result) }
+  claim if @owns(old memo) { (result else -1) == @the_closest(slot, search) } by {
+    one_is_closest(self, slot, search, result)
+  }
+
+  edit known = memo else return @closest(slot, search)
+  known.closest(slot, search)
+}
+
 // A plain search takes thousands of relatives through a term at once, and one by landmarks only
 // dozens, which is slow for a long term. So searches are plain until they've been over the tree
 // this many times.
 const plain_rounds = 8
 
 // Returns what `closest` does.
-fn Memo.closest(edit self, slot: Size, relation: Relation, term: TermId) -> Size? {
+fn Memo.closest(edit self, slot: Size, search: Search) -> Size? {
   require slot < @results.tree.size()
-  claim @results.is_closest(slot, relation, term, result)
+  claim @results.is_closest(slot, search, result)
 
-  if @choices.get((slot, relation, term)) is some(choice) { return choice }
-  searched = @searched.get((relation, term)) else 0
-  if searched >= plain_rounds * @results.tree.size() {
-    return @closest_by_landmarks(slot, relation, term)
+  if @choices.get((slot, search)) is some(choice) { return choice }
+  searched = @searched.get(search) else 0
+  if search.boundary is none and searched >= plain_rounds * @results.tree.size() {
+    return @closest_by_landmarks(slot, search)
   }
 
-  relatives = @results.tree.shape.relatives(slot, relation)
-  @searched[(relation, term)] = searched + relatives.sum(span => span.end - span.start)
-  choice = @results.closest(slot, relation, term)
-  @choices[(slot, relation, term)] = choice
+  relatives = @results.candidates(slot, search)
+  @searched[search] = searched + relatives.sum(span => span.end - span.start)
+  choice = @results.closest(slot, search)
+  @choices[(slot, search)] = choice
   choice
 }
 
 // Only looks as far as the node's landmarks, and beyond each of those takes the relative that's
 // closest for the landmark.
-fn Memo.closest_by_landmarks(edit self, slot: Size, relation: Relation, term: TermId) -> Size? {
+fn Memo.closest_by_landmarks(edit self, slot: Size, search: Search) -> Size? {
   require slot < @results.tree.size()
-  claim @results.is_closest(slot, relation, term, result)
+  claim @results.is_closest(slot, search, result)
 
+  Search { relation, term, .. } = search
   results = @results
   shape = results.tree.shape
 
   // Landmarks can lead to others for the whole length of a tree, which is too far to recurse.
   var waiting: List<Size> = [slot]
   while waiting.pop() is some(next) {
-    if @choices.has((next, relation, term)) { continue }
+    if @choices.has((next, search)) { continue }
     Split { near, landmarks } = shape.split(next, relation)
 
     // Nothing beyond a relative that fits can beat it.
@@ -99,10 +115,10 @@ fn Memo.closest_by_landmarks(edit self, slot: Size, relation: Relation, term: Te
         continue
       }
 
-      match @choices.get((landmark, relation, term)) {
+      match @choices.get((landmark, search)) {
         some(closest) => {
           // The proof is slow and unsteady without these two steps.
-          prove results.is_closest(landmark, relation, term, closest)
+          prove results.is_closest(landmark, search, closest)
           beyond = closest else continue
           shortlist.push(Span.of(beyond))
           prove beyond < shape.size() and covers(shortlist, beyond)  // It's the rival.
@@ -112,14 +128,14 @@ fn Memo.closest_by_landmarks(edit self, slot: Size, relation: Relation, term: Te
     }
 
     if unknown.is_empty() {
-      @choices[(next, relation, term)] = results.closest_among(shortlist, relation, term)
+      @choices[(next, search)] = results.closest_among(shortlist, relation, term)
     } else {
       waiting.push(next)
       waiting.append(unknown)
     }
   }
 
-  @choices.get((slot, relation, term)) else panic("a node waits until it has an answer")
+  @choices.get((slot, search)) else panic("a node waits until it has an answer")
 }
 
 // Returns how many of a span's slots have their bit set in a row.

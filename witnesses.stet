@@ -7,8 +7,9 @@ part of matching
 pub data Link { from: NodeId, relation: Relation, to: NodeId }
 
 // Returns the links that a match rests on, or none if the node isn't a match. Each link starts at
-// the node, or at the end of an earlier link. Where several relatives would do, it takes the
-// nearest, or of children and descendants the first. What a selector rules out has no witness.
+// the node, or at the end of an earlier link. Where several relatives within reach would do, it
+// takes the nearest, or of children and descendants the first. What a selector rules out has no
+// witness, and nor has a boundary.
 pub fn Results.witnesses(self, selector: SelectorId, node: NodeId) -> List<Link>? {
   claim (result is not none) == @is_match(selector, node)
   claim @are_witnesses(selector, node, result)
@@ -55,7 +56,8 @@ pub fn Results.witnesses_of_each(self, selector: SelectorId, nodes: [NodeId]) ->
   chains
 }
 
-// This and `witness` are inline so that `witnesses` pays nothing for the memo that it lacks.
+// This and `relative_to_follow` are inline so that `witnesses` pays nothing for the memo that it
+// lacks.
 inline fn Results.chain(
   self,
   selector: SelectorId,
@@ -90,8 +92,9 @@ inline fn Results.chain(
       :both(a, b) => waiting.extend([(b, slot), (a, slot)])
       :either(a, b) => waiting.push((if @holds(a, slot) { a } else { b }, slot))
       :without(a, _) | :nth(_, a) => waiting.push((a, slot))
-      :has(relation, a, _) => {
-        relative = @witness(slot, relation, a, edit memo)
+      :has(relation, a, boundary) => {
+        relative = @relative_to_follow(slot, Search { relation, term: a, boundary }, edit memo)
+          else panic("the passes found such a relative")
         links.add(Link { from: @tree.id_of(slot), relation, to: @tree.id_of(relative) })
         waiting.push((a, relative))
       }
@@ -100,36 +103,6 @@ inline fn Results.chain(
 
   proof all_are_shown(self, links.keys(), seen, start.0, start.1)
   links.keys()
-}
-
-// Takes a node that has such a relative that fits the term, and returns the nearest.
-inline fn Results.witness(
-  self,
-  slot: Size,
-  relation: Relation,
-  term: TermId,
-  edit memo: Memo<Node, Test>?,
-) -> Size {
-  claim (memo is none) == (old memo is none)
-  claim if @owns(old memo) {
-    @owns(memo)
-      and result == @the_closest(slot, relation, term)
-      and @tree.shape.is_related(slot, relation, result)
-      and @fits(term, result) == @nodes(term).has_relative(@tree.shape, slot, relation)
-  }
-
-  found = if edit memo is some(known) {
-    known.closest(slot, relation, term)
-  } else {
-    @nearest(slot, relation, @row(term))
-  }
-
-  relative = found else panic("the passes found such a relative")
-  prove if @owns(old memo) { relative == @the_closest(slot, relation, term) } by {
-    one_is_closest(self, slot, relation, term, relative)
-  }
-
-  relative
 }
 
 // Says that there's a chain just if the node matches, and that it's real and shows the match.
@@ -158,6 +131,7 @@ spec fn is_reached(links: [Link], start: NodeId, node: NodeId) -> Bool {
 }
 
 // Says that a term holds for a node, and would if these were the only links that it could follow.
+// No demand may follow one across its boundary.
 spec fn Results.is_shown(self, links: [Link], id: Int, slot: Int) -> Bool {
   decreases id
 
@@ -167,9 +141,10 @@ spec fn Results.is_shown(self, links: [Link], id: Int, slot: Int) -> Bool {
     :both(a, b) => @is_shown(links, a, slot) and @is_shown(links, b, slot)
     :either(a, b) => @is_shown(links, a, slot) or @is_shown(links, b, slot)
     :without(a, _) | :nth(_, a) => @is_shown(links, a, slot)
-    :has(relation, a, _) => any link in links {
+    :has(relation, a, boundary) => any link in links {
       @tree.slot(link.from) == slot
         and link.relation == relation
+        and @reaches(slot, relation, boundary, @tree.slot(link.to))
         and @is_shown(links, a, @tree.slot(link.to))
     }
   }

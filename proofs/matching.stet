@@ -134,11 +134,12 @@ spec fn Results.rests_on(
     :both(a, b) => is_covered((a, slot)) and is_covered((b, slot))
     :either(a, b) => is_covered((a, slot)) or is_covered((b, slot))
     :without(a, _) | :nth(_, a) => is_covered((a, slot))
-    :has(relation, a, _) => any link in links {
+    :has(relation, a, boundary) => any link in links {
       other = @tree.slot(link.to)
       @tree.slot(link.from) == slot
         and link.relation == relation
         and other >= 0
+        and @reaches(slot, relation, boundary, other)
         and is_covered((a, other))
     }
   }

@@ -4,28 +4,25 @@
 part of matching
 
 // Returns the slot of the one relative that's closest, or -1 if there's none.
-spec fn Results.the_closest(self, slot: Int, relation: Relation, term: Int) -> Int {
+spec fn Results.the_closest(self, slot: Int, search: Search) -> Int {
   opaque
 
   range_list(0, @tree.size())
-      .find_where(s => Size.of(s) is some(choice) and @is_closest(slot, relation, term, choice))
+      .find_where(s => Size.of(s) is some(choice) and @is_closest(slot, search, choice))
     else -1
 }
 
 proof fn one_is_closest<Node, Test: Key + Copy + Owned>(
   results: Results<Node, Test>,
   slot: Size,
-  relation: Relation,
-  term: TermId,
+  search: Search,
   choice: Size?,
 ) {
-  require results.is_closest(slot, relation, term, choice)
-  claim (choice else -1) == results.the_closest(slot, relation, term)
+  require results.is_closest(slot, search, choice)
+  claim (choice else -1) == results.the_closest(slot, search)
 
   positions_and_slots_agree(results.tree.shape)
-  prove every other: Size {
-    results.is_closest(slot, relation, term, other) == (choice == other)
-  }
+  prove every other: Size { results.is_closest(slot, search, other) == (choice == other) }
 
   prove if choice is some(best) { range_list(0, results.tree.size())[best] == best }
 }

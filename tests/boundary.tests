@@ -15,6 +15,16 @@ fn found(within: Page, selector: Selector<Text>) -> List<Int> {
     .map(node => node.position)
 }
 
+// Returns a match's links as text.
+fn links(within: Page, selector: Selector<Text>, node: Int) -> List<Text> {
+  var set = SelectorSet<Text>.new()
+  added = set.add(selector)
+  tree = within.document.tree()
+  results = set.run(tree, (each, wanted) => within.passes(each, wanted))
+  chain = results.witnesses(added, id(node)) else panic("that node is a match")
+  chain.map(link => "{link.from.position} {link.relation} {link.to.position}")
+}
+
 fn await_rule() -> Selector<Text> {
   named("await").having(:ancestor, named("loop"), boundary: named("fn"))
 }
@@ -22,6 +32,7 @@ fn await_rule() -> Selector<Text> {
 test "an await is in a loop only if no function comes between them" {
   code = page("fn(loop(fn(await) await) await)")
   expect found(code, await_rule()) == [4]
+  expect links(code, await_rule(), 4) == ["4 ancestor 1"]
 }
 
 test "a function is a generator only if the yield is its own" {
@@ -29,7 +40,9 @@ test "a function is a generator only if the yield is its own" {
   generator = named("fn").contains(named("yield"), boundary: named("fn"))
   ordinary = named("fn").lacking(:descendant, named("yield"), boundary: named("fn"))
   expect found(code, generator) == [2, 4, 5]
+  expect links(code, generator, 4) == ["4 descendant 8"]
   expect found(code, ordinary) == [1]
+  expect links(code, ordinary, 1).is_empty()
 }
 
 test "a row belongs to its own table" {
@@ -44,6 +57,7 @@ test "a row belongs to its own table" {
   results = set.run(tree, (node, wanted) => tables.passes(node, wanted))
   expect any_id != own_id
   expect results.matches(any_id) == [id(5), id(6)] and results.matches(own_id) == [id(6)]
+  expect links(tables, own_row, 6) == ["6 ancestor 0", "0 child 1"]
 }
 
 test "a paragraph belongs to the last heading" {
@@ -52,6 +66,8 @@ test "a paragraph belongs to the last heading" {
   under_h2 = named("h2").later_sibling(named("p"), boundary: heading)
   noted = heading.having(:later_sibling, named("note"), boundary: heading)
   expect found(text, under_h2) == [2, 6]
+  expect links(text, under_h2, 2) == ["2 earlier_sibling 1"]
+  expect links(text, under_h2, 6) == ["6 earlier_sibling 4"]
   expect found(text, noted) == [4]
 }
 
@@ -65,6 +81,7 @@ test "a boundary limits its own demand, and not one inside it" {
   (own, nested) =
     (named("fn").contains(await_rule(), boundary: named("fn")), named("fn").contains(await_rule()))
   expect found(code, own) == [1] and found(code, nested) == [0, 1]
+  expect links(code, own, 1) == ["1 descendant 3", "3 ancestor 2"]
 
   in_any_loop = named("loop").descendant(named("await"))
   expect found(code, named("fn").contains(in_any_loop, boundary: named("fn"))) == [1, 5]
@@ -100,4 +117,5 @@ test "a boundary is any selector" {
   rule =
     named("await").having(:ancestor, named("loop"), boundary: named("class").child(named("fn")))
   expect found(code, rule) == [5]
+  expect links(code, rule, 5) == ["5 ancestor 0"]
 }
