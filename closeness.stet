@@ -22,8 +22,17 @@ fn count_conditions(term: Term, counts: [Count]) -> Count {
 // Taking this many blocks at a time keeps each of those attempts small.
 const batch_size = 64
 
-// Asks for such a relative that fits a term, or else the one that comes closest.
-data Search { relation: Relation, term: TermId, boundary: TermId? = none }
+// Asks for such a relative that fits a term, or else the one that comes closest. With `must_fit`,
+// those that miss aren't compared, which for a long term is most of the work.
+data Search { relation: Relation, term: TermId, boundary: TermId? = none, must_fit: Bool = false }
+
+spec fn Results.is_candidate(self, slot: Int, search: Search, other: Int) -> Bool {
+  @reaches(slot, search.relation, search.boundary, other) and @allows(search, other)
+}
+
+spec fn Results.allows(self, search: Search, other: Int) -> Bool {
+  not search.must_fit or @fits(search.term, other)
+}
 
 // Says whether `other` is such a relative of a node, and is within reach.
 spec fn Results.reaches(
@@ -65,12 +74,7 @@ spec fn Results.score(self, id: Int, slot: Int) -> Int {
 }
 
 spec fn Results.is_closest(self, slot: Int, search: Search, choice: Size?) -> Bool {
-  @is_best(
-    search.relation,
-    search.term,
-    choice,
-    other => @reaches(slot, search.relation, search.boundary, other),
-  )
+  @is_best(search.relation, search.term, choice, other => @is_candidate(slot, search, other))
 }
 
 // Says that a choice is the best of the candidates, and is only none if there aren't any.
@@ -94,12 +98,11 @@ fn Results.closest(self, slot: Size, search: Search) -> Size? {
   require slot < @tree.size()
   claim @is_closest(slot, search, result)
 
-  Search { relation, term, boundary } = search
-  if boundary is not none {
-    return @closest_among(@candidates(slot, search), relation, term)
-  }
+  Search { relation, term, boundary, must_fit } = search
+  if boundary is not none { return @closest_among(@candidates(slot, search), search) }
 
   if @nearest(slot, relation, @row(term)) is some(relative) { return relative }
+  if must_fit { return none }
   if not @can_be_partly_met(term) { return @nearest(slot, relation, always) }
   @closest_miss(@tree.shape.relatives(slot, relation), relation, term)
 }

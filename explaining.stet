@@ -2,8 +2,13 @@
 
 part of matching
 
-// A term to explain for a node. With `is_excluded`, it's one that the selector rules out.
-data Question { term: TermId, slot: Size, depth: Size, is_excluded: Bool = false }
+// A term to explain for a node.
+data Question { term: TermId, slot: Size, depth: Size, topic: Topic = :fit }
+
+type Topic =
+  | fit
+  | exclusion  // The term is one that the selector rules out.
+  | boundary   // The term is a demand that was missed, and its boundary may be to blame.
 
 // A term that's being spelled out for a node. It's finished when one of the other questions, which
 // were waiting as it began, is taken up.
@@ -11,7 +16,7 @@ data OpenPart { term: TermId, slot: Size, others_waiting: Size }
 
 // Says why a node was passed over, or why it matched. It gives the first condition that the node
 // missed, and for an `or_else` does so for both sides. Where no relative fits, it follows the one
-// that met the most conditions in a row.
+// within reach that met the most conditions in a row, and then names any that's cut off.
 pub fn Results.explain(self, selector: SelectorId, node: NodeId) -> Explanation<Test> {
   claim result.is_match == @is_match(selector, node)
   claim @is_explanation(selector, node, result)
@@ -103,11 +108,13 @@ inline fn Results.explanation(
       silent_so_far.pop()
     }
 
-    Question { term, slot, depth, is_excluded } = question
+    Question { term, slot, depth, topic } = question
     holds = @holds(term, slot)
-    fact: Fact<Test>? = if is_excluded {
+    fact: Fact<Test>? = if topic is :exclusion {
       waiting.push(Question { term, slot, depth: depth + 1 })
       if holds { :ruled_out } else { :not_ruled_out }
+    } else if topic is :boundary {
+      @cut_off(question, edit waiting, edit memo)
     } else if @term(term) is :any_node | :passes(_) {
       @answer(question, edit waiting, edit memo)
     } else if seen.add((term, slot)) {
@@ -164,14 +171,24 @@ spec fn Results.is_true_of(self, id: Int, slot: Int, fact: Fact<Test>) -> Bool {
     :failed(test) => term is :passes(asked)
       and @set.tests()[asked] == test
       and not @scene().passing(test).has(slot)
-    :relative_fits(relation, other) => term is :has(wanted, a, _)
+    :relative_fits(relation, other) => term is :has(wanted, a, boundary)
       and wanted == relation
-      and shape.is_related(slot, relation, @tree.slot(other))
+      and @reaches(slot, relation, boundary, @tree.slot(other))
       and @fits(a, @tree.slot(other))
-    :no_relative_fits(relation, other) => term is :has(wanted, a, _)
+    :no_relative_fits(relation, other) => term is :has(wanted, a, none)
       and wanted == relation
       and shape.is_related(slot, relation, @tree.slot(other))
       and not @nodes(a).has_relative(shape, slot, relation)
+    :no_relative_in_reach_fits(relation, other) => term is :has(wanted, a, some(b))
+      and wanted == relation
+      and @reaches(slot, relation, b, @tree.slot(other))
+      and not @nodes(a).has_reachable(shape, slot, relation, @nodes(b))
+    :cut_off(relation, other, blocker) => term is :has(wanted, a, some(b))
+      and wanted == relation
+      and shape.is_related(slot, relation, @tree.slot(other))
+      and @fits(a, @tree.slot(other))
+      and shape.is_between(slot, relation, @tree.slot(other), @tree.slot(blocker))
+      and @fits(b, @tree.slot(blocker))
     :no_relative(relation) => term is :has(wanted, _, _)
       and wanted == relation
       and every other in 0..shape.size() { not shape.is_related(slot, relation, other) }
@@ -190,7 +207,7 @@ spec fn is_in_favor<Test>(fact: Fact<Test>) -> Bool {
 }
 
 spec fn Results.is_met(self, question: Question) -> Bool {
-  @fits(question.term, question.slot) != question.is_excluded
+  @fits(question.term, question.slot) != (question.topic is :exclusion)
 }
 
 // Returns the term's own fact, if it has one, and pushes the questions that follow from it. The
@@ -241,17 +258,23 @@ inline fn Results.answer(
     }
     :without(a, b) => {
       if @holds(a, slot) {
-        waiting.push(Question { term: b, slot, depth, is_excluded: true })
+        waiting.push(Question { term: b, slot, depth, topic: :exclusion })
       }
 
       if @holds(a, slot) == holds { waiting.push(Question { term: a, slot, depth }) }
       none
     }
-    :has(relation, a, _) => {
-      relative = @relative_to_follow(slot, Search { relation, term: a }, edit memo)
+    :has(relation, a, boundary) => {
+      relative = @relative_to_follow(slot, Search { relation, term: a, boundary }, edit memo)
         else return :no_relative(relation)
+      is_bounded_miss = not holds and boundary is not none
+      if is_bounded_miss {
+        waiting.push(Question { term, slot, depth, topic: :boundary })
+      }
+
       waiting.push(Question { term: a, slot: relative, depth: depth + 1 })
       id = @tree.id_of(relative)
+      if is_bounded_miss { return :no_relative_in_reach_fits(relation, id) }
       if holds { :relative_fits(relation, id) } else { :no_relative_fits(relation, id) }
     }
     :nth(ranks, a) => {

@@ -17,6 +17,11 @@ pub type Fact<Test> =
   | relative_fits(Relation, NodeId)
   // It has such relatives, but none fits. The grounds say why the one that came closest doesn't.
   | no_relative_fits(Relation, NodeId)
+  // It's the same for a demand with a boundary, among the relatives within reach.
+  | no_relative_in_reach_fits(Relation, NodeId)
+  // The first node is such a relative and fits, but the second lies between them and matches the
+  // boundary. The grounds say why it matches.
+  | cut_off(Relation, NodeId, NodeId)
   | no_relative(Relation)
   // Whether it matches what an `except` or a `lacking` rules out. The grounds say why.
   | ruled_out
@@ -48,6 +53,10 @@ fn Fact.words<Test: Shown>(self, name: fn(NodeId) -> Text) -> Text {
         "has the {noun(relation)} {name(closest)}, which doesn't fit"
       else => "has no {noun(relation)} that fits, and {name(closest)} comes closest"
     }
+    :no_relative_in_reach_fits(relation, closest) =>
+      "has no {noun(relation)} within reach that fits, and {name(closest)} comes closest"
+    :cut_off(relation, relative, blocker) =>
+      "is cut off from the {noun(relation)} {name(relative)} by {name(blocker)}"
     :no_relative(relation) => "has no {noun(relation)}"
     :ruled_out => "is ruled out"
     :not_ruled_out => "isn't ruled out"

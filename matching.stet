@@ -1,6 +1,13 @@
 // Selectors that are matched together, and what they found in a tree.
 
-part closeness, explaining, sharing, witnesses, proofs/closeness, proofs/matching, proofs/sharing
+part blocking
+part closeness
+part explaining
+part sharing
+part witnesses
+part proofs/closeness
+part proofs/matching
+part proofs/sharing
 
 import bitset { BitSet }
 

@@ -128,7 +128,7 @@ fn Memo.closest_by_landmarks(edit self, slot: Size, search: Search) -> Size? {
     }
 
     if unknown.is_empty() {
-      @choices[(next, search)] = results.closest_among(shortlist, relation, term)
+      @choices[(next, search)] = results.closest_among(shortlist, search)
     } else {
       waiting.push(next)
       waiting.append(unknown)
@@ -149,11 +149,18 @@ fn Memo.count(edit self, row: StepId, span: Span) -> Size {
 }
 
 // Does what `closest` does, for just some relatives.
-fn Results.closest_among(self, spans: [Span], relation: Relation, term: TermId) -> Size? {
-  proved require @tree.shape.are_runs(relation, spans)
-  claim @is_best(relation, term, result, other => covers(spans, other))
+fn Results.closest_among(self, spans: [Span], search: Search) -> Size? {
+  proved require @tree.shape.are_runs(search.relation, spans)
+  claim @is_best(
+    search.relation,
+    search.term,
+    result,
+    other => covers(spans, other) and @allows(search, other),
+  )
 
+  Search { relation, term, must_fit, .. } = search
   if @nearest_among(spans, relation, @row(term)) is some(relative) { return relative }
+  if must_fit { return none }
   if not @can_be_partly_met(term) { return @nearest_among(spans, relation, always) }
   @closest_miss(spans.sorted_by(span => span.start), relation, term)
 }

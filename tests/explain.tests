@@ -104,9 +104,16 @@ fn expect_case(document: Document, reasons: [Reason<Char>], depth: Int, node: In
     expect reason.depth == depth and reason.node == id(node) and is_in_favor(reason.fact) == fits
     match reason.fact {
       :passed(letter) | :failed(letter) => expect document.passes(node, letter) == fits
-      :relative_fits(relation, other) | :no_relative_fits(relation, other) => {
+      :relative_fits(relation, other)
+          | :no_relative_fits(relation, other)
+          | :no_relative_in_reach_fits(relation, other) => {
         expect is_related(document, node, relation, other.position)
         expect_case(document, grounds, depth + 1, other.position, fits)
+      }
+      :cut_off(relation, other, blocker) => {
+        expect is_related(document, node, relation, blocker.position)
+        expect is_related(document, blocker.position, relation, other.position)
+        expect_case(document, grounds, depth + 1, blocker.position, true)
       }
       :no_relative(relation) => {
         expect document.nodes_where(other => is_related(document, node, relation, other)) == []
