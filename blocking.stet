@@ -1,5 +1,4 @@
-// Finds a relative that fits but is out of reach, and the boundary node that *blocks* the way to
-// it.
+// Finds a relative that fits but is out of reach, and the boundary node that *blocks* the way.
 
 part of matching
 

@@ -258,6 +258,8 @@ fn should_name(recipe: Recipe, document: Document, node: Int) -> List<Named> {
 
       in_turn(recipe, a, of_relative, document, node)
     }
+    :having_within(_, _, _, _) | :lacking_within(_, _, _, _) =>
+      panic("reasons.tests covers boundaries")
     :nth(a, _, _) | :nth_last(a, _, _) => in_turn(recipe, a, [], document, node)
     :contains(a, b) => should_name(:having(a, :descendant, b), document, node)
     :child(a, b) => should_name(:having(b, :parent, a), document, node)

@@ -79,6 +79,57 @@ pub fn draw_conditions(edit rng: Rng, joins: Size) -> Recipe {
   parts[parts.size - 1]
 }
 
+// Gives boundaries to about half of a recipe's demands, at every depth.
+pub fn draw_boundaries(edit rng: Rng, recipe: Recipe) -> Recipe {
+  match recipe {
+    :tag(_) | :any_node | :root => recipe
+    :having_within(_, _, _, _) | :lacking_within(_, _, _, _) => recipe
+    :also(a, b) => :also(draw_boundaries(edit rng, a), draw_boundaries(edit rng, b))
+    :or_else(a, b) => :or_else(draw_boundaries(edit rng, a), draw_boundaries(edit rng, b))
+    :except(a, b) => :except(draw_boundaries(edit rng, a), draw_boundaries(edit rng, b))
+    :nth(a, first, step) => :nth(draw_boundaries(edit rng, a), first, step)
+    :nth_last(a, first, step) => :nth_last(draw_boundaries(edit rng, a), first, step)
+    :having(a, relation, b) | :lacking(a, relation, b) => {
+      (own, theirs) = (draw_boundaries(edit rng, a), draw_boundaries(edit rng, b))
+      is_having = recipe is :having(_, _, _)
+      if rng.below(2) == 0 {
+        return if is_having {
+          :having(own, relation, theirs)
+        } else {
+          :lacking(own, relation, theirs)
+        }
+      }
+
+      boundary = draw_boundary(edit rng)
+      if is_having {
+        :having_within(own, relation, theirs, boundary)
+      } else {
+        :lacking_within(own, relation, theirs, boundary)
+      }
+    }
+    :contains(a, b) => draw_boundaries(edit rng, :having(a, :descendant, b))
+    :child(a, b) => draw_boundaries(edit rng, :having(b, :parent, a))
+    :descendant(a, b) => draw_boundaries(edit rng, :having(b, :ancestor, a))
+    :next_sibling(a, b) => draw_boundaries(edit rng, :having(b, :previous_sibling, a))
+    :later_sibling(a, b) => draw_boundaries(edit rng, :having(b, :earlier_sibling, a))
+  }
+}
+
+// Half are one test. The rest are small selectors, which may have boundaries of their own.
+pub fn draw_boundary(edit rng: Rng) -> Recipe {
+  if rng.below(2) == 0 { return :tag(Tag.all[rng.below(3)]) }
+  boundary = draw_recipe(edit rng, rng.below(3))
+  draw_boundaries(edit rng, boundary)
+}
+
+// The relations in which a node can be in the way.
+pub const far_relations = [Relation.ancestor, :descendant, :earlier_sibling, :later_sibling]
+
+// Returns a demand with a boundary, for a relative that fits `wanted` with boundaries added to it.
+pub fn draw_demand(edit rng: Rng, relation: Relation, wanted: Recipe) -> Recipe {
+  :having_within(:any_node, relation, draw_boundaries(edit rng, wanted), draw_boundary(edit rng))
+}
+
 test "drawn nodes pass every combination of the tests" {
   var rng = random.new(1)
   expect Set.of(draw_document(edit rng, 200, [:beside]).tags).size == 8

@@ -2,7 +2,7 @@ import random
 import selectors { Relation, Selector, SelectorSet }
 
 import ./documents { Document, Move, Tags, grow, id, parse, tag }
-import ./drawn { draw_document, draw_recipe }
+import ./drawn { draw_boundaries, draw_demand, draw_document, draw_recipe, far_relations }
 import ./model { Recipe }
 
 test "selectors combine as sets of nodes" {
@@ -61,6 +61,38 @@ test "so does one on levels that span several words" {
     draw_document(edit rng, 200, moves),
     List.filled_by(16, i => draw_recipe(edit rng, 1 + i % 4)),
   )
+}
+
+test "so does one with boundaries, whichever way it and they look" {
+  var rng = random.new(each(0..150)), recipes = List<Recipe>()
+  document = draw_document(edit rng, 24, [:below, :below, :beside, :beside, :up_one, :up_two])
+  for relation in far_relations {
+    wanted = draw_recipe(edit rng, rng.below(4))
+    demand = draw_demand(edit rng, relation, wanted)
+    recipes.push(demand)
+    recipes.push(:having(:any_node, :child, demand))
+    recipes.push(draw_demand(edit rng, :descendant, :except(:tag(:a), demand)))
+  }
+
+  expect_model(document, recipes)
+}
+
+test "so does one with boundaries that's too tangled for two passes" {
+  var rng = random.new(each(0..20))
+  document = draw_document(edit rng, 24, [:below, :below, :beside, :up_one, :up_two])
+  recipes = List.filled_by(3, _ => draw_recipe(edit rng, 80))
+  expect_model(document, recipes.map(recipe => draw_boundaries(edit rng, recipe)))
+}
+
+test "so does one with boundaries on levels that span several words" {
+  var rng = random.new(each(0..4))
+  var moves = List.filled(each(6, 80), Move.beside)
+  moves.extend([:below, :up_one, :up_two])
+  document = draw_document(edit rng, 200, moves)
+  expect_model(document, List.filled_by(12, i => {
+    wanted = draw_recipe(edit rng, i / 4)
+    draw_demand(edit rng, far_relations[i % 4], wanted)
+  }))
 }
 
 fn expect_model(document: Document, recipes: [Recipe]) {

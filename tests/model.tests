@@ -17,6 +17,9 @@ pub type Recipe =
   | except(Recipe, Recipe)
   | having(Recipe, Relation, Recipe)
   | lacking(Recipe, Relation, Recipe)
+  // These two end with a boundary.
+  | having_within(Recipe, Relation, Recipe, Recipe)
+  | lacking_within(Recipe, Relation, Recipe, Recipe)
   | contains(Recipe, Recipe)
   | child(Recipe, Recipe)
   | descendant(Recipe, Recipe)
@@ -35,6 +38,10 @@ pub fn Recipe.selector(self) -> Selector<Char> {
     :except(a, b) => a.selector().except(b.selector())
     :having(a, relation, b) => a.selector().having(relation, b.selector())
     :lacking(a, relation, b) => a.selector().lacking(relation, b.selector())
+    :having_within(a, relation, b, c) =>
+      a.selector().having(relation, b.selector(), boundary: c.selector())
+    :lacking_within(a, relation, b, c) =>
+      a.selector().lacking(relation, b.selector(), boundary: c.selector())
     :contains(a, b) => a.selector().contains(b.selector())
     :child(a, b) => a.selector().child(b.selector())
     :descendant(a, b) => a.selector().descendant(b.selector())
@@ -60,6 +67,14 @@ pub fn Recipe.expected(self, document: Document) -> List<Int> {
     :lacking(a, relation, b) => sift(document, a, b, (node, xs, ys) => {
       xs.has(node) and not ys.any(other => is_related(document, node, relation, other))
     })
+    :having_within(a, relation, b, c) | :lacking_within(a, relation, b, c) => {
+      stops = c.expected(document)
+      sift(document, a, b, (node, xs, ys) => {
+        xs.has(node)
+          and ys.any(other => is_in_reach(document, node, relation, other, stops))
+            == (self is :having_within(_, _, _, _))
+      })
+    }
     :contains(a, b) => Recipe.having(a, :descendant, b).expected(document)
     :child(a, b) => Recipe.having(b, :parent, a).expected(document)
     :descendant(a, b) => Recipe.having(b, :ancestor, a).expected(document)
@@ -103,6 +118,48 @@ pub fn is_related(document: Document, node: Int, relation: Relation, other: Int)
   }
 }
 
+// Returns the nodes strictly between a node and such a relative, starting with the nearest to it.
+pub fn between(document: Document, node: Int, relation: Relation, other: Int) -> List<Int> {
+  (first, last) = (min(node, other), max(node, other))
+  var nodes = List<Int>()
+  match relation {
+    :parent | :ancestor | :child | :descendant => {
+      var below = last
+      while document.parents[below] is some(parent) and parent != first {
+        nodes.insert(0, parent)
+        below = parent
+      }
+    }
+    else => for sibling in first + 1..last {
+      if document.parents[sibling] == document.parents[node] { nodes.push(sibling) }
+    }
+  }
+
+  if other < node { nodes.reversed() } else { nodes }
+}
+
+// Returns the nodes that match the boundary of the recipe's last demand, if it has one.
+pub fn Recipe.stops(self, document: Document) -> List<Int> {
+  if self is :having_within(_, _, _, c) | :lacking_within(_, _, _, c) {
+    c.expected(document)
+  } else {
+    []
+  }
+}
+
+// `stops` are the nodes that match the boundary.
+pub fn is_in_reach(
+  document: Document,
+  node: Int,
+  relation: Relation,
+  other: Int,
+  stops: [Int],
+) -> Bool {
+  is_related(document, node, relation, other)
+    and (stops.is_empty()
+      or not between(document, node, relation, other).any(each => stops.has(each)))
+}
+
 pub fn Recipe.condition_count(self) -> Int {
   match self {
     :any_node => 0
@@ -111,6 +168,7 @@ pub fn Recipe.condition_count(self) -> Int {
     :or_else(a, b) => max(a.condition_count(), b.condition_count())
     :except(a, _) | :nth(a, _, _) | :nth_last(a, _, _) => a.condition_count() + 1
     :having(a, _, _) | :lacking(a, _, _) | :contains(a, _) => a.condition_count() + 1
+    :having_within(a, _, _, _) | :lacking_within(a, _, _, _) => a.condition_count() + 1
     :child(_, b) | :descendant(_, b) => b.condition_count() + 1
     :next_sibling(_, b) | :later_sibling(_, b) => b.condition_count() + 1
   }
@@ -132,6 +190,7 @@ pub fn Recipe.met_in_a_row(self, document: Document) -> List<Int> {
     }
     :except(a, _) | :nth(a, _, _) | :nth_last(a, _, _) => a.met_in_a_row(document)
     :having(a, _, _) | :lacking(a, _, _) | :contains(a, _) => a.met_in_a_row(document)
+    :having_within(a, _, _, _) | :lacking_within(a, _, _, _) => a.met_in_a_row(document)
     :child(_, b) | :descendant(_, b) => b.met_in_a_row(document)
     :next_sibling(_, b) | :later_sibling(_, b) => b.met_in_a_row(document)
   }
@@ -140,11 +199,32 @@ pub fn Recipe.met_in_a_row(self, document: Document) -> List<Int> {
   met
 }
 
-// Returns the relative that comes closest to fitting, which is one that fits if any does.
-pub fn Recipe.closest(self, document: Document, node: Int, relation: Relation) -> Int? {
+// Returns the relative within reach that comes closest to fitting, which is one that fits if any
+// does.
+pub fn Recipe.closest(
+  self,
+  document: Document,
+  node: Int,
+  relation: Relation,
+  stops: [Int] = [],
+) -> Int? {
   met = @met_in_a_row(document)
-  var relatives = document.nodes_where(other => is_related(document, node, relation, other))
+  var relatives = document.nodes_where(other => is_in_reach(document, node, relation, other, stops))
   if relation is :ancestor | :earlier_sibling { relatives.reverse() }
   most = try relatives.map(relative => met[relative]).max()
   relatives.first_where(relative => met[relative] == most)
+}
+
+// Returns the relative that would be the witness with no boundary, and the nearest boundary node on
+// the way to it.
+pub fn Recipe.cut_off(
+  self,
+  document: Document,
+  node: Int,
+  relation: Relation,
+  stops: [Int],
+) -> (Int, Int)? {
+  witness = try @closest(document, node, relation)
+  if not @expected(document).has(witness) { return none }
+  (witness, try between(document, node, relation, witness).first_where(each => stops.has(each)))
 }

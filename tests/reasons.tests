@@ -4,7 +4,7 @@ import random
 import selectors { Fact, Ranks, Reason, Relation, SelectorSet }
 
 import ./documents { Document, Move, Tags, grow, id }
-import ./drawn { draw_conditions, draw_document, draw_recipe }
+import ./drawn { draw_conditions, draw_demand, draw_document, draw_recipe, far_relations }
 import ./model { Recipe, is_related }
 
 test "an explanation has the model's reasons" (
@@ -31,6 +31,19 @@ test "so does one that counts among more siblings than fit in a word of bits" {
   expect_reasons(document, [each(Recipe.nth(counted, 2, 3), :nth_last(counted, 2, 3))])
 }
 
+test "so does one with boundaries, which may share parts with what's wanted" {
+  var rng = random.new(each(0..100))
+  document = draw_document(edit rng, 14, [:below, :below, :beside, :beside, :beside, :up_one])
+  relation = each(far_relations)
+  wanted = draw_conditions(edit rng, rng.below(3))
+  demand = draw_demand(edit rng, relation, wanted)
+  other = Relation.all[rng.below(Relation.all.size)]
+  expect_reasons(document, [
+    demand,
+    :or_else(demand, :lacking_within(:tag(:a), other, wanted, demand)),
+  ])
+}
+
 fn expect_reasons(document: Document, recipes: [Recipe]) {
   var set = SelectorSet<Char>.new()
   ids = recipes.map(recipe => set.add(recipe.selector()))
@@ -47,7 +60,7 @@ fn expect_reasons(document: Document, recipes: [Recipe]) {
 
 // One part of a selector. Two ways to write the same thing, such as `a.child(b)` and
 // `b.having(:parent, a)`, make the same part.
-type Part = whole(Recipe) | demand(Relation, Recipe)
+type Part = whole(Recipe) | demand(Relation, Recipe, Recipe?)
 
 // Rewrites a recipe's shorthands, at every depth.
 fn plain(recipe: Recipe) -> Recipe {
@@ -59,6 +72,16 @@ fn plain(recipe: Recipe) -> Recipe {
     :except(a, b) => :except(plain(a), plain(b))
     :having(a, relation, b) => :having(plain(a), relation, plain(b))
     :lacking(a, relation, b) => :lacking(plain(a), relation, plain(b))
+    :having_within(a, relation, b, c) => if far_relations.has(relation) {
+      :having_within(plain(a), relation, plain(b), plain(c))
+    } else {
+      :having(plain(a), relation, plain(b))
+    }
+    :lacking_within(a, relation, b, c) => if far_relations.has(relation) {
+      :lacking_within(plain(a), relation, plain(b), plain(c))
+    } else {
+      :lacking(plain(a), relation, plain(b))
+    }
     :contains(a, b) => :having(plain(a), :descendant, plain(b))
     :child(a, b) => :having(plain(b), :parent, plain(a))
     :descendant(a, b) => :having(plain(b), :ancestor, plain(a))
@@ -79,7 +102,10 @@ type Outline {
 fn Outline.fits(self, part: Part, node: Int) -> Bool {
   match part {
     :whole(recipe) => recipe.expected(@document).has(node)
-    :demand(relation, b) => Recipe.having(:any_node, relation, b).expected(@document).has(node)
+    :demand(relation, b, none) =>
+      Recipe.having(:any_node, relation, b).expected(@document).has(node)
+    :demand(relation, b, some(c)) =>
+      Recipe.having_within(:any_node, relation, b, c).expected(@document).has(node)
   }
 }
 
@@ -96,7 +122,8 @@ fn Outline.add(edit self, part: Part, node: Int, depth: Int) {
   before = @reasons.size
   match part {
     :whole(recipe) => @spell_out(recipe, fits, node, depth)
-    :demand(relation, b) => if b.closest(@document, node, relation) is some(relative) {
+    :demand(relation, b, some(c)) => @spell_out_within(relation, b, c, fits, node, depth)
+    :demand(relation, b, none) => if b.closest(@document, node, relation) is some(relative) {
       fact: Fact<Char> = if fits {
         :relative_fits(relation, id(relative))
       } else {
@@ -113,6 +140,32 @@ fn Outline.add(edit self, part: Part, node: Int, depth: Int) {
   if @reasons.size > before { @spelled_out.push((part, node)) }
 }
 
+fn Outline.spell_out_within(
+  edit self,
+  relation: Relation,
+  wanted: Recipe,
+  boundary: Recipe,
+  fits: Bool,
+  node: Int,
+  depth: Int,
+) {
+  stops = boundary.expected(@document)
+  relative = wanted.closest(@document, node, relation, stops)
+    else return @say(:no_relative(relation), node, depth)
+  fact: Fact<Char> = if fits {
+    :relative_fits(relation, id(relative))
+  } else {
+    :no_relative_in_reach_fits(relation, id(relative))
+  }
+
+  @say(fact, node, depth)
+  @add(:whole(wanted), relative, depth + 1)
+  if not fits and wanted.cut_off(@document, node, relation, stops) is some((beyond, blocker)) {
+    @say(:cut_off(relation, id(beyond), id(blocker)), node, depth)
+    @add(:whole(boundary), blocker, depth + 1)
+  }
+}
+
 fn Outline.spell_out(edit self, recipe: Recipe, fits: Bool, node: Int, depth: Int) {
   match recipe {
     :any_node => {}
@@ -124,11 +177,17 @@ fn Outline.spell_out(edit self, recipe: Recipe, fits: Bool, node: Int, depth: In
     }
     :also(a, b) => if @add_first(a, fits, node, depth) { @add(:whole(b), node, depth) }
     :having(a, relation, b) => if @add_first(a, fits, node, depth) {
-      @add(:demand(relation, b), node, depth)
+      @add(:demand(relation, b, none), node, depth)
     }
     :except(a, b) => if @add_first(a, fits, node, depth) { @rule_out(:whole(b), node, depth) }
     :lacking(a, relation, b) => if @add_first(a, fits, node, depth) {
-      @rule_out(:demand(relation, b), node, depth)
+      @rule_out(:demand(relation, b, none), node, depth)
+    }
+    :having_within(a, relation, b, c) => if @add_first(a, fits, node, depth) {
+      @add(:demand(relation, b, c), node, depth)
+    }
+    :lacking_within(a, relation, b, c) => if @add_first(a, fits, node, depth) {
+      @rule_out(:demand(relation, b, c), node, depth)
     }
     :nth(a, first, step) | :nth_last(a, first, step) => {
       ranks = Ranks { first, step, is_from_end: recipe is :nth_last(_, _, _) }

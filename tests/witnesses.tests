@@ -2,8 +2,8 @@ import random
 import selectors { Link, Relation, Selector, SelectorSet }
 
 import ./documents { Document, id, parse, tag }
-import ./drawn { draw_document, draw_recipe }
-import ./model { Recipe, is_related }
+import ./drawn { draw_demand, draw_document, draw_recipe, far_relations }
+import ./model { Recipe, is_in_reach, is_related }
 
 fn chain(document: Document, selector: Selector<Char>, node: Int) -> List<(Int, Relation, Int)>? {
   var set = SelectorSet<Char>.new()
@@ -76,6 +76,19 @@ test "every chain has just the links that the model picks, even among other sele
   }
 }
 
+test "so does one with boundaries, and none of its links crosses one" {
+  var rng = random.new(each(0..100))
+  document = draw_document(edit rng, 16, [:below, :below, :beside, :beside, :up_one, :up_two])
+  wanted = draw_recipe(edit rng, rng.below(4))
+  recipe = draw_demand(edit rng, each(far_relations), wanted)
+  for node in recipe.expected(document) {
+    links = try chain(document, recipe.selector(), node)
+    expect is_shown(recipe, node, links, document)
+    expect links.map(((from, relation, to)) => Link { from: id(from), relation, to: id(to) })
+      == Set.of(should_link(recipe, node, document)).keys()
+  }
+}
+
 // Returns the links for a node that matches, with repeats.
 fn should_link(recipe: Recipe, node: Int, document: Document) -> List<Link> {
   match recipe {
@@ -83,11 +96,15 @@ fn should_link(recipe: Recipe, node: Int, document: Document) -> List<Link> {
     :also(a, b) => should_link(a, node, document) + should_link(b, node, document)
     :or_else(a, b) =>
       should_link(if a.expected(document).has(node) { a } else { b }, node, document)
-    :except(a, _) | :lacking(a, _, _) | :nth(a, _, _) | :nth_last(a, _, _) =>
-      should_link(a, node, document)
-    :having(a, relation, b) => {
+    :except(a, _)
+      | :lacking(a, _, _)
+      | :lacking_within(a, _, _, _)
+      | :nth(a, _, _)
+      | :nth_last(a, _, _) => should_link(a, node, document)
+    :having(a, relation, b) | :having_within(a, relation, b, _) => {
+      stops = recipe.stops(document)
       var fitting =
-        b.expected(document).filter(other => is_related(document, node, relation, other))
+        b.expected(document).filter(other => is_in_reach(document, node, relation, other, stops))
       if relation is :ancestor | :earlier_sibling { fitting.reverse() }
       var links = should_link(a, node, document)
       links.push(Link { from: id(node), relation, to: id(fitting[0]) })
@@ -108,11 +125,17 @@ fn is_shown(recipe: Recipe, node: Int, links: [(Int, Relation, Int)], document: 
     :tag(_) | :any_node | :root => true
     :also(a, b) => is_shown(a, node, links, document) and is_shown(b, node, links, document)
     :or_else(a, b) => is_shown(a, node, links, document) or is_shown(b, node, links, document)
-    :except(a, _) | :lacking(a, _, _) | :nth(a, _, _) | :nth_last(a, _, _) =>
-      is_shown(a, node, links, document)
-    :having(a, wanted, b) => is_shown(a, node, links, document)
+    :except(a, _)
+      | :lacking(a, _, _)
+      | :lacking_within(a, _, _, _)
+      | :nth(a, _, _)
+      | :nth_last(a, _, _) => is_shown(a, node, links, document)
+    :having(a, wanted, b) | :having_within(a, wanted, b, _) => is_shown(a, node, links, document)
       and links.any(((from, relation, to)) => {
-        from == node and relation == wanted and is_shown(b, to, links, document)
+        from == node
+          and relation == wanted
+          and is_in_reach(document, from, relation, to, recipe.stops(document))
+          and is_shown(b, to, links, document)
       })
     :contains(a, b) => is_shown(:having(a, :descendant, b), node, links, document)
     :child(a, b) => is_shown(:having(b, :parent, a), node, links, document)
