@@ -60,10 +60,12 @@ fn Planner.step_for(edit self, terms: [Term], id: TermId) -> StepId {
     :both(a, b) => @plan.both(@steps[a], @steps[b])
     :either(a, b) => @plan.either(@steps[a], @steps[b])
     :without(a, b) => @plan.without(@steps[a], @steps[b])
-    :has(relation, a, some(b)) => @plan.reaches(relation, @steps[a], @steps[b])
-    :has(relation, a, none) => {
-      is_tangled = relation is :child | :descendant and @plan.pass_of(@steps[a]) == first_downward
+    :has(relation, a, boundary) => {
+      ready =
+        max(@plan.pass_of(@steps[a]), boundary.map(b => @plan.pass_of(@steps[b])) else first_upward)
+      is_tangled = relation is :child | :descendant and ready == first_downward
       if is_tangled and @rewrite(terms, id) is some(step) { return step }
+      if boundary is some(b) { return @plan.reaches(relation, @steps[a], @steps[b]) }
       step = @plan.has(relation, @steps[a])
       prove @ensures(
         terms,

@@ -119,20 +119,22 @@ fn Planner.work_out_cases(edit self, terms: [Term], id: TermId) -> Cases {
     :both(a, b) => @both(@cases_of(terms, a), @cases_of(terms, b))
     :either(a, b) => @either(@cases_of(terms, a), @cases_of(terms, b))
     :without(a, b) => @both(@cases_of(terms, a), @negated(@cases_of(terms, b)))
-    :has(_, _, some(_)) => fail TooManyCases {}  // Boundaries aren't rewritten yet.
     :has(:parent | :ancestor, _, _) => {
       proof conditions_are_terms(terms, id)
       one_case([Condition { term: id, holds: true }], always)
     }
-    :has(:descendant, a, none) => @has_descendant(terms, @cases_of(terms, a))
-    :has(:child, a, none) => @has_child(terms, @cases_of(terms, a))
-    :has(sibling, a, none) => @has_sibling(sibling, @cases_of(terms, a))
+    :has(:descendant, a, none) => @has_descendant(terms, @cases_of(terms, a), none)
+    :has(:descendant, a, some(b)) =>
+      @has_descendant(terms, @cases_of(terms, a), @negated(@cases_of(terms, b)))
+    :has(:child, a, _) => @has_child(terms, @cases_of(terms, a))
+    :has(sibling, a, none) => @has_sibling(sibling, @cases_of(terms, a), nowhere)
+    :has(sibling, a, some(b)) => @reaches_sibling(sibling, @cases_of(terms, a), @cases_of(terms, b))
     :nth(ranks, a) => @nth(ranks, @cases_of(terms, a))
   }
 }
 
 // Siblings are in the same context, so this and `nth` leave it as it is.
-fn Planner.has_sibling(edit self, sibling: Relation, wanted: Cases) -> Cases {
+fn Planner.has_sibling(edit self, sibling: Relation, wanted: Cases, boundary: StepId) -> Cases {
   proved require sibling is not :parent | :ancestor | :child | :descendant
   claim if succeeds {
     @plan.ensures((world, s) => fits(world, s, result) == has_fitting(world, s, sibling, wanted))
@@ -144,10 +146,23 @@ fn Planner.has_sibling(edit self, sibling: Relation, wanted: Cases) -> Cases {
       (world, s) => fits(world, s, cases) == has_fitting_done(world, s, sibling, wanted, _rest)
     )
 
-    @add_case(edit cases, context, @plan.has(sibling, step))
+    @add_case(edit cases, context, @plan.reaches(sibling, step, boundary))
   }
 
   proof cases_can_be_taken_apart(sibling, wanted)
+  cases
+}
+
+// Within a region, one step says which siblings match the boundary.
+fn Planner.reaches_sibling(edit self, sibling: Relation, wanted: Cases, boundary: Cases) -> Cases {
+  proved require sibling is not :parent | :ancestor | :child | :descendant
+
+  var cases = Cases()
+  for (context, step) in @partition(boundary) {
+    in_region = @both(wanted, one_case(context, always))
+    cases = @either(cases, @has_sibling(sibling, in_region, step))
+  }
+
   cases
 }
 
@@ -225,7 +240,9 @@ fn Planner.add_where(edit self, edit cases: Cases, more: Cases, step: StepId) {
 
 // A search from a descendant up to the node carries a context, which is what's still asked of the
 // ancestors. Each context that it can carry gets a step, which says that a child is carrying it.
-fn Planner.has_descendant(edit self, terms: [Term], wanted: Cases) -> Cases {
+// With a boundary, only the nodes that fit `open` pass a search on, and what that asks of their
+// ancestors joins the context.
+fn Planner.has_descendant(edit self, terms: [Term], wanted: Cases, open: Cases?) -> Cases {
   proved require @is_right(terms)
   claim if succeeds {
     @ensures(
@@ -234,7 +251,8 @@ fn Planner.has_descendant(edit self, terms: [Term], wanted: Cases) -> Cases {
     )
   }
 
-  var below = Cases(), carried = Map<Context, StepId>(), waiting = wanted.keys()
+  var below = Cases(), passed_on = Cases()
+  var carried = Map<Context, StepId>(), waiting = wanted.keys()
   while waiting.pop() is some(context) {
     invariant @plan.extends(old @plan) and @is_right(terms)
     invariant every _, step in carried { step >= old @plan.steps.size }
@@ -249,10 +267,16 @@ fn Planner.has_descendant(edit self, terms: [Term], wanted: Cases) -> Cases {
     carried[context] = from_child
     above = @seen_from_parent(terms, context)
     @add_where(edit below, above, from_child)
-    waiting.append(above.keys())
+    if open is some(cases) {
+      onward = @both(above, cases)
+      @add_where(edit passed_on, onward, from_child)
+      waiting.append(onward.keys())
+    } else {
+      waiting.append(above.keys())
+    }
   }
 
-  here_or_below = @either(wanted, below)
+  here_or_below = @either(wanted, if open is none { below } else { passed_on })
   spec reserved = @plan
   for context, from_child in carried {
     invariant @plan.extends(old @plan)
@@ -302,25 +326,32 @@ fn Planner.condition_seen_from_parent(edit self, terms: [Term], condition: Condi
     @ensures(terms, (world, s) => fits(world, s, result) == is_met_under(world, s, condition))
   }
 
-  (relation, a) = condition.demand(terms)
+  (relation, a, boundary) = condition.demand(terms)
   parent_fits = @cases_of(terms, a)
   by_parent = if condition.holds { parent_fits } else { @negated(parent_fits) }
   if relation == :parent { return by_parent }
 
   // The ancestor is either the parent or one of the parent's. If there's none, it's neither.
-  higher = one_case([condition], always)
+  var higher = one_case([condition], always)
+  if boundary is some(b) {
+    // The parent's are out of reach if it matches the boundary.
+    stops = @cases_of(terms, b)
+    higher = if condition.holds { @both(higher, @negated(stops)) } else { @either(higher, stops) }
+  }
+
   if condition.holds { @either(by_parent, higher) } else { @both(by_parent, higher) }
 }
 
-// Returns the kind of relative that a condition is about, and the term that's asked of it.
-fn Condition.demand(self, terms: [Term]) -> (Relation, TermId) {
-  claim result.0 is :parent | :ancestor and terms[@term] == :has(result.0, result.1, none)
+// Returns the kind of relative that a condition is about, the term that's asked of it, and any
+// boundary.
+fn Condition.demand(self, terms: [Term]) -> (Relation, TermId, TermId?) {
+  claim result.0 is :parent | :ancestor and terms[@term] == :has(result.0, result.1, result.2)
   claim is_condition(terms, @term)
 
   match terms[@term] {
-    :has(relation, a, none) if relation is :parent | :ancestor => {
+    :has(relation, a, boundary) if relation is :parent | :ancestor => {
       proof conditions_are_terms(terms, @term)
-      (relation, a)
+      (relation, a, boundary)
     }
     else => panic("a condition is about a parent or an ancestor")
   }

@@ -142,6 +142,10 @@ test "a boundary limits its own demand, and not one inside it" {
     (named("fn").contains(await_rule(), boundary: named("fn")), named("fn").contains(await_rule()))
   expect found(code, own) == [1] and found(code, nested) == [0, 1]
   expect links(code, own, 1) == ["1 descendant 3", "3 ancestor 2"]
+  var set = SelectorSet<Text>.new()
+  _ = set.add(own)
+  _ = set.add(nested)
+  expect set.pass_count() == 2
 
   in_any_loop = named("loop").descendant(named("await"))
   expect found(code, named("fn").contains(in_any_loop, boundary: named("fn"))) == [1, 5]

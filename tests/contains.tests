@@ -2,7 +2,7 @@ import random
 import selectors { Selector, SelectorSet }
 
 import ./documents { id, parse, tag }
-import ./drawn { draw_recipe }
+import ./drawn { draw_boundaries, draw_boundary, draw_recipe, far_relations }
 
 test "every second row inside a table that has a caption" {
   document = parse("d(t(r r) t(c b(r r r r)) r r)")
@@ -49,6 +49,42 @@ test "selectors of an ordinary size take two passes together" {
   }
 
   expect set.pass_count() == 2
+}
+
+test "so do small ones with boundaries, which may look back up themselves" {
+  var rng = random.new(1), set = SelectorSet<Char>.new()
+  for _ in 0..1000 {
+    inner = draw_recipe(edit rng, 1)
+    _ = set.add(
+      tag('a').contains(
+        draw_boundaries(edit rng, inner).selector(),
+        boundary: draw_boundary(edit rng).selector(),
+      )
+    )
+  }
+
+  expect set.pass_count() == 2
+}
+
+test "a demand with a boundary takes one step, and shares the rest" {
+  relation = each(far_relations)
+  var set = SelectorSet<Char>.new()
+  _ = set.add(tag('a').having(relation, tag('b')).except(tag('c')))
+  steps = set.step_count()
+
+  // The other step joins the two conditions.
+  _ = set.add(tag('a').having(relation, tag('b'), boundary: tag('c')))
+  expect set.step_count() == steps + 2 and set.pass_count() == 2
+}
+
+test "a boundary with too many cases takes a third pass" {
+  var boundary = tag('p')
+  for letter in "abcdefgh".chars { boundary = boundary.having(:ancestor, tag(letter)) }
+  selector = tag('s').contains(tag('x'), boundary: boundary)
+  var set = SelectorSet<Char>.new()
+  _ = set.add(selector)
+  expect set.pass_count() == 3
+  expect parse("a(b(c(d(e(f(g(s(p(x)) h(s(p(x))))))))))").select(selector) == [7]
 }
 
 // Returns how many passes `s.contains(inner)` takes, alone in a set.
