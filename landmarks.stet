@@ -2,14 +2,22 @@
 
 part of shape
 
-// A node's relatives are the near ones, and the same kind of relatives of each landmark. The
-// landmarks are among the near ones.
+// The relatives within a node's reach are the near ones, and those of the same kind within each
+// landmark's reach. The landmarks are among the near ones.
 internal data Split { near: List<Span>, landmarks: List<Size> = [] }
 
-internal spec fn Shape.is_split(self, slot: Int, relation: Relation, split: Split) -> Bool {
+internal spec fn Shape.is_split(
+  self,
+  slot: Int,
+  relation: Relation,
+  boundary: Row,
+  split: Split,
+) -> Bool {
   @are_runs(relation, split.near)
     and (every landmark in split.landmarks { landmark < @size() and covers(split.near, landmark) })
-    and every s in 0..@size() { @is_related(slot, relation, s) == @is_in(split, relation, s) }
+    and every s in 0..@size() {
+      boundary.lets_reach(self, slot, relation, s) == @is_in(split, relation, boundary, s)
+    }
 }
 
 // Says that a tie within a span goes to one of its ends. So each descendant has a span to itself.
@@ -19,9 +27,9 @@ internal spec fn Shape.are_runs(self, relation: Relation, spans: [Span]) -> Bool
   }
 }
 
-spec fn Shape.is_in(self, split: Split, relation: Relation, slot: Int) -> Bool {
+spec fn Shape.is_in(self, split: Split, relation: Relation, boundary: Row, slot: Int) -> Bool {
   covers(split.near, slot)
-    or any landmark in split.landmarks { @is_related(landmark, relation, slot) }
+    or any landmark in split.landmarks { boundary.lets_reach(self, landmark, relation, slot) }
 }
 
 // Closer landmarks make each search shorter, and leave more to remember.
@@ -30,44 +38,58 @@ const spacing = 32
 // Siblings are searched a word at a time, so theirs can be further apart.
 const sibling_spacing = 256
 
-internal fn Shape.split(self, slot: Size, relation: Relation) -> Split {
+internal fn Shape.split(self, slot: Size, relation: Relation, grid: Grid, boundary: Size) -> Split {
   require slot < @size()
-  claim @is_split(slot, relation, result)
+  proved require @size() <= grid.width()
+  claim @is_split(slot, relation, grid.row(boundary), result)
 
   match relation {
-    :ancestor => return @split_ancestors(slot)
-    :descendant => return @split_descendants(slot)
+    :ancestor => @split_ancestors(slot, grid, boundary)
+    :descendant => @split_descendants(slot, grid, boundary)
     :earlier_sibling => {
       landmark = (slot - 1).floor_div(sibling_spacing) * sibling_spacing
       if landmark >= @siblings(slot).start {
-        return Split { near: [Span { start: landmark, end: slot }], landmarks: [landmark] }
+        near = Span { start: landmark, end: slot }
+        if grid.first(boundary, near) is none {
+          return Split { near: [near], landmarks: [landmark] }
+        }
       }
+
+      Split { near: [@earlier_in_reach(slot, grid, boundary)] }
     }
     :later_sibling => {
       landmark = (slot / sibling_spacing + 1) * sibling_spacing
       if landmark < @siblings(slot).end {
-        return Split { near: [Span { start: slot + 1, end: landmark + 1 }], landmarks: [landmark] }
+        near = Span { start: slot + 1, end: landmark + 1 }
+        if grid.first(boundary, near) is none {
+          return Split { near: [near], landmarks: [landmark] }
+        }
       }
-    }
-    :parent | :child | :previous_sibling | :next_sibling => {}
-  }
 
-  Split { near: @relatives(slot, relation) }
+      Split { near: [@later_in_reach(slot, grid, boundary)] }
+    }
+    :parent | :child | :previous_sibling | :next_sibling => Split {
+      near: @relatives(slot, relation),
+    }
+  }
 }
 
 // The landmark is the nearest ancestor whose depth is a multiple of the spacing.
-fn Shape.split_ancestors(self, slot: Size) -> Split {
+fn Shape.split_ancestors(self, slot: Size, grid: Grid, boundary: Size) -> Split {
   require slot < @size()
-  claim @is_split(slot, :ancestor, result)
+  proved require @size() <= grid.width()
+  claim @is_split(slot, :ancestor, grid.row(boundary), result)
 
   depth = @level_starts.partition_point(start => start <= slot) - 1
   var near = List<Span>(), below = slot
   while @parent(below) is some(ancestor) {
     invariant every s in 0..@size() {
-      (covers(near, s) or @is_ancestor(s, below)) == @is_ancestor(s, slot)
+      (covers(near, s) or grid.row(boundary).lets_reach(self, below, :ancestor, s))
+        == grid.row(boundary).lets_reach(self, slot, :ancestor, s)
     }
 
     near.push(Span.of(ancestor))
+    if grid.has(boundary, ancestor) { return Split { near } }
     if (depth - near.size) % spacing == 0 { return Split { near, landmarks: [ancestor] } }
     below = ancestor
   }
@@ -78,23 +100,27 @@ fn Shape.split_ancestors(self, slot: Size) -> Split {
 // The landmarks are the highest descendants that are in a lower size class than the node, apart
 // from the lowest. Subtrees grow at each step up, so a node is only near for the ancestors in two
 // classes. That's at most twice the spacing, however many near relatives one of them has.
-fn Shape.split_descendants(self, slot: Size) -> Split {
+fn Shape.split_descendants(self, slot: Size, grid: Grid, boundary: Size) -> Split {
   require slot < @size()
-  claim @is_split(slot, :descendant, result)
+  proved require @size() <= grid.width()
+  claim @is_split(slot, :descendant, grid.row(boundary), result)
 
   proof descendants_are_together(self, slot)
   var split = Split { near: [] }, position = @positions[slot] + 1
   while position < @positions[slot] + @subtree_sizes[slot] {
     invariant @positions[slot] < position <= @end_of(slot)
     invariant every s in 0..@size() {
-      @is_in(split, :descendant, s) == (@positions[slot] < @positions[s] < position)
+      @is_in(split, :descendant, grid.row(boundary), s)
+        == (@positions[s] < position and grid.row(boundary).lets_reach(self, slot, :descendant, s))
     }
 
     descendant = @slots[position]
     proof descendants_are_together(self, descendant)
     proof subtree_is_inside(self, slot, descendant)
     split.near.push(Span.of(descendant))
-    if 0 < @size_class(descendant) < @size_class(slot) {
+    if grid.has(boundary, descendant) {
+      position += @subtree_sizes[descendant]
+    } else if 0 < @size_class(descendant) < @size_class(slot) {
       split.landmarks.push(descendant)
       position += @subtree_sizes[descendant]
     } else {

@@ -15,7 +15,7 @@ import ./explanation { Explanation, Fact, Reason }
 import ./grid { Block, Grid, blocks_of, end_slot, is_in_blocks, slot_for, slot_in }
 import ./meaning { Scene }
 import ./passes
-import ./plan { Plan, StepId, always }
+import ./plan { Plan, StepId, always, nowhere }
 import ./planner { Planner }
 import ./rows { Row }
 import ./selector { Selector }
@@ -50,7 +50,7 @@ pub type Results<Node, Test: Key + Copy + Owned> {
   grid: Grid,
 }
   claim @tree.size() <= @grid.width()
-  claim every slot in 0..@tree.size() { @grid.bit(always, slot) }
+  claim every slot in 0..@tree.size() { @grid.bit(always, slot) and not @grid.bit(nowhere, slot) }
   // Each term's row has exactly the nodes that the term describes.
   claim every scene: Scene<Test> {
     if has_answers(@set, @tree.shape, @grid, scene) { has_right_rows(@set, @grid, scene) }

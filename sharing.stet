@@ -58,9 +58,7 @@ fn Memo.closest(edit self, slot: Size, search: Search) -> Size? {
 
   if @choices.get((slot, search)) is some(choice) { return choice }
   searched = @searched.get(search) else 0
-  if search.boundary is none and searched >= plain_rounds * @results.tree.size() {
-    return @closest_by_landmarks(slot, search)
-  }
+  if searched >= plain_rounds * @results.tree.size() { return @closest_by_landmarks(slot, search) }
 
   relatives = @results.candidates(slot, search)
   @searched[search] = searched + relatives.sum(span => span.end - span.start)
@@ -78,12 +76,13 @@ fn Memo.closest_by_landmarks(edit self, slot: Size, search: Search) -> Size? {
   Search { relation, term, .. } = search
   results = @results
   shape = results.tree.shape
+  boundary = search.boundary.map(b => results.row(b)) else nowhere
 
   // Landmarks can lead to others for the whole length of a tree, which is too far to recurse.
   var waiting: List<Size> = [slot]
   while waiting.pop() is some(next) {
     if @choices.has((next, search)) { continue }
-    Split { near, landmarks } = shape.split(next, relation)
+    Split { near, landmarks } = shape.split(next, relation, results.grid, boundary)
 
     // Nothing beyond a relative that fits can beat it.
     fitting = results.nearest_among(near, relation, results.row(term))
@@ -93,7 +92,7 @@ fn Memo.closest_by_landmarks(edit self, slot: Size, search: Search) -> Size? {
       invariant shape.are_runs(relation, shortlist)
       invariant every s in 0..results.tree.size() {
         (if covers(near_spans, s) { covers(shortlist, s) })
-          and if covers(shortlist, s) { shape.is_related(next, relation, s) }
+          and if covers(shortlist, s) { results.reaches(next, relation, search.boundary, s) }
       }
 
       // For each landmark so far, the shortlist has a relative that none beyond it can beat.
@@ -101,7 +100,7 @@ fn Memo.closest_by_landmarks(edit self, slot: Size, search: Search) -> Size? {
         every passed in landmarks[..done] {
           any rival in 0..results.tree.size() {
             covers(shortlist, rival) and every s in 0..results.tree.size() {
-              if shape.is_related(passed, relation, s) {
+              if results.is_candidate(passed, search, s) {
                 not results.is_closer(relation, term, s, rival)
               }
             }

@@ -6,7 +6,7 @@ import sim
 import tasks
 
 import ./documents { Document, Move, Tags, grow, id, parse, tag }
-import ./drawn { draw_conditions, draw_document, draw_recipe }
+import ./drawn { draw_conditions, draw_demand, draw_document, draw_recipe, far_relations }
 import ./model { Recipe }
 
 // Rows in a table that contains a caption.
@@ -104,6 +104,32 @@ test "so do nodes with hundreds of relatives, for every relation and for ranks" 
   }
 
   nodes = List.filled_by(60, _ => id(if rng.below(20) == 0 { 0 } else { rng.below(800) }))
+  expect_same_alone(document, recipes.map(recipe => recipe.selector()), nodes)
+}
+
+// It asks about every node, since searches are only shared once they've been over the tree often.
+test "so do they where a boundary cuts some of those relatives off" {
+  var rng = random.new(each(0..4))
+  moves: List<Move> = each(
+    [:beside],
+    [:below],
+    [:below, :beside],
+    [:below, :below, :below, :below, :beside, :up_one, :up_two],
+  )
+  var document = draw_document(edit rng, 700, moves)
+  rarity = each(10, 100)
+  for edit tags in document.tags {
+    if rng.below(rarity) > 0 { tags.clear() }
+  }
+
+  var recipes = List<Recipe>()
+  for relation in far_relations {
+    wanted = draw_conditions(edit rng, 1 + rng.below(3))
+    recipes.push(draw_demand(edit rng, relation, wanted))
+    recipes.push(:having_within(:any_node, relation, :also(:tag(:a), :tag(:b)), :tag(:c)))
+  }
+
+  nodes = List.filled_by(700, i => id(i * 311 % 700))
   expect_same_alone(document, recipes.map(recipe => recipe.selector()), nodes)
 }
 

@@ -1,9 +1,10 @@
 // Reporting on every node of a large tree is prompt. If each node searched afresh, these would run
 // out of time.
 
-import selectors { Fact, Link, NodeId, Reason, Relation, Selector, SelectorSet, Tree }
+import selectors { Explanation, Fact, Link, NodeId, Reason, Relation, Selector, SelectorSet, Tree }
 
 import ./documents { id }
+import ./pages { named }
 
 // A node test asks for one of these.
 type Element = table | row | cell | caption
@@ -111,5 +112,55 @@ test "two rows are explained promptly, though a long part is used many times" {
   rows = [1, 2].map(row => tree.find(node => node == row) else panic("the root has two children"))
   for why in results.explain_each(added, rows) {
     expect why.reasons.count(line => line.fact is :no_relative_fits(:descendant, _)) == 501
+  }
+}
+
+// Explains the nodes from `first` on, none of which matches. Each node is numbered by its position.
+fn explain_misses(
+  selector: Selector<Text>,
+  tree: Tree<Int>,
+  first: Int,
+  name_of: fn(Int) -> Text,
+) -> List<Explanation<Text>> {
+  var set = SelectorSet<Text>.new()
+  added = set.add(selector)
+  results = set.run(tree, (node, wanted) => name_of(node) == wanted)
+  expect results.matches(added).is_empty()
+  results.explain_each(added, List.filled_by(200_000, i => id(first + i)))
+}
+
+fn line_of(size: Int) -> Tree<Int> {
+  Tree<Int>.of(0, node => if node + 1 < size { [node + 1] } else { [] })
+}
+
+fn expect_cut_off(
+  why: Explanation<Text>,
+  relation: Relation,
+  closest: Int,
+  relative: Int,
+  blocker: Int,
+) {
+  expect why.reasons.size == 4
+  expect why.reasons[0].fact == :no_relative_in_reach_fits(relation, id(closest))
+  expect why.reasons[2].fact == :cut_off(relation, id(relative), id(blocker))
+}
+
+test "each of a line of 200,000 awaits is cut off from the loop at the top" {
+  rule = named("await").having(:ancestor, named("loop"), boundary: named("fn"))
+  for i, why in explain_misses(
+    rule,
+    line_of(200_002),
+    2,
+    node => ["loop", "fn", "await"][min(node, 2)],
+  ) {
+    expect_cut_off(why, :ancestor, i + 1, 0, 1)
+  }
+}
+
+test "each of 200,000 paragraphs is cut off from the first heading" {
+  rule = named("h2").later_sibling(named("p"), boundary: named("h1").or_else(named("h2")))
+  tree = Tree<Int>.of(0, node => List.filled_by(if node == 0 { 200_002 } else { 0 }, i => i + 1))
+  for i, why in explain_misses(rule, tree, 3, node => ["doc", "h2", "h1", "p"][min(node, 3)]) {
+    expect_cut_off(why, :earlier_sibling, i + 2, 1, 2)
   }
 }
