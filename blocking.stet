@@ -16,7 +16,7 @@ inline fn Results.cut_off(
 
   // Only descendants lie in more than one direction.
   found = if relation is :descendant {
-    @highest_between(slot, relative, boundary)
+    @highest_between(slot, relative, boundary, edit memo)
   } else {
     @relative_to_follow(slot, Search { relation, term: boundary, must_fit: true }, edit memo)
   }
@@ -26,13 +26,30 @@ inline fn Results.cut_off(
   :cut_off(relation, @tree.id_of(relative), @tree.id_of(blocker))
 }
 
+// A walk up from a descendant, which has got as far as `top`. It lists the nodes on the way that
+// fit a term, from the lowest.
+data Climb { top: Size, found: List<Size> = [] }
+
 // Returns the highest node between a node and its descendant that fits a term.
-fn Results.highest_between(self, slot: Size, descendant: Size, term: TermId) -> Size? {
-  var highest: Size? = none, below = descendant
-  while @tree.shape.parent(below) is some(above) and above > slot {
-    if @holds(term, above) { highest = above }
-    below = above
+inline fn Results.highest_between(
+  self,
+  slot: Size,
+  descendant: Size,
+  term: TermId,
+  edit memo: Memo<Node, Test>?,
+) -> Size? {
+  if edit memo is some(known) { return known.highest_between(slot, descendant, term) }
+  var climb = Climb { top: descendant }
+  @climb_to(slot, term, edit climb)
+}
+
+// Takes a climb on until it's just below an ancestor, unless it's been there already. Returns the
+// highest node that it has found below that one.
+fn Results.climb_to(self, slot: Size, term: TermId, edit climb: Climb) -> Size? {
+  while @tree.shape.parent(climb.top) is some(above) and above > slot {
+    if @holds(term, above) { climb.found.push(above) }
+    climb.top = above
   }
 
-  highest
+  climb.found[..climb.found.partition_point(each => each > slot)].last()
 }

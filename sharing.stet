@@ -12,6 +12,8 @@ type Memo<Node, Test: Key + Copy + Owned> {
   searched: Map<Search, Int> = Map(),
   // The running totals of each row that a rank has been counted in.
   totals: Map<StepId, List<Size>> = Map(),
+  // By the descendant that's cut off, and the boundary.
+  climbs: Map<(Size, TermId), Climb> = Map(),
 }
   claim every (slot, search), choice in @choices { @results.is_closest(slot, search, choice) }
   claim every row, totals in @totals { @results.grid.has_totals(row, totals) }
@@ -135,6 +137,13 @@ fn Memo.closest_by_landmarks(edit self, slot: Size, search: Search) -> Size? {
   }
 
   @choices.get((slot, search)) else panic("a node waits until it has an answer")
+}
+
+// The nodes that are cut off from one descendant share a climb. Every node on its way has that
+// descendant as the first that fits, so no two climbs for one demand go through the same node.
+fn Memo.highest_between(edit self, slot: Size, descendant: Size, term: TermId) -> Size? {
+  edit climb = @climbs.get_or_insert((descendant, term), Climb { top: descendant })
+  @results.climb_to(slot, term, edit climb)
 }
 
 // Returns how many of a span's slots have their bit set in a row.

@@ -164,3 +164,27 @@ test "each of 200,000 paragraphs is cut off from the first heading" {
     expect_cut_off(why, :earlier_sibling, i + 2, 1, 2)
   }
 }
+
+test "each of a line of 200,000 blocks is cut off from the await at the bottom" {
+  rule = named("block").contains(named("await"), boundary: named("fn"))
+  for i, why in explain_misses(
+    rule,
+    line_of(200_002),
+    0,
+    node => ["block", "fn", "await"][max(node - 199_999, 0)],
+  ) {
+    expect_cut_off(why, :descendant, i + 1, 200_001, 200_000)
+  }
+}
+
+test "each of a line of 200,000 functions is cut off from the await by the next" {
+  rule = named("fn").contains(named("await"), boundary: named("fn").or_else(named("arrow")))
+  for i, why in explain_misses(
+    rule,
+    line_of(200_002),
+    0,
+    node => ["fn", "arrow", "await"][max(node - 199_999, 0)],
+  ) {
+    expect_cut_off(why, :descendant, i + 1, 200_001, i + 1)
+  }
+}
