@@ -26,15 +26,18 @@ fn tree_of(form: Form, size: Int) -> Tree<Int> {
 }
 
 // Few nodes pass these, so a search for one has to go a long way.
-type Test = is_at_an_end | is_missing | is_below(Int)
+type Test = is_at_an_end | is_beside_an_end | is_missing | is_below(Int)
 
 fn passes(node: Int, test: Test, size: Int) -> Bool {
   match test {
     :is_at_an_end => node <= 1 or node == size - 1
+    :is_beside_an_end => node == 2 or node == size - 2
     :is_missing => false
     :is_below(limit) => node < limit
   }
 }
+
+const far_relations = [Relation.ancestor, :descendant, :earlier_sibling, :later_sibling]
 
 fn searches() -> List<(Text, Selector<Test>)> {
   any_node = Selector<Test>.any_node()
@@ -48,6 +51,23 @@ fn searches() -> List<(Text, Selector<Test>)> {
     searches.push(("a far {relation}", any_node.having(relation, end)))
     searches.push(("a missing {relation}", any_node.having(relation, missing)))
     searches.push(("the closest {relation}", any_node.having(relation, end.also(missing))))
+  }
+
+  fence = Selector.of(Test.is_beside_an_end)
+  for relation in far_relations {
+    searches.push(("a far {relation} in reach", any_node.having(relation, end, boundary: missing)))
+    searches.push(
+      ("a far {relation} that's cut off", any_node.having(relation, end, boundary: fence))
+    )
+    searches.push(
+      ("a far {relation} past many boundaries", any_node.having(relation, end, boundary: any_node))
+    )
+    searches.push(
+      (
+        "the closest {relation} in reach",
+        any_node.having(relation, end.also(missing), boundary: fence),
+      )
+    )
   }
 
   searches
@@ -135,6 +155,17 @@ fn main() {
     for relation in Relation.all {
       if not is_worth_sharing(Selector<Test>.any_node().having(relation, long_miss()), small) {
         fail TooSlow { what: "a long selector's closest {relation} in a {form} tree" }
+      }
+    }
+
+    for relation in far_relations {
+      for boundary in [Selector.of(Test.is_beside_an_end), Selector.any_node()] {
+        if not is_worth_sharing(
+          Selector<Test>.any_node().having(relation, long_miss(), boundary),
+          small,
+        ) {
+          fail TooSlow { what: "a long selector's closest {relation} in reach in a {form} tree" }
+        }
       }
     }
   }

@@ -1,6 +1,6 @@
 // Runs large trees of extreme shapes and large selectors, checks the answers, and prints the times.
 
-import selectors { NodeId, Selector, SelectorSet, Tree }
+import selectors { NodeId, Relation, Selector, SelectorSet, Tree }
 
 const size = 1_000_000
 
@@ -150,6 +150,36 @@ fn run_reports(fan_out: Int) {
   confirm("the reports for fan-out {fan_out}", linked == size - 1 and explained == size - 1)
 }
 
+// Looks in every direction for the nodes at the tree's ends, and reports on every node. A node is a
+// boundary if its number is a multiple of `gap`.
+fn run_boundaries(fan_out: Int, gap: Int) {
+  tree = tree_of(size, fan_out)
+  nodes = List.filled_by(size, position => NodeId { position })
+  for relation in [Relation.ancestor, :descendant, :earlier_sibling, :later_sibling] {
+    start = Clock.monotonic()
+    var set = SelectorSet<Bool>.new()
+    (end, boundary) = (Selector.of(true), Selector.of(false))
+    within = set.add(Selector<Bool>.any_node().having(relation, end, boundary))
+    anywhere = set.add(Selector<Bool>.any_node().having(relation, end))
+    results = set.run(tree, (node, is_end) => if is_end {
+      node <= 1 or node == size - 1
+    } else {
+      node > 0 and node % gap == 0
+    })
+
+    linked = results.witnesses_of_each(within, nodes).count(chain => chain is not none)
+    cut_off = results.explain_each(within, nodes)
+      .count(why => why.reasons.any(reason => reason.fact is :cut_off(_, _, _)))
+    Console.print(
+      "fan-out {fan_out}, {relation}: {linked} in reach and {cut_off} cut off in {Clock.monotonic() - start}"
+    )
+    confirm(
+      "the boundaries for fan-out {fan_out}",
+      linked == results.matches(within).size and linked + cut_off == results.matches(anywhere).size,
+    )
+  }
+}
+
 fn main() {
   run_shape("bushy", 8, 250)
   run_shape("flat", size, 250)
@@ -157,4 +187,7 @@ fn main() {
   run_long_selector()
   run_misses()
   for fan_out in [1, 8, size] { run_reports(fan_out) }
+  for fan_out in [1, 8, size] {
+    run_boundaries(fan_out, if fan_out == 8 { 3 } else { 300_000 })
+  }
 }

@@ -26,6 +26,24 @@ test "a selector can grow on either side of any operator" {
   expect document.select(long) == expected_of_chain(link, document)
 }
 
+test "a selector can grow through its boundary, or beside one" {
+  side = each(0..3)
+  var long = tag('a')
+  for _ in 0..links {
+    long = match side {
+      0 => long.having(:ancestor, tag('x'), boundary: tag('b'))
+      1 => tag('a').contains(tag('a').or_else(long), boundary: tag('b'))
+      else => tag('a').having(:earlier_sibling, tag('b'), boundary: long)
+    }
+  }
+
+  expect parse("x(b(a) a(a) a)").select(long) == match side {
+    0 => [3, 4, 5]
+    1 => [3]
+    else => [3]
+  }
+}
+
 // Takes the model through a chain one link at a time, with the tag b on the matches so far.
 fn expected_of_chain(link: Recipe, start: Document) -> List<Int> {
   var document = copy start
