@@ -6,18 +6,27 @@ part of matching
 // a long selector don't cost a table of the whole tree for each term.
 type Memo<Node, Test: Key + Copy + Owned> {
   results: read Results<Node, Test>,
-  // By the arguments of `closest`.
-  choices: Map<(Size, Search), Size?> = Map(),
-  // How many relatives the plain searches of each kind have had between them.
-  searched: Map<Search, Int> = Map(),
+  findings: Map<Search, Findings> = Map(),
   // The running totals of each row that a rank has been counted in.
   totals: Map<StepId, List<Size>> = Map(),
   // By the descendant that's cut off, and the boundary.
   climbs: Map<(Size, TermId), Climb> = Map(),
 }
-  claim every (slot, search), choice in @choices { @results.is_closest(slot, search, choice) }
+  claim every search, found in @findings { @results.are_closest(search, found.choices) }
   claim every row, totals in @totals { @results.grid.has_totals(row, totals) }
   claim every method { identical(@results, old @results) }
+
+// What one search has found from different nodes.
+data Findings {
+  // By slot.
+  choices: Map<Size, Size?> = Map(),
+  // How many relatives the plain searches have had between them.
+  searched: Int = 0,
+}
+
+spec fn Results.are_closest(self, search: Search, choices: Map<Size, Size?>) -> Bool {
+  every slot, choice in choices { @is_closest(slot, search, choice) }
+}
 
 // Says that a memo, if there is one, is for these results.
 spec fn Results.owns(self, memo: Memo<Node, Test>?) -> Bool {
@@ -58,68 +67,73 @@ fn Memo.closest(edit self, slot: Size, search: Search) -> Size? {
   require slot < @results.tree.size()
   claim @results.is_closest(slot, search, result)
 
-  if @choices.get((slot, search)) is some(choice) { return choice }
-  searched = @searched.get(search) else 0
-  if searched >= plain_rounds * @results.tree.size() { return @closest_by_landmarks(slot, search) }
+  results = @results
+  edit found = @findings.get_or_insert_by(search, () => Findings {})
+  if found.choices.get(slot) is some(choice) { return choice }
+  if found.searched >= plain_rounds * results.tree.size() {
+    return results.closest_by_landmarks(slot, search, edit found.choices)
+  }
 
-  relatives = @results.candidates(slot, search)
-  @searched[search] = searched + relatives.sum(span => span.end - span.start)
-  choice = @results.closest(slot, search)
-  @choices[(slot, search)] = choice
+  found.searched += results.candidates(slot, search).sum(span => span.end - span.start)
+  choice = results.closest(slot, search)
+  found.choices[slot] = choice
   choice
 }
 
 // Only looks as far as the node's landmarks, and beyond each of those takes the relative that's
 // closest for the landmark.
-fn Memo.closest_by_landmarks(edit self, slot: Size, search: Search) -> Size? {
-  require slot < @results.tree.size()
-  claim @results.is_closest(slot, search, result)
+fn Results.closest_by_landmarks(
+  self,
+  slot: Size,
+  search: Search,
+  edit choices: Map<Size, Size?>,
+) -> Size? {
+  require slot < @tree.size()
+  proved require @are_closest(search, choices)
+  claim @are_closest(search, choices) and @is_closest(slot, search, result)
 
   Search { relation, term, .. } = search
-  results = @results
-  shape = results.tree.shape
-  boundary = search.boundary.map(b => results.row(b)) else nowhere
+  shape = @tree.shape
+  boundary = search.boundary.map(b => @row(b)) else nowhere
 
   // Landmarks can lead to others for the whole length of a tree, which is too far to recurse.
   var waiting: List<Size> = [slot]
   while waiting.pop() is some(next) {
-    if @choices.has((next, search)) { continue }
-    Split { near, landmarks } = shape.split(next, relation, results.grid, boundary)
+    if choices.has(next) { continue }
+    Split { near, landmarks } = shape.split(next, relation, @grid, boundary)
 
     // Nothing beyond a relative that fits can beat it.
-    fitting = results.nearest_among(near, relation, results.row(term))
+    fitting = @nearest_among(near, relation, @row(term))
     spec near_spans = near
     var shortlist = take near, unknown = List<Size>()
     for done, landmark in landmarks {
       invariant shape.are_runs(relation, shortlist)
-      invariant every s in 0..results.tree.size() {
+      invariant every s in 0..@tree.size() {
         (if covers(near_spans, s) { covers(shortlist, s) })
-          and if covers(shortlist, s) { results.reaches(next, relation, search.boundary, s) }
+          and if covers(shortlist, s) { @reaches(next, relation, search.boundary, s) }
       }
 
       // For each landmark so far, the shortlist has a relative that none beyond it can beat.
       invariant if unknown.is_empty() {
         every passed in landmarks[..done] {
-          any rival in 0..results.tree.size() {
-            covers(shortlist, rival) and every s in 0..results.tree.size() {
-              if results.is_candidate(passed, search, s) {
-                not results.is_closer(relation, term, s, rival)
-              }
+          any rival in 0..@tree.size() {
+            covers(shortlist, rival) and every s in 0..@tree.size() {
+              if @is_candidate(passed, search, s) { not @is_closer(relation, term, s, rival) }
             }
           }
         }
       }
 
-      proof landmark_is_nearer(results.tree.shape, relation, landmark)
+      proof landmark_is_nearer(@tree.shape, relation, landmark)
       if fitting is some(found)
           and shape.tie_break(relation, found) <= shape.tie_break(relation, landmark) {
         continue
       }
 
-      match @choices.get((landmark, search)) {
+      match choices.get(landmark) {
         some(closest) => {
           // The proof is slow and unsteady without these two steps.
-          prove results.is_closest(landmark, search, closest)
+          prove @is_closest(landmark, search, closest)
           beyond = closest else continue
           shortlist.push(Span.of(beyond))
           prove beyond < shape.size() and covers(shortlist, beyond)  // It's the rival.
@@ -129,14 +143,14 @@ fn Memo.closest_by_landmarks(edit self, slot: Size, search: Search) -> Size? {
     }
 
     if unknown.is_empty() {
-      @choices[(next, search)] = results.closest_among(shortlist, search)
+      choices[next] = @closest_among(shortlist, search)
     } else {
       waiting.push(next)
       waiting.append(unknown)
     }
   }
 
-  @choices.get((slot, search)) else panic("a node waits until it has an answer")
+  choices.get(slot) else panic("a node waits until it has an answer")
 }
 
 // The nodes that are cut off from one descendant share a climb. Every node on its way has that
