@@ -48,6 +48,20 @@ spec fn Results.reaches(
   }
 }
 
+// Says whether such a relative within reach fits a term.
+spec fn Results.has_fitting(
+  self,
+  slot: Int,
+  relation: Relation,
+  term: Int,
+  boundary: TermId?,
+) -> Bool {
+  match boundary {
+    some(b) => @nodes(term).has_reachable(@tree.shape, slot, relation, @nodes(b))
+    none => @nodes(term).has_relative(@tree.shape, slot, relation)
+  }
+}
+
 // Says that `a` is a better choice than `b`.
 spec fn Results.is_closer(self, relation: Relation, term: Int, a: Int, b: Int) -> Bool {
   if @fits(term, a) != @fits(term, b) { return @fits(term, a) }
@@ -99,7 +113,7 @@ fn Results.closest(self, slot: Size, search: Search) -> Size? {
   claim @is_closest(slot, search, result)
 
   Search { relation, term, boundary, must_fit } = search
-  if boundary is not none { return @closest_among(@candidates(slot, search), search) }
+  if boundary is not none { return @closest_in_reach(slot, search) }
 
   if @nearest(slot, relation, @row(term)) is some(relative) { return relative }
   if must_fit { return none }
@@ -107,10 +121,22 @@ fn Results.closest(self, slot: Size, search: Search) -> Size? {
   @closest_miss(@tree.shape.relatives(slot, relation), relation, term)
 }
 
+fn Results.closest_in_reach(self, slot: Size, search: Search) -> Size? {
+  require slot < @tree.size()
+  proved require search.boundary is not none
+  claim @is_closest(slot, search, result)
+
+  @closest_among(@candidates(slot, search), search)
+}
+
 // Returns the relatives that a search has to choose from.
 fn Results.candidates(self, slot: Size, search: Search) -> List<Span> {
+  claim if search.boundary is not none { @are_candidates(slot, search, result) }
+
   boundary = search.boundary else return @tree.shape.relatives(slot, search.relation)
-  @tree.shape.search_in_reach(slot, search.relation, @grid, @row(boundary), @row(search.term))
+  (stops, wanted) = (@row(boundary), @row(search.term))
+  proof reach_by_row(self, search.relation, boundary, stops)
+  @tree.shape.search_in_reach(slot, search.relation, @grid, stops, wanted)
 }
 
 // Takes relatives that all miss the term.

@@ -96,6 +96,10 @@ inline fn Results.explanation(
       if next.depth == 0 { next.slot == top and @is_met(next) == verdict }
     }
 
+    invariant every next in waiting {
+      if next.topic == :boundary { not reasons.is_empty() and not @fits(next.term, next.slot) }
+    }
+
     invariant if not verdict and reasons.is_empty() {
       silent.is_empty()
         and not waiting.is_empty()
@@ -187,8 +191,7 @@ spec fn Results.is_true_of(self, id: Int, slot: Int, fact: Fact<Test>) -> Bool {
       and wanted == relation
       and shape.is_related(slot, relation, @tree.slot(other))
       and @fits(a, @tree.slot(other))
-      and shape.is_between(slot, relation, @tree.slot(other), @tree.slot(blocker))
-      and @fits(b, @tree.slot(blocker))
+      and @is_blocker(slot, relation, b, @tree.slot(other), @tree.slot(blocker))
     :no_relative(relation) => term is :has(wanted, _, _)
       and wanted == relation
       and every other in 0..shape.size() { not shape.is_related(slot, relation, other) }
@@ -233,6 +236,10 @@ inline fn Results.answer(
     } else {
       next.depth > question.depth and result is not none
     }
+  }
+
+  claim every next in waiting[(old waiting).size..] {
+    if next.topic == :boundary { result is not none and not @fits(next.term, next.slot) }
   }
 
   claim is_met or result is not none or waiting.size > (old waiting).size

@@ -43,12 +43,14 @@ internal fn Shape.split(self, slot: Size, relation: Relation, grid: Grid, bounda
   proved require @size() <= grid.width()
   claim @is_split(slot, relation, grid.row(boundary), result)
 
+  proof sibling_reach(self, grid, boundary, slot)
   match relation {
     :ancestor => @split_ancestors(slot, grid, boundary)
     :descendant => @split_descendants(slot, grid, boundary)
     :earlier_sibling => {
       landmark = (slot - 1).floor_div(sibling_spacing) * sibling_spacing
       if landmark >= @siblings(slot).start {
+        proof sibling_reach(self, grid, boundary, landmark)
         near = Span { start: landmark, end: slot }
         if grid.first(boundary, near) is none {
           return Split { near: [near], landmarks: [landmark] }
@@ -60,6 +62,7 @@ internal fn Shape.split(self, slot: Size, relation: Relation, grid: Grid, bounda
     :later_sibling => {
       landmark = (slot / sibling_spacing + 1) * sibling_spacing
       if landmark < @siblings(slot).end {
+        proof sibling_reach(self, grid, boundary, landmark)
         near = Span { start: slot + 1, end: landmark + 1 }
         if grid.first(boundary, near) is none {
           return Split { near: [near], landmarks: [landmark] }
@@ -88,6 +91,7 @@ fn Shape.split_ancestors(self, slot: Size, grid: Grid, boundary: Size) -> Split 
         == grid.row(boundary).lets_reach(self, slot, :ancestor, s)
     }
 
+    proof steps_up(self, grid.row(boundary), below)
     near.push(Span.of(ancestor))
     if grid.has(boundary, ancestor) { return Split { near } }
     if (depth - near.size) % spacing == 0 { return Split { near, landmarks: [ancestor] } }
@@ -108,15 +112,14 @@ fn Shape.split_descendants(self, slot: Size, grid: Grid, boundary: Size) -> Spli
   proof descendants_are_together(self, slot)
   var split = Split { near: [] }, position = @positions[slot] + 1
   while position < @positions[slot] + @subtree_sizes[slot] {
-    invariant @positions[slot] < position <= @end_of(slot)
+    invariant @is_clear_at(grid.row(boundary), slot, position)
     invariant every s in 0..@size() {
       @is_in(split, :descendant, grid.row(boundary), s)
         == (@positions[s] < position and grid.row(boundary).lets_reach(self, slot, :descendant, s))
     }
 
     descendant = @slots[position]
-    proof descendants_are_together(self, descendant)
-    proof subtree_is_inside(self, slot, descendant)
+    proof steps_down(self, grid.row(boundary), slot, position, descendant)
     split.near.push(Span.of(descendant))
     if grid.has(boundary, descendant) {
       position += @subtree_sizes[descendant]

@@ -5,7 +5,7 @@ part closeness
 part explaining
 part sharing
 part witnesses
-part proofs/closeness
+part proofs/blocking, proofs/closeness
 part proofs/matching
 part proofs/sharing
 
@@ -17,7 +17,7 @@ import ./meaning { Scene }
 import ./passes
 import ./plan { Plan, StepId, always, nowhere }
 import ./planner { Planner }
-import ./rows { Row }
+import ./rows { Row, ancestors_are_in_line, one_is_in_reach }
 import ./selector { Selector }
 import ./shape {
   Relation, Shape, Span, Split, covers, landmark_is_nearer, positions_and_slots_agree,

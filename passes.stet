@@ -5,8 +5,11 @@ part proofs/passes
 import ./counting { Ranks }
 import ./grid { Grid }
 import ./plan { Plan, Step, StepId, can_run, is_upward }
-import ./rows { ancestors_by_parent, descendants_by_child, same_rank }
-import ./shape { Relation, Shape, Span }
+import ./rows {
+  ancestors_by_parent, descendants_by_child, reachable_by_child, reachable_by_parent, same_rank,
+  same_reach,
+}
+import ./shape { Relation, Shape, Span, siblings_in_reach }
 
 // The rows for node tests have to be filled in already, and the others have to be clear.
 internal fn run(plan: Plan, shape: Shape, edit grid: Grid) {
@@ -93,15 +96,23 @@ fn fill(edit grid: Grid, row: StepId, step: Step, shape: Shape, depth: Size) {
     :has(:earlier_sibling, a) => mark_later_siblings(edit grid, row, a, shape, level)
     :has(:later_sibling, a) => mark_earlier_siblings(edit grid, row, a, shape, level)
     :reaches(:ancestor, a, b) => if depth > 0 {
+      proof reach_goes_by_levels(grid, a, b, shape)
       mark_children(edit grid, row, a, shape, shape.level(depth - 1))
       hand_down(edit grid, row, b, shape, shape.level(depth - 1))
     }
     :reaches(:descendant, a, b) => {
+      proof reach_goes_by_levels(grid, a, b, shape)
       mark_parents(edit grid, row, a, shape, shape.children(level))
       hand_up(edit grid, row, b, shape, shape.children(level))
     }
-    :reaches(:earlier_sibling, a, b) => mark_later_in_reach(edit grid, row, a, b, shape, level)
-    :reaches(:later_sibling, a, b) => mark_earlier_in_reach(edit grid, row, a, b, shape, level)
+    :reaches(:earlier_sibling, a, b) => {
+      proof siblings_reach_each_other(grid, a, b, shape, level)
+      mark_later_in_reach(edit grid, row, a, b, shape, level)
+    }
+    :reaches(:later_sibling, a, b) => {
+      proof siblings_reach_each_other(grid, a, b, shape, level)
+      mark_earlier_in_reach(edit grid, row, a, b, shape, level)
+    }
     :reaches(_, _, _) => panic("no other relation is planned with a boundary")
     :nth(ranks, a) => mark_ranks(edit grid, row, a, shape, level, ranks)
   }
@@ -112,7 +123,7 @@ fn fill(edit grid: Grid, row: StepId, step: Step, shape: Shape, depth: Size) {
 
 // Neighbors have their children side by side, so each run of them is handled as one span.
 fn mark_children(edit grid: Grid, row: StepId, source: StepId, shape: Shape, level: Span) {
-  proved require can_mark(grid, shape, level)
+  proved require can_mark_part(grid, shape, level)
   claim gains(old grid, grid, row, s => is_child_of(old grid, source, shape, level, s))
 
   var rest = level
@@ -129,7 +140,7 @@ fn mark_children(edit grid: Grid, row: StepId, source: StepId, shape: Shape, lev
 }
 
 fn mark_parents(edit grid: Grid, row: StepId, source: StepId, shape: Shape, level: Span) {
-  proved require can_mark(grid, shape, level)
+  proved require can_mark_part(grid, shape, level)
   claim gains(old grid, grid, row, s => is_parent_of(old grid, source, shape, level, s))
 
   var rest = level
@@ -140,15 +151,27 @@ fn mark_parents(edit grid: Grid, row: StepId, source: StepId, shape: Shape, leve
     invariant gains(old grid, grid, row, s => is_parent_of(old grid, source, shape, done, s))
 
     grid.add(row, shape.parent(slot) else panic("a level of children doesn't have the root"))
-    proof family_is_in_level(shape, level, slot)
     rest.start = min(shape.siblings(slot).end, rest.end)
   }
 }
 
 // Marks the children of the nodes that `row` has in a level, apart from boundary nodes.
 fn hand_down(edit grid: Grid, row: StepId, boundary: StepId, shape: Shape, level: Span) {
+  proved require can_mark_part(grid, shape, level), boundary != row
+  claim gains(old grid, grid, row, s => is_handed_down(old grid, row, boundary, shape, level, s))
+
   var rest = level
   while grid.first(row, rest) is some(start) {
+    spec done = Span { start: level.start, end: rest.start }
+
+    invariant is_split(level, done, rest)
+    invariant gains(
+      old grid,
+      grid,
+      row,
+      s => is_handed_down(old grid, row, boundary, shape, done, s),
+    )
+
     end = grid.first(boundary, Span { start, end: level.end }) else level.end
     mark_children(edit grid, row, row, shape, Span { start, end })
     rest.start = min(end + 1, level.end)
@@ -157,8 +180,16 @@ fn hand_down(edit grid: Grid, row: StepId, boundary: StepId, shape: Shape, level
 
 // Does the same for their parents.
 fn hand_up(edit grid: Grid, row: StepId, boundary: StepId, shape: Shape, level: Span) {
+  proved require can_mark_part(grid, shape, level), boundary != row
+  claim gains(old grid, grid, row, s => is_handed_up(old grid, row, boundary, shape, level, s))
+
   var rest = level
   while grid.first(row, rest) is some(start) {
+    spec done = Span { start: level.start, end: rest.start }
+
+    invariant is_split(level, done, rest)
+    invariant gains(old grid, grid, row, s => is_handed_up(old grid, row, boundary, shape, done, s))
+
     end = grid.first(boundary, Span { start, end: level.end }) else level.end
     mark_parents(edit grid, row, row, shape, Span { start, end })
     rest.start = min(end + 1, level.end)
@@ -236,8 +267,27 @@ fn mark_later_in_reach(
   shape: Shape,
   level: Span,
 ) {
+  proved require can_mark(grid, shape, level), source != row, boundary != row
+  claim gains(
+    old grid,
+    grid,
+    row,
+    s => is_reached_later(old grid, source, boundary, shape, level, s),
+  )
+
   var rest = level
   while grid.first(source, rest) is some(slot) {
+    spec done = Span { start: level.start, end: rest.start }
+
+    invariant is_split(level, done, rest)
+    invariant gains(
+      old grid,
+      grid,
+      row,
+      s => is_reached_later(old grid, source, boundary, shape, done, s),
+    )
+
+    proof family_is_in_level(shape, level, slot)
     later = shape.later_in_reach(slot, grid, boundary)
     grid.add_span(row, later)
     rest.start = max(later.start, later.end - 1)
@@ -252,8 +302,27 @@ fn mark_earlier_in_reach(
   shape: Shape,
   level: Span,
 ) {
+  proved require can_mark(grid, shape, level), source != row, boundary != row
+  claim gains(
+    old grid,
+    grid,
+    row,
+    s => is_reached_earlier(old grid, source, boundary, shape, level, s),
+  )
+
   var rest = level
   while grid.last(source, rest) is some(slot) {
+    spec done = Span { start: rest.end, end: level.end }
+
+    invariant is_split(level, rest, done)
+    invariant gains(
+      old grid,
+      grid,
+      row,
+      s => is_reached_earlier(old grid, source, boundary, shape, done, s),
+    )
+
+    proof family_is_in_level(shape, level, slot)
     earlier = shape.earlier_in_reach(slot, grid, boundary)
     grid.add_span(row, earlier)
     rest.end = min(earlier.end, earlier.start + 1)

@@ -219,7 +219,7 @@ internal fn Plan.truncate(edit self, step_count: Size) {
 }
 
 fn Plan.add(edit self, step: Step) -> StepId {
-  proved require step != :reserved
+  proved require step != :reserved, if step is :reaches(relation, _, _) { relation.can_be_far() }
   claim result < @steps.size and @steps[result] == step
   claim every world: World {
     if world.obeys(self) { world.has_row_for(result, step) }

@@ -4,7 +4,10 @@ part cases, rewriting, proofs/planner
 
 import ./counting { Ranks }
 import ./plan { Plan, StepId, always, first_downward, first_upward, nowhere }
-import ./rows { Row, ancestors_by_parent, only_descendants }
+import ./rows {
+  Row, all_are_in_reach, ancestors_by_parent, no_nodes, only_descendants, reachable_by_parent,
+  same_reach,
+}
 import ./shape { Relation }
 import ./terms { Term, TermId }
 import ./world { World }
@@ -65,7 +68,7 @@ fn Planner.step_for(edit self, terms: [Term], id: TermId) -> StepId {
         max(@plan.pass_of(@steps[a]), boundary.map(b => @plan.pass_of(@steps[b])) else first_upward)
       is_tangled = relation is :child | :descendant and ready == first_downward
       if is_tangled and @rewrite(terms, id) is some(step) { return step }
-      if boundary is some(b) { return @plan.reaches(relation, @steps[a], @steps[b]) }
+      if boundary is some(b) { return @step_within(terms, id, relation, a, b) }
       step = @plan.has(relation, @steps[a])
       prove @ensures(
         terms,
@@ -75,4 +78,38 @@ fn Planner.step_for(edit self, terms: [Term], id: TermId) -> StepId {
     }
     :nth(ranks, a) => @plan.nth(ranks, @steps[a])
   }
+}
+
+fn Planner.step_within(
+  edit self,
+  terms: [Term],
+  id: TermId,
+  relation: Relation,
+  a: TermId,
+  b: TermId,
+) -> StepId {
+  proved require @is_right(terms), terms.get(id) == :has(relation, a, b)
+  claim @is_right(terms) and @steps == old @steps
+  claim @is_step_for(terms, id, result)
+
+  step = @plan.reaches(relation, @steps[a], @steps[b])
+  prove every world: World {
+    if world.obeys(@plan) and terms.is_prefix_of(world.meaning.terms) {
+      every s in 0..world.size() { world.bit(step, s) == world.meaning.row(id).has(s) }
+    }
+  } by {
+    prove every s in 0..world.size() { world.bit(step, s) == world.meaning.row(id).has(s) } by {
+      same_reach(
+        world.grid.row(@steps[a]),
+        world.grid.row(@steps[b]),
+        world.meaning.row(a),
+        world.meaning.row(b),
+        world.meaning.shape,
+        s,
+        relation,
+      )
+    }
+  }
+
+  step
 }

@@ -2,7 +2,7 @@
 
 import ./matching
 import ./meaning { Scene }
-import ./rows { Row, with_relative }
+import ./rows { Row, with_reachable, with_relative }
 import ./selectors { NodeId, NodeLimit, Relation, Selector, SelectorSet, Tree }
 import ./shape { positions_and_slots_agree }
 
@@ -44,6 +44,59 @@ pub fn find_with_relative(
     results.is_described(id, node, scene)
       == (passes(tree, answers, slot, own)
         and scene.passing(theirs).has_relative(tree.shape, slot, relation))
+  } by {
+    positions_and_slots_agree(tree.shape)
+  }
+
+  results.matches(id)
+}
+
+// This does the same for a demand with a boundary, which finds every fitting relative within reach
+// and none beyond.
+pub fn find_within_reach(
+  own: Int,
+  relation: Relation,
+  theirs: Int,
+  boundary: Int,
+  earlier: SelectorSet<Int>,
+  tree: Tree<Int>,
+  answers: Answers,
+) -> List<NodeId> {
+  claim every node: NodeId {
+    result.has(node)
+      == (passes(tree, answers, tree.slot(node), own) and any other in 0..tree.size() {
+        tree.shape.is_related(tree.slot(node), relation, other)
+          and passes(tree, answers, other, theirs)
+          and every middle in 0..tree.size() {
+            if tree.shape.is_between(tree.slot(node), relation, other, middle) {
+              not passes(tree, answers, middle, boundary)
+            }
+          }
+      })
+  }
+
+  var set = copy earlier
+  id = set.add(
+    Selector<Int>.of(own).having(relation, Selector.of(theirs), Selector<Int>.of(boundary))
+  )
+  spec scene = scene_of(tree, set.tests() + [own, theirs, boundary], answers)
+  results = set.run(tree, (node, test) => answers.has((node, test)))
+  prove results.is_of(scene)
+  prove every slot in 0..tree.size() {
+    scene.passing(own).has(slot) == passes(tree, answers, slot, own)
+      and scene.passing(theirs).has(slot) == passes(tree, answers, slot, theirs)
+      and scene.passing(boundary).has(slot) == passes(tree, answers, slot, boundary)
+  }
+
+  prove set.nodes(id, scene) == scene.passing(own).intersection(
+    with_reachable(tree.shape, relation, scene.passing(theirs), scene.passing(boundary))
+  )
+  prove every node: NodeId {
+    slot = tree.slot(node)
+    results.is_described(id, node, scene)
+      == (passes(tree, answers, slot, own)
+        and scene.passing(theirs)
+          .has_reachable(tree.shape, slot, relation, scene.passing(boundary)))
   } by {
     positions_and_slots_agree(tree.shape)
   }

@@ -2,12 +2,22 @@
 
 part of shape
 
+// Says that two nodes are siblings in this order, with no boundary node between them.
+internal spec fn Shape.are_in_reach(
+  self,
+  grid: Grid,
+  boundary: Int,
+  earlier: Int,
+  later: Int,
+) -> Bool {
+  @is_earlier_sibling(earlier, later)
+    and every s in earlier + 1..later { not grid.bit(boundary, s) }
+}
+
 internal fn Shape.earlier_in_reach(self, slot: Size, grid: Grid, boundary: Size) -> Span {
   proved require @size() <= grid.width()
   claim @fits(result) and result.end == slot
-  claim every s in 0..@size() {
-    result.has(s) == grid.row(boundary).lets_reach(self, slot, :earlier_sibling, s)
-  }
+  claim every s in 0..@size() { result.has(s) == @are_in_reach(grid, boundary, s, slot) }
 
   earlier = @earlier_siblings(slot)
   Span { start: grid.last(boundary, earlier) else earlier.start, end: slot }
@@ -16,9 +26,7 @@ internal fn Shape.earlier_in_reach(self, slot: Size, grid: Grid, boundary: Size)
 internal fn Shape.later_in_reach(self, slot: Size, grid: Grid, boundary: Size) -> Span {
   proved require @size() <= grid.width()
   claim @fits(result) and result.start == slot + 1
-  claim every s in 0..@size() {
-    result.has(s) == grid.row(boundary).lets_reach(self, slot, :later_sibling, s)
-  }
+  claim every s in 0..@size() { result.has(s) == @are_in_reach(grid, boundary, slot, s) }
 
   later = @later_siblings(slot)
   last = grid.first(boundary, later) else return later
@@ -39,6 +47,7 @@ internal fn Shape.search_in_reach(
   proved require @size() <= grid.width()
   claim @is_search(slot, relation, grid.row(boundary), grid.row(wanted), result)
 
+  proof sibling_reach(self, grid, boundary, slot)
   match relation {
     :ancestor => @search_ancestors(slot, grid, boundary, wanted)
     :descendant => @search_descendants(slot, grid, boundary, wanted)
@@ -80,10 +89,19 @@ fn Shape.search_ancestors(
   proved require @size() <= grid.width()
   claim @is_search(slot, :ancestor, grid.row(boundary), grid.row(wanted), result)
 
+  spec stops = grid.row(boundary)
   var spans = List<Span>(), below = slot
   while @parent(below) is some(ancestor) {
+    invariant below < @size() and @are_runs(:ancestor, spans)
+    invariant every s in 0..@size() {
+      (covers(spans, s) or stops.lets_reach(self, below, :ancestor, s))
+        == stops.lets_reach(self, slot, :ancestor, s)
+    }
+
+    proof steps_up(self, stops, below)
     spans.push(Span.of(ancestor))
-    if grid.has(wanted, ancestor) or grid.has(boundary, ancestor) { break }
+    prove covers(spans, ancestor)
+    if grid.has(wanted, ancestor) or grid.has(boundary, ancestor) { return spans }
     below = ancestor
   }
 
@@ -101,11 +119,21 @@ fn Shape.search_descendants(
   proved require @size() <= grid.width()
   claim @is_search(slot, :descendant, grid.row(boundary), grid.row(wanted), result)
 
+  spec stops = grid.row(boundary)
+  proof descendants_are_together(self, slot)
   var spans = List<Span>(), position = @positions[slot] + 1
   while position < @positions[slot] + @subtree_sizes[slot] {
+    invariant @is_clear_at(stops, slot, position) and @are_runs(:descendant, spans)
+    invariant every s in 0..@size() {
+      covers(spans, s)
+        == (@positions[s] < position and stops.lets_reach(self, slot, :descendant, s))
+    }
+
     descendant = @slots[position]
+    proof steps_down(self, stops, slot, position, descendant)
     spans.push(Span.of(descendant))
-    if grid.has(wanted, descendant) { break }
+    prove covers(spans, descendant)
+    if grid.has(wanted, descendant) { return spans }
     position += if grid.has(boundary, descendant) { @subtree_sizes[descendant] } else { 1 }
   }
 

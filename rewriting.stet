@@ -123,13 +123,41 @@ fn Planner.work_out_cases(edit self, terms: [Term], id: TermId) -> Cases {
       proof conditions_are_terms(terms, id)
       one_case([Condition { term: id, holds: true }], always)
     }
-    :has(:descendant, a, none) => @has_descendant(terms, @cases_of(terms, a), none)
-    :has(:descendant, a, some(b)) =>
-      @has_descendant(terms, @cases_of(terms, a), @negated(@cases_of(terms, b)))
-    :has(:child, a, _) => @has_child(terms, @cases_of(terms, a))
-    :has(sibling, a, none) => @has_sibling(sibling, @cases_of(terms, a), nowhere)
-    :has(sibling, a, some(b)) => @reaches_sibling(sibling, @cases_of(terms, a), @cases_of(terms, b))
+    :has(relation, a, boundary) => {
+      stops = if boundary is some(b) { @cases_of(terms, b) } else { Cases() }
+      wanted = @cases_of(terms, a)
+      proof demands_by_cases(terms, id, relation, a, boundary, wanted, stops)
+      @has_relative(terms, relation, wanted, stops)
+    }
     :nth(ranks, a) => @nth(ranks, @cases_of(terms, a))
+  }
+}
+
+// A demand with no boundary has no cases for one.
+fn Planner.has_relative(
+  edit self,
+  terms: [Term],
+  relation: Relation,
+  wanted: Cases,
+  boundary: Cases,
+) -> Cases {
+  proved require @is_right(terms), relation is not :parent | :ancestor
+  claim if succeeds {
+    @ensures(
+      terms,
+      (world, s) => fits(world, s, result)
+        == has_fitting_within(world, s, relation, wanted, row_of(world, boundary)),
+    )
+  }
+
+  match relation {
+    :descendant => @has_descendant(terms, wanted, boundary)
+    :child => @has_child(terms, wanted)
+    _ if boundary.is_empty() => {
+      proof nowhere_is_no_boundary(relation, wanted, boundary)
+      @has_sibling(relation, wanted, nowhere)
+    }
+    else => @reaches_sibling(relation, wanted, boundary)
   }
 }
 
@@ -137,30 +165,66 @@ fn Planner.work_out_cases(edit self, terms: [Term], id: TermId) -> Cases {
 fn Planner.has_sibling(edit self, sibling: Relation, wanted: Cases, boundary: StepId) -> Cases {
   proved require sibling is not :parent | :ancestor | :child | :descendant
   claim if succeeds {
-    @plan.ensures((world, s) => fits(world, s, result) == has_fitting(world, s, sibling, wanted))
+    @plan.ensures(
+      (world, s) => fits(world, s, result)
+        == has_fitting_within(world, s, sibling, wanted, world.grid.row(boundary))
+    )
   }
 
   var cases = Cases()
   for context, step in wanted {
     invariant @plan.ensures(
-      (world, s) => fits(world, s, cases) == has_fitting_done(world, s, sibling, wanted, _rest)
+      (world, s) => fits(world, s, cases)
+        == has_sibling_done(world, s, sibling, wanted, boundary, _rest)
     )
 
     @add_case(edit cases, context, @plan.reaches(sibling, step, boundary))
   }
 
-  proof cases_can_be_taken_apart(sibling, wanted)
+  proof siblings_can_be_taken_apart(sibling, wanted, boundary)
   cases
 }
 
 // Within a region, one step says which siblings match the boundary.
 fn Planner.reaches_sibling(edit self, sibling: Relation, wanted: Cases, boundary: Cases) -> Cases {
   proved require sibling is not :parent | :ancestor | :child | :descendant
+  claim if succeeds {
+    @plan.ensures(
+      (world, s) => fits(world, s, result)
+        == has_fitting_within(world, s, sibling, wanted, row_of(world, boundary))
+    )
+  }
 
   var cases = Cases()
-  for (context, step) in @partition(boundary) {
+  regions = @partition(boundary)
+  spec partitioned = @plan
+  for at, (context, step) in regions {
+    invariant @plan.extends(partitioned)
+    invariant @plan.ensures(
+      (world, s) => fits(world, s, cases)
+        == (is_in_any(world, s, regions, at)
+          and has_fitting_within(world, s, sibling, wanted, row_of(world, boundary)))
+    )
+
+    prove @plan.ensures((world, s) => if is_in(world, s, context) {
+      world.bit(step, s) == fits(world, s, boundary)
+    })
+
     in_region = @both(wanted, one_case(context, always))
-    cases = @either(cases, @has_sibling(sibling, in_region, step))
+    found = @has_sibling(sibling, in_region, step)
+    prove every world: World {
+      if world.obeys(@plan) {
+        every s in 0..world.size() {
+          fits(world, s, found)
+            == (is_in(world, s, context)
+              and has_fitting_within(world, s, sibling, wanted, row_of(world, boundary)))
+        }
+      }
+    } by {
+      region_by_itself(world, sibling, context, wanted, boundary, in_region, step)
+    }
+
+    cases = @either(cases, found)
   }
 
   cases
@@ -240,35 +304,50 @@ fn Planner.add_where(edit self, edit cases: Cases, more: Cases, step: StepId) {
 
 // A search from a descendant up to the node carries a context, which is what's still asked of the
 // ancestors. Each context that it can carry gets a step, which says that a child is carrying it.
-// With a boundary, only the nodes that fit `open` pass a search on, and what that asks of their
-// ancestors joins the context.
-fn Planner.has_descendant(edit self, terms: [Term], wanted: Cases, open: Cases?) -> Cases {
+// A node only passes a search on if it's no boundary node, and what that asks of its ancestors
+// joins the context.
+fn Planner.has_descendant(edit self, terms: [Term], wanted: Cases, boundary: Cases) -> Cases {
   proved require @is_right(terms)
   claim if succeeds {
     @ensures(
       terms,
-      (world, s) => fits(world, s, result) == has_fitting(world, s, :descendant, wanted),
+      (world, s) => fits(world, s, result)
+        == has_fitting_within(world, s, :descendant, wanted, row_of(world, boundary)),
     )
   }
 
+  is_bounded = not boundary.is_empty()
+  open = if is_bounded { @negated(boundary) } else { Cases() }
   var below = Cases(), passed_on = Cases()
   var carried = Map<Context, StepId>(), waiting = wanted.keys()
   while waiting.pop() is some(context) {
     invariant @plan.extends(old @plan) and @is_right(terms)
     invariant every _, step in carried { step >= old @plan.steps.size }
     invariant every key: Context {
-      if wanted.has(key) or below.has(key) { carried.has(key) or waiting.has(key) }
+      if wanted.has(key) or (if is_bounded { passed_on.has(key) } else { below.has(key) }) {
+        carried.has(key) or waiting.has(key)
+      }
     }
 
     invariant @ensures(terms, (world, s) => fits(world, s, below) == is_carried(world, s, carried))
+    invariant if is_bounded {
+      @ensures(terms, (world, s) => fits(world, s, open) != fits(world, s, boundary))
+    }
+
+    invariant if is_bounded {
+      @ensures(
+        terms,
+        (world, s) => fits(world, s, passed_on) == (fits(world, s, below) and fits(world, s, open)),
+      )
+    }
 
     if carried.has(context) { continue }
     from_child = @plan.reserve_child_step()
     carried[context] = from_child
     above = @seen_from_parent(terms, context)
     @add_where(edit below, above, from_child)
-    if open is some(cases) {
-      onward = @both(above, cases)
+    if is_bounded {
+      onward = @both(above, open)
       @add_where(edit passed_on, onward, from_child)
       waiting.append(onward.keys())
     } else {
@@ -276,7 +355,12 @@ fn Planner.has_descendant(edit self, terms: [Term], wanted: Cases, open: Cases?)
     }
   }
 
-  here_or_below = @either(wanted, if open is none { below } else { passed_on })
+  here_or_below = @either(wanted, if is_bounded { passed_on } else { below })
+  prove @ensures(
+    terms,
+    (world, s) => fits(world, s, here_or_below)
+      == (fits(world, s, wanted) or (fits(world, s, below) and not fits(world, s, boundary))),
+  )
   spec reserved = @plan
   for context, from_child in carried {
     invariant @plan.extends(old @plan)
@@ -294,12 +378,13 @@ fn Planner.has_descendant(edit self, terms: [Term], wanted: Cases, open: Cases?)
   prove every world: World {
     if world.obeys(@plan) and terms.is_prefix_of(world.meaning.terms) {
       every s in 0..world.size() {
-        fits(world, s, below) == has_fitting(world, s, :descendant, wanted)
+        fits(world, s, below)
+          == has_fitting_within(world, s, :descendant, wanted, row_of(world, boundary))
       }
     }
   } by {
     children_carry(world, @plan, carried, here_or_below)
-    carrying_finds_descendants(world, wanted, below)
+    carrying_finds_descendants(world, wanted, boundary, below)
   }
 
   below

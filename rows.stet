@@ -1,7 +1,7 @@
 // The words in which claims say what steps and terms mean. Nothing here is built.
 
 import ./counting { Ranks }
-import ./shape { Relation, Shape }
+import ./shape { Relation, Shape, children_are_together }
 
 // Some of a tree's nodes, by slot.
 pub spec data Row { bits: List<Bool> }
@@ -215,20 +215,191 @@ proof fn by_way_of_a_child(shape: Shape, top: Int, slot: Int) {
   if slot > 0 { by_way_of_a_child(shape, top, shape.parent_of(slot)) }
 }
 
-// No other row keeps the rule in `descendants_by_child`, from the slot `start` on.
-pub proof fn only_descendants(row: Row, other: Row, shape: Shape, start: Int) {
+// A boundary changes nothing where no node can be in the way.
+pub proof fn nothing_lies_between(shape: Shape, relation: Relation, row: Row, boundary: Row) {
+  about with_reachable(shape, relation, row, boundary)
+
+  require not relation.can_be_far()
+
+  claim with_reachable(shape, relation, row, boundary) == with_relative(shape, relation, row)
+
+  prove every s in 0..shape.size() {
+    row.has_reachable(shape, s, relation, boundary) == row.has_relative(shape, s, relation)
+  }
+}
+
+pub proof fn all_are_in_reach(
+  row: Row,
+  boundary: Row,
+  shape: Shape,
+  slot: Int,
+  relation: Relation,
+) {
+  require every s in 0..shape.size() { not boundary.has(s) }
+  claim row.has_reachable(shape, slot, relation, boundary)
+    == row.has_relative(shape, slot, relation)
+}
+
+// Reach only depends on the node's relatives.
+pub proof fn same_reach(
+  row: Row,
+  boundary: Row,
+  other_row: Row,
+  other_boundary: Row,
+  shape: Shape,
+  slot: Int,
+  relation: Relation,
+) {
+  require every s in 0..shape.size() {
+    if shape.is_related(slot, relation, s) {
+      row.has(s) == other_row.has(s) and boundary.has(s) == other_boundary.has(s)
+    }
+  }
+
+  claim row.has_reachable(shape, slot, relation, boundary)
+    == other_row.has_reachable(shape, slot, relation, other_boundary)
+}
+
+// A node reaches its parent, and what the parent does unless it's a boundary node.
+pub proof fn reaches_by_parent(boundary: Row, shape: Shape, slot: Int, above: Int) {
+  spec parent = shape.parent_of(slot)
+  claim boundary.lets_reach(shape, slot, :ancestor, above)
+    == (parent >= 0
+      and (above == parent
+        or (not boundary.has(parent) and boundary.lets_reach(shape, parent, :ancestor, above))))
+
+  prove every middle in 0..shape.size() {
+    shape.is_ancestor(middle, slot)
+      == (parent >= 0 and (middle == parent or shape.is_ancestor(middle, parent)))
+  }
+}
+
+pub proof fn reachable_by_parent(row: Row, boundary: Row, shape: Shape, slot: Int) {
+  spec parent = shape.parent_of(slot)
+  claim row.has_reachable(shape, slot, :ancestor, boundary)
+    == (parent >= 0
+      and (row.has(parent)
+        or (not boundary.has(parent) and row.has_reachable(shape, parent, :ancestor, boundary))))
+
+  prove every above in 0..shape.size() {
+    boundary.lets_reach(shape, slot, :ancestor, above)
+      == (parent >= 0
+        and (above == parent
+          or (not boundary.has(parent) and boundary.lets_reach(shape, parent, :ancestor, above))))
+  } by {
+    reaches_by_parent(boundary, shape, slot, above)
+  }
+}
+
+// A node reaches its children, and what each of them does unless it's a boundary node.
+proof fn reaches_by_child(boundary: Row, shape: Shape, top: Int, slot: Int) {
+  require 0 <= top, 0 <= slot < shape.size()
+  claim boundary.lets_reach(shape, top, :descendant, slot) == any child in 0..shape.size() {
+    shape.parent_of(child) == top
+      and (slot == child
+        or (not boundary.has(child) and boundary.lets_reach(shape, child, :descendant, slot)))
+  }
+
+  by_way_of_a_child(shape, top, slot)
+  prove every child in 0..shape.size() {
+    if shape.parent_of(child) == top and shape.is_within(child, slot) {
+      boundary.lets_reach(shape, top, :descendant, slot)
+        == (slot == child
+          or (not boundary.has(child) and boundary.lets_reach(shape, child, :descendant, slot)))
+    }
+  } by {
+    prove every middle in 0..shape.size() {
+      shape.is_between(top, :descendant, slot, middle)
+        == (shape.is_within(child, middle) and shape.is_ancestor(middle, slot))
+    } by {
+      ancestors_are_in_line(shape, top, middle, slot)
+      ancestors_are_in_line(shape, child, middle, slot)
+      ancestors_are_in_line(shape, middle, child, slot)
+      ancestors_are_in_line(shape, top, child, middle)
+      prove shape.is_ancestor(middle, child) == (middle == top or shape.is_ancestor(middle, top))
+    }
+  }
+}
+
+// Of two of a node's ancestors, the one with the lower slot is the other's ancestor.
+pub proof fn ancestors_are_in_line(shape: Shape, high: Int, low: Int, slot: Int) {
+  decreases slot
+  claim if shape.is_within(low, slot) {
+    shape.is_ancestor(high, low) == (high < low and shape.is_ancestor(high, slot))
+  }
+
+  if shape.parent_of(slot) >= 0 {
+    ancestors_are_in_line(shape, high, low, shape.parent_of(slot))
+  }
+}
+
+pub proof fn reachable_by_child(row: Row, boundary: Row, shape: Shape, slot: Int) {
+  require 0 <= slot
+  claim row.has_reachable(shape, slot, :descendant, boundary) == any child in 0..shape.size() {
+    shape.parent_of(child) == slot
+      and (row.has(child)
+        or (not boundary.has(child) and row.has_reachable(shape, child, :descendant, boundary)))
+  }
+
+  prove every s in 0..shape.size() {
+    boundary.lets_reach(shape, slot, :descendant, s) == any child in 0..shape.size() {
+      shape.parent_of(child) == slot
+        and (s == child
+          or (not boundary.has(child) and boundary.lets_reach(shape, child, :descendant, s)))
+    }
+  } by {
+    reaches_by_child(boundary, shape, slot, s)
+  }
+}
+
+// A node that has such a relative has one next to it, which nothing can cut off.
+pub proof fn one_is_in_reach(
+  boundary: Row,
+  shape: Shape,
+  slot: Int,
+  relation: Relation,
+  other: Int,
+) {
+  require shape.is_related(slot, relation, other)
+  claim any next in 0..shape.size() { boundary.lets_reach(shape, slot, relation, next) }
+
+  match relation {
+    :ancestor => reaches_by_parent(boundary, shape, slot, shape.parent_of(slot))
+    :descendant => {
+      by_way_of_a_child(shape, slot, other)
+      prove every child in 0..shape.size() {
+        if shape.parent_of(child) == slot { boundary.lets_reach(shape, slot, :descendant, child) }
+      } by {
+        reaches_by_child(boundary, shape, slot, child)
+      }
+    }
+    :earlier_sibling => {
+      children_are_together(shape, shape.parent_of(slot))
+      prove boundary.lets_reach(shape, slot, relation, slot - 1)
+    }
+    :later_sibling => {
+      children_are_together(shape, shape.parent_of(slot))
+      prove boundary.lets_reach(shape, slot, relation, slot + 1)
+    }
+    else => prove boundary.lets_reach(shape, slot, relation, other)
+  }
+}
+
+// No other row keeps the rule in `reachable_by_child`, from the slot `start` on.
+pub proof fn only_descendants(row: Row, boundary: Row, other: Row, shape: Shape, start: Int) {
   require 0 <= start <= shape.size()
   require every slot in 0..shape.size() {
     other.has(slot) == any child in 0..shape.size() {
-      shape.parent_of(child) == slot and (row.has(child) or other.has(child))
+      shape.parent_of(child) == slot
+        and (row.has(child) or (not boundary.has(child) and other.has(child)))
     }
   }
 
   decreases shape.size() - start
   claim every slot in start..shape.size() {
-    other.has(slot) == row.has_relative(shape, slot, :descendant)
+    other.has(slot) == row.has_reachable(shape, slot, :descendant, boundary)
   }
 
-  descendants_by_child(row, shape)
-  if start < shape.size() { only_descendants(row, other, shape, start + 1) }
+  reachable_by_child(row, boundary, shape, start)
+  if start < shape.size() { only_descendants(row, boundary, other, shape, start + 1) }
 }

@@ -7,7 +7,7 @@
 part landmarks, reach, proofs/shape
 
 import ./grid { Grid }
-import ./rows { Row }
+import ./rows { Row, reaches_by_parent }
 
 // What one node can be to another. No node is its own relative.
 pub type Relation =

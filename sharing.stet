@@ -14,6 +14,7 @@ type Memo<Node, Test: Key + Copy + Owned> {
 }
   claim every search, found in @findings { @results.are_closest(search, found.choices) }
   claim every row, totals in @totals { @results.grid.has_totals(row, totals) }
+  claim every (descendant, term), climb in @climbs { @results.is_climb(descendant, term, climb) }
   claim every method { identical(@results, old @results) }
 
 // What one search has found from different nodes.
@@ -51,6 +52,18 @@ inline fn Results.relative_to_follow(
   claim if @owns(old memo) { @owns(memo) and @is_closest(slot, search, result) }
   claim if @owns(old memo) { (result else -1) == @the_closest(slot, search) } by {
     one_is_closest(self, slot, search, result)
+  }
+
+  claim if @owns(old memo) and result is some(found) {
+    @fits(search.term, found) == @has_fitting(slot, search.relation, search.term, search.boundary)
+  } by {
+    if result is some(chosen) { closest_fits_if_any_does(self, slot, search, chosen) }
+  }
+
+  claim if @owns(old memo) and result is none and not search.must_fit {
+    every other in 0..@tree.size() { not @tree.shape.is_related(slot, search.relation, other) }
+  } by {
+    none_is_closest(self, slot, search)
   }
 
   edit known = memo else return @closest(slot, search)
@@ -99,8 +112,11 @@ fn Results.closest_by_landmarks(
   // Landmarks can lead to others for the whole length of a tree, which is too far to recurse.
   var waiting: List<Size> = [slot]
   while waiting.pop() is some(next) {
+    invariant @are_closest(search, choices)
+
     if choices.has(next) { continue }
     Split { near, landmarks } = shape.split(next, relation, @grid, boundary)
+    proof reach_by_row(self, relation, search.boundary, boundary)
 
     // Nothing beyond a relative that fits can beat it.
     fitting = @nearest_among(near, relation, @row(term))
@@ -156,8 +172,10 @@ fn Results.closest_by_landmarks(
 // The nodes that are cut off from one descendant share a climb. Every node on its way has that
 // descendant as the first that fits, so no two climbs for one demand go through the same node.
 fn Memo.highest_between(edit self, slot: Size, descendant: Size, term: TermId) -> Size? {
+  claim @results.is_highest(slot, descendant, term, result)
+
   edit climb = @climbs.get_or_insert((descendant, term), Climb { top: descendant })
-  @results.climb_to(slot, term, edit climb)
+  @results.climb_to(slot, descendant, term, edit climb)
 }
 
 // Returns how many of a span's slots have their bit set in a row.

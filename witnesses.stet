@@ -74,6 +74,7 @@ inline fn Results.chain(
   while waiting.pop() is some((term, slot)) {
     invariant @owns(memo)
     invariant every link in links.keys() { @tree.is_related(link.from, link.relation, link.to) }
+    invariant every link in links.keys() { @serves_a_demand(link) }
     invariant is_connected(links.keys(), node)
     invariant every (_, at) in waiting {
       at < @tree.size() and is_reached(links.keys(), node, @tree.id_of(at))
@@ -95,7 +96,10 @@ inline fn Results.chain(
       :has(relation, a, boundary) => {
         relative = @relative_to_follow(slot, Search { relation, term: a, boundary }, edit memo)
           else panic("the passes found such a relative")
-        links.add(Link { from: @tree.id_of(slot), relation, to: @tree.id_of(relative) })
+        link = Link { from: @tree.id_of(slot), relation, to: @tree.id_of(relative) }
+        prove @fits(a, relative) and @reaches(slot, relation, boundary, relative)
+        prove @serves_a_demand(link)
+        links.add(link)
         waiting.push((a, relative))
       }
     }
@@ -116,9 +120,22 @@ spec fn Results.are_witnesses(
     and (answer is not none) == @fits(selector.term, @tree.slot(node))
     and if answer is some(chain) {
       (every link in chain { @tree.is_related(link.from, link.relation, link.to) })
+        and (every link in chain { @serves_a_demand(link) })
         and is_connected(chain, node)
         and @is_shown(chain, selector.term, @tree.slot(node))
     }
+}
+
+// Says that a link meets some demand of one of the set's selectors, without crossing its boundary.
+spec fn Results.serves_a_demand(self, link: Link) -> Bool {
+  opaque
+
+  any term in @set.table.terms.items {
+    term is :has(relation, a, boundary)
+      and relation == link.relation
+      and @reaches(@tree.slot(link.from), relation, boundary, @tree.slot(link.to))
+      and @fits(a, @tree.slot(link.to))
+  }
 }
 
 // Each link starts at the node, or at the end of an earlier link.

@@ -163,3 +163,81 @@ spec fn is_taken_from(before: [Attempt], first: Attempt, left: [Attempt]) -> Boo
         })
     }
 }
+
+// The spans have the relatives within reach, apart from some that a nearer one that fits beats.
+spec fn Results.are_candidates(self, slot: Int, search: Search, spans: [Span]) -> Bool {
+  @tree.shape.are_runs(search.relation, spans)
+    and (every s in 0..@tree.size() {
+      if covers(spans, s) { @reaches(slot, search.relation, search.boundary, s) }
+    })
+    and every s in 0..@tree.size() {
+      if @reaches(slot, search.relation, search.boundary, s) {
+        covers(spans, s) or any found in 0..@tree.size() {
+          covers(spans, found)
+            and @fits(search.term, found)
+            and @tree.shape.is_nearer(search.relation, found, s)
+        }
+      }
+    }
+}
+
+// A row that has just the boundary's nodes gives the same reach.
+proof fn reach_by_row<Node, Test: Key + Copy + Owned>(
+  results: Results<Node, Test>,
+  relation: Relation,
+  boundary: TermId?,
+  row: Int,
+) {
+  require every s in 0..results.tree.size() {
+    results.grid.bit(row, s) == (boundary is some(b) and results.fits(b, s))
+  }
+
+  claim every slot in 0..results.tree.size() {
+    every other in 0..results.tree.size() {
+      results.grid.row(row).lets_reach(results.tree.shape, slot, relation, other)
+        == results.reaches(slot, relation, boundary, other)
+    }
+  }
+}
+
+proof fn closest_fits_if_any_does<Node, Test: Key + Copy + Owned>(
+  results: Results<Node, Test>,
+  slot: Size,
+  search: Search,
+  found: Size,
+) {
+  require results.is_closest(slot, search, found)
+  claim results.fits(search.term, found)
+    == results.has_fitting(slot, search.relation, search.term, search.boundary)
+
+  prove every other in 0..results.tree.size() {
+    if results.reaches(slot, search.relation, search.boundary, other)
+        and results.fits(search.term, other) {
+      results.fits(search.term, found)
+    }
+  } by {
+    prove results.is_candidate(slot, search, other)
+  }
+}
+
+proof fn none_is_closest<Node, Test: Key + Copy + Owned>(
+  results: Results<Node, Test>,
+  slot: Size,
+  search: Search,
+) {
+  spec shape = results.tree.shape
+
+  require results.is_closest(slot, search, none), not search.must_fit
+
+  claim every other in 0..shape.size() { not shape.is_related(slot, search.relation, other) } by {
+    prove every next in 0..shape.size() {
+      not results.reaches(slot, search.relation, search.boundary, next)
+    } by {
+      prove not results.is_candidate(slot, search, next)
+    }
+
+    if search.boundary is some(b) and shape.is_related(slot, search.relation, other) {
+      one_is_in_reach(results.nodes(b), shape, slot, search.relation, other)
+    }
+  }
+}

@@ -112,9 +112,7 @@ proof fn fits_by_its_parts<Node, Test: Key + Copy + Owned>(
       :both(a, b) => results.fits(a, slot) and results.fits(b, slot)
       :either(a, b) => results.fits(a, slot) or results.fits(b, slot)
       :without(a, b) => results.fits(a, slot) and not results.fits(b, slot)
-      :has(relation, a, none) => results.nodes(a).has_relative(results.tree.shape, slot, relation)
-      :has(relation, a, some(b)) =>
-        results.nodes(a).has_reachable(results.tree.shape, slot, relation, results.nodes(b))
+      :has(relation, a, boundary) => results.has_fitting(slot, relation, a, boundary)
       :nth(ranks, a) => results.nodes(a).has_ranked(results.tree.shape, slot, ranks)
     }
   }

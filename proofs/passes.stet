@@ -48,6 +48,118 @@ spec fn is_beside(
     and grid.bit(source, other)
 }
 
+// These four also ask about a boundary.
+spec fn is_handed_down(
+  grid: Grid,
+  source: Int,
+  boundary: Int,
+  shape: Shape,
+  span: Span,
+  slot: Int,
+) -> Bool {
+  is_child_of(grid, source, shape, span, slot) and not grid.bit(boundary, shape.parent_of(slot))
+}
+
+spec fn is_handed_up(
+  grid: Grid,
+  source: Int,
+  boundary: Int,
+  shape: Shape,
+  span: Span,
+  slot: Int,
+) -> Bool {
+  any child in span.start..span.end {
+    shape.parent_of(child) == slot and grid.bit(source, child) and not grid.bit(boundary, child)
+  }
+}
+
+spec fn is_reached_later(
+  grid: Grid,
+  source: Int,
+  boundary: Int,
+  shape: Shape,
+  span: Span,
+  slot: Int,
+) -> Bool {
+  any other in span.start..span.end {
+    grid.bit(source, other) and shape.are_in_reach(grid, boundary, other, slot)
+  }
+}
+
+spec fn is_reached_earlier(
+  grid: Grid,
+  source: Int,
+  boundary: Int,
+  shape: Shape,
+  span: Span,
+  slot: Int,
+) -> Bool {
+  any other in span.start..span.end {
+    grid.bit(source, other) and shape.are_in_reach(grid, boundary, slot, other)
+  }
+}
+
+proof fn siblings_reach_each_other(
+  grid: Grid,
+  source: Int,
+  boundary: Int,
+  shape: Shape,
+  level: Span,
+) {
+  spec row = grid.row(source)
+  spec stops = grid.row(boundary)
+
+  require can_mark(grid, shape, level)
+
+  claim every s: Size {
+    is_reached_later(grid, source, boundary, shape, level, s)
+      == (level.has(s) and row.has_reachable(shape, s, :earlier_sibling, stops))
+  } by {
+    prove every other in 0..shape.size() {
+      stops.lets_reach(shape, s, :earlier_sibling, other)
+        == shape.are_in_reach(grid, boundary, other, s)
+    } by {
+      siblings_in_reach(shape, grid, boundary, other, s)
+    }
+  }
+
+  claim every s: Size {
+    is_reached_earlier(grid, source, boundary, shape, level, s)
+      == (level.has(s) and row.has_reachable(shape, s, :later_sibling, stops))
+  } by {
+    prove every other in 0..shape.size() {
+      stops.lets_reach(shape, s, :later_sibling, other)
+        == shape.are_in_reach(grid, boundary, s, other)
+    } by {
+      siblings_in_reach(shape, grid, boundary, s, other)
+    }
+  }
+}
+
+proof fn reach_goes_by_levels(grid: Grid, source: Int, boundary: Int, shape: Shape) {
+  spec row = grid.row(source)
+  spec stops = grid.row(boundary)
+  claim every s in 0..shape.size() {
+    parent = shape.parent_of(s)
+    row.has_reachable(shape, s, :ancestor, stops)
+      == (parent >= 0
+        and (row.has(parent)
+          or (not stops.has(parent) and row.has_reachable(shape, parent, :ancestor, stops))))
+  } by {
+    reachable_by_parent(row, stops, shape, s)
+  }
+
+  claim every s in 0..shape.size() {
+    row.has_reachable(shape, s, :descendant, stops) == any child in 0..shape.size() {
+      shape.parent_of(child) == s
+        and (row.has(child)
+          or (not stops.has(child) and row.has_reachable(shape, child, :descendant, stops)))
+    }
+  } by {
+    reachable_by_child(row, stops, shape, s)
+  }
+}
+
 proof fn family_is_in_level(shape: Shape, span: Span, slot: Size) {
   require shape.fits(span),
     span.has(slot),
@@ -81,10 +193,15 @@ proof fn next_rank(grid: Grid, row: Size, shape: Shape, family: Span, from: Int,
 
 // The span has whole groups of siblings, and none of their parents, and the grid has room for them.
 spec fn can_mark(grid: Grid, shape: Shape, span: Span) -> Bool {
-  shape.size() <= grid.width()
-    and shape.fits(span)
+  can_mark_part(grid, shape, span)
     and is_between_families(shape, span.start)
     and is_between_families(shape, span.end)
+}
+
+// This allows the span to end within a group.
+spec fn can_mark_part(grid: Grid, shape: Shape, span: Span) -> Bool {
+  shape.size() <= grid.width()
+    and shape.fits(span)
     and every s in span.start..span.end { not span.has(shape.parent_of(s)) }
 }
 
@@ -165,6 +282,11 @@ spec fn can_fill(grid: Grid, row: Int, step: Step, shape: Shape, depth: Int) -> 
     :has(:ancestor, a) => a != row and is_right_at(grid, row, step, shape, depth - 1)
     :has(:descendant, a) => a != row and is_right_at(grid, row, step, shape, depth + 1)
     :has(_, a) | :nth(_, a) => a != row
+    :reaches(relation, a, b) => a != row and b != row and match relation {
+      :ancestor => is_right_at(grid, row, step, shape, depth - 1)
+      :descendant => is_right_at(grid, row, step, shape, depth + 1)
+      else => true
+    }
     else => true
   }
 }
@@ -281,6 +403,26 @@ proof fn reads_earlier_bits(job: Job, a: Grid, b: Grid, id: Int, slot: Int) {
     } by {
       depths_of_relatives(job.shape, slot, relation, s)
     }
+  }
+
+  if step is :reaches(relation, source, boundary) {
+    prove every s in 0..job.shape.size() {
+      if job.shape.is_related(slot, relation, s) {
+        a.bit(source, s) == b.bit(source, s) and a.bit(boundary, s) == b.bit(boundary, s)
+      }
+    } by {
+      depths_of_relatives(job.shape, slot, relation, s)
+    }
+
+    same_reach(
+      a.row(source),
+      a.row(boundary),
+      b.row(source),
+      b.row(boundary),
+      job.shape,
+      slot,
+      relation,
+    )
   }
 }
 

@@ -10,11 +10,13 @@ spec fn is_met_under(world: World, parent: Int, condition: Condition) -> Bool {
 spec fn is_true_under(world: World, parent: Int, term: Int) -> Bool {
   opaque
 
+  meaning = world.meaning
   parent >= 0
-    and world.meaning.terms.get(term) is some(:has(relation, a, none))
-    and (world.meaning.row(a).has(parent)
+    and meaning.terms.get(term) is some(:has(relation, a, boundary))
+    and (meaning.row(a).has(parent)
       or (relation == :ancestor
-        and world.meaning.row(a).has_relative(world.meaning.shape, parent, :ancestor)))
+        and meaning.row(term).has(parent)
+        and if boundary is some(b) { not meaning.row(b).has(parent) }))
 }
 
 spec fn is_context_under(world: World, parent: Int, context: [Condition]) -> Bool {
@@ -149,6 +151,120 @@ spec fn has_fitting(world: World, slot: Int, relation: Relation, cases: Cases) -
   row_of(world, cases).has_relative(world.meaning.shape, slot, relation)
 }
 
+spec fn has_fitting_within(
+  world: World,
+  slot: Int,
+  relation: Relation,
+  cases: Cases,
+  boundary: Row,
+) -> Bool {
+  row_of(world, cases).has_reachable(world.meaning.shape, slot, relation, boundary)
+}
+
+// Says whether a sibling within reach fits one of the cases that a loop has been through.
+spec fn has_sibling_done(
+  world: World,
+  slot: Int,
+  sibling: Relation,
+  cases: Cases,
+  boundary: Int,
+  rest: SpecMap<Context, StepId>,
+) -> Bool {
+  any context, step in cases {
+    not rest.has(context) and has_sibling_in_case(world, slot, sibling, context, step, boundary)
+  }
+}
+
+spec fn has_sibling_in_case(
+  world: World,
+  slot: Int,
+  sibling: Relation,
+  context: [Condition],
+  step: Int,
+  boundary: Int,
+) -> Bool {
+  is_in(world, slot, context)
+    and world.grid.row(step)
+      .has_reachable(world.meaning.shape, slot, sibling, world.grid.row(boundary))
+}
+
+// A node's siblings all have one parent, so each case can be tried by itself.
+proof fn siblings_can_be_taken_apart(sibling: Relation, cases: Cases, boundary: Int) {
+  require sibling is not :parent | :ancestor | :child | :descendant
+  claim every world: World {
+    every s in 0..world.size() {
+      has_fitting_within(world, s, sibling, cases, world.grid.row(boundary))
+        == any context, step in cases {
+          has_sibling_in_case(world, s, sibling, context, step, boundary)
+        }
+    }
+  } by {
+    one_sibling_apart(world, s, sibling, cases, boundary)
+  }
+}
+
+proof fn one_sibling_apart(
+  world: World,
+  slot: Int,
+  sibling: Relation,
+  cases: Cases,
+  boundary: Int,
+) {
+  require sibling is not :parent | :ancestor | :child | :descendant, 0 <= slot < world.size()
+  claim has_fitting_within(world, slot, sibling, cases, world.grid.row(boundary))
+    == any context, step in cases {
+      has_sibling_in_case(world, slot, sibling, context, step, boundary)
+    }
+
+  shape = world.meaning.shape
+  prove every other in 0..world.size() {
+    if shape.is_related(slot, sibling, other) { shape.parent_of(other) == shape.parent_of(slot) }
+  }
+}
+
+// A node's siblings are in a region just if it is.
+proof fn region_by_itself(
+  world: World,
+  sibling: Relation,
+  region: Context,
+  wanted: Cases,
+  boundary: Cases,
+  in_region: Cases,
+  step: Int,
+) {
+  require sibling is not :parent | :ancestor | :child | :descendant
+  require every s in 0..world.size() {
+    fits(world, s, in_region) == (fits(world, s, wanted) and is_in(world, s, region))
+  }
+
+  require every s in 0..world.size() {
+    if is_in(world, s, region) { world.bit(step, s) == fits(world, s, boundary) }
+  }
+
+  claim every s in 0..world.size() {
+    has_fitting_within(world, s, sibling, in_region, world.grid.row(step))
+      == (is_in(world, s, region)
+        and has_fitting_within(world, s, sibling, wanted, row_of(world, boundary)))
+  } by {
+    shape = world.meaning.shape
+    prove every other in 0..world.size() {
+      if shape.is_related(s, sibling, other) { shape.parent_of(other) == shape.parent_of(s) }
+    }
+
+    if is_in(world, s, region) {
+      same_reach(
+        row_of(world, in_region),
+        world.grid.row(step),
+        row_of(world, wanted),
+        row_of(world, boundary),
+        shape,
+        s,
+        sibling,
+      )
+    }
+  }
+}
+
 // Says whether a child or a sibling fits one of the cases that a loop has been through.
 spec fn has_fitting_done(
   world: World,
@@ -213,18 +329,103 @@ spec fn is_condition(terms: [Term], id: Int) -> Bool {
 }
 
 proof fn conditions_are_terms(terms: [Term], id: Int) {
-  require 0 <= id < terms.size, terms[id] is :has(:parent | :ancestor, _, none)
+  require 0 <= id < terms.size, terms[id] is :has(:parent | :ancestor, _, _)
   claim is_condition(terms, id)
 
-  if terms[id] is :has(_, a, _) {
-    prove every world: World {
-      if terms.is_prefix_of(world.meaning.terms) {
-        every s in 0..world.size() {
-          world.meaning.row(id).has(s) == is_true_under(world, world.meaning.shape.parent_of(s), id)
-        }
+  prove every world: World {
+    if terms.is_prefix_of(world.meaning.terms) {
+      every s in 0..world.size() {
+        world.meaning.row(id).has(s) == is_true_under(world, world.meaning.shape.parent_of(s), id)
       }
+    }
+  } by {
+    prove every s in 0..world.size() {
+      world.meaning.row(id).has(s) == is_true_under(world, world.meaning.shape.parent_of(s), id)
     } by {
-      ancestors_by_parent(world.meaning.row(a), world.meaning.shape)
+      condition_goes_by_parent(world, id, s)
+    }
+  }
+}
+
+proof fn condition_goes_by_parent(world: World, id: Int, slot: Int) {
+  spec meaning = world.meaning
+
+  require 0 <= slot < world.size(), meaning.terms.get(id) is some(:has(:parent | :ancestor, _, _))
+
+  claim meaning.row(id).has(slot) == is_true_under(world, meaning.shape.parent_of(slot), id)
+
+  if meaning.terms[id] is :has(_, a, boundary) {
+    ancestors_by_parent(meaning.row(a), meaning.shape)
+    if boundary is some(b) {
+      reachable_by_parent(meaning.row(a), meaning.row(b), meaning.shape, slot)
+    }
+  }
+}
+
+// A demand holds where its cases say so, if those of its two parts are right.
+proof fn demands_by_cases(
+  terms: [Term],
+  id: Int,
+  relation: Relation,
+  a: TermId,
+  boundary: TermId?,
+  wanted: Cases,
+  stops: Cases,
+) {
+  require terms.get(id) == :has(relation, a, boundary)
+  claim every world: World {
+    if terms.is_prefix_of(world.meaning.terms) and are_parts(world, a, boundary, wanted, stops) {
+      every s in 0..world.size() {
+        world.meaning.row(id).has(s)
+          == has_fitting_within(world, s, relation, wanted, row_of(world, stops))
+      }
+    }
+  } by {
+    prove every s in 0..world.size() {
+      world.meaning.row(id).has(s)
+        == has_fitting_within(world, s, relation, wanted, row_of(world, stops))
+    } by {
+      shape = world.meaning.shape
+      row = world.meaning.row(a)
+      fence = if boundary is some(b) { world.meaning.row(b) } else { no_nodes() }
+      same_reach(row, fence, row_of(world, wanted), row_of(world, stops), shape, s, relation)
+      if boundary is none { all_are_in_reach(row, fence, shape, s, relation) }
+    }
+  }
+}
+
+spec fn are_parts(world: World, a: Int, boundary: TermId?, wanted: Cases, stops: Cases) -> Bool {
+  every s in 0..world.size() {
+    fits(world, s, wanted) == world.meaning.row(a).has(s)
+      and fits(world, s, stops) == (boundary is some(b) and world.meaning.row(b).has(s))
+  }
+}
+
+// The step that holds nowhere stands for a boundary with no cases.
+proof fn nowhere_is_no_boundary(relation: Relation, wanted: Cases, boundary: Cases) {
+  require boundary.is_empty()
+  claim every world: World {
+    if (every s in 0..world.size() { not world.bit(nowhere, s) }) {
+      every s in 0..world.size() {
+        has_fitting_within(world, s, relation, wanted, world.grid.row(nowhere))
+          == has_fitting_within(world, s, relation, wanted, row_of(world, boundary))
+      }
+    }
+  } by {
+    prove every s in 0..world.size() {
+      has_fitting_within(world, s, relation, wanted, world.grid.row(nowhere))
+        == has_fitting_within(world, s, relation, wanted, row_of(world, boundary))
+    } by {
+      row = row_of(world, wanted)
+      same_reach(
+        row,
+        world.grid.row(nowhere),
+        row,
+        row_of(world, boundary),
+        world.meaning.shape,
+        s,
+        relation,
+      )
     }
   }
 }
@@ -252,21 +453,29 @@ proof fn children_carry(world: World, plan: Plan, carried: Map<Context, StepId>,
   }
 }
 
-// Only "has a wanted descendant" holds for just the nodes that have a child that's wanted, or that
-// it holds for.
-proof fn carrying_finds_descendants(world: World, wanted: Cases, below: Cases) {
+// Only "has a wanted descendant within reach" holds for just the nodes that have a child that's
+// wanted, or that it holds for and is no boundary node.
+proof fn carrying_finds_descendants(world: World, wanted: Cases, boundary: Cases, below: Cases) {
   require every s in 0..world.size() {
     fits(world, s, below) == has_relative(
       world,
       s,
       :child,
-      child => fits(world, child, wanted) or fits(world, child, below),
+      child => fits(world, child, wanted)
+        or (fits(world, child, below) and not fits(world, child, boundary)),
     )
   }
 
   claim every s in 0..world.size() {
-    fits(world, s, below) == row_of(world, wanted).has_relative(world.meaning.shape, s, :descendant)
+    fits(world, s, below)
+      == has_fitting_within(world, s, :descendant, wanted, row_of(world, boundary))
   }
 
-  only_descendants(row_of(world, wanted), row_of(world, below), world.meaning.shape, 0)
+  only_descendants(
+    row_of(world, wanted),
+    row_of(world, boundary),
+    row_of(world, below),
+    world.meaning.shape,
+    0,
+  )
 }

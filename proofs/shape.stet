@@ -264,3 +264,86 @@ pub proof fn landmark_is_nearer(shape: Shape, relation: Relation, landmark: Int)
 
   descendants_are_together(shape, landmark)
 }
+
+pub proof fn siblings_in_reach(shape: Shape, grid: Grid, boundary: Int, earlier: Int, later: Int) {
+  spec stops = grid.row(boundary)
+  claim stops.lets_reach(shape, earlier, :later_sibling, later)
+    == shape.are_in_reach(grid, boundary, earlier, later)
+  claim stops.lets_reach(shape, later, :earlier_sibling, earlier)
+    == shape.are_in_reach(grid, boundary, earlier, later)
+
+  if shape.is_earlier_sibling(earlier, later) {
+    children_are_together(shape, shape.parent_of(later))
+    prove every s in earlier + 1..later {
+      shape.parent_of(s) == shape.parent_of(later) and stops.has(s) == grid.bit(boundary, s)
+    }
+  }
+}
+
+proof fn sibling_reach(shape: Shape, grid: Grid, boundary: Int, slot: Int) {
+  claim every s in 0..shape.size() {
+    grid.row(boundary).lets_reach(shape, slot, :earlier_sibling, s)
+      == shape.are_in_reach(grid, boundary, s, slot)
+  } by {
+    siblings_in_reach(shape, grid, boundary, s, slot)
+  }
+
+  claim every s in 0..shape.size() {
+    grid.row(boundary).lets_reach(shape, slot, :later_sibling, s)
+      == shape.are_in_reach(grid, boundary, slot, s)
+  } by {
+    siblings_in_reach(shape, grid, boundary, slot, s)
+  }
+}
+
+proof fn steps_up(shape: Shape, boundary: Row, slot: Int) {
+  spec parent = shape.parent_of(slot)
+  claim every s in 0..shape.size() {
+    boundary.lets_reach(shape, slot, :ancestor, s)
+      == (parent >= 0
+        and (s == parent
+          or (not boundary.has(parent) and boundary.lets_reach(shape, parent, :ancestor, s))))
+  } by {
+    reaches_by_parent(boundary, shape, slot, s)
+  }
+}
+
+// Says that a walk through a node's descendants isn't inside any that's a boundary node.
+spec fn Shape.is_clear_at(self, boundary: Row, top: Int, position: Int) -> Bool {
+  0 <= top < @size() and @positions[top] < position <= @end_of(top) and every s in 0..@size() {
+    if boundary.has(s) and @positions[top] < @positions[s] < position { @end_of(s) <= position }
+  }
+}
+
+// Such a walk is at a node that's within reach, and can go into its subtree or past it.
+proof fn steps_down(shape: Shape, boundary: Row, top: Int, position: Int, slot: Int) {
+  require shape.is_clear_at(boundary, top, position), position < shape.end_of(top)
+  require 0 <= slot < shape.size(), shape.positions[slot] == position
+  claim boundary.lets_reach(shape, top, :descendant, slot)
+  claim position < shape.end_of(slot) and shape.is_clear_at(boundary, top, shape.end_of(slot))
+  claim boundary.has(slot) or shape.is_clear_at(boundary, top, position + 1)
+  claim every s in 0..shape.size() { (shape.positions[s] == position) == (s == slot) }
+  claim every s in 0..shape.size() {
+    (not boundary.has(slot) and boundary.lets_reach(shape, slot, :descendant, s))
+      == (position < shape.positions[s] < shape.end_of(slot)
+        and boundary.lets_reach(shape, top, :descendant, s))
+  }
+
+  descendants_are_together(shape, top)
+  descendants_are_together(shape, slot)
+  subtree_is_inside(shape, top, slot)
+  prove every middle in 0..shape.size() {
+    every s in 0..shape.size() {
+      shape.is_ancestor(middle, s)
+        == (shape.positions[middle] < shape.positions[s] < shape.end_of(middle))
+    }
+  } by {
+    descendants_are_together(shape, middle)
+  }
+
+  prove every s in 0..shape.size() {
+    if shape.is_ancestor(slot, s) { shape.end_of(s) <= shape.end_of(slot) }
+  } by {
+    subtree_is_inside(shape, slot, s)
+  }
+}
