@@ -113,20 +113,12 @@ fn Results.closest(self, slot: Size, search: Search) -> Size? {
   claim @is_closest(slot, search, result)
 
   Search { relation, term, boundary, must_fit } = search
-  if boundary is not none { return @closest_in_reach(slot, search) }
+  if boundary is not none { return @closest_among(@candidates(slot, search), search) }
 
   if @nearest(slot, relation, @row(term)) is some(relative) { return relative }
   if must_fit { return none }
   if not @can_be_partly_met(term) { return @nearest(slot, relation, always) }
   @closest_miss(@tree.shape.relatives(slot, relation), relation, term)
-}
-
-fn Results.closest_in_reach(self, slot: Size, search: Search) -> Size? {
-  require slot < @tree.size()
-  proved require search.boundary is not none
-  claim @is_closest(slot, search, result)
-
-  @closest_among(@candidates(slot, search), search)
 }
 
 // Returns the relatives that a search has to choose from.

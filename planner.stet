@@ -80,6 +80,7 @@ fn Planner.step_for(edit self, terms: [Term], id: TermId) -> StepId {
   }
 }
 
+// Takes a demand with a boundary, and its parts.
 fn Planner.step_within(
   edit self,
   terms: [Term],

@@ -265,7 +265,7 @@ proof fn region_by_itself(
   }
 }
 
-// Says whether a child or a sibling fits one of the cases that a loop has been through.
+// Says whether a child fits one of the cases that a loop has been through.
 spec fn has_fitting_done(
   world: World,
   slot: Int,
