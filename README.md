@@ -43,10 +43,41 @@ demo/main.stet is a small linter, with several rules, a variant for its tests, a
 | `a.next_sibling(b)`, `a.later_sibling(b)` | each `b` that's just after, or anywhere after, a sibling `a` |
 | `a.contains(b)` | each `a` that has a descendant `b` |
 | `a.having(relation, b)`, `a.lacking(relation, b)` | each `a` that has, or hasn't, such a relative `b` |
+| `a.having(relation, b, boundary: c)` | each `a` that has such a relative `b` with no `c` between them. `lacking`, `contains`, `descendant` and `later_sibling` take a boundary too |
 | `a.also(b)`, `a.or_else(b)`, `a.except(b)` | what's in both, in either, or in `a` alone |
 | `a.nth(3)`, `a.nth(2, step: 2)`, `a.nth_last(1)` | the third `a` among its siblings, every second, or the last |
 
 The relations are `:parent`, `:ancestor`, `:child`, `:descendant`, `:previous_sibling`, `:next_sibling`, `:earlier_sibling` and `:later_sibling`. Any selector can go inside any other, and means the same there. So `table.contains(div.descendant(p))` is content with a div around the table. To want the div inside it, write `table.contains(div.contains(p))`.
+
+### Stopping at a boundary
+An await is only in a loop if no function comes between them. To go on with the first example's `Element` and `tag`:
+```stet
+var rules = SelectorSet<Text>.new()
+in_loop = rules.add(tag("await").having(:ancestor, tag("loop"), boundary: tag("fn")))
+
+// fn(loop(fn(await) await) await)
+wait = Element { tag: "await" }
+body = Element { tag: "loop", children: [Element { tag: "fn", children: [wait] }, wait] }
+source = Element { tag: "fn", children: [body, wait] }
+
+code = nested_tree(source, element => element.children)
+found = rules.run(code, (element, name) => element.tag == name)
+for node in found.matches(in_loop) { Console.print("await {node.position} is in a loop") }
+
+why_not = found.explain(in_loop, NodeId { position: 3 })
+Console.print(why_not.outline(node => "{code.node(node).tag} {node.position}"))
+```
+```text
+await 4 is in a loop
+await 3 has no ancestor within reach that fits, and fn 2 comes closest
+  fn 2 fails the test loop
+await 3 is cut off from the ancestor loop 1 by fn 2
+  fn 2 passes the test fn
+```
+- A relative is *within reach* unless a node strictly between the two matches the boundary. Those are the nodes on the path to an ancestor or a descendant, or the siblings in between, without what's inside them. Only a relative within reach can meet the demand, be its witness or come closest.
+- Neither end is ever in the way, so a boundary node can be reached, and can look outward. For a parent, a child, or the previous or next sibling, a boundary changes nothing.
+- A boundary is any selector, and may have boundaries of its own. It limits its own demand alone, and not those inside it.
+- As data, the two reasons are `:no_relative_in_reach_fits(relation, closest)` and `:cut_off(relation, relative, blocker)`. The second is only there if a relative out of reach fits. It names the one that would be the witness with no boundary, and the boundary node between them that's nearest to the node.
 
 ## Trees and results
 | Call | What it does |
@@ -95,44 +126,50 @@ linked = Tree<Int>.of_at_most(0, 1_000_000, node => links[node]) catch e {
 ## What it costs
 A run takes one upward and one downward pass, and keeps a bit per node for each of the set's `step_count()` steps.
 
-The one exception is a selector that looks down at nodes that look back up: one that asks about a parent or an ancestor, as `child`, `descendant` and `root` do, inside a demand about a child or a descendant, such as `contains`. It's rewritten to fit two passes, but the work can double with each condition on ancestors, negated or not. Past a fixed amount of work it gets a third pass instead, or more if it's nested in others like it. Its matches are the same, and `pass_count()` tells. Such a selector can be small:
+The one exception is a selector that looks down at nodes that look back up: one that asks about a parent or an ancestor, as `child`, `descendant` and `root` do, inside a demand about a child or a descendant, such as `contains`, or inside that demand's boundary. It's rewritten to fit two passes, but the work can double with each condition on ancestors, negated or not. Past a fixed amount of work it gets a third pass instead, or more if it's nested in others like it. Its matches are the same, and `pass_count()` tells. Such a selector can be small:
 
 | Alone in a set, `s.contains(inner)` where inner is | Passes |
 |-|-|
 | `p` followed by `.having(:ancestor, …)` for each of five different tests | 2 |
 | the same for six different tests | 3 |
+| the same for four, if they and the `contains` all have one test as their boundary | 2 |
+| the same for five, with those boundaries | 3 |
 | `p.lacking(:ancestor, a.child(b).child(c).child(d).child(e))`, which has five operators | 3 |
 | a plain chain of 100 `descendant` links | 2 |
 | a plain chain of 300 | 3 |
 
-Five operators inside the `contains` is the fewest that's known to take a third pass. A search of selectors with up to four found none.
+With no boundaries, five operators inside the `contains` is the fewest that's known to take a third pass. A search of selectors with up to four found none.
 
-A thousand selectors with 100 cheap tests take about half a second and 350 MB on a million nodes. A pass handles up to 64 nodes of a level at once, so a tree that's a single line of nodes is about 100 times slower. Neither a tree's depth nor a selector's is limited. A call of `witnesses` or `explain` searches a node's relatives, which at worst are the whole tree. To find the one that comes closest, `explain` takes them through that part of the selector together, and no node tries a reused part twice in one search. With 50,000 alternatives and 10,000 relatives, that takes about 50 ms.
+A thousand selectors with 100 cheap tests take about half a second and 350 MB on a million nodes, and up to twice as long with boundaries. A pass handles up to 64 nodes of a level at once, so a tree that's a single line of nodes is about 100 times slower. Neither a tree's depth nor a selector's is limited. A call of `witnesses` or `explain` searches a node's relatives, which at worst are the whole tree. To find the one that comes closest, `explain` takes them through that part of the selector together, and no node tries a reused part twice in one search. With 50,000 alternatives and 10,000 relatives, that takes about 50 ms.
 
-For a given selector, `witnesses_of_each` and `explain_each` take a time that's roughly in proportion to the tree plus the answers. With a small selector, each takes about a second for all of a million nodes, whether the tree is wide or deep. A very long selector gains less from sharing, and for a short list can take a few times as long as a loop would. What they share is dropped when the call returns.
+For a given selector, `witnesses_of_each` and `explain_each` take a time that's roughly in proportion to the tree plus the answers. With a small selector, each takes about a second for all of a million nodes, whether the tree is wide or deep, and two or three if most are cut off by a boundary. A very long selector gains less from sharing, and for a short list can take a few times as long as a loop would. What they share is dropped when the call returns.
 
 A selector can grow on either side of an operator, and 100,000 links take about 0.1 s to build. One that you use again afterwards is copied, so it's slow to use a long one twice at every link.
 
 ## What's proved
-These hold for every tree, and for every selector and set, however large.
+These hold for every tree, and for every selector and set, however large, with boundaries or without.
 - **The tree is yours.** It has your root, and each node has the children that your function gave, in that order. Each node has one position, and positions are document order.
 - **Indexing with a limit gives that whole tree if it fits, and fails if it doesn't.** It asks for children at most as many times as the limit, even if the links lead in a circle.
 - **A selector finds exactly the nodes that it describes,** as the table of selectors above says, each once and in document order. That covers building it, merging it into a set, the rewrite into two passes, a rewrite that's given up, and the passes themselves. `is_match` agrees with the list.
+- **A demand with a boundary finds every fitting relative within reach, and none beyond.**
 - **It finds the same nodes alone as among others,** whatever is added before or after it.
 - **A run never asks about the same position and stored test twice,** and calls your function in no other way. Equal tests, like equal parts of selectors, are stored once.
 - **Witnesses are real.** There's a chain exactly when the node matches. Each link joins two nodes that are related as it says, and starts at the node or at the end of an earlier link. The selector would still match if it could only follow those links, leaving aside what it rules out or counts.
+- **No witness link crosses its boundary.** The selector would still match if each demand could only follow the links that are within its own reach. And every link ends at a fitting relative within reach, for some demand in the set. That it's the right demand is only tested.
 - **An explanation gives the same verdict as the matches.** A miss has at least one reason, and the reasons at the top are about that node and on the verdict's side.
-- **Each reason is true of its node, for some part of a selector in the set.** A test was passed or failed as it says, a relative that it names is such a relative and fits if any does, and a rank is the node's real rank. That it's the right part is only tested, and that's nearly all that "is ruled out" and "as above" say.
-- **A search for a relative finds the closest.** That's one that fits if any does, or else one that met the most conditions in a row. Ties go to the nearest, or to the first child or descendant. That a chain or an explanation makes the right searches is only tested, as is the function that puts ties in order, which the claim shares with the code.
+- **Each reason is true of its node, for some part of a selector in the set.** A test was passed or failed as it says, a relative that it says fits or comes closest is such a relative within reach, and fits if any of those does, and a rank is the node's real rank. That it's the right part is only tested, and that's nearly all that "is ruled out" and "as above" say.
+- **A node that's said to cut off a relative lies between the two and matches the boundary,** no boundary node between them is nearer to the node, and that relative fits. This too is for some demand in the set. That the reason is given whenever it's due, and names the relative that would be the witness, is only tested.
+- **A search for a relative finds the closest within reach.** That's one that fits if any does, or else one that met the most conditions in a row. Ties go to the nearest, or to the first child or descendant. That a chain or an explanation makes the right searches is only tested, as is the function that puts ties in order, which the claim shares with the code.
 - **A node gets the same witnesses and the same explanation alone as among others.** There's one answer for each node listed, in the list's order.
 
 Asking about nodes can't ask a node test again, since results don't hold your function.
 
-**Where the proofs stop.** They're about calls that return, so they don't rule out a panic or a call that never ends. In a few places they rely on a check that's made on every call, such as that an index is in range, which would panic instead of giving a wrong answer. What's proved of your nodes and their answers is for a `children` and a `passes_test` that have no effects. The proofs are checked for the types and functions that the demo, the scripts in test/ and proved.stet use, and proved.stet allows any answers and any links at all. They assume the claims of std and bitset. meaning.stet, rows.stet and the tops of shape.stet and closeness.stet define the words that the claims use.
+**Where the proofs stop.** They're about calls that return, so they don't rule out a panic or a call that never ends. In a few places they rely on a check that's made on every call, such as that an index is in range, which would panic instead of giving a wrong answer. What's proved of your nodes and their answers is for a `children` and a `passes_test` that have no effects. The proofs are checked for the types and functions that the demo, the scripts in test/ and proved.stet use, and proved.stet allows any answers and any links at all. They assume the claims of std and bitset. meaning.stet, rows.stet and the tops of shape.stet, closeness.stet and blocking.stet define the words that the claims use.
 
 **Only tested:**
 - that calls end without a panic, that tests are asked in document order, and that a failed test ends the run
 - how many passes and steps a selector takes, that long selectors are built and explained promptly, for one node or several, and how the time for many nodes grows
+- that a boundary on a parent, a child, or the previous or next sibling changes no explanation
 - which links a chain has, and that none is needless
 - which reasons an explanation gives, in what order and at what depth, that an "as above" has something above it, and the text of `outline`
 - `tree.find`

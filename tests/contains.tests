@@ -94,12 +94,23 @@ fn passes_around(inner: Selector<Char>) -> Size {
   set.pass_count()
 }
 
-// This test and the next two are the table in README.md.
+// This test and the next three are the table in README.md.
 test "five demands for an ancestor fit in two passes, and six don't" {
   var inner = tag('p')
   for letter in "abcde".chars { inner = inner.having(:ancestor, tag(letter)) }
   expect passes_around(inner) == 2
   expect passes_around(inner.having(:ancestor, tag('f'))) == 3
+}
+
+test "with boundaries, four fit and five don't" {
+  (letters, passes) = each(("abcd", 2), ("abcde", 3))
+  var inner = tag('p'), set = SelectorSet<Char>.new()
+  for letter in letters.chars {
+    inner = inner.having(:ancestor, tag(letter), boundary: tag('z'))
+  }
+
+  _ = set.add(tag('s').contains(inner, boundary: tag('z')))
+  expect set.pass_count() == passes
 }
 
 test "five operators can take three passes" {
