@@ -89,8 +89,6 @@ fn Results.climb_to(self, slot: Size, descendant: Size, term: TermId, edit climb
   claim @is_climb(descendant, term, climb) and @is_highest(slot, descendant, term, result)
 
   while @tree.shape.parent(climb.top) is some(above) and above > slot {
-    invariant @is_climb(descendant, term, climb)
-
     proof climbs_miss_nothing(@tree.shape, climb.top, descendant)
     if @holds(term, above) { climb.found.push(above) }
     climb.top = above

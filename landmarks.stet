@@ -62,7 +62,6 @@ internal fn Shape.split(self, slot: Size, relation: Relation, grid: Grid, bounda
     :later_sibling => {
       landmark = (slot / sibling_spacing + 1) * sibling_spacing
       if landmark < @siblings(slot).end {
-        proof sibling_reach(self, grid, boundary, landmark)
         near = Span { start: slot + 1, end: landmark + 1 }
         if grid.first(boundary, near) is none {
           return Split { near: [near], landmarks: [landmark] }
@@ -112,6 +111,7 @@ fn Shape.split_descendants(self, slot: Size, grid: Grid, boundary: Size) -> Spli
   proof descendants_are_together(self, slot)
   var split = Split { near: [] }, position = @positions[slot] + 1
   while position < @positions[slot] + @subtree_sizes[slot] {
+    // The walk never enters a boundary node, so each node that it comes to is within reach.
     invariant @is_clear_at(grid.row(boundary), slot, position)
     invariant every s in 0..@size() {
       @is_in(split, :descendant, grid.row(boundary), s)

@@ -92,7 +92,6 @@ fn Shape.search_ancestors(
   spec stops = grid.row(boundary)
   var spans = List<Span>(), below = slot
   while @parent(below) is some(ancestor) {
-    invariant below < @size() and @are_runs(:ancestor, spans)
     invariant every s in 0..@size() {
       (covers(spans, s) or stops.lets_reach(self, below, :ancestor, s))
         == stops.lets_reach(self, slot, :ancestor, s)
@@ -100,7 +99,6 @@ fn Shape.search_ancestors(
 
     proof steps_up(self, stops, below)
     spans.push(Span.of(ancestor))
-    prove covers(spans, ancestor)
     if grid.has(wanted, ancestor) or grid.has(boundary, ancestor) { return spans }
     below = ancestor
   }
@@ -132,7 +130,6 @@ fn Shape.search_descendants(
     descendant = @slots[position]
     proof steps_down(self, stops, slot, position, descendant)
     spans.push(Span.of(descendant))
-    prove covers(spans, descendant)
     if grid.has(wanted, descendant) { return spans }
     position += if grid.has(boundary, descendant) { @subtree_sizes[descendant] } else { 1 }
   }

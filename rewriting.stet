@@ -206,10 +206,6 @@ fn Planner.reaches_sibling(edit self, sibling: Relation, wanted: Cases, boundary
           and has_fitting_within(world, s, sibling, wanted, row_of(world, boundary)))
     )
 
-    prove @plan.ensures((world, s) => if is_in(world, s, context) {
-      world.bit(step, s) == fits(world, s, boundary)
-    })
-
     in_region = @both(wanted, one_case(context, always))
     found = @has_sibling(sibling, in_region, step)
     prove every world: World {
@@ -363,7 +359,6 @@ fn Planner.has_descendant(edit self, terms: [Term], wanted: Cases, boundary: Cas
   )
   spec reserved = @plan
   for context, from_child in carried {
-    invariant @plan.extends(old @plan)
     invariant every world: World {
       if world.obeys(@plan) { world.obeys(reserved) }
     }

@@ -1,7 +1,7 @@
 // The words in which claims say what steps and terms mean. Nothing here is built.
 
 import ./counting { Ranks }
-import ./shape { Relation, Shape, children_are_together }
+import ./shape { Relation, Shape }
 
 // Some of a tree's nodes, by slot.
 pub spec data Row { bits: List<Bool> }
@@ -267,11 +267,6 @@ pub proof fn reaches_by_parent(boundary: Row, shape: Shape, slot: Int, above: In
     == (parent >= 0
       and (above == parent
         or (not boundary.has(parent) and boundary.lets_reach(shape, parent, :ancestor, above))))
-
-  prove every middle in 0..shape.size() {
-    shape.is_ancestor(middle, slot)
-      == (parent >= 0 and (middle == parent or shape.is_ancestor(middle, parent)))
-  }
 }
 
 pub proof fn reachable_by_parent(row: Row, boundary: Row, shape: Shape, slot: Int) {
@@ -312,11 +307,7 @@ proof fn reaches_by_child(boundary: Row, shape: Shape, top: Int, slot: Int) {
       shape.is_between(top, :descendant, slot, middle)
         == (shape.is_within(child, middle) and shape.is_ancestor(middle, slot))
     } by {
-      ancestors_are_in_line(shape, top, middle, slot)
-      ancestors_are_in_line(shape, child, middle, slot)
       ancestors_are_in_line(shape, middle, child, slot)
-      ancestors_are_in_line(shape, top, child, middle)
-      prove shape.is_ancestor(middle, child) == (middle == top or shape.is_ancestor(middle, top))
     }
   }
 }
@@ -366,21 +357,12 @@ pub proof fn one_is_in_reach(
   match relation {
     :ancestor => reaches_by_parent(boundary, shape, slot, shape.parent_of(slot))
     :descendant => {
-      by_way_of_a_child(shape, slot, other)
       prove every child in 0..shape.size() {
         if shape.parent_of(child) == slot { boundary.lets_reach(shape, slot, :descendant, child) }
-      } by {
-        reaches_by_child(boundary, shape, slot, child)
       }
     }
-    :earlier_sibling => {
-      children_are_together(shape, shape.parent_of(slot))
-      prove boundary.lets_reach(shape, slot, relation, slot - 1)
-    }
-    :later_sibling => {
-      children_are_together(shape, shape.parent_of(slot))
-      prove boundary.lets_reach(shape, slot, relation, slot + 1)
-    }
+    :earlier_sibling => prove boundary.lets_reach(shape, slot, relation, slot - 1)
+    :later_sibling => prove boundary.lets_reach(shape, slot, relation, slot + 1)
     else => prove boundary.lets_reach(shape, slot, relation, other)
   }
 }

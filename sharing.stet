@@ -56,8 +56,6 @@ inline fn Results.relative_to_follow(
 
   claim if @owns(old memo) and result is some(found) {
     @fits(search.term, found) == @has_fitting(slot, search.relation, search.term, search.boundary)
-  } by {
-    if result is some(chosen) { closest_fits_if_any_does(self, slot, search, chosen) }
   }
 
   claim if @owns(old memo) and result is none and not search.must_fit {
@@ -123,7 +121,6 @@ fn Results.closest_by_landmarks(
     spec near_spans = near
     var shortlist = take near, unknown = List<Size>()
     for done, landmark in landmarks {
-      invariant shape.are_runs(relation, shortlist)
       invariant every s in 0..@tree.size() {
         (if covers(near_spans, s) { covers(shortlist, s) })
           and if covers(shortlist, s) { @reaches(next, relation, search.boundary, s) }

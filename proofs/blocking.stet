@@ -53,14 +53,10 @@ proof fn one_is_highest<Node, Test: Key + Copy + Owned>(
 // No ancestor has a slot between those of another and its parent.
 proof fn climbs_miss_nothing(shape: Shape, top: Int, descendant: Int) {
   require shape.is_within(top, descendant)
-  claim if shape.parent_of(top) >= 0 { shape.is_ancestor(shape.parent_of(top), descendant) } by {
-    ancestors_are_in_line(shape, shape.parent_of(top), top, descendant)
-  }
+  claim if shape.parent_of(top) >= 0 { shape.is_ancestor(shape.parent_of(top), descendant) }
 
   claim every s in 0..shape.size() {
     if s < top and shape.is_ancestor(s, descendant) { s <= shape.parent_of(top) }
-  } by {
-    ancestors_are_in_line(shape, s, top, descendant)
   }
 }
 
@@ -85,21 +81,12 @@ proof fn nearest_blocks<Node, Test: Key + Copy + Owned>(
 
   claim results.is_blocker(slot, relation, boundary, relative, blocker)
 
-  if relation == :descendant {
-    ancestors_are_in_line(shape, slot, blocker, relative)
-    prove every middle in 0..shape.size() {
-      if shape.is_ancestor(middle, blocker) { shape.is_ancestor(middle, relative) }
-    } by {
-      ancestors_are_in_line(shape, middle, blocker, relative)
-    }
-  } else {
+  if relation != :descendant {
     ancestors_are_in_line(shape, relative, blocker, slot)
     prove every middle in 0..shape.size() {
       if shape.is_related(slot, relation, middle) and results.fits(boundary, middle) {
         not shape.is_nearer(relation, middle, blocker)
       }
-    } by {
-      prove results.is_candidate(slot, Search { relation, term: boundary, must_fit: true }, middle)
     }
   }
 }

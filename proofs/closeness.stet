@@ -200,26 +200,6 @@ proof fn reach_by_row<Node, Test: Key + Copy + Owned>(
   }
 }
 
-proof fn closest_fits_if_any_does<Node, Test: Key + Copy + Owned>(
-  results: Results<Node, Test>,
-  slot: Size,
-  search: Search,
-  found: Size,
-) {
-  require results.is_closest(slot, search, found)
-  claim results.fits(search.term, found)
-    == results.has_fitting(slot, search.relation, search.term, search.boundary)
-
-  prove every other in 0..results.tree.size() {
-    if results.reaches(slot, search.relation, search.boundary, other)
-        and results.fits(search.term, other) {
-      results.fits(search.term, found)
-    }
-  } by {
-    prove results.is_candidate(slot, search, other)
-  }
-}
-
 proof fn none_is_closest<Node, Test: Key + Copy + Owned>(
   results: Results<Node, Test>,
   slot: Size,
@@ -230,12 +210,6 @@ proof fn none_is_closest<Node, Test: Key + Copy + Owned>(
   require results.is_closest(slot, search, none), not search.must_fit
 
   claim every other in 0..shape.size() { not shape.is_related(slot, search.relation, other) } by {
-    prove every next in 0..shape.size() {
-      not results.reaches(slot, search.relation, search.boundary, next)
-    } by {
-      prove not results.is_candidate(slot, search, next)
-    }
-
     if search.boundary is some(b) and shape.is_related(slot, search.relation, other) {
       one_is_in_reach(results.nodes(b), shape, slot, search.relation, other)
     }

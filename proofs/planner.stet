@@ -215,11 +215,6 @@ proof fn one_sibling_apart(
     == any context, step in cases {
       has_sibling_in_case(world, slot, sibling, context, step, boundary)
     }
-
-  shape = world.meaning.shape
-  prove every other in 0..world.size() {
-    if shape.is_related(slot, sibling, other) { shape.parent_of(other) == shape.parent_of(slot) }
-  }
 }
 
 // A node's siblings are in a region just if it is.
@@ -247,9 +242,6 @@ proof fn region_by_itself(
         and has_fitting_within(world, s, sibling, wanted, row_of(world, boundary)))
   } by {
     shape = world.meaning.shape
-    prove every other in 0..world.size() {
-      if shape.is_related(s, sibling, other) { shape.parent_of(other) == shape.parent_of(s) }
-    }
 
     if is_in(world, s, region) {
       same_reach(

@@ -274,9 +274,6 @@ pub proof fn siblings_in_reach(shape: Shape, grid: Grid, boundary: Int, earlier:
 
   if shape.is_earlier_sibling(earlier, later) {
     children_are_together(shape, shape.parent_of(later))
-    prove every s in earlier + 1..later {
-      shape.parent_of(s) == shape.parent_of(later) and stops.has(s) == grid.bit(boundary, s)
-    }
   }
 }
 
@@ -330,7 +327,6 @@ proof fn steps_down(shape: Shape, boundary: Row, top: Int, position: Int, slot: 
   }
 
   descendants_are_together(shape, top)
-  descendants_are_together(shape, slot)
   subtree_is_inside(shape, top, slot)
   prove every middle in 0..shape.size() {
     every s in 0..shape.size() {
@@ -343,7 +339,5 @@ proof fn steps_down(shape: Shape, boundary: Row, top: Int, position: Int, slot: 
 
   prove every s in 0..shape.size() {
     if shape.is_ancestor(slot, s) { shape.end_of(s) <= shape.end_of(slot) }
-  } by {
-    subtree_is_inside(shape, slot, s)
   }
 }
