@@ -134,7 +134,8 @@ pub fn Terms.merge(edit self, other: Terms<Test>, wanted: TermId) -> TermId {
       :both(a, b) => @add(:both(ids[a], ids[b]))
       :either(a, b) => @add(:either(ids[a], ids[b]))
       :without(a, b) => @add(:without(ids[a], ids[b]))
-      :has(relation, a, boundary) => @add(:has(relation, ids[a], boundary.map(b => ids[b])))
+      :has(relation, a, none) => @add(:has(relation, ids[a], none))
+      :has(relation, a, some(b)) => @add(:has(relation, ids[a], ids[b]))
       :nth(ranks, a) => @add(:nth(ranks, ids[a]))
     })
   }
