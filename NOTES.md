@@ -15,6 +15,8 @@
 12. Indexing with a limit gives the whole tree if it fits, and fails if it doesn't.
 13. A demand with a boundary finds every fitting relative within reach and none beyond, and no witness link crosses its boundary.
 14. A node that's said to cut off a relative really lies between the two and matches the boundary, and that relative really fits.
+15. A name changes no match and no witness.
+16. A node is said to count as a name only if it matches the part that has that name, and not to count only if it doesn't.
 
 ## Other rules
 - "Every second row" counts among siblings, as CSS's `:nth-child(2n of row)` does. So a table with a head and a body starts counting again in each. Siblings that aren't rows aren't counted.
@@ -26,12 +28,15 @@
 - No node is its own ancestor, descendant or sibling. The root has no siblings, so `nth` counts it as first and last.
 - Node tests are asked in document order, and in no promised order for one node. If one fails, the run ends with that failure.
 - A node that `children` gives in two places counts as two nodes. Indexing with a limit fails as soon as the children given so far put it over, and doesn't say whether there was a circle.
-- Adding a selector that was built in the same way as an earlier one returns the same id.
+- Adding a selector that was built in the same way as an earlier one, with the same names in the same places, returns the same id. One that differs only in its names gets an id of its own, and shares all of the earlier one's steps.
+- A name is any text, even an empty one or one with line breaks, and is shown as it was given. It's only a label, so two different parts may have the same one.
 - The witness is the nearest ancestor or sibling that fits, or the first child or descendant in document order, among those within reach. Of the two sides of an `or_else`, it's from the first that fits. What a selector rules out has no witness, and nor has a boundary.
 - An explanation of a miss gives the first condition that was missed, and covers both sides of an `or_else`. Conditions are in the order that they're written, except that in `a.child(b)` and its like, `b`'s come before the demand for an `a`.
 - Where no relative fits, an explanation follows the one within reach that met the most conditions in a row, for every relation and at every depth:
-  - A node test is one condition, as is `root`, and `any_node` is none. Each `except`, `nth`, `nth_last` or demand about a relative adds one, whatever is inside it or its boundary. `also` joins its sides' conditions, however it's bracketed.
+  - A node test is one condition, as is `root`, and `any_node` is none. Each `except`, `nth`, `nth_last` or demand about a relative adds one, whatever is inside it or its boundary. `also` joins its sides' conditions, however it's bracketed. A name is no condition, and hides none.
   - Counting stops at the first miss. A missed `or_else` counts as its better side. One that's met counts as all the conditions of its longer side.
   - Ties go to the nearest, or to the first child or descendant in document order. Counts above a billion may tie, and those that are too large for an Int always do.
 - A missed demand with a boundary says "within reach" whenever the node has such a relative, even if no boundary node is in the way. If a relative out of reach fits, a second reason follows the first one's grounds. It names the relative that would be the witness with no boundary, and the boundary node between them that's nearest to the node. The two reasons are one part, so one "as above" stands for both.
-- Within one explanation, a part of a selector is spelled out once for a node, and after that is "as above". A part that fits by `any_node` alone gives no reason, however often it's used.
+- A named part gives one reason, which says whether the node counts as that name. What the part gives with no name follows as the grounds, so an outer name comes before an inner one.
+- Within one explanation, a part of a selector is spelled out once for a node, and after that is "as above". A part that fits by `any_node` alone gives no reason, however often it's used, unless the explanation comes to a name in it.
+- Parts that differ in their names, at any depth, are different parts, so "as above" never hides a name that hasn't been shown. A part that has been spelled out, and then comes up under a new name, has that name's reason with "as above" as its grounds.
