@@ -15,6 +15,7 @@ fn count_conditions(term: Term, counts: [Count]) -> Count {
     :both(a, b) => counts[a].saturating_add(counts[b])
     :either(a, b) => max(counts[a], counts[b])
     :without(a, _) | :nth(_, a) => counts[a].saturating_add(1)
+    :named(_, a) => counts[a]
   }
 }
 
@@ -84,6 +85,7 @@ spec fn Results.score(self, id: Int, slot: Int) -> Int {
     :both(a, _) | :without(a, _) | :nth(_, a) if not @fits(a, slot) => @score(a, slot)
     :both(a, b) => min(@set.condition_counts[a] + @score(b, slot), Int.max_value())
     :without(a, _) | :nth(_, a) => @set.condition_counts[a]
+    :named(_, a) => @score(a, slot)
   }
 }
 
@@ -334,6 +336,10 @@ fn Results.advance(
     :either(a, b) => {
       @follow(a, met, nodes, edit waiting)
       @follow(b, met, nodes, edit waiting)
+      none
+    }
+    :named(_, a) => {
+      @follow(a, met, nodes, edit waiting)
       none
     }
     :both(a, _) | :without(a, _) | :nth(_, a) => {

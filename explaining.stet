@@ -200,13 +200,21 @@ spec fn Results.is_true_of(self, id: Int, slot: Int, fact: Fact<Test>) -> Bool {
       and @fits(a, slot)
       and rank == @nodes(a).rank(shape, slot, ranks.is_from_end)
       and ranks.wants(rank) == is_in_favor(fact)
+    :counts_as(name) | :does_not_count_as(name) => term is :named(given, a)
+      and @set.table.names.items[given] == name
+      and @fits(a, slot) == is_in_favor(fact)
     :ruled_out | :fits_as_above => @fits(id, slot)
     :not_ruled_out | :misses_as_above => not @fits(id, slot)
   }
 }
 
 spec fn is_in_favor<Test>(fact: Fact<Test>) -> Bool {
-  fact is :passed(_) | :relative_fits(_, _) | :not_ruled_out | :right_rank(_, _) | :fits_as_above
+  fact is :passed(_)
+    | :relative_fits(_, _)
+    | :not_ruled_out
+    | :right_rank(_, _)
+    | :counts_as(_)
+    | :fits_as_above
 }
 
 spec fn Results.is_met(self, question: Question) -> Bool {
@@ -289,6 +297,11 @@ inline fn Results.answer(
       if not @holds(a, slot) { return none }
       rank = @rank(slot, a, ranks.is_from_end, edit memo)
       if holds { :right_rank(rank, ranks) } else { :wrong_rank(rank, ranks) }
+    }
+    :named(id, a) => {
+      waiting.push(Question { term: a, slot, depth: depth + 1 })
+      name = @set.table.names.items[id]
+      if holds { :counts_as(name) } else { :does_not_count_as(name) }
     }
   }
 }

@@ -29,6 +29,9 @@ pub type Fact<Test> =
   // Its number among the siblings that are counted, and the numbers that are wanted.
   | right_rank(Rank, Ranks)
   | wrong_rank(Rank, Ranks)
+  // Whether it matches a part that was given this name. The grounds, if there are any, say why.
+  | counts_as(Text)
+  | does_not_count_as(Text)
   // This part of the selector has been explained for this node already.
   | fits_as_above
   | misses_as_above
@@ -62,6 +65,8 @@ fn Fact.words<Test: Shown>(self, name: fn(NodeId) -> Text) -> Text {
     :not_ruled_out => "isn't ruled out"
     :right_rank(rank, ranks) => "{rank_words(rank, ranks)}, which is wanted"
     :wrong_rank(rank, ranks) => "{rank_words(rank, ranks)}, and not {wanted_words(ranks)}"
+    :counts_as(given) => "counts as {given}"
+    :does_not_count_as(given) => "doesn't count as {given}"
     :fits_as_above => "fits, as above"
     :misses_as_above => "doesn't fit, as above"
   }

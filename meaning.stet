@@ -34,6 +34,7 @@ pub spec fn Meaning.row(self, id: Int) -> Row {
     :has(relation, a, none) => with_relative(@shape, relation, @row(a))
     :has(relation, a, some(b)) => with_reachable(@shape, relation, @row(a), @row(b))
     :nth(ranks, a) => with_rank(@shape, ranks, @row(a))
+    :named(_, a) => @row(a)
   }
 }
 
@@ -50,5 +51,5 @@ pub proof fn rows_are_kept(earlier: Meaning, later: Meaning, id: Int) {
     rows_are_kept(earlier, later, b)
   }
 
-  if term is :has(_, a, none) | :nth(_, a) { rows_are_kept(earlier, later, a) }
+  if term is :has(_, a, none) | :nth(_, a) | :named(_, a) { rows_are_kept(earlier, later, a) }
 }

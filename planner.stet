@@ -77,6 +77,7 @@ fn Planner.step_for(edit self, terms: [Term], id: TermId) -> StepId {
       step
     }
     :nth(ranks, a) => @plan.nth(ranks, @steps[a])
+    :named(_, a) => @steps[a]
   }
 }
 

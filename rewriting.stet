@@ -130,6 +130,7 @@ fn Planner.work_out_cases(edit self, terms: [Term], id: TermId) -> Cases {
       @has_relative(terms, relation, wanted, stops)
     }
     :nth(ranks, a) => @nth(ranks, @cases_of(terms, a))
+    :named(_, a) => @cases_of(terms, a)
   }
 }
 

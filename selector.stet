@@ -220,6 +220,16 @@ pub fn Selector.nth_last(take self, first: Rank, step: Size = 0) -> Selector<Tes
   @wrapped(top => :nth(Ranks { first, step, is_from_end: true }, top))
 }
 
+// Selects the same nodes. An explanation that comes to this part says whether the node counts as
+// `name`, so write one that can follow those words, such as "a loop".
+pub fn Selector.named(take self, name: Text) -> Selector<Test> {
+  claim result.means(scene => (old self).nodes(scene))
+
+  var named = take self
+  named.top = named.table.add_name(name, named.top)
+  named
+}
+
 // Means `next.having(back, self, boundary)`, but keeps the terms in the order that they were
 // written.
 fn Selector.leading_to(

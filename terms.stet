@@ -7,6 +7,7 @@ import ./rows { Row, all_nodes, with_rank, with_reachable, with_relative }
 import ./shape { Relation }
 
 pub type TestId = Size
+pub type NameId = Size
 pub type TermId = Size
 
 // A statement about a node. It only refers to terms that are earlier in its table.
@@ -21,12 +22,14 @@ pub type Term =
   | has(Relation, TermId, TermId?)
   // The term holds, and the node has such a rank among siblings where it does.
   | nth(Ranks, TermId)
+  // The term holds, and an explanation calls it by a name.
+  | named(NameId, TermId)
 
 pub fn Term.operands(self) -> List<TermId> {
   match self {
     :any_node | :passes(_) => []
     :both(a, b) | :either(a, b) | :without(a, b) | :has(_, a, some(b)) => [a, b]
-    :has(_, a, none) | :nth(_, a) => [a]
+    :has(_, a, none) | :nth(_, a) | :named(_, a) => [a]
   }
 }
 
@@ -37,12 +40,13 @@ pub spec fn Term.fits(self, term_count: Int, test_count: Int) -> Bool {
     :passes(test) => test < test_count
     :both(a, b) | :either(a, b) | :without(a, b) | :has(_, a, some(b)) =>
       a < term_count and b < term_count
-    :has(_, a, none) | :nth(_, a) => a < term_count
+    :has(_, a, none) | :nth(_, a) | :named(_, a) => a < term_count
   }
 }
 
 pub type Terms<Test: Key + Copy + Owned> {
   pub readonly tests: Pool<Test>,
+  pub readonly names: Pool<Text>,
   pub readonly terms: Pool<Term>,
 }
   claim every id, term in @terms.items { term.fits(id, @tests.items.size) }
@@ -84,7 +88,7 @@ proof fn grows<Test: Key + Copy + Owned>(earlier: Terms<Test>, later: Terms<Test
   }
 }
 
-pub fn Terms.new() -> Terms<Test> { Terms { tests: Pool(), terms: Pool() } }
+pub fn Terms.new() -> Terms<Test> { Terms { tests: Pool(), names: Pool(), terms: Pool() } }
 
 // Returns the id of a term that says that a node passes a test.
 pub fn Terms.add_test(edit self, test: Test) -> TermId {
@@ -93,6 +97,14 @@ pub fn Terms.add_test(edit self, test: Test) -> TermId {
   id = @terms.add(:passes(@tests.add(test)))
   proof grows(old self, self)
   id
+}
+
+// Returns the id of a term that gives a name to another.
+internal fn Terms.add_name(edit self, name: Text, part: TermId) -> TermId {
+  proved require part < @size()
+  claim result < @size() and every scene: Scene<Test> { @row(scene, result) == @row(scene, part) }
+
+  @add(:named(@names.add(name), part))
 }
 
 internal fn Terms.add(edit self, term: Term) -> TermId {
@@ -108,6 +120,7 @@ internal fn Terms.add(edit self, term: Term) -> TermId {
       :has(relation, a, some(b)) =>
         with_reachable(scene.shape, relation, @row(scene, a), @row(scene, b))
       :nth(ranks, a) => with_rank(scene.shape, ranks, @row(scene, a))
+      :named(_, a) => @row(scene, a)
     }
   }
 
@@ -137,6 +150,7 @@ pub fn Terms.merge(edit self, other: Terms<Test>, wanted: TermId) -> TermId {
       :has(relation, a, none) => @add(:has(relation, ids[a], none))
       :has(relation, a, some(b)) => @add(:has(relation, ids[a], ids[b]))
       :nth(ranks, a) => @add(:nth(ranks, ids[a]))
+      :named(name, a) => @add_name(other.names.items[name], ids[a])
     })
   }
 

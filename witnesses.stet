@@ -92,7 +92,7 @@ inline fn Results.chain(
       :any_node | :passes(_) => {}
       :both(a, b) => waiting.extend([(b, slot), (a, slot)])
       :either(a, b) => waiting.push((if @holds(a, slot) { a } else { b }, slot))
-      :without(a, _) | :nth(_, a) => waiting.push((a, slot))
+      :without(a, _) | :nth(_, a) | :named(_, a) => waiting.push((a, slot))
       :has(relation, a, boundary) => {
         relative = @relative_to_follow(slot, Search { relation, term: a, boundary }, edit memo)
           else panic("the passes found such a relative")
@@ -157,7 +157,7 @@ spec fn Results.is_shown(self, links: [Link], id: Int, slot: Int) -> Bool {
     :any_node | :passes(_) => true
     :both(a, b) => @is_shown(links, a, slot) and @is_shown(links, b, slot)
     :either(a, b) => @is_shown(links, a, slot) or @is_shown(links, b, slot)
-    :without(a, _) | :nth(_, a) => @is_shown(links, a, slot)
+    :without(a, _) | :nth(_, a) | :named(_, a) => @is_shown(links, a, slot)
     :has(relation, a, boundary) => any link in links {
       @tree.slot(link.from) == slot
         and link.relation == relation

@@ -10,6 +10,7 @@ spec fn are_counts(terms: [Term], counts: [Count]) -> Bool {
       :both(a, b) => a < id and b < id and count == min(counts[a] + counts[b], Int.max_value())
       :either(a, b) => a < id and b < id and count == max(counts[a], counts[b])
       :without(a, _) | :nth(_, a) => a < id and count == min(counts[a] + 1, Int.max_value())
+      :named(_, a) => a < id and count == counts[a]
     }
   }
 }
@@ -33,7 +34,7 @@ proof fn miss_falls_short<Node, Test: Key + Copy + Owned>(
     miss_falls_short(results, b, slot)
   }
 
-  if term is :without(a, _) | :nth(_, a) { miss_falls_short(results, a, slot) }
+  if term is :without(a, _) | :nth(_, a) | :named(_, a) { miss_falls_short(results, a, slot) }
 }
 
 proof fn misses_fall_short<Node, Test: Key + Copy + Owned>(results: Results<Node, Test>) {

@@ -114,6 +114,7 @@ proof fn fits_by_its_parts<Node, Test: Key + Copy + Owned>(
       :without(a, b) => results.fits(a, slot) and not results.fits(b, slot)
       :has(relation, a, boundary) => results.has_fitting(slot, relation, a, boundary)
       :nth(ranks, a) => results.nodes(a).has_ranked(results.tree.shape, slot, ranks)
+      :named(_, a) => results.fits(a, slot)
     }
   }
 }
@@ -131,7 +132,7 @@ spec fn Results.rests_on(
     :any_node | :passes(_) => true
     :both(a, b) => is_covered((a, slot)) and is_covered((b, slot))
     :either(a, b) => is_covered((a, slot)) or is_covered((b, slot))
-    :without(a, _) | :nth(_, a) => is_covered((a, slot))
+    :without(a, _) | :nth(_, a) | :named(_, a) => is_covered((a, slot))
     :has(relation, a, boundary) => any link in links {
       other = @tree.slot(link.to)
       @tree.slot(link.from) == slot

@@ -3,27 +3,7 @@
 import selectors { Reason, Relation, Selector, SelectorSet }
 
 import ./documents { id }
-import ./pages { Page, named, page, why }
-
-fn found(within: Page, selector: Selector<Text>) -> List<Int> {
-  var set = SelectorSet<Text>.new()
-  added = set.add(selector)
-  tree = within.document.tree()
-  set
-    .run(tree, (node, wanted) => within.passes(node, wanted))
-    .matches(added)
-    .map(node => node.position)
-}
-
-// Returns a match's links as text.
-fn links(within: Page, selector: Selector<Text>, node: Int) -> List<Text> {
-  var set = SelectorSet<Text>.new()
-  added = set.add(selector)
-  tree = within.document.tree()
-  results = set.run(tree, (each, wanted) => within.passes(each, wanted))
-  chain = results.witnesses(added, id(node)) else panic("that node is a match")
-  chain.map(link => "{link.from.position} {link.relation} {link.to.position}")
-}
+import ./pages { found, links, named, page, why }
 
 fn await_rule() -> Selector<Text> {
   named("await").having(:ancestor, named("loop"), boundary: named("fn"))

@@ -123,6 +123,7 @@ fn expect_case(document: Document, reasons: [Reason<Char>], depth: Int, node: In
       :right_rank(rank, ranks) | :wrong_rank(rank, ranks) => {
         expect List.filled_by(rank, n => ranks.first + n * ranks.step).has(rank) == fits
       }
+      :counts_as(_) | :does_not_count_as(_) => expect_case(document, grounds, depth + 1, node, fits)
       :fits_as_above | :misses_as_above => {}
     }
 
@@ -131,5 +132,10 @@ fn expect_case(document: Document, reasons: [Reason<Char>], depth: Int, node: In
 }
 
 fn is_in_favor(fact: Fact<Char>) -> Bool {
-  fact is :passed(_) | :relative_fits(_, _) | :not_ruled_out | :right_rank(_, _) | :fits_as_above
+  fact is :passed(_)
+    | :relative_fits(_, _)
+    | :not_ruled_out
+    | :right_rank(_, _)
+    | :counts_as(_)
+    | :fits_as_above
 }

@@ -33,3 +33,23 @@ pub fn why(within: Page, selector: Selector<Text>, node: Int) -> Text {
     .explain(added, id(node))
     .outline(each => "{within.names[each.position]} {each.position}")
 }
+
+pub fn found(within: Page, selector: Selector<Text>) -> List<Int> {
+  var set = SelectorSet<Text>.new()
+  added = set.add(selector)
+  tree = within.document.tree()
+  set
+    .run(tree, (node, wanted) => within.passes(node, wanted))
+    .matches(added)
+    .map(node => node.position)
+}
+
+// Returns a match's links as text.
+pub fn links(within: Page, selector: Selector<Text>, node: Int) -> List<Text> {
+  var set = SelectorSet<Text>.new()
+  added = set.add(selector)
+  tree = within.document.tree()
+  results = set.run(tree, (each, wanted) => within.passes(each, wanted))
+  chain = results.witnesses(added, id(node)) else panic("that node is a match")
+  chain.map(link => "{link.from.position} {link.relation} {link.to.position}")
+}

@@ -1,0 +1,149 @@
+// Parts of a selector that have been given names.
+
+import selectors { Reason, Selector, SelectorSet }
+
+import ./documents { id }
+import ./pages { found, links, page, why }
+
+fn tag(word: Text) -> Selector<Text> { Selector.of(word) }
+
+fn heading() -> Selector<Text> { tag("h1").or_else(tag("h2")).named("a heading") }
+
+fn await_rule() -> Selector<Text> {
+  a_loop = tag("for").or_else(tag("while")).named("a loop")
+  function = tag("def").or_else(tag("lambda")).named("a function")
+  tag("await").having(:ancestor, a_loop, boundary: function)
+}
+
+test "what's wanted and the boundary are called by their names" {
+  code = page("while(lambda(await) await)")
+  expect found(code, await_rule()) == [3]
+  expect links(code, await_rule(), 3) == ["3 ancestor 0"]
+  expect why(code, await_rule(), 2) == """
+    await 2 has no ancestor within reach that fits, and lambda 1 comes closest
+      lambda 1 doesn't count as a loop
+        lambda 1 fails the test for
+        lambda 1 fails the test while
+    await 2 is cut off from the ancestor while 0 by lambda 1
+      lambda 1 counts as a function
+        lambda 1 passes the test lambda
+    """
+}
+
+test "a name's reason is given as data" {
+  code = page("while(lambda(await) await)")
+  var set = SelectorSet<Text>.new()
+  added = set.add(await_rule())
+  tree = code.document.tree()
+  reasons = set.run(tree, (node, wanted) => code.passes(node, wanted)).explain(added, id(2)).reasons
+  expect reasons[1] == Reason<Text> { depth: 1, node: id(1), fact: :does_not_count_as("a loop") }
+  expect reasons[5] == Reason<Text> { depth: 1, node: id(1), fact: :counts_as("a function") }
+}
+
+test "a name hides no condition from the search for the closest relative" {
+  tables = page("table(body(row))")
+  captioned = tag("table").having(:child, tag("caption")).named("a captioned table")
+  listed = tag("row").having(:ancestor, captioned).named("a listed row")
+  expect found(tables, listed).is_empty()
+  expect why(tables, listed, 2) == """
+    row 2 doesn't count as a listed row
+      row 2 has no ancestor that fits, and table 0 comes closest
+        table 0 doesn't count as a captioned table
+          table 0 has no child that fits, and body 1 comes closest
+            body 1 fails the test caption
+    """
+}
+
+test "nor is a name a condition" {
+  first = tag("a").named("one").named("two").also(Selector<Text>.any_node().named("three"))
+  wanted = first.also(tag("z")).or_else(tag("b").also(tag("c")).also(tag("z")))
+  expect why(page("doc(b.c a x)"), wanted.later_sibling(tag("x")), 3).lines()[0]
+    == "x 3 has no earlier sibling that fits, and b.c 1 comes closest"
+}
+
+test "a part that gives no reason still has its name's" {
+  text = page("doc(h1 p)")
+  rest = Selector<Text>.any_node().named("anything").except(heading())
+  expect found(text, rest) == [0, 2]
+  expect links(text, rest, 0).is_empty() and links(text, rest, 2).is_empty()
+  expect why(text, rest, 2) == """
+    p 2 counts as anything
+    p 2 isn't ruled out
+      p 2 doesn't count as a heading
+        p 2 fails the test h1
+        p 2 fails the test h2
+    """
+}
+
+test "a name is only given where the explanation comes to its part" {
+  text = page("doc(h1 p h2)")
+  second = heading().nth(2)
+  expect found(text, second) == [3]
+  expect why(text, second, 1) == "h1 1 is number 1 among siblings like it, and not number 2"
+  expect why(text, second, 2) == """
+    p 2 doesn't count as a heading
+      p 2 fails the test h1
+      p 2 fails the test h2
+    """
+}
+
+test "the outer name comes first" {
+  prose = tag("p").named("a paragraph").named("prose")
+  expect found(page("doc(p)"), prose) == [1]
+  expect why(page("doc(p)"), prose, 1) == """
+    p 1 counts as prose
+      p 1 counts as a paragraph
+        p 1 passes the test p
+    """
+}
+
+test "a named part is spelled out once for a node" {
+  marked = heading().having(:child, tag("em")).or_else(heading().having(:child, tag("code")))
+  expect found(page("doc(h2)"), marked).is_empty()
+  expect why(page("doc(h2)"), marked, 0) == """
+    doc 0 doesn't count as a heading
+      doc 0 fails the test h1
+      doc 0 fails the test h2
+    doc 0 doesn't fit, as above
+    """
+}
+
+test "so is one that's just a test, or any node" {
+  (part, grounds) = each((tag("p"), "\n  p 0 passes the test p"), (Selector<Text>.any_node(), ""))
+  twice = part.named("it").also(part.named("it"))
+  expect why(page("p"), twice, 0) == "p 0 counts as it{grounds}\np 0 fits, as above"
+}
+
+test "a part that's above still shows each new name" {
+  plain = tag("h1").or_else(tag("h2"))
+  expect why(page("p"), plain.or_else(heading()).or_else(plain.named("a title")), 0) == """
+    p 0 fails the test h1
+    p 0 fails the test h2
+    p 0 doesn't count as a heading
+      p 0 doesn't fit, as above
+    p 0 doesn't count as a title
+      p 0 doesn't fit, as above
+    """
+}
+
+test "two parts can have the same name" {
+  expect why(page("p"), tag("p").named("text").except(tag("em").named("text")), 0) == """
+    p 0 counts as text
+      p 0 passes the test p
+    p 0 isn't ruled out
+      p 0 doesn't count as text
+        p 0 fails the test em
+    """
+}
+
+test "a name is shown just as it was given" (generated: Text) {
+  name: Text = each(generated, "", " a_b ", "two\nlines", "\"\{x}\" \\ é 木")
+  expect why(page("p"), Selector<Text>.any_node().named(name), 0) == "p 0 counts as " + name
+}
+
+test "a selector's names are part of how it was built" {
+  var set = SelectorSet<Text>.new()
+  first = set.add(tag("p").named("prose"))
+  expect set.add(tag("p").named("prose")) == first
+  expect set.add(tag("p").named("Prose")) != first and set.add(tag("p")) != first
+}
