@@ -260,6 +260,7 @@ fn should_name(recipe: Recipe, document: Document, node: Int) -> List<Named> {
     }
     :having_within(_, _, _, _) | :lacking_within(_, _, _, _) =>
       panic("reasons.tests covers boundaries")
+    :named(a, _) => should_name(a, document, node)
     :nth(a, _, _) | :nth_last(a, _, _) => in_turn(recipe, a, [], document, node)
     :contains(a, b) => should_name(:having(a, :descendant, b), document, node)
     :child(a, b) => should_name(:having(b, :parent, a), document, node)

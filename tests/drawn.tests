@@ -89,6 +89,7 @@ pub fn draw_boundaries(edit rng: Rng, recipe: Recipe) -> Recipe {
     :except(a, b) => :except(draw_boundaries(edit rng, a), draw_boundaries(edit rng, b))
     :nth(a, first, step) => :nth(draw_boundaries(edit rng, a), first, step)
     :nth_last(a, first, step) => :nth_last(draw_boundaries(edit rng, a), first, step)
+    :named(a, name) => :named(draw_boundaries(edit rng, a), name)
     :having(a, relation, b) | :lacking(a, relation, b) => {
       (own, theirs) = (draw_boundaries(edit rng, a), draw_boundaries(edit rng, b))
       is_having = recipe is :having(_, _, _)
@@ -128,6 +129,42 @@ pub const far_relations = [Relation.ancestor, :descendant, :earlier_sibling, :la
 // Returns a demand with a boundary, for a relative that fits `wanted` with boundaries added to it.
 pub fn draw_demand(edit rng: Rng, relation: Relation, wanted: Recipe) -> Recipe {
   :having_within(:any_node, relation, draw_boundaries(edit rng, wanted), draw_boundary(edit rng))
+}
+
+// Gives names to about a third of a recipe's parts, at every depth. There are few to choose from,
+// so different parts often get the same one.
+pub fn draw_names(edit rng: Rng, recipe: Recipe) -> Recipe {
+  var named: Recipe = match recipe {
+    :tag(_) | :any_node | :root => recipe
+    :also(a, b) => :also(draw_names(edit rng, a), draw_names(edit rng, b))
+    :or_else(a, b) => :or_else(draw_names(edit rng, a), draw_names(edit rng, b))
+    :except(a, b) => :except(draw_names(edit rng, a), draw_names(edit rng, b))
+    :having(a, relation, b) => :having(draw_names(edit rng, a), relation, draw_names(edit rng, b))
+    :lacking(a, relation, b) => :lacking(draw_names(edit rng, a), relation, draw_names(edit rng, b))
+    :having_within(a, relation, b, c) => :having_within(
+      draw_names(edit rng, a),
+      relation,
+      draw_names(edit rng, b),
+      draw_names(edit rng, c),
+    )
+    :lacking_within(a, relation, b, c) => :lacking_within(
+      draw_names(edit rng, a),
+      relation,
+      draw_names(edit rng, b),
+      draw_names(edit rng, c),
+    )
+    :contains(a, b) => :contains(draw_names(edit rng, a), draw_names(edit rng, b))
+    :child(a, b) => :child(draw_names(edit rng, a), draw_names(edit rng, b))
+    :descendant(a, b) => :descendant(draw_names(edit rng, a), draw_names(edit rng, b))
+    :next_sibling(a, b) => :next_sibling(draw_names(edit rng, a), draw_names(edit rng, b))
+    :later_sibling(a, b) => :later_sibling(draw_names(edit rng, a), draw_names(edit rng, b))
+    :nth(a, first, step) => :nth(draw_names(edit rng, a), first, step)
+    :nth_last(a, first, step) => :nth_last(draw_names(edit rng, a), first, step)
+    :named(a, name) => :named(draw_names(edit rng, a), name)
+  }
+
+  while rng.below(3) == 0 { named = :named(named, "name {rng.below(3)}") }
+  named
 }
 
 test "drawn nodes pass every combination of the tests" {

@@ -2,7 +2,7 @@ import random
 import selectors { Explanation, Fact, Reason, Selector, SelectorSet }
 
 import ./documents { Document, id, parse, tag }
-import ./drawn { draw_boundaries, draw_document, draw_recipe }
+import ./drawn { draw_boundaries, draw_document, draw_names, draw_recipe }
 import ./model { is_related }
 
 fn explain(document: Document, selector: Selector<Char>, node: Int) -> Explanation<Char> {
@@ -87,6 +87,7 @@ test "every explanation is true of the tree, and argues for the right answer" {
   document = draw_document(edit rng, 16, [:below, :below, :beside, :beside, :up_one])
   var recipe = draw_recipe(edit rng, 1 + rng.below(8))
   if each(false, true) { recipe = draw_boundaries(edit rng, recipe) }
+  if each(false, true) { recipe = draw_names(edit rng, recipe) }
   expected = recipe.expected(document)
   for node in 0..document.size() {
     explanation = explain(document, recipe.selector(), node)

@@ -27,6 +27,7 @@ pub type Recipe =
   | later_sibling(Recipe, Recipe)
   | nth(Recipe, First, Stride)
   | nth_last(Recipe, First, Stride)
+  | named(Recipe, Text)
 
 pub fn Recipe.selector(self) -> Selector<Char> {
   match self {
@@ -49,6 +50,7 @@ pub fn Recipe.selector(self) -> Selector<Char> {
     :later_sibling(a, b) => a.selector().later_sibling(b.selector())
     :nth(a, first, step) => a.selector().nth(first, step)
     :nth_last(a, first, step) => a.selector().nth_last(first, step)
+    :named(a, name) => a.selector().named(name)
   }
 }
 
@@ -82,6 +84,7 @@ pub fn Recipe.expected(self, document: Document) -> List<Int> {
     :later_sibling(a, b) => Recipe.having(b, :earlier_sibling, a).expected(document)
     :nth(a, first, step) => count_off(document, a, :earlier_sibling, first, step)
     :nth_last(a, first, step) => count_off(document, a, :later_sibling, first, step)
+    :named(a, _) => a.expected(document)
   }
 }
 
@@ -171,6 +174,7 @@ pub fn Recipe.condition_count(self) -> Int {
     :having_within(a, _, _, _) | :lacking_within(a, _, _, _) => a.condition_count() + 1
     :child(_, b) | :descendant(_, b) => b.condition_count() + 1
     :next_sibling(_, b) | :later_sibling(_, b) => b.condition_count() + 1
+    :named(a, _) => a.condition_count()
   }
 }
 
@@ -193,6 +197,7 @@ pub fn Recipe.met_in_a_row(self, document: Document) -> List<Int> {
     :having_within(a, _, _, _) | :lacking_within(a, _, _, _) => a.met_in_a_row(document)
     :child(_, b) | :descendant(_, b) => b.met_in_a_row(document)
     :next_sibling(_, b) | :later_sibling(_, b) => b.met_in_a_row(document)
+    :named(a, _) => a.met_in_a_row(document)
   }
 
   for node in @expected(document) { met[node] = @condition_count() }

@@ -1,8 +1,11 @@
 // Parts of a selector that have been given names.
 
-import selectors { Reason, Selector, SelectorSet }
+import random
+import selectors { Explanation, Fact, NodeId, Reason, Relation, Selector, SelectorSet }
 
 import ./documents { id }
+import ./drawn { draw_boundaries, draw_conditions, draw_document, draw_names, draw_recipe }
+import ./model { Recipe }
 import ./pages { found, links, page, why }
 
 fn tag(word: Text) -> Selector<Text> { Selector.of(word) }
@@ -146,4 +149,49 @@ test "a selector's names are part of how it was built" {
   first = set.add(tag("p").named("prose"))
   expect set.add(tag("p").named("prose")) == first
   expect set.add(tag("p").named("Prose")) != first and set.add(tag("p")) != first
+}
+
+test "names change no match, no witness and no relative that comes closest" {
+  var rng = random.new(each(0..200)), set = SelectorSet<Char>.new()
+  document = draw_document(edit rng, 30, [:below, :below, :beside, :beside, :up_one, :up_two])
+  wanted = Recipe.or_else(draw_conditions(edit rng, 1 + rng.below(4)), draw_recipe(edit rng, 3))
+  pairs = Relation.all.map(relation => {
+    bare = draw_boundaries(edit rng, :having(:any_node, relation, wanted))
+    with_names = draw_names(edit rng, bare)
+    (set.add(with_names.selector()), set.add(bare.selector()))
+  })
+
+  tree = document.tree()
+  results = set.run(tree, (node, letter) => document.passes(node, letter))
+  nodes = List.filled_by(document.size(), node => id(node))
+  for (with_names, bare) in pairs {
+    expect results.matches(with_names) == results.matches(bare)
+    expect results.witnesses_of_each(with_names, nodes) == results.witnesses_of_each(bare, nodes)
+    for i, explanation in results.explain_each(with_names, nodes) {
+      expect findings(explanation) == findings(results.explain(bare, nodes[i]))
+    }
+  }
+}
+
+// Returns what an explanation says of the tree, in order and without repeats. A name can only make
+// it say a thing again where it would have been "as above".
+fn findings(explanation: Explanation<Char>) -> List<(NodeId, Fact<Char>)> {
+  said = explanation.reasons.filter(
+    reason => reason.fact is not :counts_as(_)
+      | :does_not_count_as(_)
+      | :fits_as_above
+      | :misses_as_above
+  )
+  Set.of(said.map(reason => (reason.node, reason.fact))).keys()
+}
+
+test "a named part that's used again and again is only spelled out once" {
+  var doubled = tag("a")
+  for _ in 0..100 {
+    doubled = doubled.named("left").or_else(doubled.named("right"))
+  }
+
+  lines = why(page("doc(b)"), doubled.descendant(tag("b")), 1).lines()
+  expect lines.size == 1 + 3 * 100 + 1
+  expect lines.count(line => line.ends_with("as above")) == 99
 }

@@ -4,7 +4,9 @@ import random
 import selectors { Fact, Ranks, Reason, Relation, SelectorSet }
 
 import ./documents { Document, Move, Tags, grow, id }
-import ./drawn { draw_conditions, draw_demand, draw_document, draw_recipe, far_relations }
+import ./drawn {
+  draw_conditions, draw_demand, draw_document, draw_names, draw_recipe, far_relations,
+}
 import ./model { Recipe, is_related }
 
 test "an explanation has the model's reasons" (
@@ -41,6 +43,20 @@ test "so does one with boundaries, which may share parts with what's wanted" {
   expect_reasons(document, [
     demand,
     :or_else(demand, :lacking_within(:tag(:a), other, wanted, demand)),
+  ])
+}
+
+test "so does one with names, whose parts also come up bare and under other names" {
+  var rng = random.new(each(0..200))
+  document = draw_document(edit rng, 12, [:below, :below, :beside, :beside, :beside, :up_one])
+  wanted = draw_conditions(edit rng, rng.below(4))
+  relation = Relation.all[rng.below(Relation.all.size)]
+  bare = draw_demand(edit rng, relation, wanted)
+  (one, other) = (draw_names(edit rng, bare), draw_names(edit rng, bare))
+  expect_reasons(document, [
+    draw_names(edit rng, wanted),
+    :or_else(one, :or_else(bare, :or_else(other, one))),
+    :also(bare, :also(one, :also(one, other))),
   ])
 }
 
@@ -89,6 +105,7 @@ fn plain(recipe: Recipe) -> Recipe {
     :later_sibling(a, b) => :having(plain(b), :earlier_sibling, plain(a))
     :nth(a, first, step) => :nth(plain(a), first, step)
     :nth_last(a, first, step) => :nth_last(plain(a), first, step)
+    :named(a, name) => :named(plain(a), name)
   }
 }
 
@@ -199,6 +216,10 @@ fn Outline.spell_out(edit self, recipe: Recipe, fits: Bool, node: Int, depth: In
       }
 
       _ = @add_first(a, fits, node, depth)
+    }
+    :named(a, name) => {
+      @say(if fits { :counts_as(name) } else { :does_not_count_as(name) }, node, depth)
+      @add(:whole(a), node, depth + 1)
     }
     else => panic("a plain recipe has no shorthands")
   }

@@ -100,7 +100,8 @@ fn should_link(recipe: Recipe, node: Int, document: Document) -> List<Link> {
       | :lacking(a, _, _)
       | :lacking_within(a, _, _, _)
       | :nth(a, _, _)
-      | :nth_last(a, _, _) => should_link(a, node, document)
+      | :nth_last(a, _, _)
+      | :named(a, _) => should_link(a, node, document)
     :having(a, relation, b) | :having_within(a, relation, b, _) => {
       stops = recipe.stops(document)
       var fitting =
@@ -129,7 +130,8 @@ fn is_shown(recipe: Recipe, node: Int, links: [(Int, Relation, Int)], document: 
       | :lacking(a, _, _)
       | :lacking_within(a, _, _, _)
       | :nth(a, _, _)
-      | :nth_last(a, _, _) => is_shown(a, node, links, document)
+      | :nth_last(a, _, _)
+      | :named(a, _) => is_shown(a, node, links, document)
     :having(a, wanted, b) | :having_within(a, wanted, b, _) => is_shown(a, node, links, document)
       and links.any(((from, relation, to)) => {
         from == node
