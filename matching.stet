@@ -95,7 +95,7 @@ pub fn SelectorSet.add(edit self, selector: Selector<Test>) -> SelectorId {
   }
 
   term = @table.merge(selector.table, selector.top)
-  @planner.catch_up(@table.terms.items)
+  @planner.catch_up(@table.terms.items, @table.bare_ids)
   for id in @condition_counts.size..@table.terms.items.size {
     invariant @condition_counts.size == id and are_counts(@table.terms.items, @condition_counts)
 

@@ -2,6 +2,7 @@
 
 part cases, rewriting, proofs/planner
 
+import ./bare { BareIds }
 import ./counting { Ranks }
 import ./plan { Plan, StepId, always, first_downward, first_upward, nowhere }
 import ./rows {
@@ -40,14 +41,14 @@ pub fn Planner.new() -> Planner {
 }
 
 // Plans the terms that have been added to a table since the last call.
-internal fn Planner.catch_up(edit self, terms: [Term]) {
+internal fn Planner.catch_up(edit self, terms: [Term], bare_ids: BareIds) {
   proved require @steps.size <= terms.size, @is_right(terms)
   claim @steps.size == terms.size and @is_right(terms)
 
   for id in @steps.size..terms.size {
     invariant @steps.size == id and @plan.extends(old @plan) and @is_right(terms)
 
-    step = @step_for(terms, id)
+    step = if bare_ids.get(id) is some(bare) { @steps[bare] } else { @step_for(terms, id) }
     @steps.push(step)
   }
 }

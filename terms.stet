@@ -1,5 +1,6 @@
 // What selectors say, as a table in which no part is stored twice.
 
+import ./bare { BareIds, bare_id, with_bare_operands }
 import ./counting { Ranks }
 import ./meaning { Meaning, Scene, rows_are_kept }
 import ./pool { Pool }
@@ -48,6 +49,7 @@ pub type Terms<Test: Key + Copy + Owned> {
   pub readonly tests: Pool<Test>,
   pub readonly names: Pool<Text>,
   pub readonly terms: Pool<Term>,
+  pub readonly bare_ids: BareIds = Map(),
 }
   claim every id, term in @terms.items { term.fits(id, @tests.items.size) }
   claim every method { @extends(old self) }
@@ -124,8 +126,20 @@ internal fn Terms.add(edit self, term: Term) -> TermId {
     }
   }
 
-  id = @terms.add(term)
+  has_names = term is :named(_, _) or not @bare_ids.is_empty()
+  id = if has_names { @add_after_bare_form(term) } else { @terms.add(term) }
   proof grows(old self, self)
+  id
+}
+
+fn Terms.add_after_bare_form(edit self, term: Term) -> TermId {
+  bare = match term {
+    :named(_, a) => bare_id(@bare_ids, a)
+    else => @terms.add(with_bare_operands(@bare_ids, term))
+  }
+
+  id = @terms.add(term)
+  if bare != id { @bare_ids[id] = bare }
   id
 }
 

@@ -2,7 +2,8 @@ import random
 import selectors { Selector, SelectorSet }
 
 import ./documents { id, parse, tag }
-import ./drawn { draw_boundaries, draw_boundary, draw_recipe, far_relations }
+import ./drawn { draw_boundaries, draw_boundary, draw_names, draw_recipe, far_relations }
+import ./model { Recipe }
 
 test "every second row inside a table that has a caption" {
   document = parse("d(t(r r) t(c b(r r r r)) r r)")
@@ -123,6 +124,23 @@ test "a plain chain takes three passes if it's long enough" {
   var chain = tag('a')
   for _ in 0..links { chain = chain.descendant(tag('b')) }
   expect passes_around(chain) == passes
+}
+
+test "names take no steps, and don't keep selectors from sharing theirs" {
+  var rng = random.new(each(0..200)), set = SelectorSet<Char>.new(), alone = SelectorSet<Char>.new()
+  inner = draw_recipe(edit rng, 1 + rng.below(8))
+  bare = draw_boundaries(edit rng, Recipe.contains(:tag(:a), inner))
+  _ = alone.add(bare.selector())
+  for recipe in [draw_names(edit rng, bare), bare, draw_names(edit rng, bare)] {
+    _ = set.add(recipe.selector())
+    expect set.step_count() == alone.step_count() and set.pass_count() == alone.pass_count()
+  }
+}
+
+test "a demand for an ancestor is one condition, whatever names it's given" {
+  var inner = tag('p')
+  for n in 0..20 { inner = inner.having(:ancestor, tag('a').named("name {n}")) }
+  expect passes_around(inner) == 2
 }
 
 fn tangle_part(outer: Char) -> Selector<Char> {
