@@ -112,6 +112,10 @@ fn run_misses() {
   }
 
   run_miss("a long part that's used many times", uses, tree, last)
+
+  var renamed = choices(1, last)
+  for n in 0..50_000 { renamed = renamed.named("name {n}") }
+  run_miss("a part with many names", any_node.contains(renamed), tree, last)
 }
 
 // Returns an or_else of many pairs of tests. Only one node passes any first test, and none passes a
@@ -180,6 +184,26 @@ fn run_boundaries(fan_out: Int, gap: Int) {
   }
 }
 
+// Reports on every node by a selector with names. Only the root counts as the ancestor that's
+// wanted.
+fn run_names(fan_out: Int) {
+  tree = tree_of(size, fan_out)
+  var set = SelectorSet<Int>.new()
+  holder =
+    Selector<Int>.of(0).contains(Selector<Int>.of(size - 1).named("the last")).named("the top")
+  held = set.add(holder.descendant(Selector.any_node()).named("held"))
+  results = set.run(tree, (node, wanted) => node == wanted)
+  nodes = results.matches(held)
+  start = Clock.monotonic()
+  linked = results.witnesses_of_each(held, nodes).count(chain => chain?.size == 2)
+  explained = results.explain_each(held, nodes).count(why => {
+    why.reasons[0].fact is :counts_as("held") and why.reasons[2].fact is :counts_as("the top")
+  })
+
+  Console.print("fan-out {fan_out}: reported with names in {Clock.monotonic() - start}")
+  confirm("the names for fan-out {fan_out}", linked == size - 1 and explained == size - 1)
+}
+
 fn main() {
   run_shape("bushy", 8, 250)
   run_shape("flat", size, 250)
@@ -187,6 +211,7 @@ fn main() {
   run_long_selector()
   run_misses()
   for fan_out in [1, 8, size] { run_reports(fan_out) }
+  for fan_out in [1, size] { run_names(fan_out) }
   for fan_out in [1, 8, size] {
     run_boundaries(fan_out, if fan_out == 8 { 3 } else { 300_000 })
   }

@@ -44,6 +44,20 @@ test "a selector can grow through its boundary, or beside one" {
   }
 }
 
+test "a selector can get a new name at each link, on either side or with no operator" {
+  side = each(0..3)
+  var long = tag('a')
+  for link in 0..links {
+    long = match side {
+      0 => long.named("part {link}").or_else(tag('b'))
+      1 => tag('b').or_else(long.named("part {link}"))
+      else => long.named("part {link}")
+    }
+  }
+
+  expect parse("x(a b c)").select(long) == if side < 2 { [1, 2] } else { [1] }
+}
+
 // Takes the model through a chain one link at a time, with the tag b on the matches so far.
 fn expected_of_chain(link: Recipe, start: Document) -> List<Int> {
   var document = copy start
