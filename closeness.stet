@@ -321,12 +321,12 @@ fn Results.advance(
   Attempt { term, met, nodes } = attempt
   proof misses_fall_short(self)
   prove every slot in 0..@tree.size() {
-    (if @set.table.terms.items.get(term) is some(:both(a, b)) {
-      @fits(term, slot) == (@fits(a, slot) and @fits(b, slot))
-    })
-      and if @set.table.terms.items.get(term) is some(:either(a, b)) {
-        @fits(term, slot) == (@fits(a, slot) or @fits(b, slot))
-      }
+    match @set.table.terms.items.get(term) {
+      some(:both(a, b)) => @fits(term, slot) == (@fits(a, slot) and @fits(b, slot))
+      some(:either(a, b)) => @fits(term, slot) == (@fits(a, slot) or @fits(b, slot))
+      some(:named(_, a)) => @fits(term, slot) == @fits(a, slot)
+      else => true
+    }
   } by {
     fits_by_its_parts(self, term, slot)
   }

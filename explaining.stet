@@ -201,7 +201,7 @@ spec fn Results.is_true_of(self, id: Int, slot: Int, fact: Fact<Test>) -> Bool {
       and rank == @nodes(a).rank(shape, slot, ranks.is_from_end)
       and ranks.wants(rank) == is_in_favor(fact)
     :counts_as(name) | :does_not_count_as(name) => term is :named(given, a)
-      and @set.table.names.items[given] == name
+      and @set.table.names.items.get(given) == name
       and @fits(a, slot) == is_in_favor(fact)
     :ruled_out | :fits_as_above => @fits(id, slot)
     :not_ruled_out | :misses_as_above => not @fits(id, slot)

@@ -2,7 +2,7 @@
 
 part cases, rewriting, proofs/planner
 
-import ./bare { BareIds }
+import ./bare { BareIds, are_bare_ids, bare_means_the_same }
 import ./counting { Ranks }
 import ./plan { Plan, StepId, always, first_downward, first_upward, nowhere }
 import ./rows {
@@ -42,11 +42,19 @@ pub fn Planner.new() -> Planner {
 
 // Plans the terms that have been added to a table since the last call.
 internal fn Planner.catch_up(edit self, terms: [Term], bare_ids: BareIds) {
-  proved require @steps.size <= terms.size, @is_right(terms)
+  proved require @steps.size <= terms.size, @is_right(terms), are_bare_ids(bare_ids, terms)
   claim @steps.size == terms.size and @is_right(terms)
 
   for id in @steps.size..terms.size {
     invariant @steps.size == id and @plan.extends(old @plan) and @is_right(terms)
+
+    prove every world: World {
+      if terms.is_prefix_of(world.meaning.terms) and bare_ids.get(id) is some(bare) {
+        world.meaning.row(bare) == world.meaning.row(id)
+      }
+    } by {
+      bare_means_the_same(world.meaning, bare_ids, terms, id)
+    }
 
     step = if bare_ids.get(id) is some(bare) { @steps[bare] } else { @step_for(terms, id) }
     @steps.push(step)

@@ -1,10 +1,10 @@
 // What selectors say, as a table in which no part is stored twice.
 
-import ./bare { BareIds, bare_id, with_bare_operands }
+import ./bare { BareIds, are_bare_ids, bare_id, with_bare_operands }
 import ./counting { Ranks }
 import ./meaning { Meaning, Scene, rows_are_kept }
 import ./pool { Pool }
-import ./rows { Row, all_nodes, with_rank, with_reachable, with_relative }
+import ./rows { Row, all_nodes, no_nodes, with_rank, with_reachable, with_relative }
 import ./shape { Relation }
 
 pub type TestId = Size
@@ -52,6 +52,7 @@ pub type Terms<Test: Key + Copy + Owned> {
   pub readonly bare_ids: BareIds = Map(),
 }
   claim every id, term in @terms.items { term.fits(id, @tests.items.size) }
+  claim are_bare_ids(@bare_ids, @terms.items)
   claim every method { @extends(old self) }
 
 pub spec fn Terms.size(self) -> Int { @terms.items.size }
@@ -69,6 +70,29 @@ pub spec fn Terms.row(self, scene: Scene<Test>, id: Int) -> Row {
   opaque
 
   @meaning(scene).row(id)
+}
+
+// Returns the nodes that a term describes, going by the rows of its parts.
+pub spec fn Terms.row_by_parts(self, scene: Scene<Test>, term: Term) -> Row {
+  match term {
+    :any_node => all_nodes(scene.shape)
+    :passes(id) => if @tests.items.get(id) is some(test) { scene.passing(test) } else { no_nodes() }
+    :both(a, b) => @row(scene, a).intersection(@row(scene, b))
+    :either(a, b) => @row(scene, a).union(@row(scene, b))
+    :without(a, b) => @row(scene, a).difference(@row(scene, b))
+    :has(relation, a, none) => with_relative(scene.shape, relation, @row(scene, a))
+    :has(relation, a, some(b)) =>
+      with_reachable(scene.shape, relation, @row(scene, a), @row(scene, b))
+    :nth(ranks, a) => with_rank(scene.shape, ranks, @row(scene, a))
+    :named(_, a) => @row(scene, a)
+  }
+}
+
+proof fn goes_by_parts<Test: Key + Copy + Owned>(table: Terms<Test>, id: Size) {
+  require id < table.size()
+  claim every scene: Scene<Test> {
+    table.row(scene, id) == table.row_by_parts(scene, table.terms.items[id])
+  }
 }
 
 // Says that this table has all that an earlier one did, with the same ids and the same meanings.
@@ -112,27 +136,19 @@ internal fn Terms.add_name(edit self, name: Text, part: TermId) -> TermId {
 internal fn Terms.add(edit self, term: Term) -> TermId {
   proved require term.fits(@size(), 0)
   claim result < @size()
-  claim every scene: Scene<Test> {
-    @row(scene, result) == match term {
-      :any_node | :passes(_) => all_nodes(scene.shape)
-      :both(a, b) => @row(scene, a).intersection(@row(scene, b))
-      :either(a, b) => @row(scene, a).union(@row(scene, b))
-      :without(a, b) => @row(scene, a).difference(@row(scene, b))
-      :has(relation, a, none) => with_relative(scene.shape, relation, @row(scene, a))
-      :has(relation, a, some(b)) =>
-        with_reachable(scene.shape, relation, @row(scene, a), @row(scene, b))
-      :nth(ranks, a) => with_rank(scene.shape, ranks, @row(scene, a))
-      :named(_, a) => @row(scene, a)
-    }
-  }
+  claim every scene: Scene<Test> { @row(scene, result) == @row_by_parts(scene, term) }
 
   has_names = term is :named(_, _) or not @bare_ids.is_empty()
   id = if has_names { @add_after_bare_form(term) } else { @terms.add(term) }
   proof grows(old self, self)
+  proof goes_by_parts(self, id)
   id
 }
 
 fn Terms.add_after_bare_form(edit self, term: Term) -> TermId {
+  proved require term.fits(@size(), 0)
+  claim result < @size() and @terms.items[result] == term
+
   bare = match term {
     :named(_, a) => bare_id(@bare_ids, a)
     else => @terms.add(with_bare_operands(@bare_ids, term))
@@ -140,6 +156,7 @@ fn Terms.add_after_bare_form(edit self, term: Term) -> TermId {
 
   id = @terms.add(term)
   if bare != id { @bare_ids[id] = bare }
+  proof grows(old self, self)
   id
 }
 
@@ -149,24 +166,38 @@ pub fn Terms.merge(edit self, other: Terms<Test>, wanted: TermId) -> TermId {
     and every scene: Scene<Test> { @row(scene, result) == other.row(scene, wanted) }
 
   var ids = List<TermId>()
-  for at, term in other.terms.items {
+  for at in 0..other.terms.items.size {
     invariant ids.size == at and @extends(old self) and every id in ids { id < @size() }
     invariant every scene: Scene<Test> {
       every theirs, ours in ids { @row(scene, ours) == other.row(scene, theirs) }
     }
 
-    ids.push(match term {
-      :any_node => @add(:any_node)
-      :passes(test) => @add_test(other.tests.items[test])
-      :both(a, b) => @add(:both(ids[a], ids[b]))
-      :either(a, b) => @add(:either(ids[a], ids[b]))
-      :without(a, b) => @add(:without(ids[a], ids[b]))
-      :has(relation, a, none) => @add(:has(relation, ids[a], none))
-      :has(relation, a, some(b)) => @add(:has(relation, ids[a], ids[b]))
-      :nth(ranks, a) => @add(:nth(ranks, ids[a]))
-      :named(name, a) => @add_name(other.names.items[name], ids[a])
-    })
+    ids.push(@add_copy(other, at, ids))
   }
 
   ids[wanted]
+}
+
+// Copies in one term of another table. `ids` has the ids here of those that come before it there.
+inline fn Terms.add_copy(edit self, other: Terms<Test>, at: TermId, ids: [TermId]) -> TermId {
+  proved require at < other.size(), ids.size == at, every id in ids { id < @size() }
+  proved require every scene: Scene<Test> {
+    every theirs, ours in ids { @row(scene, ours) == other.row(scene, theirs) }
+  }
+
+  claim result < @size()
+    and every scene: Scene<Test> { @row(scene, result) == other.row(scene, at) }
+
+  proof goes_by_parts(other, at)
+  match other.terms.items[at] {
+    :any_node => @add(:any_node)
+    :passes(test) => @add_test(other.tests.items[test])
+    :both(a, b) => @add(:both(ids[a], ids[b]))
+    :either(a, b) => @add(:either(ids[a], ids[b]))
+    :without(a, b) => @add(:without(ids[a], ids[b]))
+    :has(relation, a, none) => @add(:has(relation, ids[a], none))
+    :has(relation, a, some(b)) => @add(:has(relation, ids[a], ids[b]))
+    :nth(ranks, a) => @add(:nth(ranks, ids[a]))
+    :named(name, a) => @add_name(other.names.items[name], ids[a])
+  }
 }
