@@ -20,6 +20,13 @@ data OpenPart { term: TermId, slot: Size, others_waiting: Size }
 pub fn Results.explain(self, selector: SelectorId, node: NodeId) -> Explanation<Test> {
   claim result.is_match == @is_match(selector, node)
   claim @is_explanation(selector, node, result)
+  claim every scene: Scene<Test> {
+    if @is_of(scene) {
+      every reason in result.reasons { @is_true_of_name(reason, scene) }
+    }
+  } by {
+    names_are_true(self, result, scene)
+  }
 
   var memo: Memo<Node, Test>? = none
   @explanation(selector, node, edit memo)
@@ -205,6 +212,19 @@ spec fn Results.is_true_of(self, id: Int, slot: Int, fact: Fact<Test>) -> Bool {
       and @fits(a, slot) == is_in_favor(fact)
     :ruled_out | :fits_as_above => @fits(id, slot)
     :not_ruled_out | :misses_as_above => not @fits(id, slot)
+  }
+}
+
+// Says that a node counts as a name only if it matches a part with that name, and doesn't count
+// only if it misses one.
+pub spec fn Results.is_true_of_name(self, reason: Reason<Test>, scene: Scene<Test>) -> Bool {
+  if reason.fact is :counts_as(name) | :does_not_count_as(name) {
+    any nodes: Row {
+      @set.has_part(NamedPart { name, scene, nodes })
+        and nodes.has(@tree.slot(reason.node)) == (reason.fact is :counts_as(_))
+    }
+  } else {
+    true
   }
 }
 

@@ -6,14 +6,15 @@ part explaining
 part sharing
 part witnesses
 part proofs/blocking, proofs/closeness
-part proofs/matching
+part proofs/matching, proofs/names
 part proofs/sharing
 
 import bitset { BitSet }
 
+import ./bare { are_bare_ids, bare_id, bare_means_the_same }
 import ./explanation { Explanation, Fact, Reason }
 import ./grid { Block, Grid, blocks_of, end_slot, is_in_blocks, slot_for, slot_in }
-import ./meaning { Scene }
+import ./meaning { NamedPart, Scene }
 import ./passes
 import ./plan { Plan, StepId, always, nowhere }
 import ./planner { Planner }
@@ -65,6 +66,9 @@ pub spec fn SelectorSet.nodes(self, selector: SelectorId, scene: Scene<Test>) ->
 pub spec fn SelectorSet.has(self, selector: SelectorId) -> Bool { selector.term < @table.size() }
 pub spec fn SelectorSet.tests(self) -> [Test] { @table.tests.items }
 
+// Says that one of the set's selectors has such a named part.
+pub spec fn SelectorSet.has_part(self, part: NamedPart<Test>) -> Bool { @table.has_part(part) }
+
 // Says that these are a set's results for a tree, whose tests were answered as they are in a scene.
 pub spec fn Results.is_of(self, scene: Scene<Test>) -> Bool {
   has_answers(@set, @tree.shape, @grid, scene)
@@ -92,6 +96,11 @@ pub fn SelectorSet.add(edit self, selector: Selector<Test>) -> SelectorId {
       @has(earlier)
         and every scene: Scene<Test> { @nodes(earlier, scene) == (old self).nodes(earlier, scene) }
     }
+  }
+
+  // No name moves to another part.
+  claim every part: NamedPart<Test> {
+    if @has_part(part) { (old self).has_part(part) or selector.has_part(part) }
   }
 
   term = @table.merge(selector.table, selector.top)

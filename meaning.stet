@@ -14,6 +14,9 @@ pub spec fn Scene.passing(self, test: Test) -> Row {
   @rows.get(at) else no_nodes()
 }
 
+// A name, and the nodes of a scene that match a part with that name.
+pub spec data NamedPart<Test: Key + Copy + Owned> { name: Text, scene: Scene<Test>, nodes: Row }
+
 // A table of terms, beside a tree and the nodes that pass each of the table's tests.
 pub spec data Meaning { shape: Shape, tests: List<Row>, terms: List<Term> }
   where every id, term in terms { term.fits(id, tests.size) }

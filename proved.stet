@@ -1,9 +1,9 @@
 // Rules about several calls, proved by making those calls as a user would.
 
 import ./matching
-import ./meaning { Scene }
+import ./meaning { NamedPart, Scene }
 import ./rows { Row, with_reachable, with_relative }
-import ./selectors { NodeId, NodeLimit, Relation, Selector, SelectorSet, Tree }
+import ./selectors { Explanation, NodeId, NodeLimit, Relation, Selector, SelectorSet, Tree }
 import ./shape { positions_and_slots_agree }
 
 // A node passes a test if the pair is in the set, so this can stand for any answers at all.
@@ -102,6 +102,50 @@ pub fn find_within_reach(
   }
 
   results.matches(id)
+}
+
+// This follows two names from the tests that they're given to, all the way to an explanation.
+pub fn explain_with_names(
+  own: Int,
+  relation: Relation,
+  theirs: Int,
+  their_name: Text,
+  boundary: Int,
+  boundary_name: Text,
+  tree: Tree<Int>,
+  answers: Answers,
+  node: NodeId,
+) -> Explanation<Int> {
+  claim every reason in result.reasons {
+    if reason.fact is :counts_as(name) | :does_not_count_as(name) {
+      slot = tree.slot(reason.node)
+      counts = reason.fact is :counts_as(_)
+      (name == their_name and passes(tree, answers, slot, theirs) == counts)
+        or (name == boundary_name and passes(tree, answers, slot, boundary) == counts)
+    }
+  }
+
+  var set = SelectorSet<Int>.new()
+  wanted = Selector<Int>.of(theirs).named(their_name)
+  id = set.add(
+    Selector<Int>.of(own).having(relation, wanted, Selector<Int>.of(boundary).named(boundary_name))
+  )
+  spec scene = scene_of(tree, set.tests() + [theirs, boundary], answers)
+  prove every part: NamedPart<Int> {
+    if set.has_part(part) {
+      (part.name == their_name and part.nodes == part.scene.passing(theirs))
+        or (part.name == boundary_name and part.nodes == part.scene.passing(boundary))
+    }
+  }
+
+  results = set.run(tree, (each, test) => answers.has((each, test)))
+  prove results.is_of(scene)
+  prove every slot in 0..tree.size() {
+    scene.passing(theirs).has(slot) == passes(tree, answers, slot, theirs)
+      and scene.passing(boundary).has(slot) == passes(tree, answers, slot, boundary)
+  }
+
+  results.explain(id, node)
 }
 
 spec fn passes(tree: Tree<Int>, answers: Answers, slot: Int, test: Int) -> Bool {

@@ -1,7 +1,7 @@
 // Selectors as values, and the ways to combine them.
 
 import ./counting { Rank, Ranks }
-import ./meaning { Scene }
+import ./meaning { NamedPart, Scene }
 import ./rows { Row, all_nodes, with_rank, with_reachable, with_relative }
 import ./shape { Relation }
 import ./terms { Term, TermId, Terms }
@@ -33,6 +33,9 @@ pub spec fn Selector.seen_within(
     none => @seen_as(scene, relation)
   }
 }
+
+// Says that a selector has such a named part, at any depth.
+pub spec fn Selector.has_part(self, part: NamedPart<Test>) -> Bool { @table.has_part(part) }
 
 // Says that a selector describes just these nodes, in every tree.
 spec fn Selector.means(self, nodes: fn(Scene<Test>) -> Row) -> Bool {
@@ -224,6 +227,12 @@ pub fn Selector.nth_last(take self, first: Rank, step: Size = 0) -> Selector<Tes
 // `name`, so write one that can follow those words, such as "a loop".
 pub fn Selector.named(take self, name: Text) -> Selector<Test> {
   claim result.means(scene => (old self).nodes(scene))
+  claim every part: NamedPart<Test> {
+    if result.has_part(part) {
+      (old self).has_part(part)
+        or (part.name == name and part.nodes == (old self).nodes(part.scene))
+    }
+  }
 
   var named = take self
   named.top = named.table.add_name(name, named.top)
@@ -261,6 +270,8 @@ fn Selector.reached(
 }
 
 fn Selector.wrapped(take self, wrap: fn(TermId) -> Term) -> Selector<Test> {
+  claim result.table.has_names_from((old self).table, (old self).table)
+
   var wrapped = take self
   wrapped.top = wrapped.table.add(wrap(wrapped.top))
   wrapped
@@ -277,6 +288,8 @@ fn Selector.joined(
   take other: Selector<Test>,
   join: fn(edit Terms<Test>, TermId, TermId) -> Term,
 ) -> Selector<Test> {
+  claim result.table.has_names_from((old self).table, (old other).table)
+
   is_swapped = other.table.terms.items.size > max(@table.terms.items.size, small_table)
   var joined = take self, added = take other
   if is_swapped { swap(edit joined, edit added) }

@@ -11,6 +11,8 @@ import ./tree
 import ./meaning
 import ./rows
 
+pub type NamedPart<Test> = meaning.NamedPart<Test>
+
 pub type Row = rows.Row
 
 pub type Span = shape.Span

@@ -2,7 +2,7 @@
 
 import ./bare { BareIds, are_bare_ids, bare_id, with_bare_operands }
 import ./counting { Ranks }
-import ./meaning { Meaning, Scene, rows_are_kept }
+import ./meaning { Meaning, NamedPart, Scene, rows_are_kept }
 import ./pool { Pool }
 import ./rows { Row, all_nodes, no_nodes, with_rank, with_reachable, with_relative }
 import ./shape { Relation }
@@ -52,6 +52,9 @@ pub type Terms<Test: Key + Copy + Owned> {
   pub readonly bare_ids: BareIds = Map(),
 }
   claim every id, term in @terms.items { term.fits(id, @tests.items.size) }
+  claim every term in @terms.items {
+    if term is :named(name, _) { name < @names.items.size }
+  }
   claim are_bare_ids(@bare_ids, @terms.items)
   claim every method { @extends(old self) }
 
@@ -95,6 +98,26 @@ proof fn goes_by_parts<Test: Key + Copy + Owned>(table: Terms<Test>, id: Size) {
   }
 }
 
+// Says that one of the terms gives this name to a part that describes these nodes.
+pub spec fn Terms.has_part(self, part: NamedPart<Test>) -> Bool {
+  opaque
+
+  any term in @terms.items { @gives_name(term, part) }
+}
+
+pub spec fn Terms.gives_name(self, term: Term, part: NamedPart<Test>) -> Bool {
+  term is :named(name, a)
+    and @names.items.get(name) == part.name
+    and @row(part.scene, a) == part.nodes
+}
+
+// Says that each of the named parts was in one of two other tables.
+pub spec fn Terms.has_names_from(self, one: Terms<Test>, other: Terms<Test>) -> Bool {
+  every part: NamedPart<Test> {
+    if @has_part(part) { one.has_part(part) or other.has_part(part) }
+  }
+}
+
 // Says that this table has all that an earlier one did, with the same ids and the same meanings.
 pub spec fn Terms.extends(self, earlier: Terms<Test>) -> Bool {
   earlier.terms.items.is_prefix_of(@terms.items) and every scene: Scene<Test> {
@@ -114,11 +137,16 @@ proof fn grows<Test: Key + Copy + Owned>(earlier: Terms<Test>, later: Terms<Test
   }
 }
 
-pub fn Terms.new() -> Terms<Test> { Terms { tests: Pool(), names: Pool(), terms: Pool() } }
+pub fn Terms.new() -> Terms<Test> {
+  claim every part: NamedPart<Test> { not result.has_part(part) }
+
+  Terms { tests: Pool(), names: Pool(), terms: Pool() }
+}
 
 // Returns the id of a term that says that a node passes a test.
 pub fn Terms.add_test(edit self, test: Test) -> TermId {
   claim result < @size() and every scene: Scene<Test> { @row(scene, result) == scene.passing(test) }
+  claim @has_names_from(old self, old self)
 
   id = @terms.add(:passes(@tests.add(test)))
   proof grows(old self, self)
@@ -126,17 +154,25 @@ pub fn Terms.add_test(edit self, test: Test) -> TermId {
 }
 
 // Returns the id of a term that gives a name to another.
-internal fn Terms.add_name(edit self, name: Text, part: TermId) -> TermId {
-  proved require part < @size()
-  claim result < @size() and every scene: Scene<Test> { @row(scene, result) == @row(scene, part) }
+internal fn Terms.add_name(edit self, name: Text, id: TermId) -> TermId {
+  proved require id < @size()
+  claim result < @size() and every scene: Scene<Test> { @row(scene, result) == @row(scene, id) }
+  claim every part: NamedPart<Test> {
+    if @has_part(part) {
+      (old self).has_part(part) or (part.name == name and part.nodes == @row(part.scene, id))
+    }
+  }
 
-  @add(:named(@names.add(name), part))
+  @add(:named(@names.add(name), id))
 }
 
 internal fn Terms.add(edit self, term: Term) -> TermId {
-  proved require term.fits(@size(), 0)
+  proved require term.fits(@size(), 0), if term is :named(name, _) { name < @names.items.size }
   claim result < @size()
   claim every scene: Scene<Test> { @row(scene, result) == @row_by_parts(scene, term) }
+  claim every part: NamedPart<Test> {
+    if @has_part(part) { (old self).has_part(part) or @gives_name(term, part) }
+  }
 
   has_names = term is :named(_, _) or not @bare_ids.is_empty()
   id = if has_names { @add_after_bare_form(term) } else { @terms.add(term) }
@@ -146,8 +182,11 @@ internal fn Terms.add(edit self, term: Term) -> TermId {
 }
 
 fn Terms.add_after_bare_form(edit self, term: Term) -> TermId {
-  proved require term.fits(@size(), 0)
+  proved require term.fits(@size(), 0), if term is :named(name, _) { name < @names.items.size }
   claim result < @size() and @terms.items[result] == term
+  claim every added in @terms.items[(old self).size()..] {
+    added == term or added is not :named(_, _)
+  }
 
   bare = match term {
     :named(_, a) => bare_id(@bare_ids, a)
@@ -164,10 +203,12 @@ fn Terms.add_after_bare_form(edit self, term: Term) -> TermId {
 pub fn Terms.merge(edit self, other: Terms<Test>, wanted: TermId) -> TermId {
   claim result < @size()
     and every scene: Scene<Test> { @row(scene, result) == other.row(scene, wanted) }
+  claim @has_names_from(old self, other)
 
   var ids = List<TermId>()
   for at in 0..other.terms.items.size {
     invariant ids.size == at and @extends(old self) and every id in ids { id < @size() }
+    invariant @has_names_from(old self, other)
     invariant every scene: Scene<Test> {
       every theirs, ours in ids { @row(scene, ours) == other.row(scene, theirs) }
     }
@@ -187,6 +228,7 @@ inline fn Terms.add_copy(edit self, other: Terms<Test>, at: TermId, ids: [TermId
 
   claim result < @size()
     and every scene: Scene<Test> { @row(scene, result) == other.row(scene, at) }
+  claim @has_names_from(old self, other)
 
   proof goes_by_parts(other, at)
   match other.terms.items[at] {
