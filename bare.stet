@@ -1,5 +1,6 @@
 // A term's *bare* form is the term that it would be with no names in it, at any depth. Only bare
 // terms are planned, so a name takes no step, and doesn't keep two selectors from sharing theirs.
+// Witnesses are read from them too.
 
 import ./meaning { Meaning }
 import ./terms { Term, TermId }

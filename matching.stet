@@ -74,6 +74,11 @@ pub spec fn Results.is_of(self, scene: Scene<Test>) -> Bool {
   has_answers(@set, @tree.shape, @grid, scene)
 }
 
+// Says that two of the set's selectors are the same but for their names, at any depth.
+pub spec fn Results.differ_only_in_names(self, one: SelectorId, other: SelectorId) -> Bool {
+  @set.bare(one) == @set.bare(other)
+}
+
 // Says whether a selector describes a node.
 pub spec fn Results.is_described(
   self,
@@ -112,6 +117,11 @@ pub fn SelectorSet.add(edit self, selector: Selector<Test>) -> SelectorId {
   }
 
   SelectorId { term }
+}
+
+// Returns the id of the same selector with no names in it.
+fn SelectorSet.bare(self, selector: SelectorId) -> SelectorId {
+  SelectorId { term: bare_id(@table.bare_ids, selector.term) }
 }
 
 // Returns how many steps are left after merging. A run keeps one bit per node for each.

@@ -3,7 +3,9 @@
 import ./matching
 import ./meaning { NamedPart, Scene }
 import ./rows { Row, with_reachable, with_relative }
-import ./selectors { Explanation, NodeId, NodeLimit, Relation, Selector, SelectorSet, Tree }
+import ./selectors {
+  Explanation, NodeId, NodeLimit, Relation, Results, Selector, SelectorId, SelectorSet, Tree,
+}
 import ./shape { positions_and_slots_agree }
 
 // A node passes a test if the pair is in the set, so this can stand for any answers at all.
@@ -146,6 +148,21 @@ pub fn explain_with_names(
   }
 
   results.explain(id, node)
+}
+
+pub proof fn names_change_no_witness(
+  results: Results<Int, Int>,
+  one: SelectorId,
+  other: SelectorId,
+  node: NodeId,
+) {
+  require results.differ_only_in_names(one, other)
+  claim if results.witnesses(one, node) returns ours
+      and results.witnesses(other, node) returns theirs {
+    identical(ours, theirs)
+  }
+
+  matching.one_bare_form_has_one_chain(results, one, other, node)
 }
 
 spec fn passes(tree: Tree<Int>, answers: Answers, slot: Int, test: Int) -> Bool {

@@ -14,8 +14,10 @@ pub fn Results.witnesses(self, selector: SelectorId, node: NodeId) -> List<Link>
   claim (result is not none) == @is_match(selector, node)
   claim @are_witnesses(selector, node, result)
 
+  if not @is_match(selector, node) { return none }
   var memo: Memo<Node, Test>? = none
-  @chain(selector, node, edit memo)
+  proof bare_has_same_witnesses(self, selector)
+  @chain(@set.bare(selector), node, edit memo)
 }
 
 // Returns what `witnesses` does for each node, in the list's order. The nodes share their searches,
@@ -27,6 +29,8 @@ pub fn Results.witnesses_of_each(self, selector: SelectorId, nodes: [NodeId]) ->
     if @witnesses(selector, node) returns alone { identical(result[i], alone) }
   }
 
+  bare = @set.bare(selector)
+  proof bare_has_same_witnesses(self, selector)
   var memo = @memo_for(nodes), chains = List<List<Link>?>()
   for done, node in nodes {
     invariant @owns(memo) and chains.size == done
@@ -36,17 +40,17 @@ pub fn Results.witnesses_of_each(self, selector: SelectorId, nodes: [NodeId]) ->
     }
 
     spec before = memo
-    chains.push(@chain(selector, node, edit memo))
+    chains.push(if @is_match(selector, node) { @chain(bare, node, edit memo) } else { none })
     prove if @witnesses(selector, node) returns alone { identical(chains[done], alone) } by {
       if chains[done] is not none {
         chains_keep_step(
           self,
-          selector,
+          bare,
           node,
           before,
           min(
-            Results.chain<Node, Test>.given(self, selector, node, before).passes(),
-            Results.chain<Node, Test>.given(self, selector, node, none).passes(),
+            Results.chain<Node, Test>.given(self, bare, node, before).passes(),
+            Results.chain<Node, Test>.given(self, bare, node, none).passes(),
           ),
         )
       }
@@ -56,18 +60,17 @@ pub fn Results.witnesses_of_each(self, selector: SelectorId, nodes: [NodeId]) ->
   chains
 }
 
-// This and `relative_to_follow` are inline so that `witnesses` pays nothing for the memo that it
-// lacks.
+// Takes a node that matches. This and `relative_to_follow` are inline so that `witnesses` pays
+// nothing for the memo that it lacks.
 inline fn Results.chain(
   self,
   selector: SelectorId,
   node: NodeId,
   edit memo: Memo<Node, Test>?,
-) -> List<Link>? {
-  proved require @owns(memo)
+) -> List<Link> {
+  proved require @owns(memo), node.position < @tree.size(), @fits(selector.term, @tree.slot(node))
   claim @owns(memo) and @are_witnesses(selector, node, result)
 
-  if not @is_match(selector, node) { return none }
   var links = Set<Link>(), seen = Set<(TermId, Size)>()
   var waiting: List<(TermId, Size)> = [(selector.term, @tree.slot_of(node))]
   spec start = waiting[0]
