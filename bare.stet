@@ -29,12 +29,36 @@ pub spec fn are_bare_ids(bare_ids: BareIds, terms: [Term]) -> Bool {
   opaque
 
   (every id, bare in bare_ids { bare < id < terms.size and not bare_ids.has(bare) })
-    and every id, term in terms {
-      match term {
-        :named(_, a) => a < id and bare_id(bare_ids, id) == bare_id(bare_ids, a)
-        else => terms[bare_id(bare_ids, id)] == with_bare_operands(bare_ids, term)
-      }
-    }
+    and every id in 0..terms.size { has_right_bare_id(bare_ids, terms, id) }
+}
+
+spec fn has_right_bare_id(bare_ids: BareIds, terms: [Term], id: Size) -> Bool {
+  bare = bare_id(bare_ids, id)
+  match terms.get(id) {
+    some(:named(_, a)) => a < id and bare == bare_id(bare_ids, a)
+    some(term) => terms.get(bare) == with_bare_operands(bare_ids, term)
+    none => false
+  }
+}
+
+// A new term leaves the bare forms of the others as they were.
+pub proof fn one_more_term(
+  old_ids: BareIds,
+  new_ids: BareIds,
+  old_terms: [Term],
+  new_terms: [Term],
+  test_count: Int,
+) {
+  spec added = old_terms.size
+
+  require are_bare_ids(old_ids, old_terms),
+    every id, term in old_terms { term.fits(id, test_count) }
+  require old_terms.is_prefix_of(new_terms), new_terms.size == added + 1
+  require every id: TermId { id == added or new_ids.get(id) == old_ids.get(id) }
+  require if new_ids.get(added) is some(bare) { bare < added and not old_ids.has(bare) }
+  require has_right_bare_id(new_ids, new_terms, added)
+
+  claim are_bare_ids(new_ids, new_terms)
 }
 
 pub proof fn bare_means_the_same(meaning: Meaning, bare_ids: BareIds, terms: [Term], id: Size) {

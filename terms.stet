@@ -1,6 +1,6 @@
 // What selectors say, as a table in which no part is stored twice.
 
-import ./bare { BareIds, are_bare_ids, bare_id, with_bare_operands }
+import ./bare { BareIds, are_bare_ids, bare_id, one_more_term, with_bare_operands }
 import ./counting { Ranks }
 import ./meaning { Meaning, NamedPart, Scene, rows_are_kept }
 import ./pool { Pool }
@@ -193,8 +193,23 @@ fn Terms.add_after_bare_form(edit self, term: Term) -> TermId {
     else => @terms.add(with_bare_operands(@bare_ids, term))
   }
 
+  spec with_bare = @terms.items
+  prove are_bare_ids(@bare_ids, with_bare) by {
+    if with_bare.size > (old self).size() {
+      one_more_term(@bare_ids, @bare_ids, old @terms.items, with_bare, @tests.items.size)
+    }
+  }
+
   id = @terms.add(term)
   if bare != id { @bare_ids[id] = bare }
+  prove are_bare_ids(@bare_ids, @terms.items) by {
+    if id == with_bare.size {
+      one_more_term(old @bare_ids, @bare_ids, with_bare, @terms.items, @tests.items.size)
+    } else {
+      prove bare_id(old @bare_ids, id) == bare
+    }
+  }
+
   proof grows(old self, self)
   id
 }
