@@ -282,7 +282,8 @@ fn Selector.wrapped(take self, wrap: fn(TermId) -> Term) -> Selector<Test> {
 const small_table = 256
 
 // Adds the other table to this one, unless it's the larger and isn't small. So a long selector
-// isn't copied at each link, whichever side it grows on.
+// isn't copied at each link, whichever side it grows on. Only bare terms count, so that names don't
+// change their order.
 fn Selector.joined(
   take self,
   take other: Selector<Test>,
@@ -290,7 +291,7 @@ fn Selector.joined(
 ) -> Selector<Test> {
   claim result.table.has_names_from((old self).table, (old other).table)
 
-  is_swapped = other.table.terms.items.size > max(@table.terms.items.size, small_table)
+  is_swapped = other.table.bare_count() > max(@table.bare_count(), small_table)
   var joined = take self, added = take other
   if is_swapped { swap(edit joined, edit added) }
   merged = joined.table.merge(added.table, added.top)

@@ -143,6 +143,8 @@ pub fn Terms.new() -> Terms<Test> {
   Terms { tests: Pool(), names: Pool(), terms: Pool() }
 }
 
+pub fn Terms.bare_count(self) -> Int { @terms.items.size - @bare_ids.size }
+
 // Returns the id of a term that says that a node passes a test.
 pub fn Terms.add_test(edit self, test: Test) -> TermId {
   claim result < @size() and every scene: Scene<Test> { @row(scene, result) == scene.passing(test) }

@@ -128,7 +128,7 @@ test "a plain chain takes three passes if it's long enough" {
 
 test "names take no steps, and don't keep selectors from sharing theirs" {
   var rng = random.new(each(0..200)), set = SelectorSet<Char>.new(), alone = SelectorSet<Char>.new()
-  inner = draw_recipe(edit rng, 1 + rng.below(8))
+  inner = draw_recipe(edit rng, 1 + rng.below(each(8, 150)))
   bare = draw_boundaries(edit rng, Recipe.contains(:tag(:a), inner))
   _ = alone.add(bare.selector())
   for recipe in [draw_names(edit rng, bare), bare, draw_names(edit rng, bare)] {
