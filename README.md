@@ -46,6 +46,7 @@ demo/main.stet is a small linter, with several rules, a variant for its tests, a
 | `a.having(relation, b, boundary: c)` | each `a` that has such a relative `b` with no `c` between them. `lacking`, `contains`, `descendant` and `later_sibling` take a boundary too |
 | `a.also(b)`, `a.or_else(b)`, `a.except(b)` | what's in both, in either, or in `a` alone |
 | `a.nth(3)`, `a.nth(2, step: 2)`, `a.nth_last(1)` | the third `a` among its siblings, every second, or the last |
+| `a.named("a loop")` | the same nodes as `a`, which an explanation calls by that name |
 
 The relations are `:parent`, `:ancestor`, `:child`, `:descendant`, `:previous_sibling`, `:next_sibling`, `:earlier_sibling` and `:later_sibling`. Any selector can go inside any other, and means the same there. So `table.contains(div.descendant(p))` is content with a div around the table. To want the div inside it, write `table.contains(div.contains(p))`.
 
@@ -78,6 +79,37 @@ await 3 is cut off from the ancestor loop 1 by fn 2
 - Neither end is ever in the way, so a boundary node can be reached, and can look outward. For a parent, a child, or the previous or next sibling, a boundary changes nothing.
 - A boundary is any selector, and may have boundaries of its own. It limits its own demand alone, and not those inside it.
 - As data, the two reasons are `:no_relative_in_reach_fits(relation, closest)` and `:cut_off(relation, relative, blocker)`. The second is only there if a relative out of reach fits. It names the one that would be the witness with no boundary, and the boundary node between them that's nearest to the node.
+
+### Naming a part
+Give a part a name, and explanations use your own words for it. With the same `Element` and `tag`:
+```stet
+a_loop = tag("for").or_else(tag("while")).named("a loop")
+a_function = tag("def").or_else(tag("lambda")).named("a function")
+var lints = SelectorSet<Text>.new()
+awaited = lints.add(tag("await").having(:ancestor, a_loop, boundary: a_function))
+
+// while(lambda(await))
+lambda = Element { tag: "lambda", children: [Element { tag: "await" }] }
+script = Element { tag: "while", children: [lambda] }
+
+syntax = nested_tree(script, element => element.children)
+linted = lints.run(syntax, (element, name) => element.tag == name)
+excuse = linted.explain(awaited, NodeId { position: 2 })
+Console.print(excuse.outline(node => "{syntax.node(node).tag} {node.position}"))
+```
+```text
+await 2 has no ancestor within reach that fits, and lambda 1 comes closest
+  lambda 1 doesn't count as a loop
+    lambda 1 fails the test for
+    lambda 1 fails the test while
+await 2 is cut off from the ancestor while 0 by lambda 1
+  lambda 1 counts as a function
+    lambda 1 passes the test lambda
+```
+- A name is any text, and is shown as you gave it. The result is a selector like any other, and can be named again. The outer name then comes first.
+- A name changes no match, no witness and no relative that comes closest. It takes no step of a run.
+- Within one explanation, a named part is spelled out once for a node, and after that is "as above".
+- As data, the reason is `:counts_as(name)` or `:does_not_count_as(name)`, beside its `node`. The part's own reasons follow, one level deeper.
 
 ## Trees and results
 | Call | What it does |
@@ -147,7 +179,7 @@ For a given selector, `witnesses_of_each` and `explain_each` take a time that's 
 A selector can grow on either side of an operator, and 100,000 links take about 0.1 s to build. One that you use again afterwards is copied, so it's slow to use a long one twice at every link.
 
 ## What's proved
-These hold for every tree, and for every selector and set, however large, with boundaries or without.
+These hold for every tree, and for every selector and set, however large, with boundaries and names or without.
 - **The tree is yours.** It has your root, and each node has the children that your function gave, in that order. Each node has one position, and positions are document order.
 - **Indexing with a limit gives that whole tree if it fits, and fails if it doesn't.** It asks for children at most as many times as the limit, even if the links lead in a circle.
 - **A selector finds exactly the nodes that it describes,** as the table of selectors above says, each once and in document order. That covers building it, merging it into a set, the rewrite into two passes, a rewrite that's given up, and the passes themselves. `is_match` agrees with the list.
@@ -159,16 +191,18 @@ These hold for every tree, and for every selector and set, however large, with b
 - **An explanation gives the same verdict as the matches.** A miss has at least one reason, and the reasons at the top are about that node and on the verdict's side.
 - **Each reason is true of its node, for some part of a selector in the set.** A test was passed or failed as it says, a relative that it says fits or comes closest is such a relative within reach, and fits if any of those does, and a rank is the node's real rank. That it's the right part is only tested, and that's nearly all that "is ruled out" and "as above" say.
 - **A node that's said to cut off a relative lies between the two and matches the boundary,** no boundary node between them is nearer to the node, and that relative fits. This too is for some demand in the set. That the reason is given whenever it's due, and names the relative that would be the witness, is only tested.
-- **A search for a relative finds the closest within reach.** That's one that fits if any does, or else one that met the most conditions in a row. Ties go to the nearest, or to the first child or descendant. That a chain or an explanation makes the right searches is only tested, as is the function that puts ties in order, which the claim shares with the code.
+- **A name changes no match and no witness.** A named selector describes the same nodes as it did, wherever it's used. Two selectors that a set has stored alike, but for their names, give every node the same chain. That two which were written alike are stored alike is only tested.
+- **A node is said to count as a name only if it matches a part with that name, and not to count only if it misses one.** Naming, joining selectors and adding them to a set put no name on any other part. If several parts in the set have one name, that it's the right one is only tested.
+- **A search for a relative finds the closest within reach.** That's one that fits if any does, or else one that met the most conditions in a row, where a name is no condition and hides none. Ties go to the nearest, or to the first child or descendant. That a chain or an explanation makes the right searches is only tested, as is the function that puts ties in order, which the claim shares with the code.
 - **A node gets the same witnesses and the same explanation alone as among others.** There's one answer for each node listed, in the list's order.
 
 Asking about nodes can't ask a node test again, since results don't hold your function.
 
-**Where the proofs stop.** They're about calls that return, so they don't rule out a panic or a call that never ends. In a few places they rely on a check that's made on every call, such as that an index is in range, which would panic instead of giving a wrong answer. What's proved of your nodes and their answers is for a `children` and a `passes_test` that have no effects. The proofs are checked for the types and functions that the demo, the scripts in test/ and proved.stet use, and proved.stet allows any answers and any links at all. They assume the claims of std and bitset. meaning.stet, rows.stet and the tops of shape.stet, closeness.stet and blocking.stet define the words that the claims use.
+**Where the proofs stop.** They're about calls that return, so they don't rule out a panic or a call that never ends. In a few places they rely on a check that's made on every call, such as that an index is in range, which would panic instead of giving a wrong answer. What's proved of your nodes and their answers is for a `children` and a `passes_test` that have no effects. The proofs are checked for the types and functions that the demo, the scripts in test/ and proved.stet use, and proved.stet allows any answers and any links at all. They assume the claims of std and bitset. meaning.stet, rows.stet, bare.stet and the tops of shape.stet, closeness.stet and blocking.stet define the words that the claims use.
 
 **Only tested:**
 - that calls end without a panic, that tests are asked in document order, and that a failed test ends the run
-- how many passes and steps a selector takes, that long selectors are built and explained promptly, for one node or several, and how the time for many nodes grows
+- how many passes and steps a selector takes, that names add none, that long selectors are built and explained promptly, for one node or several, and how the time for many nodes grows
 - that a boundary on a parent, a child, or the previous or next sibling changes no explanation
 - which links a chain has, and that none is needless
 - which reasons an explanation gives, in what order and at what depth, that an "as above" has something above it, and the text of `outline`
