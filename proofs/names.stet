@@ -37,7 +37,6 @@ proof fn name_is_true<Node, Test: Key + Copy + Owned>(
       and table.terms.items[id] is :named(_, a) {
     nodes = table.row(scene, a)
     prove results.set.has_part(NamedPart { name, scene, nodes })
-    prove nodes.has(results.tree.slot(reason.node)) == (reason.fact is :counts_as(_))
   }
 }
 
@@ -56,7 +55,6 @@ proof fn bare_has_same_witnesses<Node, Test: Key + Copy + Owned>(
       }
     }
   } by {
-    bare_has_same_nodes(results, selector.term)
     if answer is some(links) { bare_is_shown_alike(results, links, selector.term) }
   }
 }
