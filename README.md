@@ -180,32 +180,45 @@ A selector can grow on either side of an operator, and 100,000 links take about 
 
 ## What's proved
 These hold for every tree, and for every selector and set, however large, with boundaries and names or without.
+
+### Trees and matches
 - **The tree is yours.** It has your root, and each node has the children that your function gave, in that order. Each node has one position, and positions are document order.
 - **Indexing with a limit gives that whole tree if it fits, and fails if it doesn't.** It asks for children at most as many times as the limit, even if the links lead in a circle.
-- **A selector finds exactly the nodes that it describes,** as the table of selectors above says, each once and in document order. That covers building it, merging it into a set, the rewrite into two passes, a rewrite that's given up, and the passes themselves. `is_match` agrees with the list.
+- **A selector finds exactly the nodes that it describes,** as the table of selectors above says, each once and in document order, however many passes it takes. `is_match` agrees with the list.
 - **A demand with a boundary finds every fitting relative within reach, and none beyond.**
-- **It finds the same nodes alone as among others,** whatever is added before or after it.
-- **A run never asks about the same position and stored test twice,** and calls your function in no other way. Equal tests, like equal parts of selectors, are stored once.
-- **Witnesses are real.** There's a chain exactly when the node matches. Each link joins two nodes that are related as it says, and starts at the node or at the end of an earlier link. The selector would still match if it could only follow those links, leaving aside what it rules out or counts.
-- **No witness link crosses its boundary.** The selector would still match if each demand could only follow the links that are within its own reach. And every link ends at a fitting relative within reach, for some demand in the set. That it's the right demand is only tested.
-- **An explanation gives the same verdict as the matches.** A miss has at least one reason, and the reasons at the top are about that node and on the verdict's side.
-- **Each reason is true of its node, for some part of a selector in the set.** A test was passed or failed as it says, a relative that it says fits or comes closest is such a relative within reach, and fits if any of those does, and a rank is the node's real rank. That it's the right part is only tested, and that's nearly all that "is ruled out" and "as above" say.
-- **A node that's said to cut off a relative lies between the two and matches the boundary,** no boundary node between them is nearer to the node, and that relative fits. This too is for some demand in the set. That the reason is given whenever it's due, and names the relative that would be the witness, is only tested.
-- **A name changes no match and no witness.** A named selector describes the same nodes as it did, wherever it's used. Two selectors that a set has stored alike, but for their names, give every node the same chain. That two which were written alike are stored alike is only tested.
-- **A node is said to count as a name only if it matches a part with that name, and not to count only if it misses one.** Naming, joining selectors and adding them to a set put no name on any other part. If several parts in the set have one name, that it's the right one is only tested.
-- **A search for a relative finds the closest within reach.** That's one that fits if any does, or else one that met the most conditions in a row, where a name is no condition and hides none. Ties go to the nearest, or to the first child or descendant. That a chain or an explanation makes the right searches is only tested, as is the function that puts ties in order, which the claim shares with the code.
+- **A selector finds the same nodes alone as among others,** whatever is added before or after it.
+- **A run asks each test at most once per node,** and calls your function in no other way. Equal tests count as one. Witnesses and explanations can't ask again, since results don't hold your function.
+
+### Witnesses and explanations
+- **Witnesses are real.** There's a chain exactly when the node matches. Each link joins two nodes that are related as it says, and starts at the node or at the end of an earlier link. Those links are enough for the match, leaving aside what the selector rules out or counts.
+- **No witness link crosses its boundary.** Each link ends at a relative that fits a demand and is within its reach, and the match needs no link that's out of reach.
+- **An explanation gives the same verdict as the matches.** A miss has at least one reason. The reasons at the top are about that node, and all support the verdict.
+- **Each reason is true of its node.** A test was passed or failed as it says, and a rank is the node's real rank. A relative that's said to fit does, and is within reach. If it says that no relative fits, none within reach does.
+- **A node that's said to cut off a relative really does.** The relative fits, and of the boundary nodes between the two, this is the nearest to the node being explained.
+- **A node is said to count as a name only if it matches a part with that name,** and not to count only if it misses one.
+- **A name changes no match and no witness.** For matches, that's proved in full. For witnesses, it's proved that they come from the set's copy of the selector with the names left out.
+- **A search for a relative finds the closest within reach.** That's one that fits if any does, or else one that met the most conditions in a row. A name is no condition, and hides none. That a chain or an explanation shows the relative that this search finds is only tested, and so is which one wins a tie.
 - **A node gets the same witnesses and the same explanation alone as among others.** There's one answer for each node listed, in the list's order.
 
-Asking about nodes can't ask a node test again, since results don't hold your function.
+These rules share two gaps, which only tests cover:
+- **That a link or a reason is about the right part.** It's proved true of some part of some selector in the set. So the proofs say almost nothing of "is ruled out" and "as above", nor which part is meant if several have one name.
+- **That a set keeps a selector as you wrote it.** Its copy is proved to match the same nodes, and to put no name on another part. It isn't proved to keep your conditions and alternatives in order, to keep your names, or to be otherwise the same with names as without.
 
-**Where the proofs stop.** They're about calls that return, so they don't rule out a panic or a call that never ends. In a few places they rely on a check that's made on every call, such as that an index is in range, which would panic instead of giving a wrong answer. What's proved of your nodes and their answers is for a `children` and a `passes_test` that have no effects. The proofs are checked for the types and functions that the demo, the scripts in test/ and proved.stet use, and proved.stet allows any answers and any links at all. They assume the claims of std and bitset. meaning.stet, rows.stet, bare.stet and the tops of shape.stet, closeness.stet and blocking.stet define the words that the claims use.
+### Where the proofs stop
+- They're about calls that return, so they don't rule out a panic or a call that never ends. In a few places they rely on a check that's made on every call, such as that an index is in range, which would panic instead of giving a wrong answer.
+- What's proved of your nodes and their answers is for a `children` and a `passes_test` that have no effects.
+- They're checked for the types and functions that the demo, the scripts in test/ and proved.stet use, and not again for yours. proved.stet allows any answers and any links at all.
+- They assume the claims of std and bitset.
 
-**Only tested:**
+To read the claims, run `stet prove --list-claims`. meaning.stet and rows.stet define most of their words.
+
+**Also only tested:**
 - that calls end without a panic, that tests are asked in document order, and that a failed test ends the run
-- how many passes and steps a selector takes, that names add none, that long selectors are built and explained promptly, for one node or several, and how the time for many nodes grows
+- that selectors share their common parts, how many passes and steps they take, and that names add none
+- that long selectors are built and explained promptly, and how the time for many nodes grows
 - that a boundary on a parent, a child, or the previous or next sibling changes no explanation
 - which links a chain has, and that none is needless
-- which reasons an explanation gives, in what order and at what depth, that an "as above" has something above it, and the text of `outline`
-- `tree.find`
+- which reasons an explanation gives, in what order and at what depth. That includes giving a name's reason or a "cut off" whenever it's due, which relative is said to be cut off, and that an "as above" has something above it
+- the text of `outline`, and `tree.find`
 
 The tests compare matches, witnesses and whole explanations with a slow, plain model on generated trees and selectors, and run trees of a million nodes. **Checked at run time:** that a rank or a limit is at least 1, and that a NodeId's position is in the tree.
