@@ -1,9 +1,13 @@
 // A set that prefers further passes to rewriting a selector.
 
-import selectors { Selector, SelectorSet }
+import random
+import selectors { Relation, Selector, SelectorSet }
+
+import ./drawn { draw_boundaries, draw_names, draw_recipe }
+import ./model { Recipe }
 
 // Returns the kind of set that takes the least memory.
-fn lean_set() -> SelectorSet<Int> { SelectorSet.new() }
+fn lean_set<Test: Key + Copy + Owned>() -> SelectorSet<Test> { SelectorSet.new() }
 
 // Adds 1,000 rules like "a section that contains a paragraph with these ancestors".
 fn add_rules(edit set: SelectorSet<Int>, ancestors: Size) {
@@ -17,7 +21,7 @@ fn add_rules(edit set: SelectorSet<Int>, ancestors: Size) {
 
 test "a thousand rules about ancestors inside a contains take a few steps each" {
   (ancestors, most_steps) = each((3, 8000), (5, 10_000))
-  var set = lean_set()
+  var set = lean_set<Int>()
   add_rules(edit set, ancestors)
   expect set.step_count() < most_steps
   expect set.pass_count() == 3
@@ -27,4 +31,59 @@ test "an ordinary set keeps them to two passes, with more steps" {
   var set = SelectorSet<Int>.new()
   add_rules(edit set, 3)
   expect set.step_count() == 72_702 and set.pass_count() == 2
+}
+
+test "any selector takes at most two steps for each part that's written" {
+  var rng = random.new(each(0..300)), set = lean_set<Char>()
+  inner = draw_recipe(edit rng, 1 + rng.below(each(8, 60)))
+  recipe = draw_boundaries(edit rng, Recipe.contains(:tag(:a), inner))
+  steps = set.step_count()
+  _ = set.add(draw_names(edit rng, recipe).selector())
+  expect set.step_count() - steps <= 2 * written_size(recipe)
+}
+
+test "one that doesn't look down at nodes that look back up takes two passes" {
+  var rng = random.new(1), set = lean_set<Char>()
+  for _ in 0..2000 {
+    bare = draw_recipe(edit rng, rng.below(10))
+    recipe = draw_boundaries(edit rng, bare)
+    if not looks_down_and_back_up(recipe) { _ = set.add(recipe.selector()) }
+  }
+
+  expect set.step_count() > 2000 and set.pass_count() == 2
+}
+
+// Returns a recipe's own parts, and any demand that it makes: the relation, and the parts that are
+// asked of the relative and the boundary.
+fn parts_of(recipe: Recipe) -> (List<Recipe>, Relation?, List<Recipe>) {
+  match recipe {
+    :tag(_) | :any_node => ([], none, [])
+    :root => ([], :parent, [])
+    :also(a, b) | :or_else(a, b) | :except(a, b) => ([a, b], none, [])
+    :nth(a, _, _) | :nth_last(a, _, _) | :named(a, _) => ([a], none, [])
+    :having(a, relation, b) | :lacking(a, relation, b) => ([a], relation, [b])
+    :having_within(a, relation, b, c) | :lacking_within(a, relation, b, c) =>
+      ([a], relation, [b, c])
+    :contains(a, b) => ([a], :descendant, [b])
+    :child(a, b) => ([b], :parent, [a])
+    :descendant(a, b) => ([b], :ancestor, [a])
+    :next_sibling(a, b) => ([b], :previous_sibling, [a])
+    :later_sibling(a, b) => ([b], :earlier_sibling, [a])
+  }
+}
+
+fn written_size(recipe: Recipe) -> Int {
+  (own, _, theirs) = parts_of(recipe)
+  1 + (own + theirs).sum(part => written_size(part))
+}
+
+fn looks_up(recipe: Recipe) -> Bool {
+  (own, relation, theirs) = parts_of(recipe)
+  relation is some(:parent | :ancestor) or (own + theirs).any(part => looks_up(part))
+}
+
+fn looks_down_and_back_up(recipe: Recipe) -> Bool {
+  (own, relation, theirs) = parts_of(recipe)
+  (relation is some(:child | :descendant) and theirs.any(part => looks_up(part)))
+    or (own + theirs).any(part => looks_down_and_back_up(part))
 }
