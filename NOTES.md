@@ -17,13 +17,15 @@
 14. A node that's said to cut off a relative really lies between the two and matches the boundary, and that relative really fits.
 15. A name changes no match and no witness.
 16. A node is said to count as a name only if it matches the part that has that name, and not to count only if it doesn't.
+17. Both kinds of set give the same matches, witnesses and explanations.
+18. A set that prefers further passes never rewrites a selector, so its steps grow in proportion to the selectors as written.
 
 ## Other rules
 - "Every second row" counts among siblings, as CSS's `:nth-child(2n of row)` does. So a table with a head and a body starts counting again in each. Siblings that aren't rows aren't counted.
 - A selector means the same wherever it's used, so `table.contains(div.descendant(p))` is content with a div that's around the table. CSS's `:has(div p)` wants the div inside it, which is written `table.contains(div.contains(p))`.
 - A relative is within reach unless a node strictly between the two matches the demand's boundary: one on the path, for ancestors and descendants, or a sibling in between. A boundary limits its own demand alone, and means the same wherever it's used.
 - A boundary on a demand about a parent, a child, or the previous or next sibling is dropped. The selector gets the id that it would have without one, and the boundary's tests aren't asked for its sake.
-- A selector that looks down at nodes that look back up, boundary nodes included, is rewritten to fit two passes, but that can double its steps for each condition on ancestors. Past a fixed amount of work, such a selector gets further passes instead. It's never refused, and its matches are the same. `pass_count` tells.
+- In an ordinary set, a selector that looks down at nodes that look back up, boundary nodes included, is rewritten to fit two passes, but that can double its steps for each condition on ancestors. Past a fixed amount of work, such a selector gets further passes instead, as it does from the start in a set that prefers them. It's never refused, and its matches are the same. `pass_count` tells.
 - A node test is a value of the user's own type, and two are the same test if they're equal.
 - No node is its own ancestor, descendant or sibling. The root has no siblings, so `nth` counts it as first and last.
 - Node tests are asked in document order, and in no promised order for one node. If one fails, the run ends with that failure.

@@ -118,6 +118,7 @@ await 2 is cut off from the ancestor while 0 by lambda 1
 | `Tree<Node>.of(root, children)` | Indexes any other tree. Node can be an id, or a borrow such as `read Expr`. |
 | `Tree<Node>.of_at_most(root, limit, children)` | Does the same, but fails with `TooManyNodes` if there are more nodes than the limit. |
 | `tree.node(id)`, `tree.parent(id)`, `tree.find(is_wanted)` | Go between your nodes and NodeIds. An id's `position` counts from 0 in document order. |
+| `SelectorSet<Test>.new()`, `.new(prefers_further_passes: true)` | Make an ordinary set, or one that takes further passes to save memory. See "What it costs". |
 | `set.add(selector)` | Merges a selector into the set, and returns its id, which is only good for that set. |
 | `set.run(tree, passes_test)` | Matches them all. Every test is asked about every node, so each has to cope with any node. |
 | `results.matches(id)`, `results.is_match(id, node)` | Return the matches in document order, or say whether one node is among them. |
@@ -158,9 +159,9 @@ linked = Tree<Int>.of_at_most(0, 1_000_000, node => links[node]) catch e {
 ## What it costs
 A run takes one upward and one downward pass, and keeps a bit per node for each of the set's `step_count()` steps.
 
-The one exception is a selector that looks down at nodes that look back up: one that asks about a parent or an ancestor, as `child`, `descendant` and `root` do, inside a demand about a child or a descendant, such as `contains`, or inside that demand's boundary. It's rewritten to fit two passes, but the work can double with each condition on ancestors, negated or not. Past a fixed amount of work it gets a third pass instead, or more if it's nested in others like it. Its matches are the same, and `pass_count()` tells. Such a selector can be small:
+The one exception is a selector that looks down at nodes that look back up: one that asks about a parent or an ancestor, as `child`, `descendant` and `root` do, inside a demand about a child or a descendant, such as `contains`, or inside that demand's boundary. An ordinary set rewrites it to fit two passes, but the work can double with each condition on ancestors, negated or not. Past a fixed amount of work it gets a third pass instead, or more if it's nested in others like it. Its matches are the same, and `pass_count()` tells. Such a selector can be small:
 
-| Alone in a set, `s.contains(inner)` where inner is | Passes |
+| Alone in an ordinary set, `s.contains(inner)` where inner is | Passes |
 |-|-|
 | `p` followed by `.having(:ancestor, …)` for each of five different tests | 2 |
 | the same for six different tests | 3 |
@@ -172,6 +173,16 @@ The one exception is a selector that looks down at nodes that look back up: one 
 
 With no boundaries, five operators inside the `contains` is the fewest that's known to take a third pass. A search of selectors with up to four found none.
 
+Each step takes 125 KB on a million nodes, so many rewritten selectors can fill memory. A set that's made with `SelectorSet<Test>.new(prefers_further_passes: true)` never rewrites one. It gives such a selector further passes, and at most two steps for each test or operator that's written. Other selectors still take two passes, common parts are still shared, and matches, witnesses and explanations are the same. Here are 1,000 rules like the table's first, from 100 cheap tests, on a million nodes:
+
+| Ancestors in each rule | An ordinary set | One that prefers further passes |
+|-|-|-|
+| 3 | 2 passes, 72,702 steps, 8 GB, 10 to 20 s | 3 passes, 5,202 steps, 0.6 GB, 1 s |
+| 5 | 2 passes, 585,102 steps, which would need some 70 GB | 3 passes, 7,202 steps, 0.8 GB, 1 s |
+| 6 | 3 passes, 8,202 steps, 1 GB, 1.5 s | 3 passes, 8,202 steps, 1 GB, 1.2 s |
+
+**Prefer further passes if you have many such rules, or large trees,** or if other people write the rules. A further pass only takes its own steps, and asks no node test again. Keep an ordinary set if it's the number of passes that matters to you. To choose, compare their `step_count()` before you run them.
+
 A thousand selectors with 100 cheap tests take about half a second and 350 MB on a million nodes, and up to twice as long with boundaries. A pass handles up to 64 nodes of a level at once, so a tree that's a single line of nodes is about 100 times slower. Neither a tree's depth nor a selector's is limited. A call of `witnesses` or `explain` searches a node's relatives, which at worst are the whole tree. To find the one that comes closest, `explain` takes them through that part of the selector together, and no node tries a reused part twice in one search. With 50,000 alternatives and 10,000 relatives, that takes about 50 ms.
 
 For a given selector, `witnesses_of_each` and `explain_each` take a time that's roughly in proportion to the tree plus the answers. With a small selector, each takes about a second for all of a million nodes, whether the tree is wide or deep, and two or three if most are cut off by a boundary. A very long selector gains less from sharing, and for a short list can take a few times as long as a loop would. What they share is dropped when the call returns.
@@ -179,14 +190,14 @@ For a given selector, `witnesses_of_each` and `explain_each` take a time that's 
 A selector can grow on either side of an operator, and 100,000 links take about 0.1 s to build. One that you use again afterwards is copied, so it's slow to use a long one twice at every link.
 
 ## What's proved
-These hold for every tree, and for every selector and set, however large, with boundaries and names or without.
+These hold for every tree, for every selector and both kinds of set, however large, with boundaries and names or without.
 
 ### Trees and matches
 - **The tree is yours.** It has your root, and each node has the children that your function gave, in that order. Each node has one position, and positions are document order.
 - **Indexing with a limit gives that whole tree if it fits, and fails if it doesn't.** It asks for children at most as many times as the limit, even if the links lead in a circle.
 - **A selector finds exactly the nodes that it describes,** as the table of selectors above says, each once and in document order, however many passes it takes. `is_match` agrees with the list.
 - **A demand with a boundary finds every fitting relative within reach, and none beyond.**
-- **A selector finds the same nodes alone as among others,** whatever is added before or after it.
+- **A selector finds the same nodes alone as among others,** whatever is added before or after it, and the same in both kinds of set.
 - **A run asks each test at most once per node,** and calls your function in no other way. Equal tests count as one. Witnesses and explanations can't ask again, since results don't hold your function.
 
 ### Witnesses and explanations
@@ -215,6 +226,7 @@ To read the claims, run `stet prove --list-claims`. meaning.stet and rows.stet d
 **Also only tested:**
 - that calls end without a panic, that tests are asked in document order, and that a failed test ends the run
 - that selectors share their common parts, how many passes and steps they take, and that names add none
+- that both kinds of set give the same witnesses and explanations
 - that long selectors are built and explained promptly, and how the time for many nodes grows
 - that a boundary on a parent, a child, or the previous or next sibling changes no explanation
 - which links a chain has, and that none is needless

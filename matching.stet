@@ -89,7 +89,12 @@ pub spec fn Results.is_described(
   node.position < @tree.size() and @set.nodes(selector, scene).has(@tree.slot(node))
 }
 
-pub fn SelectorSet.new() -> SelectorSet<Test> { SelectorSet { table: Terms(), planner: Planner() } }
+// An ordinary set rewrites a selector that looks down at nodes that look back up, to fit it into
+// two passes, which can take many steps. One that prefers further passes never does, and has the
+// same answers.
+pub fn SelectorSet.new(prefers_further_passes: Bool = false) -> SelectorSet<Test> {
+  SelectorSet { table: Terms(), planner: Planner(may_rewrite: not prefers_further_passes) }
+}
 
 // Adds a selector. One that was built in the same way as an earlier one gets the same id.
 pub fn SelectorSet.add(edit self, selector: Selector<Test>) -> SelectorId {
@@ -128,7 +133,8 @@ fn SelectorSet.bare(self, selector: SelectorId) -> SelectorId {
 pub fn SelectorSet.step_count(self) -> Size { @planner.plan.steps.size }
 
 // Returns how many passes a run takes. That's 2, unless a selector looks down at nodes that look
-// back up, and fitting it into two is too much work. Five conditions on ancestors can be enough.
+// back up, and either the set prefers further passes or fitting it into two is too much work. Five
+// conditions on ancestors can be too much.
 pub fn SelectorSet.pass_count(self) -> Size { @planner.plan.pass_count() }
 
 // Matches all the selectors. `passes_test` is asked about each distinct test once for every node,

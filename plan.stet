@@ -35,7 +35,7 @@ pub spec fn Step.holds(self, shape: Shape, grid: Grid, slot: Int) -> Bool {
   }
 }
 
-// Passes go upward and downward in turn. There are only two, unless a rewrite was given up.
+// Passes go upward and downward in turn. There are only two, unless a term went without a rewrite.
 pub type Pass = Size
 
 pub const first_upward: Pass = 0

@@ -17,6 +17,8 @@ pub type Planner {
   pub readonly plan: Plan,
   // By TermId.
   pub readonly steps: List<StepId>,
+  // If not, a term that doesn't fit two passes as it's written takes further ones.
+  may_rewrite: Bool,
   // Only has the terms that a rewrite has needed, since cases can be many.
   known_cases: Map<TermId, Cases> = Map(),
   // How much more work the current rewrite may do.
@@ -34,10 +36,10 @@ pub spec fn Planner.is_right(self, terms: [Term]) -> Bool {
   }
 }
 
-pub fn Planner.new() -> Planner {
+pub fn Planner.new(may_rewrite: Bool) -> Planner {
   claim result.steps.is_empty() and result.is_right([])
 
-  Planner { plan: Plan(), steps: [] }
+  Planner { plan: Plan(), steps: [], may_rewrite }
 }
 
 // Plans the terms that have been added to a table since the last call.
@@ -76,7 +78,7 @@ fn Planner.step_for(edit self, terms: [Term], id: TermId) -> StepId {
       ready =
         max(@plan.pass_of(@steps[a]), boundary.map(b => @plan.pass_of(@steps[b])) else first_upward)
       is_tangled = relation is :child | :descendant and ready == first_downward
-      if is_tangled and @rewrite(terms, id) is some(step) { return step }
+      if is_tangled and @may_rewrite and @rewrite(terms, id) is some(step) { return step }
       if boundary is some(b) { return @step_within(terms, id, relation, a, b) }
       step = @plan.has(relation, @steps[a])
       prove @ensures(

@@ -114,6 +114,7 @@ pub fn explain_with_names(
   their_name: Text,
   boundary: Int,
   boundary_name: Text,
+  prefers_further_passes: Bool,
   tree: Tree<Int>,
   answers: Answers,
   node: NodeId,
@@ -127,7 +128,7 @@ pub fn explain_with_names(
     }
   }
 
-  var set = SelectorSet<Int>.new()
+  var set = SelectorSet<Int>.new(prefers_further_passes)
   wanted = Selector<Int>.of(theirs).named(their_name)
   id = set.add(
     Selector<Int>.of(own).having(relation, wanted, Selector<Int>.of(boundary).named(boundary_name))
@@ -169,9 +170,11 @@ spec fn passes(tree: Tree<Int>, answers: Answers, slot: Int, test: Int) -> Bool 
   tree.nodes.get(slot) is some(node) and answers.has((node, test))
 }
 
-// A selector finds the same nodes alone as it does in any set, whatever is added before or after.
+// A selector finds the same nodes alone, in either kind of set, as it does in any other set,
+// whatever is added before or after.
 pub fn is_same_alone(
   selector: Selector<Int>,
+  prefers_further_passes: Bool,
   earlier: SelectorSet<Int>,
   later: [Selector<Int>],
   tree: Tree<Int>,
@@ -179,7 +182,7 @@ pub fn is_same_alone(
 ) -> Bool {
   claim result
 
-  var alone = SelectorSet<Int>.new(), crowd = copy earlier
+  var alone = SelectorSet<Int>.new(prefers_further_passes), crowd = copy earlier
   alone_id = alone.add(selector)
   crowd_id = crowd.add(selector)
   for other in later {

@@ -57,6 +57,24 @@ fn run_shape(name: Str, fan_out: Int, copies: Int) {
   confirm("{name}'s explanation", results.explain(ids[0][2], last).is_match)
 }
 
+// Runs 1,000 rules like "a section that contains a paragraph with these ancestors".
+fn run_further_passes(ancestors: Size, match_count: Int) {
+  start = Clock.monotonic()
+  var set = SelectorSet<Int>.new(prefers_further_passes: true)
+  ids = List.filled_by(1000, i => {
+    parts = List.filled_by(2 + ancestors, j => remainder((i + j * (1 + i / 100)) % 100))
+    var inner = copy parts[1]
+    for ancestor in parts[2..] { inner = inner.having(:ancestor, ancestor) }
+    set.add((copy parts[0]).contains(inner))
+  })
+
+  tree = tree_of(size, 8)
+  results = set.run(tree, has_remainder)
+  found = ids.sum(id => results.matches(id).size)
+  Console.print("{ancestors} ancestors: {set.step_count()} steps in {Clock.monotonic() - start}")
+  confirm("the rules with {ancestors} ancestors", found == match_count and set.pass_count() == 3)
+}
+
 // Nothing may recurse over a selector, or copy it at each link.
 fn run_long_selector() {
   links = 50_000
@@ -208,6 +226,8 @@ fn main() {
   run_shape("bushy", 8, 250)
   run_shape("flat", size, 250)
   run_shape("deep", 1, 10)
+  run_further_passes(3, 35)
+  run_further_passes(5, 0)
   run_long_selector()
   run_misses()
   for fan_out in [1, 8, size] { run_reports(fan_out) }

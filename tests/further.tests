@@ -1,13 +1,77 @@
 // A set that prefers further passes to rewriting a selector.
 
 import random
-import selectors { Relation, Selector, SelectorSet }
+import selectors { Link, Relation, Selector, SelectorSet }
 
-import ./drawn { draw_boundaries, draw_names, draw_recipe }
+import ./documents { id, parse, tag }
+import ./drawn { draw_boundaries, draw_document, draw_names, draw_recipe }
 import ./model { Recipe }
 
-// Returns the kind of set that takes the least memory.
-fn lean_set<Test: Key + Copy + Owned>() -> SelectorSet<Test> { SelectorSet.new() }
+test "a selector that looks down and back up takes a third pass, and has the same answers" {
+  (prefers_further_passes, passes) = each((false, 2), (true, 3))
+  var set = SelectorSet<Char>.new(prefers_further_passes)
+  added =
+    set.add(tag('s').contains(tag('p').having(:ancestor, tag('a')).having(:ancestor, tag('b'))))
+  expect set.pass_count() == passes
+
+  document = parse("a(s(b(p)) s(p))")
+  tree = document.tree()
+  results = set.run(tree, (node, letter) => document.passes(node, letter))
+  expect results.matches(added) == [id(1)]
+  expect try results.witnesses(added, id(1)) == [
+    Link { from: id(1), relation: :descendant, to: id(3) },
+    Link { from: id(3), relation: :ancestor, to: id(0) },
+    Link { from: id(3), relation: :ancestor, to: id(2) },
+  ]
+
+  why = results.explain(added, id(4))
+  expect why.outline(node => "{document.tags[node.position]} {node.position}") == """
+    s 4 has no descendant that fits, and p 5 comes closest
+      p 5 has no ancestor that fits, and s 4 comes closest
+        s 4 fails the test b
+    """
+}
+
+test "looking up in one selector and down in another takes two passes" {
+  var set = SelectorSet<Char>.new(prefers_further_passes: each(false, true))
+  _ = set.add(tag('s').descendant(tag('p')))
+  _ = set.add(tag('s').contains(tag('p')))
+  expect set.pass_count() == 2
+}
+
+test "both kinds of set give the model's matches, and the same witnesses and explanations" {
+  var rng = random.new(each(0..150))
+  document = draw_document(edit rng, 20, [:below, :below, :beside, :up_one, :up_two])
+  var ordinary = SelectorSet<Char>.new(), lean = SelectorSet<Char>.new(prefers_further_passes: true)
+  recipes = List.filled_by(6, i => {
+    bare = Recipe.contains(:any_node, draw_recipe(edit rng, 1 + i * i))
+    bounded = draw_boundaries(edit rng, bare)
+    draw_names(edit rng, bounded)
+  })
+
+  ids = recipes.map(recipe => (ordinary.add(recipe.selector()), lean.add(recipe.selector())))
+  tree = document.tree()
+  ours = ordinary.run(tree, (node, letter) => document.passes(node, letter))
+  theirs = lean.run(tree, (node, letter) => document.passes(node, letter))
+  nodes = List.filled_by(document.size(), node => id(node))
+  for i, (one, other) in ids {
+    expected = recipes[i].expected(document).map(node => id(node))
+    expect ours.matches(one) == expected and theirs.matches(other) == expected
+    expect ours.witnesses_of_each(one, nodes) == theirs.witnesses_of_each(other, nodes)
+    expect ours.explain_each(one, nodes) == theirs.explain_each(other, nodes)
+  }
+}
+
+test "common parts are still shared" {
+  var set = SelectorSet<Char>.new(prefers_further_passes: true)
+  inner = tag('a').descendant(tag('p'))
+  _ = set.add(tag('s').contains(inner))
+  steps = set.step_count()
+
+  // This needs the test for t, and the step that joins the two conditions.
+  _ = set.add(tag('t').contains(inner))
+  expect set.step_count() == steps + 2
+}
 
 // Adds 1,000 rules like "a section that contains a paragraph with these ancestors".
 fn add_rules(edit set: SelectorSet<Int>, ancestors: Size) {
@@ -21,7 +85,7 @@ fn add_rules(edit set: SelectorSet<Int>, ancestors: Size) {
 
 test "a thousand rules about ancestors inside a contains take a few steps each" {
   (ancestors, most_steps) = each((3, 8000), (5, 10_000))
-  var set = lean_set<Int>()
+  var set = SelectorSet<Int>.new(prefers_further_passes: true)
   add_rules(edit set, ancestors)
   expect set.step_count() < most_steps
   expect set.pass_count() == 3
@@ -34,7 +98,7 @@ test "an ordinary set keeps them to two passes, with more steps" {
 }
 
 test "any selector takes at most two steps for each part that's written" {
-  var rng = random.new(each(0..300)), set = lean_set<Char>()
+  var rng = random.new(each(0..300)), set = SelectorSet<Char>.new(prefers_further_passes: true)
   inner = draw_recipe(edit rng, 1 + rng.below(each(8, 60)))
   recipe = draw_boundaries(edit rng, Recipe.contains(:tag(:a), inner))
   steps = set.step_count()
@@ -43,7 +107,7 @@ test "any selector takes at most two steps for each part that's written" {
 }
 
 test "one that doesn't look down at nodes that look back up takes two passes" {
-  var rng = random.new(1), set = lean_set<Char>()
+  var rng = random.new(1), set = SelectorSet<Char>.new(prefers_further_passes: true)
   for _ in 0..2000 {
     bare = draw_recipe(edit rng, rng.below(10))
     recipe = draw_boundaries(edit rng, bare)
