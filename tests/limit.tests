@@ -1,6 +1,6 @@
 // Indexing with a limit on the number of nodes.
 
-import selectors { Selector, SelectorSet, TooManyNodes, Tree }
+import selectors { NodeLimit, Selector, SelectorSet, TooManyNodes, Tree }
 
 import ./documents { id }
 
@@ -70,4 +70,32 @@ test "a node that's given twice counts twice, though there's no circle" {
     expect asked <= 1_000_000
     if node < 40 { [node + 1, node + 1] } else { [] }
   }) fails TooManyNodes { limit: 1_000_000 }
+}
+
+data MissingNode { node: Int }
+
+// Indexes a file's links, and notes each node whose children are asked for.
+fn index_file(links: [List<Int>], limit: NodeLimit, edit asked: List<Int>) -> Tree<Int> {
+  Tree<Int>.of_at_most(0, limit, node => {
+    asked.push(node)
+    links.get(node) else fail MissingNode { node }
+  })
+}
+
+test "a link to a missing node gives the user's own failure" {
+  var asked = List<Int>()
+  expect index_file([[1], [7], []], 1000, edit asked) fails MissingNode { node: 7 }
+  expect asked == [0, 1, 7]
+}
+
+test "too many nodes are met first, if the link to the missing one is over the limit" {
+  var asked = List<Int>()
+  expect index_file([[1], [7], []], 2, edit asked) fails TooManyNodes { limit: 2 }
+  expect asked == [0, 1]
+}
+
+test "a function that can fail still indexes a sound file, and still refuses a circle" {
+  var asked = List<Int>()
+  expect index_file([[1], [2], []], 1000, edit asked).size() == 3
+  expect index_file([[1], [2], [0]], 1000, edit asked) fails TooManyNodes { limit: 1000 }
 }
