@@ -240,11 +240,18 @@ fn users_function(node: Int, test: Int, answers: Map<(Int, Int), Bool>) -> Bool 
   answers.get((node, test)) else fail NoAnswer {}
 }
 
-// Whatever the links are, children are asked for at most as many times as the limit.
+// Whatever the links are, children are asked for at most as many times as the limit. If the user's
+// function fails, it isn't asked again, and the caller gets its failure.
 pub fn index_links(links: Map<Int, List<Int>>, limit: NodeLimit) {
   claim linked_from.calls.size <= limit
+  claim before linked_from(_, _) { not linked_from failed }
+  claim (linked_from failed) == (fails MissingNode)
 
   _ = Tree<Int>.of_at_most(0, limit, node => linked_from(links, node))
 }
 
-fn linked_from(links: Map<Int, List<Int>>, node: Int) -> List<Int> { links.get(node) else [] }
+pub data MissingNode { node: Int }
+
+fn linked_from(links: Map<Int, List<Int>>, node: Int) -> List<Int> {
+  links.get(node) else fail MissingNode { node }
+}

@@ -99,3 +99,41 @@ test "a function that can fail still indexes a sound file, and still refuses a c
   expect index_file([[1], [2], []], 1000, edit asked).size() == 3
   expect index_file([[1], [2], [0]], 1000, edit asked) fails TooManyNodes { limit: 1000 }
 }
+
+type Outcome = whole(Int) | missing(Int) | too_many
+
+// The file has the nodes below `size`, so any of its links may lead to a missing one.
+test "any damaged file gives its whole tree or the first fault, and nothing is asked after that" (
+  links: List<(Vertex, Vertex)>,
+  size: Vertex,
+) {
+  file = List.filled_by(size, node => linked_from(links, node))
+  for limit in 1..=40 {
+    var asked = List<Int>()
+    outcome: Outcome = Outcome.whole(index_file(file, limit, edit asked).size()) catch problem {
+      match problem {
+        MissingNode { node } => :missing(node)
+        TooManyNodes(_) => :too_many
+      }
+    }
+
+    expect (outcome, asked) == first_fault(file, limit)
+  }
+}
+
+// Goes through a file level by level. Also returns the nodes whose children that takes.
+fn first_fault(file: [List<Int>], limit: Int) -> (Outcome, List<Int>) {
+  var level: List<Int> = [0], asked = List<Int>(), size = 1
+  while not level.is_empty() {
+    for node in level {
+      asked.push(node)
+      if node >= file.size { return (:missing(node), asked) }
+      size += file[node].size
+      if size > limit { return (:too_many, asked) }
+    }
+
+    level = level.flat_map(node => file[node])
+  }
+
+  (:whole(size), asked)
+}
