@@ -12,7 +12,7 @@
 9. An explanation asks no node test again, and stays prompt for a selector that's very long or reuses a part many times.
 10. A node gets the same witnesses and the same explanation whether it's asked about alone or among others.
 11. Asking about many nodes asks no node test again.
-12. Indexing with a limit gives the whole tree if it fits, and fails if it doesn't.
+12. Indexing with a limit gives the whole tree if it fits and the user's function doesn't fail. Otherwise it fails, and never gives part of a tree.
 13. A demand with a boundary finds every fitting relative within reach and none beyond, and no witness link crosses its boundary.
 14. A node that's said to cut off a relative really lies between the two and matches the boundary, and that relative really fits.
 15. A name changes no match and no witness.
@@ -29,7 +29,7 @@
 - A node test is a value of the user's own type, and two are the same test if they're equal.
 - No node is its own ancestor, descendant or sibling. The root has no siblings, so `nth` counts it as first and last.
 - Node tests are asked in document order, and in no promised order for one node. If one fails, the run ends with that failure.
-- A node that `children` gives in two places counts as two nodes. Indexing with a limit fails as soon as the children given so far put it over, and doesn't say whether there was a circle.
+- A node that `children` gives in two places counts as two nodes. Indexing with a limit fails as soon as the children given so far put it over, and doesn't say whether there was a circle. It asks for children level by level, and that order decides whether it meets the user's failure or too many nodes first.
 - Adding a selector that was built in the same way as an earlier one, with the same names in the same places, returns the same id. One that differs only in its names gets an id of its own, and shares all of the earlier one's steps.
 - A name is any text, even an empty one or one with line breaks, and is shown as it was given. It's only a label, so two different parts may have the same one.
 - The witness is the nearest ancestor or sibling that fits, or the first child or descendant in document order, among those within reach. Of the two sides of an `or_else`, it's from the first that fits. What a selector rules out has no witness, and nor has a boundary.

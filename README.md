@@ -116,7 +116,7 @@ await 2 is cut off from the ancestor while 0 by lambda 1
 |-|-|
 | `nested_tree(root, node => node.children)` | Indexes a tree whose nodes hold lists of their children, without copying them. |
 | `Tree<Node>.of(root, children)` | Indexes any other tree. Node can be an id, or a borrow such as `read Expr`. |
-| `Tree<Node>.of_at_most(root, limit, children)` | Does the same, but fails with `TooManyNodes` if there are more nodes than the limit. |
+| `Tree<Node>.of_at_most(root, limit, children)` | Does the same, but fails with `TooManyNodes` if there are more nodes than the limit, or with your own failure if `children` fails. |
 | `tree.node(id)`, `tree.parent(id)`, `tree.find(is_wanted)` | Go between your nodes and NodeIds. An id's `position` counts from 0 in document order. |
 | `SelectorSet<Test>.new()`, `.new(prefers_further_passes: true)` | Make an ordinary set, or one that takes further passes to save memory. See "What it costs". |
 | `set.add(selector)` | Merges a selector into the set, and returns its id, which is only good for that set. |
@@ -148,12 +148,38 @@ for explanation in results.explain_each(striped, rows) {
 
 ### Links that can't be trusted
 Use `Tree.of_at_most` for links that come from a file or a peer. `Tree.of` and `nested_tree` have no limit, so links that lead in a circle would fill memory. The limit is at least 1, and `children` is called at most that many times. A node that's given in two places counts twice.
+
+Here `children` may fail, with a failure of your own. Indexing then stops and hands it back. You get the whole tree or the first failure that's met, and never part of a tree.
 ```stet
-links: List<List<Int>> = [[1], [2], [0]]
-linked = Tree<Int>.of_at_most(0, 1_000_000, node => links[node]) catch e {
-  Log.line("the file has a circle, or more than {e.limit} nodes")
-  return
+import local/selectors { TooManyNodes, Tree }
+
+data MissingNode { node: Int }
+
+fn check_links(links: List<List<Int>>) {
+  tree = Tree<Int>.of_at_most(0, 1_000_000, node => {
+    links.get(node) else fail MissingNode { node }
+  }) catch problem {
+    match problem {
+      MissingNode { node } => Console.print("the file links to node {node}, which isn't there")
+      TooManyNodes { limit } => Console.print("the file has a circle, or more than {limit} nodes")
+    }
+
+    return
+  }
+
+  Console.print("the file has {tree.size()} nodes")
 }
+
+fn main() {
+  check_links([[1], [2], []])
+  check_links([[1], [7], []])
+  check_links([[1], [2], [0]])
+}
+```
+```text
+the file has 3 nodes
+the file links to node 7, which isn't there
+the file has a circle, or more than 1000000 nodes
 ```
 
 ## What it costs
@@ -194,7 +220,7 @@ These hold for every tree, for every selector and both kinds of set, however lar
 
 ### Trees and matches
 - **The tree is yours.** It has your root, and each node has the children that your function gave, in that order. Each node has one position, and positions are document order.
-- **Indexing with a limit gives that whole tree if it fits, and fails if it doesn't.** It asks for children at most as many times as the limit, even if the links lead in a circle.
+- **Indexing with a limit gives that whole tree if it fits, and fails if it doesn't.** It never gives part of a tree. It asks for children at most as many times as the limit, even if the links lead in a circle. If your function fails, it isn't asked again, and indexing fails with that type of failure.
 - **A selector finds exactly the nodes that it describes,** as the table of selectors above says, each once and in document order, however many passes it takes. `is_match` agrees with the list.
 - **A demand with a boundary finds every fitting relative within reach, and none beyond.**
 - **A selector finds the same nodes alone as among others,** whatever is added before or after it, and the same in both kinds of set.
@@ -225,6 +251,7 @@ To read the claims, run `stet prove --list-claims`. meaning.stet and rows.stet d
 
 **Also only tested:**
 - that calls end without a panic, that tests are asked in document order, and that a failed test ends the run
+- that indexing hands back your failure unchanged, and which comes first of that and too many nodes
 - that selectors share their common parts, how many passes and steps they take, and that names add none
 - that both kinds of set give the same witnesses and explanations
 - that long selectors are built and explained promptly, and how the time for many nodes grows

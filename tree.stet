@@ -29,11 +29,12 @@ pub data TooManyNodes { limit: NodeLimit }
 
 // Does what `of` does, for links that can't be trusted. It fails if there are more nodes than the
 // limit, as there are if the links lead in a circle, and calls `children` at most that many times.
-pub fn Tree.of_at_most<Node: Copy>(
+// If `children` fails first, as it may for a node that's missing, this stops with that failure.
+pub fn Tree.of_at_most<Node: Copy, E>(
   take root: Node,
   limit: NodeLimit,
-  children: fn(take Node) -> List<Node>,
-) -> Tree<Node> fails TooManyNodes {
+  children: fn(take Node) -> List<Node> fails E,
+) -> Tree<Node> fails TooManyNodes | E {
   claim if succeeds {
     result.is_given_by(old root, children) and result.size() <= limit
   }
@@ -48,7 +49,7 @@ pub fn Tree.of_at_most<Node: Copy>(
     spec starts = child_starts + [nodes.size]
 
     invariant every s in 0..child_starts.size {
-      identical(nodes[starts[s]..starts[s + 1]], children(nodes[s]))
+      children(nodes[s]) returns given and identical(nodes[starts[s]..starts[s + 1]], given)
     }
 
     invariant nodes.size <= limit
@@ -74,13 +75,14 @@ spec fn Tree.begins_with(self, nodes: [Node], child_starts: [Int]) -> Bool {
 }
 
 // Says that the tree is the user's: it has their root, and each node has their children, in order.
-pub spec fn Tree.is_given_by<Node: Copy>(
+pub spec fn Tree.is_given_by<Node: Copy, E>(
   self,
   root: Node,
-  children: fn(take Node) -> List<Node>,
+  children: fn(take Node) -> List<Node> fails E,
 ) -> Bool {
   identical(@nodes[0], root) and every slot, node in @nodes {
-    identical(@nodes[@shape.first_child(slot)..@shape.first_child(slot + 1)], children(node))
+    children(node) returns given
+      and identical(@nodes[@shape.first_child(slot)..@shape.first_child(slot + 1)], given)
   }
 }
 
