@@ -211,6 +211,8 @@ Each step takes 125 KB on a million nodes, so many rewritten selectors can fill 
 
 A thousand selectors with 100 cheap tests take about half a second and 350 MB on a million nodes, and up to twice as long with boundaries. A pass handles up to 64 nodes of a level at once, so a tree that's a single line of nodes is about 100 times slower. Neither a tree's depth nor a selector's is limited. A call of `witnesses` or `explain` searches a node's relatives, which at worst are the whole tree. To find the one that comes closest, `explain` takes them through that part of the selector together, and no node tries a reused part twice in one search. With 50,000 alternatives and 10,000 relatives, that takes about 50 ms.
 
+With a boundary, a search takes at most a few times as long as it would with none, whether or not any node matches the boundary. The limit is where the boundary changes the answer. If it cuts off a relative that fits and is close by, the search goes on through all those within reach, as it would if that relative didn't fit. The explanation then also has to say why the node in the way matches the boundary.
+
 For a given selector, `witnesses_of_each` and `explain_each` take a time that's roughly in proportion to the tree plus the answers. With a small selector, each takes about a second for all of a million nodes, whether the tree is wide or deep, and two or three if most are cut off by a boundary. A very long selector gains less from sharing, and for a short list can take a few times as long as a loop would. What they share is dropped when the call returns.
 
 A selector can grow on either side of an operator, and 100,000 links take about 0.1 s to build. One that you use again afterwards is copied, so it's slow to use a long one twice at every link.

@@ -115,22 +115,56 @@ fn Results.closest(self, slot: Size, search: Search) -> Size? {
   claim @is_closest(slot, search, result)
 
   Search { relation, term, boundary, must_fit } = search
-  if boundary is not none { return @closest_among(@candidates(slot, search), search) }
-
-  if @nearest(slot, relation, @row(term)) is some(relative) { return relative }
+  if @nearest_in_reach(slot, relation, boundary, @row(term)) is some(relative) { return relative }
   if must_fit { return none }
-  if not @can_be_partly_met(term) { return @nearest(slot, relation, always) }
-  @closest_miss(@tree.shape.relatives(slot, relation), relation, term)
+  if not @can_be_partly_met(term) { return @nearest_in_reach(slot, relation, boundary, always) }
+  @closest_miss(@candidates(slot, search), relation, term)
 }
 
-// Returns the relatives that a search has to choose from.
-fn Results.candidates(self, slot: Size, search: Search) -> List<Span> {
-  claim if search.boundary is not none { @are_candidates(slot, search, result) }
+// Does what `nearest` does, for the relatives within reach.
+fn Results.nearest_in_reach(
+  self,
+  slot: Size,
+  relation: Relation,
+  boundary: TermId?,
+  row: StepId,
+) -> Size? {
+  require slot < @tree.size()
+  claim if result is some(found) {
+    @reaches(slot, relation, boundary, found) and @grid.bit(row, found)
+  }
 
-  boundary = search.boundary else return @tree.shape.relatives(slot, search.relation)
-  (stops, wanted) = (@row(boundary), @row(search.term))
-  proof reach_by_row(self, search.relation, boundary, stops)
-  @tree.shape.search_in_reach(slot, search.relation, @grid, stops, wanted)
+  claim every s in 0..@tree.size() {
+    if @reaches(slot, relation, boundary, s) and @grid.bit(row, s) {
+      result is some(found) and not @tree.shape.is_nearer(relation, s, found)
+    }
+  }
+
+  stops = @row(boundary else return @nearest(slot, relation, row))
+  proof reach_by_row(self, relation, boundary, stops)
+  match relation {
+    :ancestor => @tree.shape.find_ancestor(slot, @grid, stops, row)
+    :descendant => @tree.shape.find_descendant(slot, @grid, stops, row)
+    :earlier_sibling | :later_sibling => {
+      // The sibling comes first, since it may be much nearer than any boundary node.
+      found = try @nearest(slot, relation, row)
+      between = Span { start: min(slot, found) + 1, end: max(slot, found) }
+      if @grid.first(stops, between) is none { found } else { none }
+    }
+    :parent | :child | :previous_sibling | :next_sibling => @nearest(slot, relation, row)
+  }
+}
+
+// Returns the relatives within reach, in order of their slots.
+fn Results.candidates(self, slot: Size, search: Search) -> List<Span> {
+  claim every span in result { @tree.shape.fits(span) }
+  claim every s in 0..@tree.size() {
+    covers(result, s) == @reaches(slot, search.relation, search.boundary, s)
+  }
+
+  stops = @row(search.boundary else return @tree.shape.relatives(slot, search.relation))
+  proof reach_by_row(self, search.relation, search.boundary, stops)
+  @tree.shape.relatives_in_reach(slot, search.relation, @grid, stops)
 }
 
 // Takes relatives that all miss the term.

@@ -33,61 +33,45 @@ internal fn Shape.later_in_reach(self, slot: Size, grid: Grid, boundary: Size) -
   Span { start: later.start, end: last + 1 }
 }
 
-// Returns the relatives within reach. It may leave out those that aren't as near as one that's in
-// the row `wanted`.
-internal fn Shape.search_in_reach(
+// Does what `relatives` does, for those within reach.
+internal fn Shape.relatives_in_reach(
   self,
   slot: Size,
   relation: Relation,
   grid: Grid,
   boundary: Size,
-  wanted: Size,
 ) -> List<Span> {
   require slot < @size()
   proved require @size() <= grid.width()
-  claim @is_search(slot, relation, grid.row(boundary), grid.row(wanted), result)
+  claim @are_reached(slot, relation, grid.row(boundary), result)
 
   proof sibling_reach(self, grid, boundary, slot)
   match relation {
-    :ancestor => @search_ancestors(slot, grid, boundary, wanted)
-    :descendant => @search_descendants(slot, grid, boundary, wanted)
+    :ancestor => @ancestors_in_reach(slot, grid, boundary)
+    :descendant => @descendants_in_reach(slot, grid, boundary)
     :earlier_sibling => [@earlier_in_reach(slot, grid, boundary)]
     :later_sibling => [@later_in_reach(slot, grid, boundary)]
     :parent | :child | :previous_sibling | :next_sibling => @relatives(slot, relation)
   }
 }
 
-internal spec fn Shape.is_search(
+// Says that the spans have just the relatives within reach.
+internal spec fn Shape.are_reached(
   self,
   slot: Int,
   relation: Relation,
   boundary: Row,
-  wanted: Row,
   spans: [Span],
 ) -> Bool {
-  @are_runs(relation, spans)
-    and (every s in 0..@size() {
-      if covers(spans, s) { boundary.lets_reach(self, slot, relation, s) }
-    })
-    and every s in 0..@size() {
-      if boundary.lets_reach(self, slot, relation, s) {
-        covers(spans, s) or any found in 0..@size() {
-          covers(spans, found) and wanted.has(found) and @is_nearer(relation, found, s)
-        }
-      }
-    }
+  (every span in spans { @fits(span) }) and every s in 0..@size() {
+    covers(spans, s) == boundary.lets_reach(self, slot, relation, s)
+  }
 }
 
-fn Shape.search_ancestors(
-  self,
-  slot: Size,
-  grid: Grid,
-  boundary: Size,
-  wanted: Size,
-) -> List<Span> {
+fn Shape.ancestors_in_reach(self, slot: Size, grid: Grid, boundary: Size) -> List<Span> {
   require slot < @size()
   proved require @size() <= grid.width()
-  claim @is_search(slot, :ancestor, grid.row(boundary), grid.row(wanted), result)
+  claim @are_reached(slot, :ancestor, grid.row(boundary), result)
 
   spec stops = grid.row(boundary)
   var spans = List<Span>(), below = slot
@@ -99,40 +83,132 @@ fn Shape.search_ancestors(
 
     proof steps_up(self, stops, below)
     spans.push(Span.of(ancestor))
-    if grid.has(wanted, ancestor) or grid.has(boundary, ancestor) { return spans }
+    if grid.has(boundary, ancestor) { break }
     below = ancestor
+  }
+
+  spans.reverse()
+  spans
+}
+
+// Goes level by level, so a level is one span unless boundary nodes leave gaps in it.
+fn Shape.descendants_in_reach(self, slot: Size, grid: Grid, boundary: Size) -> List<Span> {
+  require slot < @size()
+  proved require @size() <= grid.width()
+  claim @are_reached(slot, :descendant, grid.row(boundary), result)
+
+  var spans: List<Span> = [@children(Span.of(slot))], done = 0
+  while done < spans.size {
+    @add_open_children(spans[done], grid, boundary, edit spans)
+    done += 1
   }
 
   spans
 }
 
-fn Shape.search_descendants(
+// Adds the children of those parents that aren't boundary nodes.
+inline fn Shape.add_open_children(
+  self,
+  parents: Span,
+  grid: Grid,
+  boundary: Size,
+  edit spans: List<Span>,
+) {
+  proved require @size() <= grid.width(), @fits(parents)
+
+  var rest = @children(parents)
+  while rest.start < rest.end {
+    // Starting from a child skips the boundary nodes that are leaves, which leave no gap.
+    others = Span { start: @parents[rest.start], end: parents.end }
+    stop = grid.first(boundary, others) else {
+      spans.push(rest)
+      return
+    }
+
+    gap = @children(Span.of(stop))
+    if rest.start < gap.start { spans.push(Span { start: rest.start, end: gap.start }) }
+    rest.start = gap.end
+  }
+}
+
+// Says that a choice is the nearest relative within reach that's wanted, and is only none if there
+// aren't any.
+internal spec fn Shape.is_nearest(
+  self,
+  slot: Int,
+  relation: Relation,
+  boundary: Row,
+  wanted: Row,
+  choice: Size?,
+) -> Bool {
+  (if choice is some(found) {
+    boundary.lets_reach(self, slot, relation, found) and wanted.has(found)
+  })
+    and every s in 0..@size() {
+      if boundary.lets_reach(self, slot, relation, s) and wanted.has(s) {
+        choice is some(found) and not @is_nearer(relation, s, found)
+      }
+    }
+}
+
+// Returns the nearest ancestor within reach that's in the row `wanted`.
+internal fn Shape.find_ancestor(
   self,
   slot: Size,
   grid: Grid,
   boundary: Size,
   wanted: Size,
-) -> List<Span> {
+) -> Size? {
   require slot < @size()
   proved require @size() <= grid.width()
-  claim @is_search(slot, :descendant, grid.row(boundary), grid.row(wanted), result)
+  claim @is_nearest(slot, :ancestor, grid.row(boundary), grid.row(wanted), result)
+
+  spec stops = grid.row(boundary)
+  var below = slot
+  while @parent(below) is some(ancestor) {
+    invariant every s in 0..@size() {
+      if grid.bit(wanted, s) {
+        stops.lets_reach(self, below, :ancestor, s) == stops.lets_reach(self, slot, :ancestor, s)
+      }
+    }
+
+    proof steps_up(self, stops, below)
+    if grid.has(wanted, ancestor) { return ancestor }
+    if grid.has(boundary, ancestor) { return none }
+    below = ancestor
+  }
+
+  none
+}
+
+// Returns the first descendant within reach that's in the row `wanted`.
+internal fn Shape.find_descendant(
+  self,
+  slot: Size,
+  grid: Grid,
+  boundary: Size,
+  wanted: Size,
+) -> Size? {
+  require slot < @size()
+  proved require @size() <= grid.width()
+  claim @is_nearest(slot, :descendant, grid.row(boundary), grid.row(wanted), result)
 
   spec stops = grid.row(boundary)
   proof descendants_are_together(self, slot)
-  var spans = List<Span>(), position = @positions[slot] + 1
+  var position = @positions[slot] + 1
   while position < @positions[slot] + @subtree_sizes[slot] {
-    invariant @is_clear_at(stops, slot, position) and @are_runs(:descendant, spans)
+    invariant @is_clear_at(stops, slot, position)
     invariant every s in 0..@size() {
-      covers(spans, s)
-        == (@positions[s] < position and stops.lets_reach(self, slot, :descendant, s))
+      if @positions[s] < position and stops.lets_reach(self, slot, :descendant, s) {
+        not grid.bit(wanted, s)
+      }
     }
 
     descendant = @slots[position]
     proof steps_down(self, stops, slot, position, descendant)
-    spans.push(Span.of(descendant))
-    if grid.has(wanted, descendant) { return spans }
+    if grid.has(wanted, descendant) { return descendant }
     position += if grid.has(boundary, descendant) { @subtree_sizes[descendant] } else { 1 }
   }
 
-  spans
+  none
 }

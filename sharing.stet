@@ -85,7 +85,10 @@ fn Memo.closest(edit self, slot: Size, search: Search) -> Size? {
     return results.closest_by_landmarks(slot, search, edit found.choices)
   }
 
-  found.searched += results.candidates(slot, search).sum(span => span.end - span.start)
+  // A search among siblings may look past their boundary.
+  is_sideways = search.relation is :earlier_sibling | :later_sibling
+  counted = if is_sideways { Search { ..search, boundary: none } } else { search }
+  found.searched += results.candidates(slot, counted).sum(span => span.end - span.start)
   choice = results.closest(slot, search)
   found.choices[slot] = choice
   choice

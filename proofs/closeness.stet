@@ -165,23 +165,6 @@ spec fn is_taken_from(before: [Attempt], first: Attempt, left: [Attempt]) -> Boo
     }
 }
 
-// The spans have the relatives within reach, apart from some that a nearer one that fits beats.
-spec fn Results.are_candidates(self, slot: Int, search: Search, spans: [Span]) -> Bool {
-  @tree.shape.are_runs(search.relation, spans)
-    and (every s in 0..@tree.size() {
-      if covers(spans, s) { @reaches(slot, search.relation, search.boundary, s) }
-    })
-    and every s in 0..@tree.size() {
-      if @reaches(slot, search.relation, search.boundary, s) {
-        covers(spans, s) or any found in 0..@tree.size() {
-          covers(spans, found)
-            and @fits(search.term, found)
-            and @tree.shape.is_nearer(search.relation, found, s)
-        }
-      }
-    }
-}
-
 // A row that has just the boundary's nodes gives the same reach.
 proof fn reach_by_row<Node, Test: Key + Copy + Owned>(
   results: Results<Node, Test>,

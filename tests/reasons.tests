@@ -46,6 +46,15 @@ test "so does one with boundaries, which may share parts with what's wanted" {
   ])
 }
 
+test "so does one whose boundary nodes leave gaps in levels that span several words" {
+  var rng = random.new(each(0..6))
+  var moves = List.filled(each(3, 30), Move.beside)
+  moves.extend([:below, :up_one])
+  document = draw_document(edit rng, 140, moves)
+  wanted = each(Recipe.also(:tag(:a), :tag(:b)), :also(:also(:tag(:a), :tag(:b)), :root))
+  expect_reasons(document, [:having_within(:any_node, :descendant, wanted, :tag(:c))])
+}
+
 test "so does one with names, whose parts also come up bare and under other names" {
   var rng = random.new(each(0..200))
   document = draw_document(edit rng, 12, [:below, :below, :beside, :beside, :beside, :up_one])
