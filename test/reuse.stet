@@ -1,7 +1,7 @@
 // Checks that a selector that reuses a part at each link is explained as promptly if that part has
 // two conditions as if it has one.
 
-import selectors { NodeId, Selector, SelectorSet, Tree }
+import selectors { NodeId, Relation, Selector, SelectorSet, Tree }
 
 import ./pace { confirm, expect_pace, tree_of }
 
@@ -45,4 +45,37 @@ fn check_siblings_after() {
   confirm("the number of reasons", reason_count == 4_002_001)
 }
 
-fn main() { check_siblings_after() }
+// The ways to write "itself, or else a node that has it as such a relative".
+type Way = plain | reversed | named | bounded | narrowed | with_own_test
+
+fn grown(take part: Selector<Char>, relation: Relation, way: Way) -> Selector<Char> {
+  any_node = Selector<Char>.any_node()
+  match way {
+    :plain => (copy part).or_else(any_node.having(relation, part))
+    :reversed => any_node.having(relation, part).or_else(part)
+    :named => (copy part).or_else(any_node.having(relation, part)).named("near one")
+    :bounded => (copy part).or_else(any_node.having(relation, part, boundary: Selector.of('z')))
+    :narrowed => (copy part).or_else(any_node.having(relation, part.also(a())))
+    :with_own_test => (copy part).or_else(a().having(relation, part))
+  }
+}
+
+// A few relatives in that direction are enough, since each is searched again for every link.
+fn check_every_way(relation: Relation) {
+  size = 12
+  tree =
+    tree_of(size, if relation is :parent | :ancestor | :child | :descendant { 1 } else { size })
+  looks_back = relation is :parent | :ancestor | :previous_sibling | :earlier_sibling
+  node = NodeId { position: if looks_back { size - 1 } else { 1 } }
+  for way in Way.all {
+    // README.md gives this limit: several relatives have to be compared at each link.
+    is_only_one = relation is :parent | :previous_sibling | :next_sibling
+    if way is :with_own_test and not is_only_one { continue }
+    _ = check_reuse("a {way} {relation}", tree, node, 1000, part => grown(part, relation, way))
+  }
+}
+
+fn main() {
+  for relation in Relation.all { check_every_way(relation) }
+  check_siblings_after()
+}
