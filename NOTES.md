@@ -9,7 +9,7 @@
 6. A chain of witnesses is real: each link joins two nodes that are related as it says.
 7. An explanation says only what's true of the tree, and never disagrees with the matches.
 8. No relative of that kind within reach met more conditions in a row than the one that's said to come closest.
-9. An explanation asks no node test again, and stays prompt for a selector that's very long or reuses a part many times.
+9. An explanation asks no node test again, and stays prompt for a selector that's very long or reuses a part many times, within the limits that README.md gives.
 10. A node gets the same witnesses and the same explanation whether it's asked about alone or among others.
 11. Asking about many nodes asks no node test again.
 12. Indexing with a limit gives the whole tree if it fits and the user's function doesn't fail. Otherwise it fails, and never gives part of a tree.

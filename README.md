@@ -213,6 +213,10 @@ A thousand selectors with 100 cheap tests take about half a second and 350 MB on
 
 With a boundary, a search takes at most a few times as long as it would with none, whether or not any node matches the boundary. The limit is where the boundary changes the answer. If it cuts off a relative that fits and is close by, the search goes on through all those within reach, as it would if that relative didn't fit. The explanation then also has to say why the node in the way matches the boundary.
 
+A selector may reuse a part at each link, as `s = s.or_else(s.next_sibling(any_node))` does. With 2,000 such links and 3,000 siblings, an explanation of 4 million reasons takes a second or two, however many conditions `s` began with. There are two limits, and neither applies to a parent, or to the previous or next sibling:
+- If each link has a test of its own, as in `s.or_else(s.later_sibling(row))`, each search takes its relatives through all the earlier links, and the time grows with the cube of their number. 500 links on 3,000 nodes take 4 to 8 s.
+- Relatives only have to be compared if a part has several conditions. On a line of nodes, that takes about ten times as long as a search for one test, whether or not the part is reused.
+
 For a given selector, `witnesses_of_each` and `explain_each` take a time that's roughly in proportion to the tree plus the answers. With a small selector, each takes about a second for all of a million nodes, whether the tree is wide or deep, and two or three if most are cut off by a boundary. A very long selector gains less from sharing, and for a short list can take a few times as long as a loop would. What they share is dropped when the call returns.
 
 A selector can grow on either side of an operator, and 100,000 links take about 0.1 s to build. One that you use again afterwards is copied, so it's slow to use a long one twice at every link.

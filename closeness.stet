@@ -19,6 +19,18 @@ fn count_conditions(term: Term, counts: [Count]) -> Count {
   }
 }
 
+// A term's *core* is the part that decides how close a miss comes. It leaves out the names around
+// it, and the alternatives that can't be partly met, so a search skips any number of those at once.
+// This takes the counts and the cores of the terms before this one.
+fn core_of(id: TermId, term: Term, counts: [Count], cores: [TermId]) -> TermId {
+  match term {
+    :named(_, a) => cores[a]
+    :either(a, b) if counts[b] <= 1 => cores[a]
+    :either(a, b) if counts[a] <= 1 => cores[b]
+    else => id
+  }
+}
+
 // Relatives go through a term together, but can split up into as many attempts as there are nodes.
 // Taking this many blocks at a time keeps each of those attempts small.
 const batch_size = 64
@@ -176,6 +188,9 @@ fn Results.closest_miss(self, spans: List<Span>, relation: Relation, term: TermI
 
   claim @is_best(relation, term, result, other => covers(spans, other))
 
+  // Taking a lone relative through a long term would only show that it has no rival.
+  if spans is [only] and only.end == only.start + 1 { return only.start }
+
   blocks = blocks_of(spans)
   var finalists = List<(Count, Size)>()
   for start in 0..blocks.size by batch_size {
@@ -246,6 +261,16 @@ fn Results.can_be_partly_met(self, term: TermId) -> Bool {
 
   proof misses_fall_short(self)
   @set.condition_counts[term] > 1
+}
+
+fn Results.core(self, term: TermId) -> TermId {
+  claim result <= term and every slot in 0..@tree.size() {
+    if not @fits(term, slot) {
+      not @fits(result, slot) and @score(result, slot) == @score(term, slot)
+    }
+  }
+
+  @set.cores[term]
 }
 
 // Some nodes of a batch, which met this many conditions on their way to a term, and miss it.
@@ -368,12 +393,12 @@ fn Results.advance(
   match @term(term) {
     :any_node | :passes(_) | :has(_, _, _) => none
     :either(a, b) => {
-      @follow(a, met, nodes, edit waiting)
-      @follow(b, met, nodes, edit waiting)
+      @follow(@core(a), met, nodes, edit waiting)
+      @follow(@core(b), met, nodes, edit waiting)
       none
     }
     :named(_, a) => {
-      @follow(a, met, nodes, edit waiting)
+      @follow(@core(a), met, nodes, edit waiting)
       none
     }
     :both(a, _) | :without(a, _) | :nth(_, a) => {

@@ -36,8 +36,9 @@ SelectorId is Equal
 pub type SelectorSet<Test: Key + Copy + Owned> {
   table: Terms<Test>,
   planner: Planner,
-  // By TermId.
+  // Both are by TermId.
   condition_counts: List<Count> = [],
+  cores: List<TermId> = [],
 }
   // Each term has a step, which selects the same nodes in any tree.
   claim @planner.steps.size == @table.size() and @planner.is_right(@table.terms.items)
@@ -118,7 +119,9 @@ pub fn SelectorSet.add(edit self, selector: Selector<Test>) -> SelectorId {
   for id in @condition_counts.size..@table.terms.items.size {
     invariant @condition_counts.size == id and are_counts(@table.terms.items, @condition_counts)
 
-    @condition_counts.push(count_conditions(@table.terms.items[id], @condition_counts))
+    added = @table.terms.items[id]
+    @cores.push(core_of(id, added, @condition_counts, @cores))
+    @condition_counts.push(count_conditions(added, @condition_counts))
   }
 
   SelectorId { term }

@@ -69,7 +69,7 @@ fn check_every_way(relation: Relation) {
   node = NodeId { position: if looks_back { size - 1 } else { 1 } }
   for way in Way.all {
     // README.md gives this limit: several relatives have to be compared at each link.
-    is_only_one = relation is :parent | :previous_sibling | :next_sibling
+    is_only_one = relation is :parent | :child | :previous_sibling | :next_sibling
     if way is :with_own_test and not is_only_one { continue }
     _ = check_reuse("a {way} {relation}", tree, node, 1000, part => grown(part, relation, way))
   }
