@@ -40,5 +40,5 @@
   - Ties go to the nearest, or to the first child or descendant in document order. Counts above a billion may tie, and those that are too large for an Int always do.
 - A missed demand with a boundary says "within reach" whenever the node has such a relative, even if no boundary node is in the way. If a relative out of reach fits, a second reason follows the first one's grounds. It names the relative that would be the witness with no boundary, and the boundary node between them that's nearest to the node. The two reasons are one part, so one "as above" stands for both.
 - A named part gives one reason, which says whether the node counts as that name. What the part gives with no name follows as the grounds, so an outer name comes before an inner one.
-- Within one explanation, a part of a selector is spelled out once for a node, and after that is "as above". A part that fits by `any_node` alone gives no reason, however often it's used, unless the explanation comes to a name in it.
+- Within one explanation, a part of a selector is spelled out once for a node, and after that is "as above". A node test is the exception: it's spelled out each time that it comes up, and is never "as above". A part that fits by `any_node` alone gives no reason, however often it's used, unless the explanation comes to a name in it.
 - Parts that differ in their names, at any depth, are different parts, so "as above" never hides a name that hasn't been shown. A part that has been spelled out, and then comes up under a new name, has that name's reason with "as above" as its grounds.

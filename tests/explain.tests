@@ -4,6 +4,7 @@ import selectors { Explanation, Fact, Reason, Selector, SelectorSet }
 import ./documents { Document, id, parse, tag }
 import ./drawn { draw_boundaries, draw_document, draw_names, draw_recipe }
 import ./model { is_related }
+import ./pages { named, page }
 
 fn explain(document: Document, selector: Selector<Char>, node: Int) -> Explanation<Char> {
   var set = SelectorSet<Char>.new()
@@ -73,6 +74,12 @@ test "a part that's used again and again is only explained once" {
   for _ in 0..100 { doubled = doubled.or_else(doubled) }
   expect why(parse("b"), doubled, 0)
     == "b0 has no parent" + "\nb0 doesn't fit, as above".repeat(100)
+}
+
+test "a node test is spelled out each time that it comes up" {
+  selector =
+    named("p").having(:child, named("em")).or_else(named("p").having(:child, named("code")))
+  expect pages.why(page("doc"), selector, 0) == "doc 0 fails the test p\ndoc 0 fails the test p"
 }
 
 test "a part that gave no reason isn't said to be above" {
