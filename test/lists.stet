@@ -1,8 +1,11 @@
 // Checks that asking about a list of nodes takes at most a few times as long as a loop over it.
 
-import selectors { NodeId, Results, Selector, SelectorId, SelectorSet }
+import selectors { NodeId, Relation, Results, Selector, SelectorId, SelectorSet }
 
-import ./pace { Test, confirm, expect_pace, one_in, passes, tree_of }
+import ./pace {
+  Form, Test, confirm, expect_pace, far_relations, missing, one_in, passes, tree_in, tree_of,
+  wanted_relatives,
+}
 
 fn check_list(what: Str, results: Results<Int, Test>, id: SelectorId, nodes: [NodeId]) {
   expect_pace(
@@ -35,4 +38,48 @@ fn check_long_chain() {
   }
 }
 
-fn main() { check_long_chain() }
+// Returns an or_else of many selectors, so that a miss asks about each.
+fn any_of(count: Size, make: fn(Int) -> Selector<Test>) -> Selector<Test> {
+  var selector = make(0)
+  for n in 1..count { selector = selector.or_else(make(n)) }
+  selector
+}
+
+fn questions() -> List<(Text, Selector<Test>)> {
+  any_node = Selector<Test>.any_node()
+  var questions: List<(Text, Selector<Test>)> = [
+    ("many ranks", any_of(50, n => (copy any_node).except(missing(n)).nth(1_000_000))),
+  ]
+
+  long_miss = any_of(100, n => missing(n).also(missing()))
+  for relation in far_relations.list() + [Relation.child] {
+    for (name, wanted) in wanted_relatives() + [("a long miss's closest", copy long_miss)] {
+      questions.push(("{name} {relation}", (copy any_node).having(relation, wanted)))
+      questions.push(
+        ("{name} {relation} in reach", (copy any_node).having(relation, wanted, one_in(1000)))
+      )
+    }
+  }
+
+  questions
+}
+
+// Asks every kind of question about lists that are too short for sharing to pay, or only just long
+// enough. Their nodes are from the top of the tree, or from all over it.
+fn check_questions(form: Form) {
+  tree = tree_in(form, 20_000)
+  var set = SelectorSet<Test>.new()
+  asked = questions().map(((name, selector)) => (name, set.add(selector)))
+  results = set.run(tree, (node, test) => passes(node, test, tree.size()))
+  for (count, stride) in [(2, 19_999), (10, 7919), (50, 1), (50, 7919)] {
+    nodes = List.filled_by(count, i => NodeId { position: i * stride % tree.size() })
+    for (name, id) in asked {
+      check_list("{name}, for {count} nodes {stride} apart in a {form} tree", results, id, nodes)
+    }
+  }
+}
+
+fn main() {
+  for form in Form.all { check_questions(form) }
+  check_long_chain()
+}
