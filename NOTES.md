@@ -19,6 +19,8 @@
 16. A node is said to count as a name only if it matches the part that has that name, and not to count only if it doesn't.
 17. Both kinds of set give the same matches, witnesses and explanations.
 18. A set that prefers further passes never rewrites a selector, so its steps grow in proportion to the selectors as written.
+19. An explanation takes at most a few times as long with a boundary as without, within the limit that README.md gives.
+20. Asking about a list of nodes takes at most a few times as long as a loop over it, give or take a few milliseconds.
 
 ## Other rules
 - "Every second row" counts among siblings, as CSS's `:nth-child(2n of row)` does. So a table with a head and a body starts counting again in each. Siblings that aren't rows aren't counted.

@@ -217,7 +217,7 @@ A selector may reuse a part at each link, as `s = s.or_else(s.next_sibling(any_n
 - If each link has a test of its own, as in `s.or_else(s.later_sibling(row))`, each search takes its relatives through all the earlier links, and the time grows with the cube of their number. 500 links on 3,000 nodes take 4 to 8 s.
 - Relatives only have to be compared if a part has several conditions. On a line of nodes, that takes about ten times as long as a search for one test, whether or not the part is reused.
 
-For a given selector, `witnesses_of_each` and `explain_each` take a time that's roughly in proportion to the tree plus the answers. With a small selector, each takes about a second for all of a million nodes, whether the tree is wide or deep, and two or three if most are cut off by a boundary. A very long selector gains less from sharing, and for a short list can take a few times as long as a loop would. What they share is dropped when the call returns.
+For a given selector, `witnesses_of_each` and `explain_each` take a time that's roughly in proportion to the tree plus the answers. With a small selector, each takes about a second for all of a million nodes, whether the tree is wide or deep, and two or three if most are cut off by a boundary. Any list takes at most a few times as long as a loop would, give or take a few milliseconds, and a short one usually takes about the same. A very long selector gains less from sharing. What they share is dropped when the call returns.
 
 A selector can grow on either side of an operator, and 100,000 links take about 0.1 s to build. One that you use again afterwards is copied, so it's slow to use a long one twice at every link.
 
@@ -260,7 +260,7 @@ To read the claims, run `stet prove --list-claims`. meaning.stet and rows.stet d
 - that indexing hands back your failure unchanged, and which comes first of that and too many nodes
 - that selectors share their common parts, how many passes and steps they take, and that names add none
 - that both kinds of set give the same witnesses and explanations
-- that long selectors are built and explained promptly, and how the time for many nodes grows
+- that long selectors are built and explained promptly, how the time for many nodes grows, and every time that's compared with another in "What it costs"
 - that a boundary on a parent, a child, or the previous or next sibling changes no explanation
 - which links a chain has, and that none is needless
 - which reasons an explanation gives, in what order and at what depth. That includes giving a name's reason or a "cut off" whenever it's due, which relative is said to be cut off, and that an "as above" has something above it

@@ -122,15 +122,18 @@ spec fn Results.is_best(
 }
 
 // Returns a relative within reach that fits, or else the one that comes closest.
-fn Results.closest(self, slot: Size, search: Search) -> Size? {
+fn Results.closest(self, slot: Size, search: Search, edit work: Work) -> Size? {
   require slot < @tree.size()
   claim @is_closest(slot, search, result)
 
   Search { relation, term, boundary, must_fit } = search
-  if @nearest_in_reach(slot, relation, boundary, @row(term)) is some(relative) { return relative }
-  if must_fit { return none }
-  if not @can_be_partly_met(term) { return @nearest_in_reach(slot, relation, boundary, always) }
-  @closest_miss(@candidates(slot, search), relation, term)
+  fitting = @nearest_in_reach(slot, relation, boundary, @row(term), edit work)
+  if fitting is not none or must_fit { return fitting }
+  if not @can_be_partly_met(term) {
+    return @nearest_in_reach(slot, relation, boundary, always, edit work)
+  }
+
+  @closest_miss(@candidates(slot, search), relation, term, edit work)
 }
 
 // Does what `nearest` does, for the relatives within reach.
@@ -140,6 +143,7 @@ fn Results.nearest_in_reach(
   relation: Relation,
   boundary: TermId?,
   row: StepId,
+  edit work: Work,
 ) -> Size? {
   require slot < @tree.size()
   claim if result is some(found) {
@@ -152,18 +156,18 @@ fn Results.nearest_in_reach(
     }
   }
 
-  stops = @row(boundary else return @nearest(slot, relation, row))
+  stops = @row(boundary else return @nearest(slot, relation, row, edit work))
   proof reach_by_row(self, relation, boundary, stops)
   match relation {
-    :ancestor => @tree.shape.find_ancestor(slot, @grid, stops, row)
-    :descendant => @tree.shape.find_descendant(slot, @grid, stops, row)
+    :ancestor => @tree.shape.find_ancestor(slot, @grid, stops, row, edit work)
+    :descendant => @tree.shape.find_descendant(slot, @grid, stops, row, edit work)
     :earlier_sibling | :later_sibling => {
       // The sibling comes first, since it may be much nearer than any boundary node.
-      found = try @nearest(slot, relation, row)
+      found = try @nearest(slot, relation, row, edit work)
       between = Span { start: min(slot, found) + 1, end: max(slot, found) }
       if @grid.first(stops, between) is none { found } else { none }
     }
-    :parent | :child | :previous_sibling | :next_sibling => @nearest(slot, relation, row)
+    :parent | :child | :previous_sibling | :next_sibling => @nearest(slot, relation, row, edit work)
   }
 }
 
@@ -180,7 +184,13 @@ fn Results.candidates(self, slot: Size, search: Search) -> List<Span> {
 }
 
 // Takes relatives that all miss the term.
-fn Results.closest_miss(self, spans: List<Span>, relation: Relation, term: TermId) -> Size? {
+fn Results.closest_miss(
+  self,
+  spans: List<Span>,
+  relation: Relation,
+  term: TermId,
+  edit work: Work,
+) -> Size? {
   proved require every span in spans { @tree.shape.fits(span) }
   proved require every s in 0..@tree.size() {
     if covers(spans, s) { not @fits(term, s) }
@@ -192,6 +202,7 @@ fn Results.closest_miss(self, spans: List<Span>, relation: Relation, term: TermI
   if spans is [only] and only.end == only.start + 1 { return only.start }
 
   blocks = blocks_of(spans)
+  work += spans.size * span_work
   var finalists = List<(Count, Size)>()
   for start in 0..blocks.size by batch_size {
     invariant every (met, finalist) in finalists {
@@ -206,7 +217,13 @@ fn Results.closest_miss(self, spans: List<Span>, relation: Relation, term: TermI
     }
 
     finalists.push(
-      @finalist(relation, term, blocks[start..].first_items(batch_size), proof_only(spans))
+      @finalist(
+        relation,
+        term,
+        blocks[start..].first_items(batch_size),
+        edit work,
+        proof_only(spans),
+      )
     )
   }
 
@@ -221,6 +238,7 @@ fn Results.finalist(
   relation: Relation,
   term: TermId,
   batch: [Block],
+  edit work: Work,
   spans: ProofOnly<List<Span>>,
 ) -> (Count, Size) {
   proved require every block in batch { block.is_within(spans) }
@@ -228,7 +246,7 @@ fn Results.finalist(
   claim covers(spans, result.1) and result.0 == @score(term, result.1)
   claim every block in batch { @is_unbeaten(relation, term, result.1, block) }
 
-  (met, leaders) = @furthest(term, batch)
+  (met, leaders) = @furthest(term, batch, edit work)
   leader = if relation is :descendant {
     leaders.list()
       .min_by(bit => @tree.shape.tie_break(relation, slot_in(batch, bit)))
@@ -278,7 +296,7 @@ data Attempt { term: TermId, met: Count, nodes: BitSet }
 
 // Takes nodes that all miss a term. Returns the most conditions that any of them meets in a row,
 // and those that do.
-fn Results.furthest(self, whole: TermId, batch: [Block]) -> (Count, BitSet) {
+fn Results.furthest(self, whole: TermId, batch: [Block], edit work: Work) -> (Count, BitSet) {
   proved require @all_miss(whole, batch)
   claim every bit: Int {
     result.1.has(bit)
@@ -340,6 +358,7 @@ fn Results.furthest(self, whole: TermId, batch: [Block]) -> (Count, BitSet) {
     if attempt.nodes.is_empty() { continue }
     tried.add_all(attempt.nodes)
 
+    work += attempt_work + batch.size
     (further, past) = @advance(attempt, batch, edit waiting) else continue
     if further > most { leaders.clear() }
     most = max(most, further)

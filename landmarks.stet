@@ -76,6 +76,15 @@ internal fn Shape.split(self, slot: Size, relation: Relation, grid: Grid, bounda
   }
 }
 
+// Returns how many spans a split may have.
+internal fn Shape.most_near(self, slot: Size, relation: Relation) -> Size {
+  match relation {
+    :ancestor => spacing
+    :descendant => @subtree_sizes[slot] - 1
+    else => 1
+  }
+}
+
 // The landmark is the nearest ancestor whose depth is a multiple of the spacing.
 fn Shape.split_ancestors(self, slot: Size, grid: Grid, boundary: Size) -> Split {
   require slot < @size()

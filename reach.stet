@@ -158,6 +158,7 @@ internal fn Shape.find_ancestor(
   grid: Grid,
   boundary: Size,
   wanted: Size,
+  edit work: Work,
 ) -> Size? {
   require slot < @size()
   proved require @size() <= grid.width()
@@ -173,6 +174,7 @@ internal fn Shape.find_ancestor(
     }
 
     proof steps_up(self, stops, below)
+    work += 1
     if grid.has(wanted, ancestor) { return ancestor }
     if grid.has(boundary, ancestor) { return none }
     below = ancestor
@@ -188,6 +190,7 @@ internal fn Shape.find_descendant(
   grid: Grid,
   boundary: Size,
   wanted: Size,
+  edit work: Work,
 ) -> Size? {
   require slot < @size()
   proved require @size() <= grid.width()
@@ -206,6 +209,7 @@ internal fn Shape.find_descendant(
 
     descendant = @slots[position]
     proof steps_down(self, stops, slot, position, descendant)
+    work += 1
     if grid.has(wanted, descendant) { return descendant }
     position += if grid.has(boundary, descendant) { @subtree_sizes[descendant] } else { 1 }
   }

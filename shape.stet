@@ -8,6 +8,7 @@ part landmarks, reach, proofs/shape
 
 import ./grid { Grid }
 import ./rows { Row, reaches_by_parent }
+import ./work { Work }
 
 // What one node can be to another. No node is its own relative.
 pub type Relation =

@@ -7,7 +7,9 @@ part of matching
 type Memo<Node, Test: Key + Copy + Owned> {
   results: read Results<Node, Test>,
   findings: Map<Search, Findings> = Map(),
-  // The running totals of each row that a rank has been counted in.
+  // How many slots ranks have been counted over, in each row.
+  counted: Map<StepId, Int> = Map(),
+  // The running totals of each row that has been counted over often.
   totals: Map<StepId, List<Size>> = Map(),
   // By the descendant that's cut off, and the boundary.
   climbs: Map<(Size, TermId), Climb> = Map(),
@@ -21,8 +23,10 @@ type Memo<Node, Test: Key + Copy + Owned> {
 data Findings {
   // By slot.
   choices: Map<Size, Size?> = Map(),
-  // How many relatives the plain searches have had between them.
-  searched: Int = 0,
+  // The nodes whose search by landmarks has begun. The last is taken up first.
+  waiting: List<Size> = [],
+  // How much work the search by landmarks may still do.
+  credit: Work = 0,
 }
 
 spec fn Results.are_closest(self, search: Search, choices: Map<Size, Size?>) -> Bool {
@@ -64,14 +68,18 @@ inline fn Results.relative_to_follow(
     none_is_closest(self, slot, search)
   }
 
-  edit known = memo else return @closest(slot, search)
-  known.closest(slot, search)
+  if edit memo is some(known) { return known.closest(slot, search) }
+  var work = 0
+  @closest(slot, search, edit work)
 }
 
-// A plain search takes thousands of relatives through a term at once, and one by landmarks only
-// dozens, which is slow for a long term. So searches are plain until they've been over the tree
-// this many times.
-const plain_rounds = 8
+// A search that takes no more work than this is about as quick to do again as to remember.
+const little_work = 64
+
+// A search by landmarks can be far slower than a plain one, and only pays if other nodes use what
+// it finds. So it may only do this many times the work that the plain ones have done. Then a short
+// list costs little more than a loop, and a long one little more than the landmarks do.
+const credit_rate = 2
 
 // Returns what `closest` does.
 fn Memo.closest(edit self, slot: Size, search: Search) -> Size? {
@@ -79,94 +87,116 @@ fn Memo.closest(edit self, slot: Size, search: Search) -> Size? {
   claim @results.is_closest(slot, search, result)
 
   results = @results
-  edit found = @findings.get_or_insert_by(search, () => Findings {})
-  if found.choices.get(slot) is some(choice) { return choice }
-  if found.searched >= plain_rounds * results.tree.size() {
-    return results.closest_by_landmarks(slot, search, edit found.choices)
+  if edit @findings.get(search) is some(found) {
+    results.search_by_landmarks(slot, search, edit found)
+    if found.choices.get(slot) is some(choice) { return choice }
   }
 
-  // A search among siblings may look past their boundary.
-  is_sideways = search.relation is :earlier_sibling | :later_sibling
-  counted = if is_sideways { Search { ..search, boundary: none } } else { search }
-  found.searched += results.candidates(slot, counted).sum(span => span.end - span.start)
-  choice = results.closest(slot, search)
-  found.choices[slot] = choice
+  var work = 0
+  choice = results.closest(slot, search, edit work)
+  if work > little_work {
+    edit found = @findings.get_or_insert_by(search, () => Findings {})
+    found.choices[slot] = choice
+    found.credit += work * credit_rate
+  }
+
   choice
 }
 
+// Goes on until the node has its answer, or there may not be the credit for another split.
+// Landmarks can lead to others for the whole length of a tree, so what's left waits for the next
+// call.
+fn Results.search_by_landmarks(self, slot: Size, search: Search, edit found: Findings) {
+  proved require @are_closest(search, found.choices)
+  claim @are_closest(search, found.choices)
+
+  while not found.choices.has(slot) {
+    invariant @are_closest(search, found.choices)
+
+    // A split's spans are listed, and then gone through up to three times.
+    next = found.waiting.last() else slot
+    most_spans = @tree.shape.most_near(next, search.relation)
+    if found.credit < split_work + 4 * most_spans * span_work { return }
+    found.waiting.pop()
+    if found.choices.has(next) { continue }
+    @closest_by_landmarks(next, search, next == slot, edit found)
+  }
+}
+
+// Most splits have no more spans than this.
+const few_spans = 64
+
 // Only looks as far as the node's landmarks, and beyond each of those takes the relative that's
-// closest for the landmark.
+// closest for the landmark. If any of those isn't known yet, the node waits for it.
 fn Results.closest_by_landmarks(
   self,
   slot: Size,
   search: Search,
-  edit choices: Map<Size, Size?>,
-) -> Size? {
+  is_asked_about: Bool,
+  edit found: Findings,
+) {
   require slot < @tree.size()
-  proved require @are_closest(search, choices)
-  claim @are_closest(search, choices) and @is_closest(slot, search, result)
+  proved require @are_closest(search, found.choices)
+  claim @are_closest(search, found.choices)
 
   Search { relation, term, .. } = search
   shape = @tree.shape
   boundary = search.boundary.map(b => @row(b)) else nowhere
+  Split { near, landmarks } = shape.split(slot, relation, @grid, boundary)
+  proof reach_by_row(self, relation, search.boundary, boundary)
 
-  // Landmarks can lead to others for the whole length of a tree, which is too far to recurse.
-  var waiting: List<Size> = [slot]
-  while waiting.pop() is some(next) {
-    invariant @are_closest(search, choices)
+  // Nothing beyond a relative that fits can beat it.
+  var work = split_work + near.size * span_work
+  fitting = @nearest_among(near, relation, @row(term), edit work)
 
-    if choices.has(next) { continue }
-    Split { near, landmarks } = shape.split(next, relation, @grid, boundary)
-    proof reach_by_row(self, relation, search.boundary, boundary)
+  // If none does, a plain search would have looked at them all too. So once its landmarks are
+  // known, a node that's asked about seldom needs a plain search to pay for it.
+  is_free = is_asked_about and fitting is none and near.size <= few_spans
+  spec near_spans = near
+  var shortlist = take near, unknown = List<Size>()
+  for done, landmark in landmarks {
+    invariant every s in 0..@tree.size() {
+      (if covers(near_spans, s) { covers(shortlist, s) })
+        and if covers(shortlist, s) { @reaches(slot, relation, search.boundary, s) }
+    }
 
-    // Nothing beyond a relative that fits can beat it.
-    fitting = @nearest_among(near, relation, @row(term))
-    spec near_spans = near
-    var shortlist = take near, unknown = List<Size>()
-    for done, landmark in landmarks {
-      invariant every s in 0..@tree.size() {
-        (if covers(near_spans, s) { covers(shortlist, s) })
-          and if covers(shortlist, s) { @reaches(next, relation, search.boundary, s) }
-      }
-
-      // For each landmark so far, the shortlist has a relative that none beyond it can beat.
-      invariant if unknown.is_empty() {
-        every passed in landmarks[..done] {
-          any rival in 0..@tree.size() {
-            covers(shortlist, rival) and every s in 0..@tree.size() {
-              if @is_candidate(passed, search, s) { not @is_closer(relation, term, s, rival) }
-            }
+    // For each landmark so far, the shortlist has a relative that none beyond it can beat.
+    invariant if unknown.is_empty() {
+      every passed in landmarks[..done] {
+        any rival in 0..@tree.size() {
+          covers(shortlist, rival) and every s in 0..@tree.size() {
+            if @is_candidate(passed, search, s) { not @is_closer(relation, term, s, rival) }
           }
         }
       }
-
-      proof landmark_is_nearer(@tree.shape, relation, landmark)
-      if fitting is some(found)
-          and shape.tie_break(relation, found) <= shape.tie_break(relation, landmark) {
-        continue
-      }
-
-      match choices.get(landmark) {
-        some(closest) => {
-          // The proof is slow and unsteady without these two steps.
-          prove @is_closest(landmark, search, closest)
-          beyond = closest else continue
-          shortlist.push(Span.of(beyond))
-          prove beyond < shape.size() and covers(shortlist, beyond)  // It's the rival.
-        }
-        none => unknown.push(landmark)
-      }
     }
 
-    if unknown.is_empty() {
-      choices[next] = @closest_among(shortlist, search)
-    } else {
-      waiting.push(next)
-      waiting.append(unknown)
+    proof landmark_is_nearer(@tree.shape, relation, landmark)
+    if fitting is some(best)
+        and shape.tie_break(relation, best) <= shape.tie_break(relation, landmark) {
+      continue
+    }
+
+    match found.choices.get(landmark) {
+      some(closest) => {
+        // The proof is slow and unsteady without these two steps.
+        prove @is_closest(landmark, search, closest)
+        beyond = closest else continue
+        shortlist.push(Span.of(beyond))
+        prove beyond < shape.size() and covers(shortlist, beyond)  // It's the rival.
+      }
+      none => unknown.push(landmark)
     }
   }
 
-  choices.get(slot) else panic("a node waits until it has an answer")
+  if unknown.is_empty() {
+    found.choices[slot] = @closest_among(shortlist, search, edit work)
+  } else {
+    found.waiting.push(slot)
+    found.waiting.append(unknown)
+  }
+
+  if not is_free { found.credit -= work }
 }
 
 // The nodes that are cut off from one descendant share a climb. Every node on its way has that
@@ -183,13 +213,18 @@ fn Memo.count(edit self, row: StepId, span: Span) -> Size {
   require span.start <= span.end <= @results.tree.size()
   claim result == @results.grid.bit_count(row, span.start, span.end)
 
+  // Running totals take as long as going over the whole row a few times.
   grid = @results.grid
+  edit counted = @counted.get_or_insert(row, 0)
+  counted += span.end - span.start
+  if counted <= 2 * @results.tree.size() { return grid.count(row, span) }
+
   totals = @totals.get_or_insert_by(row, () => grid.running_totals(row))
   grid.count_before(row, span.end, totals) - grid.count_before(row, span.start, totals)
 }
 
 // Does what `closest` does, for just some relatives.
-fn Results.closest_among(self, spans: [Span], search: Search) -> Size? {
+fn Results.closest_among(self, spans: [Span], search: Search, edit work: Work) -> Size? {
   proved require @tree.shape.are_runs(search.relation, spans)
   claim @is_best(
     search.relation,
@@ -199,14 +234,20 @@ fn Results.closest_among(self, spans: [Span], search: Search) -> Size? {
   )
 
   Search { relation, term, must_fit, .. } = search
-  if @nearest_among(spans, relation, @row(term)) is some(relative) { return relative }
+  if @nearest_among(spans, relation, @row(term), edit work) is some(relative) { return relative }
   if must_fit { return none }
-  if not @can_be_partly_met(term) { return @nearest_among(spans, relation, always) }
-  @closest_miss(spans.sorted_by(span => span.start), relation, term)
+  if not @can_be_partly_met(term) { return @nearest_among(spans, relation, always, edit work) }
+  @closest_miss(spans.sorted_by(span => span.start), relation, term, edit work)
 }
 
 // Does what `nearest` does, for just some relatives.
-fn Results.nearest_among(self, spans: [Span], relation: Relation, row: StepId) -> Size? {
+fn Results.nearest_among(
+  self,
+  spans: [Span],
+  relation: Relation,
+  row: StepId,
+  edit work: Work,
+) -> Size? {
   proved require @tree.shape.are_runs(relation, spans)
   claim if result is some(found) { covers(spans, found) and @grid.bit(row, found) }
   claim every s in 0..@tree.size() {
@@ -217,9 +258,9 @@ fn Results.nearest_among(self, spans: [Span], relation: Relation, row: StepId) -
 
   shape = @tree.shape
   var nearest: Size? = none
+  work += spans.size * span_work
   for span in spans {
-    in_span = if relation.looks_back() { @grid.last(row, span) } else { @grid.first(row, span) }
-    found = in_span else continue
+    found = @scan(span, relation, row, edit work) else continue
     if nearest is some(best)
         and shape.tie_break(relation, best) < shape.tie_break(relation, found) {
       continue

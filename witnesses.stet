@@ -171,7 +171,7 @@ spec fn Results.is_shown(self, links: [Link], id: Int, slot: Int) -> Bool {
 }
 
 // Returns the nearest such relative that has its bit set in a row.
-fn Results.nearest(self, slot: Size, relation: Relation, row: StepId) -> Size? {
+fn Results.nearest(self, slot: Size, relation: Relation, row: StepId, edit work: Work) -> Size? {
   require slot < @tree.size()
   claim if result is some(found) {
     @tree.shape.is_related(slot, relation, found) and @grid.bit(row, found)
@@ -198,16 +198,43 @@ fn Results.nearest(self, slot: Size, relation: Relation, row: StepId) -> Size? {
           if shape.is_ancestor(s, ancestor) { shape.is_ancestor(s, slot) }
         }
 
+        work += 1
         ancestor = try shape.parent(ancestor)
       }
 
       ancestor
     }
-    :child => @grid.first(row, shape.children(Span.of(slot)))
-    :descendant => shape.descendants(slot).first_where(descendant => @grid.has(row, descendant))
+    :child => @scan(shape.children(Span.of(slot)), relation, row, edit work)
+    :descendant => {
+      descendants = shape.descendants(slot)
+      at = descendants.find_where(descendant => @grid.has(row, descendant))
+      work += at else descendants.size
+      descendants[try at]
+    }
     :previous_sibling => @grid.first(row, shape.earlier_siblings(slot).last_slot())
     :next_sibling => @grid.first(row, shape.later_siblings(slot).first_slot())
-    :earlier_sibling => @grid.last(row, shape.earlier_siblings(slot))
-    :later_sibling => @grid.first(row, shape.later_siblings(slot))
+    :earlier_sibling => @scan(shape.earlier_siblings(slot), relation, row, edit work)
+    :later_sibling => @scan(shape.later_siblings(slot), relation, row, edit work)
+  }
+}
+
+// Does the same for relatives that are side by side.
+inline fn Results.scan(
+  self,
+  span: Span,
+  relation: Relation,
+  row: StepId,
+  edit work: Work,
+) -> Size? {
+  proved require @tree.shape.fits(span)
+
+  if relation.looks_back() {
+    found = @grid.last(row, span)
+    work += (span.end - (found else span.start)) / 64
+    found
+  } else {
+    found = @grid.first(row, span)
+    work += ((found else span.end) - span.start) / 64
+    found
   }
 }

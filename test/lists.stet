@@ -8,6 +8,7 @@ import ./pace {
 }
 
 fn check_list(what: Str, results: Results<Int, Test>, id: SelectorId, nodes: [NodeId]) {
+  confirm(what, results.explain_each(id, nodes) == nodes.map(node => results.explain(id, node)))
   expect_pace(
     "the witnesses of {what}",
     () => _ = results.witnesses_of_each(id, nodes),

@@ -107,7 +107,7 @@ test "so do nodes with hundreds of relatives, for every relation and for ranks" 
   expect_same_alone(document, recipes.map(recipe => recipe.selector()), nodes)
 }
 
-// It asks about every node, since searches are only shared once they've been over the tree often.
+// It asks about every node, since searches are only shared once plain ones have paid for it.
 test "so do they where a boundary cuts some of those relatives off" {
   var rng = random.new(each(0..4))
   moves: List<Move> = each(
