@@ -3,15 +3,16 @@
 import selectors { NodeId, Selector, SelectorId, SelectorSet }
 
 import ./pace {
-  Form, Test, confirm, expect_pace, far_relations, missing, one_in, passes, tree_in, tree_of,
-  wanted_relatives,
+  Form, Test, confirm, expect_pace, far_relations, missing, one_in, run, tree_in, wanted_relatives,
 }
 
+fn remainder(wanted: Int) -> Selector<Test> { Selector.of(Test.remainder_by_200(wanted)) }
+
 // The file has none of 1,000 banned things, outside a code block.
-fn nothing_banned(code_block: Selector<Int>?) -> Selector<Int> {
-  var selector = Selector<Int>.root()
+fn nothing_banned(code_block: Selector<Test>?) -> Selector<Test> {
+  var selector = Selector<Test>.root()
   for i in 0..1000 {
-    banned = Selector<Int>.of(i % 50).also(Selector.of(50 + i / 50))
+    banned = remainder(i % 50).also(remainder(50 + i / 50))
     selector = selector.lacking(:descendant, banned, boundary: code_block)
   }
 
@@ -20,11 +21,11 @@ fn nothing_banned(code_block: Selector<Int>?) -> Selector<Int> {
 
 // No node passes the test 999, and 5,000 pass 199.
 fn check_banned_things() {
-  var set = SelectorSet<Int>.new()
+  var set = SelectorSet<Test>.new()
   unbounded = set.add(nothing_banned(none))
-  bounded = [999, 199].map(test => set.add(nothing_banned(Selector<Int>.of(test))))
-  tree = tree_of(1_000_000, 8)
-  results = set.run(tree, (node, test) => node % 200 == test)
+  bounded = [999, 199].map(test => set.add(nothing_banned(remainder(test))))
+  tree = tree_in(:bushy, 1_000_000)
+  results = run(set, tree)
   root = NodeId { position: 0 }
   for id in bounded {
     expect_pace(
@@ -53,7 +54,7 @@ fn check_boundaries(form: Form) {
     }
   }
 
-  results = set.run(tree, (node, test) => passes(node, test, tree.size()))
+  results = run(set, tree)
   for (what, bounded, unbounded) in pairs {
     for position in [0, tree.size() / 2, tree.size() - 1] {
       expect_pace(

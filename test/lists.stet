@@ -3,8 +3,7 @@
 import selectors { NodeId, Relation, Results, Selector, SelectorId, SelectorSet }
 
 import ./pace {
-  Form, Test, confirm, expect_pace, far_relations, missing, one_in, passes, tree_in, tree_of,
-  wanted_relatives,
+  Form, Test, confirm, expect_pace, far_relations, missing, one_in, run, tree_in, wanted_relatives,
 }
 
 fn check_list(what: Str, results: Results<Int, Test>, id: SelectorId, nodes: [NodeId]) {
@@ -26,8 +25,8 @@ fn check_long_chain() {
   var chain = one_in(1), set = SelectorSet<Test>.new()
   for _ in 0..1000 { chain = chain.descendant(one_in(1)) }
   id = set.add(chain)
-  tree = tree_of(100_000, 1)
-  results = set.run(tree, (node, test) => passes(node, test, tree.size()))
+  tree = tree_in(:deep, 100_000)
+  results = run(set, tree)
   for count in [8, 1000] {
     nodes = List.filled_by(count, i => NodeId { position: tree.size() - count + i })
     check_list("a line's last {count} nodes", results, id, nodes)
@@ -71,7 +70,7 @@ fn check_questions(form: Form) {
   tree = tree_in(form, 20_000)
   var set = SelectorSet<Test>.new()
   asked = questions().map(((name, selector)) => (name, set.add(selector)))
-  results = set.run(tree, (node, test) => passes(node, test, tree.size()))
+  results = run(set, tree)
   for (count, stride) in [(2, 19_999), (10, 7919), (50, 1), (50, 7919)] {
     nodes = List.filled_by(count, i => NodeId { position: i * stride % tree.size() })
     for (name, id) in asked {

@@ -1,7 +1,7 @@
 // What the scripts share that check one question's time against another's. They only compare times,
 // so a slow machine passes too.
 
-import selectors { Relation, Selector, Tree }
+import selectors { Relation, Results, Selector, SelectorSet, Tree }
 
 pub data TooSlow { what: Text, time: Duration, yardstick: Duration }
 
@@ -37,14 +37,6 @@ pub fn confirm(what: Str, is_right: Bool) {
   if not is_right { fail WrongAnswer { what } }
 }
 
-// Node n's parent is (n - 1) / fan_out.
-pub fn tree_of(size: Int, fan_out: Int) -> Tree<Int> {
-  Tree<Int>.of(0, parent => {
-    first = parent * fan_out + 1
-    List.filled_by((size - first).clamp(0, fan_out), i => first + i)
-  })
-}
-
 pub type Form = wide | deep | comb | bushy | binary | broom | star | strands
 
 // Returns a tree whose nodes are numbered level by level.
@@ -66,13 +58,20 @@ pub fn tree_in(form: Form, size: Int) -> Tree<Int> {
 }
 
 // Some nodes all over the tree pass `one_in`, with no pattern.
-pub type Test = is_at_an_end | one_in(Int) | is_missing(Int)
+pub type Test = is_at_an_end | one_in(Int) | is_missing(Int) | remainder_by_200(Int)
 
-pub fn passes(node: Int, test: Test, size: Int) -> Bool {
+pub fn run(set: SelectorSet<Test>, tree: Tree<Int>) -> Results<Int, Test> {
+  from set, tree
+
+  set.run(tree, (node, test) => passes(node, test, tree.size()))
+}
+
+fn passes(node: Int, test: Test, size: Int) -> Bool {
   match test {
     :is_at_an_end => node <= 1 or node == size - 1
     :one_in(n) => node * node % 1_000_003 % n == 0
     :is_missing(_) => false
+    :remainder_by_200(wanted) => node % 200 == wanted
   }
 }
 

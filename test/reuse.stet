@@ -3,9 +3,10 @@
 
 import selectors { NodeId, Relation, Selector, SelectorSet, Tree }
 
-import ./pace { confirm, expect_pace, tree_of }
+import ./pace { Test, confirm, expect_pace, missing, one_in, run, tree_in }
 
-fn a() -> Selector<Char> { Selector.of('a') }
+fn a() -> Selector<Test> { one_in(1) }
+fn b() -> Selector<Test> { missing() }
 
 // Every node passes a and fails b, so both selectors are missed for just as many reasons.
 fn check_reuse(
@@ -13,17 +14,17 @@ fn check_reuse(
   tree: Tree<Int>,
   node: NodeId,
   links: Size,
-  grow: fn(take Selector<Char>) -> Selector<Char>,
+  grow: fn(take Selector<Test>) -> Selector<Test>,
 ) -> Size {
-  var set = SelectorSet<Char>.new()
-  ids = [a().also(Selector.of('b')), Selector.of('b')].map(start => {
+  var set = SelectorSet<Test>.new()
+  ids = [a().also(b()), b()].map(start => {
     var selector = copy start
     for _ in 0..links { selector = grow(selector) }
     set.add(selector)
   })
 
   (from_both, from_b) = (ids[0], ids[1])
-  results = set.run(tree, (_, letter) => letter == 'a')
+  results = run(set, tree)
   var ours = 0, theirs = 0
   expect_pace(
     what,
@@ -37,7 +38,7 @@ fn check_reuse(
 fn check_siblings_after() {
   reason_count = check_reuse(
     "up to 2,000 siblings after",
-    tree_of(3000, 2999),
+    tree_in(:wide, 3000),
     NodeId { position: 2999 },
     2000,
     part => (copy part).or_else(part.next_sibling(Selector.any_node())),
@@ -48,13 +49,13 @@ fn check_siblings_after() {
 // The ways to write "itself, or else a node that has it as such a relative".
 type Way = plain | reversed | named | bounded | narrowed | with_own_test
 
-fn grown(take part: Selector<Char>, relation: Relation, way: Way) -> Selector<Char> {
-  any_node = Selector<Char>.any_node()
+fn grown(take part: Selector<Test>, relation: Relation, way: Way) -> Selector<Test> {
+  any_node = Selector<Test>.any_node()
   match way {
     :plain => (copy part).or_else(any_node.having(relation, part))
     :reversed => any_node.having(relation, part).or_else(part)
     :named => (copy part).or_else(any_node.having(relation, part)).named("near one")
-    :bounded => (copy part).or_else(any_node.having(relation, part, boundary: Selector.of('z')))
+    :bounded => (copy part).or_else(any_node.having(relation, part, boundary: missing(1)))
     :narrowed => (copy part).or_else(any_node.having(relation, part.also(a())))
     :with_own_test => (copy part).or_else(a().having(relation, part))
   }
@@ -63,8 +64,8 @@ fn grown(take part: Selector<Char>, relation: Relation, way: Way) -> Selector<Ch
 // A few relatives in that direction are enough, since each is searched again for every link.
 fn check_every_way(relation: Relation) {
   size = 12
-  tree =
-    tree_of(size, if relation is :parent | :ancestor | :child | :descendant { 1 } else { size })
+  is_upright = relation is :parent | :ancestor | :child | :descendant
+  tree = tree_in(if is_upright { :deep } else { :wide }, size)
   looks_back = relation is :parent | :ancestor | :previous_sibling | :earlier_sibling
   node = NodeId { position: if looks_back { size - 1 } else { 1 } }
   for way in Way.all {
