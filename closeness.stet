@@ -162,10 +162,9 @@ fn Results.nearest_in_reach(
     :ancestor => @tree.shape.find_ancestor(slot, @grid, stops, row, edit work)
     :descendant => @tree.shape.find_descendant(slot, @grid, stops, row, edit work)
     :earlier_sibling | :later_sibling => {
-      // The sibling comes first, since it may be much nearer than any boundary node.
-      found = try @nearest(slot, relation, row, edit work)
-      between = Span { start: min(slot, found) + 1, end: max(slot, found) }
-      if @grid.first(stops, between) is none { found } else { none }
+      // The sibling is looked for first, since it may be much nearer than any boundary node.
+      found = @nearest(slot, relation, row, edit work)
+      @tree.shape.if_in_reach(slot, relation, @grid, stops, found)
     }
     :parent | :child | :previous_sibling | :next_sibling => @nearest(slot, relation, row, edit work)
   }
@@ -282,11 +281,7 @@ fn Results.can_be_partly_met(self, term: TermId) -> Bool {
 }
 
 fn Results.core(self, term: TermId) -> TermId {
-  claim result <= term and every slot in 0..@tree.size() {
-    if not @fits(term, slot) {
-      not @fits(result, slot) and @score(result, slot) == @score(term, slot)
-    }
-  }
+  claim @is_core(term, result) by { core_is_as_close(self, term) }
 
   @set.cores[term]
 }

@@ -45,6 +45,7 @@ pub type SelectorSet<Test: Key + Copy + Owned> {
   claim @planner.steps.size == @table.size() and @planner.is_right(@table.terms.items)
   claim @condition_counts.size == @table.size()
     and are_counts(@table.terms.items, @condition_counts)
+  claim @cores.size == @table.size() and are_cores(@table.terms.items, @condition_counts, @cores)
 
 // What a set found in a tree. It borrows them both.
 pub type Results<Node, Test: Key + Copy + Owned> {
@@ -119,6 +120,7 @@ pub fn SelectorSet.add(edit self, selector: Selector<Test>) -> SelectorId {
   @planner.catch_up(@table.terms.items, @table.bare_ids)
   for id in @condition_counts.size..@table.terms.items.size {
     invariant @condition_counts.size == id and are_counts(@table.terms.items, @condition_counts)
+    invariant @cores.size == id and are_cores(@table.terms.items, @condition_counts, @cores)
 
     added = @table.terms.items[id]
     @cores.push(core_of(id, added, @condition_counts, @cores))

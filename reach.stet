@@ -97,12 +97,27 @@ fn Shape.descendants_in_reach(self, slot: Size, grid: Grid, boundary: Size) -> L
   proved require @size() <= grid.width()
   claim @are_reached(slot, :descendant, grid.row(boundary), result)
 
+  spec stops = grid.row(boundary)
+  proof reach_goes_down(self, stops, slot)
   var spans: List<Span> = [@children(Span.of(slot))], done = 0
   while done < spans.size {
+    invariant 0 <= done <= spans.size and every span in spans { @fits(span) }
+    invariant every s in 0..@size() {
+      if covers(spans, s) { stops.lets_reach(self, slot, :descendant, s) }
+    }
+
+    invariant every s in 0..@size() {
+      parent = @parent_of(s)
+      if parent == slot or (covers(spans[..done], parent) and not stops.has(parent)) {
+        covers(spans, s)
+      }
+    }
+
     @add_open_children(spans[done], grid, boundary, edit spans)
     done += 1
   }
 
+  proof all_are_reached(self, stops, slot, spans, @size())
   spans
 }
 
@@ -114,10 +129,21 @@ inline fn Shape.add_open_children(
   boundary: Size,
   edit spans: List<Span>,
 ) {
-  proved require @size() <= grid.width(), @fits(parents)
+  proved require @size() <= grid.width(), @fits(parents), every span in spans { @fits(span) }
+  claim (old spans).is_prefix_of(spans) and every span in spans { @fits(span) }
+  claim every s in 0..@size() {
+    covers(spans, s) == (covers(old spans, s) or @is_open_child(parents, grid, boundary, s))
+  }
 
   var rest = @children(parents)
   while rest.start < rest.end {
+    invariant (old spans).is_prefix_of(spans) and every span in spans { @fits(span) }
+    invariant rest.end == @children(parents).end and rest.start >= @children(parents).start
+    invariant every s in 0..@size() {
+      covers(spans, s)
+        == (covers(old spans, s) or (s < rest.start and @is_open_child(parents, grid, boundary, s)))
+    }
+
     // Starting from a child skips the boundary nodes that are leaves, which leave no gap.
     others = Span { start: @parents[rest.start], end: parents.end }
     stop = grid.first(boundary, others) else {
@@ -149,6 +175,34 @@ internal spec fn Shape.is_nearest(
         choice is some(found) and not @is_nearer(relation, s, found)
       }
     }
+}
+
+// Returns a sibling, unless it's out of reach, as those beyond it then are too.
+internal fn Shape.if_in_reach(
+  self,
+  slot: Size,
+  relation: Relation,
+  grid: Grid,
+  boundary: Size,
+  sibling: Size?,
+) -> Size? {
+  spec stops = grid.row(boundary)
+  proved require @size() <= grid.width(), relation is :earlier_sibling | :later_sibling
+  proved require if sibling is some(found) { @is_related(slot, relation, found) }
+  claim if result is some(found) {
+    sibling == found and stops.lets_reach(self, slot, relation, found)
+  }
+
+  claim every s in 0..@size() {
+    if sibling is some(found) and stops.lets_reach(self, slot, relation, s) {
+      result == sibling or @is_nearer(relation, s, found)
+    }
+  }
+
+  found = try sibling
+  proof sibling_reach(self, grid, boundary, slot)
+  between = Span { start: min(slot, found) + 1, end: max(slot, found) }
+  if grid.first(boundary, between) is none { found } else { none }
 }
 
 // Returns the nearest ancestor within reach that's in the row `wanted`.

@@ -190,7 +190,9 @@ fn Results.closest_by_landmarks(
   }
 
   if unknown.is_empty() {
-    found.choices[slot] = @closest_among(shortlist, search, edit work)
+    choice = @closest_among(shortlist, search, edit work)
+    proof best_of_shortlist(self, slot, search, shortlist, choice)
+    found.choices[slot] = choice
   } else {
     found.waiting.push(slot)
     found.waiting.append(unknown)

@@ -15,6 +15,40 @@ spec fn are_counts(terms: [Term], counts: [Count]) -> Bool {
   }
 }
 
+spec fn are_cores(terms: [Term], counts: [Count], cores: [TermId]) -> Bool {
+  opaque
+
+  cores.size <= counts.size <= terms.size and every id, core in cores {
+    core == id or match terms[id] {
+      :named(_, a) => a < id and core == cores[a]
+      :either(a, b) => a < id
+        and b < id
+        and ((counts[b] <= 1 and core == cores[a]) or (counts[a] <= 1 and core == cores[b]))
+      else => false
+    }
+  }
+}
+
+// A node that misses a term misses its core too, and comes just as close.
+proof fn core_is_as_close<Node, Test: Key + Copy + Owned>(results: Results<Node, Test>, id: Size) {
+  require id < results.set.table.size()
+  decreases id
+  claim results.is_core(id, results.set.cores[id])
+
+  term = results.set.table.terms.items[id]
+  if term is :named(_, a) | :either(a, _) { core_is_as_close(results, a) }
+  if term is :either(_, b) { core_is_as_close(results, b) }
+  misses_fall_short(results)
+}
+
+spec fn Results.is_core(self, term: Int, core: Int) -> Bool {
+  0 <= core <= term and every slot in 0..@tree.size() {
+    if not @fits(term, slot) {
+      not @fits(core, slot) and @score(core, slot) == @score(term, slot)
+    }
+  }
+}
+
 // A node that misses a term meets fewer than all of its conditions, unless they're too many to
 // count.
 proof fn miss_falls_short<Node, Test: Key + Copy + Owned>(

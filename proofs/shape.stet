@@ -341,3 +341,38 @@ proof fn steps_down(shape: Shape, boundary: Row, top: Int, position: Int, slot: 
     if shape.is_ancestor(slot, s) { shape.end_of(s) <= shape.end_of(slot) }
   }
 }
+
+// Says that a node's parent is one of these, and isn't a boundary node.
+spec fn Shape.is_open_child(self, parents: Span, grid: Grid, boundary: Int, slot: Int) -> Bool {
+  parents.has(@parent_of(slot)) and not grid.bit(boundary, @parent_of(slot))
+}
+
+// A node reaches its children, and the children of any that it reaches but the boundary nodes.
+proof fn reach_goes_down(shape: Shape, boundary: Row, top: Int) {
+  require 0 <= top < shape.size()
+  claim every s in 0..shape.size() {
+    parent = shape.parent_of(s)
+    boundary.lets_reach(shape, top, :descendant, s)
+      == (parent == top
+        or (not boundary.has(parent) and boundary.lets_reach(shape, top, :descendant, parent)))
+  } by {
+    reaches_by_parent(boundary, shape, s, top)
+  }
+}
+
+// So spans that have all of those children leave out nothing that's within reach.
+proof fn all_are_reached(shape: Shape, boundary: Row, top: Int, spans: [Span], end: Int) {
+  require 0 <= top < shape.size(), 0 <= end <= shape.size()
+  require every s in 0..shape.size() {
+    parent = shape.parent_of(s)
+    if parent == top or (covers(spans, parent) and not boundary.has(parent)) { covers(spans, s) }
+  }
+
+  decreases end
+  claim every s in 0..end {
+    if boundary.lets_reach(shape, top, :descendant, s) { covers(spans, s) }
+  }
+
+  reach_goes_down(shape, boundary, top)
+  if end > 0 { all_are_reached(shape, boundary, top, spans, end - 1) }
+}

@@ -27,6 +27,37 @@ proof fn one_is_closest<Node, Test: Key + Copy + Owned>(
   prove if choice is some(best) { range_list(0, results.tree.size())[best] == best }
 }
 
+// If a shortlist has a match for each candidate, the best on it is the closest of them all.
+proof fn best_of_shortlist<Node, Test: Key + Copy + Owned>(
+  results: Results<Node, Test>,
+  slot: Size,
+  search: Search,
+  shortlist: [Span],
+  choice: Size?,
+) {
+  spec size = results.tree.size()
+
+  require results.is_best(
+    search.relation,
+    search.term,
+    choice,
+    other => covers(shortlist, other) and results.allows(search, other),
+  )
+  require every s in 0..size {
+    if covers(shortlist, s) { results.reaches(slot, search.relation, search.boundary, s) }
+  }
+
+  require every s in 0..size {
+    if results.is_candidate(slot, search, s) {
+      any rival in 0..size {
+        covers(shortlist, rival) and not results.is_closer(search.relation, search.term, s, rival)
+      }
+    }
+  }
+
+  claim results.is_closest(slot, search, choice)
+}
+
 proof fn chains_keep_step<Node, Test: Key + Copy + Owned>(
   results: Results<Node, Test>,
   selector: SelectorId,
