@@ -149,7 +149,7 @@ for explanation in results.explain_each(striped, rows) {
 ### Links that can't be trusted
 Use `Tree.of_at_most` for links that come from a file or a peer. `Tree.of` and `nested_tree` have no limit, so links that lead in a circle would fill memory. The limit is at least 1, and `children` is called at most that many times. A node that's given in two places counts twice.
 
-Here `children` may fail, with a failure of your own. Indexing then stops and hands it back. You get the whole tree or the first failure that's met, and never part of a tree.
+Here `children` may fail, with a failure of your own that isn't a `TooManyNodes`. Indexing then stops and hands it back. You get the whole tree or the first failure that's met, and never part of a tree.
 ```stet
 import local/selectors { TooManyNodes, Tree }
 
@@ -199,7 +199,7 @@ The one exception is a selector that looks down at nodes that look back up: one 
 
 With no boundaries, five operators inside the `contains` is the fewest that's known to take a third pass. A search of selectors with up to four found none.
 
-Each step takes 125 KB on a million nodes, so many rewritten selectors can fill memory. A set that's made with `SelectorSet<Test>.new(prefers_further_passes: true)` never rewrites one. It gives such a selector further passes, and at most two steps for each test or operator that's written. Other selectors still take two passes, common parts are still shared, and matches, witnesses and explanations are the same. Here are 1,000 rules like the table's first, from 100 cheap tests, on a million nodes:
+Each step takes 125 KB on a million nodes, so many rewritten selectors can fill memory. A set that's made with `SelectorSet<Test>.new(prefers_further_passes: true)` never rewrites one. It gives such a selector further passes, and at most two steps for each test or operator that's written. Other selectors still take two passes, common parts are still shared, and matches, witnesses and explanations are the same. Here are 1,000 rules like those in the table's first two rows, from 100 cheap tests, on a million nodes:
 
 | Ancestors in each rule | An ordinary set | One that prefers further passes |
 |-|-|-|
@@ -260,7 +260,8 @@ To read the claims, run `stet prove --list-claims`. meaning.stet and rows.stet d
 - that indexing hands back your failure unchanged, and which comes first of that and too many nodes
 - that selectors share their common parts, how many passes and steps they take, and that names add none
 - that both kinds of set give the same witnesses and explanations
-- that long selectors are built and explained promptly, how the time for many nodes grows, and every time that's compared with another in "What it costs"
+- that long selectors are built and explained promptly, and how the time for many nodes grows
+- that neither a boundary, a reused part nor asking together makes a question more than a few times slower
 - that a boundary on a parent, a child, or the previous or next sibling changes no explanation
 - which links a chain has, and that none is needless
 - which reasons an explanation gives, in what order and at what depth. That includes giving a name's reason or a "cut off" whenever it's due, which relative is said to be cut off, and that an "as above" has something above it
