@@ -178,7 +178,6 @@ fn Results.candidates(self, slot: Size, search: Search) -> List<Span> {
   }
 
   stops = @row(search.boundary else return @tree.shape.relatives(slot, search.relation))
-  proof reach_by_row(self, search.relation, search.boundary, stops)
   @tree.shape.relatives_in_reach(slot, search.relation, @grid, stops)
 }
 

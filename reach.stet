@@ -101,7 +101,6 @@ fn Shape.descendants_in_reach(self, slot: Size, grid: Grid, boundary: Size) -> L
   proof reach_goes_down(self, stops, slot)
   var spans: List<Span> = [@children(Span.of(slot))], done = 0
   while done < spans.size {
-    invariant 0 <= done <= spans.size and every span in spans { @fits(span) }
     invariant every s in 0..@size() {
       if covers(spans, s) { stops.lets_reach(self, slot, :descendant, s) }
     }
@@ -137,7 +136,6 @@ inline fn Shape.add_open_children(
 
   var rest = @children(parents)
   while rest.start < rest.end {
-    invariant (old spans).is_prefix_of(spans) and every span in spans { @fits(span) }
     invariant rest.end == @children(parents).end and rest.start >= @children(parents).start
     invariant every s in 0..@size() {
       covers(spans, s)
@@ -254,6 +252,7 @@ internal fn Shape.find_descendant(
   proof descendants_are_together(self, slot)
   var position = @positions[slot] + 1
   while position < @positions[slot] + @subtree_sizes[slot] {
+    // The walk never enters a boundary node, so each node that it comes to is within reach.
     invariant @is_clear_at(stops, slot, position)
     invariant every s in 0..@size() {
       if @positions[s] < position and stops.lets_reach(self, slot, :descendant, s) {

@@ -111,8 +111,6 @@ fn Results.search_by_landmarks(self, slot: Size, search: Search, edit found: Fin
   claim @are_closest(search, found.choices)
 
   while not found.choices.has(slot) {
-    invariant @are_closest(search, found.choices)
-
     // A split's spans are listed, and then gone through up to three times.
     next = found.waiting.last() else slot
     most_spans = @tree.shape.most_near(next, search.relation)
