@@ -8,17 +8,17 @@ import ./model { Recipe }
 const links = 40_000
 
 test "a long list of alternatives can be built from its end" {
-  var choices = tag('b')
-  for _ in 0..links { choices = tag('a').or_else(choices) }
+  var choices = tag("b")
+  for _ in 0..links { choices = tag("a").or_else(choices) }
   expect parse("x(a b c)").select(choices) == [1, 2]
 }
 
 test "a selector can grow on either side of any operator" {
   (operator, is_on_left) = (each(Operator.all), each(true, false))
-  document = Document { tags: ["ab", "a", "ab", "b", "ab", "a"], parents: [none, 0, 1, 1, 0, 0] }
-  var long = tag('b')
+  document = parse("a.b(a(a.b b) a.b a)")
+  var long = tag("b")
   for _ in 0..links {
-    long = if is_on_left { operator.join(long, tag('a')) } else { operator.join(tag('a'), long) }
+    long = if is_on_left { operator.join(long, tag("a")) } else { operator.join(tag("a"), long) }
   }
 
   (a, b) = (Recipe.tag(:a), Recipe.tag(:b))
@@ -28,12 +28,12 @@ test "a selector can grow on either side of any operator" {
 
 test "a selector can grow through its boundary, or beside one" {
   side = each(0..3)
-  var long = tag('a')
+  var long = tag("a")
   for _ in 0..links {
     long = match side {
-      0 => long.having(:ancestor, tag('x'), boundary: tag('b'))
-      1 => tag('a').contains(tag('a').or_else(long), boundary: tag('b'))
-      else => tag('a').having(:earlier_sibling, tag('b'), boundary: long)
+      0 => long.having(:ancestor, tag("x"), boundary: tag("b"))
+      1 => tag("a").contains(tag("a").or_else(long), boundary: tag("b"))
+      else => tag("a").having(:earlier_sibling, tag("b"), boundary: long)
     }
   }
 
@@ -46,11 +46,11 @@ test "a selector can grow through its boundary, or beside one" {
 
 test "a selector can get a new name at each link, on either side or with no operator" {
   side = each(0..3)
-  var long = tag('a')
+  var long = tag("a")
   for link in 0..links {
     long = match side {
-      0 => long.named("part {link}").or_else(tag('b'))
-      1 => tag('b').or_else(long.named("part {link}"))
+      0 => long.named("part {link}").or_else(tag("b"))
+      1 => tag("b").or_else(long.named("part {link}"))
       else => long.named("part {link}")
     }
   }
@@ -65,8 +65,8 @@ fn expected_of_chain(link: Recipe, start: Document) -> List<Int> {
     found = link.expected(document)
     if found == Recipe.tag(:b).expected(document) { break }
     for node in 0..document.size() {
-      others = document.tags[node].replace("b", "")
-      document.tags[node] = if found.has(node) { others + "b" } else { others }
+      document.tags[node].retain(name => name != "b")
+      if found.has(node) { document.tags[node].push("b") }
     }
   }
 
@@ -86,7 +86,7 @@ type Operator =
   | next_sibling
   | later_sibling
 
-fn Operator.join(self, take a: Selector<Char>, take b: Selector<Char>) -> Selector<Char> {
+fn Operator.join(self, take a: Selector<Text>, take b: Selector<Text>) -> Selector<Text> {
   match self {
     :also => a.also(b)
     :or_else => a.or_else(b)

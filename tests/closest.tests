@@ -1,22 +1,21 @@
 // Which relative an explanation says comes closest.
 
 import random
-import selectors { Relation, Selector, SelectorSet, Tree }
+import selectors { Relation, Selector, Tree }
 
-import ./documents { Document, Move, id }
+import ./documents { Document, Move, id, parse, set_of, tag }
 import ./drawn { draw_conditions, draw_document, draw_recipe }
 import ./model { Recipe }
-import ./pages { named, page, why }
 
 fn rows() -> Selector<Text> {
-  named("table")
-    .having(:child, named("caption"))
-    .or_else(named("grid").having(:child, named("label")))
-    .descendant(named("row"))
+  tag("table")
+    .having(:child, tag("caption"))
+    .or_else(tag("grid").having(:child, tag("label")))
+    .descendant(tag("row"))
 }
 
 test "an ancestor that gets part of the way through one side of an or_else comes closest" {
-  expect why(page("doc(table(body(row)))"), rows(), 3) == """
+  expect parse("doc(table(body(row)))").why(rows(), 3) == """
     row 3 has no ancestor that fits, and table 1 comes closest
       table 1 has no child that fits, and body 2 comes closest
         body 2 fails the test caption
@@ -25,8 +24,8 @@ test "an ancestor that gets part of the way through one side of an or_else comes
 }
 
 test "so does such a descendant" {
-  picture = named("img").also(named("alt")).or_else(named("svg").also(named("title")))
-  expect why(page("section(p img)"), named("section").contains(picture), 0) == """
+  picture = tag("img").also(tag("alt")).or_else(tag("svg").also(tag("title")))
+  expect parse("section(p img)").why(tag("section").contains(picture), 0) == """
     section 0 has no descendant that fits, and img 2 comes closest
       img 2 fails the test alt
       img 2 fails the test svg
@@ -34,16 +33,16 @@ test "so does such a descendant" {
 }
 
 test "it makes no difference how also is bracketed" {
-  (a, b, c) = (named("a"), named("b"), named("c"))
+  (a, b, c) = (tag("a"), tag("b"), tag("c"))
   all_three = if each(false, true) { a.also(b.also(c)) } else { a.also(b).also(c) }
-  expect why(page("doc(a.b(a(x)))"), all_three.descendant(named("x")), 3) == """
+  expect parse("doc(a.b(a(x)))").why(all_three.descendant(tag("x")), 3) == """
     x 3 has no ancestor that fits, and a.b 1 comes closest
       a.b 1 fails the test c
     """
 }
 
 test "a tie between the sides of an or_else goes to the nearer relative" {
-  expect why(page("doc(table(grid(body(row))))"), rows(), 4) == """
+  expect parse("doc(table(grid(body(row))))").why(rows(), 4) == """
     row 4 has no ancestor that fits, and grid 2 comes closest
       grid 2 fails the test table
       grid 2 has no child that fits, and body 3 comes closest
@@ -52,18 +51,18 @@ test "a tie between the sides of an or_else goes to the nearer relative" {
 }
 
 test "if no relative meets a condition, the nearest comes closest" {
-  expect why(page("doc(div(body(row)))"), rows(), 3) == """
+  expect parse("doc(div(body(row)))").why(rows(), 3) == """
     row 3 has no ancestor that fits, and body 2 comes closest
       body 2 fails the test table
       body 2 fails the test grid
     """
 }
 
-fn abc() -> Selector<Text> { named("a").also(named("b")).also(named("c")) }
+fn abc() -> Selector<Text> { tag("a").also(tag("b")).also(tag("c")) }
 
 test "a missed or_else counts as its better side" {
-  selector = abc().or_else(named("d").also(named("e"))).later_sibling(named("x"))
-  expect why(page("doc(a.b d p x)"), selector, 4) == """
+  selector = abc().or_else(tag("d").also(tag("e"))).later_sibling(tag("x"))
+  expect parse("doc(a.b d p x)").why(selector, 4) == """
     x 4 has no earlier sibling that fits, and a.b 1 comes closest
       a.b 1 fails the test c
       a.b 1 fails the test d
@@ -71,8 +70,8 @@ test "a missed or_else counts as its better side" {
 }
 
 test "an or_else that's met counts as its longer side" {
-  selector = abc().or_else(named("d")).also(named("e")).later_sibling(named("x"))
-  expect why(page("doc(d a.b p x)"), selector, 4) == """
+  selector = abc().or_else(tag("d")).also(tag("e")).later_sibling(tag("x"))
+  expect parse("doc(d a.b p x)").why(selector, 4) == """
     x 4 has no earlier sibling that fits, and d 1 comes closest
       d 1 fails the test e
     """
@@ -80,36 +79,33 @@ test "an or_else that's met counts as its longer side" {
 
 // Returns a selector of 2^doublings conditions.
 fn doubled(name: Text, doublings: Int) -> Selector<Text> {
-  var selector = named(name)
+  var selector = tag(name)
   for _ in 0..doublings { selector = selector.also(selector) }
   selector
 }
 
 test "one more condition counts, even after half a billion" {
-  wanted = doubled("a", 29).also(named("b")).also(named("c"))
-  expect why(page("doc(a.b a x)"), wanted.later_sibling(named("x")), 3) == """
+  wanted = doubled("a", 29).also(tag("b")).also(tag("c"))
+  expect parse("doc(a.b a x)").why(wanted.later_sibling(tag("x")), 3) == """
     x 3 has no earlier sibling that fits, and a.b 1 comes closest
       a.b 1 fails the test c
     """
 }
 
 test "a count that's too large for an Int beats a small one, and loses to a relative that fits" {
-  selector = doubled("a", 100)
-    .also(named("b"))
-    .or_else(named("d").also(named("e")))
-    .later_sibling(named("x"))
-  expect why(page("doc(a d x)"), selector, 3).lines()[0]
+  selector =
+    doubled("a", 100).also(tag("b")).or_else(tag("d").also(tag("e"))).later_sibling(tag("x"))
+  expect parse("doc(a d x)").why(selector, 3).lines()[0]
     == "x 3 has no earlier sibling that fits, and a 1 comes closest"
-  expect why(page("doc(d.e a x)"), selector, 3).lines()[1]
+  expect parse("doc(d.e a x)").why(selector, 3).lines()[1]
     == "x 3 has the earlier sibling d.e 1, which fits"
 }
 
 test "counts that are too large for an Int tie, however far apart the relatives are" {
   gap = each(1, 5000)
   tree = Tree<Int>.of(0, node => List.filled_by(if node == 0 { gap + 2 } else { 0 }, i => i + 1))
-  var set = SelectorSet<Text>.new()
-  wanted = doubled("a", 100).also(named("b")).also(named("c"))
-  added = set.add(wanted.later_sibling(Selector.any_node()))
+  wanted = doubled("a", 100).also(tag("b")).also(tag("c"))
+  (set, added) = set_of(wanted.later_sibling(Selector.any_node()))
   results = set.run(tree, (node, name) => {
     (node == 1 and name != "c") or (node == 1 + gap and name == "a")
   })
@@ -119,30 +115,30 @@ test "counts that are too large for an Int tie, however far apart the relatives 
 }
 
 test "a node that has many ways to a part is counted by its best" {
-  var wanted = named("c").also(named("d"))
+  var wanted = tag("c").also(tag("d"))
   for _ in 0..100 {
-    wanted = named("a").also(wanted).or_else(named("b").also(named("b")).also(wanted))
+    wanted = tag("a").also(wanted).or_else(tag("b").also(tag("b")).also(wanted))
   }
 
-  expect why(page("doc(a.b.c b a.c x)"), wanted.later_sibling(named("x")), 4).lines()[0]
+  expect parse("doc(a.b.c b a.c x)").why(wanted.later_sibling(tag("x")), 4).lines()[0]
     == "x 4 has no earlier sibling that fits, and a.b.c 1 comes closest"
 }
 
 test "nodes that reach a part by different ways both go on through it" {
-  shared = named("c").also(named("d"))
-  wanted = named("a").also(shared).or_else(named("b").also(shared))
+  shared = tag("c").also(tag("d"))
+  wanted = tag("a").also(shared).or_else(tag("b").also(shared))
   (first, second) = each(("a.c", "b"), ("b.c", "a"))
-  expect why(page("doc({first} {second} x)"), wanted.later_sibling(named("x")), 3).lines()[0]
+  expect parse("doc({first} {second} x)").why(wanted.later_sibling(tag("x")), 3).lines()[0]
     == "x 3 has no earlier sibling that fits, and {first} 1 comes closest"
 }
 
 test "a part is tried once, though each of 2^50 ways to it has a different count" {
-  var wanted = named("c").also(named("d"))
+  var wanted = tag("c").also(tag("d"))
   for doublings in 0..50 {
     wanted = doubled("a", doublings).also(wanted).or_else(wanted)
   }
 
-  expect why(page("doc(a.c p x)"), wanted.later_sibling(named("x")), 3).lines()[0]
+  expect parse("doc(a.c p x)").why(wanted.later_sibling(tag("x")), 3).lines()[0]
     == "x 3 has no earlier sibling that fits, and a.c 1 comes closest"
 }
 
@@ -205,8 +201,7 @@ test "relatives that are far apart are compared too" {
     List.filled_by((10_001 - first).clamp(0, fan_out), i => first + i)
   })
 
-  var set = SelectorSet<Text>.new()
-  added = set.add(Selector<Text>.any_node().having(relation, abc()))
+  (set, added) = set_of(Selector<Text>.any_node().having(relation, abc()))
   has_b: Int? = each(100, 9000, none)
   results = set.run(tree, (number, name) => {
     (name == "a" and number is 100 | 9000) or (name == "b" and number == has_b)
@@ -220,10 +215,8 @@ test "relatives that are far apart are compared too" {
 type Named = (Int, Relation, Int)
 
 fn expect_closest(document: Document, recipe: Recipe, nodes: [Int]) {
-  var set = SelectorSet<Char>.new()
-  added = set.add(recipe.selector())
-  tree = document.tree()
-  results = set.run(tree, (node, letter) => document.passes(node, letter))
+  (set, added) = set_of(recipe.selector())
+  results = document.run(set)
   for node in nodes {
     var found = List<Named>()
     for reason in results.explain(added, id(node)).reasons {

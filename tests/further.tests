@@ -3,20 +3,18 @@
 import random
 import selectors { Link, Relation, Selector, SelectorSet }
 
-import ./documents { id, parse, tag }
+import ./documents { id, parse, set_of, tag }
 import ./drawn { draw_boundaries, draw_document, draw_names, draw_recipe }
 import ./model { Recipe }
 
 test "a selector that looks down and back up takes a third pass, and has the same answers" {
   (prefers_further_passes, passes) = each((false, 2), (true, 3))
-  var set = SelectorSet<Char>.new(prefers_further_passes)
-  added =
-    set.add(tag('s').contains(tag('p').having(:ancestor, tag('a')).having(:ancestor, tag('b'))))
+  inner = tag("p").having(:ancestor, tag("a")).having(:ancestor, tag("b"))
+  (set, added) = set_of(tag("s").contains(inner), prefers_further_passes)
   expect set.pass_count() == passes
 
   document = parse("a(s(b(p)) s(p))")
-  tree = document.tree()
-  results = set.run(tree, (node, letter) => document.passes(node, letter))
+  results = document.run(set)
   expect results.matches(added) == [id(1)]
   expect try results.witnesses(added, id(1)) == [
     Link { from: id(1), relation: :descendant, to: id(3) },
@@ -24,8 +22,7 @@ test "a selector that looks down and back up takes a third pass, and has the sam
     Link { from: id(3), relation: :ancestor, to: id(2) },
   ]
 
-  why = results.explain(added, id(4))
-  expect why.outline(node => "{document.tags[node.position]} {node.position}") == """
+  expect document.outline(results.explain(added, id(4))) == """
     s 4 has no descendant that fits, and p 5 comes closest
       p 5 has no ancestor that fits, and s 4 comes closest
         s 4 fails the test b
@@ -33,16 +30,16 @@ test "a selector that looks down and back up takes a third pass, and has the sam
 }
 
 test "looking up in one selector and down in another takes two passes" {
-  var set = SelectorSet<Char>.new(prefers_further_passes: each(false, true))
-  _ = set.add(tag('s').descendant(tag('p')))
-  _ = set.add(tag('s').contains(tag('p')))
+  var set = SelectorSet<Text>.new(prefers_further_passes: each(false, true))
+  _ = set.add(tag("s").descendant(tag("p")))
+  _ = set.add(tag("s").contains(tag("p")))
   expect set.pass_count() == 2
 }
 
 test "both kinds of set give the model's matches, and the same witnesses and explanations" {
   var rng = random.new(each(0..150))
   document = draw_document(edit rng, 20, [:below, :below, :beside, :up_one, :up_two])
-  var ordinary = SelectorSet<Char>.new(), lean = SelectorSet<Char>.new(prefers_further_passes: true)
+  var ordinary = SelectorSet<Text>.new(), lean = SelectorSet<Text>.new(prefers_further_passes: true)
   recipes = List.filled_by(6, i => {
     bare = Recipe.contains(:any_node, draw_recipe(edit rng, 1 + i * i))
     bounded = draw_boundaries(edit rng, bare)
@@ -50,9 +47,8 @@ test "both kinds of set give the model's matches, and the same witnesses and exp
   })
 
   ids = recipes.map(recipe => (ordinary.add(recipe.selector()), lean.add(recipe.selector())))
-  tree = document.tree()
-  ours = ordinary.run(tree, (node, letter) => document.passes(node, letter))
-  theirs = lean.run(tree, (node, letter) => document.passes(node, letter))
+  ours = document.run(ordinary)
+  theirs = document.run(lean)
   nodes = List.filled_by(document.size(), node => id(node))
   for i, (one, other) in ids {
     expected = recipes[i].expected(document).map(node => id(node))
@@ -63,13 +59,13 @@ test "both kinds of set give the model's matches, and the same witnesses and exp
 }
 
 test "common parts are still shared" {
-  var set = SelectorSet<Char>.new(prefers_further_passes: true)
-  inner = tag('a').descendant(tag('p'))
-  _ = set.add(tag('s').contains(inner))
+  var set = SelectorSet<Text>.new(prefers_further_passes: true)
+  inner = tag("a").descendant(tag("p"))
+  _ = set.add(tag("s").contains(inner))
   steps = set.step_count()
 
   // This needs the test for t, and the step that joins the two conditions.
-  _ = set.add(tag('t').contains(inner))
+  _ = set.add(tag("t").contains(inner))
   expect set.step_count() == steps + 2
 }
 
@@ -98,7 +94,7 @@ test "an ordinary set keeps them to two passes, with more steps" {
 }
 
 test "any selector takes at most two steps for each part that's written" {
-  var rng = random.new(each(0..300)), set = SelectorSet<Char>.new(prefers_further_passes: true)
+  var rng = random.new(each(0..300)), set = SelectorSet<Text>.new(prefers_further_passes: true)
   inner = draw_recipe(edit rng, 1 + rng.below(each(8, 60)))
   recipe = draw_boundaries(edit rng, Recipe.contains(:tag(:a), inner))
   steps = set.step_count()
@@ -107,7 +103,7 @@ test "any selector takes at most two steps for each part that's written" {
 }
 
 test "one that doesn't look down at nodes that look back up takes two passes" {
-  var rng = random.new(1), set = SelectorSet<Char>.new(prefers_further_passes: true)
+  var rng = random.new(1), set = SelectorSet<Text>.new(prefers_further_passes: true)
   for _ in 0..2000 {
     bare = draw_recipe(edit rng, rng.below(10))
     recipe = draw_boundaries(edit rng, bare)

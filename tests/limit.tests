@@ -1,8 +1,8 @@
 // Indexing with a limit on the number of nodes.
 
-import selectors { NodeLimit, Selector, SelectorSet, TooManyNodes, Tree }
+import selectors { NodeLimit, Selector, TooManyNodes, Tree }
 
-import ./documents { id }
+import ./documents { id, set_of }
 
 test "links that lead in a circle are refused" {
   var asked = 0
@@ -19,8 +19,7 @@ fn two_leaves(node: Int) -> List<Int> {
 
 test "a tree may have as many nodes as the limit, and no more" {
   tree = Tree<Int>.of_at_most(0, each(3, Int.max_value()), node => two_leaves(node))
-  var set = SelectorSet<Int>.new()
-  added = set.add(Selector.any_node())
+  (set, added) = set_of(Selector<Int>.any_node())
   expect set.run(tree, (_, _) => true).matches(added) == [id(0), id(1), id(2)]
   expect Tree<Int>.of_at_most(0, 2, node => two_leaves(node)) fails TooManyNodes { limit: 2 }
   expect Tree<Int>.of_at_most(0, 1, _ => []).size() == 1

@@ -1,23 +1,21 @@
 // Asking about many nodes at once gives the answers that they'd each get alone.
 
 import random
-import selectors { Link, NodeId, Relation, Selector, SelectorSet }
+import selectors { Link, NodeId, Relation, Selector }
 import sim
 import tasks
 
-import ./documents { Document, Move, Tags, grow, id, parse, tag }
+import ./documents { Document, Move, Tags, grow, id, parse, set_of, set_of_all, tag }
 import ./drawn { draw_conditions, draw_demand, draw_document, draw_recipe, far_relations }
 import ./model { Recipe }
 
 // Rows in a table that contains a caption.
-fn rule() -> Selector<Char> { tag('t').contains(tag('c')).descendant(tag('r')) }
+fn rule() -> Selector<Text> { tag("t").contains(tag("c")).descendant(tag("r")) }
 
 test "there's a chain or a miss for each node that's listed, in the list's order" {
   document = parse("t(r r c)")
-  var set = SelectorSet<Char>.new()
-  added = set.add(rule())
-  tree = document.tree()
-  results = set.run(tree, (node, letter) => document.passes(node, letter))
+  (set, added) = set_of(rule())
+  results = document.run(set)
   expect results.witnesses_of_each(added, [id(2), id(0), id(1), id(2)])
     == [to_caption(2), none, to_caption(1), to_caption(2)]
   expect results.witnesses_of_each(added, []).is_empty()
@@ -33,20 +31,18 @@ fn to_caption(row: Int) -> List<Link>? {
 
 test "each explanation stands by itself, and no node test is asked again" {
   document = parse("p(t(c r) t(r r))")
-  var set = SelectorSet<Char>.new(), asked = 0
-  added = set.add(rule())
-  tree = document.tree()
-  results = set.run(tree, (node, letter) => {
+  (set, added) = set_of(rule())
+  var asked = 0
+  results = set.run(document.tree, (node, name) => {
     asked += 1
-    document.passes(node, letter)
+    document.passes(node, name)
   })
 
-  outlines = results.explain_each(added, [id(6), id(5)])
-    .map(why => why.outline(node => "{document.tags[node.position]}{node.position}"))
+  outlines = results.explain_each(added, [id(6), id(5)]).map(why => document.outline(why))
   expect outlines == [6, 5].map(row => """
-    r{row} has no ancestor that fits, and t4 comes closest
-      t4 has no descendant that fits, and r5 comes closest
-        r5 fails the test c
+    r {row} has no ancestor that fits, and t 4 comes closest
+      t 4 has no descendant that fits, and r 5 comes closest
+        r 5 fails the test c
     """)
   _ = results.witnesses_of_each(added, [id(3), id(5)])
   expect asked == 3 * document.size()
@@ -56,9 +52,8 @@ test "a node outside the tree panics, as it does alone" {
   sim.allow_panics(1)
   call = each(0..4)
   expect tasks.isolated(f: () => {
-    tree = parse("t(r)").tree()
-    var set = SelectorSet<Char>.new()
-    added = set.add(rule())
+    tree = parse("t(r)").tree
+    (set, added) = set_of(rule())
     results = set.run(tree, (_, _) => true)
     match call {
       0 => _ = results.witnesses(added, id(2))
@@ -133,11 +128,9 @@ test "so do they where a boundary cuts some of those relatives off" {
   expect_same_alone(document, recipes.map(recipe => recipe.selector()), nodes)
 }
 
-fn expect_same_alone(document: Document, selectors: [Selector<Char>], nodes: [NodeId]) {
-  var set = SelectorSet<Char>.new()
-  ids = selectors.map(selector => set.add(selector))
-  tree = document.tree()
-  results = set.run(tree, (node, letter) => document.passes(node, letter))
+fn expect_same_alone(document: Document, selectors: [Selector<Text>], nodes: [NodeId]) {
+  (set, ids) = set_of_all(selectors)
+  results = document.run(set)
   for added in ids {
     expect results.witnesses_of_each(added, nodes)
       == nodes.map(node => results.witnesses(added, node))

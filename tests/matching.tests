@@ -1,16 +1,16 @@
 import random
 import selectors { Relation, Selector, SelectorSet }
 
-import ./documents { Document, Move, Tags, grow, id, parse, tag }
+import ./documents { Document, Move, Tags, grow, id, parse, set_of, set_of_all, tag }
 import ./drawn { draw_boundaries, draw_demand, draw_document, draw_recipe, far_relations }
 import ./model { Recipe }
 
 test "selectors combine as sets of nodes" {
   document = parse("a(b(c) c a)")
-  expect document.select(tag('c')) == [2, 3]
-  expect document.select(tag('c').or_else(tag('a')).or_else(tag('c'))) == [0, 2, 3, 4]
-  expect document.select(Selector<Char>.any_node().except(tag('a'))) == [1, 2, 3]
-  expect document.select(tag('a').also(tag('b'))) == []
+  expect document.select(tag("c")) == [2, 3]
+  expect document.select(tag("c").or_else(tag("a")).or_else(tag("c"))) == [0, 2, 3, 4]
+  expect document.select(Selector<Text>.any_node().except(tag("a"))) == [1, 2, 3]
+  expect document.select(tag("a").also(tag("b"))) == []
 }
 
 test "a selector finds what the model does, alone and among others" (
@@ -96,10 +96,8 @@ test "so does one with boundaries on levels that span several words" {
 }
 
 fn expect_model(document: Document, recipes: [Recipe]) {
-  tree = document.tree()
-  var set = SelectorSet<Char>.new()
-  ids = recipes.map(recipe => set.add(recipe.selector()))
-  results = set.run(tree, (node, letter) => document.passes(node, letter))
+  (set, ids) = set_of_all(recipes.map(recipe => recipe.selector()))
+  results = document.run(set)
   for i, recipe in recipes {
     expected = recipe.expected(document)
     expect results.matches(ids[i]) == expected.map(node => id(node))
@@ -114,12 +112,11 @@ test "no test is asked twice about a node" (
   recipes: List<Recipe>,
 ) {
   document = grow(root, rest)
-  tree = document.tree()
-  var set = SelectorSet<Char>.new(), asked = List<(Int, Char)>()
-  for recipe in recipes { _ = set.add(recipe.selector()) }
-  _ = set.run(tree, (node, letter) => {
-    asked.push((node, letter))
-    document.passes(node, letter)
+  (set, _) = set_of_all(recipes.map(recipe => recipe.selector()))
+  var asked = List<(Int, Text)>()
+  _ = set.run(document.tree, (node, name) => {
+    asked.push((node, name))
+    document.passes(node, name)
   })
 
   expect Set.of(asked).size == asked.size
@@ -127,20 +124,20 @@ test "no test is asked twice about a node" (
 }
 
 test "common parts are merged" {
-  var set = SelectorSet<Char>.new()
-  first = set.add(tag('a').or_else(tag('b')))
+  var set = SelectorSet<Text>.new()
+  first = set.add(tag("a").or_else(tag("b")))
   steps = set.step_count()
-  expect set.add(tag('a').or_else(tag('b'))) == first
-  _ = set.add(tag('b').or_else(tag('a')))
+  expect set.add(tag("a").or_else(tag("b"))) == first
+  _ = set.add(tag("b").or_else(tag("a")))
   expect set.step_count() == steps
 
   // This needs the test for c, and the step that takes it away.
-  _ = set.add(tag('a').or_else(tag('b')).except(tag('c')))
+  _ = set.add(tag("a").or_else(tag("b")).except(tag("c")))
   expect set.step_count() == steps + 2
 }
 
 test "a part that two selectors have is only worked out for the first" {
-  var rng = random.new(each(0..100)), set = SelectorSet<Char>.new()
+  var rng = random.new(each(0..100)), set = SelectorSet<Text>.new()
   (a, b) = (draw_recipe(edit rng, 6).selector(), draw_recipe(edit rng, 6).selector())
   _ = set.add((copy a).or_else(b))
   steps = set.step_count()
@@ -156,9 +153,8 @@ test "a part that two selectors have is only worked out for the first" {
 data Unreadable { node: Int }
 
 test "a test that fails ends the run with its own failure" {
-  tree = parse("a(b c)").tree()
-  var set = SelectorSet<Char>.new()
-  _ = set.add(tag('a'))
+  tree = parse("a(b c)").tree
+  (set, _) = set_of(tag("a"))
   expect set.run(tree, (node, _) => if node > 0 {
     fail Unreadable { node }
   } else {

@@ -2,7 +2,7 @@
 
 import selectors { Relation, Selector }
 
-import ./documents { Document, Tag }
+import ./documents { Document, Tag, tag }
 
 pub type First = Int where 1 <= it <= 3
 pub type Stride = Int where 0 <= it <= 3
@@ -29,9 +29,9 @@ pub type Recipe =
   | nth_last(Recipe, First, Stride)
   | named(Recipe, Text)
 
-pub fn Recipe.selector(self) -> Selector<Char> {
+pub fn Recipe.selector(self) -> Selector<Text> {
   match self {
-    :tag(tag) => Selector.of(tag.letter)
+    :tag(tag) => Selector<Text>.of(tag.name)
     :any_node => Selector.any_node()
     :root => Selector.root()
     :also(a, b) => a.selector().also(b.selector())
@@ -57,7 +57,7 @@ pub fn Recipe.selector(self) -> Selector<Char> {
 // Returns the nodes that the recipe describes, in document order.
 pub fn Recipe.expected(self, document: Document) -> List<Int> {
   match self {
-    :tag(tag) => document.nodes_where(node => document.passes(node, tag.letter))
+    :tag(tag) => document.nodes_where(node => document.passes(node, tag.name))
     :any_node => document.nodes_where(_ => true)
     :root => [0]
     :also(a, b) => sift(document, a, b, (node, xs, ys) => xs.has(node) and ys.has(node))

@@ -3,12 +3,9 @@
 import random
 import selectors { Explanation, Fact, NodeId, Reason, Relation, Selector, SelectorSet }
 
-import ./documents { id }
+import ./documents { id, parse, tag }
 import ./drawn { draw_boundaries, draw_conditions, draw_document, draw_names, draw_recipe }
 import ./model { Recipe }
-import ./pages { found, links, page, why }
-
-fn tag(word: Text) -> Selector<Text> { Selector.of(word) }
 
 fn heading() -> Selector<Text> { tag("h1").or_else(tag("h2")).named("a heading") }
 
@@ -19,10 +16,10 @@ fn await_rule() -> Selector<Text> {
 }
 
 test "what's wanted and the boundary are called by their names" {
-  code = page("while(lambda(await) await)")
-  expect found(code, await_rule()) == [3]
-  expect links(code, await_rule(), 3) == ["3 ancestor 0"]
-  expect why(code, await_rule(), 2) == """
+  code = parse("while(lambda(await) await)")
+  expect code.select(await_rule()) == [3]
+  expect try code.chain(await_rule(), 3) == [(3, :ancestor, 0)]
+  expect code.why(await_rule(), 2) == """
     await 2 has no ancestor within reach that fits, and lambda 1 comes closest
       lambda 1 doesn't count as a loop
         lambda 1 fails the test for
@@ -34,21 +31,18 @@ test "what's wanted and the boundary are called by their names" {
 }
 
 test "a name's reason is given as data" {
-  code = page("while(lambda(await) await)")
-  var set = SelectorSet<Text>.new()
-  added = set.add(await_rule())
-  tree = code.document.tree()
-  reasons = set.run(tree, (node, wanted) => code.passes(node, wanted)).explain(added, id(2)).reasons
+  code = parse("while(lambda(await) await)")
+  reasons = code.explain(await_rule(), 2).reasons
   expect reasons[1] == Reason<Text> { depth: 1, node: id(1), fact: :does_not_count_as("a loop") }
   expect reasons[5] == Reason<Text> { depth: 1, node: id(1), fact: :counts_as("a function") }
 }
 
 test "a name hides no condition from the search for the closest relative" {
-  tables = page("table(body(row))")
+  tables = parse("table(body(row))")
   captioned = tag("table").having(:child, tag("caption")).named("a captioned table")
   listed = tag("row").having(:ancestor, captioned).named("a listed row")
-  expect found(tables, listed).is_empty()
-  expect why(tables, listed, 2) == """
+  expect tables.select(listed).is_empty()
+  expect tables.why(listed, 2) == """
     row 2 doesn't count as a listed row
       row 2 has no ancestor that fits, and table 0 comes closest
         table 0 doesn't count as a captioned table
@@ -60,16 +54,16 @@ test "a name hides no condition from the search for the closest relative" {
 test "nor is a name a condition" {
   first = tag("a").named("one").named("two").also(Selector<Text>.any_node().named("three"))
   wanted = first.also(tag("z")).or_else(tag("b").also(tag("c")).also(tag("z")))
-  expect why(page("doc(b.c a x)"), wanted.later_sibling(tag("x")), 3).lines()[0]
+  expect parse("doc(b.c a x)").why(wanted.later_sibling(tag("x")), 3).lines()[0]
     == "x 3 has no earlier sibling that fits, and b.c 1 comes closest"
 }
 
 test "a part that gives no reason still has its name's" {
-  text = page("doc(h1 p)")
+  text = parse("doc(h1 p)")
   rest = Selector<Text>.any_node().named("anything").except(heading())
-  expect found(text, rest) == [0, 2]
-  expect links(text, rest, 0).is_empty() and links(text, rest, 2).is_empty()
-  expect why(text, rest, 2) == """
+  expect text.select(rest) == [0, 2]
+  expect try text.chain(rest, 0) == [] and try text.chain(rest, 2) == []
+  expect text.why(rest, 2) == """
     p 2 counts as anything
     p 2 isn't ruled out
       p 2 doesn't count as a heading
@@ -79,11 +73,11 @@ test "a part that gives no reason still has its name's" {
 }
 
 test "a name is only given where the explanation comes to its part" {
-  text = page("doc(h1 p h2)")
+  text = parse("doc(h1 p h2)")
   second = heading().nth(2)
-  expect found(text, second) == [3]
-  expect why(text, second, 1) == "h1 1 is number 1 among siblings like it, and not number 2"
-  expect why(text, second, 2) == """
+  expect text.select(second) == [3]
+  expect text.why(second, 1) == "h1 1 is number 1 among siblings like it, and not number 2"
+  expect text.why(second, 2) == """
     p 2 doesn't count as a heading
       p 2 fails the test h1
       p 2 fails the test h2
@@ -92,8 +86,8 @@ test "a name is only given where the explanation comes to its part" {
 
 test "the outer name comes first" {
   prose = tag("p").named("a paragraph").named("prose")
-  expect found(page("doc(p)"), prose) == [1]
-  expect why(page("doc(p)"), prose, 1) == """
+  expect parse("doc(p)").select(prose) == [1]
+  expect parse("doc(p)").why(prose, 1) == """
     p 1 counts as prose
       p 1 counts as a paragraph
         p 1 passes the test p
@@ -102,8 +96,8 @@ test "the outer name comes first" {
 
 test "a named part is spelled out once for a node" {
   marked = heading().having(:child, tag("em")).or_else(heading().having(:child, tag("code")))
-  expect found(page("doc(h2)"), marked).is_empty()
-  expect why(page("doc(h2)"), marked, 0) == """
+  expect parse("doc(h2)").select(marked).is_empty()
+  expect parse("doc(h2)").why(marked, 0) == """
     doc 0 doesn't count as a heading
       doc 0 fails the test h1
       doc 0 fails the test h2
@@ -114,12 +108,12 @@ test "a named part is spelled out once for a node" {
 test "so is one that's just a test, or any node" {
   (part, grounds) = each((tag("p"), "\n  p 0 passes the test p"), (Selector<Text>.any_node(), ""))
   twice = part.named("it").also(part.named("it"))
-  expect why(page("p"), twice, 0) == "p 0 counts as it{grounds}\np 0 fits, as above"
+  expect parse("p").why(twice, 0) == "p 0 counts as it{grounds}\np 0 fits, as above"
 }
 
 test "a part that's above still shows each new name" {
   plain = tag("h1").or_else(tag("h2"))
-  expect why(page("p"), plain.or_else(heading()).or_else(plain.named("a title")), 0) == """
+  expect parse("p").why(plain.or_else(heading()).or_else(plain.named("a title")), 0) == """
     p 0 fails the test h1
     p 0 fails the test h2
     p 0 doesn't count as a heading
@@ -130,7 +124,7 @@ test "a part that's above still shows each new name" {
 }
 
 test "two parts can have the same name" {
-  expect why(page("p"), tag("p").named("text").except(tag("em").named("text")), 0) == """
+  expect parse("p").why(tag("p").named("text").except(tag("em").named("text")), 0) == """
     p 0 counts as text
       p 0 passes the test p
     p 0 isn't ruled out
@@ -141,7 +135,7 @@ test "two parts can have the same name" {
 
 test "a name is shown just as it was given" (generated: Text) {
   name: Text = each(generated, "", " a_b ", "two\nlines", "\"\{x}\" \\ é 木")
-  expect why(page("p"), Selector<Text>.any_node().named(name), 0) == "p 0 counts as " + name
+  expect parse("p").why(Selector<Text>.any_node().named(name), 0) == "p 0 counts as " + name
 }
 
 test "a selector's names are part of how it was built" {
@@ -152,7 +146,7 @@ test "a selector's names are part of how it was built" {
 }
 
 test "names change no match, no witness and no relative that comes closest" {
-  var rng = random.new(each(0..200)), set = SelectorSet<Char>.new()
+  var rng = random.new(each(0..200)), set = SelectorSet<Text>.new()
   document = draw_document(edit rng, 30, [:below, :below, :beside, :beside, :up_one, :up_two])
   wanted = Recipe.or_else(draw_conditions(edit rng, 1 + rng.below(4)), draw_recipe(edit rng, 3))
   pairs = Relation.all.map(relation => {
@@ -161,8 +155,7 @@ test "names change no match, no witness and no relative that comes closest" {
     (set.add(with_names.selector()), set.add(bare.selector()))
   })
 
-  tree = document.tree()
-  results = set.run(tree, (node, letter) => document.passes(node, letter))
+  results = document.run(set)
   nodes = List.filled_by(document.size(), node => id(node))
   for (with_names, bare) in pairs {
     expect results.matches(with_names) == results.matches(bare)
@@ -175,7 +168,7 @@ test "names change no match, no witness and no relative that comes closest" {
 
 // Returns what an explanation says of the tree, in order and without repeats. A name can only make
 // it say a thing again where it would have been "as above".
-fn findings(explanation: Explanation<Char>) -> List<(NodeId, Fact<Char>)> {
+fn findings(explanation: Explanation<Text>) -> List<(NodeId, Fact<Text>)> {
   said = explanation.reasons.filter(
     reason => reason.fact is not :counts_as(_)
       | :does_not_count_as(_)
@@ -191,7 +184,7 @@ test "a named part that's used again and again is only spelled out once" {
     doubled = doubled.named("left").or_else(doubled.named("right"))
   }
 
-  lines = why(page("doc(b)"), doubled.descendant(tag("b")), 1).lines()
+  lines = parse("doc(b)").why(doubled.descendant(tag("b")), 1).lines()
   expect lines.size == 1 + 3 * 100 + 1
   expect lines.count(line => line.ends_with("as above")) == 99
 }

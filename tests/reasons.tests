@@ -1,9 +1,9 @@
 // Compares whole explanations with a plain model of what NOTES.md says that they hold.
 
 import random
-import selectors { Fact, Ranks, Reason, Relation, SelectorSet }
+import selectors { Fact, Ranks, Reason, Relation }
 
-import ./documents { Document, Move, Tags, grow, id }
+import ./documents { Document, Move, Tags, grow, id, set_of_all }
 import ./drawn {
   draw_conditions, draw_demand, draw_document, draw_names, draw_recipe, far_relations,
 }
@@ -70,10 +70,8 @@ test "so does one with names, whose parts also come up bare and under other name
 }
 
 fn expect_reasons(document: Document, recipes: [Recipe]) {
-  var set = SelectorSet<Char>.new()
-  ids = recipes.map(recipe => set.add(recipe.selector()))
-  tree = document.tree()
-  results = set.run(tree, (node, letter) => document.passes(node, letter))
+  (set, ids) = set_of_all(recipes.map(recipe => recipe.selector()))
+  results = document.run(set)
   for i, recipe in recipes {
     for node in 0..document.size() {
       var outline = Outline { document }
@@ -120,7 +118,7 @@ fn plain(recipe: Recipe) -> Recipe {
 
 type Outline {
   document: Document,
-  reasons: List<Reason<Char>> = [],
+  reasons: List<Reason<Text>> = [],
   // The parts that have given a reason about a node.
   spelled_out: List<(Part, Int)> = [],
 }
@@ -135,7 +133,7 @@ fn Outline.fits(self, part: Part, node: Int) -> Bool {
   }
 }
 
-fn Outline.say(edit self, fact: Fact<Char>, node: Int, depth: Int) {
+fn Outline.say(edit self, fact: Fact<Text>, node: Int, depth: Int) {
   @reasons.push(Reason { depth, node: id(node), fact })
 }
 
@@ -150,7 +148,7 @@ fn Outline.add(edit self, part: Part, node: Int, depth: Int) {
     :whole(recipe) => @spell_out(recipe, fits, node, depth)
     :demand(relation, b, some(c)) => @spell_out_within(relation, b, c, fits, node, depth)
     :demand(relation, b, none) => if b.closest(@document, node, relation) is some(relative) {
-      fact: Fact<Char> = if fits {
+      fact: Fact<Text> = if fits {
         :relative_fits(relation, id(relative))
       } else {
         :no_relative_fits(relation, id(relative))
@@ -178,7 +176,7 @@ fn Outline.spell_out_within(
   stops = boundary.expected(@document)
   relative = wanted.closest(@document, node, relation, stops)
     else return @say(:no_relative(relation), node, depth)
-  fact: Fact<Char> = if fits {
+  fact: Fact<Text> = if fits {
     :relative_fits(relation, id(relative))
   } else {
     :no_relative_in_reach_fits(relation, id(relative))
@@ -195,7 +193,7 @@ fn Outline.spell_out_within(
 fn Outline.spell_out(edit self, recipe: Recipe, fits: Bool, node: Int, depth: Int) {
   match recipe {
     :any_node => {}
-    :tag(tag) => @say(if fits { :passed(tag.letter) } else { :failed(tag.letter) }, node, depth)
+    :tag(tag) => @say(if fits { :passed(tag.name) } else { :failed(tag.name) }, node, depth)
     :or_else(a, b) => {
       is_first_met = @fits(:whole(a), node)
       if is_first_met or not fits { @add(:whole(a), node, depth) }

@@ -1,10 +1,9 @@
 // Reporting on every node of a large tree is prompt. If each node searched afresh, these would run
 // out of time.
 
-import selectors { Explanation, Fact, Link, NodeId, Reason, Relation, Selector, SelectorSet, Tree }
+import selectors { Explanation, Fact, Link, Reason, Relation, Selector, SelectorSet, Tree }
 
-import ./documents { id }
-import ./pages { named }
+import ./documents { id, set_of, tag }
 
 // A node test asks for one of these.
 type Element = table | row | cell | caption
@@ -33,8 +32,7 @@ fn captioned_rows() -> Selector<Element> {
 
 test "each of 100,000 rows is linked to the caption at the table's end" {
   tree = table_of(List.filled(100_000, Element.row) + [Element.caption], 5)
-  var set = SelectorSet<Element>.new()
-  added = set.add(captioned_rows())
+  (set, added) = set_of(captioned_rows())
   results = set.run(tree, (node, wanted) => node == wanted)
   chains = results.witnesses_of_each(added, results.matches(added))
   expect chains.size == 100_000
@@ -45,8 +43,7 @@ test "each of 100,000 rows is linked to the caption at the table's end" {
 
 test "each of 100,000 rows is told that its table has no caption" {
   tree = table_of(List.filled(100_000, Element.row), 5)
-  var set = SelectorSet<Element>.new()
-  added = set.add(captioned_rows())
+  (set, added) = set_of(captioned_rows())
   results = set.run(tree, (node, wanted) => node == wanted)
   explanations = results.explain_each(added, List.filled_by(100_000, i => id(1 + 6 * i)))
   expect explanations.size == 100_000
@@ -81,8 +78,7 @@ test "a line of 200,000 rows is reported on, looking up and looking down" {
 
 test "each of 200,000 siblings is told that the one before it comes closest" {
   tree = table_of(List.filled(200_000, Element.row), 0)
-  var set = SelectorSet<Element>.new()
-  added = set.add(element(:caption).later_sibling(element(:row)))
+  (set, added) = set_of(element(:caption).later_sibling(element(:row)))
   results = set.run(tree, (node, wanted) => node == wanted)
   explanations = results.explain_each(added, List.filled_by(200_000, i => id(i + 1)))
   expect explanations[0].reasons == [reason(0, 1, :no_relative(:earlier_sibling))]
@@ -106,8 +102,7 @@ test "two rows are explained promptly, though a long part is used many times" {
   }
 
   tree = Tree<Int>.of(0, node => [node * 2 + 1, node * 2 + 2].filter(child => child <= last))
-  var set = SelectorSet<Int>.new()
-  added = set.add(uses.child(Selector.any_node()))
+  (set, added) = set_of(uses.child(Selector.any_node()))
   results = set.run(tree, (node, wanted) => node == wanted)
   rows = [1, 2].map(row => tree.find(node => node == row) else panic("the root has two children"))
   for why in results.explain_each(added, rows) {
@@ -122,8 +117,7 @@ fn explain_misses(
   first: Int,
   name_of: fn(Int) -> Text,
 ) -> List<Explanation<Text>> {
-  var set = SelectorSet<Text>.new()
-  added = set.add(selector)
+  (set, added) = set_of(selector)
   results = set.run(tree, (node, wanted) => name_of(node) == wanted)
   expect results.matches(added).is_empty()
   results.explain_each(added, List.filled_by(200_000, i => id(first + i)))
@@ -146,7 +140,7 @@ fn expect_cut_off(
 }
 
 test "each of a line of 200,000 awaits is cut off from the loop at the top" {
-  rule = named("await").having(:ancestor, named("loop"), boundary: named("fn"))
+  rule = tag("await").having(:ancestor, tag("loop"), boundary: tag("fn"))
   for i, why in explain_misses(
     rule,
     line_of(200_002),
@@ -158,7 +152,7 @@ test "each of a line of 200,000 awaits is cut off from the loop at the top" {
 }
 
 test "each of 200,000 paragraphs is cut off from the first heading" {
-  rule = named("h2").later_sibling(named("p"), boundary: named("h1").or_else(named("h2")))
+  rule = tag("h2").later_sibling(tag("p"), boundary: tag("h1").or_else(tag("h2")))
   tree = Tree<Int>.of(0, node => List.filled_by(if node == 0 { 200_002 } else { 0 }, i => i + 1))
   for i, why in explain_misses(rule, tree, 3, node => ["doc", "h2", "h1", "p"][min(node, 3)]) {
     expect_cut_off(why, :earlier_sibling, i + 2, 1, 2)
@@ -166,7 +160,7 @@ test "each of 200,000 paragraphs is cut off from the first heading" {
 }
 
 test "each of a line of 200,000 blocks is cut off from the await at the bottom" {
-  rule = named("block").contains(named("await"), boundary: named("fn"))
+  rule = tag("block").contains(tag("await"), boundary: tag("fn"))
   for i, why in explain_misses(
     rule,
     line_of(200_002),
@@ -178,7 +172,7 @@ test "each of a line of 200,000 blocks is cut off from the await at the bottom" 
 }
 
 test "each of a line of 200,000 functions is cut off from the await by the next" {
-  rule = named("fn").contains(named("await"), boundary: named("fn").or_else(named("arrow")))
+  rule = tag("fn").contains(tag("await"), boundary: tag("fn").or_else(tag("arrow")))
   for i, why in explain_misses(
     rule,
     line_of(200_002),

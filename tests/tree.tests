@@ -4,7 +4,7 @@ import ./documents { Move, Tags, grow, id, parse }
 
 test "ids count nodes in document order" (root: Tags, rest: List<(Tags, Move)>) {
   document = grow(root, rest)
-  tree = document.tree()
+  tree = document.tree
   expect tree.size() == document.size()
   for node, parent in document.parents {
     expect tree.node(id(node)) == node
@@ -14,9 +14,9 @@ test "ids count nodes in document order" (root: Tags, rest: List<(Tags, Move)>) 
 
 test "find gives the first node in document order, and not the shallowest" {
   document = parse("a(b(c) c)")
-  tree = document.tree()
-  expect tree.find(node => document.passes(node, 'c')) == id(2)
-  expect tree.find(node => document.passes(node, 'x')) is none
+  tree = document.tree
+  expect tree.find(node => document.passes(node, "c")) == id(2)
+  expect tree.find(node => document.passes(node, "x")) is none
 }
 
 type Outline { children: List<Outline> }

@@ -1,25 +1,16 @@
 import random
-import selectors { Link, Relation, Selector, SelectorSet }
+import selectors { Link, Relation }
 
-import ./documents { Document, id, parse, tag }
+import ./documents { Document, id, parse, set_of_all, tag }
 import ./drawn { draw_demand, draw_document, draw_recipe, far_relations }
 import ./model { Recipe, is_in_reach, is_related }
 
-fn chain(document: Document, selector: Selector<Char>, node: Int) -> List<(Int, Relation, Int)>? {
-  var set = SelectorSet<Char>.new()
-  added = set.add(selector)
-  tree = document.tree()
-  results = set.run(tree, (each, letter) => document.passes(each, letter))
-  links = try results.witnesses(added, id(node))
-  links.map(link => (link.from.position, link.relation, link.to.position))
-}
-
 test "a chain leads from the row to its table, and on to the caption" {
   document = parse("t(c b(r t(r)))")
-  rows = tag('t').having(:child, tag('c')).descendant(tag('r'))
-  expect try chain(document, rows, 5) == [(5, :ancestor, 0), (0, :child, 1)]
-  expect chain(document, rows, 2) is none
-  expect try chain(document, tag('r'), 5) == []
+  rows = tag("t").having(:child, tag("c")).descendant(tag("r"))
+  expect try document.chain(rows, 5) == [(5, :ancestor, 0), (0, :child, 1)]
+  expect document.chain(rows, 2) is none
+  expect try document.chain(tag("r"), 5) == []
 }
 
 test "the nearest relative is the witness, or the first of those below" {
@@ -31,14 +22,14 @@ test "the nearest relative is the witness, or the first of those below" {
     (:child, 7),
     (:descendant, 6),
   ] {
-    expect try chain(document, tag('b').having(relation, tag('a')), 4) == [(4, relation, witness)]
+    expect try document.chain(tag("b").having(relation, tag("a")), 4) == [(4, relation, witness)]
   }
 }
 
 test "a part that's used again and again is only followed once" {
-  var doubled = tag('a').child(tag('b'))
+  var doubled = tag("a").child(tag("b"))
   for _ in 0..100 { doubled = doubled.also(doubled) }
-  expect try chain(parse("a(b)"), doubled, 1) == [(1, :parent, 0)]
+  expect try parse("a(b)").chain(doubled, 1) == [(1, :parent, 0)]
 }
 
 test "every chain is real, and is enough to show the match" {
@@ -47,7 +38,7 @@ test "every chain is real, and is enough to show the match" {
   recipe = draw_recipe(edit rng, 1 + rng.below(6))
   expected = recipe.expected(document)
   for node in 0..document.size() {
-    links = chain(document, recipe.selector(), node)
+    links = document.chain(recipe.selector(), node)
     expect (links is not none) == expected.has(node)
     if links is some(found) {
       var reached = Set.of([node])
@@ -62,12 +53,11 @@ test "every chain is real, and is enough to show the match" {
 }
 
 test "every chain has just the links that the model picks, even among other selectors" {
-  var rng = random.new(each(0..150)), set = SelectorSet<Char>.new()
+  var rng = random.new(each(0..150))
   document = draw_document(edit rng, 16, [:below, :below, :beside, :beside, :up_one, :up_two])
   recipes = List.filled_by(6, i => draw_recipe(edit rng, 1 + i))
-  ids = recipes.map(recipe => set.add(recipe.selector()))
-  tree = document.tree()
-  results = set.run(tree, (node, letter) => document.passes(node, letter))
+  (set, ids) = set_of_all(recipes.map(recipe => recipe.selector()))
+  results = document.run(set)
   for i, recipe in recipes {
     for node in recipe.expected(document) {
       links = try results.witnesses(ids[i], id(node))
@@ -82,7 +72,7 @@ test "so does one with boundaries, and none of its links crosses one" {
   wanted = draw_recipe(edit rng, rng.below(4))
   recipe = draw_demand(edit rng, each(far_relations), wanted)
   for node in recipe.expected(document) {
-    links = try chain(document, recipe.selector(), node)
+    links = try document.chain(recipe.selector(), node)
     expect is_shown(recipe, node, links, document)
     expect links.map(((from, relation, to)) => Link { from: id(from), relation, to: id(to) })
       == Set.of(should_link(recipe, node, document)).keys()
