@@ -3,9 +3,9 @@
 import random
 import selectors { Relation, Selector, Tree }
 
-import ./documents { Document, Move, id, parse, set_of, tag }
+import ./documents { Move, id, parse, set_of, tag }
 import ./drawn { draw_conditions, draw_document, draw_recipe }
-import ./model { Recipe }
+import ./reasons { expect_reasons, expect_reasons_about }
 
 fn rows() -> Selector<Text> {
   tag("table")
@@ -147,11 +147,8 @@ test "of each kind of relative, the one that's named met the most conditions in 
   document = draw_document(edit rng, 14, [:below, :below, :beside, :beside, :beside, :up_one])
   wanted = draw_conditions(edit rng, 1 + rng.below(5))
   for relation in Relation.all {
-    expect_closest(document, :having(:any_node, relation, wanted), [
-      0,
-      rng.below(14),
-      rng.below(14),
-    ])
+    nodes = [0, rng.below(14), rng.below(14)]
+    expect_reasons_about(document, [:having(:any_node, relation, wanted)], nodes)
   }
 }
 
@@ -166,7 +163,7 @@ test "that holds where the relatives fill several words of bits" {
   )
   document = draw_document(edit rng, 140, moves)
   wanted = draw_conditions(edit rng, 3)
-  expect_closest(document, :having(:any_node, relation, wanted), [0, 70, 139])
+  expect_reasons_about(document, [:having(:any_node, relation, wanted)], [0, 70, 139])
 }
 
 test "it holds at every depth of an explanation" {
@@ -183,7 +180,7 @@ test "it holds at every depth of an explanation" {
     }
   }
 
-  expect_closest(document, recipe, document.nodes_where(_ => true))
+  expect_reasons(document, [recipe])
 }
 
 // Relatives are taken 4,096 at a time, and these are further apart than that.
@@ -209,69 +206,4 @@ test "relatives that are far apart are compared too" {
 
   closest = try tree.find(number => number == (has_b else tie_winner))
   expect results.explain(added, id(node)).reasons[0].fact == :no_relative_fits(relation, closest)
-}
-
-// A node, a relation, and the relative that an explanation names.
-type Named = (Int, Relation, Int)
-
-fn expect_closest(document: Document, recipe: Recipe, nodes: [Int]) {
-  (set, added) = set_of(recipe.selector())
-  results = document.run(set)
-  for node in nodes {
-    var found = List<Named>()
-    for reason in results.explain(added, id(node)).reasons {
-      if reason.fact is :relative_fits(relation, other) | :no_relative_fits(relation, other) {
-        found.push((reason.node.position, relation, other.position))
-      }
-    }
-
-    // Repeats are left out, since a part is "as above" the second time.
-    expect Set.of(found).keys() == Set.of(should_name(recipe, document, node)).keys()
-  }
-}
-
-// Returns the relatives that an explanation should name, at all its depths.
-fn should_name(recipe: Recipe, document: Document, node: Int) -> List<Named> {
-  match recipe {
-    :tag(_) | :any_node => []
-    :root => should_name(:lacking(:any_node, :parent, :any_node), document, node)
-    :also(a, b) | :except(a, b) =>
-      in_turn(recipe, a, should_name(b, document, node), document, node)
-    :or_else(a, b) => {
-      (of_a, of_b) = (should_name(a, document, node), should_name(b, document, node))
-      if a.expected(document).has(node) { return of_a }
-      if b.expected(document).has(node) { of_b } else { of_a + of_b }
-    }
-    :having(a, relation, b) | :lacking(a, relation, b) => {
-      var of_relative = List<Named>()
-      if b.closest(document, node, relation) is some(relative) {
-        of_relative.push((node, relation, relative))
-        of_relative.append(should_name(b, document, relative))
-      }
-
-      in_turn(recipe, a, of_relative, document, node)
-    }
-    :having_within(_, _, _, _) | :lacking_within(_, _, _, _) =>
-      panic("reasons.tests covers boundaries")
-    :named(a, _) => should_name(a, document, node)
-    :nth(a, _, _) | :nth_last(a, _, _) => in_turn(recipe, a, [], document, node)
-    :contains(a, b) => should_name(:having(a, :descendant, b), document, node)
-    :child(a, b) => should_name(:having(b, :parent, a), document, node)
-    :descendant(a, b) => should_name(:having(b, :ancestor, a), document, node)
-    :next_sibling(a, b) => should_name(:having(b, :previous_sibling, a), document, node)
-    :later_sibling(a, b) => should_name(:having(b, :earlier_sibling, a), document, node)
-  }
-}
-
-// `whole` is `first` and then something more. A match is explained by both, and a miss by the one
-// that was missed.
-fn in_turn(
-  whole: Recipe,
-  first: Recipe,
-  of_rest: List<Named>,
-  document: Document,
-  node: Int,
-) -> List<Named> {
-  if whole.expected(document).has(node) { return should_name(first, document, node) + of_rest }
-  if first.expected(document).has(node) { of_rest } else { should_name(first, document, node) }
 }

@@ -69,11 +69,15 @@ test "so does one with names, whose parts also come up bare and under other name
   ])
 }
 
-fn expect_reasons(document: Document, recipes: [Recipe]) {
+pub fn expect_reasons(document: Document, recipes: [Recipe]) {
+  expect_reasons_about(document, recipes, document.nodes_where(_ => true))
+}
+
+pub fn expect_reasons_about(document: Document, recipes: [Recipe], nodes: [Int]) {
   (set, ids) = set_of_all(recipes.map(recipe => recipe.selector()))
   results = document.run(set)
   for i, recipe in recipes {
-    for node in 0..document.size() {
+    for node in nodes {
       var outline = Outline { document }
       outline.add(:whole(plain(recipe)), node, 0)
       expect results.explain(ids[i], id(node)).reasons == outline.reasons
