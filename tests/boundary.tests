@@ -24,7 +24,7 @@ test "an await is in a loop only if no function comes between them" {
     """
 }
 
-test "both reasons are given as data" {
+test "the two reasons for a relative that's cut off are given as data" {
   code = parse("fn(loop(fn(await) await) await)")
   expect code.explain(await_rule(), 3).reasons == [
     Reason { depth: 0, node: id(3), fact: :no_relative_in_reach_fits(:ancestor, id(2)) },

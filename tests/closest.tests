@@ -23,7 +23,7 @@ test "an ancestor that gets part of the way through one side of an or_else comes
     """
 }
 
-test "so does such a descendant" {
+test "a descendant that gets part of the way through one side of an or_else comes closest" {
   picture = tag("img").also(tag("alt")).or_else(tag("svg").also(tag("title")))
   expect parse("section(p img)").why(tag("section").contains(picture), 0) == """
     section 0 has no descendant that fits, and img 2 comes closest
@@ -152,7 +152,7 @@ test "of each kind of relative, the one that's named met the most conditions in 
   }
 }
 
-test "that holds where the relatives fill several words of bits" {
+test "the closest relative is named where the relatives fill several words of bits" {
   var rng = random.new(each(0..12))
   (relation, moves): (Relation, List<Move>) = each(
     (:child, [:up_one]),
@@ -166,7 +166,7 @@ test "that holds where the relatives fill several words of bits" {
   expect_reasons_about(document, [:having(:any_node, relation, wanted)], [0, 70, 139])
 }
 
-test "it holds at every depth of an explanation" {
+test "the closest relative is named at every depth of an explanation" {
   var rng = random.new(each(0..150))
   document = draw_document(edit rng, 14, [:below, :below, :beside, :beside, :beside, :up_one])
   var recipe = draw_conditions(edit rng, 3)
@@ -184,7 +184,7 @@ test "it holds at every depth of an explanation" {
 }
 
 // Relatives are taken 4,096 at a time, and these are further apart than that.
-test "relatives that are far apart are compared too" {
+test "relatives that are thousands of nodes apart are compared" {
   (relation, fan_out, node, tie_winner): (Relation, Int, Int, Int) = each(
     (:child, 10_000, 0, 100),
     (:later_sibling, 10_000, 1, 100),

@@ -58,7 +58,7 @@ test "both kinds of set give the model's matches, and the same witnesses and exp
   }
 }
 
-test "common parts are still shared" {
+test "a set that prefers further passes shares common parts" {
   var set = SelectorSet<Text>.new(prefers_further_passes: true)
   inner = tag("a").descendant(tag("p"))
   _ = set.add(tag("s").contains(inner))
@@ -87,7 +87,7 @@ test "a thousand rules about ancestors inside a contains take a few steps each" 
   expect set.pass_count() == 3
 }
 
-test "an ordinary set keeps them to two passes, with more steps" {
+test "an ordinary set keeps a thousand rules about ancestors to two passes, with more steps" {
   var set = SelectorSet<Int>.new()
   add_rules(edit set, 3)
   expect set.step_count() == 72_702 and set.pass_count() == 2
@@ -102,7 +102,7 @@ test "any selector takes at most two steps for each part that's written" {
   expect set.step_count() - steps <= 2 * written_size(recipe)
 }
 
-test "one that doesn't look down at nodes that look back up takes two passes" {
+test "a selector that doesn't look down at nodes that look back up takes two passes" {
   var rng = random.new(1), set = SelectorSet<Text>.new(prefers_further_passes: true)
   for _ in 0..2000 {
     bare = draw_recipe(edit rng, rng.below(10))

@@ -74,7 +74,7 @@ test "any list of nodes gets the answers that they do alone" (
   expect_same_alone(document, [recipe.selector()], picks.map(pick => id(pick % document.size())))
 }
 
-test "so do nodes with hundreds of relatives, for every relation and for ranks" {
+test "nodes with hundreds of relatives get the answers that they do alone, for ranks too" {
   var rng = random.new(each(0..8))
   moves: List<Move> = each(
     [:beside],
@@ -103,7 +103,7 @@ test "so do nodes with hundreds of relatives, for every relation and for ranks" 
 }
 
 // It asks about every node, since searches are only shared once plain ones have paid for it.
-test "so do they where a boundary cuts some of those relatives off" {
+test "nodes get the answers that they do alone where a boundary cuts some relatives off" {
   var rng = random.new(each(0..4))
   moves: List<Move> = each(
     [:beside],

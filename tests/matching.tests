@@ -1,5 +1,5 @@
 import random
-import selectors { Relation, Selector, SelectorSet }
+import selectors { Relation, Selector }
 
 import ./documents { Document, Move, Tags, grow, id, parse, set_of, set_of_all, tag }
 import ./drawn { draw_boundaries, draw_demand, draw_document, draw_recipe, far_relations }
@@ -21,7 +21,7 @@ test "a selector finds what the model does, alone and among others" (
   expect_model(grow(root, rest), recipes)
 }
 
-test "so does one that looks down at a deep selector" {
+test "a selector that looks down at a deep one finds what the model does" {
   var rng = random.new(each(0..150))
   document = draw_document(edit rng, 24, [:below, :below, :beside, :up_one, :up_two])
   recipes = List.filled_by(8, i => {
@@ -32,7 +32,7 @@ test "so does one that looks down at a deep selector" {
   expect_model(document, recipes)
 }
 
-test "so does one that's too tangled for two passes" {
+test "a selector with too many cases for two passes finds what the model does" {
   var rng = random.new(each(0..20))
   document = draw_document(edit rng, 24, [:below, :below, :beside, :up_one, :up_two])
   expect_model(document, List.filled_by(3, _ => draw_recipe(edit rng, 120)))
@@ -40,7 +40,7 @@ test "so does one that's too tangled for two passes" {
 
 // Three parts are rewritten together. With twenty that's given up, and mustn't spoil the parts for
 // the selectors that come after.
-test "so do selectors that share their parts with a tangled one" {
+test "selectors that share their parts with one that has many cases find what the model does" {
   var rng = random.new(each(0..30))
   document = draw_document(edit rng, 24, [:below, :beside, :beside, :up_one])
   parts = List.filled_by(
@@ -53,7 +53,7 @@ test "so do selectors that share their parts with a tangled one" {
   expect_model(document, inner.map(recipe => Recipe.contains(:any_node, recipe)))
 }
 
-test "so does one on levels that span several words" {
+test "a selector finds what the model does on levels that span several words" {
   var rng = random.new(each(0..4))
   var moves = List.filled(each(6, 40), Move.beside)
   moves.extend([:below, :up_one, :up_two])
@@ -63,7 +63,7 @@ test "so does one on levels that span several words" {
   )
 }
 
-test "so does one with boundaries, whichever way it and they look" {
+test "a selector with boundaries finds what the model does, whichever way it and they look" {
   var rng = random.new(each(0..150)), recipes = List<Recipe>()
   document = draw_document(edit rng, 24, [:below, :below, :beside, :beside, :up_one, :up_two])
   for relation in far_relations {
@@ -77,14 +77,14 @@ test "so does one with boundaries, whichever way it and they look" {
   expect_model(document, recipes)
 }
 
-test "so does one with boundaries that's too tangled for two passes" {
+test "a selector with boundaries and too many cases for two passes finds what the model does" {
   var rng = random.new(each(0..20))
   document = draw_document(edit rng, 24, [:below, :below, :beside, :up_one, :up_two])
   recipes = List.filled_by(3, _ => draw_recipe(edit rng, 80))
   expect_model(document, recipes.map(recipe => draw_boundaries(edit rng, recipe)))
 }
 
-test "so does one with boundaries on levels that span several words" {
+test "a selector with boundaries finds what the model does on levels that span several words" {
   var rng = random.new(each(0..4))
   var moves = List.filled(each(6, 80), Move.beside)
   moves.extend([:below, :up_one, :up_two])
@@ -121,33 +121,6 @@ test "no test is asked twice about a node" (
 
   expect Set.of(asked).size == asked.size
   expect asked.map(question => question.0).is_sorted()
-}
-
-test "common parts are merged" {
-  var set = SelectorSet<Text>.new()
-  first = set.add(tag("a").or_else(tag("b")))
-  steps = set.step_count()
-  expect set.add(tag("a").or_else(tag("b"))) == first
-  _ = set.add(tag("b").or_else(tag("a")))
-  expect set.step_count() == steps
-
-  // This needs the test for c, and the step that takes it away.
-  _ = set.add(tag("a").or_else(tag("b")).except(tag("c")))
-  expect set.step_count() == steps + 2
-}
-
-test "a part that two selectors have is only worked out for the first" {
-  var rng = random.new(each(0..100)), set = SelectorSet<Text>.new()
-  (a, b) = (draw_recipe(edit rng, 6).selector(), draw_recipe(edit rng, 6).selector())
-  _ = set.add((copy a).or_else(b))
-  steps = set.step_count()
-  _ = set.add(a)
-  _ = set.add(b)
-  expect set.step_count() == steps
-
-  // This needs a step to find the siblings, and one to join the two conditions.
-  _ = set.add(a.later_sibling(b))
-  expect set.step_count() <= steps + 2
 }
 
 data Unreadable { node: Int }

@@ -51,7 +51,7 @@ test "a name hides no condition from the search for the closest relative" {
     """
 }
 
-test "nor is a name a condition" {
+test "a name doesn't count as a condition" {
   first = tag("a").named("one").named("two").also(Selector<Text>.any_node().named("three"))
   wanted = first.also(tag("z")).or_else(tag("b").also(tag("c")).also(tag("z")))
   expect parse("doc(b.c a x)").why(wanted.later_sibling(tag("x")), 3).lines()[0]
@@ -105,7 +105,7 @@ test "a named part is spelled out once for a node" {
     """
 }
 
-test "so is one that's just a test, or any node" {
+test "a named part that's just a test, or any node, is spelled out once for a node" {
   (part, grounds) = each((tag("p"), "\n  p 0 passes the test p"), (Selector<Text>.any_node(), ""))
   twice = part.named("it").also(part.named("it"))
   expect parse("p").why(twice, 0) == "p 0 counts as it{grounds}\np 0 fits, as above"

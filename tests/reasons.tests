@@ -17,7 +17,7 @@ test "an explanation has the model's reasons" (
   expect_reasons(grow(root, rest), [recipe])
 }
 
-test "so does one of a selector that reuses its parts, among others that share them" {
+test "reasons are the model's if a selector reuses its parts, and others share them" {
   var rng = random.new(each(0..150))
   document = draw_document(edit rng, 12, [:below, :beside, :beside, :beside, :up_one])
   part = draw_conditions(edit rng, 1 + rng.below(4))
@@ -26,14 +26,14 @@ test "so does one of a selector that reuses its parts, among others that share t
   expect_reasons(document, [other, part, :also(:having(part, relation, part), other)])
 }
 
-test "so does one that counts among more siblings than fit in a word of bits" {
+test "reasons are the model's for a rank among more siblings than fit in a word of bits" {
   var rng = random.new(each(0..6))
   document = draw_document(edit rng, 140, [:beside])
   counted = Recipe.or_else(:tag(:a), draw_recipe(edit rng, 0))
   expect_reasons(document, [each(Recipe.nth(counted, 2, 3), :nth_last(counted, 2, 3))])
 }
 
-test "so does one with boundaries, which may share parts with what's wanted" {
+test "reasons are the model's with boundaries, which may share parts with what's wanted" {
   var rng = random.new(each(0..100))
   document = draw_document(edit rng, 14, [:below, :below, :beside, :beside, :beside, :up_one])
   relation = each(far_relations)
@@ -46,7 +46,7 @@ test "so does one with boundaries, which may share parts with what's wanted" {
   ])
 }
 
-test "so does one whose boundary nodes leave gaps in levels that span several words" {
+test "reasons are the model's if boundary nodes leave gaps in levels that span several words" {
   var rng = random.new(each(0..6))
   var moves = List.filled(each(3, 30), Move.beside)
   moves.extend([:below, :up_one])
@@ -55,7 +55,7 @@ test "so does one whose boundary nodes leave gaps in levels that span several wo
   expect_reasons(document, [:having_within(:any_node, :descendant, wanted, :tag(:c))])
 }
 
-test "so does one with names, whose parts also come up bare and under other names" {
+test "reasons are the model's if named parts also come up bare and under other names" {
   var rng = random.new(each(0..200))
   document = draw_document(edit rng, 12, [:below, :below, :beside, :beside, :beside, :up_one])
   wanted = draw_conditions(edit rng, rng.below(4))

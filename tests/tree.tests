@@ -26,7 +26,7 @@ fn child_counts(outline: Outline) -> List<Int> {
   [Int(outline.children.size)].list() + outline.children.flat_map(child => child_counts(child))
 }
 
-test "a nested tree is in document order too" (outline: Outline) {
+test "a nested tree is in document order" (outline: Outline) {
   wanted = each(0..3)
   tree = nested_tree(outline, node => node.children)
   counts = child_counts(outline)

@@ -66,7 +66,7 @@ test "every chain has just the links that the model picks, even among other sele
   }
 }
 
-test "so does one with boundaries, and none of its links crosses one" {
+test "a chain with boundaries has just the model's links, and none of them crosses one" {
   var rng = random.new(each(0..100))
   document = draw_document(edit rng, 16, [:below, :below, :beside, :beside, :up_one, :up_two])
   wanted = draw_recipe(edit rng, rng.below(4))
