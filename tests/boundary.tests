@@ -2,7 +2,7 @@
 
 import selectors { Reason, Relation, Selector, SelectorSet }
 
-import ./documents { id, parse, set_of_all, tag }
+import ./documents { id, parse, set_of, set_of_all, tag }
 
 fn await_rule() -> Selector<Text> {
   tag("await").having(:ancestor, tag("loop"), boundary: tag("fn"))
@@ -103,6 +103,26 @@ test "a paragraph belongs to the last heading" {
     """
 }
 
+test "a node lacks an earlier sibling that's cut off" {
+  text = parse("doc(h2 p h1 p)")
+  rule = tag("p").lacking(:earlier_sibling, tag("h2"), boundary: tag("h1"))
+  expect text.select(rule) == [4]
+  expect try text.chain(rule, 4) == []
+  expect text.why(rule, 2) == """
+    p 2 is ruled out
+      p 2 has the earlier sibling h2 1, which fits
+        h2 1 passes the test h2
+    """
+  expect text.why(rule, 4) == """
+    p 4 passes the test p
+    p 4 isn't ruled out
+      p 4 has no earlier sibling within reach that fits, and h1 3 comes closest
+        h1 3 fails the test h2
+      p 4 is cut off from the earlier sibling h2 1 by h1 3
+        h1 3 passes the test h1
+    """
+}
+
 test "what's inside a sibling isn't in the way" {
   under_h2 = tag("h2").later_sibling(tag("p"), boundary: tag("h1"))
   expect parse("doc(h2 div(h1) p)").select(under_h2) == [4]
@@ -139,6 +159,19 @@ test "a boundary makes no other selector of a demand about a next-door relative"
   var set = SelectorSet<Text>.new()
   expect set.add(a.having(relation, b, boundary: c)) == set.add(a.having(relation, b))
   expect set.add(a.lacking(relation, b, boundary: c)) == set.add(a.lacking(relation, b))
+}
+
+test "no test is asked for the sake of a boundary on a demand about a child" {
+  document = parse("doc(p(em))")
+  (set, added) = set_of(tag("p").having(:child, tag("em"), boundary: tag("code")))
+  var asked = List<Text>()
+  results = set.run(document.tree, (node, name) => {
+    asked.push(name)
+    document.passes(node, name)
+  })
+
+  expect results.matches(added) == [id(1)]
+  expect asked.size == 6 and not asked.has("code")
 }
 
 test "contains and the two links are short for having, with a boundary too" {

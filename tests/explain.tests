@@ -56,6 +56,28 @@ test "what rules a node out is shown" {
     """
 }
 
+test "the root is explained as a node that has no parent" {
+  (document, root) = (parse("doc(p)"), Selector<Text>.root())
+  expect document.select(root) == [0]
+  expect try document.chain(root, 0) == []
+  expect document.why(root, 0) == """
+    doc 0 isn't ruled out
+      doc 0 has no parent
+    """
+  expect document.why(root, 1) == """
+    p 1 is ruled out
+      p 1 has the parent doc 0, which fits
+    """
+}
+
+test "the ranks that are wanted are written out, even past the largest Int" {
+  (document, selector) = (parse("x(a)"), tag("a").nth(9223372036854775807, step: 1))
+  expect document.select(selector) == []
+  expect document.why(selector, 1)
+    == "a 1 is number 1 among siblings like it, and not one of 9223372036854775807, "
+      + "9223372036854775808 and so on"
+}
+
 test "a part that's used again and again is only explained once" {
   var doubled = tag("a").child(tag("b"))
   for _ in 0..100 { doubled = doubled.or_else(doubled) }

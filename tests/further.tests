@@ -29,6 +29,22 @@ test "a selector that looks down and back up takes a third pass, and has the sam
     """
 }
 
+test "a selector that looks up, down and up again takes four passes, and has the same chain" {
+  (prefers_further_passes, passes) = each((false, 2), (true, 4))
+  selector = tag("a").contains(tag("b").child(tag("c"))).child(tag("d"))
+  (set, added) = set_of(selector, prefers_further_passes)
+  expect set.pass_count() == passes
+
+  document = parse("x(a(b(c) d) a(b d))")
+  results = document.run(set)
+  expect results.matches(added) == [id(4)]
+  expect try results.witnesses(added, id(4)) == [
+    Link { from: id(4), relation: :parent, to: id(1) },
+    Link { from: id(1), relation: :descendant, to: id(3) },
+    Link { from: id(3), relation: :parent, to: id(2) },
+  ]
+}
+
 test "looking up in one selector and down in another takes two passes" {
   var set = SelectorSet<Text>.new(prefers_further_passes: each(false, true))
   _ = set.add(tag("s").descendant(tag("p")))

@@ -87,6 +87,12 @@ test "a link to a missing node gives the user's own failure" {
   expect asked == [0, 1, 7]
 }
 
+test "a file with no nodes gives the user's own failure for the root" {
+  var asked = List<Int>()
+  expect index_file([], 1, edit asked) fails MissingNode { node: 0 }
+  expect asked == [0]
+}
+
 test "too many nodes are met first, if the link to the missing one is over the limit" {
   var asked = List<Int>()
   expect index_file([[1], [7], []], 2, edit asked) fails TooManyNodes { limit: 2 }

@@ -1,5 +1,5 @@
 import random
-import selectors { Relation, Selector }
+import selectors { Relation, Selector, SelectorSet }
 
 import ./documents { Document, Move, Tags, grow, id, parse, set_of, set_of_all, tag }
 import ./drawn { draw_boundaries, draw_demand, draw_document, draw_recipe, far_relations }
@@ -121,6 +121,30 @@ test "no test is asked twice about a node" (
 
   expect Set.of(asked).size == asked.size
   expect asked.map(question => question.0).is_sorted()
+}
+
+test "a set with no selectors has two steps and two passes, and asks no test" {
+  set = SelectorSet<Text>.new(prefers_further_passes: each(false, true))
+  expect set.step_count() == 2 and set.pass_count() == 2
+
+  var asked = 0
+  _ = set.run(parse("a(b)").tree, (_, _) => {
+    asked += 1
+    true
+  })
+
+  expect asked == 0
+}
+
+test "a set that has been run can be added to, and run on another tree" {
+  var set = SelectorSet<Text>.new()
+  inside = set.add(tag("p").descendant(tag("em")))
+  expect parse("doc(p(em))").run(set).matches(inside) == [id(2)]
+
+  around = set.add(tag("p").contains(tag("em")))
+  document = parse("doc(em p p(em))")
+  results = document.run(set)
+  expect results.matches(inside) == [id(4)] and results.matches(around) == [id(3)]
 }
 
 data Unreadable { node: Int }
