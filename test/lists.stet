@@ -3,7 +3,8 @@
 import selectors { NodeId, Relation, Results, Selector, SelectorId, SelectorSet }
 
 import ./pace {
-  Form, Test, confirm, expect_pace, far_relations, missing, one_in, run, tree_in, wanted_relatives,
+  Form, Test, confirm, expect_pace, far_relations, missing, one_in, plain_forms, run, tree_in,
+  wanted_relatives,
 }
 
 fn check_list(what: Str, results: Results<Int, Test>, id: SelectorId, nodes: [NodeId]) {
@@ -79,7 +80,38 @@ fn check_questions(form: Form) {
   }
 }
 
+// Asks which relative comes closest to fitting a thousand alternatives, for a few nodes and for
+// many. They're taken from the tree's two ends in turn.
+fn check_long_misses(form: Form) {
+  any_node = Selector<Test>.any_node()
+  long_miss = missing().or_else(any_of(1000, n => missing(n + 1).also(missing())))
+  var set = SelectorSet<Test>.new(), asked = List<(Text, SelectorId)>()
+  for relation in Relation.all {
+    asked.push(("{relation}", set.add((copy any_node).having(relation, long_miss))))
+  }
+
+  for relation in far_relations {
+    for i, boundary in [Selector.of(Test.is_beside_an_end), copy any_node] {
+      bounded = set.add((copy any_node).having(relation, long_miss, boundary))
+      asked.push(("{relation} with boundary {i}", bounded))
+    }
+  }
+
+  tree = tree_in(form, 15_000)
+  results = run(set, tree)
+  for count in [2, 6, 20, 60] {
+    nodes = List.filled_by(count, i => {
+      NodeId { position: if i % 2 == 0 { i / 2 } else { tree.size() - 1 - i / 2 } }
+    })
+
+    for (name, id) in asked {
+      check_list("a long miss's {name}, for {count} nodes in a {form} tree", results, id, nodes)
+    }
+  }
+}
+
 fn main() {
   for form in Form.all { check_questions(form) }
+  for form in plain_forms { check_long_misses(form) }
   check_long_chain()
 }

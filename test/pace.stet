@@ -1,9 +1,11 @@
-// What the scripts share that check one question's time against another's. They only compare times,
-// so a slow machine passes too.
+// What the scripts share: forms of tree, node tests, and checks of answers and of times. A time is
+// only ever compared with another, so a slow machine passes too.
 
 import selectors { Relation, Results, Selector, SelectorSet, Tree }
 
-pub data TooSlow { what: Text, time: Duration, yardstick: Duration }
+pub data Timing { time: Duration, allowed: Duration }
+
+pub data TooSlow { what: Text, timing: Timing }
 
 pub data WrongAnswer { what: Text }
 
@@ -15,22 +17,32 @@ fn time_of<E>(call: fn() fails E, repeats: Int) -> Duration fails E {
   Clock.monotonic() - start
 }
 
-// Quick calls are repeated until they can be measured. A busy machine can stall one measurement,
-// but a slow call is slow on every try.
-pub fn expect_pace<E>(what: Str, call: fn() fails E, yardstick: fn() fails E) fails TooSlow | E {
-  var repeats = 1, tries = 0
+// A busy machine can stall one measurement, but a slow call is slow on every try. Returns the
+// first timing that's good enough.
+pub fn expect_in_time<E>(what: Str, most_tries: Int, measure: fn() -> Timing fails E) -> Timing
+    fails TooSlow | E {
+  var tries = 0
   loop {
-    allowed = time_of(yardstick, repeats)
-    if allowed < 500us {
+    timing = measure()
+    if timing.time <= timing.allowed { return timing }
+    tries += 1
+    if tries == most_tries or timing.time > 30s { fail TooSlow { what, timing } }
+  }
+}
+
+// Expects a call to take at most a few times as long as another. Quick calls are repeated until
+// they can be measured.
+pub fn expect_pace<E>(what: Str, call: fn() fails E, yardstick: fn() fails E) fails TooSlow | E {
+  var repeats = 1
+  _ = expect_in_time(what, 8, () => {
+    var usual = time_of(yardstick, repeats)
+    while usual < 500us {
       repeats *= 2
-      continue
+      usual = time_of(yardstick, repeats)
     }
 
-    time = time_of(call, repeats)
-    if time <= allowed * a_few + 1ms { return }
-    tries += 1
-    if tries == 8 or time > 30s { fail TooSlow { what, time, yardstick: allowed } }
-  }
+    Timing { time: time_of(call, repeats), allowed: usual * a_few + 1ms }
+  })
 }
 
 pub fn confirm(what: Str, is_right: Bool) {
@@ -38,6 +50,9 @@ pub fn confirm(what: Str, is_right: Bool) {
 }
 
 pub type Form = wide | deep | comb | bushy | binary | broom | star | strands
+
+// These are the extremes of width and depth, and two forms in between.
+pub const plain_forms = [Form.wide, :deep, :comb, :bushy]
 
 // Returns a tree whose nodes are numbered level by level.
 pub fn tree_in(form: Form, size: Int) -> Tree<Int> {
@@ -58,7 +73,12 @@ pub fn tree_in(form: Form, size: Int) -> Tree<Int> {
 }
 
 // Some nodes all over the tree pass `one_in`, with no pattern.
-pub type Test = is_at_an_end | one_in(Int) | is_missing(Int) | remainder_by_200(Int)
+pub type Test =
+  | is_at_an_end
+  | is_beside_an_end
+  | one_in(Int)
+  | is_missing(Int)
+  | remainder_by_200(Int)
 
 pub fn run(set: SelectorSet<Test>, tree: Tree<Int>) -> Results<Int, Test> {
   from set, tree
@@ -69,6 +89,7 @@ pub fn run(set: SelectorSet<Test>, tree: Tree<Int>) -> Results<Int, Test> {
 fn passes(node: Int, test: Test, size: Int) -> Bool {
   match test {
     :is_at_an_end => node <= 1 or node == size - 1
+    :is_beside_an_end => node == 2 or node == size - 2
     :one_in(n) => node * node % 1_000_003 % n == 0
     :is_missing(_) => false
     :remainder_by_200(wanted) => node % 200 == wanted
