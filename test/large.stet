@@ -1,6 +1,8 @@
 // Runs large trees of extreme shapes and large selectors, checks the answers, and prints the times.
 
-import selectors { NodeId, Relation, Selector, SelectorSet, Tree }
+import selectors { NodeId, Selector, SelectorSet, Tree }
+
+import ./pace { Form, WrongAnswer, confirm, far_relations, tree_in }
 
 const size = 1_000_000
 
@@ -8,24 +10,11 @@ const size = 1_000_000
 fn remainder(wanted: Int) -> Selector<Int> { Selector.of(wanted) }
 fn has_remainder(node: Int, wanted: Int) -> Bool { node % 100 == wanted }
 
-// Node n's parent is (n - 1) / fan_out.
-fn tree_of(nodes: Int, fan_out: Int) -> Tree<Int> {
-  Tree<Int>.of(0, parent => {
-    first = parent * fan_out + 1
-    List.filled_by((nodes - first).clamp(0, fan_out), i => first + i)
-  })
-}
-
-data WrongAnswer { what: Text }
-
-fn confirm(what: Str, is_right: Bool) {
-  if not is_right { fail WrongAnswer { what } }
-}
-
-// Adds `copies` selectors of each of four kinds, and checks one of each by arithmetic.
-fn run_shape(name: Str, fan_out: Int, copies: Int) {
+// Adds `copies` selectors of each of four kinds, and checks one of each by arithmetic. In
+// this form of tree, node n's parent has to be (n - 1) / fan_out.
+fn run_shape(form: Form, fan_out: Int, copies: Int) {
   start = Clock.monotonic()
-  tree = tree_of(size, fan_out)
+  tree = tree_in(form, size)
   var set = SelectorSet<Int>.new()
   ids = List.filled_by(copies, n => {
     (a, b) = (remainder(n % 100), remainder((n + 1 + n / 100) % 100))
@@ -40,7 +29,7 @@ fn run_shape(name: Str, fan_out: Int, copies: Int) {
   results = set.run(tree, has_remainder)
   found = ids.sum(kinds => kinds.sum(id => results.matches(id).size))
   Console.print(
-    "{name}: {copies * 4} selectors, {set.step_count()} steps, {found} matches in {Clock.monotonic() - start}"
+    "{form}: {copies * 4} selectors, {set.step_count()} steps, {found} matches in {Clock.monotonic() - start}"
   )
 
   var children = 0, neighbors = 0, firsts = 0
@@ -51,10 +40,10 @@ fn run_shape(name: Str, fan_out: Int, copies: Int) {
   }
 
   counts = ids[0].map(id => results.matches(id).size)
-  confirm("{name}'s counts", counts == [children, neighbors, firsts, 1] and set.pass_count() == 2)
-  last = results.matches(ids[0][2]).last() else fail WrongAnswer { what: "{name}'s last match" }
-  confirm("{name}'s witnesses", results.witnesses(ids[0][3], NodeId { position: 0 })?.size == 2)
-  confirm("{name}'s explanation", results.explain(ids[0][2], last).is_match)
+  confirm("{form}'s counts", counts == [children, neighbors, firsts, 1] and set.pass_count() == 2)
+  last = results.matches(ids[0][2]).last() else fail WrongAnswer { what: "{form}'s last match" }
+  confirm("{form}'s witnesses", results.witnesses(ids[0][3], NodeId { position: 0 })?.size == 2)
+  confirm("{form}'s explanation", results.explain(ids[0][2], last).is_match)
 }
 
 // Runs 1,000 rules like "a section that contains a paragraph with these ancestors".
@@ -68,7 +57,7 @@ fn run_further_passes(ancestors: Size, match_count: Int) {
     set.add((copy parts[0]).contains(inner))
   })
 
-  tree = tree_of(size, 8)
+  tree = tree_in(:bushy, size)
   results = set.run(tree, has_remainder)
   found = ids.sum(id => results.matches(id).size)
   Console.print("{ancestors} ancestors: {set.step_count()} steps in {Clock.monotonic() - start}")
@@ -86,7 +75,7 @@ fn run_long_selector() {
 
   var set = SelectorSet<Int>.new()
   id = set.add(Selector<Int>.any_node().contains(chain))
-  tree = tree_of(1000, 1000)
+  tree = tree_in(:wide, 1000)
   results = set.run(tree, has_remainder)
   root = NodeId { position: 0 }
   confirm("the long selector", results.matches(id) == [root] and results.explain(id, root).is_match)
@@ -107,16 +96,16 @@ fn run_miss(name: Str, selector: Selector<Int>, tree: Tree<Int>, closest: Int) {
 // Here a test asks for one node by its number, and only the tree's last node gets anywhere.
 fn run_misses() {
   any_node = Selector<Int>.any_node()
-  for fan_out in [1, 8, size] {
+  for form in [Form.deep, :bushy, :wide] {
     run_miss(
-      "a million nodes, fan-out {fan_out}",
+      "a million nodes in a {form} tree",
       Selector<Int>.any_node().contains(choices(10, size - 1)),
-      tree_of(size, fan_out),
+      tree_in(form, size),
       size - 1,
     )
   }
 
-  (tree, last) = (tree_of(10_000, 8), 9999)
+  (tree, last) = (tree_in(:bushy, 10_000), 9999)
   run_miss("a long or_else", any_node.contains(choices(50_000, last)), tree, last)
 
   var chain = Selector<Int>.of(last)
@@ -148,8 +137,8 @@ fn choices(count: Int, node: Int) -> Selector<Int> {
 }
 
 // Reports on every node, of which all but the root have to look at the whole tree if asked alone.
-fn run_reports(fan_out: Int) {
-  tree = tree_of(size, fan_out)
+fn run_reports(form: Form) {
+  tree = tree_in(form, size)
   var set = SelectorSet<Int>.new()
   has_last = Selector<Int>.of(0).contains(Selector.of(size - 1))
   has_near_miss = Selector<Int>.of(0).contains(choices(1, size - 1))
@@ -168,16 +157,16 @@ fn run_reports(fan_out: Int) {
     why.reasons[1].fact is :no_relative_fits(_, named) and tree.node(named) == size - 1
   })
 
-  Console.print("fan-out {fan_out}: reported on every node in {Clock.monotonic() - start}")
-  confirm("the reports for fan-out {fan_out}", linked == size - 1 and explained == size - 1)
+  Console.print("{form}: reported on every node in {Clock.monotonic() - start}")
+  confirm("the reports in a {form} tree", linked == size - 1 and explained == size - 1)
 }
 
 // Looks in every direction for the nodes at the tree's ends, and reports on every node. A node is a
 // boundary if its number is a multiple of `gap`.
-fn run_boundaries(fan_out: Int, gap: Int) {
-  tree = tree_of(size, fan_out)
+fn run_boundaries(form: Form, gap: Int) {
+  tree = tree_in(form, size)
   nodes = List.filled_by(size, position => NodeId { position })
-  for relation in [Relation.ancestor, :descendant, :earlier_sibling, :later_sibling] {
+  for relation in far_relations {
     start = Clock.monotonic()
     var set = SelectorSet<Bool>.new()
     (end, boundary) = (Selector.of(true), Selector.of(false))
@@ -193,10 +182,10 @@ fn run_boundaries(fan_out: Int, gap: Int) {
     cut_off = results.explain_each(within, nodes)
       .count(why => why.reasons.any(reason => reason.fact is :cut_off(_, _, _)))
     Console.print(
-      "fan-out {fan_out}, {relation}: {linked} in reach and {cut_off} cut off in {Clock.monotonic() - start}"
+      "{form}, {relation}: {linked} in reach and {cut_off} cut off in {Clock.monotonic() - start}"
     )
     confirm(
-      "the boundaries for fan-out {fan_out}",
+      "the boundaries in a {form} tree",
       linked == results.matches(within).size and linked + cut_off == results.matches(anywhere).size,
     )
   }
@@ -204,8 +193,8 @@ fn run_boundaries(fan_out: Int, gap: Int) {
 
 // Reports on every node by a selector with names. Only the root counts as the ancestor that's
 // wanted.
-fn run_names(fan_out: Int) {
-  tree = tree_of(size, fan_out)
+fn run_names(form: Form) {
+  tree = tree_in(form, size)
   var set = SelectorSet<Int>.new()
   holder =
     Selector<Int>.of(0).contains(Selector<Int>.of(size - 1).named("the last")).named("the top")
@@ -218,21 +207,21 @@ fn run_names(fan_out: Int) {
     why.reasons[0].fact is :counts_as("held") and why.reasons[2].fact is :counts_as("the top")
   })
 
-  Console.print("fan-out {fan_out}: reported with names in {Clock.monotonic() - start}")
-  confirm("the names for fan-out {fan_out}", linked == size - 1 and explained == size - 1)
+  Console.print("{form}: reported with names in {Clock.monotonic() - start}")
+  confirm("the names in a {form} tree", linked == size - 1 and explained == size - 1)
 }
 
 fn main() {
-  run_shape("bushy", 8, 250)
-  run_shape("flat", size, 250)
-  run_shape("deep", 1, 10)
+  run_shape(:bushy, 8, 250)
+  run_shape(:wide, size, 250)
+  run_shape(:deep, 1, 10)
   run_further_passes(3, 35)
   run_further_passes(5, 0)
   run_long_selector()
   run_misses()
-  for fan_out in [1, 8, size] { run_reports(fan_out) }
-  for fan_out in [1, size] { run_names(fan_out) }
-  for fan_out in [1, 8, size] {
-    run_boundaries(fan_out, if fan_out == 8 { 3 } else { 300_000 })
+  for form in [Form.deep, :bushy, :wide] { run_reports(form) }
+  for form in [Form.deep, :wide] { run_names(form) }
+  for (form, gap) in [(Form.deep, 300_000), (:bushy, 3), (:wide, 300_000)] {
+    run_boundaries(form, gap)
   }
 }
