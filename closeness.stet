@@ -1,185 +1,11 @@
-// Finds the relative that comes closest to fitting a term, which is the one that meets the most of
-// its conditions in a row. NOTES.md says how they're counted.
+// Compares relatives that all miss a term, to find the one that meets the most of its conditions in
+// a row.
 
 part of matching
-
-// A number of conditions. Reusing a part can double it, so a sum stops at the largest Int, and
-// counts that are that large tie.
-type Count = Int
-
-// Takes the counts of the terms before this one.
-fn count_conditions(term: Term, counts: [Count]) -> Count {
-  match term {
-    :any_node => 0
-    :passes(_) | :has(_, _, _) => 1
-    :both(a, b) => counts[a].saturating_add(counts[b])
-    :either(a, b) => max(counts[a], counts[b])
-    :without(a, _) | :nth(_, a) => counts[a].saturating_add(1)
-    :named(_, a) => counts[a]
-  }
-}
-
-// A term's *core* is the part that decides how close a miss comes. It leaves out the names around
-// it, and the alternatives that can't be partly met, so a search skips any number of those at once.
-// This takes the counts and the cores of the terms before this one.
-fn core_of(id: TermId, term: Term, counts: [Count], cores: [TermId]) -> TermId {
-  match term {
-    :named(_, a) => cores[a]
-    :either(a, b) if counts[b] <= 1 => cores[a]
-    :either(a, b) if counts[a] <= 1 => cores[b]
-    else => id
-  }
-}
 
 // Relatives go through a term together, but can split up into as many attempts as there are nodes.
 // Taking this many blocks at a time keeps each of those attempts small.
 const batch_size = 64
-
-// Asks for such a relative that fits a term, or else the one that comes closest. With `must_fit`,
-// those that miss aren't compared, which for a long term is most of the work.
-data Search { relation: Relation, term: TermId, boundary: TermId? = none, must_fit: Bool = false }
-
-spec fn Results.is_candidate(self, slot: Int, search: Search, other: Int) -> Bool {
-  @reaches(slot, search.relation, search.boundary, other) and @allows(search, other)
-}
-
-spec fn Results.allows(self, search: Search, other: Int) -> Bool {
-  not search.must_fit or @fits(search.term, other)
-}
-
-// Says whether `other` is such a relative of a node, and is within reach.
-spec fn Results.reaches(
-  self,
-  slot: Int,
-  relation: Relation,
-  boundary: TermId?,
-  other: Int,
-) -> Bool {
-  match boundary {
-    some(b) => @nodes(b).lets_reach(@tree.shape, slot, relation, other)
-    none => @tree.shape.is_related(slot, relation, other)
-  }
-}
-
-// Says whether such a relative within reach fits a term.
-spec fn Results.has_fitting(
-  self,
-  slot: Int,
-  relation: Relation,
-  term: Int,
-  boundary: TermId?,
-) -> Bool {
-  match boundary {
-    some(b) => @nodes(term).has_reachable(@tree.shape, slot, relation, @nodes(b))
-    none => @nodes(term).has_relative(@tree.shape, slot, relation)
-  }
-}
-
-// Says that `a` is a better choice than `b`.
-spec fn Results.is_closer(self, relation: Relation, term: Int, a: Int, b: Int) -> Bool {
-  if @fits(term, a) != @fits(term, b) { return @fits(term, a) }
-  if @fits(term, a) or @score(term, a) == @score(term, b) {
-    @tree.shape.is_nearer(relation, a, b)
-  } else {
-    @score(term, a) > @score(term, b)
-  }
-}
-
-// Returns how many conditions a node meets in a row of a term that it misses.
-spec fn Results.score(self, id: Int, slot: Int) -> Int {
-  decreases id
-  claim 0 <= result <= Int.max_value()
-
-  term = @set.table.terms.items.get(id) else return 0
-  match term {
-    :any_node | :passes(_) | :has(_, _, _) => 0
-    :either(a, b) => max(@score(a, slot), @score(b, slot))
-    :both(a, _) | :without(a, _) | :nth(_, a) if not @fits(a, slot) => @score(a, slot)
-    :both(a, b) => min(@set.condition_counts[a] + @score(b, slot), Int.max_value())
-    :without(a, _) | :nth(_, a) => @set.condition_counts[a]
-    :named(_, a) => @score(a, slot)
-  }
-}
-
-spec fn Results.is_closest(self, slot: Int, search: Search, choice: Size?) -> Bool {
-  @is_best(search.relation, search.term, choice, other => @is_candidate(slot, search, other))
-}
-
-// Says that a choice is the best of the candidates, and is only none if there aren't any.
-spec fn Results.is_best(
-  self,
-  relation: Relation,
-  term: Int,
-  choice: Size?,
-  is_candidate: fn(Int) -> Bool,
-) -> Bool {
-  (if choice is some(best) { best < @tree.size() and is_candidate(best) })
-    and every other in 0..@tree.size() {
-      if is_candidate(other) {
-        choice is some(best) and not @is_closer(relation, term, other, best)
-      }
-    }
-}
-
-// Returns a relative within reach that fits, or else the one that comes closest.
-fn Results.closest(self, slot: Size, search: Search, edit work: Work) -> Size? {
-  require slot < @tree.size()
-  claim @is_closest(slot, search, result)
-
-  Search { relation, term, boundary, must_fit } = search
-  fitting = @nearest_in_reach(slot, relation, boundary, @row(term), edit work)
-  if fitting is not none or must_fit { return fitting }
-  if not @can_be_partly_met(term) {
-    return @nearest_in_reach(slot, relation, boundary, always, edit work)
-  }
-
-  @closest_miss(@candidates(slot, search), relation, term, edit work)
-}
-
-// Does what `nearest` does, for the relatives within reach.
-fn Results.nearest_in_reach(
-  self,
-  slot: Size,
-  relation: Relation,
-  boundary: TermId?,
-  row: StepId,
-  edit work: Work,
-) -> Size? {
-  require slot < @tree.size()
-  claim if result is some(found) {
-    @reaches(slot, relation, boundary, found) and @grid.bit(row, found)
-  }
-
-  claim every s in 0..@tree.size() {
-    if @reaches(slot, relation, boundary, s) and @grid.bit(row, s) {
-      result is some(found) and not @tree.shape.is_nearer(relation, s, found)
-    }
-  }
-
-  stops = @row(boundary else return @nearest(slot, relation, row, edit work))
-  proof reach_by_row(self, relation, boundary, stops)
-  match relation {
-    :ancestor => @tree.shape.find_ancestor(slot, @grid, stops, row, edit work)
-    :descendant => @tree.shape.find_descendant(slot, @grid, stops, row, edit work)
-    :earlier_sibling | :later_sibling => {
-      // The sibling is looked for first, since it may be much nearer than any boundary node.
-      found = @nearest(slot, relation, row, edit work)
-      @tree.shape.if_in_reach(slot, relation, @grid, stops, found)
-    }
-    :parent | :child | :previous_sibling | :next_sibling => @nearest(slot, relation, row, edit work)
-  }
-}
-
-// Returns the relatives within reach, in order of their slots.
-fn Results.candidates(self, slot: Size, search: Search) -> List<Span> {
-  claim every span in result { @tree.shape.fits(span) }
-  claim every s in 0..@tree.size() {
-    covers(result, s) == @reaches(slot, search.relation, search.boundary, s)
-  }
-
-  stops = @row(search.boundary else return @tree.shape.relatives(slot, search.relation))
-  @tree.shape.relatives_in_reach(slot, search.relation, @grid, stops)
-}
 
 // Takes relatives that all miss the term.
 fn Results.closest_miss(
@@ -270,19 +96,6 @@ fn Results.finalist(
   }
 
   (met, best)
-}
-
-fn Results.can_be_partly_met(self, term: TermId) -> Bool {
-  claim result or every slot in 0..@tree.size() { @fits(term, slot) or @score(term, slot) == 0 }
-
-  proof misses_fall_short(self)
-  @set.condition_counts[term] > 1
-}
-
-fn Results.core(self, term: TermId) -> TermId {
-  claim @is_core(term, result) by { core_is_as_close(self, term) }
-
-  @set.cores[term]
 }
 
 // Some nodes of a batch, which met this many conditions on their way to a term, and miss it.

@@ -2,7 +2,9 @@
 
 part blocking
 part closeness
+part conditions
 part explaining
+part search
 part sharing
 part witnesses
 part proofs/blocking, proofs/closeness

@@ -45,34 +45,6 @@ fn Results.memo_for(self, nodes: [NodeId]) -> Memo<Node, Test>? {
   if nodes.size > 1 { Memo { results: self } } else { none }
 }
 
-// Returns what `closest` does, by way of the memo if there is one.
-inline fn Results.relative_to_follow(
-  self,
-  slot: Size,
-  search: Search,
-  edit memo: Memo<Node, Test>?,
-) -> Size? {
-  claim (memo is none) == (old memo is none)
-  claim if @owns(old memo) { @owns(memo) and @is_closest(slot, search, result) }
-  claim if @owns(old memo) { (result else -1) == @the_closest(slot, search) } by {
-    one_is_closest(self, slot, search, result)
-  }
-
-  claim if @owns(old memo) and result is some(found) {
-    @fits(search.term, found) == @has_fitting(slot, search.relation, search.term, search.boundary)
-  }
-
-  claim if @owns(old memo) and result is none and not search.must_fit {
-    every other in 0..@tree.size() { not @tree.shape.is_related(slot, search.relation, other) }
-  } by {
-    none_is_closest(self, slot, search)
-  }
-
-  if edit memo is some(known) { return known.closest(slot, search) }
-  var work = 0
-  @closest(slot, search, edit work)
-}
-
 // A search that takes no more work than this is about as quick to do again as to remember.
 const little_work = 64
 
@@ -221,53 +193,4 @@ fn Memo.count(edit self, row: StepId, span: Span) -> Size {
 
   totals = @totals.get_or_insert_by(row, () => grid.running_totals(row))
   grid.count_before(row, span.end, totals) - grid.count_before(row, span.start, totals)
-}
-
-// Does what `closest` does, for just some relatives.
-fn Results.closest_among(self, spans: [Span], search: Search, edit work: Work) -> Size? {
-  proved require @tree.shape.are_runs(search.relation, spans)
-  claim @is_best(
-    search.relation,
-    search.term,
-    result,
-    other => covers(spans, other) and @allows(search, other),
-  )
-
-  Search { relation, term, must_fit, .. } = search
-  if @nearest_among(spans, relation, @row(term), edit work) is some(relative) { return relative }
-  if must_fit { return none }
-  if not @can_be_partly_met(term) { return @nearest_among(spans, relation, always, edit work) }
-  @closest_miss(spans.sorted_by(span => span.start), relation, term, edit work)
-}
-
-// Does what `nearest` does, for just some relatives.
-fn Results.nearest_among(
-  self,
-  spans: [Span],
-  relation: Relation,
-  row: StepId,
-  edit work: Work,
-) -> Size? {
-  proved require @tree.shape.are_runs(relation, spans)
-  claim if result is some(found) { covers(spans, found) and @grid.bit(row, found) }
-  claim every s in 0..@tree.size() {
-    if covers(spans, s) and @grid.bit(row, s) {
-      result is some(found) and not @tree.shape.is_nearer(relation, s, found)
-    }
-  }
-
-  shape = @tree.shape
-  var nearest: Size? = none
-  work += spans.size * span_work
-  for span in spans {
-    found = @scan(span, relation, row, edit work) else continue
-    if nearest is some(best)
-        and shape.tie_break(relation, best) < shape.tie_break(relation, found) {
-      continue
-    }
-
-    nearest = found
-  }
-
-  nearest
 }

@@ -169,72 +169,3 @@ spec fn Results.is_shown(self, links: [Link], id: Int, slot: Int) -> Bool {
     }
   }
 }
-
-// Returns the nearest such relative that has its bit set in a row.
-fn Results.nearest(self, slot: Size, relation: Relation, row: StepId, edit work: Work) -> Size? {
-  require slot < @tree.size()
-  claim if result is some(found) {
-    @tree.shape.is_related(slot, relation, found) and @grid.bit(row, found)
-  }
-
-  claim (result is not none) == @grid.row(row).has_relative(@tree.shape, slot, relation)
-  claim every s in 0..@tree.size() {
-    if @tree.shape.is_related(slot, relation, s) and @grid.bit(row, s) {
-      result is some(found) and not @tree.shape.is_nearer(relation, s, found)
-    }
-  }
-
-  shape = @tree.shape
-  match relation {
-    :parent => @grid.first(row, Span.of(try shape.parent(slot)))
-    :ancestor => {
-      var ancestor = try shape.parent(slot)
-      while not @grid.has(row, ancestor) {
-        invariant every s in 0..shape.size() {
-          if shape.is_ancestor(s, slot) and @grid.bit(row, s) { shape.is_within(s, ancestor) }
-        }
-
-        invariant every s in 0..shape.size() {
-          if shape.is_ancestor(s, ancestor) { shape.is_ancestor(s, slot) }
-        }
-
-        work += 1
-        ancestor = try shape.parent(ancestor)
-      }
-
-      ancestor
-    }
-    :child => @scan(shape.children(Span.of(slot)), relation, row, edit work)
-    :descendant => {
-      descendants = shape.descendants(slot)
-      at = descendants.find_where(descendant => @grid.has(row, descendant))
-      work += at else descendants.size
-      descendants[try at]
-    }
-    :previous_sibling => @grid.first(row, shape.earlier_siblings(slot).last_slot())
-    :next_sibling => @grid.first(row, shape.later_siblings(slot).first_slot())
-    :earlier_sibling => @scan(shape.earlier_siblings(slot), relation, row, edit work)
-    :later_sibling => @scan(shape.later_siblings(slot), relation, row, edit work)
-  }
-}
-
-// Does the same for relatives that are side by side.
-inline fn Results.scan(
-  self,
-  span: Span,
-  relation: Relation,
-  row: StepId,
-  edit work: Work,
-) -> Size? {
-  proved require @tree.shape.fits(span)
-
-  if relation.looks_back() {
-    found = @grid.last(row, span)
-    work += (span.end - (found else span.start)) / 64
-    found
-  } else {
-    found = @grid.first(row, span)
-    work += ((found else span.end) - span.start) / 64
-    found
-  }
-}

@@ -1,0 +1,281 @@
+// The search for the relative that a witness or an explanation follows. Every search starts at
+// `relative_to_follow`. A *plain* one looks through all the relatives that it has to, and
+// sharing.stet says when one goes by landmarks instead.
+
+part of matching
+
+// Asks for such a relative that fits a term, or else the one that comes closest. With `must_fit`,
+// those that miss aren't compared, which for a long term is most of the work.
+data Search { relation: Relation, term: TermId, boundary: TermId? = none, must_fit: Bool = false }
+
+spec fn Results.is_candidate(self, slot: Int, search: Search, other: Int) -> Bool {
+  @reaches(slot, search.relation, search.boundary, other) and @allows(search, other)
+}
+
+spec fn Results.allows(self, search: Search, other: Int) -> Bool {
+  not search.must_fit or @fits(search.term, other)
+}
+
+// Says whether `other` is such a relative of a node, and is within reach.
+spec fn Results.reaches(
+  self,
+  slot: Int,
+  relation: Relation,
+  boundary: TermId?,
+  other: Int,
+) -> Bool {
+  match boundary {
+    some(b) => @nodes(b).lets_reach(@tree.shape, slot, relation, other)
+    none => @tree.shape.is_related(slot, relation, other)
+  }
+}
+
+// Says whether such a relative within reach fits a term.
+spec fn Results.has_fitting(
+  self,
+  slot: Int,
+  relation: Relation,
+  term: Int,
+  boundary: TermId?,
+) -> Bool {
+  match boundary {
+    some(b) => @nodes(term).has_reachable(@tree.shape, slot, relation, @nodes(b))
+    none => @nodes(term).has_relative(@tree.shape, slot, relation)
+  }
+}
+
+// Says that `a` is a better choice than `b`.
+spec fn Results.is_closer(self, relation: Relation, term: Int, a: Int, b: Int) -> Bool {
+  if @fits(term, a) != @fits(term, b) { return @fits(term, a) }
+  if @fits(term, a) or @score(term, a) == @score(term, b) {
+    @tree.shape.is_nearer(relation, a, b)
+  } else {
+    @score(term, a) > @score(term, b)
+  }
+}
+
+spec fn Results.is_closest(self, slot: Int, search: Search, choice: Size?) -> Bool {
+  @is_best(search.relation, search.term, choice, other => @is_candidate(slot, search, other))
+}
+
+// Says that a choice is the best of the candidates, and is only none if there aren't any.
+spec fn Results.is_best(
+  self,
+  relation: Relation,
+  term: Int,
+  choice: Size?,
+  is_candidate: fn(Int) -> Bool,
+) -> Bool {
+  (if choice is some(best) { best < @tree.size() and is_candidate(best) })
+    and every other in 0..@tree.size() {
+      if is_candidate(other) {
+        choice is some(best) and not @is_closer(relation, term, other, best)
+      }
+    }
+}
+
+// Returns what `closest` does, by way of the memo if there is one.
+inline fn Results.relative_to_follow(
+  self,
+  slot: Size,
+  search: Search,
+  edit memo: Memo<Node, Test>?,
+) -> Size? {
+  claim (memo is none) == (old memo is none)
+  claim if @owns(old memo) { @owns(memo) and @is_closest(slot, search, result) }
+  claim if @owns(old memo) { (result else -1) == @the_closest(slot, search) } by {
+    one_is_closest(self, slot, search, result)
+  }
+
+  claim if @owns(old memo) and result is some(found) {
+    @fits(search.term, found) == @has_fitting(slot, search.relation, search.term, search.boundary)
+  }
+
+  claim if @owns(old memo) and result is none and not search.must_fit {
+    every other in 0..@tree.size() { not @tree.shape.is_related(slot, search.relation, other) }
+  } by {
+    none_is_closest(self, slot, search)
+  }
+
+  if edit memo is some(known) { return known.closest(slot, search) }
+  var work = 0
+  @closest(slot, search, edit work)
+}
+
+// Returns a relative within reach that fits, or else the one that comes closest.
+fn Results.closest(self, slot: Size, search: Search, edit work: Work) -> Size? {
+  require slot < @tree.size()
+  claim @is_closest(slot, search, result)
+
+  Search { relation, term, boundary, must_fit } = search
+  fitting = @nearest_in_reach(slot, relation, boundary, @row(term), edit work)
+  if fitting is not none or must_fit { return fitting }
+  if not @can_be_partly_met(term) {
+    return @nearest_in_reach(slot, relation, boundary, always, edit work)
+  }
+
+  @closest_miss(@candidates(slot, search), relation, term, edit work)
+}
+
+// Returns the nearest such relative that has its bit set in a row.
+fn Results.nearest(self, slot: Size, relation: Relation, row: StepId, edit work: Work) -> Size? {
+  require slot < @tree.size()
+  claim if result is some(found) {
+    @tree.shape.is_related(slot, relation, found) and @grid.bit(row, found)
+  }
+
+  claim (result is not none) == @grid.row(row).has_relative(@tree.shape, slot, relation)
+  claim every s in 0..@tree.size() {
+    if @tree.shape.is_related(slot, relation, s) and @grid.bit(row, s) {
+      result is some(found) and not @tree.shape.is_nearer(relation, s, found)
+    }
+  }
+
+  shape = @tree.shape
+  match relation {
+    :parent => @grid.first(row, Span.of(try shape.parent(slot)))
+    :ancestor => {
+      var ancestor = try shape.parent(slot)
+      while not @grid.has(row, ancestor) {
+        invariant every s in 0..shape.size() {
+          if shape.is_ancestor(s, slot) and @grid.bit(row, s) { shape.is_within(s, ancestor) }
+        }
+
+        invariant every s in 0..shape.size() {
+          if shape.is_ancestor(s, ancestor) { shape.is_ancestor(s, slot) }
+        }
+
+        work += 1
+        ancestor = try shape.parent(ancestor)
+      }
+
+      ancestor
+    }
+    :child => @scan(shape.children(Span.of(slot)), relation, row, edit work)
+    :descendant => {
+      descendants = shape.descendants(slot)
+      at = descendants.find_where(descendant => @grid.has(row, descendant))
+      work += at else descendants.size
+      descendants[try at]
+    }
+    :previous_sibling => @grid.first(row, shape.earlier_siblings(slot).last_slot())
+    :next_sibling => @grid.first(row, shape.later_siblings(slot).first_slot())
+    :earlier_sibling => @scan(shape.earlier_siblings(slot), relation, row, edit work)
+    :later_sibling => @scan(shape.later_siblings(slot), relation, row, edit work)
+  }
+}
+
+// Does the same for relatives that are side by side.
+inline fn Results.scan(
+  self,
+  span: Span,
+  relation: Relation,
+  row: StepId,
+  edit work: Work,
+) -> Size? {
+  proved require @tree.shape.fits(span)
+
+  if relation.looks_back() {
+    found = @grid.last(row, span)
+    work += (span.end - (found else span.start)) / 64
+    found
+  } else {
+    found = @grid.first(row, span)
+    work += ((found else span.end) - span.start) / 64
+    found
+  }
+}
+
+// Does what `nearest` does, for the relatives within reach.
+fn Results.nearest_in_reach(
+  self,
+  slot: Size,
+  relation: Relation,
+  boundary: TermId?,
+  row: StepId,
+  edit work: Work,
+) -> Size? {
+  require slot < @tree.size()
+  claim if result is some(found) {
+    @reaches(slot, relation, boundary, found) and @grid.bit(row, found)
+  }
+
+  claim every s in 0..@tree.size() {
+    if @reaches(slot, relation, boundary, s) and @grid.bit(row, s) {
+      result is some(found) and not @tree.shape.is_nearer(relation, s, found)
+    }
+  }
+
+  stops = @row(boundary else return @nearest(slot, relation, row, edit work))
+  proof reach_by_row(self, relation, boundary, stops)
+  match relation {
+    :ancestor => @tree.shape.find_ancestor(slot, @grid, stops, row, edit work)
+    :descendant => @tree.shape.find_descendant(slot, @grid, stops, row, edit work)
+    :earlier_sibling | :later_sibling => {
+      // The sibling is looked for first, since it may be much nearer than any boundary node.
+      found = @nearest(slot, relation, row, edit work)
+      @tree.shape.if_in_reach(slot, relation, @grid, stops, found)
+    }
+    :parent | :child | :previous_sibling | :next_sibling => @nearest(slot, relation, row, edit work)
+  }
+}
+
+// Returns the relatives within reach, in order of their slots.
+fn Results.candidates(self, slot: Size, search: Search) -> List<Span> {
+  claim every span in result { @tree.shape.fits(span) }
+  claim every s in 0..@tree.size() {
+    covers(result, s) == @reaches(slot, search.relation, search.boundary, s)
+  }
+
+  stops = @row(search.boundary else return @tree.shape.relatives(slot, search.relation))
+  @tree.shape.relatives_in_reach(slot, search.relation, @grid, stops)
+}
+
+// Does what `closest` does, for just some relatives.
+fn Results.closest_among(self, spans: [Span], search: Search, edit work: Work) -> Size? {
+  proved require @tree.shape.are_runs(search.relation, spans)
+  claim @is_best(
+    search.relation,
+    search.term,
+    result,
+    other => covers(spans, other) and @allows(search, other),
+  )
+
+  Search { relation, term, must_fit, .. } = search
+  if @nearest_among(spans, relation, @row(term), edit work) is some(relative) { return relative }
+  if must_fit { return none }
+  if not @can_be_partly_met(term) { return @nearest_among(spans, relation, always, edit work) }
+  @closest_miss(spans.sorted_by(span => span.start), relation, term, edit work)
+}
+
+// Does what `nearest` does, for just some relatives.
+fn Results.nearest_among(
+  self,
+  spans: [Span],
+  relation: Relation,
+  row: StepId,
+  edit work: Work,
+) -> Size? {
+  proved require @tree.shape.are_runs(relation, spans)
+  claim if result is some(found) { covers(spans, found) and @grid.bit(row, found) }
+  claim every s in 0..@tree.size() {
+    if covers(spans, s) and @grid.bit(row, s) {
+      result is some(found) and not @tree.shape.is_nearer(relation, s, found)
+    }
+  }
+
+  shape = @tree.shape
+  var nearest: Size? = none
+  work += spans.size * span_work
+  for span in spans {
+    found = @scan(span, relation, row, edit work) else continue
+    if nearest is some(best)
+        and shape.tie_break(relation, best) < shape.tie_break(relation, found) {
+      continue
+    }
+
+    nearest = found
+  }
+
+  nearest
+}
