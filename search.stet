@@ -107,14 +107,28 @@ fn Results.closest(self, slot: Size, search: Search, edit work: Work) -> Size? {
   require slot < @tree.size()
   claim @is_closest(slot, search, result)
 
-  Search { relation, term, boundary, must_fit } = search
+  Search { relation, term, must_fit, .. } = search
+  boundary = @boundary_row(search)
   fitting = @nearest_in_reach(slot, relation, boundary, @row(term), edit work)
   if fitting is not none or must_fit { return fitting }
   if not @can_be_partly_met(term) {
     return @nearest_in_reach(slot, relation, boundary, always, edit work)
   }
 
-  @closest_miss(@candidates(slot, search), relation, term, edit work)
+  @closest_miss(@candidates(slot, relation, boundary), relation, term, edit work)
+}
+
+// Returns the row of the nodes that a search can't go past. From here on, every kind of search has
+// such a row, which is `nowhere` if there's no boundary.
+fn Results.boundary_row(self, search: Search) -> StepId {
+  claim every slot in 0..@tree.size() {
+    every other in 0..@tree.size() {
+      @grid.row(result).lets_reach(@tree.shape, slot, search.relation, other)
+        == @reaches(slot, search.relation, search.boundary, other)
+    }
+  }
+
+  if search.boundary is some(b) { @row(b) } else { nowhere }
 }
 
 // Returns the nearest such relative that has its bit set in a row.
@@ -191,44 +205,34 @@ fn Results.nearest_in_reach(
   self,
   slot: Size,
   relation: Relation,
-  boundary: TermId?,
+  boundary: StepId,
   row: StepId,
   edit work: Work,
 ) -> Size? {
   require slot < @tree.size()
-  claim if result is some(found) {
-    @reaches(slot, relation, boundary, found) and @grid.bit(row, found)
-  }
+  claim @tree.shape.is_nearest(slot, relation, @grid.row(boundary), @grid.row(row), result)
 
-  claim every s in 0..@tree.size() {
-    if @reaches(slot, relation, boundary, s) and @grid.bit(row, s) {
-      result is some(found) and not @tree.shape.is_nearer(relation, s, found)
-    }
-  }
-
-  stops = @row(boundary else return @nearest(slot, relation, row, edit work))
-  proof reach_by_row(self, relation, boundary, stops)
+  // The rest would give the same answer, but reads a second row as it goes.
+  if boundary == nowhere { return @nearest(slot, relation, row, edit work) }
   match relation {
-    :ancestor => @tree.shape.find_ancestor(slot, @grid, stops, row, edit work)
-    :descendant => @tree.shape.find_descendant(slot, @grid, stops, row, edit work)
+    :ancestor => @tree.shape.find_ancestor(slot, @grid, boundary, row, edit work)
+    :descendant => @tree.shape.find_descendant(slot, @grid, boundary, row, edit work)
     :earlier_sibling | :later_sibling => {
       // The sibling is looked for first, since it may be much nearer than any boundary node.
       found = @nearest(slot, relation, row, edit work)
-      @tree.shape.if_in_reach(slot, relation, @grid, stops, found)
+      @tree.shape.if_in_reach(slot, relation, @grid, boundary, found)
     }
     :parent | :child | :previous_sibling | :next_sibling => @nearest(slot, relation, row, edit work)
   }
 }
 
 // Returns the relatives within reach, in order of their slots.
-fn Results.candidates(self, slot: Size, search: Search) -> List<Span> {
-  claim every span in result { @tree.shape.fits(span) }
-  claim every s in 0..@tree.size() {
-    covers(result, s) == @reaches(slot, search.relation, search.boundary, s)
-  }
+fn Results.candidates(self, slot: Size, relation: Relation, boundary: StepId) -> List<Span> {
+  claim @tree.shape.are_reached(slot, relation, @grid.row(boundary), result)
 
-  stops = @row(search.boundary else return @tree.shape.relatives(slot, search.relation))
-  @tree.shape.relatives_in_reach(slot, search.relation, @grid, stops)
+  // This too only saves reading an empty row.
+  if boundary == nowhere { return @tree.shape.relatives(slot, relation) }
+  @tree.shape.relatives_in_reach(slot, relation, @grid, boundary)
 }
 
 // Does what `closest` does, for just some relatives.

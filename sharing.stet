@@ -111,9 +111,7 @@ fn Results.closest_by_landmarks(
 
   Search { relation, term, .. } = search
   shape = @tree.shape
-  boundary = search.boundary.map(b => @row(b)) else nowhere
-  Split { near, landmarks } = shape.split(slot, relation, @grid, boundary)
-  proof reach_by_row(self, relation, search.boundary, boundary)
+  Split { near, landmarks } = shape.split(slot, relation, @grid, @boundary_row(search))
 
   // Nothing beyond a relative that fits can beat it.
   var work = split_work + near.size * span_work

@@ -199,25 +199,6 @@ spec fn is_taken_from(before: [Attempt], first: Attempt, left: [Attempt]) -> Boo
     }
 }
 
-// A row that has just the boundary's nodes gives the same reach.
-proof fn reach_by_row<Node, Test: Key + Copy + Owned>(
-  results: Results<Node, Test>,
-  relation: Relation,
-  boundary: TermId?,
-  row: Int,
-) {
-  require every s in 0..results.tree.size() {
-    results.grid.bit(row, s) == (boundary is some(b) and results.fits(b, s))
-  }
-
-  claim every slot in 0..results.tree.size() {
-    every other in 0..results.tree.size() {
-      results.grid.row(row).lets_reach(results.tree.shape, slot, relation, other)
-        == results.reaches(slot, relation, boundary, other)
-    }
-  }
-}
-
 proof fn none_is_closest<Node, Test: Key + Copy + Owned>(
   results: Results<Node, Test>,
   slot: Size,
