@@ -92,21 +92,12 @@ fn Shape.split_ancestors(self, slot: Size, grid: Grid, boundary: Size) -> Split 
   claim @is_split(slot, :ancestor, grid.row(boundary), result)
 
   depth = @level_starts.partition_point(start => start <= slot) - 1
-  var near = List<Span>(), below = slot
-  while @parent(below) is some(ancestor) {
-    invariant every s in 0..@size() {
-      (covers(near, s) or grid.row(boundary).lets_reach(self, below, :ancestor, s))
-        == grid.row(boundary).lets_reach(self, slot, :ancestor, s)
-    }
-
-    proof steps_up(self, grid.row(boundary), below)
-    near.push(Span.of(ancestor))
-    if grid.has(boundary, ancestor) { return Split { near } }
-    if (depth - near.size) % spacing == 0 { return Split { near, landmarks: [ancestor] } }
-    below = ancestor
-  }
-
-  Split { near }
+  landmark_depth = max(depth - 1, 0) / spacing * spacing
+  level_end = @level_starts[landmark_depth + 1]
+  near = @ancestors_until(slot, ancestor => ancestor < level_end or grid.has(boundary, ancestor))
+  top = near.last()?.start else return Split { near }
+  proof reach_is_passed_up(self, grid.row(boundary), slot, top)
+  if grid.has(boundary, top) { Split { near } } else { Split { near, landmarks: [top] } }
 }
 
 // The landmarks are the highest descendants that are in a lower size class than the node, apart

@@ -23,7 +23,8 @@ import ./planner { Planner }
 import ./rows { Row, ancestors_are_in_line, one_is_in_reach }
 import ./selector { Selector }
 import ./shape {
-  Relation, Shape, Span, Split, covers, landmark_is_nearer, positions_and_slots_agree,
+  Relation, Shape, Span, Split, climbs_miss_nothing, covers, landmark_is_nearer,
+  positions_and_slots_agree,
 }
 import ./terms { Term, TermId, Terms, TestId }
 import ./tree { NodeId, Tree }

@@ -73,20 +73,8 @@ fn Shape.ancestors_in_reach(self, slot: Size, grid: Grid, boundary: Size) -> Lis
   proved require @size() <= grid.width()
   claim @are_reached(slot, :ancestor, grid.row(boundary), result)
 
-  spec stops = grid.row(boundary)
-  var spans = List<Span>(), below = slot
-  while @parent(below) is some(ancestor) {
-    invariant every s in 0..@size() {
-      (covers(spans, s) or stops.lets_reach(self, below, :ancestor, s))
-        == stops.lets_reach(self, slot, :ancestor, s)
-    }
-
-    proof steps_up(self, stops, below)
-    spans.push(Span.of(ancestor))
-    if grid.has(boundary, ancestor) { break }
-    below = ancestor
-  }
-
+  proof reach_goes_up(self, grid.row(boundary), slot)
+  var spans = @ancestors_until(slot, ancestor => grid.has(boundary, ancestor))
   spans.reverse()
   spans
 }
@@ -216,23 +204,13 @@ internal fn Shape.find_ancestor(
   proved require @size() <= grid.width()
   claim @is_nearest(slot, :ancestor, grid.row(boundary), grid.row(wanted), result)
 
-  spec stops = grid.row(boundary)
-  var below = slot
-  while @parent(below) is some(ancestor) {
-    invariant every s in 0..@size() {
-      if grid.bit(wanted, s) {
-        stops.lets_reach(self, below, :ancestor, s) == stops.lets_reach(self, slot, :ancestor, s)
-      }
-    }
-
-    proof steps_up(self, stops, below)
-    work += 1
-    if grid.has(wanted, ancestor) { return ancestor }
-    if grid.has(boundary, ancestor) { return none }
-    below = ancestor
-  }
-
-  none
+  proof reach_goes_up(self, grid.row(boundary), slot)
+  end = try @nearest_ancestor(
+    slot,
+    ancestor => grid.has(wanted, ancestor) or grid.has(boundary, ancestor),
+    edit work,
+  )
+  if grid.has(wanted, end) { end } else { none }
 }
 
 // Returns the first descendant within reach that's in the row `wanted`.

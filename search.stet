@@ -148,23 +148,7 @@ fn Results.nearest(self, slot: Size, relation: Relation, row: StepId, edit work:
   shape = @tree.shape
   match relation {
     :parent => @grid.first(row, Span.of(try shape.parent(slot)))
-    :ancestor => {
-      var ancestor = try shape.parent(slot)
-      while not @grid.has(row, ancestor) {
-        invariant every s in 0..shape.size() {
-          if shape.is_ancestor(s, slot) and @grid.bit(row, s) { shape.is_within(s, ancestor) }
-        }
-
-        invariant every s in 0..shape.size() {
-          if shape.is_ancestor(s, ancestor) { shape.is_ancestor(s, slot) }
-        }
-
-        work += 1
-        ancestor = try shape.parent(ancestor)
-      }
-
-      ancestor
-    }
+    :ancestor => shape.nearest_ancestor(slot, ancestor => @grid.has(row, ancestor), edit work)
     :child => @scan(shape.children(Span.of(slot)), relation, row, edit work)
     :descendant => {
       descendants = shape.descendants(slot)

@@ -4,10 +4,10 @@
 // are a node's children, which lets a pass work on many nodes at once. A node's *position* is its
 // place in document order, where a node comes before its children.
 
-part landmarks, reach, proofs/shape
+part ancestors, landmarks, reach, proofs/shape
 
 import ./grid { Grid }
-import ./rows { Row, reaches_by_parent }
+import ./rows { Row, ancestors_are_in_line, reaches_by_parent }
 import ./work { Work }
 
 // What one node can be to another. No node is its own relative.
@@ -268,16 +268,7 @@ pub fn Shape.relatives(self, slot: Size, relation: Relation) -> List<Span> {
   match relation {
     :parent => if @parent(slot) is some(parent) { spans.push(Span.of(parent)) }
     :ancestor => {
-      var below = slot
-      while @parent(below) is some(ancestor) {
-        invariant every s in 0..@size() {
-          (covers(spans, s) or @is_ancestor(s, below)) == @is_ancestor(s, slot)
-        }
-
-        spans.push(Span.of(ancestor))
-        below = ancestor
-      }
-
+      spans = @ancestors_until(slot, _ => false)
       spans.reverse()
     }
     :child => spans.push(@children(Span.of(slot)))

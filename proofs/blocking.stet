@@ -50,16 +50,6 @@ proof fn one_is_highest<Node, Test: Key + Copy + Owned>(
   prove if choice is some(best) { range_list(0, results.tree.size())[best] == best }
 }
 
-// No ancestor has a slot between those of another and its parent.
-proof fn climbs_miss_nothing(shape: Shape, top: Int, descendant: Int) {
-  require shape.is_within(top, descendant)
-  claim if shape.parent_of(top) >= 0 { shape.is_ancestor(shape.parent_of(top), descendant) }
-
-  claim every s in 0..shape.size() {
-    if s < top and shape.is_ancestor(s, descendant) { s <= shape.parent_of(top) }
-  }
-}
-
 // If a relative is out of reach, the nearest boundary node in its direction is what blocks it.
 proof fn nearest_blocks<Node, Test: Key + Copy + Owned>(
   results: Results<Node, Test>,

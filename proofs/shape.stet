@@ -293,15 +293,56 @@ proof fn sibling_reach(shape: Shape, grid: Grid, boundary: Int, slot: Int) {
   }
 }
 
-proof fn steps_up(shape: Shape, boundary: Row, slot: Int) {
-  spec parent = shape.parent_of(slot)
+// No ancestor has a slot between those of another and its parent.
+pub proof fn climbs_miss_nothing(shape: Shape, top: Int, descendant: Int) {
+  require shape.is_within(top, descendant)
+  claim if shape.parent_of(top) >= 0 { shape.is_ancestor(shape.parent_of(top), descendant) }
+
+  claim every s in 0..shape.size() {
+    if s < top and shape.is_ancestor(s, descendant) { s <= shape.parent_of(top) }
+  }
+}
+
+// A node reaches an ancestor unless a nearer one is a boundary node.
+proof fn reach_goes_up(shape: Shape, boundary: Row, slot: Int) {
   claim every s in 0..shape.size() {
     boundary.lets_reach(shape, slot, :ancestor, s)
-      == (parent >= 0
-        and (s == parent
-          or (not boundary.has(parent) and boundary.lets_reach(shape, parent, :ancestor, s))))
+      == (shape.is_ancestor(s, slot) and every middle in s + 1..shape.size() {
+        if shape.is_ancestor(middle, slot) { not boundary.has(middle) }
+      })
+  }
+
+  prove every s in 0..shape.size() {
+    every middle in 0..shape.size() {
+      if shape.is_ancestor(middle, slot) {
+        shape.is_ancestor(s, middle) == (s < middle and shape.is_ancestor(s, slot))
+      }
+    }
   } by {
-    reaches_by_parent(boundary, shape, slot, s)
+    ancestors_are_in_line(shape, s, middle, slot)
+  }
+}
+
+// Beyond an ancestor that it reaches, a node reaches what that one does, unless it's a boundary
+// node.
+proof fn reach_is_passed_up(shape: Shape, boundary: Row, slot: Int, top: Int) {
+  require shape.is_ancestor(top, slot)
+  require every s in top + 1..shape.size() {
+    if shape.is_ancestor(s, slot) { not boundary.has(s) }
+  }
+
+  claim every s in 0..shape.size() {
+    boundary.lets_reach(shape, slot, :ancestor, s)
+      == ((s >= top and shape.is_ancestor(s, slot))
+        or (not boundary.has(top) and boundary.lets_reach(shape, top, :ancestor, s)))
+  }
+
+  reach_goes_up(shape, boundary, slot)
+  reach_goes_up(shape, boundary, top)
+  prove every s in 0..shape.size() {
+    shape.is_ancestor(s, top) == (s < top and shape.is_ancestor(s, slot))
+  } by {
+    ancestors_are_in_line(shape, s, top, slot)
   }
 }
 
