@@ -28,7 +28,7 @@ import ./shape {
 }
 import ./terms { Term, TermId, Terms, TestId }
 import ./tree { NodeId, Tree }
-import ./work { Work, attempt_work, span_work, split_work }
+import ./work { Account, SplitCost, Work, attempt_work, little_work, span_work, split_work }
 import ./world { World }
 
 // Names a selector in the set that it was added to. Use it only with that set's results.

@@ -58,6 +58,11 @@ spec fn Results.is_closest(self, slot: Int, search: Search, choice: Size?) -> Bo
   @is_best(search.relation, search.term, choice, other => @is_candidate(slot, search, other))
 }
 
+// Takes a choice for each of some nodes, by slot.
+spec fn Results.are_closest(self, search: Search, choices: Map<Size, Size?>) -> Bool {
+  every slot, choice in choices { @is_closest(slot, search, choice) }
+}
+
 // Says that a choice is the best of the candidates, and is only none if there aren't any.
 spec fn Results.is_best(
   self,
@@ -217,6 +222,76 @@ fn Results.candidates(self, slot: Size, relation: Relation, boundary: StepId) ->
   // This too only saves reading an empty row.
   if boundary == nowhere { return @tree.shape.relatives(slot, relation) }
   @tree.shape.relatives_in_reach(slot, relation, @grid, boundary)
+}
+
+type Outcome = closest(Size?) | waits_for(List<Size>)
+
+// Does what `closest` does, but only looks as far as the node's landmarks. Beyond each of those it
+// takes the relative that's known to be closest for the landmark, or else says which it waits for.
+fn Results.closest_by_landmarks(
+  self,
+  slot: Size,
+  search: Search,
+  known: Map<Size, Size?>,
+) -> (Outcome, SplitCost) {
+  require slot < @tree.size()
+  proved require @are_closest(search, known)
+  claim if result.0 is :closest(choice) { @is_closest(slot, search, choice) }
+
+  Search { relation, term, .. } = search
+  shape = @tree.shape
+  Split { near, landmarks } = shape.split(slot, relation, @grid, @boundary_row(search))
+
+  // Nothing beyond a relative that fits can beat it.
+  var work = split_work + near.size * span_work
+  fitting = @nearest_among(near, relation, @row(term), edit work)
+  span_count = near.size
+  spec near_spans = near
+  var shortlist = take near, unknown = List<Size>()
+  for done, landmark in landmarks {
+    invariant every s in 0..@tree.size() {
+      (if covers(near_spans, s) { covers(shortlist, s) })
+        and if covers(shortlist, s) { @reaches(slot, relation, search.boundary, s) }
+    }
+
+    // For each landmark so far, the shortlist has a relative that none beyond it can beat.
+    invariant if unknown.is_empty() {
+      every passed in landmarks[..done] {
+        any rival in 0..@tree.size() {
+          covers(shortlist, rival) and every s in 0..@tree.size() {
+            if @is_candidate(passed, search, s) { not @is_closer(relation, term, s, rival) }
+          }
+        }
+      }
+    }
+
+    proof landmark_is_nearer(@tree.shape, relation, landmark)
+    if fitting is some(best)
+        and shape.tie_break(relation, best) <= shape.tie_break(relation, landmark) {
+      continue
+    }
+
+    match known.get(landmark) {
+      some(closest) => {
+        // The proof is slow and unsteady without these two steps.
+        prove @is_closest(landmark, search, closest)
+        beyond = closest else continue
+        shortlist.push(Span.of(beyond))
+        prove beyond < shape.size() and covers(shortlist, beyond)  // It's the rival.
+      }
+      none => unknown.push(landmark)
+    }
+  }
+
+  outcome: Outcome = if unknown.is_empty() {
+    choice = @closest_among(shortlist, search, edit work)
+    proof best_of_shortlist(self, slot, search, shortlist, choice)
+    :closest(choice)
+  } else {
+    :waits_for(unknown)
+  }
+
+  (outcome, SplitCost { work, span_count, has_near_fit: fitting is not none })
 }
 
 // Does what `closest` does, for just some relatives.

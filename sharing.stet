@@ -25,12 +25,7 @@ data Findings {
   choices: Map<Size, Size?> = Map(),
   // The nodes whose search by landmarks has begun. The last is taken up first.
   waiting: List<Size> = [],
-  // How much work the search by landmarks may still do.
-  credit: Work = 0,
-}
-
-spec fn Results.are_closest(self, search: Search, choices: Map<Size, Size?>) -> Bool {
-  every slot, choice in choices { @is_closest(slot, search, choice) }
+  account: Account = Account.new(),
 }
 
 // Says that a memo, if there is one, is for these results.
@@ -44,14 +39,6 @@ fn Results.memo_for(self, nodes: [NodeId]) -> Memo<Node, Test>? {
 
   if nodes.size > 1 { Memo { results: self } } else { none }
 }
-
-// A search that takes no more work than this is about as quick to do again as to remember.
-const little_work = 64
-
-// A search by landmarks can be far slower than a plain one, and only pays if other nodes use what
-// it finds. So it may only do this many times the work that the plain ones have done. Then a short
-// list costs little more than a loop, and a long one little more than the landmarks do.
-const credit_rate = 2
 
 // Returns what `closest` does.
 fn Memo.closest(edit self, slot: Size, search: Search) -> Size? {
@@ -69,7 +56,7 @@ fn Memo.closest(edit self, slot: Size, search: Search) -> Size? {
   if work > little_work {
     edit found = @findings.get_or_insert_by(search, () => Findings {})
     found.choices[slot] = choice
-    found.credit += work * credit_rate
+    found.account.earn(work)
   }
 
   choice
@@ -83,90 +70,21 @@ fn Results.search_by_landmarks(self, slot: Size, search: Search, edit found: Fin
   claim @are_closest(search, found.choices)
 
   while not found.choices.has(slot) {
-    // A split's spans are listed, and then gone through up to three times.
     next = found.waiting.last() else slot
-    most_spans = @tree.shape.most_near(next, search.relation)
-    if found.credit < split_work + 4 * most_spans * span_work { return }
+    if not found.account.can_afford_split(@tree.shape.most_near(next, search.relation)) { return }
     found.waiting.pop()
     if found.choices.has(next) { continue }
-    @closest_by_landmarks(next, search, next == slot, edit found)
-  }
-}
 
-// Most splits have no more spans than this.
-const few_spans = 64
-
-// Only looks as far as the node's landmarks, and beyond each of those takes the relative that's
-// closest for the landmark. If any of those isn't known yet, the node waits for it.
-fn Results.closest_by_landmarks(
-  self,
-  slot: Size,
-  search: Search,
-  is_asked_about: Bool,
-  edit found: Findings,
-) {
-  require slot < @tree.size()
-  proved require @are_closest(search, found.choices)
-  claim @are_closest(search, found.choices)
-
-  Search { relation, term, .. } = search
-  shape = @tree.shape
-  Split { near, landmarks } = shape.split(slot, relation, @grid, @boundary_row(search))
-
-  // Nothing beyond a relative that fits can beat it.
-  var work = split_work + near.size * span_work
-  fitting = @nearest_among(near, relation, @row(term), edit work)
-
-  // If none does, a plain search would have looked at them all too. So once its landmarks are
-  // known, a node that's asked about seldom needs a plain search to pay for it.
-  is_free = is_asked_about and fitting is none and near.size <= few_spans
-  spec near_spans = near
-  var shortlist = take near, unknown = List<Size>()
-  for done, landmark in landmarks {
-    invariant every s in 0..@tree.size() {
-      (if covers(near_spans, s) { covers(shortlist, s) })
-        and if covers(shortlist, s) { @reaches(slot, relation, search.boundary, s) }
-    }
-
-    // For each landmark so far, the shortlist has a relative that none beyond it can beat.
-    invariant if unknown.is_empty() {
-      every passed in landmarks[..done] {
-        any rival in 0..@tree.size() {
-          covers(shortlist, rival) and every s in 0..@tree.size() {
-            if @is_candidate(passed, search, s) { not @is_closer(relation, term, s, rival) }
-          }
-        }
+    (outcome, cost) = @closest_by_landmarks(next, search, found.choices)
+    found.account.pay_for_split(cost, is_asked_about: next == slot)
+    match take outcome {
+      :closest(choice) => found.choices[next] = choice
+      :waits_for(landmarks) => {
+        found.waiting.push(next)
+        found.waiting.append(landmarks)
       }
     }
-
-    proof landmark_is_nearer(@tree.shape, relation, landmark)
-    if fitting is some(best)
-        and shape.tie_break(relation, best) <= shape.tie_break(relation, landmark) {
-      continue
-    }
-
-    match found.choices.get(landmark) {
-      some(closest) => {
-        // The proof is slow and unsteady without these two steps.
-        prove @is_closest(landmark, search, closest)
-        beyond = closest else continue
-        shortlist.push(Span.of(beyond))
-        prove beyond < shape.size() and covers(shortlist, beyond)  // It's the rival.
-      }
-      none => unknown.push(landmark)
-    }
   }
-
-  if unknown.is_empty() {
-    choice = @closest_among(shortlist, search, edit work)
-    proof best_of_shortlist(self, slot, search, shortlist, choice)
-    found.choices[slot] = choice
-  } else {
-    found.waiting.push(slot)
-    found.waiting.append(unknown)
-  }
-
-  if not is_free { found.credit -= work }
 }
 
 // The nodes that are cut off from one descendant share a climb. Every node on its way has that
