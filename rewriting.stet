@@ -299,10 +299,24 @@ fn Planner.add_where(edit self, edit cases: Cases, more: Cases, step: StepId) {
   }
 }
 
-// A search from a descendant up to the node carries a context, which is what's still asked of the
-// ancestors. Each context that it can carry gets a step, which says that a child is carrying it.
-// A node only passes a search on if it's no boundary node, and what that asks of its ancestors
-// joins the context.
+// A search from the descendants up to a node. It *carries* a context, which is what's still asked
+// of the ancestors.
+data Ascent {
+  // Each context that the search can carry gets a step, which says that a child is carrying it.
+  carried: Map<Context, StepId> = Map(),
+  // The nodes that the search comes to from a child.
+  below: Cases = Cases(),
+  gate: Gate?,
+}
+
+// With a boundary, a node only passes the search on if it's `open`, which is to say no boundary
+// node. What that asks of its ancestors joins the context.
+data Gate { open: Cases, passed_on: Cases = Cases() }
+
+fn Ascent.passed_on(self) -> read Cases {
+  if @gate is some(gate) { gate.passed_on } else { @below }
+}
+
 fn Planner.has_descendant(edit self, terms: [Term], wanted: Cases, boundary: Cases) -> Cases {
   proved require @is_right(terms)
   claim if succeeds {
@@ -313,64 +327,31 @@ fn Planner.has_descendant(edit self, terms: [Term], wanted: Cases, boundary: Cas
     )
   }
 
-  is_bounded = not boundary.is_empty()
-  open = if is_bounded { @negated(boundary) } else { Cases() }
-  var below = Cases(), passed_on = Cases()
-  var carried = Map<Context, StepId>(), waiting = wanted.keys()
+  // A gate that's open everywhere would give the same matches. But it would use up more of the
+  // budget, so some selectors with no boundary would no longer fit two passes.
+  gate: Gate? = if boundary.is_empty() { none } else { Gate { open: @negated(boundary) } }
+  var ascent = Ascent { gate }, waiting = wanted.keys()
   while waiting.pop() is some(context) {
-    invariant @plan.extends(old @plan) and @is_right(terms)
-    invariant every _, step in carried { step >= old @plan.steps.size }
+    invariant @plan.extends(old @plan) and @is_right(terms) and @is_ascent(terms, boundary, ascent)
+    invariant every _, step in ascent.carried { step >= old @plan.steps.size }
     invariant every key: Context {
-      if wanted.has(key) or (if is_bounded { passed_on.has(key) } else { below.has(key) }) {
-        carried.has(key) or waiting.has(key)
+      if wanted.has(key) or ascent.passed_on().has(key) {
+        ascent.carried.has(key) or waiting.has(key)
       }
     }
 
-    invariant @ensures(terms, (world, s) => fits(world, s, below) == is_carried(world, s, carried))
-    invariant if is_bounded {
-      @ensures(terms, (world, s) => fits(world, s, open) != fits(world, s, boundary))
-    }
-
-    invariant if is_bounded {
-      @ensures(
-        terms,
-        (world, s) => fits(world, s, passed_on) == (fits(world, s, below) and fits(world, s, open)),
-      )
-    }
-
-    if carried.has(context) { continue }
-    from_child = @plan.reserve_child_step()
-    carried[context] = from_child
-    above = @seen_from_parent(terms, context)
-    @add_where(edit below, above, from_child)
-    if is_bounded {
-      onward = @both(above, open)
-      @add_where(edit passed_on, onward, from_child)
-      waiting.append(onward.keys())
-    } else {
-      waiting.append(above.keys())
-    }
+    if ascent.carried.has(context) { continue }
+    waiting.append(@carry(terms, context, edit ascent, proof_only(boundary)))
   }
 
-  here_or_below = @either(wanted, if is_bounded { passed_on } else { below })
+  here_or_below = @either(wanted, ascent.passed_on())
+  Ascent { carried, below, .. } = take ascent
   prove @ensures(
     terms,
     (world, s) => fits(world, s, here_or_below)
       == (fits(world, s, wanted) or (fits(world, s, below) and not fits(world, s, boundary))),
   )
-  spec reserved = @plan
-  for context, from_child in carried {
-    invariant every world: World {
-      if world.obeys(@plan) { world.obeys(reserved) }
-    }
-
-    invariant every key, step in carried {
-      _rest.has(key) or @plan.steps.get(step) == :has(:child, here_or_below.get(key) else nowhere)
-    }
-
-    @plan.complete_child_step(from_child, here_or_below.get(context) else nowhere)
-  }
-
+  complete_child_steps(edit @plan, carried, here_or_below)
   prove every world: World {
     if world.obeys(@plan) and terms.is_prefix_of(world.meaning.terms) {
       every s in 0..world.size() {
@@ -384,6 +365,64 @@ fn Planner.has_descendant(edit self, terms: [Term], wanted: Cases, boundary: Cas
   }
 
   below
+}
+
+// Lets a search carry one more context, from a child to its parent. Returns the contexts that the
+// parent may carry on from there.
+fn Planner.carry(
+  edit self,
+  terms: [Term],
+  context: Context,
+  edit ascent: Ascent,
+  boundary: ProofOnly<Cases>,
+) -> List<Context> {
+  proved require @is_right(terms), @is_ascent(terms, boundary, ascent)
+  proved require not ascent.carried.has(context)
+  claim if succeeds { @is_ascent(terms, boundary, ascent) }
+  claim if succeeds {
+    every key: Context {
+      ascent.carried.get(key)
+        == if key == context { old @plan.steps.size } else { (old ascent).carried.get(key) }
+    }
+  }
+
+  claim if succeeds {
+    every key, _ in ascent.passed_on() { (old ascent).passed_on().has(key) or result.has(key) }
+  }
+
+  from_child = @plan.reserve_child_step()
+  ascent.carried[context] = from_child
+  above = @seen_from_parent(terms, context)
+  @add_where(edit ascent.below, above, from_child)
+  edit gate = ascent.gate else return above.keys()
+  onward = @both(above, gate.open)
+  @add_where(edit gate.passed_on, onward, from_child)
+  onward.keys()
+}
+
+// Has each context's reserved step ask whether a child fits the case with that context.
+inline fn complete_child_steps(edit plan: Plan, carried: Map<Context, StepId>, cases: Cases) {
+  claim keeps_other_steps(plan, old plan, carried)
+  claim every world: World {
+    if world.obeys(plan) { world.obeys(old plan) }
+  }
+
+  claim every key, step in carried {
+    plan.steps.get(step) == :has(:child, cases.get(key) else nowhere)
+  }
+
+  for context, from_child in carried {
+    invariant keeps_other_steps(plan, old plan, carried)
+    invariant every world: World {
+      if world.obeys(plan) { world.obeys(old plan) }
+    }
+
+    invariant every key, step in carried {
+      _rest.has(key) or plan.steps.get(step) == :has(:child, cases.get(key) else nowhere)
+    }
+
+    plan.complete_child_step(from_child, cases.get(context) else nowhere)
+  }
 }
 
 // Returns the cases in which a node's children meet a context.

@@ -429,6 +429,30 @@ spec fn is_carried(world: World, slot: Int, carried: Map<Context, StepId>) -> Bo
   }
 }
 
+// Says that a search comes to just the nodes that a child carries it to, and that those pass it on
+// unless they match the boundary.
+spec fn Planner.is_ascent(self, terms: [Term], boundary: Cases, ascent: Ascent) -> Bool {
+  @ensures(
+    terms,
+    (world, s) => fits(world, s, ascent.below) == is_carried(world, s, ascent.carried),
+  )
+    and match ascent.gate {
+      some(gate) => @ensures(
+        terms,
+        (world, s) => fits(world, s, gate.open) != fits(world, s, boundary)
+          and fits(world, s, gate.passed_on)
+            == (fits(world, s, ascent.below) and fits(world, s, gate.open)),
+      )
+      none => boundary.is_empty()
+    }
+}
+
+spec fn keeps_other_steps(plan: Plan, earlier: Plan, carried: Map<Context, StepId>) -> Bool {
+  plan.steps.size == earlier.steps.size and every id, step in earlier.steps {
+    plan.steps[id] == step or any _, reserved in carried { reserved == id }
+  }
+}
+
 proof fn children_carry(world: World, plan: Plan, carried: Map<Context, StepId>, cases: Cases) {
   require world.obeys(plan), every context, _ in cases { carried.has(context) }
   require every context, step in carried {

@@ -87,12 +87,12 @@ fn check_long_misses(form: Form) {
   long_miss = missing().or_else(any_of(1000, n => missing(n + 1).also(missing())))
   var set = SelectorSet<Test>.new(), asked = List<(Text, SelectorId)>()
   for relation in Relation.all {
-    asked.push(("{relation}", set.add((copy any_node).having(relation, long_miss))))
+    asked.push(("{relation}", set.add((copy any_node).having(relation, copy long_miss))))
   }
 
   for relation in far_relations {
     for i, boundary in [Selector.of(Test.is_beside_an_end), copy any_node] {
-      bounded = set.add((copy any_node).having(relation, long_miss, boundary))
+      bounded = set.add((copy any_node).having(relation, copy long_miss, boundary))
       asked.push(("{relation} with boundary {i}", bounded))
     }
   }

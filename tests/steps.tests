@@ -125,6 +125,13 @@ test "a plain chain takes three passes if it's long enough" {
   expect passes_around(chain) == passes
 }
 
+// Planning it as if it had an empty boundary would use up the budget after 156 links.
+test "a chain with no boundary doesn't pay for one" {
+  var chain = tag("a")
+  for _ in 0..250 { chain = chain.descendant(tag("b")) }
+  expect passes_around(chain) == 2
+}
+
 test "names take no steps, and don't keep selectors from sharing theirs" {
   var rng = random.new(each(0..200)), set = SelectorSet<Text>.new(), alone = SelectorSet<Text>.new()
   inner = draw_recipe(edit rng, 1 + rng.below(each(8, 150)))
