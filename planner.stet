@@ -77,8 +77,10 @@ fn Planner.step_for(edit self, terms: [Term], id: TermId) -> StepId {
     :has(relation, a, boundary) => {
       ready =
         max(@plan.pass_of(@steps[a]), boundary.map(b => @plan.pass_of(@steps[b])) else first_upward)
-      is_tangled = relation is :child | :descendant and ready == first_downward
-      if is_tangled and @may_rewrite and @rewrite(terms, id) is some(step) { return step }
+
+      // Looking down at what the downward pass works out would take a third pass.
+      needs_third_pass = relation is :child | :descendant and ready == first_downward
+      if needs_third_pass and @may_rewrite and @rewrite(terms, id) is some(step) { return step }
       if boundary is some(b) { return @step_within(terms, id, relation, a, b) }
       step = @plan.has(relation, @steps[a])
       prove @ensures(

@@ -267,14 +267,14 @@ fn Planner.has_child(edit self, terms: [Term], wanted: Cases) -> Cases {
     invariant @plan.extends(old @plan) and @is_right(terms)
     invariant @ensures(
       terms,
-      (world, s) => fits(world, s, cases) == has_fitting_done(world, s, :child, wanted, _rest),
+      (world, s) => fits(world, s, cases) == has_child_done(world, s, wanted, _rest),
     )
 
     has_child = @plan.has(:child, step)
     @add_where(edit cases, @seen_from_parent(terms, context), has_child)
   }
 
-  proof cases_can_be_taken_apart(:child, wanted)
+  proof children_can_be_taken_apart(wanted)
   cases
 }
 

@@ -258,55 +258,38 @@ proof fn region_by_itself(
 }
 
 // Says whether a child fits one of the cases that a loop has been through.
-spec fn has_fitting_done(
+spec fn has_child_done(
   world: World,
   slot: Int,
-  relation: Relation,
   cases: Cases,
   rest: SpecMap<Context, StepId>,
 ) -> Bool {
   any context, step in cases {
-    not rest.has(context) and has_in_case(world, slot, relation, context, step)
+    not rest.has(context) and has_child_in_case(world, slot, context, step)
   }
 }
 
-spec fn has_in_case(
-  world: World,
-  slot: Int,
-  relation: Relation,
-  context: [Condition],
-  step: Int,
-) -> Bool {
-  shape = world.meaning.shape
-  parent = if relation == :child { slot } else { shape.parent_of(slot) }
-  is_context_under(world, parent, context)
-    and world.grid.row(step).has_relative(shape, slot, relation)
+spec fn has_child_in_case(world: World, slot: Int, context: [Condition], step: Int) -> Bool {
+  is_context_under(world, slot, context)
+    and world.grid.row(step).has_relative(world.meaning.shape, slot, :child)
 }
 
-// A node's children all have one parent, as do its siblings, so each case can be tried by itself.
-proof fn cases_can_be_taken_apart(relation: Relation, cases: Cases) {
-  require relation is not :parent | :ancestor | :descendant
+// A node's children all have one parent, so each case can be tried by itself.
+proof fn children_can_be_taken_apart(cases: Cases) {
   claim every world: World {
     every s in 0..world.size() {
-      has_fitting(world, s, relation, cases)
-        == any context, step in cases { has_in_case(world, s, relation, context, step) }
+      has_fitting(world, s, :child, cases)
+        == any context, step in cases { has_child_in_case(world, s, context, step) }
     }
   } by {
-    one_node_apart(world, s, relation, cases)
+    one_parent_apart(world, s, cases)
   }
 }
 
-proof fn one_node_apart(world: World, slot: Int, relation: Relation, cases: Cases) {
-  require relation is not :parent | :ancestor | :descendant, 0 <= slot < world.size()
-  claim has_fitting(world, slot, relation, cases)
-    == any context, step in cases { has_in_case(world, slot, relation, context, step) }
-
-  shape = world.meaning.shape
-  prove every other in 0..world.size() {
-    if shape.is_related(slot, relation, other) {
-      shape.parent_of(other) == if relation == :child { slot } else { shape.parent_of(slot) }
-    }
-  }
+proof fn one_parent_apart(world: World, slot: Int, cases: Cases) {
+  require 0 <= slot < world.size()
+  claim has_fitting(world, slot, :child, cases)
+    == any context, step in cases { has_child_in_case(world, slot, context, step) }
 }
 
 // The term holds for a node exactly when it's true under the node's parent.
