@@ -9,10 +9,7 @@ type Topic =
   | fit
   | exclusion  // The term is one that the selector rules out.
   | boundary   // The term is a demand that was missed, and its boundary may be to blame.
-
-// A term that's being spelled out for a node. It's finished when one of the other questions, which
-// were waiting as it began, is taken up.
-data OpenPart { term: TermId, slot: Size, others_waiting: Size }
+  | end(Size)  // The term has been spelled out, and there were this many reasons before it.
 
 // Says why a node was passed over, or why it matched. It gives the first condition that the node
 // missed, and for an `or_else` does so for both sides. Where no relative fits, it follows the one
@@ -72,7 +69,8 @@ pub fn Results.explain_each(
   explanations
 }
 
-// This and its helpers are inline so that `explain` pays nothing for the memo that it lacks.
+// Takes up the questions in turn, and each gives at most one reason. This and the helpers that take
+// the memo are inline, so that `explain` pays nothing for the one that it lacks.
 inline fn Results.explanation(
   self,
   selector: SelectorId,
@@ -82,14 +80,11 @@ inline fn Results.explanation(
   proved require @owns(memo)
   claim @owns(memo) and @is_explanation(selector, node, result)
 
-  var reasons = List<Reason<Test>>(), seen = Set<(TermId, Size)>()
+  var reasons = List<Reason<Test>>(), history = History {}
   var waiting: List<Question> = [
     Question { term: selector.term, slot: @tree.slot_of(node), depth: 0 },
   ]
 
-  // A part that fits by `any_node` alone is *silent*: it gives no reason, so it can't be "as
-  // above".
-  var silent = Set<(TermId, Size)>(), silent_so_far = List<OpenPart>()
   spec top = @tree.slot(node)
   spec verdict = @fits(selector.term, top)
   while waiting.pop() is some(question) {
@@ -108,40 +103,32 @@ inline fn Results.explanation(
     }
 
     invariant if not verdict and reasons.is_empty() {
-      silent.is_empty()
+      history.silent.is_empty()
         and not waiting.is_empty()
-        and (every next in waiting { next.depth == 0 })
-        and every part in silent_so_far { part.others_waiting < waiting.size }
-    }
-
-    while silent_so_far.last() is some(part) and waiting.size < part.others_waiting {
-      silent.add((part.term, part.slot))
-      silent_so_far.pop()
+        and every next in waiting { next.depth == 0 and next.topic is not :end(_) }
     }
 
     Question { term, slot, depth, topic } = question
-    holds = @holds(term, slot)
-    fact: Fact<Test>? = if topic is :exclusion {
-      waiting.push(Question { term, slot, depth: depth + 1 })
-      if holds { :ruled_out } else { :not_ruled_out }
-    } else if topic is :boundary {
-      @cut_off(question, edit waiting, edit memo)
-    } else if @term(term) is :any_node | :passes(_) {
-      @answer(question, edit waiting, edit memo)
-    } else if seen.add((term, slot)) {
-      silent_so_far.push(OpenPart { term, slot, others_waiting: waiting.size })
-      @answer(question, edit waiting, edit memo)
-    } else if silent.has((term, slot)) {
-      none
-    } else {
-      // A selector can use one part many times, and spelling it out each time could take forever.
-      if holds { :fits_as_above } else { :misses_as_above }
+    fact: Fact<Test>? = match topic {
+      :fit => match @treatment(question, reasons.size, edit history, edit waiting) {
+        :spelled_out => @answer(question, edit waiting, edit memo)
+        :as_above => if @holds(term, slot) { :fits_as_above } else { :misses_as_above }
+        :left_out => none
+      }
+      :exclusion => {
+        waiting.push(Question { term, slot, depth: depth + 1 })
+        if @holds(term, slot) { :ruled_out } else { :not_ruled_out }
+      }
+      :boundary => @cut_off(question, edit waiting, edit memo)
+      :end(reasons_before) => {
+        history.end_part(term, slot, reasons.size - reasons_before)
+        none
+      }
     }
 
     if fact is some(found) {
       prove @is_true_of(term, slot, found)
       reasons.push(Reason { depth, node: @tree.id_of(slot), fact: found })
-      silent_so_far.clear()
     }
   }
 
@@ -260,7 +247,7 @@ inline fn Results.answer(
   claim (old waiting).is_prefix_of(waiting)
   claim every next in waiting[(old waiting).size..] {
     if next.depth == question.depth {
-      next.slot == question.slot and @is_met(next) == is_met
+      next.slot == question.slot and @is_met(next) == is_met and next.topic is not :end(_)
     } else {
       next.depth > question.depth and result is not none
     }

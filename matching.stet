@@ -4,6 +4,7 @@ part blocking
 part closeness
 part conditions
 part explaining
+part repeats
 part search
 part sharing
 part witnesses

@@ -107,20 +107,12 @@ proof fn explanations_keep_step<Node, Test: Key + Copy + Owned>(
     Results.explanation<Node, Test>.given(results, selector, node, none).after(n).reasons,
   )
   claim identical(
-    Results.explanation<Node, Test>.given(results, selector, node, memo).after(n).seen,
-    Results.explanation<Node, Test>.given(results, selector, node, none).after(n).seen,
+    Results.explanation<Node, Test>.given(results, selector, node, memo).after(n).history,
+    Results.explanation<Node, Test>.given(results, selector, node, none).after(n).history,
   )
   claim identical(
     Results.explanation<Node, Test>.given(results, selector, node, memo).after(n).waiting,
     Results.explanation<Node, Test>.given(results, selector, node, none).after(n).waiting,
-  )
-  claim identical(
-    Results.explanation<Node, Test>.given(results, selector, node, memo).after(n).silent,
-    Results.explanation<Node, Test>.given(results, selector, node, none).after(n).silent,
-  )
-  claim identical(
-    Results.explanation<Node, Test>.given(results, selector, node, memo).after(n).silent_so_far,
-    Results.explanation<Node, Test>.given(results, selector, node, none).after(n).silent_so_far,
   )
 
   if n > 0 { explanations_keep_step(results, selector, node, memo, n - 1) }
