@@ -52,6 +52,6 @@ inline fn Shape.ancestors_until(self, slot: Size, is_last: fn(Size) -> Bool) -> 
 spec fn Shape.are_ancestors_up_to(self, slot: Int, top: Int, spans: [Span]) -> Bool {
   @is_within(top, slot)
     and (top == slot) == spans.is_empty()
-    and (every span in spans { @fits(span) })
+    and (every span in spans { @is_in_range(span) })
     and every s in 0..@size() { covers(spans, s) == (s >= top and @is_ancestor(s, slot)) }
 }

@@ -52,7 +52,7 @@ pub proof fn one_more_term(
   spec added = old_terms.size
 
   require are_bare_ids(old_ids, old_terms),
-    every id, term in old_terms { term.fits(id, test_count) }
+    every id, term in old_terms { term.is_in_range(id, test_count) }
   require old_terms.is_prefix_of(new_terms), new_terms.size == added + 1
   require every id: TermId { id == added or new_ids.get(id) == old_ids.get(id) }
   require if new_ids.get(added) is some(bare) { bare < added and not old_ids.has(bare) }

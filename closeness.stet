@@ -15,7 +15,7 @@ fn Results.closest_miss(
   term: TermId,
   edit work: Work,
 ) -> Size? {
-  proved require every span in spans { @tree.shape.fits(span) }
+  proved require every span in spans { @tree.shape.is_in_range(span) }
   proved require every s in 0..@tree.size() {
     if covers(spans, s) { not @fits(term, s) }
   }

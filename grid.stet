@@ -344,13 +344,13 @@ pub fn end_slot(blocks: [Block], bits: BitSet, is_last: Bool) -> Size? {
   }
 
   claim every bit in 0..blocks.size * 64 {
-    if bits.has(bit) { reaches(result, is_last, slot_for(blocks, bit)) }
+    if bits.has(bit) { is_as_far_as(result, is_last, slot_for(blocks, bit)) }
   }
 
   var end: Size? = none
   for at, word in bits.key() {
     invariant every bit in 0..at * 64 {
-      if bits.has(bit) { reaches(end, is_last, slot_for(blocks, bit)) }
+      if bits.has(bit) { is_as_far_as(end, is_last, slot_for(blocks, bit)) }
     }
 
     if word == 0 { continue }
@@ -362,7 +362,8 @@ pub fn end_slot(blocks: [Block], bits: BitSet, is_last: Bool) -> Size? {
   end
 }
 
-spec fn reaches(end: Size?, is_last: Bool, slot: Int) -> Bool {
+// Says that `end` is no later than a slot, or if it's to be the last, no earlier.
+spec fn is_as_far_as(end: Size?, is_last: Bool, slot: Int) -> Bool {
   end is some(at) and if is_last { slot <= at } else { at <= slot }
 }
 

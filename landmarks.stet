@@ -23,7 +23,7 @@ internal spec fn Shape.is_split(
 // Says that a tie within a span goes to one of its ends. So each descendant has a span to itself.
 internal spec fn Shape.are_runs(self, relation: Relation, spans: [Span]) -> Bool {
   every span in spans {
-    @fits(span) and if relation is :descendant { span.end == span.start + 1 }
+    @is_in_range(span) and if relation is :descendant { span.end == span.start + 1 }
   }
 }
 

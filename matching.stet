@@ -41,8 +41,10 @@ SelectorId is Equal
 pub type SelectorSet<Test: Key + Copy + Owned> {
   table: Terms<Test>,
   planner: Planner,
-  // Both are by TermId.
+  // How many conditions each term has, by TermId. An explanation counts those that a relative
+  // meets, to find the one that comes closest.
   condition_counts: List<Count> = [],
+  // The part of each term that decides how close a miss comes, by TermId. See `core_of`.
   cores: List<TermId> = [],
 }
   // Each term has a step, which selects the same nodes in any tree.

@@ -19,7 +19,7 @@ pub spec data NamedPart<Test: Key + Copy + Owned> { name: Text, scene: Scene<Tes
 
 // A table of terms, beside a tree and the nodes that pass each of the table's tests.
 pub spec data Meaning { shape: Shape, tests: List<Row>, terms: List<Term> }
-  where every id, term in terms { term.fits(id, tests.size) }
+  where every id, term in terms { term.is_in_range(id, tests.size) }
 
 pub spec fn Meaning.passing(self, test: Int) -> Row { @tests.get(test) else no_nodes() }
 

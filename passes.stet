@@ -130,7 +130,7 @@ fn mark_children(edit grid: Grid, row: StepId, source: StepId, shape: Shape, lev
   while grid.first(source, rest) is some(start) {
     spec done = Span { start: level.start, end: rest.start }
 
-    invariant is_split(level, done, rest)
+    invariant is_divided(level, done, rest)
     invariant gains(old grid, grid, row, s => is_child_of(old grid, source, shape, done, s))
 
     end = grid.first(source, Span { start, end: level.end }, wanted: false) else level.end
@@ -147,7 +147,7 @@ fn mark_parents(edit grid: Grid, row: StepId, source: StepId, shape: Shape, leve
   while grid.first(source, rest) is some(slot) {
     spec done = Span { start: level.start, end: rest.start }
 
-    invariant is_split(level, done, rest)
+    invariant is_divided(level, done, rest)
     invariant gains(old grid, grid, row, s => is_parent_of(old grid, source, shape, done, s))
 
     grid.add(row, shape.parent(slot) else panic("a level of children doesn't have the root"))
@@ -164,7 +164,7 @@ fn hand_down(edit grid: Grid, row: StepId, boundary: StepId, shape: Shape, level
   while grid.first(row, rest) is some(start) {
     spec done = Span { start: level.start, end: rest.start }
 
-    invariant is_split(level, done, rest)
+    invariant is_divided(level, done, rest)
     invariant gains(
       old grid,
       grid,
@@ -187,7 +187,7 @@ fn hand_up(edit grid: Grid, row: StepId, boundary: StepId, shape: Shape, level: 
   while grid.first(row, rest) is some(start) {
     spec done = Span { start: level.start, end: rest.start }
 
-    invariant is_split(level, done, rest)
+    invariant is_divided(level, done, rest)
     invariant gains(old grid, grid, row, s => is_handed_up(old grid, row, boundary, shape, done, s))
 
     end = grid.first(boundary, Span { start, end: level.end }) else level.end
@@ -211,7 +211,7 @@ fn mark_neighbors(
   while grid.first(source, rest) is some(slot) {
     spec done = Span { start: level.start, end: rest.start }
 
-    invariant is_split(level, done, rest)
+    invariant is_divided(level, done, rest)
     invariant gains(old grid, grid, row, s => is_beside(old grid, source, shape, done, s, offset))
 
     siblings = shape.siblings(slot)
@@ -229,7 +229,7 @@ fn mark_later_siblings(edit grid: Grid, row: StepId, source: StepId, shape: Shap
   while grid.first(source, rest) is some(slot) {
     spec done = Span { start: level.start, end: rest.start }
 
-    invariant is_split(level, done, rest) and is_between_families(shape, rest.start)
+    invariant is_divided(level, done, rest) and is_between_families(shape, rest.start)
     invariant gains(old grid, grid, row, s => done.has(s) and step.holds(shape, old grid, s))
 
     proof family_is_in_level(shape, rest, slot)
@@ -248,7 +248,7 @@ fn mark_earlier_siblings(edit grid: Grid, row: StepId, source: StepId, shape: Sh
   while grid.last(source, rest) is some(slot) {
     spec done = Span { start: rest.end, end: level.end }
 
-    invariant is_split(level, rest, done) and is_between_families(shape, rest.end)
+    invariant is_divided(level, rest, done) and is_between_families(shape, rest.end)
     invariant gains(old grid, grid, row, s => done.has(s) and step.holds(shape, old grid, s))
 
     proof family_is_in_level(shape, rest, slot)
@@ -279,7 +279,7 @@ fn mark_later_in_reach(
   while grid.first(source, rest) is some(slot) {
     spec done = Span { start: level.start, end: rest.start }
 
-    invariant is_split(level, done, rest)
+    invariant is_divided(level, done, rest)
     invariant gains(
       old grid,
       grid,
@@ -314,7 +314,7 @@ fn mark_earlier_in_reach(
   while grid.last(source, rest) is some(slot) {
     spec done = Span { start: rest.end, end: level.end }
 
-    invariant is_split(level, rest, done)
+    invariant is_divided(level, rest, done)
     invariant gains(
       old grid,
       grid,
@@ -345,7 +345,7 @@ fn mark_ranks(
   while grid.first(source, rest) is some(first) {
     spec done = Span { start: level.start, end: rest.start }
 
-    invariant is_split(level, done, rest) and is_between_families(shape, rest.start)
+    invariant is_divided(level, done, rest) and is_between_families(shape, rest.start)
     invariant gains(old grid, grid, row, s => done.has(s) and counted.has_ranked(shape, s, ranks))
 
     var siblings = shape.siblings(first), seen = 0

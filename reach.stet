@@ -16,7 +16,7 @@ internal spec fn Shape.are_in_reach(
 
 internal fn Shape.earlier_in_reach(self, slot: Size, grid: Grid, boundary: Size) -> Span {
   proved require @size() <= grid.width()
-  claim @fits(result) and result.end == slot
+  claim @is_in_range(result) and result.end == slot
   claim every s in 0..@size() { result.has(s) == @are_in_reach(grid, boundary, s, slot) }
 
   earlier = @earlier_siblings(slot)
@@ -25,7 +25,7 @@ internal fn Shape.earlier_in_reach(self, slot: Size, grid: Grid, boundary: Size)
 
 internal fn Shape.later_in_reach(self, slot: Size, grid: Grid, boundary: Size) -> Span {
   proved require @size() <= grid.width()
-  claim @fits(result) and result.start == slot + 1
+  claim @is_in_range(result) and result.start == slot + 1
   claim every s in 0..@size() { result.has(s) == @are_in_reach(grid, boundary, slot, s) }
 
   later = @later_siblings(slot)
@@ -63,7 +63,7 @@ internal spec fn Shape.are_reached(
   boundary: Row,
   spans: [Span],
 ) -> Bool {
-  (every span in spans { @fits(span) }) and every s in 0..@size() {
+  (every span in spans { @is_in_range(span) }) and every s in 0..@size() {
     covers(spans, s) == boundary.lets_reach(self, slot, relation, s)
   }
 }
@@ -116,8 +116,10 @@ inline fn Shape.add_open_children(
   boundary: Size,
   edit spans: List<Span>,
 ) {
-  proved require @size() <= grid.width(), @fits(parents), every span in spans { @fits(span) }
-  claim (old spans).is_prefix_of(spans) and every span in spans { @fits(span) }
+  proved require @size() <= grid.width(),
+    @is_in_range(parents),
+    every span in spans { @is_in_range(span) }
+  claim (old spans).is_prefix_of(spans) and every span in spans { @is_in_range(span) }
   claim every s in 0..@size() {
     covers(spans, s) == (covers(old spans, s) or @is_open_child(parents, grid, boundary, s))
   }

@@ -176,7 +176,7 @@ inline fn Results.scan(
   row: StepId,
   edit work: Work,
 ) -> Size? {
-  proved require @tree.shape.fits(span)
+  proved require @tree.shape.is_in_range(span)
 
   if relation.looks_back() {
     found = @grid.last(row, span)

@@ -1,25 +1,16 @@
-// Matches many selectors against your own tree together.
+// Matches many selectors against your own tree together. Index the tree with `nested_tree` or
+// `Tree.of`, add each `Selector` to a `SelectorSet`, run that, and ask its `Results`.
 
 pub module
 
 import ./counting
 import ./explanation
 import ./matching
+import ./meaning
+import ./rows
 import ./selector
 import ./shape
 import ./tree
-import ./meaning
-import ./rows
-
-pub type NamedPart<Test> = meaning.NamedPart<Test>
-
-pub type Row = rows.Row
-
-pub type Span = shape.Span
-
-pub type Shape = shape.Shape
-
-pub type Scene<Test> = meaning.Scene<Test>
 
 pub type Tree<Node> = tree.Tree<Node>
 pub type NodeId = tree.NodeId
@@ -43,3 +34,10 @@ pub fn nested_tree<Node>(root: Node, children: fn(Node) -> [Node]) -> Tree<read 
 
   tree.nested(root, children)
 }
+
+// These are only here because the claims speak of them. You need them only for claims of your own.
+pub type NamedPart<Test> = meaning.NamedPart<Test>
+pub type Row = rows.Row
+pub type Span = shape.Span
+pub type Shape = shape.Shape
+pub type Scene<Test> = meaning.Scene<Test>

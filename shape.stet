@@ -126,7 +126,12 @@ pub spec fn Shape.is_nearer(self, relation: Relation, a: Int, b: Int) -> Bool {
   0 <= a < @size() and 0 <= b < @size() and @tie_break(relation, a) < @tie_break(relation, b)
 }
 
-pub spec fn Shape.fits(self, span: Span) -> Bool { span.start <= span.end <= @size() }
+// Says that a span only has slots of this tree.
+pub spec fn Shape.is_in_range(self, span: Span) -> Bool { span.start <= span.end <= @size() }
+
+// This is the old name, which a user's claims may have. Elsewhere, "fits" means that a node
+// matches.
+pub spec fn Shape.fits(self, span: Span) -> Bool { @is_in_range(span) }
 
 // Takes the slot where each node's children start, and after those the number of nodes.
 internal fn Shape.new(take child_starts: List<Size>) -> Shape {
@@ -214,7 +219,7 @@ pub fn Shape.level_count(self) -> Size {
 
 pub fn Shape.level(self, depth: Size) -> Span {
   require depth < @level_count()
-  claim @fits(result)
+  claim @is_in_range(result)
   claim every s in 0..@size() {
     (s < result.start) == (@depth_of(s) < depth) and (s < result.end) == (@depth_of(s) <= depth)
   }
@@ -226,7 +231,7 @@ pub fn Shape.level(self, depth: Size) -> Span {
 
 // Returns the children of all the nodes in a span.
 pub fn Shape.children(self, parents: Span) -> Span {
-  claim if parents.start <= parents.end { @fits(result) }
+  claim if parents.start <= parents.end { @is_in_range(result) }
   claim every s in 0..@size() {
     (s < result.start) == (@parent_of(s) < parents.start)
       and (s < result.end) == (@parent_of(s) < parents.end)
@@ -237,7 +242,7 @@ pub fn Shape.children(self, parents: Span) -> Span {
 
 // Returns a node and its siblings. The root has none.
 pub fn Shape.siblings(self, slot: Size) -> Span {
-  claim @fits(result) and result.has(slot)
+  claim @is_in_range(result) and result.has(slot)
   claim every s in 0..@size() { result.has(s) == (@parent_of(s) == @parent_of(slot)) }
 
   parent = @parent(slot) else return Span.of(slot)
@@ -245,14 +250,14 @@ pub fn Shape.siblings(self, slot: Size) -> Span {
 }
 
 pub fn Shape.earlier_siblings(self, slot: Size) -> Span {
-  claim @fits(result) and result.end == slot
+  claim @is_in_range(result) and result.end == slot
   claim every s in 0..@size() { result.has(s) == @is_earlier_sibling(s, slot) }
 
   Span { start: @siblings(slot).start, end: slot }
 }
 
 pub fn Shape.later_siblings(self, slot: Size) -> Span {
-  claim @fits(result) and result.start == slot + 1
+  claim @is_in_range(result) and result.start == slot + 1
   claim every s in 0..@size() { result.has(s) == @is_earlier_sibling(slot, s) }
 
   Span { start: slot + 1, end: @siblings(slot).end }
@@ -261,7 +266,7 @@ pub fn Shape.later_siblings(self, slot: Size) -> Span {
 // Returns all such relatives of a node, in order of their slots.
 pub fn Shape.relatives(self, slot: Size, relation: Relation) -> List<Span> {
   require slot < @size()
-  claim every span in result { @fits(span) }
+  claim every span in result { @is_in_range(span) }
   claim every s in 0..@size() { covers(result, s) == @is_related(slot, relation, s) }
 
   var spans = List<Span>()

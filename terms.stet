@@ -35,7 +35,7 @@ pub fn Term.operands(self) -> List<TermId> {
 }
 
 // Says that a term only refers to so many terms and tests.
-pub spec fn Term.fits(self, term_count: Int, test_count: Int) -> Bool {
+pub spec fn Term.is_in_range(self, term_count: Int, test_count: Int) -> Bool {
   match self {
     :any_node => true
     :passes(test) => test < test_count
@@ -51,7 +51,7 @@ pub type Terms<Test: Key + Copy + Owned> {
   pub readonly terms: Pool<Term>,
   pub readonly bare_ids: BareIds = Map(),
 }
-  claim every id, term in @terms.items { term.fits(id, @tests.items.size) }
+  claim every id, term in @terms.items { term.is_in_range(id, @tests.items.size) }
   claim every term in @terms.items {
     if term is :named(name, _) { name < @names.items.size }
   }
@@ -169,7 +169,8 @@ internal fn Terms.add_name(edit self, name: Text, id: TermId) -> TermId {
 }
 
 internal fn Terms.add(edit self, term: Term) -> TermId {
-  proved require term.fits(@size(), 0), if term is :named(name, _) { name < @names.items.size }
+  proved require term.is_in_range(@size(), 0),
+    if term is :named(name, _) { name < @names.items.size }
   claim result < @size()
   claim every scene: Scene<Test> { @row(scene, result) == @row_by_parts(scene, term) }
   claim every part: NamedPart<Test> {
@@ -184,7 +185,8 @@ internal fn Terms.add(edit self, term: Term) -> TermId {
 }
 
 fn Terms.add_after_bare_form(edit self, term: Term) -> TermId {
-  proved require term.fits(@size(), 0), if term is :named(name, _) { name < @names.items.size }
+  proved require term.is_in_range(@size(), 0),
+    if term is :named(name, _) { name < @names.items.size }
   claim result < @size() and @terms.items[result] == term
   claim every added in @terms.items[(old self).size()..] {
     added == term or added is not :named(_, _)

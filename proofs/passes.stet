@@ -16,7 +16,8 @@ spec fn gains(before: Grid, after: Grid, row: Int, is_new: fn(Int) -> Bool) -> B
   }
 }
 
-spec fn is_split(whole: Span, left: Span, right: Span) -> Bool {
+// Says that a span is made of two others, side by side.
+spec fn is_divided(whole: Span, left: Span, right: Span) -> Bool {
   whole.start == left.start
     and left.start <= left.end
     and left.end == right.start
@@ -161,7 +162,7 @@ proof fn reach_goes_by_levels(grid: Grid, source: Int, boundary: Int, shape: Sha
 }
 
 proof fn family_is_in_level(shape: Shape, span: Span, slot: Size) {
-  require shape.fits(span),
+  require shape.is_in_range(span),
     span.has(slot),
     is_between_families(shape, span.start),
     is_between_families(shape, span.end)
@@ -201,7 +202,7 @@ spec fn can_mark(grid: Grid, shape: Shape, span: Span) -> Bool {
 // This allows the span to end within a group.
 spec fn can_mark_part(grid: Grid, shape: Shape, span: Span) -> Bool {
   shape.size() <= grid.width()
-    and shape.fits(span)
+    and shape.is_in_range(span)
     and every s in span.start..span.end { not span.has(shape.parent_of(s)) }
 }
 
@@ -452,7 +453,7 @@ proof fn takes_turn(job: Job, before: Grid, after: Grid, now: Turn, depth: Int) 
 }
 
 proof fn levels_can_be_marked(grid: Grid, shape: Shape, level: Span, depth: Int) {
-  require shape.size() <= grid.width(), shape.fits(level), depth >= 0
+  require shape.size() <= grid.width(), shape.is_in_range(level), depth >= 0
   require every s in 0..shape.size() {
     (s < level.start) == (shape.depth_of(s) < depth)
       and (s < level.end) == (shape.depth_of(s) <= depth)

@@ -239,7 +239,7 @@ spec fn Shape.is_under(self, span: Span, slot: Int) -> Bool {
 }
 
 proof fn one_level_down(shape: Shape, span: Span) {
-  require shape.fits(span)
+  require shape.is_in_range(span)
   claim every s in 0..shape.size() {
     shape.is_under(span, s) == (span.has(s) or shape.is_under(shape.children(span), s))
   }
