@@ -12,20 +12,20 @@ internal inline fn Shape.nearest_ancestor(
 ) -> Size? {
   require slot < @size()
 
-  var below = slot
-  while @parent(below) is some(ancestor) {
-    invariant @is_within(below, slot)
-    invariant every s in below..@size() {
+  proof climbs_miss_nothing(self, slot, slot)
+  var ancestor = try @parent(slot)
+  while not is_wanted(ancestor) {
+    invariant @is_ancestor(ancestor, slot)
+    invariant every s in ancestor + 1..@size() {
       if @is_ancestor(s, slot) { not is_wanted(s) }
     }
 
-    proof climbs_miss_nothing(self, below, slot)
+    proof climbs_miss_nothing(self, ancestor, slot)
     work += 1
-    if is_wanted(ancestor) { return ancestor }
-    below = ancestor
+    ancestor = try @parent(ancestor)
   }
 
-  none
+  ancestor
 }
 
 // Lists the ancestors from the nearest, up to the first that `is_last` accepts or else the root.
