@@ -1,6 +1,10 @@
 # selectors
-Matches many selectors about ancestors, siblings and descendants against your own tree together, and explains why a node was passed over. It suits a linter or a document tool. Add it to a program with `stet add DIR local/selectors`, where DIR is this folder.
+This package finds the nodes of your own tree that fit rules such as "every second row inside a table that has a caption", and explains why a node was passed over. It suits a linter or a document tool. Each rule is a *selector*, which you build from your own node tests and from relations such as ancestor, sibling and descendant. Many selectors are matched together, and what they have in common is worked out once.
 
+It's proved that a selector finds exactly the nodes that it describes, and that what's said about them is true of the tree. Speed and wording are only tested. [What's proved](#whats-proved) and [What's only tested](#whats-only-tested) give the details.
+
+## Getting started
+Add the package to a program with `stet add DIR local/selectors`, where DIR is this folder. Then add your selectors to a set, index your tree, run the set on it, and ask the results. This is a whole program, followed by what it prints:
 ```stet
 import local/selectors { NodeId, Selector, SelectorSet, nested_tree }
 
@@ -118,15 +122,15 @@ await 2 is cut off from the ancestor while 0 by lambda 1
 | `Tree<Node>.of(root, children)` | Indexes any other tree. Node can be an id, or a borrow such as `read Expr`. |
 | `Tree<Node>.of_at_most(root, limit, children)` | Does the same, but fails with `TooManyNodes` if there are more nodes than the limit, or with your own failure if `children` fails. |
 | `tree.node(id)`, `tree.parent(id)`, `tree.find(is_wanted)` | Go between your nodes and NodeIds. An id's `position` counts from 0 in document order. |
-| `SelectorSet<Test>.new()`, `.new(prefers_further_passes: true)` | Make an ordinary set, or one that takes further passes to save memory. See "What it costs". |
+| `SelectorSet<Test>.new()`, `.new(prefers_further_passes: true)` | Make an ordinary set, or one that takes further passes to save memory. See [Selectors that look down and back up](#selectors-that-look-down-and-back-up). |
 | `set.add(selector)` | Merges a selector into the set, and returns its id, which is only good for that set. |
-| `set.run(tree, passes_test)` | Matches them all. Every test is asked about every node, so each has to cope with any node. |
+| `set.run(tree, passes_test)` | Matches them all. Every test is asked about every node, in document order, so each has to cope with any node. If one fails, the run ends. |
 | `results.matches(id)`, `results.is_match(id, node)` | Return the matches in document order, or say whether one node is among them. |
 | `results.witnesses(id, node)` | Returns the links that a match rests on, such as row to table and table to caption. |
 | `results.explain(id, node)` | Returns the reasons for a miss or a match, as data. `outline` writes them as text. |
 | `results.witnesses_of_each(id, nodes)`, `results.explain_each(id, nodes)` | Return one such answer for each node listed, in the list's order. |
 
-There are two limits to know of:
+There are two limits to know of, besides those in [What it costs](#what-it-costs):
 - **An id is only good for its own set.** One from another set isn't detected, and can silently give another selector's answers.
 - **`outline` indents at every depth,** however long the text gets. A chain that's followed through 20,000 links makes 400 MB, nearly all spaces, though its reasons stay small.
 
@@ -183,9 +187,55 @@ the file has a circle, or more than 1000000 nodes
 ```
 
 ## What it costs
-A run takes one upward and one downward pass, and keeps a bit per node for each of the set's `step_count()` steps.
+A thousand selectors with 100 cheap tests take about half a second and 350 MB on a million nodes, and up to twice as long with boundaries. A run takes one upward and one downward pass, and keeps a bit per node for each of the set's `step_count()` steps. Neither a tree's depth nor a selector's is limited.
 
-The one exception is a selector that looks down at nodes that look back up: one that asks about a parent or an ancestor, as `child`, `descendant` and `root` do, inside a demand about a child or a descendant, such as `contains`, or inside that demand's boundary. An ordinary set rewrites it to fit two passes, but the work can double with each condition on ancestors, negated or not. Past a fixed amount of work it gets a third pass instead, or more if it's nested in others like it. Its matches are the same, and `pass_count()` tells. Such a selector can be small:
+Most programs need only that, and one habit: to report on many nodes, ask about them all in one call. The other limits concern you if:
+
+| You have | See |
+|-|-|
+| many nodes to explain, or to get witnesses for | [Asking about many nodes](#asking-about-many-nodes) |
+| a question about one node of a large tree, or a boundary to explain | [Asking about one node](#asking-about-one-node) |
+| a tree that's very deep and narrow | [Deep trees](#deep-trees) |
+| a `contains` with `child`, `descendant` or `root` inside it | [Selectors that look down and back up](#selectors-that-look-down-and-back-up) |
+| selectors of hundreds of links, or that reuse a part at each link | [Very long selectors](#very-long-selectors) |
+
+### Asking about many nodes
+For a given selector, `witnesses_of_each` and `explain_each` take a time that's roughly in proportion to the tree plus the answers. The list's order matters too. These are rough times to explain all of a million nodes by a small selector, and their witnesses take no longer:
+
+| The tree | In document order | In a scrambled order |
+|-|-|-|
+| wide or bushy | up to 1 s | 1 to 2 s |
+| a single line of nodes | about 1 s | 2 to 3 s |
+| a thousand lines of a thousand nodes | 1 to 2 s | 3 to 4 s |
+
+If most of the nodes are cut off by a boundary, it can take two or three times as long. A very long selector gains less from sharing. Any list takes at most a few times as long as a loop would, give or take a few milliseconds, and a short one usually takes about the same. What the nodes share is dropped when the call returns.
+
+### Asking about one node
+A call of `witnesses` or `explain` searches the node's relatives, which at worst are the whole tree.
+
+With a boundary, a search takes at most a few times as long as it would with none, whether or not any node matches the boundary. The exception is where the boundary changes the answer. If it cuts off a relative that fits and is close by, the search goes on through all those within reach, as it would if that relative didn't fit. The explanation then also has to say why the node in the way matches the boundary.
+
+### Deep trees
+A pass handles up to 64 nodes of a level at once, so a run on a single line of nodes is about 100 times slower.
+
+If no relative fits a part that has several conditions, `explain` has to compare them to find the closest. On a line of nodes, that takes about ten times as long as a search for one test, whether or not the part is reused. It doesn't apply to a parent, or to the previous or next sibling.
+
+### Selectors that look down and back up
+One kind of selector can take many steps, or more than two passes. It asks about a parent or an ancestor, as `child`, `descendant` and `root` do, inside a demand about a child or a descendant, such as `contains`, or inside that demand's boundary.
+
+**Prefer further passes if you have many such rules, or large trees,** or if other people write the rules. An ordinary set rewrites such a selector to fit two passes, but the work can double with each condition on ancestors, negated or not. Each step takes 125 KB on a million nodes, so many rewritten selectors can fill memory.
+
+A set that's made with `SelectorSet<Test>.new(prefers_further_passes: true)` never rewrites one. It gives such a selector further passes, and at most two steps for each test or operator that's written. A further pass only takes its own steps, and asks no node test again. Other selectors still take two passes, common parts are still shared, and matches, witnesses and explanations are the same. Here are 1,000 rules like "an `s` that contains a `p` with these ancestors", from 100 cheap tests, on a million nodes:
+
+| Ancestors in each rule | An ordinary set | One that prefers further passes |
+|-|-|-|
+| 3 | 2 passes, 72,702 steps, 8 GB, 10 to 20 s | 3 passes, 5,202 steps, 0.6 GB, 1 s |
+| 5 | 2 passes, 585,102 steps, which would need some 70 GB | 3 passes, 7,202 steps, 0.8 GB, 1 s |
+| 6 | 3 passes, 8,202 steps, 1 GB, 1.5 s | 3 passes, 8,202 steps, 1 GB, 1.2 s |
+
+Keep an ordinary set if it's the number of passes that matters to you. To choose, compare their `step_count()` before you run them.
+
+Even an ordinary set gives up a rewrite past a fixed amount of work. The selector then gets a third pass, or more if it's nested in others like it. It's never refused, its matches are the same, and `pass_count()` tells. Such a selector can be small:
 
 | Alone in an ordinary set, `s.contains(inner)` where inner is | Passes |
 |-|-|
@@ -199,27 +249,14 @@ The one exception is a selector that looks down at nodes that look back up: one 
 
 With no boundaries, five operators inside the `contains` is the fewest that's known to take a third pass. A search of selectors with up to four found none.
 
-Each step takes 125 KB on a million nodes, so many rewritten selectors can fill memory. A set that's made with `SelectorSet<Test>.new(prefers_further_passes: true)` never rewrites one. It gives such a selector further passes, and at most two steps for each test or operator that's written. Other selectors still take two passes, common parts are still shared, and matches, witnesses and explanations are the same. Here are 1,000 rules like those in the table's first two rows, from 100 cheap tests, on a million nodes:
-
-| Ancestors in each rule | An ordinary set | One that prefers further passes |
-|-|-|-|
-| 3 | 2 passes, 72,702 steps, 8 GB, 10 to 20 s | 3 passes, 5,202 steps, 0.6 GB, 1 s |
-| 5 | 2 passes, 585,102 steps, which would need some 70 GB | 3 passes, 7,202 steps, 0.8 GB, 1 s |
-| 6 | 3 passes, 8,202 steps, 1 GB, 1.5 s | 3 passes, 8,202 steps, 1 GB, 1.2 s |
-
-**Prefer further passes if you have many such rules, or large trees,** or if other people write the rules. A further pass only takes its own steps, and asks no node test again. Keep an ordinary set if it's the number of passes that matters to you. To choose, compare their `step_count()` before you run them.
-
-A thousand selectors with 100 cheap tests take about half a second and 350 MB on a million nodes, and up to twice as long with boundaries. A pass handles up to 64 nodes of a level at once, so a tree that's a single line of nodes is about 100 times slower. Neither a tree's depth nor a selector's is limited. A call of `witnesses` or `explain` searches a node's relatives, which at worst are the whole tree. To find the one that comes closest, `explain` takes them through that part of the selector together, and no node tries a reused part twice in one search. With 50,000 alternatives and 10,000 relatives, that takes about 50 ms.
-
-With a boundary, a search takes at most a few times as long as it would with none, whether or not any node matches the boundary. The limit is where the boundary changes the answer. If it cuts off a relative that fits and is close by, the search goes on through all those within reach, as it would if that relative didn't fit. The explanation then also has to say why the node in the way matches the boundary.
-
-A selector may reuse a part at each link, as `s = s.or_else(s.next_sibling(any_node))` does. With 2,000 such links and 3,000 siblings, an explanation of 4 million reasons takes a second or two, however many conditions `s` began with. There are two limits, and neither applies to a parent, or to the previous or next sibling:
-- If each link has a test of its own, as in `s.or_else(s.later_sibling(row))`, each search takes its relatives through all the earlier links, and the time grows with the cube of their number. 500 links on 3,000 nodes take 4 to 8 s.
-- Relatives only have to be compared if a part has several conditions. On a line of nodes, that takes about ten times as long as a search for one test, whether or not the part is reused.
-
-For a given selector, `witnesses_of_each` and `explain_each` take a time that's roughly in proportion to the tree plus the answers. With a small selector, each takes about a second for all of a million nodes, whether the tree is wide or deep, and two or three if most are cut off by a boundary. Any list takes at most a few times as long as a loop would, give or take a few milliseconds, and a short one usually takes about the same. A very long selector gains less from sharing. What they share is dropped when the call returns.
-
+### Very long selectors
 A selector can grow on either side of an operator, and 100,000 links take about 0.1 s to build. One that you use again afterwards is copied, so it's slow to use a long one twice at every link.
+
+To find the relative that comes closest, `explain` takes them all through that part of the selector together, and no node tries a reused part twice in one search. With 50,000 alternatives and 10,000 relatives, that takes about 50 ms.
+
+A selector may reuse a part at each link, as `s = s.or_else(s.next_sibling(any_node))` does. With 2,000 such links and 3,000 siblings, an explanation of 4 million reasons takes a second or two, however many conditions `s` began with.
+
+It's slower if each link has a test of its own, as in `s.or_else(s.later_sibling(row))`. Each search then takes its relatives through all the earlier links, so the time grows with the cube of their number, and 500 links on 3,000 nodes take 4 to 8 s. That doesn't apply to a parent, or to the previous or next sibling.
 
 ## What's proved
 These hold for every tree, for every selector and both kinds of set, however large, with boundaries and names or without.
@@ -255,7 +292,8 @@ These rules share two gaps, which only tests cover:
 
 To read the claims, run `stet prove --list-claims`. meaning.stet and rows.stet define most of their words.
 
-**Also only tested:**
+## What's only tested
+Besides the gaps that are named above, these are tested and not proved:
 - that calls end without a panic, that tests are asked in document order, and that a failed test ends the run
 - that indexing hands back your failure unchanged, and which comes first of that and too many nodes
 - that selectors share their common parts, how many passes and steps they take, and that names add none
@@ -267,4 +305,4 @@ To read the claims, run `stet prove --list-claims`. meaning.stet and rows.stet d
 - which reasons an explanation gives, in what order and at what depth. That includes giving a name's reason or a "cut off" whenever it's due, which relative is said to be cut off, and that an "as above" has something above it
 - the text of `outline`, and `tree.find`
 
-The tests compare matches, witnesses and whole explanations with a slow, plain model on generated trees and selectors, and run trees of a million nodes. **Checked at run time:** that a rank or a limit is at least 1, and that a NodeId's position is in the tree.
+The tests compare matches, witnesses and whole explanations with a slow, plain model on generated trees and selectors, and run trees of a million nodes. It's checked at run time that a rank or a limit is at least 1, and that a NodeId's position is in the tree.

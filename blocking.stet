@@ -60,7 +60,8 @@ spec fn Results.is_blocker(
 }
 
 // A walk up from a descendant, which has got as far as `top`. It lists the nodes on the way that
-// fit a term, from the lowest.
+// fit a term, from the lowest. Unlike those in ancestors.stet, it can be stopped and taken up
+// again.
 data Climb { top: Size, found: List<Size> = [] }
 
 // Returns the highest node between a node and its descendant that fits a term.

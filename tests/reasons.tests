@@ -1,4 +1,4 @@
-// Compares whole explanations with a plain model of what NOTES.md says that they hold.
+// Compares whole explanations with a plain model of what NOTES.md and README.md say that they hold.
 
 import random
 import selectors { Fact, Ranks, Reason, Relation }
