@@ -12,7 +12,6 @@ internal inline fn Shape.nearest_ancestor(
 ) -> Size? {
   require slot < @size()
 
-  proof climbs_miss_nothing(self, slot, slot)
   var ancestor = try @parent(slot)
   while not is_wanted(ancestor) {
     invariant @is_ancestor(ancestor, slot)

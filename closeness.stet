@@ -80,12 +80,6 @@ fn Results.finalist(
   }
 
   best = leader else panic("no block is empty, so some node leads")
-  prove every bit: Int {
-    if leaders.has(bit) {
-      not @tree.shape.is_nearer(relation, slot_for(batch, bit), best)
-    }
-  }
-
   prove every at, block in batch {
     every other in 0..@tree.size() {
       if block.has(other) { not @is_closer(relation, term, other, best) }
@@ -118,7 +112,6 @@ fn Results.furthest(self, whole: TermId, batch: [Block], edit work: Work) -> (Co
   var waiting = Heap<Attempt>(), current = whole, tried = BitSet.new()
   waiting.push(Attempt { term: whole, met: 0, nodes: leaders }, is_ahead)
   while next_attempt(edit waiting) is some(first) {
-    invariant is_heap(waiting.items(), is_ahead)
     invariant every next in waiting.items() {
       next.term <= current and @is_real(whole, batch, next)
     }

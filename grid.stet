@@ -294,10 +294,6 @@ pub fn blocks_of(spans: [Span]) -> List<Block> {
 
   var blocks = List<Block>()
   for done, span in spans {
-    invariant every block in blocks {
-      any other in spans { block.index * 64 < other.end }
-    }
-
     if span.start == span.end { continue }
     for index in span.start / 64..span.end.ceil_div(64) {
       invariant every s: Size {

@@ -31,6 +31,7 @@ internal fn run(plan: Plan, shape: Shape, edit grid: Grid) {
     for round in 0..levels {
       depth = if is_upward(pass) { levels - 1 - round } else { round }
       for done, id in ids {
+        // Every turn before this one has been taken.
         invariant job.has_reached(grid, start_of(pass, round).after(ids, done))
 
         spec before = grid

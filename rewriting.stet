@@ -412,15 +412,6 @@ inline fn complete_child_steps(edit plan: Plan, carried: Map<Context, StepId>, c
   }
 
   for context, from_child in carried {
-    invariant keeps_other_steps(plan, old plan, carried)
-    invariant every world: World {
-      if world.obeys(plan) { world.obeys(old plan) }
-    }
-
-    invariant every key, step in carried {
-      _rest.has(key) or plan.steps.get(step) == :has(:child, cases.get(key) else nowhere)
-    }
-
     plan.complete_child_step(from_child, cases.get(context) else nowhere)
   }
 }

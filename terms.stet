@@ -228,8 +228,10 @@ pub fn Terms.merge(edit self, other: Terms<Test>, wanted: TermId) -> TermId {
   for at in 0..other.terms.items.size {
     invariant ids.size == at and @extends(old self) and every id in ids { id < @size() }
 
-    // The copies bring no other names with them, and mean what their originals do.
+    // The copies bring no other names with them.
     invariant @has_names_from(old self, other)
+
+    // They mean what their originals do.
     invariant every scene: Scene<Test> {
       every theirs, ours in ids { @row(scene, ours) == other.row(scene, theirs) }
     }

@@ -337,8 +337,6 @@ proof fn reach_is_passed_up(shape: Shape, boundary: Row, slot: Int, top: Int) {
         or (not boundary.has(top) and boundary.lets_reach(shape, top, :ancestor, s)))
   }
 
-  reach_goes_up(shape, boundary, slot)
-  reach_goes_up(shape, boundary, top)
   prove every s in 0..shape.size() {
     shape.is_ancestor(s, top) == (s < top and shape.is_ancestor(s, slot))
   } by {
